@@ -1,0 +1,89 @@
+// The table that all the parties share: the choices to settle, and the rules between their options.
+
+// How many of a choice's options an agreement holds.
+pub type Kind = exactly_one | at_most_one | any_number
+
+// One thing to settle, such as the version. The order of its options decides among those that the
+// leader doesn't rank.
+pub data Choice { name: Text, kind: Kind, options: List<Text> }
+
+// A choice that has to be made, such as a version or an encoding.
+pub fn Choice.exactly_one(take name: Text, take options: List<Text>) -> Choice {
+  Choice { name, kind: :exactly_one, options }
+}
+
+// Alternatives that the parties can do without, such as compression methods.
+pub fn Choice.at_most_one(take name: Text, take options: List<Text>) -> Choice {
+  Choice { name, kind: :at_most_one, options }
+}
+
+// Optional extensions. The agreement holds each one that still fits when its turn comes.
+pub fn Choice.any_number(take name: Text, take options: List<Text>) -> Choice {
+  Choice { name, kind: :any_number, options }
+}
+
+// `requires` lets an agreement hold the option only along with at least one of `any_of`. To require
+// several options together, write a rule for each. `excludes` keeps two options apart, and works in
+// both directions.
+pub type Rule = requires(option: Text, any_of: List<Text>) | excludes(Text, Text)
+
+Rule is Shown {
+  fn text(self) -> Text {
+    match self {
+      :requires(option, []) => "{option} can't be used"
+      :requires(option, any_of) => "{option} requires {any_of.join(" or ")}"
+      :excludes(first, second) => "{first} excludes {second}"
+    }
+  }
+}
+
+fn Rule.options(self) -> List<Text> {
+  match self {
+    :requires(option, any_of) => [option] + any_of
+    :excludes(first, second) => [first, second]
+  }
+}
+
+pub type TableError = duplicate_choice(Text) | duplicate_option(Text) | undeclared_option(Text)
+
+TableError is Shown {
+  fn text(self) -> Text {
+    match self {
+      :duplicate_choice(name) => "the choice {name} is declared twice"
+      :duplicate_option(name) => "the option {name} is declared twice"
+      :undeclared_option(name) => "a rule names {name}, which no choice declares"
+    }
+  }
+}
+
+// Choices and rules that have been checked. Build one once, and use it for any number of
+// negotiations.
+pub type Table {
+  pub readonly choices: List<Choice>,
+  pub readonly rules: List<Rule>,
+  declared: Set<Text>,
+}
+
+// The choices are settled in the order given. Rules and parties refer to an option by its name
+// alone, so no two options may have the same name, even in different choices.
+pub fn Table.new(take choices: List<Choice>, take rules: List<Rule> = []) -> Table
+    fails TableError {
+  var choice_names = Set<Text>(), declared = Set<Text>()
+  for choice in choices {
+    if not choice_names.add(choice.name) { fail TableError.duplicate_choice(choice.name) }
+    for option in choice.options {
+      if not declared.add(option) { fail TableError.duplicate_option(option) }
+    }
+  }
+
+  // A rule with a misspelled name would let through what it was written to prevent.
+  for rule in rules {
+    for option in rule.options() {
+      if not declared.has(option) { fail TableError.undeclared_option(option) }
+    }
+  }
+
+  Table { choices, rules, declared }
+}
+
+pub fn Table.declares(self, option: Str) -> Bool { @declared.has(option) }
