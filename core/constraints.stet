@@ -1,0 +1,20 @@
+// The form in which the search sees every rule and demand. Options are numbers here.
+
+// Says that an option is in the agreement, or that it's out.
+pub data Literal { option: Size, is_in: Bool }
+
+pub fn is_in(option: Size) -> Literal { Literal { option, is_in: true } }
+pub fn is_out(option: Size) -> Literal { Literal { option, is_in: false } }
+
+// At most `limit` of the literals may hold. One that's listed twice counts twice.
+pub type Constraint { pub readonly literals: List<Literal>, pub readonly limit: Int }
+
+// With no literals, this can never be met.
+pub fn not_all(take literals: List<Literal>) -> Constraint {
+  limit = literals.size - 1
+  Constraint { literals, limit }
+}
+
+pub fn at_most_one(options: [Size]) -> Constraint {
+  Constraint { literals: options.map(is_in), limit: 1 }
+}
