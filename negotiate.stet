@@ -3,6 +3,7 @@
 
 pub module
 
+import ./core/parties
 import ./core/tables
 
 pub type Table = tables.Table
@@ -10,3 +11,6 @@ pub type Choice = tables.Choice
 pub type Kind = tables.Kind
 pub type Rule = tables.Rule
 pub type TableError = tables.TableError
+
+pub type Party = parties.Party
+pub type PartyError = parties.PartyError

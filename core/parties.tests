@@ -1,0 +1,50 @@
+import ./tables { Choice }
+
+fn sample_table() -> Table {
+  Table([
+    Choice.exactly_one("version", ["v3", "v2", "v1"]),
+    Choice.any_number("extensions", ["push", "ping"]),
+  ])
+}
+
+fn ranked_by(prefers: [Text]) -> List<Text> {
+  parties = [Party("ann", [], prefers: ["v2", "ping"]), Party("bo", [], prefers: prefers)]
+  tally(sample_table(), parties, "bo").ranked.map(standing => standing.option)
+}
+
+test "the leader's preferences order the options within each choice, and not the choices" {
+  expect ranked_by([]) == ["v3", "v2", "v1", "push", "ping"]
+  expect ranked_by(["ping", "v1"]) == ["v1", "v3", "v2", "ping", "push"]
+}
+
+test "an option that's preferred twice keeps its first place, and an unknown one has none" {
+  expect ranked_by(["v9", "v1", "v2", "v1"]) == ["v1", "v2", "v3", "push", "ping"]
+}
+
+test "the tally names who lacks each option and who insists on it, in order of name" {
+  parties = [
+    Party("cy", ["v1"], insists: ["v3"]),
+    Party("bo", ["v3"], insists: ["v3"]),
+    Party("ann", ["v9"]),
+  ]
+  found = tally(sample_table(), parties, "bo")
+  expect found.ranked[0]
+    == Standing { option: "v3", lacking: ["ann", "cy"], insisting: ["bo", "cy"] }
+  expect found.unknown is none
+}
+
+test "the tally notes the first unknown option that anyone insists on" {
+  parties = [Party("ann", ["y"], insists: ["z", "v1"]), Party("bo", ["y"], insists: ["z", "y"])]
+  expect tally(sample_table(), parties, "ann").unknown
+    == Standing { option: "y", lacking: [], insisting: ["bo"] }
+}
+
+test "the parties need different names, and one of them has to lead" {
+  ann = Party("ann", ["v1"])
+  bo = Party("bo", ["v1"])
+  expect tally(sample_table(), [bo, ann, bo, ann], "ann") fails :duplicate_party("ann")
+  expect tally(sample_table(), [ann], "bo") fails :unknown_leader("bo")
+  expect tally(sample_table(), [], "bo") fails :unknown_leader("bo")
+  expect "{PartyError.duplicate_party("ann")}" == "two parties are named ann"
+  expect "{PartyError.unknown_leader("bo")}" == "the leader, bo, isn't one of the parties"
+}
