@@ -3,7 +3,9 @@
 
 pub module
 
-import ./core/parties
+import ./core/outcomes
+import ./core/parties as lists
+import ./core/problems
 import ./core/tables
 
 pub type Table = tables.Table
@@ -12,5 +14,17 @@ pub type Kind = tables.Kind
 pub type Rule = tables.Rule
 pub type TableError = tables.TableError
 
-pub type Party = parties.Party
-pub type PartyError = parties.PartyError
+pub type Party = lists.Party
+pub type PartyError = lists.PartyError
+
+pub type Outcome = outcomes.Outcome
+pub type Agreement = outcomes.Agreement
+pub type Clash = outcomes.Clash
+pub type Cause = outcomes.Cause
+
+// Settles the table's choices in the order that they're declared, under the preferences of the
+// party named `leader`. An option is passed over only if no agreement could hold it along with
+// those that were picked before it. The parties may be in any order.
+pub fn settle(table: Table, parties: [Party], leader: Str) -> Outcome fails PartyError {
+  problems.decide(table, lists.tally(table, parties, leader))
+}

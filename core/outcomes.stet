@@ -1,0 +1,87 @@
+// What a negotiation ends in, and the words for it.
+
+import ./tables { Rule }
+
+pub type Outcome = agreed(Agreement) | clash(Clash)
+
+Outcome is Shown {
+  fn text(self) -> Text {
+    match self {
+      :agreed(agreement) => "agreed on {agreement}"
+      :clash(clash) => "no agreement: {clash}"
+    }
+  }
+}
+
+pub type Agreement {
+  internal choice_of: Map<Text, Text>,  // For each option that it holds, the name of its choice.
+}
+
+Agreement is Equal
+
+pub fn Agreement.has(self, option: Str) -> Bool { @choice_of.has(option) }
+
+// Every option that the agreement holds, in the order that they were settled.
+pub fn Agreement.options(self) -> List<Text> { @choice_of.keys() }
+
+// The option that a choice was settled on, if any. Of a choice that took several, this is the one
+// that was settled first.
+pub fn Agreement.chosen(self, choice: Str) -> Text? {
+  for option, name in @choice_of {
+    if name == choice { return option }
+  }
+
+  none
+}
+
+Agreement is Shown {
+  fn text(self) -> Text {
+    if @choice_of.is_empty() { "nothing" } else { @options().join(", ") }
+  }
+}
+
+// One fact that has a part in a clash. The parties are sorted by name.
+pub type Cause =
+  | unsupported(option: Text, parties: List<Text>)
+  | unknown(option: Text)
+  | needs_one(choice: Text)
+  | only_one(choice: Text)
+  | rule(Rule)
+  | insisted(option: Text, parties: List<Text>)
+
+Cause is Shown {
+  fn text(self) -> Text {
+    match self {
+      :unsupported(option, [party]) => "{party} doesn't support {option}"
+      :unsupported(option, parties) => "{parties.join(" and ")} don't support {option}"
+      :unknown(option) => "{option} isn't in the table"
+      :needs_one(choice) => "{choice} needs an option"
+      :only_one(choice) => "{choice} takes only one option"
+      :rule(rule) => "{rule}"
+      :insisted(option, [party]) => "{party} insists on {option}"
+      :insisted(option, parties) => "{parties.join(" and ")} insist on {option}"
+    }
+  }
+}
+
+// Causes that no agreement could meet together.
+pub data Clash { causes: List<Cause> }
+
+// The parties whose lists have a part in the clash, sorted by name.
+pub fn Clash.parties(self) -> List<Text> {
+  var names = Set<Text>()
+  for cause in @causes {
+    if cause is :unsupported(_, parties) | :insisted(_, parties) { names.extend(parties) }
+  }
+
+  names.keys().sorted()
+}
+
+// The rules that have a part in the clash, in the table's order.
+pub fn Clash.rules(self) -> List<Rule> {
+  @causes.filter_map(cause => if cause is :rule(rule) { rule } else { none })
+}
+
+Clash is Shown {
+  fn text(self) -> Text { @causes.map(cause => "{cause}").join("; ") }
+}

@@ -1,0 +1,82 @@
+// Puts a table and a tally to the search as constraints, and puts its answer back into names.
+
+import ./constraints { Constraint, at_most_one, is_in, is_out, not_all }
+import ./outcomes { Agreement, Cause, Clash, Outcome }
+import ./parties { Tally }
+import ./search { Search, solve }
+import ./tables { Choice, Rule, Table }
+
+type Problem {
+  options: Set<Text>,  // An option's position is its rank, which is its number in the search.
+  constraints: List<Constraint> = [],
+  causes: List<Cause> = [],  // What each constraint stands for.
+}
+
+pub fn decide(table: Table, tally: Tally) -> Outcome {
+  if tally.unknown is some(unknown) {
+    causes: List<Cause> = [:unknown(unknown.option), :insisted(unknown.option, unknown.insisting)]
+    return :clash(Clash { causes })
+  }
+
+  problem = Problem(table, tally)
+  match solve(problem.options.size, problem.constraints) {
+    :found(search) => :agreed(problem.agreement(table, search))
+    :impossible(blamed) => :clash(Clash { causes: blamed.map(at => problem.causes[at]) })
+  }
+}
+
+// Causes are reported in the order that they're added here.
+fn Problem.new(table: Table, tally: Tally) -> Problem {
+  var problem = Problem { options: Set.of(tally.ranked.map(standing => standing.option)) }
+  for rank, standing in tally.ranked {
+    if standing.lacking.is_empty() { continue }
+    problem.add(:unsupported(standing.option, standing.lacking), not_all([is_in(rank)]))
+  }
+
+  for choice in table.choices { problem.add_choice(choice) }
+  for rule in table.rules { problem.add_rule(rule) }
+
+  for rank, standing in tally.ranked {
+    if standing.insisting.is_empty() { continue }
+    problem.add(:insisted(standing.option, standing.insisting), not_all([is_out(rank)]))
+  }
+
+  problem
+}
+
+fn Problem.add(edit self, take cause: Cause, take constraint: Constraint) {
+  @causes.push(cause)
+  @constraints.push(constraint)
+}
+
+fn Problem.add_choice(edit self, choice: Choice) {
+  ranks = @ranks(choice.options)
+  if choice.kind is :exactly_one { @add(:needs_one(choice.name), not_all(ranks.map(is_out))) }
+  if choice.kind is not :any_number { @add(:only_one(choice.name), at_most_one(ranks)) }
+}
+
+fn Problem.add_rule(edit self, rule: Rule) {
+  breach = match rule {
+    :requires(option, any_of) => [is_in(@rank(option))] + @ranks(any_of).map(is_out)
+    :excludes(first, second) => [is_in(@rank(first)), is_in(@rank(second))]
+  }
+
+  @add(:rule(rule), not_all(breach))
+}
+
+fn Problem.rank(self, option: Str) -> Size {
+  @options.position(option) else panic("the tally ranks every option that the table declares")
+}
+
+fn Problem.ranks(self, options: [Text]) -> List<Size> { options.map(option => @rank(option)) }
+
+fn Problem.agreement(self, table: Table, search: Search) -> Agreement {
+  var choice_of = Map<Text, Text>()
+  for choice in table.choices {
+    for rank in @ranks(choice.options).sorted() {
+      if search.has(rank) { choice_of[@options.key_at(rank)] = choice.name }
+    }
+  }
+
+  Agreement { choice_of }
+}

@@ -1,0 +1,110 @@
+// Worked examples, written as a user of the package would.
+
+import negotiate { Agreement, Choice, Clash, Party, Rule, Table, settle }
+
+fn protocol() -> Table {
+  Table(
+    [
+      Choice.exactly_one("version", ["v3", "v2", "v1"]),
+      Choice.exactly_one("encoding", ["cbor", "json"]),
+      Choice.at_most_one("compression", ["zstd", "gzip"]),
+      Choice.any_number("extensions", ["push", "batch", "resume"]),
+    ],
+    [
+      :requires("v3", ["cbor"]),
+      :requires("zstd", ["v2", "v3"]),
+      :requires("push", ["resume"]),
+      :excludes("push", "batch"),
+    ],
+  )
+}
+
+const everything: List<Text> = [
+  "v3", "v2", "v1", "cbor", "json", "zstd", "gzip", "push", "batch", "resume",
+]
+
+fn all_but(missing: [Text]) -> List<Text> { everything.filter(option => not missing.has(option)) }
+
+fn agreement_of(parties: [Party], leader: Str = "ann") -> Agreement {
+  :agreed(agreement) = settle(protocol(), parties, leader) else panic("they should agree")
+  agreement
+}
+
+fn clash_of(parties: [Party]) -> Clash {
+  :clash(clash) = settle(protocol(), parties, "ann") else panic("they should clash")
+  clash
+}
+
+test "with no preferences, the table's order decides" {
+  agreement = agreement_of([Party("ann", everything), Party("bo", everything)])
+  expect agreement.options() == ["v3", "cbor", "zstd", "push", "resume"]
+  expect agreement.has("push") and not agreement.has("batch")
+  expect agreement.chosen("version") == "v3" and agreement.chosen("extensions") == "push"
+}
+
+test "only the leader's preferences count" {
+  parties = [
+    Party("ann", everything, prefers: ["v2", "json", "batch"]),
+    Party("bo", everything, prefers: ["v1"]),
+  ]
+  expect agreement_of(parties, "ann").options() == ["v2", "json", "zstd", "batch", "resume"]
+  expect agreement_of(parties, "bo").options() == ["v1", "cbor", "gzip", "push", "resume"]
+}
+
+test "an earlier choice wins over a preference in a later one" {
+  agreement = agreement_of([Party("ann", everything, prefers: ["json", "v3"])])
+  expect agreement.chosen("version") == "v3" and agreement.chosen("encoding") == "cbor"
+}
+
+test "a version is given up when a later choice can't be made with it" {
+  agreement = agreement_of([Party("ann", everything), Party("bo", all_but(["cbor"]))])
+  expect agreement.chosen("version") == "v2" and agreement.chosen("encoding") == "json"
+}
+
+test "what anyone insists on wins over what the leader prefers" {
+  parties = [Party("ann", everything, prefers: ["v1"]), Party("bo", everything, insists: ["zstd"])]
+  expect agreement_of(parties).options() == ["v3", "cbor", "zstd", "push", "resume"]
+}
+
+test "an optional choice may be left empty" {
+  agreement = agreement_of([Party("ann", all_but(["zstd"])), Party("bo", all_but(["gzip"]))])
+  expect agreement.chosen("compression") is none
+  expect "{settle(Table([]), [Party("ann", [])], "ann")}" == "agreed on nothing"
+}
+
+test "a clash names the parties and rules that have a part in it, and no others" {
+  clash = clash_of([
+    Party("ann", everything, insists: ["push", "v2"]),
+    Party("bo", all_but(["gzip"])),
+    Party("cy", all_but(["resume"])),
+  ])
+  expect clash.parties() == ["ann", "cy"]
+  expect clash.rules() == [Rule.requires("push", ["resume"])]
+  expect "{clash}" == "cy doesn't support resume; push requires resume; ann insists on push"
+}
+
+test "parties with no version in common clash" {
+  parties = [Party("ann", all_but(["v1", "v2"])), Party("bo", all_but(["v3", "v2"]))]
+  expect "{settle(protocol(), parties, "ann")}"
+    == "no agreement: bo doesn't support v3; "
+      + "ann and bo don't support v2; ann doesn't support v1; version needs an option"
+}
+
+test "parties that insist on different versions clash" {
+  clash = clash_of([
+    Party("ann", everything, insists: ["v1"]),
+    Party("bo", everything, insists: ["v2"]),
+    Party("cy", everything, insists: ["v2"]),
+  ])
+  expect "{clash}" == "version takes only one option; bo and cy insist on v2; ann insists on v1"
+}
+
+test "a party that insists on what it doesn't support clashes with itself" {
+  clash = clash_of([Party("ann", all_but(["batch"]), insists: ["batch"])])
+  expect "{clash}" == "ann doesn't support batch; ann insists on batch"
+}
+
+test "insisting on an unknown option is a clash, even if everyone supports it" {
+  clash = clash_of([Party("ann", everything + ["warp"], insists: ["warp"])])
+  expect "{clash}" == "warp isn't in the table; ann insists on warp"
+}
