@@ -1,0 +1,65 @@
+// Small random negotiations.
+
+import negotiate { Choice, Kind, Outcome, Party, Rule, Table, settle }
+import random { Rng }
+
+pub data World { choices: List<Choice>, rules: List<Rule>, parties: List<Party>, leader: Text }
+
+pub fn World.options(self) -> List<Text> { @choices.flat_map(choice => choice.options) }
+
+pub fn World.outcome(self) -> Outcome { settle(Table(@choices, @rules), @parties, @leader) }
+
+// Each run of a test tries this many worlds.
+pub const batch_size = 10
+
+// It has at most nine options, so that the model can try every set of them.
+pub fn random_world(edit rng: Rng) -> World {
+  var choices = List<Choice>(), options = List<Text>()
+  while choices.size < 5 and options.size <= 6 {
+    size = if rng.chance(0.02) { 0 } else { rng.between(1, 3) }
+    names = List.filled_by(size, at => "o{options.size + at}")
+    choices.push(Choice {
+      name: "c{choices.size}",
+      kind: one_of(edit rng, Kind.all),
+      options: names,
+    })
+
+    options.extend(names)
+  }
+
+  var rules = List<Rule>()
+  for _ in 0..rng.below(options.size + 2) { rules.push(random_rule(edit rng, options)) }
+
+  var parties = List<Party>()
+  for name in ["cy", "ann", "di", "bo"][..rng.between(1, 4)] {
+    supports = some_of(edit rng, options, 0.95)
+    prefers = some_of(edit rng, options + options, 0.3)
+    insists = some_of(edit rng, options, 0.06) + some_of(edit rng, ["warp", "weft"], 0.01)
+    parties.push(Party(name, supports, prefers, insists))
+  }
+
+  World { choices, rules, leader: one_of(edit rng, parties).name, parties }
+}
+
+// A rule may name one option twice.
+fn random_rule(edit rng: Rng, options: [Text]) -> Rule {
+  first = one_of(edit rng, options)
+  if rng.chance(0.4) { return :excludes(first, one_of(edit rng, options)) }
+  var any_of = List<Text>()
+  for _ in 0..one_of(edit rng, [0, 1, 1, 1, 2, 2, 2, 2, 2, 3]) {
+    any_of.push(one_of(edit rng, options))
+  }
+
+  :requires(first, any_of)
+}
+
+pub fn one_of<T: Copy>(edit rng: Rng, items: [T]) -> T {
+  rng.choice(items) else panic("there's something to choose from")
+}
+
+// Keeps each name with the given chance, and shuffles them.
+pub fn some_of(edit rng: Rng, names: [Text], chance: F64) -> List<Text> {
+  var kept = names.filter(_ => rng.chance(chance))
+  rng.shuffle(edit kept)
+  kept
+}
