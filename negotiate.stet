@@ -19,6 +19,7 @@ pub type PartyError = lists.PartyError
 
 pub type Outcome = outcomes.Outcome
 pub type Agreement = outcomes.Agreement
+pub type Reason = outcomes.Reason
 pub type Clash = outcomes.Clash
 pub type Cause = outcomes.Cause
 

@@ -15,9 +15,18 @@ Outcome is Shown {
 
 pub type Agreement {
   internal choice_of: Map<Text, Text>,  // For each option that it holds, the name of its choice.
+  // Each of the table's other options, in the order that they were settled.
+  pub readonly left_out: Map<Text, Reason>,
 }
 
 Agreement is Equal
+
+internal fn Agreement.new(
+  take choice_of: Map<Text, Text>,
+  take left_out: Map<Text, Reason>,
+) -> Agreement {
+  Agreement { choice_of, left_out }
+}
 
 pub fn Agreement.has(self, option: Str) -> Bool { @choice_of.has(option) }
 
@@ -34,13 +43,41 @@ pub fn Agreement.chosen(self, choice: Str) -> Text? {
   none
 }
 
+// Why an option was left out, or none if it wasn't. This takes any name, so a party can ask about
+// everything that it offered.
+pub fn Agreement.why_not(self, option: Str) -> Reason? {
+  if @has(option) { return none }
+  @left_out.get(option) else Reason.unknown
+}
+
 Agreement is Shown {
   fn text(self) -> Text {
     if @choice_of.is_empty() { "nothing" } else { @options().join(", ") }
   }
 }
 
-// One fact that has a part in a clash. The parties are sorted by name.
+// Why an option was left out. If several of these apply, it's the first. `outranked` means that its
+// choice takes only one option, and one that ranks higher was picked. `ruled_out` has the clash
+// that adding the option would bring about.
+pub type Reason =
+  | unknown
+  | unsupported(parties: List<Text>)
+  | outranked(by: Text)
+  | ruled_out(Clash)
+
+Reason is Shown {
+  fn text(self) -> Text {
+    match self {
+      :unknown => "it isn't in the table"
+      :unsupported(parties) => "{Cause.unsupported("it", parties)}"
+      :outranked(by) => "{by} ranks higher"
+      :ruled_out(clash) => "{clash}"
+    }
+  }
+}
+
+// One fact that has a part in a clash. Only a Reason's clash has a `picked`, which is an option of
+// the agreement that was settled before the one that's left out. The parties are sorted by name.
 pub type Cause =
   | unsupported(option: Text, parties: List<Text>)
   | unknown(option: Text)
@@ -48,6 +85,7 @@ pub type Cause =
   | only_one(choice: Text)
   | rule(Rule)
   | insisted(option: Text, parties: List<Text>)
+  | picked(option: Text)
 
 Cause is Shown {
   fn text(self) -> Text {
@@ -60,6 +98,7 @@ Cause is Shown {
       :rule(rule) => "{rule}"
       :insisted(option, [party]) => "{party} insists on {option}"
       :insisted(option, parties) => "{parties.join(" and ")} insist on {option}"
+      :picked(option) => "{option} was picked first"
     }
   }
 }

@@ -1,9 +1,9 @@
 // Puts a table and a tally to the search as constraints, and puts its answer back into names.
 
 import ./constraints { Constraint, at_most_one, is_in, is_out, not_all }
-import ./outcomes { Agreement, Cause, Clash, Outcome }
+import ./outcomes { Agreement, Cause, Clash, Outcome, Reason }
 import ./parties { Tally }
-import ./search { Search, solve }
+import ./search { Blame, Search, solve }
 import ./tables { Choice, Rule, Table }
 
 type Problem {
@@ -20,8 +20,8 @@ pub fn decide(table: Table, tally: Tally) -> Outcome {
 
   problem = Problem(table, tally)
   match solve(problem.options.size, problem.constraints) {
-    :found(search) => :agreed(problem.agreement(table, search))
-    :impossible(blamed) => :clash(Clash { causes: blamed.map(at => problem.causes[at]) })
+    :found(search) => :agreed(problem.agreement(table, tally, search))
+    :impossible(blamed) => :clash(problem.clash(Blame { constraints: blamed, picks: [] }))
   }
 }
 
@@ -70,13 +70,29 @@ fn Problem.rank(self, option: Str) -> Size {
 
 fn Problem.ranks(self, options: [Text]) -> List<Size> { options.map(option => @rank(option)) }
 
-fn Problem.agreement(self, table: Table, search: Search) -> Agreement {
-  var choice_of = Map<Text, Text>()
+fn Problem.agreement(self, table: Table, tally: Tally, search: Search) -> Agreement {
+  var choice_of = Map<Text, Text>(), left_out = Map<Text, Reason>()
   for choice in table.choices {
+    var winner: Text? = none  // The option that has taken this choice's only place.
     for rank in @ranks(choice.options).sorted() {
-      if search.has(rank) { choice_of[@options.key_at(rank)] = choice.name }
+      standing = tally.ranked[rank]
+      if search.has(rank) {
+        choice_of[standing.option] = choice.name
+        if choice.kind is not :any_number { winner = standing.option }
+      } else if not standing.lacking.is_empty() {
+        left_out[standing.option] = :unsupported(standing.lacking)
+      } else if winner is some(by) {
+        left_out[standing.option] = :outranked(by)
+      } else {
+        left_out[standing.option] = :ruled_out(@clash(search.why_not(rank)))
+      }
     }
   }
 
-  Agreement { choice_of }
+  Agreement(choice_of, left_out)
+}
+
+fn Problem.clash(self, blame: Blame) -> Clash {
+  picked = blame.picks.map(rank => Cause.picked(@options.key_at(rank)))
+  Clash { causes: blame.constraints.map(at => @causes[at]) + picked }
 }

@@ -1,6 +1,6 @@
 // Worked examples, written as a user of the package would.
 
-import negotiate { Agreement, Choice, Clash, Party, Rule, Table, settle }
+import negotiate { Agreement, Choice, Clash, Party, Reason, Rule, Table, settle }
 
 fn protocol() -> Table {
   Table(
@@ -70,6 +70,49 @@ test "an optional choice may be left empty" {
   agreement = agreement_of([Party("ann", all_but(["zstd"])), Party("bo", all_but(["gzip"]))])
   expect agreement.chosen("compression") is none
   expect "{settle(Table([]), [Party("ann", [])], "ann")}" == "agreed on nothing"
+}
+
+test "every option that's left out has a reason" {
+  agreement = agreement_of([Party("ann", everything), Party("bo", all_but(["cbor"]))])
+  expect agreement.left_out.map((option, reason) => "{option}: {reason}") == [
+    "v3: bo doesn't support cbor; v3 requires cbor",
+    "v1: v2 ranks higher",
+    "cbor: bo doesn't support it",
+    "gzip: zstd ranks higher",
+    "batch: push excludes batch; push was picked first",
+  ]
+}
+
+test "a party can ask about anything that it offered" {
+  agreement = agreement_of([Party("ann", everything + ["warp"])])
+  expect agreement.why_not("v3") is none
+  expect agreement.why_not("v2") == Reason.outranked("v3")
+  expect agreement.why_not("warp") == Reason.unknown
+  expect "{Reason.unknown}" == "it isn't in the table"
+}
+
+test "a reason covers a dead end that only showed after backing up" {
+  table = Table(
+    [
+      Choice.exactly_one("version", ["v2", "v1"]),
+      Choice.exactly_one("cipher", ["aes", "chacha"]),
+      Choice.exactly_one("hash", ["sha2", "sha3"]),
+      Choice.any_number("extensions", ["fips", "lean"]),
+    ],
+    [
+      :requires("v2", ["fips", "lean"]),
+      :requires("fips", ["aes"]),
+      :requires("fips", ["sha2"]),
+      :requires("lean", ["chacha"]),
+      :requires("lean", ["sha3"]),
+      :excludes("aes", "sha2"),
+      :excludes("chacha", "sha3"),
+    ],
+  )
+  ann = Party("ann", table.choices.flat_map(choice => choice.options))
+  :agreed(agreement) = settle(table, [ann], "ann") else panic("they should agree")
+  expect agreement.options() == ["v1", "aes", "sha3"]
+  expect agreement.why_not("v2") is some(:ruled_out(clash)) and clash.rules() == table.rules
 }
 
 test "a clash names the parties and rules that have a part in it, and no others" {

@@ -1,7 +1,7 @@
 // A slow model, written from the spec's words. It tries every set of options, and calls none of the
 // package's code.
 
-import negotiate { Rule }
+import negotiate { Cause, Rule }
 import ./worlds { World }
 
 pub fn every_set(options: [Text]) -> List<List<Text>> {
@@ -59,4 +59,48 @@ pub fn best_agreement(world: World) -> List<Text>? {
   }
 
   taken
+}
+
+pub fn lacking(world: World, option: Str) -> List<Text> {
+  world.parties.filter(party => not party.supports.has(option)).map(party => party.name).sorted()
+}
+
+fn insisting(world: World, option: Str) -> List<Text> {
+  world.parties.filter(party => party.insists.has(option)).map(party => party.name).sorted()
+}
+
+// Whether a cause is a fact of this world, given the options that have been picked so far.
+pub fn is_true(world: World, cause: Cause, picked: [Text]) -> Bool {
+  match cause {
+    :unsupported(option, parties) => parties.size > 0 and parties == lacking(world, option)
+    :unknown(option) => not world.options().has(option)
+    :needs_one(name) => world.choice(name).kind == :exactly_one
+    :only_one(name) => world.choice(name).kind != :any_number
+    :rule(rule) => world.rules.has(rule)
+    :insisted(option, parties) => parties.size > 0 and parties == insisting(world, option)
+    :picked(option) => picked.has(option)
+  }
+}
+
+// Whether some set has the wanted options, and meets these causes. The world's other facts don't
+// count.
+pub fn can_meet(world: World, causes: [Cause], wanted: [Text]) -> Bool {
+  var names = world.options()
+  for cause in causes {
+    if cause is :insisted(option, _) { names.push_unique(option) }
+  }
+
+  every_set(names).any(set => {
+    wanted.all(option => set.has(option)) and causes.all(cause => meets(world, set, cause))
+  })
+}
+
+fn meets(world: World, set: [Text], cause: Cause) -> Bool {
+  match cause {
+    :unsupported(option, _) | :unknown(option) => not set.has(option)
+    :needs_one(name) => world.choice(name).options.any(option => set.has(option))
+    :only_one(name) => world.choice(name).options.count(option => set.has(option)) <= 1
+    :rule(rule) => obeys(set, rule)
+    :insisted(option, _) | :picked(option) => set.has(option)
+  }
 }

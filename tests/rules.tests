@@ -1,9 +1,9 @@
 // The rules in NOTES.md, tried on random negotiations.
 
-import negotiate { Choice, Outcome, Party }
+import negotiate { Agreement, Choice, Clash, Outcome }
 import random
 import ./model
-import ./worlds { batch_size, one_of, random_world, some_of }
+import ./worlds { World, batch_size, one_of, random_world, some_of }
 
 fn options_of(outcome: Outcome) -> List<Text>? {
   if outcome is :agreed(agreement) { agreement.options() } else { none }
@@ -15,6 +15,42 @@ test "there's an agreement whenever one is possible, and it's the leader's best"
     world = random_world(edit rng)
     expect options_of(world.outcome()) == model.best_agreement(world)
   }
+}
+
+test "every clash is real, and every option that's left out has a true reason" (seed: u64) {
+  var rng = random.new(seed)
+  for _ in 0..batch_size {
+    world = random_world(edit rng)
+    match world.outcome() {
+      :clash(clash) => check_clash(world, clash, [], [])
+      :agreed(agreement) => check_reasons(world, agreement)
+    }
+  }
+}
+
+fn check_reasons(world: World, agreement: Agreement) {
+  turns = model.turns(world)
+  expect agreement.left_out.keys() == turns.filter(option => not agreement.has(option))
+  for at, option in turns {
+    reason = agreement.why_not(option) else continue
+    picked = turns[..at].filter(earlier => agreement.has(earlier))
+    lacking = model.lacking(world, option)
+    choice = world.choices.first_where(each => each.options.has(option)) else panic("no choice")
+    rival = picked.first_where(earlier => choice.options.has(earlier))
+    if lacking.size > 0 {
+      expect reason == :unsupported(lacking)
+    } else if choice.kind != :any_number and rival is some(winner) {
+      expect reason == :outranked(winner)
+    } else {
+      :ruled_out(clash) = reason else panic("{option} was left out because {reason}")
+      check_clash(world, clash, picked, [option])
+    }
+  }
+}
+
+fn check_clash(world: World, clash: Clash, picked: [Text], wanted: [Text]) {
+  expect clash.causes.all(cause => model.is_true(world, cause, picked))
+  expect not model.can_meet(world, clash.causes, wanted)
 }
 
 test "the order that the lists arrived in changes nothing" (seed: u64) {

@@ -7,6 +7,10 @@ pub data World { choices: List<Choice>, rules: List<Rule>, parties: List<Party>,
 
 pub fn World.options(self) -> List<Text> { @choices.flat_map(choice => choice.options) }
 
+pub fn World.choice(self, name: Str) -> Choice {
+  @choices.first_where(choice => choice.name == name) else panic("no choice is named {name}")
+}
+
 pub fn World.outcome(self) -> Outcome { settle(Table(@choices, @rules), @parties, @leader) }
 
 // Each run of a test tries this many worlds.
