@@ -18,3 +18,12 @@ pub fn not_all(take literals: List<Literal>) -> Constraint {
 pub fn at_most_one(options: [Size]) -> Constraint {
   Constraint { literals: options.map(is_in), limit: 1 }
 }
+
+// Numbers each option by its position in the set, and drops the literals of the others.
+pub fn Constraint.over(self, options: Set<Size>) -> Constraint {
+  literals = @literals.filter_map(literal => {
+    Literal { option: try options.position(literal.option), is_in: literal.is_in }
+  })
+
+  Constraint { literals, limit: @limit }
+}

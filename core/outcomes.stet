@@ -103,7 +103,8 @@ Cause is Shown {
   }
 }
 
-// Causes that no agreement could meet together.
+// Causes that no agreement could meet together. None of them could be dropped and leave a clash,
+// though the parties may have other clashes besides.
 pub data Clash { causes: List<Cause> }
 
 // The parties whose lists have a part in the clash, sorted by name.

@@ -1,6 +1,7 @@
 // Puts a table and a tally to the search as constraints, and puts its answer back into names.
 
 import ./constraints { Constraint, at_most_one, is_in, is_out, not_all }
+import ./minimal
 import ./outcomes { Agreement, Cause, Clash, Outcome, Reason }
 import ./parties { Tally }
 import ./search { Blame, Search, solve }
@@ -21,7 +22,7 @@ pub fn decide(table: Table, tally: Tally) -> Outcome {
   problem = Problem(table, tally)
   match solve(problem.options.size, problem.constraints) {
     :found(search) => :agreed(problem.agreement(table, tally, search))
-    :impossible(blamed) => :clash(problem.clash(Blame { constraints: blamed, picks: [] }))
+    :impossible(blamed) => :clash(problem.clash(Blame { constraints: blamed, picks: [] }, []))
   }
 }
 
@@ -38,7 +39,7 @@ fn Problem.new(table: Table, tally: Tally) -> Problem {
 
   for rank, standing in tally.ranked {
     if standing.insisting.is_empty() { continue }
-    problem.add(:insisted(standing.option, standing.insisting), not_all([is_out(rank)]))
+    problem.add(:insisted(standing.option, standing.insisting), must_have(rank))
   }
 
   problem
@@ -84,7 +85,7 @@ fn Problem.agreement(self, table: Table, tally: Tally, search: Search) -> Agreem
       } else if winner is some(by) {
         left_out[standing.option] = :outranked(by)
       } else {
-        left_out[standing.option] = :ruled_out(@clash(search.why_not(rank)))
+        left_out[standing.option] = :ruled_out(@clash(search.why_not(rank), [rank]))
       }
     }
   }
@@ -92,7 +93,13 @@ fn Problem.agreement(self, table: Table, tally: Tally, search: Search) -> Agreem
   Agreement(choice_of, left_out)
 }
 
-fn Problem.clash(self, blame: Blame) -> Clash {
-  picked = blame.picks.map(rank => Cause.picked(@options.key_at(rank)))
-  Clash { causes: blame.constraints.map(at => @causes[at]) + picked }
+// Words what's to blame, less whatever the clash would stand without. `wanted` has the option that
+// the clash keeps out, if it's about one.
+fn Problem.clash(self, blame: Blame, wanted: [Size]) -> Clash {
+  causes = blame.constraints.map(at => @causes[at])
+    + blame.picks.map(rank => Cause.picked(@options.key_at(rank)))
+  constraints = blame.constraints.map(at => @constraints[at]) + blame.picks.map(must_have)
+  Clash { causes: minimal.needed(constraints, wanted.map(must_have)).map(at => causes[at]) }
 }
+
+fn must_have(rank: Size) -> Constraint { not_all([is_out(rank)]) }

@@ -17,7 +17,7 @@ test "there's an agreement whenever one is possible, and it's the leader's best"
   }
 }
 
-test "every clash is real, and every option that's left out has a true reason" (seed: u64) {
+test "every clash and reason is true, is enough, and blames nothing needlessly" (seed: u64) {
   var rng = random.new(seed)
   for _ in 0..batch_size {
     world = random_world(edit rng)
@@ -51,6 +51,9 @@ fn check_reasons(world: World, agreement: Agreement) {
 fn check_clash(world: World, clash: Clash, picked: [Text], wanted: [Text]) {
   expect clash.causes.all(cause => model.is_true(world, cause, picked))
   expect not model.can_meet(world, clash.causes, wanted)
+  for spared in clash.causes {
+    expect model.can_meet(world, clash.causes.filter(cause => cause != spared), wanted)
+  }
 }
 
 test "the order that the lists arrived in changes nothing" (seed: u64) {
