@@ -1,0 +1,125 @@
+// Settles large and awkward tables, checks the outcomes, and prints how long each one took.
+
+import negotiate { Agreement, Choice, Clash, Outcome, Party, Rule, Table, settle }
+
+fn main() {
+  many_parties(1_000, 1_000)
+  many_extensions(10_000)
+  wide_choice(2_000)
+  wide_requirement(200)
+  long_chain(200)
+  late_dead_end(1_000)
+  too_few_channels(7)
+}
+
+fn many_parties(party_count: Size, option_count: Size) {
+  options = names("x", option_count)
+  parties = List.filled_by(party_count, at => {
+    Party("p{at}", options.filter(option => option != "x{2 * at}"))
+  })
+
+  table = Table([Choice.any_number("extensions", options)])
+  outcome = timed("{party_count} parties with {option_count} options", table, parties)
+  check(agreed(outcome).options().size == option_count / 2)
+}
+
+fn many_extensions(count: Size) {
+  rules = List.filled_by(count - 1, at => Rule.excludes("x{at}", "x{at + 1}"))
+  table = Table([Choice.any_number("extensions", names("x", count))], rules)
+  outcome = timed("{count} extensions that exclude their neighbors", table, [party(table)])
+  check(agreed(outcome).options() == List.filled_by(count / 2, at => "x{2 * at}"))
+}
+
+fn wide_choice(count: Size) {
+  table = Table([Choice.exactly_one("suite", names("s", count))])
+  last = "s{count - 1}"
+  outcome = timed("insisting on the last of {count}", table, [party(table, insists: [last])])
+  check(agreed(outcome).options() == [last])
+
+  apart = timed("none of {count} in common", table, [party(table), Party("p1", [])])
+  check(clashed(apart).causes.size == count + 1)
+}
+
+fn wide_requirement(count: Size) {
+  suites = names("s", count)
+  extensions = names("x", count)
+  table = Table(
+    [Choice.at_most_one("suite", suites), Choice.any_number("extensions", extensions)],
+    extensions.map(extension => Rule.requires(extension, suites)),
+  )
+
+  outcome = timed("{count} that each require one of {count}", table, [Party("p0", extensions)])
+  check(agreed(outcome).left_out.size == 2 * count)
+}
+
+fn long_chain(count: Size) {
+  rules = List.filled_by(count - 1, at => Rule.requires("x{at}", ["x{at + 1}"]))
+  table = Table([Choice.any_number("extensions", names("x", count))], rules)
+  outcome = timed("a broken chain of {count}", table, [Party("p0", names("x", count - 1))])
+  check(agreed(outcome).why_not("x0") is some(:ruled_out(clash)) and clash.rules() == rules)
+}
+
+// Every version but the last needs two things that don't go together, after many free choices.
+fn late_dead_end(count: Size) {
+  var choices: List<Choice> = [Choice.exactly_one("version", names("v", 100))]
+  for at in 0..count {
+    choices.push(Choice.exactly_one("c{at}", ["on{at}", "off{at}"]))
+  }
+
+  choices.push(Choice.any_number("late", ["a", "b", "c", "d"]))
+
+  var rules = List<Rule>()
+  for version in names("v", 99) {
+    rules.extend([:requires(version, ["a", "b"]), :requires(version, ["c", "d"])])
+  }
+
+  rules.extend([:excludes("a", "c"), :excludes("a", "d"), :excludes("b", "c"), :excludes("b", "d")])
+  table = Table(choices, rules)
+  outcome = timed("99 dead ends behind {count} choices", table, [party(table)])
+  check(agreed(outcome).chosen("version") == "v99")
+}
+
+// Each radio needs a channel of its own, and there's one too few. No search of this kind does well
+// on that, and its time grows severalfold with each radio.
+fn too_few_channels(radios: Size) {
+  channels = radios - 1
+  var choices = List<Choice>(), rules = List<Rule>()
+  for radio in 0..radios {
+    choices.push(Choice.exactly_one("r{radio}", names("r{radio}c", channels)))
+    for other in 0..radio {
+      for at in 0..channels { rules.push(:excludes("r{other}c{at}", "r{radio}c{at}")) }
+    }
+  }
+
+  table = Table(choices, rules)
+  outcome = timed("{radios} radios on {channels} channels", table, [party(table)])
+  check(clashed(outcome).rules() == rules)
+}
+
+fn names(prefix: Str, count: Size) -> List<Text> { List.filled_by(count, at => "{prefix}{at}") }
+
+// A party that supports the whole table.
+fn party(table: Table, insists: [Text] = []) -> Party {
+  Party("p0", table.choices.flat_map(choice => choice.options), insists: insists)
+}
+
+fn timed(title: Str, table: Table, parties: [Party]) -> Outcome {
+  start = Clock.monotonic()
+  outcome = settle(table, parties, "p0")
+  Console.print("{title}: {(Clock.monotonic() - start).ms()} ms")
+  outcome
+}
+
+fn agreed(outcome: Outcome) -> Agreement {
+  :agreed(agreement) = outcome else panic("they should agree")
+  agreement
+}
+
+fn clashed(outcome: Outcome) -> Clash {
+  :clash(clash) = outcome else panic("they should clash")
+  clash
+}
+
+fn check(is_right: Bool) {
+  if not is_right { panic("the last outcome is wrong") }
+}
