@@ -6,6 +6,9 @@ pub data Literal { option: Size, is_in: Bool }
 pub fn is_in(option: Size) -> Literal { Literal { option, is_in: true } }
 pub fn is_out(option: Size) -> Literal { Literal { option, is_in: false } }
 
+// Its position in a list that has two places for each option.
+pub fn Literal.slot(self) -> Size { 2 * @option + Int(@is_in) }
+
 // At most `limit` of the literals may hold. One that's listed twice counts twice.
 pub type Constraint { pub readonly literals: List<Literal>, pub readonly limit: Int }
 

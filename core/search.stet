@@ -68,8 +68,6 @@ pub fn Search.why_not(self, option: Size) -> Blame {
   Blame { constraints: @given_only(blame.constraints), picks: blame.picks }
 }
 
-fn slot(literal: Literal) -> Size { 2 * literal.option + Int(literal.is_in) }
-
 fn State.is_in(self) -> Bool? {
   match self {
     :open => none
@@ -82,7 +80,7 @@ fn Search.holds(self, literal: Literal) -> Bool { @states[literal.option].is_in(
 
 fn Search.add(edit self, take entry: Entry) {
   at = @entries.size
-  for literal in entry.constraint.literals { @entries_with[slot(literal)].push(at) }
+  for literal in entry.constraint.literals { @entries_with[literal.slot()].push(at) }
   entry.holding = entry.constraint.literals.count(literal => @holds(literal))
   if entry.holding >= entry.constraint.limit { @pending.push_back(at) }
   @entries.push(entry)
@@ -91,7 +89,7 @@ fn Search.add(edit self, take entry: Entry) {
 fn Search.set(edit self, option: Size, state: State) {
   @states[option] = state
   @trail.push(option)
-  for at in @entries_with[slot(Literal { option, is_in: @has(option) })] {
+  for at in @entries_with[Literal { option, is_in: @has(option) }.slot()] {
     edit entry = @entries[at]
     entry.holding += 1
     if entry.holding >= entry.constraint.limit { @pending.push_back(at) }
@@ -155,7 +153,7 @@ fn Search.back_up(edit self, take blame: Blame) -> Size {
   first_undone = @picks[kept_count]
   @picks.truncate(kept_count)
   while @trail.pop() is some(option) {
-    for at in @entries_with[slot(Literal { option, is_in: @has(option) })] {
+    for at in @entries_with[Literal { option, is_in: @has(option) }.slot()] {
       @entries[at].holding -= 1
     }
 

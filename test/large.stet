@@ -6,8 +6,8 @@ fn main() {
   many_parties(1_000, 1_000)
   many_extensions(10_000)
   wide_choice(2_000)
-  wide_requirement(200)
-  long_chain(200)
+  wide_requirement(500)
+  long_chain(1_000)
   late_dead_end(1_000)
   too_few_channels(7)
 }
