@@ -3,6 +3,7 @@
 
 pub module
 
+import ./core/checks
 import ./core/outcomes
 import ./core/parties as lists
 import ./core/problems
@@ -27,5 +28,41 @@ pub type Cause = outcomes.Cause
 // party named `leader`. An option is passed over only if no agreement could hold it along with
 // those that were picked before it. The parties may be in any order.
 pub fn settle(table: Table, parties: [Party], leader: Str) -> Outcome fails PartyError {
-  problems.decide(table, lists.tally(table, parties, leader))
+  // Nobody is given what they don't support, or denied what they insist on.
+  claim if succeeds and result is :agreed(agreement) {
+    every party in parties {
+      every option: Text {
+        (if agreement.has(option) { party.supports.has(option) })
+          and (if party.insists.has(option) { agreement.has(option) })
+      }
+    }
+  }
+
+  claim if succeeds and result is :agreed(agreement) { follows(agreement, table) }
+
+  outcome = problems.decide(table, lists.tally(table, parties, leader))
+  if outcome is :agreed(found) and not checks.is_acceptable(found, table, parties) {
+    panic("the search returned an agreement that isn't acceptable")
+  }
+
+  outcome
+}
+
+// The agreement has as many options of each choice as it should, and breaks no rule.
+pub spec fn follows(agreement: Agreement, table: Table) -> Bool {
+  (every choice in table.choices {
+    match choice.kind {
+      :exactly_one => choice.options.count(option => agreement.has(option)) == 1
+      :at_most_one => choice.options.count(option => agreement.has(option)) <= 1
+      :any_number => true
+    }
+  })
+    and every rule in table.rules {
+      match rule {
+        :requires(option, any_of) => if agreement.has(option) {
+          any other in any_of { agreement.has(other) }
+        }
+        :excludes(first, second) => not agreement.has(first) or not agreement.has(second)
+      }
+    }
 }

@@ -1,0 +1,34 @@
+// The last check on an agreement. It reads the table and the parties' own lists, and shares nothing
+// with the tally or the search.
+
+import ./outcomes { Agreement }
+import ./parties { Party }
+import ./tables { Choice, Rule, Table }
+
+pub fn is_acceptable(agreement: Agreement, table: Table, parties: [Party]) -> Bool {
+  options = agreement.options()
+  options.all(option => table.declares(option))
+    and parties.all(party => {
+      options.all(option => party.supports.has(option))
+        and party.insists.all(option => agreement.has(option))
+    })
+    and table.choices.all(choice => fits(agreement, choice))
+    and table.rules.all(rule => obeys(agreement, rule))
+}
+
+fn fits(agreement: Agreement, choice: Choice) -> Bool {
+  count = choice.options.count(option => agreement.has(option))
+  match choice.kind {
+    :exactly_one => count == 1
+    :at_most_one => count <= 1
+    :any_number => true
+  }
+}
+
+fn obeys(agreement: Agreement, rule: Rule) -> Bool {
+  match rule {
+    :requires(option, any_of) =>
+      not agreement.has(option) or any_of.any(each => agreement.has(each))
+    :excludes(first, second) => not (agreement.has(first) and agreement.has(second))
+  }
+}
