@@ -31,11 +31,17 @@ internal fn Agreement.new(
 pub fn Agreement.has(self, option: Str) -> Bool { @choice_of.has(option) }
 
 // Every option that the agreement holds, in the order that they were settled.
-pub fn Agreement.options(self) -> List<Text> { @choice_of.keys() }
+pub fn Agreement.options(self) -> List<Text> {
+  claim every option: Text { result.has(option) == @has(option) }
+
+  @choice_of.keys()
+}
 
 // The option that a choice was settled on, if any. Of a choice that took several, this is the one
 // that was settled first.
 pub fn Agreement.chosen(self, choice: Str) -> Text? {
+  claim if result is some(option) { @has(option) }
+
   for option, name in @choice_of {
     if name == choice { return option }
   }

@@ -1,5 +1,7 @@
 // What each party lists, and the tally of those lists that the rest of the package works from.
 
+part proofs/parties
+
 import ./tables { Table }
 
 // Any of the lists may have names that the table doesn't declare. Those are ignored, unless the
@@ -14,6 +16,9 @@ pub fn Party.new(
   take prefers: List<Text> = [],
   insists: [Text] = [],
 ) -> Party {
+  claim every option: Text { result.supports.has(option) == supports.has(option) }
+  claim every option: Text { result.insists.has(option) == insists.has(option) }
+
   Party { name, supports: Set.of(supports), prefers, insists: Set.of(insists) }
 }
 
@@ -31,48 +36,100 @@ PartyError is Shown {
 // Who doesn't support an option, and who insists on it. The names are sorted.
 pub data Standing { option: Text, lacking: List<Text>, insisting: List<Text> }
 
+// An option that the table doesn't declare, and who insists on it.
+pub data Unknown { option: Text, insisting: List<Text> }
+
 // All that matters about the parties' lists. It keeps no trace of the order that they arrived in,
 // or of unknown options that nobody insists on, so nothing that's computed from it can either.
 pub data Tally {
   ranked: List<Standing>,  // The declared options, in the order that they're settled.
-  unknown: Standing?,      // The first by name of the undeclared options that someone insists on.
+  unknown: Unknown?,       // The first by name of the undeclared options that someone insists on.
 }
 
 pub fn tally(table: Table, parties: [Party], leader: Str) -> Tally fails PartyError {
-  by_name = parties.sorted_by(party => party.name[..])
+  tally_in_order(table, by_name(parties), leader)
+}
+
+fn by_name(parties: [Party]) -> List<Party> fails PartyError {
+  claim succeeds == parties.all_distinct(party => party.name)
+  claim if succeeds { is_permutation(result, parties) }
+  claim if succeeds { result.strictly_sorted((a, b) => a.name < b.name) }
+
+  sorted = parties.sorted_by(party => party.name[..])
 
   // With two of a name, which one leads or is blamed would depend on which arrived first.
-  for at in 1..by_name.size {
-    if by_name[at - 1].name == by_name[at].name { fail :duplicate_party(by_name[at].name) }
+  for at in 1..sorted.size {
+    if sorted[at - 1].name == sorted[at].name { fail :duplicate_party(sorted[at].name) }
   }
 
-  leading = by_name.first_where(party => party.name == leader) else fail :unknown_leader(leader)
+  sorted
+}
+
+fn tally_in_order(table: Table, parties: [Party], leader: Str) -> Tally fails PartyError {
+  leading = parties.first_where(party => party.name == leader) else fail :unknown_leader(leader)
+  prefers = leading.prefers.filter(option => table.declares(option))
   Tally {
-    ranked: ranking(table, leading.prefers).map(option => standing(by_name, option)),
-    unknown: first_unknown(table, by_name).map(option => standing(by_name, option)),
+    ranked: ranking(table, prefers).map(option => standing(parties, option)),
+    unknown: first_unknown(table, parties)
+      .map(option => Unknown { option, insisting: insisting(parties, option) }),
   }
 }
 
 // Lists the options a choice at a time. Within a choice, those that the leader prefers come first,
 // and the rest follow in the table's order.
 fn ranking(table: Table, prefers: [Text]) -> List<Text> {
-  preferred = Set.of(prefers.filter(option => table.declares(option)))
+  claim every option in result { table.declares(option) }
+
+  preferred = Set.of(prefers)
   table.choices.flat_map(choice => {
     choice.options.sorted_by(option => preferred.position(option) else preferred.size)
   })
 }
 
 fn standing(parties: [Party], option: Str) -> Standing {
-  var lacking = List<Text>(), insisting = List<Text>()
-  for party in parties {
-    if not party.supports.has(option) { lacking.push(party.name) }
-    if party.insists.has(option) { insisting.push(party.name) }
-  }
+  Standing { option, lacking: lacking(parties, option), insisting: insisting(parties, option) }
+}
 
-  Standing { option, lacking, insisting }
+fn lacking(parties: [Party], option: Str) -> List<Text> {
+  claim result == names_lacking(parties, option)
+
+  parties.filter_map(party => if party.supports.has(option) { none } else { party.name })
+}
+
+fn insisting(parties: [Party], option: Str) -> List<Text> {
+  claim result == names_insisting(parties, option)
+
+  parties.filter_map(party => if party.insists.has(option) { party.name } else { none })
 }
 
 fn first_unknown(table: Table, parties: [Party]) -> Text? {
+  claim if result is some(first) { is_unknown(table, parties, first) }
+  claim every option: Text {
+    if is_unknown(table, parties, option) { result is some(first) and first <= option }
+  }
+
   insisted = parties.flat_map(party => party.insists.keys())
   insisted.filter(option => not table.declares(option)).min()
+}
+
+// Two versions of one party's lists, which differ at most in the order of what it supports and
+// insists on, and in optional names that the table doesn't declare.
+pub spec fn are_alike(table: Table, a: Party, b: Party) -> Bool {
+  a.name == b.name
+    and (every option: Text { a.insists.has(option) == b.insists.has(option) })
+    and (every option: Text {
+      if table.declares(option) { a.supports.has(option) == b.supports.has(option) }
+    })
+    and a.prefers.filter(option => table.declares(option))
+      == b.prefers.filter(option => table.declares(option))
+}
+
+// Each party of one group is in the other too, in any position, with lists that are alike.
+pub spec fn are_same_parties(table: Table, a: [Party], b: [Party]) -> Bool {
+  (every p in a {
+    any q in b { are_alike(table, p, q) }
+  })
+    and every q in b {
+      any p in a { are_alike(table, p, q) }
+    }
 }

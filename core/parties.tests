@@ -35,8 +35,7 @@ test "the tally names who lacks each option and who insists on it, in order of n
 
 test "the tally notes the first unknown option that anyone insists on" {
   parties = [Party("ann", ["y"], insists: ["z", "v1"]), Party("bo", ["y"], insists: ["z", "y"])]
-  expect tally(sample_table(), parties, "ann").unknown
-    == Standing { option: "y", lacking: [], insisting: ["bo"] }
+  expect tally(sample_table(), parties, "ann").unknown == Unknown { option: "y", insisting: ["bo"] }
 }
 
 test "the parties need different names, and one of them has to lead" {

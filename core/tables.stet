@@ -63,15 +63,28 @@ pub type Table {
   pub readonly rules: List<Rule>,
   declared: Set<Text>,
 }
+  claim every option: Text { @declared.has(option) == is_listed(@choices, option) }
+
+pub spec fn is_listed(choices: [Choice], option: Str) -> Bool {
+  any choice in choices { choice.options.has(option) }
+}
 
 // The choices are settled in the order given. Rules and parties refer to an option by its name
 // alone, so no two options may have the same name, even in different choices.
 pub fn Table.new(take choices: List<Choice>, take rules: List<Rule> = []) -> Table
     fails TableError {
+  claim if succeeds { result.choices == old choices and result.rules == old rules }
+
   var choice_names = Set<Text>(), declared = Set<Text>()
-  for choice in choices {
+  for at, choice in choices {
+    invariant every name: Text { declared.has(name) == is_listed(choices[..at], name) }
+
     if not choice_names.add(choice.name) { fail TableError.duplicate_choice(choice.name) }
-    for option in choice.options {
+    for place, option in choice.options {
+      invariant every name: Text {
+        declared.has(name) == (is_listed(choices[..at], name) or choice.options[..place].has(name))
+      }
+
       if not declared.add(option) { fail TableError.duplicate_option(option) }
     }
   }
@@ -86,4 +99,8 @@ pub fn Table.new(take choices: List<Choice>, take rules: List<Rule> = []) -> Tab
   Table { choices, rules, declared }
 }
 
-pub fn Table.declares(self, option: Str) -> Bool { @declared.has(option) }
+pub fn Table.declares(self, option: Str) -> Bool {
+  claim result == is_listed(@choices, option)
+
+  @declared.has(option)
+}

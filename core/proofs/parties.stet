@@ -1,0 +1,78 @@
+// Why the tally keeps no trace of the order of the lists, or of unknown optional names.
+
+part of parties
+
+pub proof fn same_tally(table: Table, a: [Party], b: [Party], leader: Str) {
+  require are_same_parties(table, a, b)
+  claim if tally(table, a, leader) returns first and tally(table, b, leader) returns second {
+    identical(first, second)
+  }
+
+  if by_name(a) returns x and by_name(b) returns y {
+    prove are_same_parties(table, x, y)
+    sorting_lines_up(table, x, y)
+    same_tally_in_order(table, x, y, leader)
+  }
+}
+
+spec fn line_up(table: Table, a: [Party], b: [Party]) -> Bool {
+  a.size == b.size and every at in 0..a.size { are_alike(table, a[at], b[at]) }
+}
+
+proof fn sorting_lines_up(table: Table, a: [Party], b: [Party]) {
+  require are_same_parties(table, a, b)
+  require a.strictly_sorted((p, q) => p.name < q.name), b.strictly_sorted((p, q) => p.name < q.name)
+  claim line_up(table, a, b)
+
+  same_members_sorted(a.map(party => party.name), b.map(party => party.name), (x, y) => x < y)
+}
+
+proof fn same_tally_in_order(table: Table, a: [Party], b: [Party], leader: Str) {
+  require line_up(table, a, b)
+  claim if tally_in_order(table, a, leader) returns first
+      and tally_in_order(table, b, leader) returns second {
+    identical(first, second)
+  }
+
+  same_first_unknown(table, a, b)
+  prove every option: Text { names_insisting(a, option) == names_insisting(b, option) } by {
+    same_names(table, a, b, option)
+  }
+
+  prove every option: Text {
+    if table.declares(option) { names_lacking(a, option) == names_lacking(b, option) }
+  } by {
+    same_names(table, a, b, option)
+  }
+}
+
+proof fn same_first_unknown(table: Table, a: [Party], b: [Party]) {
+  require line_up(table, a, b)
+  claim first_unknown(table, a) == first_unknown(table, b)
+
+  prove every option: Text { is_unknown(table, a, option) == is_unknown(table, b, option) }
+}
+
+spec fn is_unknown(table: Table, parties: [Party], option: Str) -> Bool {
+  not table.declares(option) and any party in parties { party.insists.has(option) }
+}
+
+spec fn names_lacking(parties: [Party], option: Str) -> [Text] {
+  last = parties.last() else return []
+  before = names_lacking(parties[..parties.size - 1], option)
+  if last.supports.has(option) { before } else { before + [last.name] }
+}
+
+spec fn names_insisting(parties: [Party], option: Str) -> [Text] {
+  last = parties.last() else return []
+  before = names_insisting(parties[..parties.size - 1], option)
+  if last.insists.has(option) { before + [last.name] } else { before }
+}
+
+proof fn same_names(table: Table, a: [Party], b: [Party], option: Text) {
+  require line_up(table, a, b)
+  claim names_insisting(a, option) == names_insisting(b, option)
+  claim if table.declares(option) { names_lacking(a, option) == names_lacking(b, option) }
+
+  if a.size > 0 { same_names(table, a[..a.size - 1], b[..b.size - 1], option) }
+}
