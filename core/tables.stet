@@ -77,8 +77,6 @@ pub fn Table.new(take choices: List<Choice>, take rules: List<Rule> = []) -> Tab
 
   var choice_names = Set<Text>(), declared = Set<Text>()
   for at, choice in choices {
-    invariant every name: Text { declared.has(name) == is_listed(choices[..at], name) }
-
     if not choice_names.add(choice.name) { fail TableError.duplicate_choice(choice.name) }
     for place, option in choice.options {
       invariant every name: Text {

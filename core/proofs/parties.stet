@@ -9,7 +9,6 @@ pub proof fn same_tally(table: Table, a: [Party], b: [Party], leader: Str) {
   }
 
   if by_name(a) returns x and by_name(b) returns y {
-    prove are_same_parties(table, x, y)
     sorting_lines_up(table, x, y)
     same_tally_in_order(table, x, y, leader)
   }
@@ -39,6 +38,7 @@ proof fn same_tally_in_order(table: Table, a: [Party], b: [Party], leader: Str) 
     same_names(table, a, b, option)
   }
 
+  // The groups may differ in who lacks an undeclared option, but the ranking has none of those.
   prove every option: Text {
     if table.declares(option) { names_lacking(a, option) == names_lacking(b, option) }
   } by {
@@ -49,8 +49,6 @@ proof fn same_tally_in_order(table: Table, a: [Party], b: [Party], leader: Str) 
 proof fn same_first_unknown(table: Table, a: [Party], b: [Party]) {
   require line_up(table, a, b)
   claim first_unknown(table, a) == first_unknown(table, b)
-
-  prove every option: Text { is_unknown(table, a, option) == is_unknown(table, b, option) }
 }
 
 spec fn is_unknown(table: Table, parties: [Party], option: Str) -> Bool {
