@@ -77,9 +77,10 @@ fn Trial.flip(edit self, option: Size) {
 // options often gives a set that breaks only another, which saves a search for that one too. This
 // is known as model rotation.
 fn Trial.mark_needed(edit self, constraints: [Constraint], edit is_needed: [Bool]) {
-  var flips = List<Size>()
+  // It may pass through constraints that were marked before, since they can lead to others.
+  var flips = List<Size>(), visited = Set<Size>()
   loop {
-    if @broken.size == 1 and not is_needed[@broken.key_at(0)] {
+    if @broken.size == 1 and visited.add(@broken.key_at(0)) {
       at = @broken.key_at(0)
       is_needed[at] = true
 
