@@ -12,3 +12,12 @@
 4. We all compute the same outcome from the same lists, in whatever order they arrived.
 5. An optional extension that's unknown never changes the agreement.
 6. Every option that's left out has a true reason, and a clash names only parties and rules that have a part in it.
+
+## Other rules
+- Names are compared byte for byte, so `V1` and `v1` are different options.
+- If the leader lists an option twice among its preferences, the first place counts. Preferring an option that the leader doesn't support has no effect.
+- A second party with the same name is refused even if its lists are the same, so a caller has to drop repeated messages.
+- If there are several clashes, one is reported, and it needn't be the shortest. Insisting on an undeclared option is reported before any other, and of several such options, the first by name.
+- A cause names every party that lacks its option, or every party that insists on it.
+- A clash lists its causes in this order: what's unsupported or unknown, the limits of choices, rules, what's insisted on, and earlier picks.
+- A table may have a choice with no options, an option that excludes itself, or one that requires one of none. Each means what it says: the first is a clash if the choice needs an option, and the other two rule the option out.
