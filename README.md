@@ -70,6 +70,6 @@ A name that the table doesn't declare is ignored, unless a party insists on it, 
 - An extension that a newer table adds, and that some party lacks, changes none of the agreed options.
 
 ## Speed
-A table of 150 options and 150 rules settles in about 0.1 ms. 10,000 extensions take about 10 ms, and 1,000 parties with 1,000 options each take about 0.2 s. test/large.stet times large and awkward tables.
+A table of 140 options and 150 rules settles in about 0.1 ms. 10,000 extensions take about 10 ms, and 1,000 parties with 1,000 options each take about 0.2 s. test/large.stet times large and awkward tables.
 
-Rules of this kind can express puzzles that take exponential time, and `settle` has no time limit. Showing that 8 choices can't each have a different one of 7 values takes 2 s, and 9 take minutes. The worst of 20 random tables with 50 choices and 800 rules took 18 s. Parties can't add rules, but if your table is that tangled, or comes from someone you don't trust, call `settle` inside `tasks.isolated` with a CPU limit.
+Rules of this kind can express puzzles that take exponential time, and `settle` has no time limit. Showing that 8 choices can't each have a different one of 7 values takes 2 s, and with 9 it takes over three minutes. The worst of 20 random tables with 50 choices and 800 rules took 18 s. Parties can't add rules, but if your table is that tangled, or comes from someone you don't trust, call `settle` inside `tasks.isolated` with a CPU limit.
