@@ -65,7 +65,7 @@ pub fn lacking(world: World, option: Str) -> List<Text> {
   world.parties.filter(party => not party.supports.has(option)).map(party => party.name).sorted()
 }
 
-fn insisting(world: World, option: Str) -> List<Text> {
+pub fn insisting(world: World, option: Str) -> List<Text> {
   world.parties.filter(party => party.insists.has(option)).map(party => party.name).sorted()
 }
 
@@ -95,7 +95,7 @@ pub fn can_meet(world: World, causes: [Cause], wanted: [Text]) -> Bool {
   })
 }
 
-fn meets(world: World, set: [Text], cause: Cause) -> Bool {
+pub fn meets(world: World, set: [Text], cause: Cause) -> Bool {
   match cause {
     :unsupported(option, _) | :unknown(option) => not set.has(option)
     :needs_one(name) => world.choice(name).options.any(option => set.has(option))

@@ -1,9 +1,10 @@
 // The rules in NOTES.md, tried on random negotiations.
 
-import negotiate { Agreement, Choice, Clash, Outcome }
+import negotiate { Agreement, Cause, Choice, Clash, Outcome }
 import random
+import ./mending
 import ./model
-import ./worlds { World, batch_size, one_of, random_world, some_of }
+import ./worlds { World, batch_size, one_of, random_world, some_of, tangled_world }
 
 fn options_of(outcome: Outcome) -> List<Text>? {
   if outcome is :agreed(agreement) { agreement.options() } else { none }
@@ -19,16 +20,34 @@ test "there's an agreement whenever one is possible, and it's the leader's best"
 
 test "every clash and reason is true, is enough, and blames nothing needlessly" (seed: u64) {
   var rng = random.new(seed)
-  for _ in 0..batch_size {
-    world = random_world(edit rng)
-    match world.outcome() {
-      :clash(clash) => check_clash(world, clash, [], [])
-      :agreed(agreement) => check_reasons(world, agreement)
-    }
+  for _ in 0..batch_size { check_explanations(random_world(edit rng), model.can_meet) }
+}
+
+test "the two models find the same agreements" (seed: u64) {
+  var rng = random.new(seed)
+  world = random_world(edit rng)
+  expect mending.best_agreement(world) == model.best_agreement(world)
+}
+
+test "a tangled table gets the leader's best agreement, if it has any" (seed: u64) {
+  var rng = random.new(seed)
+  world = tangled_world(edit rng)
+  expect options_of(world.outcome()) == mending.best_agreement(world)
+}
+
+test "a tangled table's clashes and reasons are true, enough and needed" (seed: u64) {
+  var rng = random.new(seed)
+  check_explanations(tangled_world(edit rng), mending.can_meet)
+}
+
+fn check_explanations(world: World, can_meet: fn(World, [Cause], [Text]) -> Bool) {
+  match world.outcome() {
+    :clash(clash) => check_clash(world, clash, [], [], can_meet)
+    :agreed(agreement) => check_reasons(world, agreement, can_meet)
   }
 }
 
-fn check_reasons(world: World, agreement: Agreement) {
+fn check_reasons(world: World, agreement: Agreement, can_meet: fn(World, [Cause], [Text]) -> Bool) {
   turns = model.turns(world)
   expect agreement.left_out.keys() == turns.filter(option => not agreement.has(option))
   for at, option in turns {
@@ -43,16 +62,22 @@ fn check_reasons(world: World, agreement: Agreement) {
       expect reason == :outranked(winner)
     } else {
       :ruled_out(clash) = reason else panic("{option} was left out because {reason}")
-      check_clash(world, clash, picked, [option])
+      check_clash(world, clash, picked, [option], can_meet)
     }
   }
 }
 
-fn check_clash(world: World, clash: Clash, picked: [Text], wanted: [Text]) {
+fn check_clash(
+  world: World,
+  clash: Clash,
+  picked: [Text],
+  wanted: [Text],
+  can_meet: fn(World, [Cause], [Text]) -> Bool,
+) {
   expect clash.causes.all(cause => model.is_true(world, cause, picked))
-  expect not model.can_meet(world, clash.causes, wanted)
+  expect not can_meet(world, clash.causes, wanted)
   for spared in clash.causes {
-    expect model.can_meet(world, clash.causes.filter(cause => cause != spared), wanted)
+    expect can_meet(world, clash.causes.filter(cause => cause != spared), wanted)
   }
 }
 
@@ -113,4 +138,23 @@ test "the random worlds have plenty of both outcomes" {
   }
 
   expect 60 <= agreed <= 140
+}
+
+// It can only be found by trying the options of three choices or more.
+fn spans_several_choices(clash: Clash) -> Bool {
+  clash.causes.count(cause => cause is :needs_one(_)) >= 3
+}
+
+test "the tangled worlds have plenty of clashes and reasons that span several choices" {
+  var rng = random.new(1), clashes = 0, reasons = 0
+  for _ in 0..100 {
+    match tangled_world(edit rng).outcome() {
+      :clash(clash) => clashes += Int(spans_several_choices(clash))
+      :agreed(agreement) => for _, reason in agreement.left_out {
+        reasons += Int(reason is :ruled_out(clash) and spans_several_choices(clash))
+      }
+    }
+  }
+
+  expect clashes >= 20 and reasons >= 50
 }

@@ -1,4 +1,4 @@
-// Small random negotiations.
+// Random negotiations, both small and tangled.
 
 import negotiate { Choice, Kind, Outcome, Party, Rule, Table, settle }
 import random { Rng }
@@ -34,15 +34,46 @@ pub fn random_world(edit rng: Rng) -> World {
   var rules = List<Rule>()
   for _ in 0..rng.below(options.size + 2) { rules.push(random_rule(edit rng, options)) }
 
+  parties = random_parties(edit rng, options, supporting: 0.95, insisting: 0.06)
+  World { choices, rules, leader: one_of(edit rng, parties).name, parties }
+}
+
+// It has 21 to 40 options in 7 to 10 choices. No rule settles much by itself, so a bad pick often
+// only shows several choices later.
+pub fn tangled_world(edit rng: Rng) -> World {
+  var choices = List<Choice>(), options = List<Text>()
+  for number in 0..rng.between(7, 10) {
+    names = List.filled_by(rng.between(3, 4), at => "o{options.size + at}")
+    kind = if rng.chance(0.8) { Kind.exactly_one } else { one_of(edit rng, Kind.all) }
+    choices.push(Choice { name: "c{number}", kind, options: names })
+    options.extend(names)
+  }
+
+  var rules = List<Rule>()
+  for _ in 0..rng.between(3 * options.size, 5 * options.size) {
+    names = some_of(edit rng, options, 1.0)
+    if rng.chance(0.9) {
+      rules.push(:excludes(names[0], names[1]))
+    } else {
+      rules.push(:requires(names[0], names[1..rng.between(3, 6)]))
+    }
+  }
+
+  parties = random_parties(edit rng, options, supporting: 0.99, insisting: 0.003)
+  World { choices, rules, leader: one_of(edit rng, parties).name, parties }
+}
+
+// `supporting` and `insisting` are the chances that a party does so for each option.
+fn random_parties(edit rng: Rng, options: [Text], supporting: F64, insisting: F64) -> List<Party> {
   var parties = List<Party>()
   for name in ["cy", "ann", "di", "bo"][..rng.between(1, 4)] {
-    supports = some_of(edit rng, options, 0.95)
+    supports = some_of(edit rng, options, supporting)
     prefers = some_of(edit rng, options + options, 0.3)
-    insists = some_of(edit rng, options, 0.06) + some_of(edit rng, ["warp", "weft"], 0.01)
+    insists = some_of(edit rng, options, insisting) + some_of(edit rng, ["warp", "weft"], 0.01)
     parties.push(Party(name, supports, prefers, insists))
   }
 
-  World { choices, rules, leader: one_of(edit rng, parties).name, parties }
+  parties
 }
 
 // A rule may name one option twice.
