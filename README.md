@@ -56,6 +56,8 @@ Choices are settled in the order that they're declared. Within one, the options 
 
 A name that the table doesn't declare is ignored, unless a party insists on it, which is a clash. A clash is cut down until every cause in it is needed.
 
+Say that a newer table only adds extensions and rules that name them, that each of those is lacked by some party, and that nobody insists on one. A clash then stays a clash. An agreement keeps exactly the same options, unless a new rule makes one of them require a new extension, with no agreed option as an alternative. In that case it always changes, or becomes a clash: if tls13 now requires ech, which one party lacks, they fall back to tls12.
+
 ## What's proved, checked and tested
 **Proved,** for every call that returns:
 - The outcome, with its explanations, is the same in whatever order the parties are given, and in whatever order each lists what it supports and insists on.
@@ -67,7 +69,7 @@ A name that the table doesn't declare is ignored, unless a party insists on it, 
 **Only tested,** on random small tables, mostly against a model that tries every set of options:
 - That check never fails, an agreement is found whenever one exists, and it's the leader's best.
 - Every reason and clash is true, is enough to explain the outcome, and has no cause to spare.
-- An extension that a newer table adds, and that some party lacks, changes none of the agreed options.
+- The rule above about a newer table's extensions.
 
 ## Speed
 A table of 140 options and 150 rules settles in about 0.1 ms. 10,000 extensions take about 10 ms, and 1,000 parties with 1,000 options each take about 0.2 s. test/large.stet times large and awkward tables.

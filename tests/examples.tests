@@ -151,3 +151,31 @@ test "insisting on an unknown option is a clash, even if everyone supports it" {
   clash = clash_of([Party("ann", everything + ["warp"], insists: ["warp"])])
   expect "{clash}" == "warp isn't in the table; ann insists on warp"
 }
+
+// Both parties support both versions and grease, and only ann has heard of ech.
+fn handshake(extensions: [Text], rules: [Rule]) -> Text {
+  table = Table(
+    [
+      Choice.exactly_one("version", ["tls13", "tls12"]),
+      Choice.any_number("extensions", extensions),
+    ],
+    rules,
+  )
+  common: List<Text> = ["tls13", "tls12", "grease"]
+  "{settle(table, [Party("ann", common + ["ech"]), Party("bo", common)], "ann")}"
+}
+
+test "a new extension that one party lacks only matters if an agreed option can't do without it" {
+  expect handshake([], []) == "agreed on tls13"
+  expect handshake(["ech"], []) == "agreed on tls13"
+  expect handshake(["ech"], [:requires("ech", ["tls12"])]) == "agreed on tls13"
+  expect handshake(["ech"], [:excludes("ech", "tls13")]) == "agreed on tls13"
+  expect handshake(["ech"], [:requires("tls12", ["ech"])]) == "agreed on tls13"
+  expect handshake(["ech", "grease"], [:requires("tls13", ["ech", "grease"])])
+    == "agreed on tls13, grease"
+
+  expect handshake(["ech"], [:requires("tls13", ["ech"])]) == "agreed on tls12"
+  expect handshake(["ech"], [:requires("tls13", ["ech"]), :requires("tls12", ["ech"])])
+    == "no agreement: bo doesn't support ech; version needs an option; "
+      + "tls13 requires ech; tls12 requires ech"
+}

@@ -1,10 +1,12 @@
 // The rules in NOTES.md, tried on random negotiations.
 
-import negotiate { Agreement, Cause, Choice, Clash, Outcome }
+import negotiate { Agreement, Cause, Choice, Clash, Outcome, Rule }
 import random
 import ./mending
 import ./model
-import ./worlds { World, batch_size, one_of, random_world, some_of, tangled_world }
+import ./worlds {
+  World, batch_size, extensions, one_of, random_world, some_of, tangled_world, with_extensions,
+}
 
 fn options_of(outcome: Outcome) -> List<Text>? {
   if outcome is :agreed(agreement) { agreement.options() } else { none }
@@ -113,7 +115,7 @@ test "optional names that the table doesn't declare change nothing" (seed: u64) 
   }
 }
 
-test "a newer table's extension that one party lacks changes no option" (seed: u64) {
+test "a new extension that one party lacks, and nothing requires, changes no option" (seed: u64) {
   var rng = random.new(seed)
   for _ in 0..batch_size {
     var world = random_world(edit rng)
@@ -129,6 +131,45 @@ test "a newer table's extension that one party lacks changes no option" (seed: u
 
     expect options_of(world.outcome()) == before
   }
+}
+
+// Whether a rule makes one of the agreed options require one of the added ones, and gives it no
+// agreed option as an alternative.
+fn depends_on_added(agreed: [Text], added: [Text], rules: [Rule]) -> Bool {
+  rules.any(rule => {
+    rule is :requires(option, any_of)
+      and agreed.has(option)
+      and any_of.any(other => added.has(other))
+      and not any_of.any(other => agreed.has(other))
+  })
+}
+
+test "new extensions that a party lacks matter just when an agreed option needs one" (seed: u64) {
+  var rng = random.new(seed)
+  for _ in 0..batch_size {
+    older = if rng.chance(0.8) { random_world(edit rng) } else { tangled_world(edit rng) }
+    newer = with_extensions(edit rng, older)
+    before = options_of(older.outcome())
+    after = options_of(newer.outcome())
+    if before is some(agreed) and depends_on_added(agreed, extensions, newer.rules) {
+      expect after != before
+      expect after == mending.best_agreement(newer)
+    } else {
+      expect after == before
+    }
+  }
+}
+
+test "the new extensions often change an agreement, and often don't" {
+  var rng = random.new(1), changed = 0, kept = 0
+  for _ in 0..200 {
+    older = random_world(edit rng)
+    before = options_of(older.outcome()) else continue
+    after = options_of(with_extensions(edit rng, older).outcome())
+    if after == before { kept += 1 } else { changed += 1 }
+  }
+
+  expect changed >= 20 and kept >= 20
 }
 
 test "the random worlds have plenty of both outcomes" {

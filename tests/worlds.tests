@@ -76,6 +76,56 @@ fn random_parties(edit rng: Rng, options: [Text], supporting: F64, insisting: F6
   parties
 }
 
+pub const extensions: List<Text> = ["x0", "x1", "x2"]
+
+// The same world under a newer table, which adds the extensions and some rules about them. Each is
+// lacked by at least one party, and may join any choice, at any place.
+pub fn with_extensions(edit rng: Rng, older: World) -> World {
+  var world = older
+  kind = one_of(edit rng, [Kind.any_number, :at_most_one])
+  world.choices.insert(rng.below(world.choices.size + 1), Choice {
+    name: "newer",
+    kind,
+    options: [],
+  })
+
+  for extension in extensions {
+    edit choice = world.choices[rng.below(world.choices.size)]
+    choice.options.insert(rng.below(choice.options.size + 1), extension)
+
+    unaware = rng.below(world.parties.size)
+    for at, edit party in world.parties {
+      if at == unaware or rng.chance(0.2) { continue }
+      party.supports.add(extension)
+      party.prefers.insert(rng.below(party.prefers.size + 1), extension)
+    }
+
+    // An older rule may gain it as one more alternative.
+    for edit rule in world.rules {
+      if edit rule is :requires(_, any_of) and rng.chance(0.2) { any_of.push(extension) }
+    }
+
+    for _ in 0..rng.below(3) {
+      rule = rule_about(edit rng, extension, world.options())
+      world.rules.insert(rng.below(world.rules.size + 1), rule)
+    }
+  }
+
+  world
+}
+
+// The extension may be in any of a rule's places.
+fn rule_about(edit rng: Rng, extension: Text, options: [Text]) -> Rule {
+  other = one_of(edit rng, options)
+  match rng.below(6) {
+    0 => :excludes(extension, other)
+    1 => :excludes(other, extension)
+    2 => :requires(extension, [other])
+    3 => :requires(other, [one_of(edit rng, options), extension])
+    else => :requires(other, [extension])
+  }
+}
+
 // A rule may name one option twice.
 fn random_rule(edit rng: Rng, options: [Text]) -> Rule {
   first = one_of(edit rng, options)
