@@ -2,7 +2,8 @@
 
 part proofs/parties
 
-import ./tables { Table }
+import ./meaning { are_insisting, are_lacking, comes_before, is_preferred, ranks_higher }
+import ./tables { Choice, Table, is_listed }
 
 // Any of the lists may have names that the table doesn't declare. Those are ignored, unless the
 // party insists on them.
@@ -46,7 +47,40 @@ pub data Tally {
   unknown: Unknown?,       // The first by name of the undeclared options that someone insists on.
 }
 
+// It ranks each of the table's options once, and no others.
+pub spec fn Tally.covers(self, table: Table) -> Bool {
+  @ranked.all_distinct(standing => standing.option) and every option: Text {
+    table.declares(option) == any standing in @ranked { standing.option == option }
+  }
+}
+
+pub spec fn Tally.is_true_of(self, table: Table, parties: [Party]) -> Bool {
+  (every standing in @ranked {
+    are_lacking(parties, standing.option, standing.lacking)
+      and are_insisting(parties, standing.option, standing.insisting)
+  })
+    and if @unknown is some(unknown) {
+      is_unknown(table, parties, unknown.option)
+        and are_insisting(parties, unknown.option, unknown.insisting)
+    } else {
+      every option: Text { not is_unknown(table, parties, option) }
+    }
+}
+
+pub spec fn Tally.is_ranked_by(self, table: Table, prefers: [Text]) -> Bool {
+  every later in 0..@ranked.size {
+    every earlier in 0..later {
+      comes_before(table.choices, prefers, @ranked[earlier].option, @ranked[later].option)
+    }
+  }
+}
+
 pub fn tally(table: Table, parties: [Party], leader: Str) -> Tally fails PartyError {
+  claim if succeeds { result.covers(table) and result.is_true_of(table, parties) }
+  claim every party in parties {
+    if succeeds and party.name == leader { result.is_ranked_by(table, party.prefers) }
+  }
+
   tally_in_order(table, by_name(parties), leader)
 }
 
@@ -66,8 +100,25 @@ fn by_name(parties: [Party]) -> List<Party> fails PartyError {
 }
 
 fn tally_in_order(table: Table, parties: [Party], leader: Str) -> Tally fails PartyError {
+  claim if succeeds { result.covers(table) and result.is_true_of(table, parties) }
+  claim if succeeds {
+    any party in parties {
+      party.name == leader and result.is_ranked_by(table, party.prefers)
+    }
+  }
+
   leading = parties.first_where(party => party.name == leader) else fail :unknown_leader(leader)
   prefers = leading.prefers.filter(option => table.declares(option))
+  prove every a: Text {
+    every b: Text {
+      if table.declares(a) and table.declares(b) {
+        is_preferred(prefers, a, b) == is_preferred(leading.prefers, a, b)
+      }
+    }
+  } by {
+    filter_keeps_preference(table, leading.prefers, a, b)
+  }
+
   Tally {
     ranked: ranking(table, prefers).map(option => standing(parties, option)),
     unknown: first_unknown(table, parties)
@@ -79,11 +130,53 @@ fn tally_in_order(table: Table, parties: [Party], leader: Str) -> Tally fails Pa
 // and the rest follow in the table's order.
 fn ranking(table: Table, prefers: [Text]) -> List<Text> {
   claim every option in result { table.declares(option) }
+  claim is_ranking(result, table.choices, prefers)
 
   preferred = Set.of(prefers)
-  table.choices.flat_map(choice => {
-    choice.options.sorted_by(option => preferred.position(option) else preferred.size)
-  })
+  prove every a: Text {
+    every b: Text {
+      if (preferred.position(a) else preferred.size) < (preferred.position(b) else preferred.size) {
+        is_preferred(prefers, a, b)
+      }
+    }
+  } by {
+    if prefers.find_where(option => option == a) is some(first) {
+      prove every earlier in 0..=first { prefers[earlier] != b }
+    }
+  }
+
+  var ranked = List<Text>()
+  for at, choice in table.choices {
+    invariant is_ranking(ranked, table.choices[..at], prefers)
+
+    options = choice.options.sorted_by(option => preferred.position(option) else preferred.size)
+    prove is_permutation(options, choice.options)
+    prove options.all_distinct(option => option)
+    prove every later in 0..options.size {
+      every earlier in 0..later {
+        if not prefers.has(options[earlier]) {
+          appears_before(choice.options, options[earlier], options[later])
+        }
+      }
+    }
+
+    prove every later in 0..options.size {
+      every earlier in 0..later {
+        if prefers.has(options[earlier]) { is_preferred(prefers, options[earlier], options[later]) }
+      }
+    }
+
+    prove every later in 0..options.size {
+      every earlier in 0..later {
+        ranks_higher(choice, prefers, options[earlier], options[later])
+      }
+    }
+
+    proof one_more_choice(table, prefers, at, ranked, options)
+    ranked.append(options)
+  }
+
+  ranked
 }
 
 fn standing(parties: [Party], option: Str) -> Standing {
@@ -92,12 +185,14 @@ fn standing(parties: [Party], option: Str) -> Standing {
 
 fn lacking(parties: [Party], option: Str) -> List<Text> {
   claim result == names_lacking(parties, option)
+  claim are_lacking(parties, option, result)
 
   parties.filter_map(party => if party.supports.has(option) { none } else { party.name })
 }
 
 fn insisting(parties: [Party], option: Str) -> List<Text> {
   claim result == names_insisting(parties, option)
+  claim are_insisting(parties, option, result)
 
   parties.filter_map(party => if party.insists.has(option) { party.name } else { none })
 }

@@ -37,7 +37,16 @@ Rule is Shown {
   }
 }
 
+pub spec fn Rule.names(self, name: Str) -> Bool {
+  match self {
+    :requires(option, any_of) => name == option or any_of.has(name)
+    :excludes(first, second) => name == first or name == second
+  }
+}
+
 fn Rule.options(self) -> List<Text> {
+  claim every option: Text { result.has(option) == @names(option) }
+
   match self {
     :requires(option, any_of) => [option] + any_of
     :excludes(first, second) => [first, second]
@@ -64,6 +73,21 @@ pub type Table {
   declared: Set<Text>,
 }
   claim every option: Text { @declared.has(option) == is_listed(@choices, option) }
+  claim @choices.all_distinct(choice => choice.name)
+  claim lists_each_once(@choices)
+  claim every rule in @rules {
+    every option: Text {
+      if rule.names(option) { @declared.has(option) }
+    }
+  }
+
+spec fn lists_each_once(choices: [Choice]) -> Bool {
+  every at, choice in choices {
+    choice.options.all_distinct(option => option) and every option in choice.options {
+      every earlier in 0..at { not choices[earlier].options.has(option) }
+    }
+  }
+}
 
 pub spec fn is_listed(choices: [Choice], option: Str) -> Bool {
   any choice in choices { choice.options.has(option) }
@@ -77,11 +101,18 @@ pub fn Table.new(take choices: List<Choice>, take rules: List<Rule> = []) -> Tab
 
   var choice_names = Set<Text>(), declared = Set<Text>()
   for at, choice in choices {
+    invariant lists_each_once(choices[..at])
+    invariant choices[..at].all_distinct(each => each.name)
+    invariant every earlier in choices[..at] { choice_names.has(earlier.name) }
+
     if not choice_names.add(choice.name) { fail TableError.duplicate_choice(choice.name) }
     for place, option in choice.options {
       invariant every name: Text {
         declared.has(name) == (is_listed(choices[..at], name) or choice.options[..place].has(name))
       }
+
+      invariant choice.options[..place].all_distinct(each => each)
+      invariant every each in choice.options[..place] { not is_listed(choices[..at], each) }
 
       if not declared.add(option) { fail TableError.duplicate_option(option) }
     }

@@ -1,4 +1,4 @@
-// Why the tally keeps no trace of the order of the lists, or of unknown optional names.
+// Why the tally is right, and keeps no trace of the lists' order or of unknown optional names.
 
 part of parties
 
@@ -73,4 +73,36 @@ proof fn same_names(table: Table, a: [Party], b: [Party], option: Text) {
   claim if table.declares(option) { names_lacking(a, option) == names_lacking(b, option) }
 
   if a.size > 0 { same_names(table, a[..a.size - 1], b[..b.size - 1], option) }
+}
+
+spec fn is_ranking(options: [Text], choices: [Choice], prefers: [Text]) -> Bool {
+  options.all_distinct(option => option)
+    and (every option: Text { options.has(option) == is_listed(choices, option) })
+    and every later in 0..options.size {
+      every earlier in 0..later {
+        comes_before(choices, prefers, options[earlier], options[later])
+      }
+    }
+}
+
+proof fn one_more_choice(table: Table, prefers: [Text], at: Size, ranked: [Text], options: [Text]) {
+  require at < table.choices.size, is_ranking(ranked, table.choices[..at], prefers)
+  require is_permutation(options, table.choices[at].options)
+  require every later in 0..options.size {
+    every earlier in 0..later {
+      ranks_higher(table.choices[at], prefers, options[earlier], options[later])
+    }
+  }
+
+  claim is_ranking(ranked + options, table.choices[..at + 1], prefers)
+}
+
+proof fn filter_keeps_preference(table: Table, prefers: [Text], a: Text, b: Text) {
+  require table.declares(a), table.declares(b)
+  claim is_preferred(prefers.filter(option => table.declares(option)), a, b)
+    == is_preferred(prefers, a, b)
+
+  if prefers.size > 0 {
+    filter_keeps_preference(table, prefers[..prefers.size - 1], a, b)
+  }
 }
