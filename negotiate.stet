@@ -4,6 +4,7 @@
 pub module
 
 import ./core/checks
+import ./core/meaning { accounts_for }
 import ./core/outcomes
 import ./core/parties as lists
 import ./core/problems
@@ -42,6 +43,7 @@ pub fn settle(table: Table, parties: [Party], leader: Str) -> Outcome fails Part
   }
 
   claim if succeeds and result is :agreed(agreement) { follows(agreement, table) }
+  claim if succeeds and result is :agreed(agreement) { accounts_for(agreement, table) }
 
   outcome = problems.decide(table, lists.tally(table, parties, leader))
   if outcome is :agreed(found) and not checks.is_acceptable(found, table, parties) {

@@ -1,7 +1,16 @@
 // What the words in settle's claims mean. They read only the table and the parties' own lists.
 
+import ./outcomes { Agreement }
 import ./parties { Party }
-import ./tables { Choice }
+import ./tables { Choice, Table }
+
+// Each of the table's options is either in the agreement or left out, and never both. No other name
+// is in either.
+pub spec fn accounts_for(agreement: Agreement, table: Table) -> Bool {
+  every option: Text {
+    Int(agreement.has(option)) + Int(agreement.left_out.has(option)) == Int(table.declares(option))
+  }
+}
 
 // `names` has each party that doesn't support the option, and no other.
 pub spec fn are_lacking(parties: [Party], option: Str, names: [Text]) -> Bool {

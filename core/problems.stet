@@ -1,11 +1,14 @@
 // Puts a table and a tally to the search as constraints, and puts its answer back into names.
 
+part proofs/problems
+
 import ./constraints { Constraint, at_most_one, is_in, is_out, not_all }
+import ./meaning { accounts_for }
 import ./minimal
 import ./outcomes { Agreement, Cause, Clash, Outcome, Reason }
 import ./parties { Tally }
 import ./search { Blame, Search, solve }
-import ./tables { Choice, Rule, Table }
+import ./tables { Choice, Rule, Table, is_listed }
 
 type Problem {
   options: Set<Text>,  // An option's position is its rank, which is its number in the search.
@@ -14,6 +17,9 @@ type Problem {
 }
 
 pub fn decide(table: Table, tally: Tally) -> Outcome {
+  proved require tally.covers(table)
+  claim if result is :agreed(agreement) { accounts_for(agreement, table) }
+
   if tally.unknown is some(unknown) {
     causes: List<Cause> = [:unknown(unknown.option), :insisted(unknown.option, unknown.insisting)]
     return :clash(Clash { causes })
@@ -28,6 +34,9 @@ pub fn decide(table: Table, tally: Tally) -> Outcome {
 
 // Causes are reported in the order that they're added here.
 fn Problem.new(table: Table, tally: Tally) -> Problem {
+  proved require tally.covers(table)
+  claim numbers(result.options, tally)
+
   var problem = Problem { options: Set.of(tally.ranked.map(standing => standing.option)) }
   for rank, standing in tally.ranked {
     if standing.lacking.is_empty() { continue }
@@ -71,11 +80,41 @@ fn Problem.rank(self, option: Str) -> Size {
 
 fn Problem.ranks(self, options: [Text]) -> List<Size> { options.map(option => @rank(option)) }
 
+fn Problem.ranks_in_order(self, choice: Choice) -> List<Size> {
+  proved require choice.options.all_distinct(option => option)
+  claim result.strictly_sorted((a, b) => a < b)
+  claim every rank in result {
+    rank < @options.size and choice.options.has(@options.key_at(rank))
+  }
+
+  claim every option in choice.options {
+    any rank in result { @options.key_at(rank) == option }
+  }
+
+  @ranks(choice.options).sorted()
+}
+
 fn Problem.agreement(self, table: Table, tally: Tally, search: Search) -> Agreement {
+  proved require tally.covers(table) and numbers(@options, tally)
+  claim accounts_for(result, table)
+
   var choice_of = Map<Text, Text>(), left_out = Map<Text, Reason>()
-  for choice in table.choices {
+  for at, choice in table.choices {
+    invariant every option: Text {
+      Int(choice_of.has(option)) + Int(left_out.has(option))
+        == Int(is_listed(table.choices[..at], option))
+    }
+
     var winner: Text? = none  // The option that has taken this choice's only place.
-    for rank in @ranks(choice.options).sorted() {
+    ranks = @ranks_in_order(choice)
+    for place, rank in ranks {
+      invariant every option: Text {
+        Int(choice_of.has(option)) + Int(left_out.has(option)) == Int(
+          is_listed(table.choices[..at], option)
+            or any done in ranks[..place] { @options.key_at(done) == option }
+        )
+      }
+
       standing = tally.ranked[rank]
       if search.has(rank) {
         choice_of[standing.option] = choice.name
