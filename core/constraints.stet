@@ -12,6 +12,26 @@ pub fn Literal.slot(self) -> Size { 2 * @option + Int(@is_in) }
 // At most `limit` of the literals may hold. One that's listed twice counts twice.
 pub type Constraint { pub readonly literals: List<Literal>, pub readonly limit: Int }
 
+// What a constraint means.
+pub spec fn meets(set: SpecSet<Int>, constraint: Constraint) -> Bool {
+  constraint.literals.count(literal => set.has(literal.option) == literal.is_in) <= constraint.limit
+}
+
+pub spec fn meets_all(set: SpecSet<Int>, constraints: [Constraint]) -> Bool {
+  every constraint in constraints { meets(set, constraint) }
+}
+
+pub spec fn Constraint.is_within(self, option_count: Int) -> Bool {
+  every literal in @literals { literal.option < option_count }
+}
+
+// How many of the literals have this slot.
+pub spec fn uses_of(literals: [Literal], slot: Int) -> Int {
+  literals.count(literal => slot_of(literal.option, literal.is_in) == slot)
+}
+
+pub spec fn slot_of(option: Int, is_in: Bool) -> Int { 2 * option + Int(is_in) }
+
 // With no literals, this can never be met.
 pub fn not_all(take literals: List<Literal>) -> Constraint {
   limit = literals.size - 1
@@ -24,6 +44,8 @@ pub fn at_most_one(options: [Size]) -> Constraint {
 
 // Numbers each option by its position in the set, and drops the literals of the others.
 pub fn Constraint.over(self, options: Set<Size>) -> Constraint {
+  claim result.is_within(options.size)
+
   literals = @literals.filter_map(literal => {
     Literal { option: try options.position(literal.option), is_in: literal.is_in }
   })

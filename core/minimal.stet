@@ -10,6 +10,8 @@ pub fn needed(blamed: [Constraint], fixed: [Constraint]) -> List<Size> {
   option_count = compact(edit constraints)
   var is_needed = List.filled(constraints.size, false)
   for at in reverse 0..blamed.size {
+    invariant every constraint in constraints { constraint.is_within(option_count) }
+
     if is_needed[at] { continue }
 
     // Its place is kept by one that's always met, so that the positions stay the same.
@@ -27,6 +29,8 @@ pub fn needed(blamed: [Constraint], fixed: [Constraint]) -> List<Size> {
 // Renumbers the options from 0, so that the work depends on the size of the clash, and not of the
 // table. An option that no constraint could want in is simply left out. Returns how many remain.
 fn compact(edit constraints: [Constraint]) -> Size {
+  claim result <= 1 << 48 and every constraint in constraints { constraint.is_within(result) }
+
   var wanted = Set<Size>()
   for constraint in constraints {
     for literal in constraint.literals {

@@ -36,6 +36,7 @@ pub fn decide(table: Table, tally: Tally) -> Outcome {
 fn Problem.new(table: Table, tally: Tally) -> Problem {
   proved require tally.covers(table)
   claim numbers(result.options, tally)
+  claim every constraint in result.constraints { constraint.is_within(result.options.size) }
 
   var problem = Problem { options: Set.of(tally.ranked.map(standing => standing.option)) }
   for rank, standing in tally.ranked {
@@ -96,6 +97,7 @@ fn Problem.ranks_in_order(self, choice: Choice) -> List<Size> {
 
 fn Problem.agreement(self, table: Table, tally: Tally, search: Search) -> Agreement {
   proved require tally.covers(table) and numbers(@options, tally)
+  proved require search.has_solved(@options.size, @constraints)
   claim accounts_for(result, table)
 
   var choice_of = Map<Text, Text>(), left_out = Map<Text, Reason>()

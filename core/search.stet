@@ -6,7 +6,9 @@
 // backs up. So it never retries the combinations of picks that had no part in the trouble. An
 // option is only ever ruled out by picks that rank above it, so the first set found is the best.
 
-import ./constraints { Constraint, Literal, is_in, not_all }
+part proofs/search
+
+import ./constraints { Constraint, Literal, is_in, meets, meets_all, not_all, slot_of, uses_of }
 
 // `impossible` has the positions of constraints that can't be met together, in ascending order.
 pub type Answer = found(Search) | impossible(List<Size>)
@@ -29,9 +31,19 @@ pub type Search {
   trail: List<Size>,     // The options that aren't open, in the order that they were settled.
   picks: List<Size>,     // Those of them that were picked, which are in ascending order.
   pending: Deque<Size>,  // The entries that have reached their limit, and not been acted on.
+
+  // Where each option is in the trail, unless it's open.
+  times: ProofOnly<List<Size>>,
 }
 
 pub fn solve(option_count: Size, constraints: [Constraint]) -> Answer {
+  proved require option_count <= 1 << 48
+  proved require every constraint in constraints { constraint.is_within(option_count) }
+  claim never panics
+  claim if result is :found(search) {
+    search.has_solved(option_count, constraints) and meets_all(search.options(), constraints)
+  }
+
   var search = Search {
     entries: [],
     entries_with: List.filled(2 * option_count, List<Size>()),
@@ -39,23 +51,62 @@ pub fn solve(option_count: Size, constraints: [Constraint]) -> Answer {
     trail: [],
     picks: [],
     pending: Deque(),
+    times: proof_only(range_list(0, option_count).map(_ => Size(0))),
   }
 
-  for constraint in constraints { search.add(Entry { constraint }) }
+  for at, constraint in constraints {
+    invariant search.is_valid() and search.is_watchful() and search.states.size == option_count
+    invariant search.entries.size == at and search.starts_with(constraints[..at])
+    invariant every state in search.states { state is :open }
+
+    search.add(Entry { constraint })
+  }
 
   var next: Size = 0  // No option before this one is open.
   loop {
+    invariant search.is_valid() and search.is_watchful() and search.states.size == option_count
+    invariant search.starts_with(constraints)
+    invariant search.is_settled_below(next)
+
     if search.propagate() is some(broken) {
       blame = search.trace_back(broken)
       if blame.picks.is_empty() { return :impossible(search.given_only(blame.constraints)) }
       next = search.back_up(blame)
     } else {
-      while next < option_count and search.states[next] is not :open { next += 1 }
-      if next == option_count { return :found(search) }
-      search.picks.push(next)
-      search.set(next, :picked)
+      while next < option_count and search.states[next] is not :open {
+        invariant search.is_settled_below(next)
+
+        next += 1
+      }
+
+      if next == option_count {
+        proof all_are_met(search)
+        return :found(search)
+      }
+
+      search.pick(next)
     }
   }
+}
+
+// It has settled every option, and broken no entry.
+pub spec fn Search.is_finished(self) -> Bool {
+  @is_valid() and @is_unbroken() and every state in @states { state is not :open }
+}
+
+pub spec fn Search.has_solved(self, option_count: Size, constraints: [Constraint]) -> Bool {
+  @is_finished() and @states.size == option_count and @starts_with(constraints)
+}
+
+// The options that are in.
+pub spec fn Search.options(self) -> SpecSet<Int> {
+  opaque
+
+  claim every option: Int {
+    result.has(option) == (0 <= option < @states.size and @states[option].is_in() == true)
+  }
+
+  SpecSet.of(range_list(0, @states.size).filter(option => @states[option].is_in() == true))
 }
 
 pub fn Search.has(self, option: Size) -> Bool { @holds(is_in(option)) }
@@ -63,6 +114,8 @@ pub fn Search.has(self, option: Size) -> Bool { @holds(is_in(option)) }
 // Returns given constraints, and picks that rank above the option, that together leave no room for
 // it.
 pub fn Search.why_not(self, option: Size) -> Blame {
+  proved require @is_finished()
+
   :forced(false, by) = @states[option] else panic("the option is one that was left out")
   blame = @trace_back(by)
   Blame { constraints: @given_only(blame.constraints), picks: blame.picks }
@@ -79,29 +132,107 @@ fn State.is_in(self) -> Bool? {
 fn Search.holds(self, literal: Literal) -> Bool { @states[literal.option].is_in() == literal.is_in }
 
 fn Search.add(edit self, take entry: Entry) {
+  proved require @is_valid() and @is_watchful() and entry.constraint.is_within(@states.size)
+  proved require every option, state in @states {
+    if state is :picked {
+      @holding_before(entry.constraint, @times[option]) <= entry.constraint.limit
+    }
+  }
+
+  proved require if entry.learned_from is some(sources) {
+    every source in sources { source < @entries.size }
+  }
+
+  claim never panics
+  claim @is_valid() and @is_watchful() and @entries.size == old @entries.size + 1
+  claim @entries[old @entries.size].constraint == entry.constraint and keeps(old @entries, @entries)
+
   at = @entries.size
-  for literal in entry.constraint.literals { @entries_with[literal.slot()].push(at) }
+  for place, literal in entry.constraint.literals {
+    invariant @entries_with.size == old @entries_with.size
+    invariant every slot, listed in @entries_with {
+      every other: Size {
+        listed.count_of(other)
+          == (old @entries_with)[slot].count_of(other)
+            + if other == at { uses_of(entry.constraint.literals[..place], slot) } else { 0 }
+      }
+    }
+
+    @entries_with[literal.slot()].push(at)
+  }
+
   entry.holding = entry.constraint.literals.count(literal => @holds(literal))
   if entry.holding >= entry.constraint.limit { @pending.push_back(at) }
   @entries.push(entry)
 }
 
+fn Search.pick(edit self, option: Size) {
+  proved require @is_valid() and @can_set(option, :picked)
+  claim never panics
+  claim @is_valid() and @is_watchful() and keeps(old @entries, @entries)
+  claim @states == (old @states).with_item_at(option, :picked)
+
+  @picks.push(option)
+  @set(option, :picked)
+}
+
 fn Search.set(edit self, option: Size, state: State) {
+  proved require @is_consistent() and @can_set(option, state)
+  claim never panics
+  claim @is_consistent() and keeps(old @entries, @entries)
+  claim if (old self).is_watchful() { @is_watchful() }
+  claim @states == (old @states).with_item_at(option, state)
+  claim @entries.size == old @entries.size
+  claim every at, entry in @entries { entry.holding >= (old @entries)[at].holding }
+
   @states[option] = state
+  @times = proof_only(@times.with_item_at(option, @trail.size))
   @trail.push(option)
-  for at in @entries_with[Literal { option, is_in: @has(option) }.slot()] {
+  slot = Literal { option, is_in: @has(option) }.slot()
+  for place, at in @entries_with[slot] {
+    invariant @entries.size == old @entries.size and keeps(old @entries, @entries)
+    invariant every other, each in @entries {
+      each.holding == (old @entries)[other].holding + @entries_with[slot][..place].count_of(other)
+    }
+
+    invariant @are_pending_full()
+    invariant if (old self).is_watchful() { @is_watchful() }
+
+    prove @entries_with[slot].count_of(at) > 0
     edit entry = @entries[at]
     entry.holding += 1
     if entry.holding >= entry.constraint.limit { @pending.push_back(at) }
   }
+
+  proof one_step_apart(old self, self, option)
+  prove @is_indexed()
+  prove @is_counted()
+  prove @is_timed()
+  prove @is_justified()
+  prove are_derived(@entries)
 }
 
 // Settles every option that the entries force. Returns an entry that's over its limit, if it comes
 // to one.
 fn Search.propagate(edit self) -> Size? {
+  proved require @is_valid() and @is_watchful()
+  claim never panics
+  claim @is_valid() and keeps(old @entries, @entries) and settles_more(old @states, @states)
+  claim if result is some(at) { @is_broken(at) } else { @is_unbroken() }
+
   while @pending.pop_front() is some(at) {
+    invariant @is_valid() and @is_watchful()
+    invariant keeps(old @entries, @entries) and settles_more(old @states, @states)
+
     if @entries[at].holding > @entries[at].constraint.limit { return at }
+    spec constraint = @entries[at].constraint
     for place in 0..@entries[at].constraint.literals.size {
+      invariant @is_valid() and @is_watchful()
+      invariant keeps(old @entries, @entries) and settles_more(old @states, @states)
+      invariant at < @entries.size
+        and @entries[at].constraint == constraint
+        and @entries[at].holding >= constraint.limit
+
       literal = @entries[at].constraint.literals[place]
       if @states[literal.option] is :open { @set(literal.option, :forced(not literal.is_in, at)) }
     }
@@ -114,9 +245,22 @@ fn Search.propagate(edit self) -> Size? {
 // anything settles all its other options at once, so the literals that hold now are those that
 // brought it to its limit.
 fn Search.trace_back(self, start: Size) -> Blame {
+  proved require @is_valid() and start < @entries.size
+  claim never panics
+  claim every at in result.constraints { at < @entries.size }
+  claim @are_picked(result.picks)
+
   var reached = Set.of([start]), picks = Set<Size>(), to_visit: List<Size> = [start]
   while to_visit.pop() is some(at) {
+    invariant every each in to_visit { each < @entries.size }
+    invariant every each in reached { each < @entries.size }
+    invariant every pick in picks { pick < @states.size and @states[pick] is :picked }
+
     for literal in @entries[at].constraint.literals {
+      invariant every each in to_visit { each < @entries.size }
+      invariant every each in reached { each < @entries.size }
+      invariant every pick in picks { pick < @states.size and @states[pick] is :picked }
+
       if not @holds(literal) { continue }
       if @states[literal.option] is :forced(_, by) {
         if reached.add(by) { to_visit.push(by) }
@@ -131,10 +275,19 @@ fn Search.trace_back(self, start: Size) -> Blame {
 
 // Replaces each learned entry with the given ones that it follows from.
 fn Search.given_only(self, positions: [Size]) -> List<Size> {
+  proved require are_derived(@entries) and every at in positions { at < @entries.size }
+  claim never panics
+
   var reached = Set.of(positions), to_visit = copy positions
   while to_visit.pop() is some(at) {
+    invariant every each in to_visit { each < @entries.size }
+    invariant every each in reached { each < @entries.size }
+
     sources = @entries[at].learned_from else continue
     for source in sources {
+      invariant every each in to_visit { each < @entries.size }
+      invariant every each in reached { each < @entries.size }
+
       if reached.add(source) { to_visit.push(source) }
     }
   }
@@ -145,23 +298,87 @@ fn Search.given_only(self, positions: [Size]) -> List<Size> {
 // Goes back to just after the last but one of the blamed picks, and learns a constraint that then
 // rules out the last. Returns the first option that's open again.
 fn Search.back_up(edit self, take blame: Blame) -> Size {
+  proved require @is_valid() and @are_picked(blame.picks) and blame.picks.size > 0
+  proved require every at in blame.constraints { at < @entries.size }
+  claim never panics
+  claim @is_valid() and @is_watchful() and keeps(old @entries, @entries)
+  claim @states.size == old @states.size
+  claim @is_settled_below(result)
+
   kept_count = match blame.picks {
     [.., last_kept, _] => @picks.partition_point(pick => pick <= last_kept)
     else => 0
   }
 
+  spec last = blame.picks[blame.picks.size - 1]
+  prove @picks.has(last)
+  prove kept_count < @picks.size and @picks[kept_count] <= last
   first_undone = @picks[kept_count]
-  @picks.truncate(kept_count)
-  while @trail.pop() is some(option) {
-    for at in @entries_with[Literal { option, is_in: @has(option) }.slot()] {
-      @entries[at].holding -= 1
-    }
-
-    @states[option] = :open
-    if option == first_undone { break }
+  @keep_picks(kept_count)
+  learned = not_all(blame.picks.map(is_in))
+  prove @states[last] is :open
+  prove every time: Size { @holding_before(learned, time) <= learned.limit } by {
+    prove not holds(@states, learned.literals[blame.picks.size - 1])
   }
 
-  @pending.clear()
-  @add(Entry { constraint: not_all(blame.picks.map(is_in)), learned_from: blame.constraints })
+  @add(Entry { constraint: learned, learned_from: blame.constraints })
   first_undone
+}
+
+// Undoes the other picks, and all that was settled after the first of them.
+fn Search.keep_picks(edit self, count: Size) {
+  proved require @is_valid() and count < @picks.size
+  claim never panics
+  claim @is_valid()
+    and @is_unbroken()
+    and keeps(old @entries, @entries)
+    and @entries.size == old @entries.size
+  claim @is_rewound(old self) and @trail.size == @times[(old @picks)[count]]
+
+  first_undone = @picks[count]
+  @picks.truncate(count)
+  @pending.clear()
+  while @states[first_undone] is not :open {
+    invariant @is_consistent()
+      and @pending.is_empty()
+      and keeps(old @entries, @entries)
+      and @entries.size == old @entries.size
+    invariant @is_rewound(old self) and @trail.size >= @times[first_undone]
+
+    @reopen_last()
+  }
+
+  prove @trail.size == @times[first_undone]
+  prove every at, entry in @entries { entry.holding <= entry.constraint.limit } by {
+    prove (old self).holding_before((old @entries)[at].constraint, @trail.size)
+      <= entry.constraint.limit
+    prove entry.holding == (old self).holding_before(entry.constraint, @trail.size)
+  }
+}
+
+fn Search.reopen_last(edit self) {
+  proved require @is_consistent() and @pending.is_empty() and @trail.size > 0
+  claim never panics
+  claim @is_consistent() and keeps(old @entries, @entries) and @entries.size == old @entries.size
+  claim @trail.size == old @trail.size - 1 and @is_rewound(old self)
+
+  option = @trail.pop() else panic("some option is settled")
+  slot = Literal { option, is_in: @has(option) }.slot()
+  for place, at in @entries_with[slot] {
+    invariant @entries.size == old @entries.size and keeps(old @entries, @entries)
+    invariant every other, each in @entries {
+      each.holding == (old @entries)[other].holding - @entries_with[slot][..place].count_of(other)
+    }
+
+    prove @entries_with[slot].count_of(at) > 0
+    @entries[at].holding -= 1
+  }
+
+  @states[option] = :open
+  prove @is_timed()
+  proof one_step_apart(self, old self, option)
+  prove @is_indexed()
+  prove @is_counted()
+  prove @is_justified()
+  prove are_derived(@entries)
 }
