@@ -21,6 +21,10 @@ pub spec fn meets_all(set: SpecSet<Int>, constraints: [Constraint]) -> Bool {
   every constraint in constraints { meets(set, constraint) }
 }
 
+pub spec fn meets_those(set: SpecSet<Int>, constraints: [Constraint], positions: [Size]) -> Bool {
+  every at in positions { at < constraints.size and meets(set, constraints[at]) }
+}
+
 pub spec fn Constraint.is_within(self, option_count: Int) -> Bool {
   every literal in @literals { literal.option < option_count }
 }

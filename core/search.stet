@@ -6,9 +6,11 @@
 // backs up. So it never retries the combinations of picks that had no part in the trouble. An
 // option is only ever ruled out by picks that rank above it, so the first set found is the best.
 
-part proofs/search
+part proofs/blame, proofs/search
 
-import ./constraints { Constraint, Literal, is_in, meets, meets_all, not_all, slot_of, uses_of }
+import ./constraints {
+  Constraint, Literal, is_in, meets, meets_all, meets_those, not_all, slot_of, uses_of,
+}
 
 // `impossible` has the positions of constraints that can't be met together, in ascending order.
 pub type Answer = found(Search) | impossible(List<Size>)
@@ -34,6 +36,9 @@ pub type Search {
 
   // Where each option is in the trail, unless it's open.
   times: ProofOnly<List<Size>>,
+
+  // The constraints that it was asked to meet, which are those of its first entries.
+  pub readonly given: ProofOnly<List<Constraint>>,
 }
 
 pub fn solve(option_count: Size, constraints: [Constraint]) -> Answer {
@@ -44,6 +49,17 @@ pub fn solve(option_count: Size, constraints: [Constraint]) -> Answer {
     search.has_solved(option_count, constraints) and meets_all(search.options(), constraints)
   }
 
+  claim if result is :found(search) {
+    every other: SpecSet<Int> {
+      if meets_all(other, constraints) { is_as_good(search.options(), other, option_count) }
+    }
+  }
+
+  claim if result is :impossible(blamed) {
+    (every at in blamed { at < constraints.size })
+      and every set: SpecSet<Int> { not meets_those(set, constraints, blamed) }
+  }
+
   var search = Search {
     entries: [],
     entries_with: List.filled(2 * option_count, List<Size>()),
@@ -52,6 +68,7 @@ pub fn solve(option_count: Size, constraints: [Constraint]) -> Answer {
     picks: [],
     pending: Deque(),
     times: proof_only(range_list(0, option_count).map(_ => Size(0))),
+    given: proof_only(constraints),
   }
 
   for at, constraint in constraints {
@@ -65,11 +82,12 @@ pub fn solve(option_count: Size, constraints: [Constraint]) -> Answer {
   var next: Size = 0  // No option before this one is open.
   loop {
     invariant search.is_valid() and search.is_watchful() and search.states.size == option_count
-    invariant search.starts_with(constraints)
+    invariant search.starts_with(constraints) and search.given == constraints
     invariant search.is_settled_below(next)
 
     if search.propagate() is some(broken) {
       blame = search.trace_back(broken)
+      proof dead_end(search, blame, broken)
       if blame.picks.is_empty() { return :impossible(search.given_only(blame.constraints)) }
       next = search.back_up(blame)
     } else {
@@ -81,6 +99,7 @@ pub fn solve(option_count: Size, constraints: [Constraint]) -> Answer {
 
       if next == option_count {
         proof all_are_met(search)
+        proof is_the_best(search)
         return :found(search)
       }
 
@@ -89,13 +108,29 @@ pub fn solve(option_count: Size, constraints: [Constraint]) -> Answer {
   }
 }
 
+// Wherever the other set has an option that this one lacks, it lacks an earlier one that this has.
+pub spec fn is_as_good(set: SpecSet<Int>, other: SpecSet<Int>, option_count: Size) -> Bool {
+  every option in 0..option_count {
+    if other.has(option) and not set.has(option) {
+      any earlier in 0..option { set.has(earlier) and not other.has(earlier) }
+    }
+  }
+}
+
 // It has settled every option, and broken no entry.
 pub spec fn Search.is_finished(self) -> Bool {
-  @is_valid() and @is_unbroken() and every state in @states { state is not :open }
+  @is_valid()
+    and @starts_with(@given)
+    and @is_unbroken()
+    and every state in @states { state is not :open }
 }
 
 pub spec fn Search.has_solved(self, option_count: Size, constraints: [Constraint]) -> Bool {
-  @is_finished() and @states.size == option_count and @starts_with(constraints)
+  @is_finished() and @states.size == option_count and @given == constraints
+}
+
+pub spec fn Search.leaves_out(self, option: Size) -> Bool {
+  option < @states.size and not @options().has(option)
 }
 
 // The options that are in.
@@ -114,10 +149,24 @@ pub fn Search.has(self, option: Size) -> Bool { @holds(is_in(option)) }
 // Returns given constraints, and picks that rank above the option, that together leave no room for
 // it.
 pub fn Search.why_not(self, option: Size) -> Blame {
-  proved require @is_finished()
+  proved require @is_finished() and @leaves_out(option)
+  claim never panics
+  claim every at in result.constraints { at < @given.size }
+  claim every pick in result.picks { pick < option and @options().has(pick) }
+  claim every set: SpecSet<Int> {
+    if meets_those(set, @given, result.constraints) and result.picks.all(pick => set.has(pick)) {
+      not set.has(option)
+    }
+  }
 
   :forced(false, by) = @states[option] else panic("the option is one that was left out")
   blame = @trace_back(by)
+  prove every set: SpecSet<Int> {
+    if @is_blamed(set, blame) { not set.has(option) }
+  } by {
+    blamed_agree(self, blame, set, option)
+  }
+
   Blame { constraints: @given_only(blame.constraints), picks: blame.picks }
 }
 
@@ -140,12 +189,14 @@ fn Search.add(edit self, take entry: Entry) {
   }
 
   proved require if entry.learned_from is some(sources) {
-    every source in sources { source < @entries.size }
+    follows_from(@entries, @entries.size, sources, entry.constraint)
   }
 
   claim never panics
   claim @is_valid() and @is_watchful() and @entries.size == old @entries.size + 1
-  claim @entries[old @entries.size].constraint == entry.constraint and keeps(old @entries, @entries)
+  claim keeps(old @entries, @entries)
+  claim @entries[old @entries.size].constraint == entry.constraint
+  claim @entries[old @entries.size].learned_from == entry.learned_from
 
   at = @entries.size
   for place, literal in entry.constraint.literals {
@@ -247,19 +298,30 @@ fn Search.propagate(edit self) -> Size? {
 fn Search.trace_back(self, start: Size) -> Blame {
   proved require @is_valid() and start < @entries.size
   claim never panics
-  claim every at in result.constraints { at < @entries.size }
-  claim @are_picked(result.picks)
+  claim result.constraints.has(start) and @is_complete(result) and @are_picked(result.picks)
+  claim every time: Size {
+    if @is_unbroken() and @was_full(start, time) {
+      every pick in result.picks { @times[pick] < time }
+    }
+  }
 
   var reached = Set.of([start]), picks = Set<Size>(), to_visit: List<Size> = [start]
   while to_visit.pop() is some(at) {
-    invariant every each in to_visit { each < @entries.size }
-    invariant every each in reached { each < @entries.size }
-    invariant every pick in picks { pick < @states.size and @states[pick] is :picked }
+    invariant @lead_to(start, reached, picks) and every each in to_visit { reached.has(each) }
+    invariant every each in reached {
+      to_visit.has(each) or @are_traced(@entries[each].constraint.literals, reached, picks)
+    }
 
-    for literal in @entries[at].constraint.literals {
-      invariant every each in to_visit { each < @entries.size }
-      invariant every each in reached { each < @entries.size }
-      invariant every pick in picks { pick < @states.size and @states[pick] is :picked }
+    proof nothing_since_full(self, at)
+    for place, literal in @entries[at].constraint.literals {
+      invariant @lead_to(start, reached, picks) and every each in to_visit { reached.has(each) }
+      invariant every each in reached {
+        each == at
+          or to_visit.has(each)
+          or @are_traced(@entries[each].constraint.literals, reached, picks)
+      }
+
+      invariant @are_traced(@entries[at].constraint.literals[..place], reached, picks)
 
       if not @holds(literal) { continue }
       if @states[literal.option] is :forced(_, by) {
@@ -275,24 +337,44 @@ fn Search.trace_back(self, start: Size) -> Blame {
 
 // Replaces each learned entry with the given ones that it follows from.
 fn Search.given_only(self, positions: [Size]) -> List<Size> {
-  proved require are_derived(@entries) and every at in positions { at < @entries.size }
+  proved require are_derived(@entries) and @starts_with(@given)
+  proved require every at in positions { at < @entries.size }
   claim never panics
+  claim every at in result { at < @given.size }
+  claim every set: SpecSet<Int> {
+    if meets_those(set, @given, result) { meets_entries(set, @entries, positions) }
+  }
 
   var reached = Set.of(positions), to_visit = copy positions
   while to_visit.pop() is some(at) {
-    invariant every each in to_visit { each < @entries.size }
-    invariant every each in reached { each < @entries.size }
+    invariant every each in positions { reached.has(each) }
+    invariant every each in to_visit { reached.has(each) }
+    invariant every each in reached {
+      each < @entries.size and (to_visit.has(each) or has_sources(reached, @entries[each]))
+    }
 
     sources = @entries[at].learned_from else continue
-    for source in sources {
-      invariant every each in to_visit { each < @entries.size }
-      invariant every each in reached { each < @entries.size }
+    for place, source in sources {
+      invariant every each in positions { reached.has(each) }
+      invariant every each in to_visit { reached.has(each) }
+      invariant every each in sources[..place] { reached.has(each) }
+      invariant every each in reached {
+        each < @entries.size
+          and (each == at or to_visit.has(each) or has_sources(reached, @entries[each]))
+      }
 
       if reached.add(source) { to_visit.push(source) }
     }
   }
 
-  reached.keys().filter(at => @entries[at].learned_from is none).sorted()
+  given = reached.keys().filter(at => @entries[at].learned_from is none).sorted()
+  prove every set: SpecSet<Int> {
+    if meets_those(set, @given, given) { meets_entries(set, @entries, positions) }
+  } by {
+    learned_are_met(@entries, reached, set, @entries.size)
+  }
+
+  given
 }
 
 // Goes back to just after the last but one of the blamed picks, and learns a constraint that then
@@ -300,9 +382,10 @@ fn Search.given_only(self, positions: [Size]) -> List<Size> {
 fn Search.back_up(edit self, take blame: Blame) -> Size {
   proved require @is_valid() and @are_picked(blame.picks) and blame.picks.size > 0
   proved require every at in blame.constraints { at < @entries.size }
+  proved require @starts_with(@given) and every set: SpecSet<Int> { not @is_blamed(set, blame) }
   claim never panics
   claim @is_valid() and @is_watchful() and keeps(old @entries, @entries)
-  claim @states.size == old @states.size
+  claim @states.size == old @states.size and @starts_with(@given)
   claim @is_settled_below(result)
 
   kept_count = match blame.picks {
@@ -319,6 +402,12 @@ fn Search.back_up(edit self, take blame: Blame) -> Size {
   prove @states[last] is :open
   prove every time: Size { @holding_before(learned, time) <= learned.limit } by {
     prove not holds(@states, learned.literals[blame.picks.size - 1])
+  }
+
+  prove every set: SpecSet<Int> {
+    if meets_entries(set, @entries, blame.constraints) { meets(set, learned) }
+  } by {
+    prove not (old self).is_blamed(set, blame)
   }
 
   @add(Entry { constraint: learned, learned_from: blame.constraints })

@@ -78,13 +78,21 @@ spec fn Search.is_justified(self) -> Bool {
     }
 }
 
-// Each learned entry comes after its sources.
+// Each learned entry follows from its sources, which come before it.
 spec fn are_derived(entries: [Entry]) -> Bool {
   every at, entry in entries {
-    if entry.learned_from is some(sources) {
-      every source in sources { source < at }
-    }
+    if entry.learned_from is some(sources) { follows_from(entries, at, sources, entry.constraint) }
   }
+}
+
+spec fn follows_from(entries: [Entry], end: Int, sources: [Size], learned: Constraint) -> Bool {
+  (every source in sources { source < end }) and every set: SpecSet<Int> {
+    if meets_entries(set, entries, sources) { meets(set, learned) }
+  }
+}
+
+spec fn meets_entries(set: SpecSet<Int>, entries: [Entry], positions: [Size]) -> Bool {
+  every at in positions { at < entries.size and meets(set, entries[at].constraint) }
 }
 
 spec fn Search.can_set(self, option: Size, state: State) -> Bool {
@@ -121,9 +129,11 @@ spec fn Search.are_picked(self, options: [Size]) -> Bool {
     and every option in options { option < @states.size and @states[option] is :picked }
 }
 
+// Its first entries are these, and it has learned the rest.
 spec fn Search.starts_with(self, constraints: [Constraint]) -> Bool {
   constraints.size <= @entries.size
-    and every at, constraint in constraints { @entries[at].constraint == constraint }
+    and (every at, constraint in constraints { @entries[at].constraint == constraint })
+    and every at, entry in @entries { (entry.learned_from is none) == (at < constraints.size) }
 }
 
 // Its options are as they were in the other search, when that one's trail was this long.
