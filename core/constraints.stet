@@ -11,6 +11,7 @@ pub fn Literal.slot(self) -> Size { 2 * @option + Int(@is_in) }
 
 // At most `limit` of the literals may hold. One that's listed twice counts twice.
 pub type Constraint { pub readonly literals: List<Literal>, pub readonly limit: Int }
+  claim -1 <= @limit <= 1 << 56
 
 // What a constraint means.
 pub spec fn meets(set: SpecSet<Int>, constraint: Constraint) -> Bool {
@@ -49,10 +50,18 @@ pub fn at_most_one(options: [Size]) -> Constraint {
 // Numbers each option by its position in the set, and drops the literals of the others.
 pub fn Constraint.over(self, options: Set<Size>) -> Constraint {
   claim result.is_within(options.size)
+  claim result.literals == renumbered(@literals, options) and result.limit == @limit
 
   literals = @literals.filter_map(literal => {
     Literal { option: try options.position(literal.option), is_in: literal.is_in }
   })
 
   Constraint { literals, limit: @limit }
+}
+
+pub spec fn renumbered(literals: [Literal], options: Set<Size>) -> [Literal] {
+  last = literals.last() else return []
+  before = renumbered(literals[..literals.size - 1], options)
+  option = options.position(last.option) else return before
+  before + [Literal { option, is_in: last.is_in }]
 }

@@ -1,16 +1,46 @@
 // Cuts a clash down, so that no party or rule is blamed that could be spared.
 
-import ./constraints { Constraint, Literal, at_most_one }
+part proofs/minimal
+
+import ./constraints {
+  Constraint, Literal, at_most_one, meets, meets_all, meets_those, renumbered, slot_of, uses_of,
+}
 import ./search { solve }
 
 // Takes constraints that can't be met along with the `fixed` ones. Returns the positions of some
 // that still can't, but could if any one of them were dropped. Later ones are dropped first.
 pub fn needed(blamed: [Constraint], fixed: [Constraint]) -> List<Size> {
+  proved require every set: SpecSet<Int> { not (meets_all(set, blamed) and meets_all(set, fixed)) }
+  claim never panics
+  claim result.strictly_sorted((a, b) => a < b) and every at in result { at < blamed.size }
+  claim every set: SpecSet<Int> {
+    not (meets_those(set, blamed, result) and meets_all(set, fixed))
+  }
+
+  claim every spared in result { are_met_without(blamed, fixed, result, spared) }
+
   var constraints = blamed + fixed
+  spec original = constraints
   option_count = compact(edit constraints)
+  spec compacted = constraints
+  prove every set: SpecSet<Int> { not meets_all(set, original) } by {
+    prove meets_all(set, blamed)
+    prove every at, each in fixed { original[blamed.size + at] == each }
+    prove meets_all(set, fixed)
+  }
+
   var is_needed = List.filled(constraints.size, false)
   for at in reverse 0..blamed.size {
+    invariant constraints.size == compacted.size and are_needed(constraints, is_needed)
     invariant every constraint in constraints { constraint.is_within(option_count) }
+    invariant every set: SpecSet<Int> { not meets_all(set, constraints) }
+    invariant every other, constraint in constraints {
+      if at <= other < blamed.size and not is_needed[other] {
+        is_always_met(constraint)
+      } else {
+        constraint == compacted[other]
+      }
+    }
 
     if is_needed[at] { continue }
 
@@ -19,16 +49,51 @@ pub fn needed(blamed: [Constraint], fixed: [Constraint]) -> List<Size> {
     if solve(option_count, constraints) is :found(search) {
       constraints[at] = dropped
       var trial = Trial(constraints, List.filled_by(option_count, option => search.has(option)))
+      prove every constraint in constraints {
+        meets(set_of(trial.is_in), constraint) == meets(search.options(), constraint)
+      }
+
+      prove breaks_only(search.options(), constraints, at)
+      prove breaks_only(set_of(trial.is_in), constraints, at)
       trial.mark_needed(constraints, edit is_needed)
     }
   }
 
-  List.filled_by(blamed.size, at => Size(at)).filter(at => is_needed[at])
+  kept = List.filled_by(blamed.size, at => Size(at)).filter(at => is_needed[at])
+  prove every at in 0..blamed.size { kept.has(at) == is_needed[at] }
+  prove every at, each in fixed { original[blamed.size + at] == each }
+  prove every spared in kept { are_met_without(blamed, fixed, kept, spared) } by {
+    prove is_needed[spared]
+    prove every small: SpecSet<Int> { not breaks_only(small, constraints, spared) } by {
+      prove every set: SpecSet<Int> { not does_as_well(set, original, small, compacted) } by {
+        prove meets_all(set, fixed)
+        prove every at in kept { at == spared or meets(set, blamed[at]) }
+      }
+    }
+  }
+
+  kept
+}
+
+// Some set meets the fixed constraints, and all the kept ones but this.
+pub spec fn are_met_without(
+  blamed: [Constraint],
+  fixed: [Constraint],
+  kept: [Size],
+  spared: Size,
+) -> Bool {
+  any set: SpecSet<Int> {
+    meets_all(set, fixed) and every at in kept {
+      at == spared or (at < blamed.size and meets(set, blamed[at]))
+    }
+  }
 }
 
 // Renumbers the options from 0, so that the work depends on the size of the clash, and not of the
 // table. An option that no constraint could want in is simply left out. Returns how many remain.
 fn compact(edit constraints: [Constraint]) -> Size {
+  claim never panics
+  claim are_equivalent(old constraints, constraints)
   claim result <= 1 << 48 and every constraint in constraints { constraint.is_within(result) }
 
   var wanted = Set<Size>()
@@ -38,7 +103,9 @@ fn compact(edit constraints: [Constraint]) -> Size {
     }
   }
 
+  prove every constraint in constraints { has_wanted(wanted, constraint.literals) }
   for edit constraint in constraints { constraint = constraint.over(wanted) }
+  proof renumbering_is_equivalent(old constraints, constraints, wanted)
   wanted.size
 }
 
@@ -51,10 +118,31 @@ type Trial {
 }
 
 fn Trial.new(constraints: [Constraint], take is_in: List<Bool>) -> Trial {
+  proved require every constraint in constraints { constraint.is_within(is_in.size) }
+  claim never panics
+  claim result.tracks(constraints) and result.is_in == is_in
+
   var constraints_with = List.filled(2 * is_in.size, List<Size>())
   var room = List<Int>(), broken = Set<Size>()
   for at, constraint in constraints {
-    for literal in constraint.literals { constraints_with[literal.slot()].push(at) }
+    invariant constraints_with.size == 2 * is_in.size
+      and indexes(constraints_with, constraints[..at])
+    invariant is_room_in(room, constraints[..at], is_in) and are_negative(broken, room)
+
+    spec before = constraints_with
+    for place, literal in constraint.literals {
+      invariant constraints_with.size == before.size
+      invariant every slot, listed in constraints_with {
+        every other: Size {
+          listed.count_of(other)
+            == before[slot].count_of(other)
+              + if other == at { uses_of(constraint.literals[..place], slot) } else { 0 }
+        }
+      }
+
+      constraints_with[literal.slot()].push(at)
+    }
+
     room.push(
       constraint.limit - constraint.literals.count(each => is_in[each.option] == each.is_in)
     )
@@ -64,16 +152,39 @@ fn Trial.new(constraints: [Constraint], take is_in: List<Bool>) -> Trial {
   Trial { is_in, constraints_with, room, broken }
 }
 
-fn Trial.flip(edit self, option: Size) {
-  for at in @constraints_with[Literal { option, is_in: @is_in[option] }.slot()] {
+fn Trial.flip(edit self, option: Size, constraints: ProofOnly<List<Constraint>>) {
+  proved require @tracks(constraints) and option < @is_in.size
+  claim never panics
+  claim @tracks(constraints) and @is_in.size == old @is_in.size
+
+  lost = Literal { option, is_in: @is_in[option] }.slot()
+  for place, at in @constraints_with[lost] {
+    invariant @room.size == constraints.size and are_negative(@broken, @room)
+    invariant every other, room in @room {
+      room == (old @room)[other] + @constraints_with[lost][..place].count_of(other)
+    }
+
+    prove @constraints_with[lost].count_of(at) > 0
     @room[at] += 1
     if @room[at] == 0 { @broken.swap_remove(at) }
   }
 
   @is_in[option] = not @is_in[option]
-  for at in @constraints_with[Literal { option, is_in: @is_in[option] }.slot()] {
+  gained = Literal { option, is_in: @is_in[option] }.slot()
+  spec midway = @room
+  for place, at in @constraints_with[gained] {
+    invariant @room.size == constraints.size and are_negative(@broken, @room)
+    invariant every other, room in @room {
+      room == midway[other] - @constraints_with[gained][..place].count_of(other)
+    }
+
+    prove @constraints_with[gained].count_of(at) > 0
     @room[at] -= 1
     if @room[at] == -1 { @broken.add(at) }
+  }
+
+  prove every at, constraint in constraints { @room[at] == room_in(constraint, @is_in) } by {
+    room_after_flip(constraint, old @is_in, option)
   }
 }
 
@@ -81,9 +192,27 @@ fn Trial.flip(edit self, option: Size) {
 // options often gives a set that breaks only another, which saves a search for that one too. This
 // is known as model rotation.
 fn Trial.mark_needed(edit self, constraints: [Constraint], edit is_needed: [Bool]) {
+  proved require @tracks(constraints) and are_needed(constraints, is_needed)
+  claim never panics
+  claim are_needed(constraints, is_needed)
+  claim every at in 0..constraints.size {
+    if (old is_needed)[at] or breaks_only(set_of(old @is_in), constraints, at) { is_needed[at] }
+  }
+
   // It may pass through constraints that were marked before, since they can lead to others.
   var flips = List<Size>(), visited = Set<Size>()
   loop {
+    invariant @tracks(constraints) and are_needed(constraints, is_needed)
+    invariant every option in flips { option < @is_in.size }
+    invariant every at in 0..constraints.size {
+      if (old is_needed)[at] { is_needed[at] }
+    }
+
+    invariant (visited.is_empty() and @is_in == old @is_in) or every at in 0..constraints.size {
+      if breaks_only(set_of(old @is_in), constraints, at) { is_needed[at] }
+    }
+
+    proof one_is_broken(self, constraints)
     if @broken.size == 1 and visited.add(@broken.key_at(0)) {
       at = @broken.key_at(0)
       is_needed[at] = true
@@ -92,6 +221,6 @@ fn Trial.mark_needed(edit self, constraints: [Constraint], edit is_needed: [Bool
       for literal in constraints[at].literals { flips.extend([literal.option, literal.option]) }
     }
 
-    @flip(flips.pop() else return)
+    @flip(flips.pop() else return, proof_only(constraints))
   }
 }

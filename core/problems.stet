@@ -2,7 +2,9 @@
 
 part proofs/problems
 
-import ./constraints { Constraint, at_most_one, is_in, is_out, not_all }
+import ./constraints {
+  Constraint, at_most_one, is_in, is_out, meets, meets_all, meets_those, not_all,
+}
 import ./meaning { accounts_for }
 import ./minimal
 import ./outcomes { Agreement, Cause, Clash, Outcome, Reason }
@@ -137,10 +139,27 @@ fn Problem.agreement(self, table: Table, tally: Tally, search: Search) -> Agreem
 // Words what's to blame, less whatever the clash would stand without. `wanted` has the option that
 // the clash keeps out, if it's about one.
 fn Problem.clash(self, blame: Blame, wanted: [Size]) -> Clash {
+  proved require @rules_out(blame, wanted)
+
   causes = blame.constraints.map(at => @causes[at])
     + blame.picks.map(rank => Cause.picked(@options.key_at(rank)))
   constraints = blame.constraints.map(at => @constraints[at]) + blame.picks.map(must_have)
-  Clash { causes: minimal.needed(constraints, wanted.map(must_have)).map(at => causes[at]) }
+  fixed = wanted.map(must_have)
+  prove every set: SpecSet<Int> { not (meets_all(set, constraints) and meets_all(set, fixed)) } by {
+    prove every place, at in blame.constraints { constraints[place] == @constraints[at] }
+    prove meets_those(set, @constraints, blame.constraints)
+    prove every place, pick in blame.picks {
+      meets(set, constraints[blame.constraints.size + place]) and set.has(pick)
+    }
+
+    prove every place, rank in wanted { meets(set, fixed[place]) and set.has(rank) }
+  }
+
+  Clash { causes: minimal.needed(constraints, fixed).map(at => causes[at]) }
 }
 
-fn must_have(rank: Size) -> Constraint { not_all([is_out(rank)]) }
+fn must_have(rank: Size) -> Constraint {
+  claim every set: SpecSet<Int> { meets(set, result) == set.has(rank) }
+
+  not_all([is_out(rank)])
+}

@@ -332,7 +332,14 @@ fn Search.trace_back(self, start: Size) -> Blame {
     }
   }
 
-  Blame { constraints: reached.keys().sorted(), picks: picks.keys().sorted() }
+  Blame { constraints: ascending(reached), picks: ascending(picks) }
+}
+
+fn ascending(numbers: Set<Size>) -> List<Size> {
+  claim result.strictly_sorted((a, b) => a < b)
+  claim every number: Size { result.has(number) == numbers.has(number) }
+
+  numbers.keys().sorted()
 }
 
 // Replaces each learned entry with the given ones that it follows from.
