@@ -29,6 +29,7 @@ pub type Cause = outcomes.Cause
 // party named `leader`. An option is passed over only if no agreement could hold it along with
 // those that were picked before it. The parties may be in any order.
 pub fn settle(table: Table, parties: [Party], leader: Str) -> Outcome fails PartyError {
+  claim never panics
   claim succeeds
     == (parties.all_distinct(party => party.name) and parties.any(party => party.name == leader))
 

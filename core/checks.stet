@@ -1,11 +1,15 @@
 // The last check on an agreement. It reads the table and the parties' own lists, and shares nothing
-// with the tally or the search.
+// with the tally or the search. It's proved never to fail, since settle never panics.
 
+import ./meaning { is_workable }
 import ./outcomes { Agreement }
 import ./parties { Party }
 import ./tables { Choice, Rule, Table }
 
 pub fn is_acceptable(agreement: Agreement, table: Table, parties: [Party]) -> Bool {
+  claim never panics
+  claim result == is_workable(agreement.option_set(), table, parties)
+
   options = agreement.options()
   options.all(option => table.declares(option))
     and parties.all(party => {

@@ -39,6 +39,11 @@ pub spec fn slot_of(option: Int, is_in: Bool) -> Int { 2 * option + Int(is_in) }
 
 // With no literals, this can never be met.
 pub fn not_all(take literals: List<Literal>) -> Constraint {
+  claim result.literals == literals and result.limit == literals.size - 1
+  claim every set: SpecSet<Int> {
+    meets(set, result) == any literal in literals { set.has(literal.option) != literal.is_in }
+  }
+
   limit = literals.size - 1
   Constraint { literals, limit }
 }

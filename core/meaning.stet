@@ -1,8 +1,76 @@
 // What the words in settle's claims mean. They read only the table and the parties' own lists.
 
-import ./outcomes { Agreement }
+import ./outcomes { Agreement, Cause }
 import ./parties { Party }
-import ./tables { Choice, Table }
+import ./tables { Choice, Rule, Table }
+
+// The set could serve as an agreement. Every party supports all of it, it has all that any party
+// insists on, and it keeps to the table.
+pub spec fn is_workable(set: SpecSet<Text>, table: Table, parties: [Party]) -> Bool {
+  (every option: Text {
+    if set.has(option) { table.declares(option) }
+  })
+    and (every party in parties { suits(set, party) })
+    and (every choice in table.choices { fits(set, choice) })
+    and every rule in table.rules { obeys(set, rule) }
+}
+
+pub spec fn suits(set: SpecSet<Text>, party: Party) -> Bool {
+  every option: Text {
+    if set.has(option) { party.supports.has(option) } else { not party.insists.has(option) }
+  }
+}
+
+pub spec fn fits(set: SpecSet<Text>, choice: Choice) -> Bool {
+  match choice.kind {
+    :exactly_one => count_from(set, choice) == 1
+    :at_most_one => count_from(set, choice) <= 1
+    :any_number => true
+  }
+}
+
+pub spec fn count_from(set: SpecSet<Text>, choice: Choice) -> Int {
+  choice.options.count(option => set.has(option))
+}
+
+pub spec fn obeys(set: SpecSet<Text>, rule: Rule) -> Bool {
+  match rule {
+    :requires(option, any_of) => not set.has(option) or any other in any_of { set.has(other) }
+    :excludes(first, second) => not set.has(first) or not set.has(second)
+  }
+}
+
+// The cause is true of the table and the lists. A pick never is, since it's about an agreement.
+pub spec fn is_fact(cause: Cause, table: Table, parties: [Party]) -> Bool {
+  match cause {
+    :unsupported(option, names) => names.size > 0 and are_lacking(parties, option, names)
+    :unknown(option) => not table.declares(option)
+    :needs_one(name) => any choice in table.choices {
+      choice.name == name and choice.kind is :exactly_one
+    }
+    :only_one(name) => any choice in table.choices {
+      choice.name == name and choice.kind is not :any_number
+    }
+    :rule(rule) => table.rules.has(rule)
+    :insisted(option, names) => names.size > 0 and are_insisting(parties, option, names)
+    :picked(_) => false
+  }
+}
+
+// The set does what this one cause asks of it.
+pub spec fn honors(set: SpecSet<Text>, cause: Cause, table: Table) -> Bool {
+  match cause {
+    :unsupported(option, _) | :unknown(option) => not set.has(option)
+    :needs_one(name) => every choice in table.choices {
+      choice.name != name or count_from(set, choice) >= 1
+    }
+    :only_one(name) => every choice in table.choices {
+      choice.name != name or count_from(set, choice) <= 1
+    }
+    :rule(rule) => obeys(set, rule)
+    :insisted(option, _) | :picked(option) => set.has(option)
+  }
+}
 
 // Each of the table's options is either in the agreement or left out, and never both. No other name
 // is in either.

@@ -30,6 +30,15 @@ internal fn Agreement.new(
 
 pub fn Agreement.has(self, option: Str) -> Bool { @choice_of.has(option) }
 
+// The options that it holds, for claims to compare with other sets.
+pub spec fn Agreement.option_set(self) -> SpecSet<Text> {
+  opaque
+
+  claim every option: Text { result.has(option) == @has(option) }
+
+  SpecSet.of(@choice_of.entry_list().map(entry => entry.key))
+}
+
 // Every option that the agreement holds, in the order that they were settled.
 pub fn Agreement.options(self) -> List<Text> {
   claim every option: Text { result.has(option) == @has(option) }

@@ -5,10 +5,10 @@ part proofs/problems
 import ./constraints {
   Constraint, at_most_one, is_in, is_out, meets, meets_all, meets_those, not_all,
 }
-import ./meaning { accounts_for }
+import ./meaning { accounts_for, count_from, fits, honors, is_fact, is_workable, obeys, suits }
 import ./minimal
 import ./outcomes { Agreement, Cause, Clash, Outcome, Reason }
-import ./parties { Tally }
+import ./parties { Party, Standing, Tally }
 import ./search { Blame, Search, solve }
 import ./tables { Choice, Rule, Table, is_listed }
 
@@ -20,7 +20,13 @@ type Problem {
 
 pub fn decide(table: Table, tally: Tally) -> Outcome {
   proved require tally.covers(table)
+  claim never panics
   claim if result is :agreed(agreement) { accounts_for(agreement, table) }
+  claim every parties: List<Party> {
+    if tally.is_true_of(table, parties) and result is :agreed(agreement) {
+      is_workable(agreement.option_set(), table, parties)
+    }
+  }
 
   if tally.unknown is some(unknown) {
     causes: List<Cause> = [:unknown(unknown.option), :insisted(unknown.option, unknown.insisting)]
@@ -29,7 +35,11 @@ pub fn decide(table: Table, tally: Tally) -> Outcome {
 
   problem = Problem(table, tally)
   match solve(problem.options.size, problem.constraints) {
-    :found(search) => :agreed(problem.agreement(table, tally, search))
+    :found(search) => {
+      agreement = problem.agreement(table, tally, search)
+      proof solutions_are_workable(problem, table, tally, agreement.option_set(), search.options())
+      :agreed(agreement)
+    }
     :impossible(blamed) => :clash(problem.clash(Blame { constraints: blamed, picks: [] }, []))
   }
 }
@@ -37,19 +47,43 @@ pub fn decide(table: Table, tally: Tally) -> Outcome {
 // Causes are reported in the order that they're added here.
 fn Problem.new(table: Table, tally: Tally) -> Problem {
   proved require tally.covers(table)
-  claim numbers(result.options, tally)
-  claim every constraint in result.constraints { constraint.is_within(result.options.size) }
+  claim never panics
+  claim result.stands_for(table, tally)
 
   var problem = Problem { options: Set.of(tally.ranked.map(standing => standing.option)) }
+  prove numbers(problem.options, tally)
+  prove every option: Text { problem.options.has(option) == table.declares(option) }
   for rank, standing in tally.ranked {
+    invariant problem.is_faithful(table) and are_all_from(problem.causes, table, tally)
+    invariant has_unsupported(problem.causes, tally.ranked[..rank])
+
     if standing.lacking.is_empty() { continue }
-    problem.add(:unsupported(standing.option, standing.lacking), not_all([is_in(rank)]))
+    problem.add(:unsupported(standing.option, standing.lacking), must_lack(rank))
   }
 
-  for choice in table.choices { problem.add_choice(choice) }
-  for rule in table.rules { problem.add_rule(rule) }
+  for at, choice in table.choices {
+    invariant problem.is_faithful(table) and are_all_from(problem.causes, table, tally)
+    invariant has_unsupported(problem.causes, tally.ranked)
+    invariant has_limits(problem.causes, table.choices[..at])
+
+    problem.add_choice(choice, proof_only(table))
+  }
+
+  for at, rule in table.rules {
+    invariant problem.is_faithful(table) and are_all_from(problem.causes, table, tally)
+    invariant has_unsupported(problem.causes, tally.ranked)
+    invariant has_limits(problem.causes, table.choices)
+      and has_rules(problem.causes, table.rules[..at])
+
+    problem.add(:rule(rule), problem.must_obey(rule))
+  }
 
   for rank, standing in tally.ranked {
+    invariant problem.is_faithful(table) and are_all_from(problem.causes, table, tally)
+    invariant has_unsupported(problem.causes, tally.ranked)
+    invariant has_limits(problem.causes, table.choices) and has_rules(problem.causes, table.rules)
+    invariant has_insisted(problem.causes, tally.ranked[..rank])
+
     if standing.insisting.is_empty() { continue }
     problem.add(:insisted(standing.option, standing.insisting), must_have(rank))
   }
@@ -62,29 +96,83 @@ fn Problem.add(edit self, take cause: Cause, take constraint: Constraint) {
   @constraints.push(constraint)
 }
 
-fn Problem.add_choice(edit self, choice: Choice) {
-  ranks = @ranks(choice.options)
-  if choice.kind is :exactly_one { @add(:needs_one(choice.name), not_all(ranks.map(is_out))) }
-  if choice.kind is not :any_number { @add(:only_one(choice.name), at_most_one(ranks)) }
+fn Problem.add_choice(edit self, choice: Choice, table: ProofOnly<Table>) {
+  proved require @is_faithful(table) and table.choices.has(choice)
+  proved require every option in choice.options { @options.has(option) }
+  claim never panics
+  claim @is_faithful(table)
+  claim every cause: Cause {
+    @causes.has(cause) == ((old @causes).has(cause) or is_limit_of(cause, choice))
+  }
+
+  if choice.kind is :exactly_one { @add(:needs_one(choice.name), @needs_one(choice)) }
+  if choice.kind is not :any_number { @add(:only_one(choice.name), @only_one(choice)) }
 }
 
-fn Problem.add_rule(edit self, rule: Rule) {
+fn Problem.needs_one(self, choice: Choice) -> Constraint {
+  proved require every option in choice.options { @options.has(option) }
+  claim never panics
+  claim result.is_within(@options.size)
+  claim every set: SpecSet<Text> {
+    every ranks: SpecSet<Int> {
+      if correspond(@options, set, ranks) { meets(ranks, result) == (count_from(set, choice) >= 1) }
+    }
+  }
+
+  not_all(@ranks(choice.options).map(is_out))
+}
+
+fn Problem.only_one(self, choice: Choice) -> Constraint {
+  proved require every option in choice.options { @options.has(option) }
+  claim never panics
+  claim result.is_within(@options.size)
+  claim every set: SpecSet<Text> {
+    every ranks: SpecSet<Int> {
+      if correspond(@options, set, ranks) { meets(ranks, result) == (count_from(set, choice) <= 1) }
+    }
+  }
+
+  at_most_one(@ranks(choice.options))
+}
+
+fn Problem.must_obey(self, rule: Rule) -> Constraint {
+  proved require every option: Text {
+    if rule.names(option) { @options.has(option) }
+  }
+
+  claim never panics
+  claim result.is_within(@options.size)
+  claim every set: SpecSet<Text> {
+    every ranks: SpecSet<Int> {
+      if correspond(@options, set, ranks) { meets(ranks, result) == obeys(set, rule) }
+    }
+  }
+
   breach = match rule {
     :requires(option, any_of) => [is_in(@rank(option))] + @ranks(any_of).map(is_out)
     :excludes(first, second) => [is_in(@rank(first)), is_in(@rank(second))]
   }
 
-  @add(:rule(rule), not_all(breach))
+  not_all(breach)
 }
 
 fn Problem.rank(self, option: Str) -> Size {
   @options.position(option) else panic("the tally ranks every option that the table declares")
 }
 
-fn Problem.ranks(self, options: [Text]) -> List<Size> { options.map(option => @rank(option)) }
+fn Problem.ranks(self, options: [Text]) -> List<Size> {
+  claim result.size == options.size
+  claim every at, rank in result {
+    rank < @options.size and @options.key_at(rank) == options[at]
+  }
+
+  options.map(option => @rank(option))
+}
 
 fn Problem.ranks_in_order(self, choice: Choice) -> List<Size> {
   proved require choice.options.all_distinct(option => option)
+  proved require every option in choice.options { @options.has(option) }
+  claim never panics
   claim result.strictly_sorted((a, b) => a < b)
   claim every rank in result {
     rank < @options.size and choice.options.has(@options.key_at(rank))
@@ -98,15 +186,24 @@ fn Problem.ranks_in_order(self, choice: Choice) -> List<Size> {
 }
 
 fn Problem.agreement(self, table: Table, tally: Tally, search: Search) -> Agreement {
-  proved require tally.covers(table) and numbers(@options, tally)
+  proved require @stands_for(table, tally)
   proved require search.has_solved(@options.size, @constraints)
-  claim accounts_for(result, table)
+  claim never panics
+  claim accounts_for(result, table) and correspond(@options, result.option_set(), search.options())
 
   var choice_of = Map<Text, Text>(), left_out = Map<Text, Reason>()
   for at, choice in table.choices {
     invariant every option: Text {
       Int(choice_of.has(option)) + Int(left_out.has(option))
         == Int(is_listed(table.choices[..at], option))
+    }
+
+    invariant every each in 0..@options.size {
+      not if search.options().has(each) {
+        left_out.has(@options.key_at(each))
+      } else {
+        choice_of.has(@options.key_at(each))
+      }
     }
 
     var winner: Text? = none  // The option that has taken this choice's only place.
@@ -117,6 +214,14 @@ fn Problem.agreement(self, table: Table, tally: Tally, search: Search) -> Agreem
           is_listed(table.choices[..at], option)
             or any done in ranks[..place] { @options.key_at(done) == option }
         )
+      }
+
+      invariant every each in 0..@options.size {
+        not if search.options().has(each) {
+          left_out.has(@options.key_at(each))
+        } else {
+          choice_of.has(@options.key_at(each))
+        }
       }
 
       standing = tally.ranked[rank]
@@ -139,7 +244,9 @@ fn Problem.agreement(self, table: Table, tally: Tally, search: Search) -> Agreem
 // Words what's to blame, less whatever the clash would stand without. `wanted` has the option that
 // the clash keeps out, if it's about one.
 fn Problem.clash(self, blame: Blame, wanted: [Size]) -> Clash {
-  proved require @rules_out(blame, wanted)
+  proved require @causes.size == @constraints.size and @rules_out(blame, wanted)
+  proved require every pick in blame.picks { pick < @options.size }
+  claim never panics
 
   causes = blame.constraints.map(at => @causes[at])
     + blame.picks.map(rank => Cause.picked(@options.key_at(rank)))
@@ -162,4 +269,10 @@ fn must_have(rank: Size) -> Constraint {
   claim every set: SpecSet<Int> { meets(set, result) == set.has(rank) }
 
   not_all([is_out(rank)])
+}
+
+fn must_lack(rank: Size) -> Constraint {
+  claim every set: SpecSet<Int> { meets(set, result) == not set.has(rank) }
+
+  not_all([is_in(rank)])
 }

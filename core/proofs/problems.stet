@@ -15,3 +15,138 @@ spec fn Problem.rules_out(self, blame: Blame, wanted: [Size]) -> Bool {
       and wanted.all(rank => set.has(rank)))
   }
 }
+
+// The two sets have the same options, one by name and one by rank.
+spec fn correspond(options: Set<Text>, set: SpecSet<Text>, ranks: SpecSet<Int>) -> Bool {
+  every rank in 0..options.size { ranks.has(rank) == set.has(options.key_at(rank)) }
+}
+
+spec fn expresses(constraint: Constraint, cause: Cause, options: Set<Text>, table: Table) -> Bool {
+  constraint.is_within(options.size) and every set: SpecSet<Text> {
+    every ranks: SpecSet<Int> {
+      if correspond(options, set, ranks) { meets(ranks, constraint) == honors(set, cause, table) }
+    }
+  }
+}
+
+// Each constraint says just what its cause does.
+spec fn Problem.is_faithful(self, table: Table) -> Bool {
+  @causes.size == @constraints.size
+    and every at, constraint in @constraints { expresses(constraint, @causes[at], @options, table) }
+}
+
+// It has all that the table and the tally ask for, and nothing else.
+spec fn Problem.stands_for(self, table: Table, tally: Tally) -> Bool {
+  tally.covers(table)
+    and numbers(@options, tally)
+    and (every option: Text { @options.has(option) == table.declares(option) })
+    and @is_faithful(table)
+    and are_all_from(@causes, table, tally)
+    and has_unsupported(@causes, tally.ranked)
+    and has_limits(@causes, table.choices)
+    and has_rules(@causes, table.rules)
+    and has_insisted(@causes, tally.ranked)
+}
+
+spec fn are_all_from(causes: [Cause], table: Table, tally: Tally) -> Bool {
+  every cause in causes { is_from(cause, table, tally) }
+}
+
+spec fn is_from(cause: Cause, table: Table, tally: Tally) -> Bool {
+  every parties: List<Party> {
+    if tally.is_true_of(table, parties) { is_fact(cause, table, parties) }
+  }
+}
+
+spec fn has_unsupported(causes: [Cause], standings: [Standing]) -> Bool {
+  every each in standings {
+    each.lacking.is_empty() or causes.has(:unsupported(each.option, each.lacking))
+  }
+}
+
+spec fn has_insisted(causes: [Cause], standings: [Standing]) -> Bool {
+  every each in standings {
+    each.insisting.is_empty() or causes.has(:insisted(each.option, each.insisting))
+  }
+}
+
+spec fn has_rules(causes: [Cause], rules: [Rule]) -> Bool {
+  every rule in rules { causes.has(:rule(rule)) }
+}
+
+spec fn has_limits(causes: [Cause], choices: [Choice]) -> Bool {
+  every choice in choices {
+    (choice.kind is not :exactly_one or causes.has(:needs_one(choice.name)))
+      and (choice.kind is :any_number or causes.has(:only_one(choice.name)))
+  }
+}
+
+spec fn is_limit_of(cause: Cause, choice: Choice) -> Bool {
+  (choice.kind is :exactly_one and cause == :needs_one(choice.name))
+    or (choice.kind is not :any_number and cause == :only_one(choice.name))
+}
+
+proof fn workable_honors_facts(set: SpecSet<Text>, cause: Cause, table: Table, parties: [Party]) {
+  require is_workable(set, table, parties), is_fact(cause, table, parties)
+  claim honors(set, cause, table)
+
+  if cause is :unsupported(_, names) | :insisted(_, names) { prove names.has(names[0]) }
+}
+
+proof fn honoring_all_is_workable(
+  problem: Problem,
+  table: Table,
+  tally: Tally,
+  parties: [Party],
+  set: SpecSet<Text>,
+) {
+  require problem.stands_for(table, tally), tally.is_true_of(table, parties), tally.unknown is none
+  require every option: Text {
+    if set.has(option) { table.declares(option) }
+  }
+
+  require every cause in problem.causes { honors(set, cause, table) }
+  claim is_workable(set, table, parties)
+
+  prove every each in tally.ranked {
+    if set.has(each.option) { each.lacking.is_empty() } else { each.insisting.is_empty() }
+  }
+
+  prove every party in parties { suits(set, party) }
+  prove every choice in table.choices { fits(set, choice) }
+  prove every rule in table.rules { obeys(set, rule) }
+}
+
+// A set of the table's options is workable just when its ranks meet the constraints.
+proof fn solutions_are_workable(
+  problem: Problem,
+  table: Table,
+  tally: Tally,
+  set: SpecSet<Text>,
+  ranks: SpecSet<Int>,
+) {
+  require problem.stands_for(table, tally),
+    tally.unknown is none,
+    correspond(problem.options, set, ranks)
+  require every option: Text {
+    if set.has(option) { table.declares(option) }
+  }
+
+  claim every parties: List<Party> {
+    if tally.is_true_of(table, parties) {
+      is_workable(set, table, parties) == meets_all(ranks, problem.constraints)
+    }
+  } by {
+    prove every at, cause in problem.causes {
+      honors(set, cause, table) == meets(ranks, problem.constraints[at])
+    }
+
+    if is_workable(set, table, parties) {
+      prove every cause in problem.causes { honors(set, cause, table) } by {
+        workable_honors_facts(set, cause, table, parties)
+      }
+    } else {
+      honoring_all_is_workable(problem, table, tally, parties, set)
+    }
+  }
+}
