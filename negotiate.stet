@@ -4,7 +4,7 @@
 pub module
 
 import ./core/checks
-import ./core/meaning { accounts_for }
+import ./core/meaning { accounts_for, can_agree, is_best }
 import ./core/outcomes
 import ./core/parties as lists
 import ./core/problems
@@ -45,6 +45,14 @@ pub fn settle(table: Table, parties: [Party], leader: Str) -> Outcome fails Part
 
   claim if succeeds and result is :agreed(agreement) { follows(agreement, table) }
   claim if succeeds and result is :agreed(agreement) { accounts_for(agreement, table) }
+
+  // There's an agreement whenever one is possible, and it's the leader's best.
+  claim if succeeds { (result is :agreed(_)) == can_agree(table, parties) }
+  claim every party in parties {
+    if succeeds and party.name == leader and result is :agreed(agreement) {
+      is_best(agreement.option_set(), table, parties, party.prefers)
+    }
+  }
 
   outcome = problems.decide(table, lists.tally(table, parties, leader))
   if outcome is :agreed(found) and not checks.is_acceptable(found, table, parties) {

@@ -40,6 +40,26 @@ pub spec fn obeys(set: SpecSet<Text>, rule: Rule) -> Bool {
   }
 }
 
+// The set is workable, and the leader likes no other workable set better: if one has an option that
+// this lacks, it lacks an earlier one that this has.
+pub spec fn is_best(set: SpecSet<Text>, table: Table, parties: [Party], prefers: [Text]) -> Bool {
+  is_workable(set, table, parties) and every other: SpecSet<Text> {
+    every option: Text {
+      if is_workable(other, table, parties) and other.has(option) and not set.has(option) {
+        any earlier: Text {
+          set.has(earlier)
+            and not other.has(earlier)
+            and comes_before(table.choices, prefers, earlier, option)
+        }
+      }
+    }
+  }
+}
+
+pub spec fn can_agree(table: Table, parties: [Party]) -> Bool {
+  any set: SpecSet<Text> { is_workable(set, table, parties) }
+}
+
 // The cause is true of the table and the lists. A pick never is, since it's about an agreement.
 pub spec fn is_fact(cause: Cause, table: Table, parties: [Party]) -> Bool {
   match cause {

@@ -5,11 +5,14 @@ part proofs/problems
 import ./constraints {
   Constraint, at_most_one, is_in, is_out, meets, meets_all, meets_those, not_all,
 }
-import ./meaning { accounts_for, count_from, fits, honors, is_fact, is_workable, obeys, suits }
+import ./meaning {
+  accounts_for, can_agree, comes_before, count_from, fits, honors, is_best, is_fact, is_workable,
+  obeys, suits,
+}
 import ./minimal
 import ./outcomes { Agreement, Cause, Clash, Outcome, Reason }
 import ./parties { Party, Standing, Tally }
-import ./search { Blame, Search, solve }
+import ./search { Blame, Search, is_as_good, solve }
 import ./tables { Choice, Rule, Table, is_listed }
 
 type Problem {
@@ -28,6 +31,12 @@ pub fn decide(table: Table, tally: Tally) -> Outcome {
     }
   }
 
+  claim every parties: List<Party> {
+    if tally.is_true_of(table, parties) and result is :clash(_) { not can_agree(table, parties) }
+  }
+
+  claim if result is :agreed(agreement) { is_best_for(agreement.option_set(), table, tally) }
+
   if tally.unknown is some(unknown) {
     causes: List<Cause> = [:unknown(unknown.option), :insisted(unknown.option, unknown.insisting)]
     return :clash(Clash { causes })
@@ -38,9 +47,13 @@ pub fn decide(table: Table, tally: Tally) -> Outcome {
     :found(search) => {
       agreement = problem.agreement(table, tally, search)
       proof solutions_are_workable(problem, table, tally, agreement.option_set(), search.options())
+      proof best_ranks_are_best(problem, table, tally, agreement.option_set(), search.options())
       :agreed(agreement)
     }
-    :impossible(blamed) => :clash(problem.clash(Blame { constraints: blamed, picks: [] }, []))
+    :impossible(blamed) => {
+      proof no_solution_is_no_agreement(problem, table, tally)
+      :clash(problem.clash(Blame { constraints: blamed, picks: [] }, []))
+    }
   }
 }
 

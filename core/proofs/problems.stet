@@ -21,6 +21,14 @@ spec fn correspond(options: Set<Text>, set: SpecSet<Text>, ranks: SpecSet<Int>) 
   every rank in 0..options.size { ranks.has(rank) == set.has(options.key_at(rank)) }
 }
 
+spec fn ranks_of(options: Set<Text>, set: SpecSet<Text>) -> SpecSet<Int> {
+  opaque
+
+  claim correspond(options, set, result)
+
+  SpecSet.of(range_list(0, options.size).filter(rank => set.has(options.items()[rank].key)))
+}
+
 spec fn expresses(constraint: Constraint, cause: Cause, options: Set<Text>, table: Table) -> Bool {
   constraint.is_within(options.size) and every set: SpecSet<Text> {
     every ranks: SpecSet<Int> {
@@ -147,6 +155,77 @@ proof fn solutions_are_workable(
       }
     } else {
       honoring_all_is_workable(problem, table, tally, parties, set)
+    }
+  }
+}
+
+proof fn no_solution_is_no_agreement(problem: Problem, table: Table, tally: Tally) {
+  require problem.stands_for(table, tally), tally.unknown is none
+  require every ranks: SpecSet<Int> { not meets_all(ranks, problem.constraints) }
+  claim every parties: List<Party> {
+    if tally.is_true_of(table, parties) { not can_agree(table, parties) }
+  } by {
+    prove every set: SpecSet<Text> { not is_workable(set, table, parties) } by {
+      solutions_are_workable(problem, table, tally, set, ranks_of(problem.options, set))
+    }
+  }
+}
+
+// It's the best for any lists that this could be the tally of.
+spec fn is_best_for(set: SpecSet<Text>, table: Table, tally: Tally) -> Bool {
+  every parties: List<Party> {
+    every prefers: List<Text> {
+      if tally.is_true_of(table, parties) and tally.is_ranked_by(table, prefers) {
+        is_best(set, table, parties, prefers)
+      }
+    }
+  }
+}
+
+proof fn best_ranks_are_best(
+  problem: Problem,
+  table: Table,
+  tally: Tally,
+  set: SpecSet<Text>,
+  ranks: SpecSet<Int>,
+) {
+  require problem.stands_for(table, tally),
+    tally.unknown is none,
+    correspond(problem.options, set, ranks)
+  require every option: Text {
+    if set.has(option) { table.declares(option) }
+  }
+
+  require meets_all(ranks, problem.constraints)
+  require every other: SpecSet<Int> {
+    if meets_all(other, problem.constraints) { is_as_good(ranks, other, problem.options.size) }
+  }
+
+  claim every parties: List<Party> {
+    every prefers: List<Text> {
+      if tally.is_true_of(table, parties) and tally.is_ranked_by(table, prefers) {
+        is_best(set, table, parties, prefers)
+      }
+    }
+  } by {
+    solutions_are_workable(problem, table, tally, set, ranks)
+    prove every other: SpecSet<Text> {
+      every option: Text {
+        if is_workable(other, table, parties) and other.has(option) and not set.has(option) {
+          any earlier: Text {
+            set.has(earlier)
+              and not other.has(earlier)
+              and comes_before(table.choices, prefers, earlier, option)
+          }
+        }
+      }
+    } by {
+      other_ranks = ranks_of(problem.options, other)
+      solutions_are_workable(problem, table, tally, other, other_ranks)
+      prove is_as_good(ranks, other_ranks, problem.options.size)
+      if problem.options.position(option) is some(rank) {
+        prove other_ranks.has(rank) and not ranks.has(rank)
+      }
     }
   }
 }
