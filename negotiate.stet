@@ -4,7 +4,7 @@
 pub module
 
 import ./core/checks
-import ./core/meaning { accounts_for, can_agree, is_best }
+import ./core/meaning { accounts_for, can_agree, is_best, is_true_clash }
 import ./core/outcomes
 import ./core/parties as lists
 import ./core/problems
@@ -53,6 +53,9 @@ pub fn settle(table: Table, parties: [Party], leader: Str) -> Outcome fails Part
       is_best(agreement.option_set(), table, parties, party.prefers)
     }
   }
+
+  // A clash's causes are all true, and none of them could be spared.
+  claim if succeeds and result is :clash(clash) { is_true_clash(clash, table, parties) }
 
   outcome = problems.decide(table, lists.tally(table, parties, leader))
   if outcome is :agreed(found) and not checks.is_acceptable(found, table, parties) {

@@ -1,6 +1,6 @@
 // What the words in settle's claims mean. They read only the table and the parties' own lists.
 
-import ./outcomes { Agreement, Cause }
+import ./outcomes { Agreement, Cause, Clash }
 import ./parties { Party }
 import ./tables { Choice, Rule, Table }
 
@@ -58,6 +58,25 @@ pub spec fn is_best(set: SpecSet<Text>, table: Table, parties: [Party], prefers:
 
 pub spec fn can_agree(table: Table, parties: [Party]) -> Bool {
   any set: SpecSet<Text> { is_workable(set, table, parties) }
+}
+
+pub spec fn is_true_clash(clash: Clash, table: Table, parties: [Party]) -> Bool {
+  (every cause in clash.causes { is_fact(cause, table, parties) })
+    and are_just_enough(clash.causes, table, [])
+}
+
+// No set that has the wanted options honors all of the causes, but if any one cause is spared, some
+// such set honors the rest.
+pub spec fn are_just_enough(causes: [Cause], table: Table, wanted: [Text]) -> Bool {
+  not can_honor(causes, table, wanted, spared: none)
+    and every at in 0..causes.size { can_honor(causes, table, wanted, spared: at) }
+}
+
+pub spec fn can_honor(causes: [Cause], table: Table, wanted: [Text], spared: Int?) -> Bool {
+  any set: SpecSet<Text> {
+    (every option in wanted { set.has(option) })
+      and every at, cause in causes { spared == at or honors(set, cause, table) }
+  }
 }
 
 // The cause is true of the table and the lists. A pick never is, since it's about an agreement.

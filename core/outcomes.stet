@@ -105,6 +105,10 @@ pub type Cause =
   | insisted(option: Text, parties: List<Text>)
   | picked(option: Text)
 
+pub spec fn Cause.blames(self, party: Str) -> Bool {
+  self is :unsupported(_, parties) | :insisted(_, parties) and parties.has(party)
+}
+
 Cause is Shown {
   fn text(self) -> Text {
     match self {
@@ -127,8 +131,16 @@ pub data Clash { causes: List<Cause> }
 
 // The parties whose lists have a part in the clash, sorted by name.
 pub fn Clash.parties(self) -> List<Text> {
+  claim every name: Text {
+    result.has(name) == any cause in @causes { cause.blames(name) }
+  }
+
   var names = Set<Text>()
-  for cause in @causes {
+  for at, cause in @causes {
+    invariant every name: Text {
+      names.has(name) == any done in @causes[..at] { done.blames(name) }
+    }
+
     if cause is :unsupported(_, parties) | :insisted(_, parties) { names.extend(parties) }
   }
 
@@ -137,6 +149,8 @@ pub fn Clash.parties(self) -> List<Text> {
 
 // The rules that have a part in the clash, in the table's order.
 pub fn Clash.rules(self) -> List<Rule> {
+  claim every rule: Rule { result.has(rule) == @causes.has(:rule(rule)) }
+
   @causes.filter_map(cause => if cause is :rule(rule) { rule } else { none })
 }
 

@@ -1,17 +1,17 @@
 // Puts a table and a tally to the search as constraints, and puts its answer back into names.
 
-part proofs/problems
+part proofs/explanations, proofs/problems
 
 import ./constraints {
   Constraint, at_most_one, is_in, is_out, meets, meets_all, meets_those, not_all,
 }
 import ./meaning {
-  accounts_for, can_agree, comes_before, count_from, fits, honors, is_best, is_fact, is_workable,
-  obeys, suits,
+  accounts_for, are_just_enough, can_agree, can_honor, comes_before, count_from, fits, honors,
+  is_best, is_fact, is_true_clash, is_workable, obeys, suits,
 }
 import ./minimal
 import ./outcomes { Agreement, Cause, Clash, Outcome, Reason }
-import ./parties { Party, Standing, Tally }
+import ./parties { Party, Standing, Tally, Unknown }
 import ./search { Blame, Search, is_as_good, solve }
 import ./tables { Choice, Rule, Table, is_listed }
 
@@ -32,13 +32,16 @@ pub fn decide(table: Table, tally: Tally) -> Outcome {
   }
 
   claim every parties: List<Party> {
-    if tally.is_true_of(table, parties) and result is :clash(_) { not can_agree(table, parties) }
+    if tally.is_true_of(table, parties) and result is :clash(clash) {
+      not can_agree(table, parties) and is_true_clash(clash, table, parties)
+    }
   }
 
   claim if result is :agreed(agreement) { is_best_for(agreement.option_set(), table, tally) }
 
   if tally.unknown is some(unknown) {
     causes: List<Cause> = [:unknown(unknown.option), :insisted(unknown.option, unknown.insisting)]
+    proof unknown_is_a_clash(causes, table, unknown)
     return :clash(Clash { causes })
   }
 
@@ -52,7 +55,7 @@ pub fn decide(table: Table, tally: Tally) -> Outcome {
     }
     :impossible(blamed) => {
       proof no_solution_is_no_agreement(problem, table, tally)
-      :clash(problem.clash(Blame { constraints: blamed, picks: [] }, []))
+      :clash(problem.clash(Blame { constraints: blamed, picks: [] }, [], proof_only(table)))
     }
   }
 }
@@ -246,7 +249,8 @@ fn Problem.agreement(self, table: Table, tally: Tally, search: Search) -> Agreem
       } else if winner is some(by) {
         left_out[standing.option] = :outranked(by)
       } else {
-        left_out[standing.option] = :ruled_out(@clash(search.why_not(rank), [rank]))
+        left_out[standing.option] =
+          :ruled_out(@clash(search.why_not(rank), [rank], proof_only(table)))
       }
     }
   }
@@ -256,10 +260,13 @@ fn Problem.agreement(self, table: Table, tally: Tally, search: Search) -> Agreem
 
 // Words what's to blame, less whatever the clash would stand without. `wanted` has the option that
 // the clash keeps out, if it's about one.
-fn Problem.clash(self, blame: Blame, wanted: [Size]) -> Clash {
-  proved require @causes.size == @constraints.size and @rules_out(blame, wanted)
+fn Problem.clash(self, blame: Blame, wanted: [Size], table: ProofOnly<Table>) -> Clash {
+  proved require @is_faithful(table) and @rules_out(blame, wanted)
   proved require every pick in blame.picks { pick < @options.size }
+  proved require every rank in wanted { rank < @options.size }
   claim never panics
+  claim every cause in result.causes { @is_cause_in(cause, blame) }
+  claim are_just_enough(result.causes, table, wanted.map(rank => name_of(@options, rank)))
 
   causes = blame.constraints.map(at => @causes[at])
     + blame.picks.map(rank => Cause.picked(@options.key_at(rank)))
@@ -275,7 +282,20 @@ fn Problem.clash(self, blame: Blame, wanted: [Size]) -> Clash {
     prove every place, rank in wanted { meets(set, fixed[place]) and set.has(rank) }
   }
 
-  Clash { causes: minimal.needed(constraints, fixed).map(at => causes[at]) }
+  prove every at, constraint in constraints { expresses(constraint, causes[at], @options, table) }
+  prove every cause in causes { @is_cause_in(cause, blame) }
+  kept = minimal.needed(constraints, fixed)
+  clash = Clash { causes: kept.map(at => causes[at]) }
+  proof needed_causes_are_just_enough(
+    @options,
+    table,
+    constraints,
+    fixed,
+    kept,
+    clash.causes,
+    wanted.map(rank => name_of(@options, rank)),
+  )
+  clash
 }
 
 fn must_have(rank: Size) -> Constraint {

@@ -7,18 +7,27 @@ spec fn numbers(options: Set<Text>, tally: Tally) -> Bool {
     and every rank, standing in tally.ranked { options.key_at(rank) == standing.option }
 }
 
-// No set meets the blamed constraints, and has both the blamed picks and the wanted options.
-spec fn Problem.rules_out(self, blame: Blame, wanted: [Size]) -> Bool {
-  (every at in blame.constraints { at < @constraints.size }) and every set: SpecSet<Int> {
-    not (meets_those(set, @constraints, blame.constraints)
-      and blame.picks.all(pick => set.has(pick))
-      and wanted.all(rank => set.has(rank)))
-  }
-}
-
 // The two sets have the same options, one by name and one by rank.
 spec fn correspond(options: Set<Text>, set: SpecSet<Text>, ranks: SpecSet<Int>) -> Bool {
   every rank in 0..options.size { ranks.has(rank) == set.has(options.key_at(rank)) }
+}
+
+spec fn name_of(options: Set<Text>, rank: Int) -> Text {
+  require 0 <= rank < options.size
+
+  options.items()[rank].key
+}
+
+spec fn names_of(options: Set<Text>, ranks: SpecSet<Int>) -> SpecSet<Text> {
+  opaque
+
+  claim correspond(options, result, ranks)
+  claim every option: Text {
+    if result.has(option) { options.has(option) }
+  }
+
+  SpecSet.of(options.items().map(entry => entry.key))
+    .filter(option => options.position(option) is some(rank) and ranks.has(rank))
 }
 
 spec fn ranks_of(options: Set<Text>, set: SpecSet<Text>) -> SpecSet<Int> {
@@ -26,7 +35,7 @@ spec fn ranks_of(options: Set<Text>, set: SpecSet<Text>) -> SpecSet<Int> {
 
   claim correspond(options, set, result)
 
-  SpecSet.of(range_list(0, options.size).filter(rank => set.has(options.items()[rank].key)))
+  SpecSet.of(range_list(0, options.size).filter(rank => set.has(name_of(options, rank))))
 }
 
 spec fn expresses(constraint: Constraint, cause: Cause, options: Set<Text>, table: Table) -> Bool {

@@ -1,0 +1,77 @@
+// Why what's true of the blamed constraints is true of the causes that they stand for.
+
+part of problems
+
+// No set meets the blamed constraints, and has both the blamed picks and the wanted options.
+spec fn Problem.rules_out(self, blame: Blame, wanted: [Size]) -> Bool {
+  (every at in blame.constraints { at < @constraints.size }) and every set: SpecSet<Int> {
+    not (meets_those(set, @constraints, blame.constraints)
+      and blame.picks.all(pick => set.has(pick))
+      and wanted.all(rank => set.has(rank)))
+  }
+}
+
+spec fn Problem.is_cause_in(self, cause: Cause, blame: Blame) -> Bool {
+  @causes.has(cause) or any pick in blame.picks {
+    pick < @options.size and cause == :picked(name_of(@options, pick))
+  }
+}
+
+proof fn unknown_is_a_clash(causes: [Cause], table: Table, unknown: Unknown) {
+  require causes.size == 2, causes[0] == :unknown(unknown.option)
+  require causes[1] == :insisted(unknown.option, unknown.insisting)
+  claim are_just_enough(causes, table, [])
+
+  prove honors(SpecSet<Text>(), causes[0], table)
+  prove honors(SpecSet<Text>().with_key(unknown.option), causes[1], table)
+}
+
+proof fn needed_causes_are_just_enough(
+  options: Set<Text>,
+  table: Table,
+  blamed: [Constraint],
+  fixed: [Constraint],
+  kept: [Size],
+  causes: [Cause],
+  wanted: [Text],
+) {
+  require causes.size == kept.size, fixed.size == wanted.size
+  require every place, at in kept {
+    at < blamed.size and expresses(blamed[at], causes[place], options, table)
+  }
+
+  require every place, option in wanted { expresses(fixed[place], :picked(option), options, table) }
+  require kept.strictly_sorted((a, b) => a < b)
+  require every ranks: SpecSet<Int> {
+    not (meets_those(ranks, blamed, kept) and meets_all(ranks, fixed))
+  }
+
+  require every spared in kept { minimal.are_met_without(blamed, fixed, kept, spared) }
+  claim are_just_enough(causes, table, wanted)
+
+  prove every set: SpecSet<Text> {
+    not (wanted.all(option => set.has(option)) and causes.all(cause => honors(set, cause, table)))
+  } by {
+    ranks = ranks_of(options, set)
+    prove every place, at in kept {
+      honors(set, causes[place], table) and meets(ranks, blamed[at])
+    }
+
+    prove every place, constraint in fixed { set.has(wanted[place]) and meets(ranks, constraint) }
+    prove meets_those(ranks, blamed, kept) and meets_all(ranks, fixed)
+  }
+
+  prove every spared in 0..causes.size { can_honor(causes, table, wanted, spared) } by {
+    prove minimal.are_met_without(blamed, fixed, kept, kept[spared])
+    prove every ranks: SpecSet<Int> {
+      not (meets_all(ranks, fixed)
+        and every at in kept { at == kept[spared] or meets(ranks, blamed[at]) })
+    } by {
+      set = names_of(options, ranks)
+      prove every place, option in wanted { meets(ranks, fixed[place]) and set.has(option) }
+      prove every place, cause in causes {
+        place == spared or (meets(ranks, blamed[kept[place]]) and honors(set, cause, table))
+      }
+    }
+  }
+}
