@@ -4,7 +4,7 @@
 pub module
 
 import ./core/checks
-import ./core/meaning { accounts_for, can_agree, is_best, is_true_clash }
+import ./core/meaning { accounts_for, can_agree, is_best, is_true_clash, is_true_reason }
 import ./core/outcomes
 import ./core/parties as lists
 import ./core/problems
@@ -51,6 +51,24 @@ pub fn settle(table: Table, parties: [Party], leader: Str) -> Outcome fails Part
   claim every party in parties {
     if succeeds and party.name == leader and result is :agreed(agreement) {
       is_best(agreement.option_set(), table, parties, party.prefers)
+    }
+  }
+
+  // Any name that isn't in the agreement has a true reason for that.
+  claim every party in parties {
+    if succeeds and party.name == leader and result is :agreed(agreement) {
+      every option: Text {
+        agreement.has(option)
+          or (agreement.why_not(option) is some(reason)
+            and is_true_reason(
+              reason,
+              option,
+              agreement.option_set(),
+              table,
+              parties,
+              party.prefers,
+            ))
+      }
     }
   }
 

@@ -1,6 +1,6 @@
 // What the words in settle's claims mean. They read only the table and the parties' own lists.
 
-import ./outcomes { Agreement, Cause, Clash }
+import ./outcomes { Agreement, Cause, Clash, Reason }
 import ./parties { Party }
 import ./tables { Choice, Rule, Table }
 
@@ -63,6 +63,38 @@ pub spec fn can_agree(table: Table, parties: [Party]) -> Bool {
 pub spec fn is_true_clash(clash: Clash, table: Table, parties: [Party]) -> Bool {
   (every cause in clash.causes { is_fact(cause, table, parties) })
     and are_just_enough(clash.causes, table, [])
+}
+
+pub spec fn is_true_reason(
+  reason: Reason,
+  option: Text,
+  agreed: SpecSet<Text>,
+  table: Table,
+  parties: [Party],
+  prefers: [Text],
+) -> Bool {
+  match reason {
+    :unknown => not table.declares(option)
+    :unsupported(names) => names.size > 0 and are_lacking(parties, option, names)
+    :outranked(by) => agreed.has(by)
+      and comes_before(table.choices, prefers, by, option)
+      and are_rivals(table, by, option)
+    :ruled_out(clash) => are_just_enough(clash.causes, table, [option])
+      and every cause in clash.causes {
+        if cause is :picked(pick) {
+          agreed.has(pick) and comes_before(table.choices, prefers, pick, option)
+        } else {
+          is_fact(cause, table, parties)
+        }
+      }
+  }
+}
+
+// They belong to a choice that takes only one option.
+pub spec fn are_rivals(table: Table, a: Text, b: Text) -> Bool {
+  any choice in table.choices {
+    choice.kind is not :any_number and choice.options.has(a) and choice.options.has(b)
+  }
 }
 
 // No set that has the wanted options honors all of the causes, but if any one cause is spared, some

@@ -61,6 +61,7 @@ pub fn Agreement.chosen(self, choice: Str) -> Text? {
 // Why an option was left out, or none if it wasn't. This takes any name, so a party can ask about
 // everything that it offered.
 pub fn Agreement.why_not(self, option: Str) -> Reason? {
+  claim never panics
   claim (result is none) == @has(option)
   claim if not @has(option) and @left_out.get(option) is some(reason) { result == reason }
 

@@ -6,8 +6,8 @@ import ./constraints {
   Constraint, at_most_one, is_in, is_out, meets, meets_all, meets_those, not_all,
 }
 import ./meaning {
-  accounts_for, are_just_enough, can_agree, can_honor, comes_before, count_from, fits, honors,
-  is_best, is_fact, is_true_clash, is_workable, obeys, suits,
+  accounts_for, are_just_enough, are_rivals, can_agree, can_honor, comes_before, count_from, fits,
+  honors, is_best, is_fact, is_true_clash, is_true_reason, is_workable, obeys, suits,
 }
 import ./minimal
 import ./outcomes { Agreement, Cause, Clash, Outcome, Reason }
@@ -38,6 +38,9 @@ pub fn decide(table: Table, tally: Tally) -> Outcome {
   }
 
   claim if result is :agreed(agreement) { is_best_for(agreement.option_set(), table, tally) }
+  claim if result is :agreed(agreement) {
+    are_explained(agreement.left_out, agreement.option_set(), table, tally)
+  }
 
   if tally.unknown is some(unknown) {
     causes: List<Cause> = [:unknown(unknown.option), :insisted(unknown.option, unknown.insisting)]
@@ -202,60 +205,79 @@ fn Problem.ranks_in_order(self, choice: Choice) -> List<Size> {
 }
 
 fn Problem.agreement(self, table: Table, tally: Tally, search: Search) -> Agreement {
-  proved require @stands_for(table, tally)
-  proved require search.has_solved(@options.size, @constraints)
+  proved require @stands_for(table, tally) and search.has_solved(@options.size, @constraints)
   claim never panics
   claim accounts_for(result, table) and correspond(@options, result.option_set(), search.options())
+  claim are_explained(result.left_out, result.option_set(), table, tally)
 
+  spec agreed = names_of(@options, search.options())
   var choice_of = Map<Text, Text>(), left_out = Map<Text, Reason>()
   for at, choice in table.choices {
+    invariant are_sorted_into(choice_of, left_out, agreed)
+      and are_explained(left_out, agreed, table, tally)
     invariant every option: Text {
-      Int(choice_of.has(option)) + Int(left_out.has(option))
-        == Int(is_listed(table.choices[..at], option))
-    }
-
-    invariant every each in 0..@options.size {
-      not if search.options().has(each) {
-        left_out.has(@options.key_at(each))
-      } else {
-        choice_of.has(@options.key_at(each))
-      }
+      (choice_of.has(option) or left_out.has(option)) == is_listed(table.choices[..at], option)
     }
 
     var winner: Text? = none  // The option that has taken this choice's only place.
     ranks = @ranks_in_order(choice)
     for place, rank in ranks {
+      invariant are_sorted_into(choice_of, left_out, agreed)
+        and are_explained(left_out, agreed, table, tally)
       invariant every option: Text {
-        Int(choice_of.has(option)) + Int(left_out.has(option)) == Int(
-          is_listed(table.choices[..at], option)
-            or any done in ranks[..place] { @options.key_at(done) == option }
-        )
+        (choice_of.has(option) or left_out.has(option))
+          == (is_listed(table.choices[..at], option) or @is_among(option, ranks[..place]))
       }
 
-      invariant every each in 0..@options.size {
-        not if search.options().has(each) {
-          left_out.has(@options.key_at(each))
-        } else {
-          choice_of.has(@options.key_at(each))
-        }
+      invariant if winner is some(by) {
+        choice.kind is not :any_number and agreed.has(by) and @is_among(by, ranks[..place])
       }
 
-      standing = tally.ranked[rank]
+      option = tally.ranked[rank].option
       if search.has(rank) {
-        choice_of[standing.option] = choice.name
-        if choice.kind is not :any_number { winner = standing.option }
-      } else if not standing.lacking.is_empty() {
-        left_out[standing.option] = :unsupported(standing.lacking)
-      } else if winner is some(by) {
-        left_out[standing.option] = :outranked(by)
+        choice_of[option] = choice.name
+        if choice.kind is not :any_number { winner = option }
       } else {
-        left_out[standing.option] =
-          :ruled_out(@clash(search.why_not(rank), [rank], proof_only(table)))
+        left_out[option] = @reason(rank, winner, tally, search, proof_only(table))
       }
     }
   }
 
-  Agreement(choice_of, left_out)
+  agreement = Agreement(choice_of, left_out)
+  prove every option: Text { agreement.option_set().has(option) == agreed.has(option) }
+  agreement
+}
+
+// Why an option was left out. `winner` is the rival that has already taken its place, if any.
+fn Problem.reason(
+  self,
+  rank: Size,
+  winner: Text?,
+  tally: Tally,
+  search: Search,
+  table: ProofOnly<Table>,
+) -> Reason {
+  proved require @stands_for(table, tally) and search.has_solved(@options.size, @constraints)
+  proved require search.leaves_out(rank)
+  proved require if winner is some(by) {
+    are_rivals(table, by, name_of(@options, rank)) and any earlier in 0..rank {
+      search.options().has(earlier) and name_of(@options, earlier) == by
+    }
+  }
+
+  claim never panics
+  claim explains(
+    result,
+    name_of(@options, rank),
+    names_of(@options, search.options()),
+    table,
+    tally,
+  )
+
+  lacking = tally.ranked[rank].lacking
+  if not lacking.is_empty() { return :unsupported(lacking) }
+  if winner is some(by) { return :outranked(by) }
+  :ruled_out(@clash(search.why_not(rank), [rank], table))
 }
 
 // Words what's to blame, less whatever the clash would stand without. `wanted` has the option that

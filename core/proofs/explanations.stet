@@ -75,3 +75,44 @@ proof fn needed_causes_are_just_enough(
     }
   }
 }
+
+// The reason is true for any lists that this could be the tally of.
+spec fn explains(
+  reason: Reason,
+  option: Text,
+  agreed: SpecSet<Text>,
+  table: Table,
+  tally: Tally,
+) -> Bool {
+  every parties: List<Party> {
+    every prefers: List<Text> {
+      if tally.is_true_of(table, parties) and tally.is_ranked_by(table, prefers) {
+        is_true_reason(reason, option, agreed, table, parties, prefers)
+      }
+    }
+  }
+}
+
+spec fn are_explained(
+  left_out: Map<Text, Reason>,
+  agreed: SpecSet<Text>,
+  table: Table,
+  tally: Tally,
+) -> Bool {
+  every option, reason in left_out { explains(reason, option, agreed, table, tally) }
+}
+
+// Neither map has an option that belongs in the other.
+spec fn are_sorted_into(
+  choice_of: Map<Text, Text>,
+  left_out: Map<Text, Reason>,
+  agreed: SpecSet<Text>,
+) -> Bool {
+  every option: Text {
+    if agreed.has(option) { not left_out.has(option) } else { not choice_of.has(option) }
+  }
+}
+
+spec fn Problem.is_among(self, option: Text, ranks: [Size]) -> Bool {
+  any rank in ranks { rank < @options.size and name_of(@options, rank) == option }
+}
