@@ -1,5 +1,8 @@
 // Laws that compare two calls of settle. This file is only here for its proofs.
 
+import ./core/newer_tables {
+  best_stays, needs_an_extension, only_adds_extensions, same_workable_sets,
+}
 import ./core/parties { are_same_parties, same_tally }
 import ./negotiate { Party, Table, settle }
 
@@ -17,4 +20,31 @@ pub proof fn same_outcome(table: Table, a: [Party], b: [Party], leader: Str) {
 pub proof fn any_order_is_the_same_parties(table: Table, a: [Party], b: [Party]) {
   require is_permutation(a, b)
   claim are_same_parties(table, a, b)
+}
+
+// If a newer table only adds extensions that some party lacks, a clash stays a clash. An agreement
+// keeps the same options exactly when none of them now needs one of those extensions.
+pub proof fn same_options_under_newer_table(
+  older: Table,
+  newer: Table,
+  parties: [Party],
+  leader: Str,
+) {
+  require only_adds_extensions(older, newer, parties)
+  claim if settle(older, parties, leader) returns before
+      and settle(newer, parties, leader) returns after {
+    match before {
+      :clash(_) => after is :clash(_)
+      :agreed(was) => (after is :agreed(now)
+          and every option: Text { now.has(option) == was.has(option) })
+        == not needs_an_extension(was.option_set(), older, newer)
+    }
+  }
+
+  same_workable_sets(older, newer, parties)
+  if settle(older, parties, leader) returns :agreed(was)
+      and settle(newer, parties, leader) returns :agreed(now)
+      and parties.first_where(party => party.name == leader) is some(leading) {
+    best_stays(older, newer, parties, leading.prefers, was.option_set(), now.option_set())
+  }
 }

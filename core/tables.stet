@@ -44,7 +44,7 @@ pub spec fn Rule.names(self, name: Str) -> Bool {
   }
 }
 
-fn Rule.options(self) -> List<Text> {
+internal fn Rule.options(self) -> List<Text> {
   claim every option: Text { result.has(option) == @names(option) }
 
   match self {

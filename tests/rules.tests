@@ -2,6 +2,7 @@
 
 import negotiate { Agreement, Cause, Choice, Clash, Outcome, Rule }
 import random
+import /core/newer_tables { only_adds_extensions }
 import ./mending
 import ./model
 import ./worlds {
@@ -158,6 +159,13 @@ test "new extensions that a party lacks matter just when an agreed option needs 
       expect after == before
     }
   }
+}
+
+test "the law about newer tables covers all of those" (seed: u64) {
+  var rng = random.new(seed)
+  older = random_world(edit rng)
+  newer = with_extensions(edit rng, older)
+  expect only_adds_extensions(older.table(), newer.table(), newer.parties)
 }
 
 test "the new extensions often change an agreement, and often don't" {

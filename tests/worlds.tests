@@ -11,7 +11,9 @@ pub fn World.choice(self, name: Str) -> Choice {
   @choices.first_where(choice => choice.name == name) else panic("no choice is named {name}")
 }
 
-pub fn World.outcome(self) -> Outcome { settle(Table(@choices, @rules), @parties, @leader) }
+pub fn World.table(self) -> Table { Table(@choices, @rules) }
+
+pub fn World.outcome(self) -> Outcome { settle(@table(), @parties, @leader) }
 
 // Each run of a test tries this many worlds.
 pub const batch_size = 10

@@ -1,0 +1,78 @@
+// When a newer table's extensions change an agreement. Only proofs and tests use this module. Its
+// conditions are ordinary functions, so that a test can show that real tables meet them.
+
+part proofs/newer_tables
+
+import ./meaning {
+  can_agree, comes_before, count_from, fits, is_best, is_preferred, is_workable, obeys,
+  ranks_higher,
+}
+import ./parties { Party }
+import ./tables { Choice, Rule, Table }
+
+// The newer table only adds options that some party lacks, optional choices to hold them, and rules
+// that name them. It may also add them to the older choices, and to the older rules' alternatives.
+pub fn only_adds_extensions(older: Table, newer: Table, parties: [Party]) -> Bool {
+  keeps_choices(older, newer) and keeps_rules(older, newer) and newer.choices.all(choice => {
+    choice.options.all(
+      option => older.declares(option) or parties.any(party => not party.supports.has(option))
+    )
+  })
+}
+
+// A rule makes an agreed option require an added one, and offers no agreed option in its place.
+pub spec fn needs_an_extension(agreed: SpecSet<Text>, older: Table, newer: Table) -> Bool {
+  any rule in newer.rules {
+    rule is :requires(option, any_of)
+      and agreed.has(option)
+      and (any other in any_of { not older.declares(other) })
+      and every other in any_of { not agreed.has(other) }
+  }
+}
+
+fn keeps_choices(older: Table, newer: Table) -> Bool {
+  older.choices.all(was => newer.choices.any(now => is_same_choice(older, was, now)))
+    and newer.choices.all(
+      now => is_added_choice(older, now)
+        or older.choices.any(was => is_same_choice(older, was, now))
+    )
+    and keeps_order(older.choices, newer.choices)
+}
+
+fn is_same_choice(older: Table, was: Choice, now: Choice) -> Bool {
+  now.name == was.name
+    and now.kind == was.kind
+    and now.options.filter(option => older.declares(option)) == was.options
+}
+
+fn is_added_choice(older: Table, choice: Choice) -> Bool {
+  choice.kind is not :exactly_one and choice.options.all(option => not older.declares(option))
+}
+
+// Any two choices that are in both lists are in the same order in each.
+fn keeps_order(a: [Choice], b: [Choice]) -> Bool {
+  every a_second, second in a {
+    every a_first in 0..a_second {
+      every b_first, first in b {
+        every b_second in 0..b_first {
+          first.name != a[a_first].name or second.name != b[b_second].name
+        }
+      }
+    }
+  }
+}
+
+fn keeps_rules(older: Table, newer: Table) -> Bool {
+  older.rules.all(was => newer.rules.any(now => is_same_rule(older, was, now)))
+    and newer.rules.all(
+      now => older.rules.has(now) or now.options().any(option => not older.declares(option))
+    )
+}
+
+fn is_same_rule(older: Table, was: Rule, now: Rule) -> Bool {
+  match now {
+    :requires(option, any_of) =>
+      was == :requires(option, any_of.filter(other => older.declares(other)))
+    :excludes(_, _) => was == now
+  }
+}
