@@ -30,6 +30,7 @@ pub type Cause = outcomes.Cause
 // those that were picked before it. The parties may be in any order.
 pub fn settle(table: Table, parties: [Party], leader: Str) -> Outcome fails PartyError {
   claim never panics
+  claim terminates
   claim succeeds
     == (parties.all_distinct(party => party.name) and parties.any(party => party.name == leader))
 

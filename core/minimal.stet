@@ -5,7 +5,7 @@ part proofs/minimal
 import ./constraints {
   Constraint, Literal, at_most_one, meets, meets_all, meets_those, renumbered, slot_of, uses_of,
 }
-import ./search { solve }
+import ./search { size_is_bounded, solve }
 
 // Takes constraints that can't be met along with the `fixed` ones. Returns the positions of some
 // that still can't, but could if any one of them were dropped. Later ones are dropped first.
@@ -212,6 +212,10 @@ fn Trial.mark_needed(edit self, constraints: [Constraint], edit is_needed: [Bool
       if breaks_only(set_of(old @is_in), constraints, at) { is_needed[at] }
     }
 
+    invariant every at in visited { at < constraints.size }
+    decreases (constraints.size - visited.size, flips.size)
+
+    proof size_is_bounded(visited, constraints.size)
     proof one_is_broken(self, constraints)
     if @broken.size == 1 and visited.add(@broken.key_at(0)) {
       at = @broken.key_at(0)

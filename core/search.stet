@@ -6,7 +6,7 @@
 // backs up. So it never retries the combinations of picks that had no part in the trouble. An
 // option is only ever ruled out by picks that rank above it, so the first set found is the best.
 
-part proofs/blame, proofs/search
+part proofs/blame, proofs/progress, proofs/search
 
 import ./constraints {
   Constraint, Literal, is_in, meets, meets_all, meets_those, not_all, slot_of, uses_of,
@@ -45,6 +45,7 @@ pub fn solve(option_count: Size, constraints: [Constraint]) -> Answer {
   proved require option_count <= 1 << 48
   proved require every constraint in constraints { constraint.is_within(option_count) }
   claim never panics
+  claim terminates
   claim if result is :found(search) {
     search.has_solved(option_count, constraints) and meets_all(search.options(), constraints)
   }
@@ -80,12 +81,16 @@ pub fn solve(option_count: Size, constraints: [Constraint]) -> Answer {
   }
 
   var next: Size = 0  // No option before this one is open.
+  var conflict = search.propagate()
   loop {
-    invariant search.is_valid() and search.is_watchful() and search.states.size == option_count
+    invariant search.is_valid() and search.states.size == option_count
+    invariant if conflict is some(at) { search.is_broken(at) } else { search.is_unbroken() }
     invariant search.starts_with(constraints) and search.given == constraints
     invariant search.is_settled_below(next)
+    decreases search.distance(option_count)
 
-    if search.propagate() is some(broken) {
+    spec before = search
+    if conflict is some(broken) {
       blame = search.trace_back(broken)
       proof dead_end(search, blame, broken)
       if blame.picks.is_empty() { return :impossible(search.given_only(blame.constraints)) }
@@ -105,6 +110,10 @@ pub fn solve(option_count: Size, constraints: [Constraint]) -> Answer {
 
       search.pick(next)
     }
+
+    spec time = min(search.trail.size, before.trail.size)
+    conflict = search.propagate()
+    proof gets_closer(before, search, time)
   }
 }
 
@@ -197,6 +206,7 @@ fn Search.add(edit self, take entry: Entry) {
   claim keeps(old @entries, @entries)
   claim @entries[old @entries.size].constraint == entry.constraint
   claim @entries[old @entries.size].learned_from == entry.learned_from
+  claim if old @pending.is_empty() and forces(@states, entry.constraint) { @is_about_to_force() }
 
   at = @entries.size
   for place, literal in entry.constraint.literals {
@@ -221,7 +231,7 @@ fn Search.pick(edit self, option: Size) {
   proved require @is_valid() and @can_set(option, :picked)
   claim never panics
   claim @is_valid() and @is_watchful() and keeps(old @entries, @entries)
-  claim @states == (old @states).with_item_at(option, :picked)
+  claim @states == (old @states).with_item_at(option, :picked) and @trail == old @trail + [option]
 
   @picks.push(option)
   @set(option, :picked)
@@ -232,7 +242,7 @@ fn Search.set(edit self, option: Size, state: State) {
   claim never panics
   claim @is_consistent() and keeps(old @entries, @entries)
   claim if (old self).is_watchful() { @is_watchful() }
-  claim @states == (old @states).with_item_at(option, state)
+  claim @states == (old @states).with_item_at(option, state) and @trail == old @trail + [option]
   claim @entries.size == old @entries.size
   claim every at, entry in @entries { entry.holding >= (old @entries)[at].holding }
 
@@ -270,19 +280,33 @@ fn Search.propagate(edit self) -> Size? {
   claim never panics
   claim @is_valid() and keeps(old @entries, @entries) and settles_more(old @states, @states)
   claim if result is some(at) { @is_broken(at) } else { @is_unbroken() }
+  claim @only_forces_after(old self)
+  claim if (old self).is_about_to_force() { @trail.size > old @trail.size }
 
   while @pending.pop_front() is some(at) {
     invariant @is_valid() and @is_watchful()
     invariant keeps(old @entries, @entries) and settles_more(old @states, @states)
+    invariant @only_forces_after(old self)
+    invariant if (old self).is_about_to_force() {
+      @trail.size > old @trail.size or @is_about_to_force()
+    }
+
+    decreases (open_count(@states), @pending.size)
 
     if @entries[at].holding > @entries[at].constraint.limit { return at }
     spec constraint = @entries[at].constraint
+    spec before = self
     for place in 0..@entries[at].constraint.literals.size {
       invariant @is_valid() and @is_watchful()
       invariant keeps(old @entries, @entries) and settles_more(old @states, @states)
       invariant at < @entries.size
         and @entries[at].constraint == constraint
         and @entries[at].holding >= constraint.limit
+      invariant @only_forces_after(old self)
+      invariant (@trail.size > before.trail.size
+          and open_count(@states) < open_count(before.states))
+        or (identical(self, before)
+          and every done in constraint.literals[..place] { @states[done.option] is not :open })
 
       literal = @entries[at].constraint.literals[place]
       if @states[literal.option] is :open { @set(literal.option, :forced(not literal.is_in, at)) }
@@ -312,6 +336,10 @@ fn Search.trace_back(self, start: Size) -> Blame {
       to_visit.has(each) or @are_traced(@entries[each].constraint.literals, reached, picks)
     }
 
+    decreases @entries.size - reached.size + to_visit.size
+
+    spec visited_count = reached.size - to_visit.size
+    proof size_is_bounded(reached, @entries.size)
     proof nothing_since_full(self, at)
     for place, literal in @entries[at].constraint.literals {
       invariant @lead_to(start, reached, picks) and every each in to_visit { reached.has(each) }
@@ -322,6 +350,7 @@ fn Search.trace_back(self, start: Size) -> Blame {
       }
 
       invariant @are_traced(@entries[at].constraint.literals[..place], reached, picks)
+      invariant reached.size - to_visit.size == visited_count
 
       if not @holds(literal) { continue }
       if @states[literal.option] is :forced(_, by) {
@@ -360,6 +389,10 @@ fn Search.given_only(self, positions: [Size]) -> List<Size> {
       each < @entries.size and (to_visit.has(each) or has_sources(reached, @entries[each]))
     }
 
+    decreases @entries.size - reached.size + to_visit.size
+
+    spec visited_count = reached.size - to_visit.size
+    proof size_is_bounded(reached, @entries.size)
     sources = @entries[at].learned_from else continue
     for place, source in sources {
       invariant every each in positions { reached.has(each) }
@@ -369,6 +402,8 @@ fn Search.given_only(self, positions: [Size]) -> List<Size> {
         each < @entries.size
           and (each == at or to_visit.has(each) or has_sources(reached, @entries[each]))
       }
+
+      invariant reached.size - to_visit.size == visited_count
 
       if reached.add(source) { to_visit.push(source) }
     }
@@ -394,6 +429,8 @@ fn Search.back_up(edit self, take blame: Blame) -> Size {
   claim @is_valid() and @is_watchful() and keeps(old @entries, @entries)
   claim @states.size == old @states.size and @starts_with(@given)
   claim @is_settled_below(result)
+  claim @is_about_to_force() and @agrees_until(old self, @trail.size)
+  claim (old self).digit(@trail.size) == 1
 
   kept_count = match blame.picks {
     [.., last_kept, _] => @picks.partition_point(pick => pick <= last_kept)
@@ -417,6 +454,12 @@ fn Search.back_up(edit self, take blame: Blame) -> Size {
     prove not (old self).is_blamed(set, blame)
   }
 
+  prove every pick in blame.picks[..blame.picks.size - 1] {
+    pick < first_undone and @states[pick] is :picked
+  }
+
+  prove every literal in learned.literals[..learned.limit] { holds(@states, literal) }
+  prove forces(@states, learned)
   @add(Entry { constraint: learned, learned_from: blame.constraints })
   first_undone
 }
@@ -440,6 +483,7 @@ fn Search.keep_picks(edit self, count: Size) {
       and keeps(old @entries, @entries)
       and @entries.size == old @entries.size
     invariant @is_rewound(old self) and @trail.size >= @times[first_undone]
+    decreases @trail.size
 
     @reopen_last()
   }
