@@ -75,11 +75,15 @@ pub type Table {
   claim every option: Text { @declared.has(option) == is_listed(@choices, option) }
   claim @choices.all_distinct(choice => choice.name)
   claim lists_each_once(@choices)
-  claim every rule in @rules {
+  claim name_only_listed(@rules, @choices)
+
+spec fn name_only_listed(rules: [Rule], choices: [Choice]) -> Bool {
+  every rule in rules {
     every option: Text {
-      if rule.names(option) { @declared.has(option) }
+      if rule.names(option) { is_listed(choices, option) }
     }
   }
+}
 
 spec fn lists_each_once(choices: [Choice]) -> Bool {
   every at, choice in choices {
@@ -97,13 +101,19 @@ pub spec fn is_listed(choices: [Choice], option: Str) -> Bool {
 // alone, so no two options may have the same name, even in different choices.
 pub fn Table.new(take choices: List<Choice>, take rules: List<Rule> = []) -> Table
     fails TableError {
+  claim succeeds
+    == (choices.all_distinct(choice => choice.name)
+      and lists_each_once(choices)
+      and name_only_listed(rules, choices))
   claim if succeeds { result.choices == old choices and result.rules == old rules }
 
   var choice_names = Set<Text>(), declared = Set<Text>()
   for at, choice in choices {
     invariant lists_each_once(choices[..at])
     invariant choices[..at].all_distinct(each => each.name)
-    invariant every earlier in choices[..at] { choice_names.has(earlier.name) }
+    invariant every name: Text {
+      choice_names.has(name) == choices[..at].any(each => each.name == name)
+    }
 
     if not choice_names.add(choice.name) { fail TableError.duplicate_choice(choice.name) }
     for place, option in choice.options {
