@@ -53,6 +53,11 @@ fn check_explanations(world: World, can_meet: fn(World, [Cause], [Text]) -> Bool
 fn check_reasons(world: World, agreement: Agreement, can_meet: fn(World, [Cause], [Text]) -> Bool) {
   turns = model.turns(world)
   expect agreement.left_out.keys() == turns.filter(option => not agreement.has(option))
+  for choice in world.choices {
+    first = turns.first_where(option => choice.options.has(option) and agreement.has(option))
+    expect agreement.chosen(choice.name) == first
+  }
+
   for at, option in turns {
     reason = agreement.why_not(option) else continue
     picked = turns[..at].filter(earlier => agreement.has(earlier))
@@ -79,9 +84,28 @@ fn check_clash(
 ) {
   expect clash.causes.all(cause => model.is_true(world, cause, picked))
   expect not can_meet(world, clash.causes, wanted)
+  expect clash.causes.map(group_of).is_sorted() and clash.parties().is_sorted()
+  expect are_in_order(clash.rules(), world.rules)
   for spared in clash.causes {
     expect can_meet(world, clash.causes.filter(cause => cause != spared), wanted)
   }
+}
+
+// A clash lists its causes in the order of these groups.
+fn group_of(cause: Cause) -> Int {
+  match cause {
+    :unsupported(_, _) | :unknown(_) => 0
+    :needs_one(_) | :only_one(_) => 1
+    :rule(_) => 2
+    :insisted(_, _) => 3
+    :picked(_) => 4
+  }
+}
+
+// Whether the table's rules have these among them, in this order.
+fn are_in_order(rules: [Rule], all: [Rule]) -> Bool {
+  first = rules.first() else return true
+  all.find(first) is some(at) and are_in_order(rules[1..], all[at + 1..])
 }
 
 test "the order that the lists arrived in changes nothing" (seed: u64) {
