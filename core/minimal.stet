@@ -23,16 +23,12 @@ pub fn needed(blamed: [Constraint], fixed: [Constraint]) -> List<Size> {
   spec original = constraints
   option_count = compact(edit constraints)
   spec compacted = constraints
-  prove every set: SpecSet<Int> { not meets_all(set, original) } by {
-    prove meets_all(set, blamed)
-    prove every at, each in fixed { original[blamed.size + at] == each }
-    prove meets_all(set, fixed)
-  }
+  prove every set: SpecSet<Int> { not meets_all(set, original) }
 
   var is_needed = List.filled(constraints.size, false)
   for at in reverse 0..blamed.size {
+    // What's left still clashes, and wouldn't without any one of those that are marked.
     invariant constraints.size == compacted.size and are_needed(constraints, is_needed)
-    invariant every constraint in constraints { constraint.is_within(option_count) }
     invariant every set: SpecSet<Int> { not meets_all(set, constraints) }
     invariant every other, constraint in constraints {
       if at <= other < blamed.size and not is_needed[other] {
@@ -53,7 +49,6 @@ pub fn needed(blamed: [Constraint], fixed: [Constraint]) -> List<Size> {
         meets(set_of(trial.is_in), constraint) == meets(search.options(), constraint)
       }
 
-      prove breaks_only(search.options(), constraints, at)
       prove breaks_only(set_of(trial.is_in), constraints, at)
       trial.mark_needed(constraints, edit is_needed)
     }
@@ -63,7 +58,6 @@ pub fn needed(blamed: [Constraint], fixed: [Constraint]) -> List<Size> {
   prove every at in 0..blamed.size { kept.has(at) == is_needed[at] }
   prove every at, each in fixed { original[blamed.size + at] == each }
   prove every spared in kept { are_met_without(blamed, fixed, kept, spared) } by {
-    prove is_needed[spared]
     prove every small: SpecSet<Int> { not breaks_only(small, constraints, spared) } by {
       prove every set: SpecSet<Int> { not does_as_well(set, original, small, compacted) } by {
         prove meets_all(set, fixed)
@@ -127,11 +121,9 @@ fn Trial.new(constraints: [Constraint], take is_in: List<Bool>) -> Trial {
   for at, constraint in constraints {
     invariant constraints_with.size == 2 * is_in.size
       and indexes(constraints_with, constraints[..at])
-    invariant is_room_in(room, constraints[..at], is_in) and are_negative(broken, room)
 
     spec before = constraints_with
     for place, literal in constraint.literals {
-      invariant constraints_with.size == before.size
       invariant every slot, listed in constraints_with {
         every other: Size {
           listed.count_of(other)
@@ -173,12 +165,10 @@ fn Trial.flip(edit self, option: Size, constraints: ProofOnly<List<Constraint>>)
   gained = Literal { option, is_in: @is_in[option] }.slot()
   spec midway = @room
   for place, at in @constraints_with[gained] {
-    invariant @room.size == constraints.size and are_negative(@broken, @room)
     invariant every other, room in @room {
       room == midway[other] - @constraints_with[gained][..place].count_of(other)
     }
 
-    prove @constraints_with[gained].count_of(at) > 0
     @room[at] -= 1
     if @room[at] == -1 { @broken.add(at) }
   }
@@ -202,6 +192,7 @@ fn Trial.mark_needed(edit self, constraints: [Constraint], edit is_needed: [Bool
   // It may pass through constraints that were marked before, since they can lead to others.
   var flips = List<Size>(), visited = Set<Size>()
   loop {
+    // The counts stay true, so the trial's set is the evidence for each constraint that's marked.
     invariant @tracks(constraints) and are_needed(constraints, is_needed)
     invariant every option in flips { option < @is_in.size }
     invariant every at in 0..constraints.size {
@@ -212,7 +203,6 @@ fn Trial.mark_needed(edit self, constraints: [Constraint], edit is_needed: [Bool
       if breaks_only(set_of(old @is_in), constraints, at) { is_needed[at] }
     }
 
-    invariant every at in visited { at < constraints.size }
     decreases (constraints.size - visited.size, flips.size)
 
     proof size_is_bounded(visited, constraints.size)

@@ -3,10 +3,7 @@
 
 part proofs/newer_tables
 
-import ./meaning {
-  can_agree, comes_before, count_from, fits, is_best, is_preferred, is_workable, obeys,
-  ranks_higher,
-}
+import ./meaning { comes_before, is_best, is_workable, obeys }
 import ./parties { Party }
 import ./tables { Choice, Rule, Table }
 

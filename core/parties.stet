@@ -147,24 +147,10 @@ fn ranking(table: Table, prefers: [Text]) -> List<Text> {
 
   var ranked = List<Text>()
   for at, choice in table.choices {
+    // The earlier choices' options are all there, once each and in their turn.
     invariant is_ranking(ranked, table.choices[..at], prefers)
 
     options = choice.options.sorted_by(option => preferred.position(option) else preferred.size)
-    prove is_permutation(options, choice.options)
-    prove options.all_distinct(option => option)
-    prove every later in 0..options.size {
-      every earlier in 0..later {
-        if not prefers.has(options[earlier]) {
-          appears_before(choice.options, options[earlier], options[later])
-        }
-      }
-    }
-
-    prove every later in 0..options.size {
-      every earlier in 0..later {
-        if prefers.has(options[earlier]) { is_preferred(prefers, options[earlier], options[later]) }
-      }
-    }
 
     prove every later in 0..options.size {
       every earlier in 0..later {

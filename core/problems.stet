@@ -6,8 +6,8 @@ import ./constraints {
   Constraint, at_most_one, is_in, is_out, meets, meets_all, meets_those, not_all,
 }
 import ./meaning {
-  accounts_for, are_just_enough, are_rivals, can_agree, can_honor, comes_before, count_from, fits,
-  honors, is_best, is_fact, is_true_clash, is_true_reason, is_workable, obeys, suits,
+  accounts_for, are_just_enough, are_rivals, can_agree, can_honor, comes_before, count_from, honors,
+  is_best, is_fact, is_true_clash, is_true_reason, is_workable, obeys,
 }
 import ./minimal
 import ./outcomes { Agreement, Cause, Clash, Outcome, Reason }
@@ -56,10 +56,8 @@ pub fn decide(table: Table, tally: Tally) -> Outcome {
       proof best_ranks_are_best(problem, table, tally, agreement.option_set(), search.options())
       :agreed(agreement)
     }
-    :impossible(blamed) => {
-      proof no_solution_is_no_agreement(problem, table, tally)
+    :impossible(blamed) =>
       :clash(problem.clash(Blame { constraints: blamed, picks: [] }, [], proof_only(table)))
-    }
   }
 }
 
@@ -294,15 +292,6 @@ fn Problem.clash(self, blame: Blame, wanted: [Size], table: ProofOnly<Table>) ->
     + blame.picks.map(rank => Cause.picked(@options.key_at(rank)))
   constraints = blame.constraints.map(at => @constraints[at]) + blame.picks.map(must_have)
   fixed = wanted.map(must_have)
-  prove every set: SpecSet<Int> { not (meets_all(set, constraints) and meets_all(set, fixed)) } by {
-    prove every place, at in blame.constraints { constraints[place] == @constraints[at] }
-    prove meets_those(set, @constraints, blame.constraints)
-    prove every place, pick in blame.picks {
-      meets(set, constraints[blame.constraints.size + place]) and set.has(pick)
-    }
-
-    prove every place, rank in wanted { meets(set, fixed[place]) and set.has(rank) }
-  }
 
   prove every at, constraint in constraints { expresses(constraint, causes[at], @options, table) }
   prove every cause in causes { @is_cause_in(cause, blame) }

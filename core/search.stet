@@ -73,9 +73,7 @@ pub fn solve(option_count: Size, constraints: [Constraint]) -> Answer {
   }
 
   for at, constraint in constraints {
-    invariant search.is_valid() and search.is_watchful() and search.states.size == option_count
     invariant search.entries.size == at and search.starts_with(constraints[..at])
-    invariant every state in search.states { state is :open }
 
     search.add(Entry { constraint })
   }
@@ -96,11 +94,7 @@ pub fn solve(option_count: Size, constraints: [Constraint]) -> Answer {
       if blame.picks.is_empty() { return :impossible(search.given_only(blame.constraints)) }
       next = search.back_up(blame)
     } else {
-      while next < option_count and search.states[next] is not :open {
-        invariant search.is_settled_below(next)
-
-        next += 1
-      }
+      while next < option_count and search.states[next] is not :open { next += 1 }
 
       if next == option_count {
         proof all_are_met(search)
@@ -210,7 +204,6 @@ fn Search.add(edit self, take entry: Entry) {
 
   at = @entries.size
   for place, literal in entry.constraint.literals {
-    invariant @entries_with.size == old @entries_with.size
     invariant every slot, listed in @entries_with {
       every other: Size {
         listed.count_of(other)
@@ -285,8 +278,6 @@ fn Search.propagate(edit self) -> Size? {
 
   while @pending.pop_front() is some(at) {
     invariant @is_valid() and @is_watchful()
-    invariant keeps(old @entries, @entries) and settles_more(old @states, @states)
-    invariant @only_forces_after(old self)
     invariant if (old self).is_about_to_force() {
       @trail.size > old @trail.size or @is_about_to_force()
     }
@@ -298,11 +289,9 @@ fn Search.propagate(edit self) -> Size? {
     spec before = self
     for place in 0..@entries[at].constraint.literals.size {
       invariant @is_valid() and @is_watchful()
-      invariant keeps(old @entries, @entries) and settles_more(old @states, @states)
       invariant at < @entries.size
         and @entries[at].constraint == constraint
         and @entries[at].holding >= constraint.limit
-      invariant @only_forces_after(old self)
       invariant (@trail.size > before.trail.size
           and open_count(@states) < open_count(before.states))
         or (identical(self, before)
@@ -439,25 +428,16 @@ fn Search.back_up(edit self, take blame: Blame) -> Size {
 
   spec last = blame.picks[blame.picks.size - 1]
   prove @picks.has(last)
-  prove kept_count < @picks.size and @picks[kept_count] <= last
   first_undone = @picks[kept_count]
   @keep_picks(kept_count)
   learned = not_all(blame.picks.map(is_in))
-  prove @states[last] is :open
-  prove every time: Size { @holding_before(learned, time) <= learned.limit } by {
-    prove not holds(@states, learned.literals[blame.picks.size - 1])
-  }
 
+  // The new constraint rules out no set that the blamed entries allow.
   prove every set: SpecSet<Int> {
     if meets_entries(set, @entries, blame.constraints) { meets(set, learned) }
-  } by {
-    prove not (old self).is_blamed(set, blame)
   }
 
-  prove every pick in blame.picks[..blame.picks.size - 1] {
-    pick < first_undone and @states[pick] is :picked
-  }
-
+  // All of its picks but the last are still in, so it forces that one out.
   prove every literal in learned.literals[..learned.limit] { holds(@states, literal) }
   prove forces(@states, learned)
   @add(Entry { constraint: learned, learned_from: blame.constraints })
@@ -488,7 +468,6 @@ fn Search.keep_picks(edit self, count: Size) {
     @reopen_last()
   }
 
-  prove @trail.size == @times[first_undone]
   prove every at, entry in @entries { entry.holding <= entry.constraint.limit } by {
     prove (old self).holding_before((old @entries)[at].constraint, @trail.size)
       <= entry.constraint.limit
@@ -505,20 +484,14 @@ fn Search.reopen_last(edit self) {
   option = @trail.pop() else panic("some option is settled")
   slot = Literal { option, is_in: @has(option) }.slot()
   for place, at in @entries_with[slot] {
-    invariant @entries.size == old @entries.size and keeps(old @entries, @entries)
     invariant every other, each in @entries {
       each.holding == (old @entries)[other].holding - @entries_with[slot][..place].count_of(other)
     }
 
-    prove @entries_with[slot].count_of(at) > 0
     @entries[at].holding -= 1
   }
 
   @states[option] = :open
-  prove @is_timed()
   proof one_step_apart(self, old self, option)
   prove @is_indexed()
-  prove @is_counted()
-  prove @is_justified()
-  prove are_derived(@entries)
 }

@@ -78,26 +78,6 @@ proof fn nothing_since_full(search: Search, at: Size) {
   }
 }
 
-// Take a set that meets the entry which forced an option. If it agrees with the search on what
-// brought that entry to its limit, it agrees on the option too.
-proof fn forced_agrees(search: Search, set: SpecSet<Int>, option: Size, value: Bool, by: Size) {
-  require search.is_valid(),
-    option < search.states.size,
-    search.states[option] == :forced(value, by)
-  require by < search.entries.size, meets(set, search.entries[by].constraint)
-  require every literal in search.entries[by].constraint.literals {
-    if held_before(search.states, search.times, literal, search.times[option]) {
-      set.has(literal.option) == literal.is_in
-    }
-  }
-
-  claim set.has(option) == value
-
-  literals = search.entries[by].constraint.literals
-  prove literals.has(Literal { option, is_in: not value })
-  prove search.was_full(by, search.times[option])
-}
-
 // A set that has all that's blamed agrees with the search on each option that the blame explains.
 proof fn blamed_agree(search: Search, blame: Blame, set: SpecSet<Int>, option: Size) {
   require search.is_valid(), search.is_complete(blame), search.is_blamed(set, blame)
@@ -113,8 +93,6 @@ proof fn blamed_agree(search: Search, blame: Blame, set: SpecSet<Int>, option: S
     } by {
       blamed_agree(search, blame, set, literal.option)
     }
-
-    forced_agrees(search, set, option, value, by)
   }
 }
 
@@ -128,8 +106,6 @@ proof fn dead_end(search: Search, blame: Blame, broken: Size) {
     } by {
       blamed_agree(search, blame, set, literal.option)
     }
-
-    prove not meets(set, search.entries[broken].constraint)
   }
 }
 
@@ -180,8 +156,6 @@ proof fn picks_decide(search: Search, set: SpecSet<Int>, option: Size) {
     } by {
       picks_decide(search, set, literal.option)
     }
-
-    forced_agrees(search, set, option, value, by)
   }
 }
 

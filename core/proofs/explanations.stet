@@ -22,7 +22,6 @@ proof fn unknown_is_a_clash(causes: [Cause], table: Table, unknown: Unknown) {
   require causes[1] == :insisted(unknown.option, unknown.insisting)
   claim are_just_enough(causes, table, [])
 
-  prove honors(SpecSet<Text>(), causes[0], table)
   prove honors(SpecSet<Text>().with_key(unknown.option), causes[1], table)
 }
 
@@ -53,11 +52,7 @@ proof fn needed_causes_are_just_enough(
     not (wanted.all(option => set.has(option)) and causes.all(cause => honors(set, cause, table)))
   } by {
     ranks = ranks_of(options, set)
-    prove every place, at in kept {
-      honors(set, causes[place], table) and meets(ranks, blamed[at])
-    }
 
-    prove every place, constraint in fixed { set.has(wanted[place]) and meets(ranks, constraint) }
     prove meets_those(ranks, blamed, kept) and meets_all(ranks, fixed)
   }
 
@@ -68,7 +63,6 @@ proof fn needed_causes_are_just_enough(
         and every at in kept { at == kept[spared] or meets(ranks, blamed[at]) })
     } by {
       set = names_of(options, ranks)
-      prove every place, option in wanted { meets(ranks, fixed[place]) and set.has(option) }
       prove every place, cause in causes {
         place == spared or (meets(ranks, blamed[kept[place]]) and honors(set, cause, table))
       }

@@ -69,8 +69,6 @@ proof fn renumbering_is_equivalent(before: [Constraint], after: [Constraint], wa
     } by {
       renumbering_keeps_matches(before[at].literals, wanted, set, small)
     }
-
-    prove does_as_well(small, after, set, before)
   }
 
   prove every small: SpecSet<Int> {
@@ -78,17 +76,12 @@ proof fn renumbering_is_equivalent(before: [Constraint], after: [Constraint], wa
   } by {
     set = SpecSet.of(wanted.items().map(entry => Int(entry.key)))
       .filter(option => wanted.position(option) is some(at) and small.has(at))
-    prove every option: Size {
-      set.has(option) == (wanted.position(option) is some(at) and small.has(at))
-    }
 
     prove every at in 0..before.size {
       if meets(small, after[at]) { meets(set, before[at]) }
     } by {
       renumbering_keeps_matches(before[at].literals, wanted, set, small)
     }
-
-    prove does_as_well(set, before, small, after)
   }
 }
 
@@ -172,8 +165,4 @@ proof fn one_is_broken(trial: Trial, constraints: [Constraint]) {
   }
 
   if trial.broken.size > 0 { prove trial.broken.has(trial.broken.key_at(0)) }
-  if trial.broken.size > 1 {
-    prove trial.broken.has(trial.broken.key_at(1))
-      and trial.broken.key_at(0) != trial.broken.key_at(1)
-  }
 }

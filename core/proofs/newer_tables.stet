@@ -16,9 +16,7 @@ pub proof fn best_stays(
     == not needs_an_extension(was, older, newer)
 
   same_workable_sets(older, newer, parties)
-  prove is_workable(now, older, parties) and not needs_an_extension(now, older, newer)
   if not needs_an_extension(was, older, newer) {
-    prove is_workable(was, newer, parties)
     prove every a: Text {
       every b: Text {
         if comes_before(older.choices, prefers, a, b) { comes_before(newer.choices, prefers, a, b) }
@@ -27,7 +25,6 @@ pub proof fn best_stays(
       same_order(older, newer, prefers, a, b)
     }
 
-    prove is_no_worse(was, now, newer, prefers) and is_no_worse(now, was, newer, prefers)
     prove every option: Text { was.has(option) == now.has(option) } by {
       no_ties(was, now, newer, prefers, option)
     }
@@ -41,37 +38,10 @@ pub proof fn same_workable_sets(older: Table, newer: Table, parties: [Party]) {
       == (is_workable(set, older, parties) and not needs_an_extension(set, older, newer))
   } by {
     prove every option: Text {
-      if set.has(option) { older.declares(option) }
-    }
-
-    prove every option: Text {
       if older.declares(option) { newer.declares(option) }
     }
 
-    same_fit(older, newer, set)
     same_obedience(older, newer, set)
-  }
-}
-
-proof fn same_fit(older: Table, newer: Table, set: SpecSet<Text>) {
-  require keeps_choices(older, newer),
-    every option: Text {
-      if set.has(option) { older.declares(option) }
-    }
-
-  claim (every choice in older.choices { fits(set, choice) })
-    == every choice in newer.choices { fits(set, choice) }
-
-  prove every was in older.choices {
-    every now in newer.choices {
-      if is_same_choice(older, was, now) { fits(set, was) == fits(set, now) }
-    }
-  } by {
-    prove count_from(set, was) == count_from(set, now)
-  }
-
-  prove every now in newer.choices {
-    if is_added_choice(older, now) { fits(set, now) }
   }
 }
 
@@ -102,13 +72,9 @@ proof fn same_order(older: Table, newer: Table, prefers: [Text], a: Text, b: Tex
     newer.choices.find_where(now => is_same_choice(older, older.choices[a_was], now)) else never
   b_now =
     newer.choices.find_where(now => is_same_choice(older, older.choices[b_was], now)) else never
-  prove newer.choices[a_now].options.has(a) and newer.choices[b_now].options.has(b)
   if a_was == b_was {
-    prove ranks_higher(older.choices[b_was], prefers, a, b)
     filter_keeps_order(older, newer.choices[b_now].options, a, b)
-    prove ranks_higher(newer.choices[b_now], prefers, a, b)
   } else {
-    prove a_was < b_was
     choices_stay_in_order(older.choices, newer.choices, a_was, b_was, a_now, b_now)
   }
 }
@@ -166,7 +132,6 @@ proof fn no_ties(a: SpecSet<Text>, b: SpecSet<Text>, table: Table, prefers: [Tex
   prove every earlier: Text {
     if comes_before(table.choices, prefers, earlier, option) { a.has(earlier) == b.has(earlier) }
   } by {
-    earlier_is_smaller(table, prefers, earlier, option)
     no_ties(a, b, table, prefers, earlier)
   }
 }
@@ -182,14 +147,4 @@ spec fn place_in(options: [Text], option: Text) -> Int {
 spec fn place_in_choice(table: Table, option: Text) -> Int {
   choice = table.choices.get(choice_number(table, option)) else return 0
   place_in(choice.options, option)
-}
-
-proof fn earlier_is_smaller(table: Table, prefers: [Text], a: Text, b: Text) {
-  require comes_before(table.choices, prefers, a, b)
-  claim choice_number(table, a) <= choice_number(table, b)
-  claim if choice_number(table, a) == choice_number(table, b) {
-    place_in(prefers, a) < place_in(prefers, b)
-      or (place_in(prefers, a) == place_in(prefers, b)
-        and place_in_choice(table, a) < place_in_choice(table, b))
-  }
 }

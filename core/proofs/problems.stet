@@ -106,8 +106,6 @@ spec fn is_limit_of(cause: Cause, choice: Choice) -> Bool {
 proof fn workable_honors_facts(set: SpecSet<Text>, cause: Cause, table: Table, parties: [Party]) {
   require is_workable(set, table, parties), is_fact(cause, table, parties)
   claim honors(set, cause, table)
-
-  if cause is :unsupported(_, names) | :insisted(_, names) { prove names.has(names[0]) }
 }
 
 proof fn honoring_all_is_workable(
@@ -128,10 +126,6 @@ proof fn honoring_all_is_workable(
   prove every each in tally.ranked {
     if set.has(each.option) { each.lacking.is_empty() } else { each.insisting.is_empty() }
   }
-
-  prove every party in parties { suits(set, party) }
-  prove every choice in table.choices { fits(set, choice) }
-  prove every rule in table.rules { obeys(set, rule) }
 }
 
 // A set of the table's options is workable just when its ranks meet the constraints.
@@ -154,28 +148,12 @@ proof fn solutions_are_workable(
       is_workable(set, table, parties) == meets_all(ranks, problem.constraints)
     }
   } by {
-    prove every at, cause in problem.causes {
-      honors(set, cause, table) == meets(ranks, problem.constraints[at])
-    }
-
     if is_workable(set, table, parties) {
       prove every cause in problem.causes { honors(set, cause, table) } by {
         workable_honors_facts(set, cause, table, parties)
       }
     } else {
       honoring_all_is_workable(problem, table, tally, parties, set)
-    }
-  }
-}
-
-proof fn no_solution_is_no_agreement(problem: Problem, table: Table, tally: Tally) {
-  require problem.stands_for(table, tally), tally.unknown is none
-  require every ranks: SpecSet<Int> { not meets_all(ranks, problem.constraints) }
-  claim every parties: List<Party> {
-    if tally.is_true_of(table, parties) { not can_agree(table, parties) }
-  } by {
-    prove every set: SpecSet<Text> { not is_workable(set, table, parties) } by {
-      solutions_are_workable(problem, table, tally, set, ranks_of(problem.options, set))
     }
   }
 }

@@ -51,7 +51,6 @@ proof fn gets_closer(before: Search, after: Search, time: Int) {
   claim after.distance(after.states.size) < before.distance(after.states.size)
 
   pigeonhole_in_range(after.trail, option => option, 0, after.states.size)
-  prove every count in 0..time + 1 { after.distance(count) == before.distance(count) }
   prove every count in time + 1..after.states.size + 1 {
     after.distance(count) < before.distance(count)
   }
