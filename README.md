@@ -56,20 +56,31 @@ Choices are settled in the order that they're declared. Within one, the options 
 
 A name that the table doesn't declare is ignored, unless a party insists on it, which is a clash. A clash is cut down until every cause in it is needed.
 
-Say that a newer table only adds extensions and rules that name them, that each of those is lacked by some party, and that nobody insists on one. A clash then stays a clash. An agreement keeps exactly the same options, unless a new rule makes one of them require a new extension, with no agreed option as an alternative. In that case it always changes, or becomes a clash: if tls13 now requires ech, which one party lacks, they fall back to tls12.
+Say that a newer table only adds extensions that some party lacks, and rules that name them. They may join an older choice or a new optional one, and may be added to an older rule's alternatives. For the same parties, a clash then stays a clash. An agreement keeps exactly the same options, unless a rule now makes one of them require a new extension, with no agreed option as an alternative. In that case it always changes, or becomes a clash: if tls13 now requires ech, which one party lacks, they fall back to tls12.
 
-## What's proved, checked and tested
-**Proved,** for every call that returns:
+## What's proved and tested
+The claims are on `settle` in negotiate.stet, and core/meaning.stet defines their words. Those that compare two calls are in proved.stet.
+
+**Proved,** for every table and every group of parties:
+- `settle` always ends, and never panics. It fails exactly when two parties have the same name or the leader isn't one of them. `Table` fails exactly when a choice or an option is declared twice, or a rule names an undeclared option.
+- An agreement holds only options that every party supports, holds everything that any party insists on, has the right number of options from each choice, and breaks no rule. `settle` still checks this before it returns, and that check is proved never to fail.
+- There's an agreement whenever one is possible, and it's the leader's best, in the order given under "How it chooses".
+- Each of the table's options is either in the agreement or in `left_out`, and never in both. No other name is in either.
+- `why_not` gives a true reason for every name that isn't in the agreement.
+- Every cause of a clash is true, and names exactly the parties that lack its option or insist on it. No set of options could meet all the causes, and if any one were dropped, some set could. The same goes for a `:ruled_out` reason, among the sets that have its option. `parties()` and `rules()` give just those that the causes name.
 - The outcome, with its explanations, is the same in whatever order the parties are given, and in whatever order each lists what it supports and insists on.
 - Supporting or preferring a name that the table doesn't declare never changes the outcome.
-- `settle` fails exactly when two parties have the same name or the leader isn't one of them.
+- A newer table's extensions change the agreed options exactly when "How it chooses" says that they do.
 
-**Checked on every call.** An agreement holds only options that every party supports, holds everything that any party insists on, has the right number of options from each choice, and breaks no rule. `settle` would panic sooner than return one that didn't, and it's proved that the check ensures all of that.
+**Where the proofs stop.** They set no limit on time or memory. They take it that every party has the same table, lists and leader. They don't say which of several true clashes or reasons is given. Under a newer table only the agreed options are compared, so the explanations may differ, and nothing is promised if that table also reorders, removes or changes anything.
 
-**Only tested,** on random small tables, mostly against a model that tries every set of options:
-- That check never fails, an agreement is found whenever one exists, and it's the leader's best.
-- Every reason and clash is true, is enough to explain the outcome, and has no cause to spare.
-- The rule above about a newer table's extensions.
+**Only tested:**
+- The order of `options()`, of `left_out`, and of a clash's causes, parties and rules.
+- What `chosen` returns for a choice. It's only proved to be in the agreement.
+- That `:unsupported` is the reason if it applies, and otherwise `:outranked` if that does.
+- The wording of outcomes and errors, and which name an error reports.
+
+The tests also try the proved rules, in case a claim says the wrong thing. Random tables of up to 9 options are compared with a model that tries every set. Tangled ones of 21 to 40 options, where a bad pick may only show several choices later, are compared with a plain backtracking model.
 
 ## Speed
 A table of 140 options and 150 rules settles in about 0.1 ms. 10,000 extensions take about 10 ms, and 1,000 parties with 1,000 options each take about 0.2 s. test/large.stet times large and awkward tables.
