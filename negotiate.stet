@@ -76,7 +76,7 @@ pub fn settle(table: Table, parties: [Party], leader: Str) -> Outcome fails Part
   // A clash's causes are all true, and none of them could be spared.
   claim if succeeds and result is :clash(clash) { is_true_clash(clash, table, parties) }
 
-  outcome = problems.decide(table, lists.tally(table, parties, leader))
+  outcome = problems.outcome(table, parties, leader)
   if outcome is :agreed(found) and not checks.is_acceptable(found, table, parties) {
     panic("the search returned an agreement that isn't acceptable")
   }

@@ -9,7 +9,7 @@ import ./search { size_is_bounded, solve }
 
 // Takes constraints that can't be met along with the `fixed` ones. Returns the positions of some
 // that still can't, but could if any one of them were dropped. Later ones are dropped first.
-pub fn needed(blamed: [Constraint], fixed: [Constraint]) -> List<Size> {
+internal fn needed(blamed: [Constraint], fixed: [Constraint]) -> List<Size> {
   proved require every set: SpecSet<Int> { not (meets_all(set, blamed) and meets_all(set, fixed)) }
   claim never panics
   claim result.strictly_sorted((a, b) => a < b) and every at in result { at < blamed.size }

@@ -11,7 +11,7 @@ import ./meaning {
 }
 import ./minimal
 import ./outcomes { Agreement, Cause, Clash, Outcome, Reason }
-import ./parties { Party, Standing, Tally, Unknown }
+import ./parties as lists { Party, PartyError, Standing, Tally, Unknown }
 import ./search { Blame, Search, is_as_good, solve }
 import ./tables { Choice, Rule, Table, is_listed }
 
@@ -21,7 +21,13 @@ type Problem {
   causes: List<Cause> = [],  // What each constraint stands for.
 }
 
-pub fn decide(table: Table, tally: Tally) -> Outcome {
+// No `pub` function in this package has a `proved require`, since every program that imports the
+// package would have to prove it again.
+pub fn outcome(table: Table, parties: [Party], leader: Str) -> Outcome fails PartyError {
+  decide(table, lists.tally(table, parties, leader))
+}
+
+fn decide(table: Table, tally: Tally) -> Outcome {
   proved require tally.covers(table)
   claim never panics
   claim if result is :agreed(agreement) { accounts_for(agreement, table) }

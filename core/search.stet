@@ -41,7 +41,7 @@ pub type Search {
   pub readonly given: ProofOnly<List<Constraint>>,
 }
 
-pub fn solve(option_count: Size, constraints: [Constraint]) -> Answer {
+internal fn solve(option_count: Size, constraints: [Constraint]) -> Answer {
   proved require option_count <= 1 << 48
   proved require every constraint in constraints { constraint.is_within(option_count) }
   claim never panics
@@ -151,7 +151,7 @@ pub fn Search.has(self, option: Size) -> Bool { @holds(is_in(option)) }
 
 // Returns given constraints, and picks that rank above the option, that together leave no room for
 // it.
-pub fn Search.why_not(self, option: Size) -> Blame {
+internal fn Search.why_not(self, option: Size) -> Blame {
   proved require @is_finished() and @leaves_out(option)
   claim never panics
   claim every at in result.constraints { at < @given.size }
