@@ -115,6 +115,23 @@ test "a reason covers a dead end that only showed after backing up" {
   expect agreement.why_not("v2") is some(:ruled_out(clash)) and clash.rules() == table.rules
 }
 
+test "a dead end that every combination of picks leads to is only explored once" {
+  // Each layer needs the next, whichever mode it's in, and ann lacks the last. A search that tried
+  // the modes' combinations would take 2^60 steps.
+  layers = List.filled_by(61, at => "layer{at}")
+  var choices = List<Choice>(), rules = List<Rule>()
+  for at in 0..60 {
+    modes: List<Text> = ["fast{at}", "safe{at}"]
+    choices.push(Choice.exactly_one("mode{at}", modes))
+    for mode in modes { rules.push(:requires(layers[at], [mode, layers[at + 1]])) }
+  }
+
+  supports = choices.flat_map(choice => choice.options) + layers[..60]
+  table = Table(choices + [Choice.any_number("layers", layers)], rules)
+  outcome = settle(table, [Party("ann", supports, insists: ["layer0"])], "ann")
+  expect outcome is :clash(clash) and clash.rules() == rules
+}
+
 test "a clash names the parties and rules that have a part in it, and no others" {
   clash = clash_of([
     Party("ann", everything, insists: ["push", "v2"]),
