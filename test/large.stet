@@ -1,6 +1,11 @@
 // Settles large and awkward tables, checks the outcomes, and prints how long each one took.
 
-import negotiate { Agreement, Choice, Clash, Outcome, Party, Rule, Table, settle }
+import negotiate { Agreement, Choice, Clash, Outcome, Party, Rule, Table, TableError, settle }
+import random { Rng }
+import tasks
+
+// The slowest of these tables takes under half a second.
+const cpu_limit = 10s
 
 fn main() {
   many_parties(1_000, 1_000)
@@ -10,6 +15,7 @@ fn main() {
   long_chain(1_000)
   late_dead_end(1_000)
   too_few_channels(7)
+  random_tables("30 components with version ranges", 200, components)
 }
 
 fn many_parties(party_count: Size, option_count: Size) {
@@ -96,6 +102,38 @@ fn too_few_channels(radios: Size) {
   check(clashed(outcome).rules() == rules)
 }
 
+// None of these tables is a puzzle, and all their options are optional.
+fn random_tables(title: Str, count: Size, draw: fn(edit Rng) -> Table fails TableError) {
+  var rng = random.new(1), slowest = 0s
+  for _ in 0..count {
+    table = draw(edit rng)
+    start = Clock.monotonic()
+    check(settle_in_time(table, [party(table)]) is :agreed(_))
+    slowest = max(slowest, Clock.monotonic() - start)
+  }
+
+  Console.print("the slowest of {count} tables of {title}: {slowest.ms()} ms")
+}
+
+// Each component depends on two of the next six, and each of its five versions accepts a range of
+// theirs. So very many combinations of picks lead to the same dead end.
+fn components(edit rng: Rng) -> Table {
+  choices = List.filled_by(30, at => Choice.at_most_one("c{at}", names("c{at}v", 5)))
+  last = choices.size - 1
+  var rules = List<Rule>()
+  for at, component in choices[..last] {
+    for _ in 0..2 {
+      dependency = choices[rng.between(at + 1, min(at + 6, last))]
+      for version in component.options {
+        first = rng.below(3)
+        rules.push(:requires(version, dependency.options[first..first + rng.between(2, 3)]))
+      }
+    }
+  }
+
+  Table(choices, rules)
+}
+
 fn names(prefix: Str, count: Size) -> List<Text> { List.filled_by(count, at => "{prefix}{at}") }
 
 // A party that supports the whole table.
@@ -105,9 +143,17 @@ fn party(table: Table, insists: [Text] = []) -> Party {
 
 fn timed(title: Str, table: Table, parties: [Party]) -> Outcome {
   start = Clock.monotonic()
-  outcome = settle(table, parties, "p0")
+  outcome = settle_in_time(table, parties)
   Console.print("{title}: {(Clock.monotonic() - start).ms()} ms")
   outcome
+}
+
+// Fails if settle uses up the limit.
+fn settle_in_time(table: Table, parties: [Party]) -> Outcome {
+  tasks.isolated(
+    limits: tasks.Limits { cpu: :total(cpu_limit) },
+    () => settle(table, parties, "p0"),
+  )
 }
 
 fn agreed(outcome: Outcome) -> Agreement {
