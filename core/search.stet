@@ -2,11 +2,11 @@
 // two sets, the better is the one that has the first option on which they differ.
 //
 // The search picks the first option that's still open, and works out what that forces. At a dead
-// end it finds the picks that are to blame, learns a constraint against making them together, and
-// backs up. So it never retries the combinations of picks that had no part in the trouble. An
-// option is only ever ruled out by picks that rank above it, so the first set found is the best.
+// end it learns a constraint against the nearest causes, and backs up. Those causes may have been
+// forced, so the one constraint closes the dead end to all the picks that lead to it. An option is
+// only ever ruled out by picks that rank above it, so the first set found is the best.
 
-part proofs/blame, proofs/progress, proofs/search
+part proofs/blame, proofs/dead_ends, proofs/progress, proofs/search
 
 import ./constraints {
   Constraint, Literal, is_in, meets, meets_all, meets_those, not_all, slot_of, uses_of,
@@ -17,6 +17,10 @@ pub type Answer = found(Search) | impossible(List<Size>)
 
 // The positions of some constraints, and some picked options, each in ascending order.
 pub data Blame { constraints: List<Size>, picks: List<Size> }
+
+// No set that meets these entries goes the way that the trail does at all of these times, which are
+// in ascending order.
+type DeadEnd { entries: List<Size>, times: List<Size> }
 
 type State = open | picked | forced(is_in: Bool, by: Size)
 
@@ -32,10 +36,8 @@ pub type Search {
   states: List<State>,
   trail: List<Size>,     // The options that aren't open, in the order that they were settled.
   picks: List<Size>,     // Those of them that were picked, which are in ascending order.
+  times: List<Size>,     // Where each option is in the trail, unless it's open.
   pending: Deque<Size>,  // The entries that have reached their limit, and not been acted on.
-
-  // Where each option is in the trail, unless it's open.
-  times: ProofOnly<List<Size>>,
 
   // The constraints that it was asked to meet, which are those of its first entries.
   pub readonly given: ProofOnly<List<Constraint>>,
@@ -68,7 +70,7 @@ internal fn solve(option_count: Size, constraints: [Constraint]) -> Answer {
     trail: [],
     picks: [],
     pending: Deque(),
-    times: proof_only(range_list(0, option_count).map(_ => Size(0))),
+    times: List.filled(option_count, Size(0)),
     given: proof_only(constraints),
   }
 
@@ -89,10 +91,9 @@ internal fn solve(option_count: Size, constraints: [Constraint]) -> Answer {
 
     spec before = search
     if conflict is some(broken) {
-      blame = search.trace_back(broken)
-      proof dead_end(search, blame, broken)
-      if blame.picks.is_empty() { return :impossible(search.given_only(blame.constraints)) }
-      next = search.back_up(blame)
+      dead_end = search.dead_end(broken)
+      if dead_end.times.is_empty() { return :impossible(search.given_only(dead_end.entries)) }
+      next = search.back_up(dead_end)
     } else {
       while next < option_count and search.states[next] is not :open { next += 1 }
 
@@ -240,7 +241,7 @@ fn Search.set(edit self, option: Size, state: State) {
   claim every at, entry in @entries { entry.holding >= (old @entries)[at].holding }
 
   @states[option] = state
-  @times = proof_only(@times.with_item_at(option, @trail.size))
+  @times[option] = @trail.size
   @trail.push(option)
   slot = Literal { option, is_in: @has(option) }.slot()
   for place, at in @entries_with[slot] {
@@ -408,12 +409,83 @@ fn Search.given_only(self, positions: [Size]) -> List<Size> {
   given
 }
 
-// Goes back to just after the last but one of the blamed picks, and learns a constraint that then
-// rules out the last. Returns the first option that's open again.
-fn Search.back_up(edit self, take blame: Blame) -> Size {
-  proved require @is_valid() and @are_picked(blame.picks) and blame.picks.size > 0
-  proved require every at in blame.constraints { at < @entries.size }
-  proved require @starts_with(@given) and every set: SpecSet<Int> { not @is_blamed(set, blame) }
+// Starts from what broke an entry, and replaces the latest cause with what forced it, until backing
+// up could undo that cause alone. This is known as the first unique implication point. If no cause
+// is left, no pick had a part in it.
+fn Search.dead_end(self, broken: Size) -> DeadEnd {
+  proved require @is_valid() and @is_broken(broken)
+  claim never panics
+  claim @is_dead_end(result)
+  claim result.times.is_empty() or @way_out(result.times) is not none
+
+  var dead_end = DeadEnd { entries: [], times: [] }
+  @add_causes(edit dead_end, broken, before: @trail.size)
+  proof broken_is_a_dead_end(self, dead_end, broken)
+  while not dead_end.times.is_empty() and @way_out(dead_end.times) is none {
+    invariant @is_dead_end(dead_end)
+    decreases (dead_end.times.last() else -1) + 1
+
+    spec before = dead_end
+    latest = dead_end.times.pop() else panic("it has a cause")
+    :forced(_, by) = @states[@trail[latest]] else panic("a pick can be undone alone")
+    @add_causes(edit dead_end, by, before: latest)
+    proof still_a_dead_end(self, before, dead_end, latest, by)
+  }
+
+  dead_end
+}
+
+// Adds an entry, and the times at which its literals came to hold.
+fn Search.add_causes(self, edit dead_end: DeadEnd, at: Size, before: Size) {
+  proved require @is_valid() and at < @entries.size and are_ascending_below(dead_end.times, before)
+  claim never panics
+  claim dead_end.entries == old dead_end.entries + [at]
+  claim are_ascending_below(dead_end.times, before)
+  claim every time in old dead_end.times { dead_end.times.has(time) }
+  claim @has_causes(dead_end.times, @entries[at].constraint.literals, before)
+
+  dead_end.entries.push(at)
+  for place, literal in @entries[at].constraint.literals {
+    invariant are_ascending_below(dead_end.times, before)
+    invariant every each in old dead_end.times { dead_end.times.has(each) }
+    invariant @has_causes(dead_end.times, @entries[at].constraint.literals[..place], before)
+
+    time = @times[literal.option]
+    if @holds(literal) and time < before { add_in_order(edit dead_end.times, time) }
+  }
+}
+
+fn add_in_order(edit numbers: List<Size>, number: Size) {
+  proved require numbers.strictly_sorted((a, b) => a < b)
+  claim never panics
+  claim numbers.strictly_sorted((a, b) => a < b)
+  claim every each: Size {
+    numbers.has(each) == (each == number or (old numbers).has(each))
+  }
+
+  place = numbers.partition_point(each => each < number)
+  if numbers.get(place) != number { numbers.insert(place, number) }
+}
+
+// The fewest picks to keep, so as to undo the last of these times and none of the others.
+fn Search.way_out(self, times: [Size]) -> Size? {
+  proved require every pick in @picks { pick < @times.size }
+  claim never panics
+
+  kept_count = match times {
+    [.., last_kept, _] => @picks.partition_point(pick => @times[pick] <= last_kept)
+    else => 0
+  }
+
+  first_undone = try @picks.get(kept_count)
+  if @times[first_undone] <= try times.last() { kept_count } else { none }
+}
+
+// Undoes the dead end's latest cause, and learns a constraint that then forces that option the
+// other way. Returns the first option that's open again.
+fn Search.back_up(edit self, take dead_end: DeadEnd) -> Size {
+  proved require @is_valid() and @starts_with(@given)
+  proved require @is_dead_end(dead_end) and @way_out(dead_end.times) is not none
   claim never panics
   claim @is_valid() and @is_watchful() and keeps(old @entries, @entries)
   claim @states.size == old @states.size and @starts_with(@given)
@@ -421,27 +493,30 @@ fn Search.back_up(edit self, take blame: Blame) -> Size {
   claim @is_about_to_force() and @agrees_until(old self, @trail.size)
   claim (old self).digit(@trail.size) == 1
 
-  kept_count = match blame.picks {
-    [.., last_kept, _] => @picks.partition_point(pick => pick <= last_kept)
-    else => 0
+  learned = not_all(dead_end.times.map(time => @literal_at(time)))
+  prove every set: SpecSet<Int> {
+    if meets_entries(set, @entries, dead_end.entries) { meets(set, learned) }
   }
 
-  spec last = blame.picks[blame.picks.size - 1]
-  prove @picks.has(last)
+  kept_count = @way_out(dead_end.times) else panic("a dead end with a cause has a way out")
   first_undone = @picks[kept_count]
   @keep_picks(kept_count)
-  learned = not_all(blame.picks.map(is_in))
 
-  // The new constraint rules out no set that the blamed entries allow.
+  // The new constraint rules out no set that the dead end's entries allow.
   prove every set: SpecSet<Int> {
-    if meets_entries(set, @entries, blame.constraints) { meets(set, learned) }
+    if meets_entries(set, @entries, dead_end.entries) { meets(set, learned) }
   }
 
-  // All of its picks but the last are still in, so it forces that one out.
+  // All of its literals but the last still hold, so it forces that one not to.
   prove every literal in learned.literals[..learned.limit] { holds(@states, literal) }
+  prove @states[learned.literals[learned.limit].option] is :open
   prove forces(@states, learned)
-  @add(Entry { constraint: learned, learned_from: blame.constraints })
+  @add(Entry { constraint: learned, learned_from: dead_end.entries })
   first_undone
+}
+
+fn Search.literal_at(self, time: Size) -> Literal {
+  Literal { option: @trail[time], is_in: @has(@trail[time]) }
 }
 
 // Undoes the other picks, and all that was settled after the first of them.

@@ -4,7 +4,7 @@ import negotiate { Agreement, Choice, Clash, Outcome, Party, Rule, Table, TableE
 import random { Rng }
 import tasks
 
-// The slowest of these tables takes under half a second.
+// The slowest of these tables takes under 2 s.
 const cpu_limit = 10s
 
 fn main() {

@@ -96,19 +96,6 @@ proof fn blamed_agree(search: Search, blame: Blame, set: SpecSet<Int>, option: S
   }
 }
 
-// No set has all that's blamed for a broken entry.
-proof fn dead_end(search: Search, blame: Blame, broken: Size) {
-  require search.is_valid(), search.is_broken(broken)
-  require search.is_complete(blame), blame.constraints.has(broken)
-  claim every set: SpecSet<Int> { not search.is_blamed(set, blame) } by {
-    prove every literal in search.entries[broken].constraint.literals {
-      if holds(search.states, literal) { set.has(literal.option) == literal.is_in }
-    } by {
-      blamed_agree(search, blame, set, literal.option)
-    }
-  }
-}
-
 proof fn learned_are_met(entries: [Entry], reached: Set<Size>, set: SpecSet<Int>, end: Int) {
   require are_derived(entries), 0 <= end <= entries.size
   require every at, entry in entries {
