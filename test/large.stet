@@ -13,6 +13,7 @@ fn main() {
   wide_choice(2_000)
   wide_requirement(500)
   long_chain(1_000)
+  chain_of_alternatives(600)
   late_dead_end(1_000)
   too_few_channels(7)
   random_tables("30 components with version ranges", 200, components)
@@ -63,6 +64,21 @@ fn long_chain(count: Size) {
   table = Table([Choice.any_number("extensions", names("x", count))], rules)
   outcome = timed("a broken chain of {count}", table, [Party("p0", names("x", count - 1))])
   check(agreed(outcome).why_not("x0") is some(:ruled_out(clash)) and clash.rules() == rules)
+}
+
+// Both options of each layer need either one of the next, and the party lacks the last layer.
+fn chain_of_alternatives(count: Size) {
+  layers = List.filled_by(count, at => Choice.at_most_one("c{at}", names("c{at}v", 2)))
+  var rules = List<Rule>(), supports = List<Text>()
+  for at in 1..count {
+    for option in layers[at - 1].options {
+      rules.push(:requires(option, layers[at].options))
+      supports.push(option)
+    }
+  }
+
+  outcome = timed("a broken chain of {count} pairs", Table(layers, rules), [Party("p0", supports)])
+  check(agreed(outcome).why_not("c0v1") is some(:ruled_out(clash)) and clash.rules() == rules[1..])
 }
 
 // Every version but the last needs two things that don't go together, after many free choices.
