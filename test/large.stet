@@ -1,6 +1,6 @@
 // Settles large and awkward tables, checks the outcomes, and prints how long each one took.
 
-import negotiate { Agreement, Choice, Clash, Outcome, Party, Rule, Table, TableError, settle }
+import negotiate { Agreement, Choice, Clash, Kind, Outcome, Party, Rule, Table, TableError, settle }
 import random { Rng }
 import tasks
 
@@ -17,6 +17,7 @@ fn main() {
   late_dead_end(1_000)
   too_few_channels(7)
   random_tables("30 components with version ranges", 200, components)
+  random_tables("600 layers of requirements", 8, broken_layers)
 }
 
 fn many_parties(party_count: Size, option_count: Size) {
@@ -148,6 +149,34 @@ fn components(edit rng: Rng) -> Table {
   }
 
   Table(choices, rules)
+}
+
+// Each option needs one from the next layer, and those of the last can't be used. So every option
+// has a long reason. The layers and the rules may each be listed in any order.
+fn broken_layers(edit rng: Rng) -> Table {
+  var layers = List<Choice>(), rules = List<Rule>()
+  for at in 0..600 {
+    kind = if rng.chance(0.5) { Kind.at_most_one } else { :any_number }
+    layers.push(Choice { name: "c{at}", kind, options: names("c{at}v", rng.between(1, 3)) })
+  }
+
+  for at, layer in layers {
+    for option in layer.options {
+      rules.push(:requires(option, layers.get(at + 1)?.options else []))
+    }
+  }
+
+  reorder(edit rng, edit layers)
+  reorder(edit rng, edit rules)
+  Table(layers, rules)
+}
+
+fn reorder<T>(edit rng: Rng, edit items: [T]) {
+  match rng.below(3) {
+    0 => items.reverse()
+    1 => rng.shuffle(edit items)
+    else => {}
+  }
 }
 
 fn names(prefix: Str, count: Size) -> List<Text> { List.filled_by(count, at => "{prefix}{at}") }
