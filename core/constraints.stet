@@ -52,13 +52,14 @@ pub fn at_most_one(options: [Size]) -> Constraint {
   Constraint { literals: options.map(is_in), limit: 1 }
 }
 
-// Numbers each option by its position in the set, and drops the literals of the others.
-pub fn Constraint.over(self, options: Set<Size>) -> Constraint {
+// Lets each position in the set stand for its option's absence, and drops the literals of the other
+// options.
+pub fn Constraint.over_absences(self, options: Set<Size>) -> Constraint {
   claim result.is_within(options.size)
   claim result.literals == renumbered(@literals, options) and result.limit == @limit
 
   literals = @literals.filter_map(literal => {
-    Literal { option: try options.position(literal.option), is_in: literal.is_in }
+    Literal { option: try options.position(literal.option), is_in: not literal.is_in }
   })
 
   Constraint { literals, limit: @limit }
@@ -68,5 +69,5 @@ pub spec fn renumbered(literals: [Literal], options: Set<Size>) -> [Literal] {
   last = literals.last() else return []
   before = renumbered(literals[..literals.size - 1], options)
   option = options.position(last.option) else return before
-  before + [Literal { option, is_in: last.is_in }]
+  before + [Literal { option, is_in: not last.is_in }]
 }

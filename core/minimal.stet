@@ -85,6 +85,9 @@ pub spec fn are_met_without(
 
 // Renumbers the options from 0, so that the work depends on the size of the clash, and not of the
 // table. An option that no constraint could want in is simply left out. Returns how many remain.
+//
+// The new numbers stand for the options' absences, so that the search finds sets with few options.
+// Spare ones bring requirements of their own, which would stop mark_needed after a step or two.
 fn compact(edit constraints: [Constraint]) -> Size {
   claim never panics
   claim are_equivalent(old constraints, constraints)
@@ -98,7 +101,7 @@ fn compact(edit constraints: [Constraint]) -> Size {
   }
 
   prove every constraint in constraints { has_wanted(wanted, constraint.literals) }
-  for edit constraint in constraints { constraint = constraint.over(wanted) }
+  for edit constraint in constraints { constraint = constraint.over_absences(wanted) }
   proof renumbering_is_equivalent(old constraints, constraints, wanted)
   wanted.size
 }

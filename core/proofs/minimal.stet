@@ -62,8 +62,8 @@ proof fn renumbering_is_equivalent(before: [Constraint], after: [Constraint], wa
   prove every set: SpecSet<Int> {
     any other: SpecSet<Int> { does_as_well(other, after, set, before) }
   } by {
-    small = SpecSet.of(range_list(0, wanted.size).filter(at => set.has(wanted.items()[at].key)))
-    prove every at in 0..wanted.size { small.has(at) == set.has(wanted.key_at(at)) }
+    small = SpecSet.of(range_list(0, wanted.size).filter(at => not set.has(wanted.items()[at].key)))
+    prove every at in 0..wanted.size { small.has(at) != set.has(wanted.key_at(at)) }
     prove every at in 0..before.size {
       if meets(set, before[at]) { meets(small, after[at]) }
     } by {
@@ -75,7 +75,7 @@ proof fn renumbering_is_equivalent(before: [Constraint], after: [Constraint], wa
     any other: SpecSet<Int> { does_as_well(other, before, small, after) }
   } by {
     set = SpecSet.of(wanted.items().map(entry => Int(entry.key)))
-      .filter(option => wanted.position(option) is some(at) and small.has(at))
+      .filter(option => wanted.position(option) is some(at) and not small.has(at))
 
     prove every at in 0..before.size {
       if meets(small, after[at]) { meets(set, before[at]) }
@@ -92,7 +92,7 @@ proof fn renumbering_keeps_matches(
   small: SpecSet<Int>,
 ) {
   require has_wanted(wanted, literals)
-  require every at in 0..wanted.size { small.has(at) == set.has(wanted.key_at(at)) }
+  require every at in 0..wanted.size { small.has(at) != set.has(wanted.key_at(at)) }
   claim matches(small, renumbered(literals, wanted)) <= matches(set, literals)
   claim if every option: Size { wanted.has(option) or not set.has(option) } {
     matches(small, renumbered(literals, wanted)) == matches(set, literals)
