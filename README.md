@@ -66,6 +66,7 @@ The claims are on `settle` in negotiate.stet, and core/meaning.stet defines thei
 - An agreement holds only options that every party supports, holds everything that any party insists on, has the right number of options from each choice, and breaks no rule. `settle` still checks this before it returns, and that check is proved never to fail.
 - There's an agreement whenever one is possible, and it's the leader's best, in the order given under "How it chooses".
 - Each of the table's options is either in the agreement or in `left_out`, and never in both. No other name is in either.
+- `chosen` gives an agreed option of the choice that it's asked about, and gives none only if that choice has none.
 - `why_not` gives a true reason for every name that isn't in the agreement.
 - Every cause of a clash is true, and names exactly the parties that lack its option or insist on it. No set of options could meet all the causes, and if any one were dropped, some set could. The same goes for a `:ruled_out` reason, among the sets that have its option. `parties()` and `rules()` give just those that the causes name.
 - The outcome, with its explanations, is the same in whatever order the parties are given, and in whatever order each lists what it supports and insists on.
@@ -76,7 +77,7 @@ The claims are on `settle` in negotiate.stet, and core/meaning.stet defines thei
 
 **Only tested:**
 - The order of `options()`, of `left_out`, and of a clash's causes, parties and rules.
-- What `chosen` returns for a choice. It's only proved to be in the agreement.
+- Which option `chosen` gives for a choice that took several.
 - That `:unsupported` is the reason if it applies, and otherwise `:outranked` if that does.
 - The wording of outcomes and errors, and which name an error reports.
 

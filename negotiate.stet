@@ -4,7 +4,9 @@
 pub module
 
 import ./core/checks
-import ./core/meaning { accounts_for, can_agree, is_best, is_true_clash, is_true_reason }
+import ./core/meaning {
+  accounts_for, answers_each_choice, can_agree, is_best, is_true_clash, is_true_reason,
+}
 import ./core/outcomes
 import ./core/parties as lists
 import ./core/problems
@@ -46,6 +48,7 @@ pub fn settle(table: Table, parties: [Party], leader: Str) -> Outcome fails Part
 
   claim if succeeds and result is :agreed(agreement) { follows(agreement, table) }
   claim if succeeds and result is :agreed(agreement) { accounts_for(agreement, table) }
+  claim if succeeds and result is :agreed(agreement) { answers_each_choice(agreement, table) }
 
   // There's an agreement whenever one is possible, and it's the leader's best.
   claim if succeeds { (result is :agreed(_)) == can_agree(table, parties) }

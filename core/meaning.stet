@@ -151,6 +151,17 @@ pub spec fn accounts_for(agreement: Agreement, table: Table) -> Bool {
   }
 }
 
+// `chosen` gives an agreed option of the choice that it's asked about, whenever there is one.
+pub spec fn answers_each_choice(agreement: Agreement, table: Table) -> Bool {
+  every choice in table.choices {
+    if agreement.chosen(choice.name) is some(option) {
+      agreement.has(option) and choice.options.has(option)
+    } else {
+      every option in choice.options { not agreement.has(option) }
+    }
+  }
+}
+
 // `names` has each party that doesn't support the option, and no other.
 pub spec fn are_lacking(parties: [Party], option: Str, names: [Text]) -> Bool {
   (every party in parties { party.supports.has(option) or names.has(party.name) })

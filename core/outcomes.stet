@@ -49,7 +49,11 @@ pub fn Agreement.options(self) -> List<Text> {
 // The option that a choice was settled on, if any. Of a choice that took several, this is the one
 // that was settled first.
 pub fn Agreement.chosen(self, choice: Str) -> Text? {
-  claim if result is some(option) { @has(option) }
+  claim never panics
+  claim if result is some(option) { @has(option) and @choice_of.get(option) == choice }
+  claim if result is none {
+    every _, name in @choice_of { name != choice }
+  }
 
   for option, name in @choice_of {
     if name == choice { return option }

@@ -6,8 +6,9 @@ import ./constraints {
   Constraint, at_most_one, is_in, is_out, meets, meets_all, meets_those, not_all,
 }
 import ./meaning {
-  accounts_for, are_just_enough, are_rivals, can_agree, can_honor, comes_before, count_from, honors,
-  is_best, is_fact, is_true_clash, is_true_reason, is_workable, obeys,
+  accounts_for, answers_each_choice, are_just_enough, are_rivals, can_agree, can_honor,
+  comes_before, count_from, honors, is_best, is_fact, is_true_clash, is_true_reason, is_workable,
+  obeys,
 }
 import ./minimal
 import ./outcomes { Agreement, Cause, Clash, Outcome, Reason }
@@ -31,6 +32,7 @@ fn decide(table: Table, tally: Tally) -> Outcome {
   proved require tally.covers(table)
   claim never panics
   claim if result is :agreed(agreement) { accounts_for(agreement, table) }
+  claim if result is :agreed(agreement) { answers_each_choice(agreement, table) }
   claim every parties: List<Party> {
     if tally.is_true_of(table, parties) and result is :agreed(agreement) {
       is_workable(agreement.option_set(), table, parties)
@@ -212,11 +214,13 @@ fn Problem.agreement(self, table: Table, tally: Tally, search: Search) -> Agreem
   proved require @stands_for(table, tally) and search.has_solved(@options.size, @constraints)
   claim never panics
   claim accounts_for(result, table) and correspond(@options, result.option_set(), search.options())
+  claim answers_each_choice(result, table)
   claim are_explained(result.left_out, result.option_set(), table, tally)
 
   spec agreed = names_of(@options, search.options())
   var choice_of = Map<Text, Text>(), left_out = Map<Text, Reason>()
   for at, choice in table.choices {
+    invariant names_their_choices(choice_of, table)
     invariant are_sorted_into(choice_of, left_out, agreed)
       and are_explained(left_out, agreed, table, tally)
     invariant every option: Text {
@@ -226,6 +230,7 @@ fn Problem.agreement(self, table: Table, tally: Tally, search: Search) -> Agreem
     var winner: Text? = none  // The option that has taken this choice's only place.
     ranks = @ranks_in_order(choice)
     for place, rank in ranks {
+      invariant names_their_choices(choice_of, table)
       invariant are_sorted_into(choice_of, left_out, agreed)
         and are_explained(left_out, agreed, table, tally)
       invariant every option: Text {

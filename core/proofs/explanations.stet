@@ -107,6 +107,12 @@ spec fn are_sorted_into(
   }
 }
 
+spec fn names_their_choices(choice_of: Map<Text, Text>, table: Table) -> Bool {
+  every option, name in choice_of {
+    any choice in table.choices { choice.name == name and choice.options.has(option) }
+  }
+}
+
 spec fn Problem.is_among(self, option: Text, ranks: [Size]) -> Bool {
   any rank in ranks { rank < @options.size and name_of(@options, rank) == option }
 }
