@@ -17,6 +17,7 @@ pub fn Party.new(
   take prefers: List<Text> = [],
   insists: [Text] = [],
 ) -> Party {
+  claim result.name == old name and result.prefers == old prefers
   claim every option: Text { result.supports.has(option) == supports.has(option) }
   claim every option: Text { result.insists.has(option) == insists.has(option) }
 
