@@ -1,6 +1,6 @@
 // The rules in NOTES.md, tried on random negotiations.
 
-import negotiate { Agreement, Cause, Choice, Clash, Outcome, Rule }
+import negotiate { Agreement, Cause, Choice, Clash, Outcome, PartyError, Rule }
 import random
 import /core/newer_tables { only_adds_extensions }
 import ./mending
@@ -122,6 +122,16 @@ test "the order that the lists arrived in changes nothing" (seed: u64) {
     expect world.outcome() == before
     expect "{world.outcome()}" == "{before}"
   }
+}
+
+test "the order that the lists arrived in doesn't change an error either" (seed: u64) {
+  var rng = random.new(seed)
+  var world = random_world(edit rng)
+  repeated = copy world.parties[rng.below(world.parties.size)..]
+  first = repeated.map(party => party.name).min() else panic("some party is repeated")
+  world.parties.append(repeated)
+  rng.shuffle(edit world.parties)
+  expect world.outcome() fails PartyError.duplicate_party(first)
 }
 
 test "optional names that the table doesn't declare change nothing" (seed: u64) {
