@@ -44,7 +44,7 @@ demo/main.stet has three parties, and a clash.
 | Declare a choice | `Choice.exactly_one`, `Choice.at_most_one` or `Choice.any_number`. No two options in a table may have the same name. |
 | Require one of several options | `:requires("zstd", ["v2", "v3"])`. To require two together, write two rules. |
 | Keep two options apart | `:excludes("push", "batch")` |
-| Insist on any one of several | Declare an extension such as `encrypted` that requires one of them, and insist on that. |
+| Insist on any one of several | Declare an extension such as `encrypted` that requires one of them, and insist on that. Every party has to list it as supported. |
 | Read an agreement | `has(option)`, `chosen(choice)`, `options()` |
 | Ask why an option is missing | `why_not(option)`, or `left_out` for all of the table's. A reason is `:unknown`, `:unsupported(parties)`, `:outranked(by)` or `:ruled_out(clash)`. |
 | Read a clash | `parties()`, `rules()`, or `causes` for each fact in it |

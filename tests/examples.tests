@@ -66,6 +66,21 @@ test "what anyone insists on wins over what the leader prefers" {
   expect agreement_of(parties).options() == ["v3", "cbor", "zstd", "push", "resume"]
 }
 
+test "a party can insist on any one of several, through an extension that everyone supports" {
+  table = Table(
+    [
+      Choice.exactly_one("cipher", ["plain", "aes", "chacha"]),
+      Choice.any_number("demands", ["encrypted"]),
+    ],
+    [:requires("encrypted", ["aes", "chacha"])],
+  )
+  ann = Party("ann", ["plain", "aes", "chacha", "encrypted"], insists: ["encrypted"])
+  expect "{settle(table, [ann, Party("bo", ["plain", "chacha", "encrypted"])], "ann")}"
+    == "agreed on chacha, encrypted"
+  expect "{settle(table, [ann, Party("bo", ["plain", "chacha"])], "ann")}"
+    == "no agreement: bo doesn't support encrypted; ann insists on encrypted"
+}
+
 test "an optional choice may be left empty" {
   agreement = agreement_of([Party("ann", all_but(["zstd"])), Party("bo", all_but(["gzip"]))])
   expect agreement.chosen("compression") is none
