@@ -73,17 +73,23 @@ The claims are on `settle` in negotiate.stet, and core/meaning.stet defines thei
 - Supporting or preferring a name that the table doesn't declare never changes the outcome.
 - A newer table's extensions change the agreed options exactly when "How it chooses" says that they do.
 
-**Where the proofs stop.** They set no limit on time or memory. They take it that every party has the same table, lists and leader. They don't say which of several true clashes or reasons is given. Under a newer table only the agreed options are compared, so the explanations may differ, and nothing is promised if that table also reorders, removes or changes anything.
+**Where the proofs stop.** They set no limit on time or memory. They take it that every party has the same table, lists and leader. They don't say which of several true clashes or reasons is given, so that may differ between versions of this package. Under a newer table only the agreed options are compared, so the explanations may differ, and nothing is promised if that table also reorders, removes or changes anything.
 
 **Only tested:**
 - The order of `options()`, of `left_out`, and of a clash's causes, parties and rules.
 - Which option `chosen` gives for a choice that took several.
 - That `:unsupported` is the reason if it applies, and otherwise `:outranked` if that does.
-- The wording of outcomes and errors, and which name an error reports.
+- The wording of outcomes and errors.
+- Which error is reported, and that it's the same in whatever order the parties are given.
 
 The tests also try the proved rules, in case a claim says the wrong thing. Random tables of up to 9 options are compared with a model that tries every set. Tangled ones of 21 to 40 options, where a bad pick may only show several choices later, are compared with a plain backtracking model.
 
 ## Speed
 A table of 140 options and 150 rules settles in about 0.1 ms. 10,000 extensions take about 10 ms, and 1,000 parties with 1,000 options each take about 0.2 s. test/large.stet times large and awkward tables.
 
-Rules of this kind can express puzzles that take exponential time, and `settle` has no time limit. Showing that 8 choices can't each have a different one of 7 values takes 2 s, and with 9 it takes over three minutes. The worst of 20 random tables with 50 choices and 800 rules took 18 s. Parties can't add rules, but if your table is that tangled, or comes from someone you don't trust, call `settle` inside `tasks.isolated` with a CPU limit.
+`settle` has no limit on time or memory, and three things can make it costly:
+- **Puzzles take exponential time.** Showing that 9 choices can't each have a different one of 8 values takes 0.1 s, 11 take 4 s, and 12 take over 20 s. A party can bring that about: 12 choices with 12 values settle in under 1 ms, until one party leaves out a value.
+- **Every reason is worked out in full,** whether or not it's read. A broken chain of 2,000 requirements takes 1 s and 500 MB. Random tables of components that need ranges of each other's versions usually take milliseconds, but the worst of 200 with 30 components took 2 s, and with 120 components, 8 of 60 took over 3 s.
+- **Each cause has its own copy of the parties' names.** If 100 extensions each require one of 100 options, a party that lacks those and has a name of 100 KB costs 2 GB.
+
+So if the lists or the table come from someone you don't trust, call `settle` inside `tasks.isolated`, with limits on both `cpu` and `memory`. One party may then be stopped while another gets an outcome.
