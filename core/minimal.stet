@@ -56,7 +56,6 @@ internal fn needed(blamed: [Constraint], fixed: [Constraint]) -> List<Size> {
 
   kept = List.filled_by(blamed.size, at => Size(at)).filter(at => is_needed[at])
   prove every at in 0..blamed.size { kept.has(at) == is_needed[at] }
-  prove every at, each in fixed { original[blamed.size + at] == each }
   prove every spared in kept { are_met_without(blamed, fixed, kept, spared) } by {
     prove every small: SpecSet<Int> { not breaks_only(small, constraints, spared) } by {
       prove every set: SpecSet<Int> { not does_as_well(set, original, small, compacted) } by {

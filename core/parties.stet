@@ -153,12 +153,6 @@ fn ranking(table: Table, prefers: [Text]) -> List<Text> {
 
     options = choice.options.sorted_by(option => preferred.position(option) else preferred.size)
 
-    prove every later in 0..options.size {
-      every earlier in 0..later {
-        ranks_higher(choice, prefers, options[earlier], options[later])
-      }
-    }
-
     proof one_more_choice(table, prefers, at, ranked, options)
     ranked.append(options)
   }

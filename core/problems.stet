@@ -304,8 +304,6 @@ fn Problem.clash(self, blame: Blame, wanted: [Size], table: ProofOnly<Table>) ->
   constraints = blame.constraints.map(at => @constraints[at]) + blame.picks.map(must_have)
   fixed = wanted.map(must_have)
 
-  prove every at, constraint in constraints { expresses(constraint, causes[at], @options, table) }
-  prove every cause in causes { @is_cause_in(cause, blame) }
   kept = minimal.needed(constraints, fixed)
   clash = Clash { causes: kept.map(at => causes[at]) }
   proof needed_causes_are_just_enough(

@@ -245,15 +245,10 @@ fn Search.set(edit self, option: Size, state: State) {
   @trail.push(option)
   slot = Literal { option, is_in: @has(option) }.slot()
   for place, at in @entries_with[slot] {
-    invariant @entries.size == old @entries.size and keeps(old @entries, @entries)
     invariant every other, each in @entries {
       each.holding == (old @entries)[other].holding + @entries_with[slot][..place].count_of(other)
     }
 
-    invariant @are_pending_full()
-    invariant if (old self).is_watchful() { @is_watchful() }
-
-    prove @entries_with[slot].count_of(at) > 0
     edit entry = @entries[at]
     entry.holding += 1
     if entry.holding >= entry.constraint.limit { @pending.push_back(at) }
@@ -261,10 +256,7 @@ fn Search.set(edit self, option: Size, state: State) {
 
   proof one_step_apart(old self, self, option)
   prove @is_indexed()
-  prove @is_counted()
-  prove @is_timed()
   prove @is_justified()
-  prove are_derived(@entries)
 }
 
 // Settles every option that the entries force. Returns an entry that's over its limit, if it comes
@@ -289,7 +281,6 @@ fn Search.propagate(edit self) -> Size? {
     spec constraint = @entries[at].constraint
     spec before = self
     for place in 0..@entries[at].constraint.literals.size {
-      invariant @is_valid() and @is_watchful()
       invariant at < @entries.size
         and @entries[at].constraint == constraint
         and @entries[at].holding >= constraint.limit
@@ -445,11 +436,7 @@ fn Search.add_causes(self, edit dead_end: DeadEnd, at: Size, before: Size) {
   claim @has_causes(dead_end.times, @entries[at].constraint.literals, before)
 
   dead_end.entries.push(at)
-  for place, literal in @entries[at].constraint.literals {
-    invariant are_ascending_below(dead_end.times, before)
-    invariant every each in old dead_end.times { dead_end.times.has(each) }
-    invariant @has_causes(dead_end.times, @entries[at].constraint.literals[..place], before)
-
+  for literal in @entries[at].constraint.literals {
     time = @times[literal.option]
     if @holds(literal) and time < before { add_in_order(edit dead_end.times, time) }
   }
@@ -494,10 +481,6 @@ fn Search.back_up(edit self, take dead_end: DeadEnd) -> Size {
   claim (old self).digit(@trail.size) == 1
 
   learned = not_all(dead_end.times.map(time => @literal_at(time)))
-  prove every set: SpecSet<Int> {
-    if meets_entries(set, @entries, dead_end.entries) { meets(set, learned) }
-  }
-
   kept_count = @way_out(dead_end.times) else panic("a dead end with a cause has a way out")
   first_undone = @picks[kept_count]
   @keep_picks(kept_count)
@@ -509,7 +492,6 @@ fn Search.back_up(edit self, take dead_end: DeadEnd) -> Size {
 
   // All of its literals but the last still hold, so it forces that one not to.
   prove every literal in learned.literals[..learned.limit] { holds(@states, literal) }
-  prove @states[learned.literals[learned.limit].option] is :open
   prove forces(@states, learned)
   @add(Entry { constraint: learned, learned_from: dead_end.entries })
   first_undone

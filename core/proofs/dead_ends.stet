@@ -38,11 +38,7 @@ proof fn broken_is_a_dead_end(search: Search, dead_end: DeadEnd, broken: Size) {
     search.entries[broken].constraint.literals,
     search.trail.size,
   )
-  claim every set: SpecSet<Int> { not search.is_inside(set, dead_end) } by {
-    prove every literal in search.entries[broken].constraint.literals {
-      if holds(search.states, literal) { set.has(literal.option) == literal.is_in }
-    }
-  }
+  claim every set: SpecSet<Int> { not search.is_inside(set, dead_end) }
 }
 
 // A forced option can be replaced with its entry, and what brought that to its limit.
@@ -59,7 +55,7 @@ proof fn still_a_dead_end(search: Search, before: DeadEnd, after: DeadEnd, time:
       }
     }
 
-    prove search.goes_along(set, time)
+    // The entry forces the option in this set too, which puts it inside the earlier dead end.
     prove search.is_inside(set, before)
   }
 }

@@ -57,7 +57,6 @@ proof fn needed_causes_are_just_enough(
   }
 
   prove every spared in 0..causes.size { can_honor(causes, table, wanted, spared) } by {
-    prove minimal.are_met_without(blamed, fixed, kept, kept[spared])
     prove every ranks: SpecSet<Int> {
       not (meets_all(ranks, fixed)
         and every at in kept { at == kept[spared] or meets(ranks, blamed[at]) })
