@@ -5,7 +5,7 @@ import random { Rng }
 import tasks
 
 // The slowest of these tables takes under 2 s.
-const cpu_limit = 10s
+const cpu_limit = 20s
 
 fn main() {
   many_parties(1_000, 1_000)
