@@ -15,6 +15,7 @@ import ./core/tables
 pub type Table = tables.Table
 pub type Choice = tables.Choice
 pub type Kind = tables.Kind
+pub type Numbers = tables.Numbers
 pub type Rule = tables.Rule
 pub type TableError = tables.TableError
 

@@ -1,11 +1,14 @@
-// The table that all the parties share: the choices to settle, and the rules between their options.
+// The table that all the parties share: the choices and settings, and the rules between them.
 
 // How many of a choice's options an agreement holds.
 pub type Kind = exactly_one | at_most_one | any_number
 
 // One thing to settle, such as the version. The order of its options decides among those that the
-// leader doesn't rank.
-pub data Choice { name: Text, kind: Kind, options: List<Text> }
+// leader doesn't rank. A setting has `numbers` to choose from, in place of options.
+pub data Choice { name: Text, kind: Kind, options: List<Text>, numbers: Numbers? = none }
+
+// The values that a setting may have, with both ends included.
+pub data Numbers { lowest: Int, highest: Int, default: Int }
 
 // A choice that has to be made, such as a version or an encoding.
 pub fn Choice.exactly_one(take name: Text, take options: List<Text>) -> Choice {
@@ -20,6 +23,11 @@ pub fn Choice.at_most_one(take name: Text, take options: List<Text>) -> Choice {
 // Optional extensions. The agreement holds each one that still fits when its turn comes.
 pub fn Choice.any_number(take name: Text, take options: List<Text>) -> Choice {
   Choice { name, kind: :any_number, options }
+}
+
+// A number to settle, such as a frame size. A party that gives no range accepts only the default.
+pub fn Choice.setting(take name: Text, lowest: Int, highest: Int, default: Int) -> Choice {
+  Choice { name, kind: :any_number, options: [], numbers: Numbers { lowest, highest, default } }
 }
 
 // `requires` lets an agreement hold the option only along with at least one of `any_of`. To require
@@ -53,7 +61,12 @@ internal fn Rule.options(self) -> List<Text> {
   }
 }
 
-pub type TableError = duplicate_choice(Text) | duplicate_option(Text) | undeclared_option(Text)
+pub type TableError =
+  | duplicate_choice(Text)
+  | duplicate_option(Text)
+  | undeclared_option(Text)
+  | duplicate_setting(Text)
+  | default_out_of_range(Text)
 
 TableError is Shown {
   fn text(self) -> Text {
@@ -61,6 +74,8 @@ TableError is Shown {
       :duplicate_choice(name) => "the choice {name} is declared twice"
       :duplicate_option(name) => "the option {name} is declared twice"
       :undeclared_option(name) => "a rule names {name}, which no choice declares"
+      :duplicate_setting(name) => "the setting {name} shares its name with a setting or a choice"
+      :default_out_of_range(name) => "the default of {name} is outside its range"
     }
   }
 }
@@ -70,12 +85,30 @@ TableError is Shown {
 pub type Table {
   pub readonly choices: List<Choice>,
   pub readonly rules: List<Rule>,
+  pub readonly settings: Map<Text, Numbers>,  // Those of the choices that are settings.
   declared: Set<Text>,
 }
+  claim are_settings_of(@settings, @choices) and every choice in @choices { is_sound(choice) }
   claim every option: Text { @declared.has(option) == is_listed(@choices, option) }
   claim @choices.all_distinct(choice => choice.name)
   claim lists_each_once(@choices)
   claim name_only_listed(@rules, @choices)
+
+spec fn are_settings_of(settings: Map<Text, Numbers>, choices: [Choice]) -> Bool {
+  (every choice in choices { settings.get(choice.name) == choice.numbers })
+    and every name, _ in settings {
+      any choice in choices { choice.name == name }
+    }
+}
+
+// If it's a setting, it isn't a choice of options as well, and its default is in its range.
+spec fn is_sound(choice: Choice) -> Bool {
+  if choice.numbers is some(numbers) {
+    choice.kind is :any_number
+      and choice.options.is_empty()
+      and numbers.lowest <= numbers.default <= numbers.highest
+  }
+}
 
 spec fn name_only_listed(rules: [Rule], choices: [Choice]) -> Bool {
   every rule in rules {
@@ -103,19 +136,32 @@ pub fn Table.new(take choices: List<Choice>, take rules: List<Rule> = []) -> Tab
     fails TableError {
   claim succeeds
     == (choices.all_distinct(choice => choice.name)
+      and choices.all(choice => is_sound(choice))
       and lists_each_once(choices)
       and name_only_listed(rules, choices))
   claim if succeeds { result.choices == old choices and result.rules == old rules }
 
-  var choice_names = Set<Text>(), declared = Set<Text>()
+  var choice_names = Set<Text>(), declared = Set<Text>(), settings = Map<Text, Numbers>()
   for at, choice in choices {
+    invariant are_settings_of(settings, choices[..at])
+    invariant every each in choices[..at] { is_sound(each) }
     invariant lists_each_once(choices[..at])
     invariant choices[..at].all_distinct(each => each.name)
     invariant every name: Text {
       choice_names.has(name) == choices[..at].any(each => each.name == name)
     }
 
-    if not choice_names.add(choice.name) { fail TableError.duplicate_choice(choice.name) }
+    if not choice_names.add(choice.name) {
+      is_setting = choice.numbers is not none or settings.has(choice.name)
+      if is_setting { fail TableError.duplicate_setting(choice.name) }
+      fail TableError.duplicate_choice(choice.name)
+    }
+
+    if choice.numbers is some(numbers) {
+      check_setting(choice, numbers)
+      settings[choice.name] = numbers
+    }
+
     for place, option in choice.options {
       invariant every name: Text {
         declared.has(name) == (is_listed(choices[..at], name) or choice.options[..place].has(name))
@@ -135,7 +181,18 @@ pub fn Table.new(take choices: List<Choice>, take rules: List<Rule> = []) -> Tab
     }
   }
 
-  Table { choices, rules, declared }
+  Table { choices, rules, settings, declared }
+}
+
+fn check_setting(choice: Choice, numbers: Numbers) fails TableError {
+  // Only a Choice that was built by hand can be a setting and a choice of options at once.
+  if choice.kind is not :any_number or not choice.options.is_empty() {
+    fail :duplicate_setting(choice.name)
+  }
+
+  if not (numbers.lowest <= numbers.default <= numbers.highest) {
+    fail :default_out_of_range(choice.name)
+  }
 }
 
 pub fn Table.declares(self, option: Str) -> Bool {

@@ -12,6 +12,29 @@ test "a name can be declared only once" {
   expect Table([Choice.any_number("extensions", ["a", "a"])]) fails :duplicate_option("a")
 }
 
+fn frame() -> Choice { Choice.setting("frame", 1, 10, default: 5) }
+
+test "a setting can share its name with an option, but not with a choice or another setting" {
+  table = Table([frame(), Choice.any_number("extensions", ["frame"])])
+  expect table.settings.keys() == ["frame"] and table.declares("frame")
+  expect not Table([frame()]).declares("frame")
+
+  other = each(frame(), Choice.exactly_one("frame", ["big"]))
+  expect Table([frame(), version(), other]) fails :duplicate_setting("frame")
+  expect Table([other, version(), frame()]) fails :duplicate_setting("frame")
+}
+
+test "a setting can't be a choice of options as well" {
+  expect Table([Choice { ..frame(), options: ["big"] }]) fails :duplicate_setting("frame")
+  expect Table([Choice { ..frame(), kind: :exactly_one }]) fails :duplicate_setting("frame")
+}
+
+test "a setting's default has to be in its range, which includes its ends" {
+  expect Table([Choice.setting("n", 1, 10, default: each(1, 10))]).settings.has("n")
+  expect Table([Choice.setting("n", 1, 10, default: each(0, 11))]) fails :default_out_of_range("n")
+  expect Table([Choice.setting("n", 5, 4, default: each(4, 5))]) fails :default_out_of_range("n")
+}
+
 test "a rule can name only declared options" {
   rule = each(
     Rule.requires("v9", ["v1"]),
@@ -29,4 +52,7 @@ test "rules and errors read as sentences" {
   expect "{TableError.duplicate_choice("version")}" == "the choice version is declared twice"
   expect "{TableError.duplicate_option("v1")}" == "the option v1 is declared twice"
   expect "{TableError.undeclared_option("v9")}" == "a rule names v9, which no choice declares"
+  expect "{TableError.duplicate_setting("n")}"
+    == "the setting n shares its name with a setting or a choice"
+  expect "{TableError.default_out_of_range("n")}" == "the default of n is outside its range"
 }
