@@ -178,6 +178,16 @@ pub spec fn are_insisting(parties: [Party], option: Str, names: [Text]) -> Bool 
     }
 }
 
+// Value `a` ranks higher than `b`. It's nearer the target, or as near and lower.
+pub spec fn is_nearer(a: Int, b: Int, target: Int) -> Bool {
+  distance(a, target) < distance(b, target)
+    or (distance(a, target) == distance(b, target) and a < b)
+}
+
+pub spec fn distance(a: Int, b: Int) -> Int {
+  if a < b { b - a } else { a - b }
+}
+
 // Option `a` gets its turn before `b`, under a leader with these preferences.
 pub spec fn comes_before(choices: [Choice], prefers: [Text], a: Text, b: Text) -> Bool {
   any at, choice in choices {
