@@ -4,6 +4,7 @@
 pub module
 
 import ./core/checks
+import ./core/comparisons
 import ./core/meaning {
   accounts_for, answers_each_choice, can_agree, is_best, is_true_clash, is_true_reason,
 }
@@ -20,6 +21,7 @@ pub type Rule = tables.Rule
 pub type TableError = tables.TableError
 
 pub type Party = lists.Party
+pub type Range = comparisons.Range
 pub type PartyError = lists.PartyError
 
 pub type Outcome = outcomes.Outcome

@@ -1,5 +1,6 @@
 // What the words in settle's claims mean. They read only the table and the parties' own lists.
 
+import ./comparisons { Range }
 import ./outcomes { Agreement, Cause, Clash, Reason }
 import ./parties { Party }
 import ./tables { Choice, Rule, Table }
@@ -175,6 +176,56 @@ pub spec fn are_insisting(parties: [Party], option: Str, names: [Text]) -> Bool 
   (every party in parties { not party.insists.has(option) or names.has(party.name) })
     and every name in names {
       any party in parties { party.name == name and party.insists.has(option) }
+    }
+}
+
+// The values of a setting that a party accepts.
+pub spec fn accepted(table: Table, party: Party, setting: Text) -> Range {
+  default = default_of(table, setting)
+  party.ranges.get(setting) else Range { lowest: default, highest: default }
+}
+
+pub spec fn default_of(table: Table, setting: Text) -> Int {
+  if table.settings.get(setting) is some(numbers) { numbers.default } else { 0 }
+}
+
+// No party's lower bound is above the number. `names` has each one whose bound it is, and no other.
+pub spec fn is_lower_bound(
+  table: Table,
+  parties: [Party],
+  setting: Text,
+  number: Int,
+  names: [Text],
+) -> Bool {
+  names.size > 0
+    and (every party in parties {
+      lowest = accepted(table, party, setting).lowest
+      lowest < number or (lowest == number and names.has(party.name))
+    })
+    and every name in names {
+      any party in parties {
+        party.name == name and accepted(table, party, setting).lowest == number
+      }
+    }
+}
+
+// No party's upper bound is below the number. `names` has each one whose bound it is, and no other.
+pub spec fn is_upper_bound(
+  table: Table,
+  parties: [Party],
+  setting: Text,
+  number: Int,
+  names: [Text],
+) -> Bool {
+  names.size > 0
+    and (every party in parties {
+      highest = accepted(table, party, setting).highest
+      highest > number or (highest == number and names.has(party.name))
+    })
+    and every name in names {
+      any party in parties {
+        party.name == name and accepted(table, party, setting).highest == number
+      }
     }
 }
 

@@ -2,12 +2,23 @@
 
 part proofs/parties
 
-import ./meaning { are_insisting, are_lacking, comes_before, is_preferred, ranks_higher }
-import ./tables { Choice, Table, is_listed }
+import ./comparisons { Range }
+import ./meaning {
+  are_insisting, are_lacking, comes_before, is_lower_bound, is_preferred, is_upper_bound,
+  ranks_higher,
+}
+import ./tables { Choice, Numbers, Table, is_listed }
 
 // Any of the lists may have names that the table doesn't declare. Those are ignored, unless the
 // party insists on them.
-pub data Party { name: Text, supports: Set<Text>, prefers: List<Text>, insists: Set<Text> }
+pub data Party {
+  name: Text,
+  supports: Set<Text>,
+  prefers: List<Text>,
+  insists: Set<Text>,
+  ranges: Map<Text, Range> = Map(),
+  targets: Map<Text, Int> = Map(),
+}
 
 // `prefers` has the favorite first, and only counts if this party leads. Neither preferring an
 // option nor insisting on it adds it to what the party supports.
@@ -18,10 +29,37 @@ pub fn Party.new(
   insists: [Text] = [],
 ) -> Party {
   claim result.name == old name and result.prefers == old prefers
+  claim result.ranges.is_empty() and result.targets.is_empty()
   claim every option: Text { result.supports.has(option) == supports.has(option) }
   claim every option: Text { result.insists.has(option) == insists.has(option) }
 
   Party { name, supports: Set.of(supports), prefers, insists: Set.of(insists) }
+}
+
+// The same party, accepting the values of a setting from `lowest` to `highest`. Without a range, a
+// party accepts only the default.
+pub fn Party.with_range(take self, setting: Str, lowest: Int, highest: Int) -> Party {
+  claim identical(result, Party { ..old self, ranges: result.ranges })
+  claim result.ranges.get(setting) == Range { lowest, highest }
+  claim every other: Text {
+    other == setting or result.ranges.get(other) == (old @ranges).get(other)
+  }
+
+  @ranges[setting] = Range { lowest, highest }
+  self
+}
+
+// The same party, wanting a setting as near the target as it can be. That only counts if this party
+// leads, and doesn't widen its range. Without a target, it wants the default.
+pub fn Party.with_target(take self, setting: Str, target: Int) -> Party {
+  claim identical(result, Party { ..old self, targets: result.targets })
+  claim result.targets.get(setting) == target
+  claim every other: Text {
+    other == setting or result.targets.get(other) == (old @targets).get(other)
+  }
+
+  @targets[setting] = target
+  self
 }
 
 pub type PartyError = duplicate_party(Text) | unknown_leader(Text)
@@ -41,11 +79,18 @@ pub data Standing { option: Text, lacking: List<Text>, insisting: List<Text> }
 // An option that the table doesn't declare, and who insists on it.
 pub data Unknown { option: Text, insisting: List<Text> }
 
+// The tightest bound that any party has on one end of a setting, and who has it, sorted by name.
+pub data Bound { number: Int, parties: List<Text> }
+
+// What the leader wants of a setting, and what all the parties accept.
+pub data Scale { target: Int, lower: Bound, upper: Bound }
+
 // All that matters about the parties' lists. It keeps no trace of the order that they arrived in,
 // or of unknown options that nobody insists on, so nothing that's computed from it can either.
 pub data Tally {
-  ranked: List<Standing>,  // The declared options, in the order that they're settled.
-  unknown: Unknown?,       // The first by name of the undeclared options that someone insists on.
+  ranked: List<Standing>,    // The declared options, in the order that they're settled.
+  scales: Map<Text, Scale>,  // One for each of the table's settings.
+  unknown: Unknown?,         // The first by name of the undeclared options that someone insists on.
 }
 
 // It ranks each of the table's options once, and no others.
@@ -60,12 +105,18 @@ pub spec fn Tally.is_true_of(self, table: Table, parties: [Party]) -> Bool {
     are_lacking(parties, standing.option, standing.lacking)
       and are_insisting(parties, standing.option, standing.insisting)
   })
+    and (every setting, scale in @scales { scale.is_true_of(setting, table, parties) })
     and if @unknown is some(unknown) {
       is_unknown(table, parties, unknown.option)
         and are_insisting(parties, unknown.option, unknown.insisting)
     } else {
       every option: Text { not is_unknown(table, parties, option) }
     }
+}
+
+pub spec fn Scale.is_true_of(self, setting: Text, table: Table, parties: [Party]) -> Bool {
+  is_lower_bound(table, parties, setting, @lower.number, @lower.parties)
+    and is_upper_bound(table, parties, setting, @upper.number, @upper.parties)
 }
 
 pub spec fn Tally.is_ranked_by(self, table: Table, prefers: [Text]) -> Bool {
@@ -122,6 +173,7 @@ fn tally_in_order(table: Table, parties: [Party], leader: Str) -> Tally fails Pa
 
   Tally {
     ranked: ranking(table, prefers).map(option => standing(parties, option)),
+    scales: scales(table, parties, leading),
     unknown: first_unknown(table, parties)
       .map(option => Unknown { option, insisting: insisting(parties, option) }),
   }
@@ -178,6 +230,40 @@ fn insisting(parties: [Party], option: Str) -> List<Text> {
   parties.filter_map(party => if party.insists.has(option) { party.name } else { none })
 }
 
+fn scales(table: Table, parties: [Party], leader: Party) -> Map<Text, Scale> {
+  require not parties.is_empty()
+
+  names = parties.map(party => party.name)
+  Map.of_pairs(table.settings.map((setting, numbers) => {
+    target = leader.targets.get(setting) else numbers.default
+    (copy setting, Scale(target, names, ranges(parties, setting, numbers)))
+  }))
+}
+
+// What each party accepts.
+fn ranges(parties: [Party], setting: Str, numbers: Numbers) -> List<Range> {
+  only_default = Range { lowest: numbers.default, highest: numbers.default }
+  parties.map(party => party.ranges.get(setting) else only_default)
+}
+
+// Each of the parties has the range in the same position as its name.
+fn Scale.new(target: Int, names: [Text], ranges: [Range]) -> Scale {
+  lows = ranges.map(range => range.lowest)
+  highs = ranges.map(range => range.highest)
+  lower = lows.max() else panic("the leader is a party")
+  upper = highs.min() else panic("the leader is a party")
+  Scale { target, lower: Bound(lower, names, lows), upper: Bound(upper, names, highs) }
+}
+
+fn Bound.new(number: Int, names: [Text], ends: [Int]) -> Bound {
+  var parties = List<Text>()
+  for at, end in ends {
+    if end == number { parties.push(names[at]) }
+  }
+
+  Bound { number, parties }
+}
+
 fn first_unknown(table: Table, parties: [Party]) -> Text? {
   claim if result is some(first) { is_unknown(table, parties, first) }
   claim every option: Text {
@@ -188,13 +274,17 @@ fn first_unknown(table: Table, parties: [Party]) -> Text? {
   insisted.filter(option => not table.declares(option)).min()
 }
 
-// Two versions of one party's lists, which differ at most in the order of what it supports and
-// insists on, and in optional names that the table doesn't declare.
+// Two versions of one party's lists, which differ at most in the order of what it supports, insists
+// on, accepts and targets, and in optional names that the table doesn't declare.
 pub spec fn are_alike(table: Table, a: Party, b: Party) -> Bool {
   a.name == b.name
     and (every option: Text { a.insists.has(option) == b.insists.has(option) })
     and (every option: Text {
       if table.declares(option) { a.supports.has(option) == b.supports.has(option) }
+    })
+    and (every setting, _ in table.settings {
+      a.ranges.get(setting) == b.ranges.get(setting)
+        and a.targets.get(setting) == b.targets.get(setting)
     })
     and a.prefers.filter(option => table.declares(option))
       == b.prefers.filter(option => table.declares(option))

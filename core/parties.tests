@@ -47,3 +47,33 @@ test "the parties need different names, and one of them has to lead" {
   expect "{PartyError.duplicate_party("ann")}" == "two parties are named ann"
   expect "{PartyError.unknown_leader("bo")}" == "the leader, bo, isn't one of the parties"
 }
+
+fn frame_scale(parties: [Party]) -> Scale {
+  table = Table([Choice.setting("frame", 1, 100, default: 10)])
+  scales = tally(table, parties, "ann").scales
+  expect scales.keys() == ["frame"]
+  scales["frame"]
+}
+
+test "the tally has the tightest bounds, with everyone who has them or is held to the default" {
+  scale = frame_scale([
+    Party("di", []).with_range("frame", 10, 500),
+    Party("cy", []).with_range("window", 0, 1),
+    Party("bo", []).with_range("frame", -5, 7),
+    Party("ann", []).with_range("frame", 9, 8),
+  ])
+  expect scale.lower == Bound { number: 10, parties: ["cy", "di"] }
+  expect scale.upper == Bound { number: 7, parties: ["bo"] }
+}
+
+test "the target is the leader's, or else the default" {
+  bo = Party("bo", []).with_target("frame", 20)
+  expect frame_scale([Party("ann", []), bo]).target == 10
+  expect frame_scale([Party("ann", []).with_target("frame", -3), bo]).target == -3
+}
+
+test "a second range or target replaces the first" {
+  first = Party("ann", []).with_range("frame", 1, 2).with_target("frame", 1)
+  scale = frame_scale([first.with_range("frame", 3, 4).with_target("frame", 5)])
+  expect (scale.lower.number, scale.upper.number, scale.target) == (3, 4, 5)
+}
