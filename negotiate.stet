@@ -13,6 +13,8 @@ import ./core/parties as lists
 import ./core/problems
 import ./core/tables
 
+pub type Terms = meaning.Terms
+
 pub type Table = tables.Table
 pub type Choice = tables.Choice
 pub type Kind = tables.Kind
@@ -57,7 +59,7 @@ pub fn settle(table: Table, parties: [Party], leader: Str) -> Outcome fails Part
   claim if succeeds { (result is :agreed(_)) == can_agree(table, parties) }
   claim every party in parties {
     if succeeds and party.name == leader and result is :agreed(agreement) {
-      is_best(agreement.option_set(), table, parties, party.prefers)
+      is_best(agreement.terms(), table, parties, party)
     }
   }
 
@@ -67,14 +69,7 @@ pub fn settle(table: Table, parties: [Party], leader: Str) -> Outcome fails Part
       every option: Text {
         agreement.has(option)
           or (agreement.why_not(option) is some(reason)
-            and is_true_reason(
-              reason,
-              option,
-              agreement.option_set(),
-              table,
-              parties,
-              party.prefers,
-            ))
+            and is_true_reason(reason, option, agreement.terms(), table, parties, party.prefers))
       }
     }
   }

@@ -1,7 +1,7 @@
 // Laws that compare two calls of settle. This file is only here for its proofs.
 
 import ./core/newer_tables {
-  best_stays, needs_an_extension, only_adds_extensions, same_workable_sets,
+  best_stays, needs_an_extension, only_adds_extensions, same_workable_terms,
 }
 import ./core/parties { are_same_parties, same_tally }
 import ./negotiate { Party, Table, settle }
@@ -37,14 +37,14 @@ pub proof fn same_options_under_newer_table(
       :clash(_) => after is :clash(_)
       :agreed(was) => (after is :agreed(now)
           and every option: Text { now.has(option) == was.has(option) })
-        == not needs_an_extension(was.option_set(), older, newer)
+        == not needs_an_extension(was.terms(), older, newer)
     }
   }
 
-  same_workable_sets(older, newer, parties)
+  same_workable_terms(older, newer, parties)
   if settle(older, parties, leader) returns :agreed(was)
       and settle(newer, parties, leader) returns :agreed(now)
       and parties.first_where(party => party.name == leader) is some(leading) {
-    best_stays(older, newer, parties, leading.prefers, was.option_set(), now.option_set())
+    best_stays(older, newer, parties, leading, was.terms(), now.terms())
   }
 }

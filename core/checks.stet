@@ -8,7 +8,7 @@ import ./tables { Choice, Rule, Table }
 
 pub fn is_acceptable(agreement: Agreement, table: Table, parties: [Party]) -> Bool {
   claim never panics
-  claim result == is_workable(agreement.option_set(), table, parties)
+  claim result == is_workable(agreement.terms(), table, parties)
 
   options = agreement.options()
   options.all(option => table.declares(option))

@@ -5,71 +5,96 @@ import ./outcomes { Agreement, Cause, Clash, Reason }
 import ./parties { Party }
 import ./tables { Choice, Rule, Table }
 
-// The set could serve as an agreement. Every party supports all of it, it has all that any party
-// insists on, and it keeps to the table.
-pub spec fn is_workable(set: SpecSet<Text>, table: Table, parties: [Party]) -> Bool {
+// What an agreement could say: a set of options, and a value for each setting.
+pub spec data Terms { options: SpecSet<Text>, values: SpecMap<Text, Int> }
+
+pub spec fn Terms.has(self, option: Text) -> Bool { @options.has(option) }
+
+pub spec fn Terms.value(self, setting: Text) -> Int { @values.get(setting) else 0 }
+
+// Something that gets a turn. A setting may have the same name as an option.
+pub type Subject = option(Text) | setting(Text)
+
+// What a clash keeps out. If it isn't a reason, that's any agreement at all.
+pub type Wish = anything | option(Text)
+
+// The terms could serve as an agreement. Every party supports all their options, they have all that
+// any party insists on, and they keep to the table.
+pub spec fn is_workable(terms: Terms, table: Table, parties: [Party]) -> Bool {
   (every option: Text {
-    if set.has(option) { table.declares(option) }
+    if terms.has(option) { table.declares(option) }
   })
-    and (every party in parties { suits(set, party) })
-    and (every choice in table.choices { fits(set, choice) })
-    and every rule in table.rules { obeys(set, rule) }
+    and (every party in parties { suits(terms, party) })
+    and (every choice in table.choices { fits(terms, choice) })
+    and every rule in table.rules { obeys(terms, rule) }
 }
 
-pub spec fn suits(set: SpecSet<Text>, party: Party) -> Bool {
+pub spec fn suits(terms: Terms, party: Party) -> Bool {
   every option: Text {
-    if set.has(option) { party.supports.has(option) } else { not party.insists.has(option) }
+    if terms.has(option) { party.supports.has(option) } else { not party.insists.has(option) }
   }
 }
 
-pub spec fn fits(set: SpecSet<Text>, choice: Choice) -> Bool {
+pub spec fn fits(terms: Terms, choice: Choice) -> Bool {
   match choice.kind {
-    :exactly_one => count_from(set, choice) == 1
-    :at_most_one => count_from(set, choice) <= 1
+    :exactly_one => count_from(terms, choice) == 1
+    :at_most_one => count_from(terms, choice) <= 1
     :any_number => true
   }
 }
 
-pub spec fn count_from(set: SpecSet<Text>, choice: Choice) -> Int {
-  choice.options.count(option => set.has(option))
+pub spec fn count_from(terms: Terms, choice: Choice) -> Int {
+  choice.options.count(option => terms.has(option))
 }
 
-pub spec fn obeys(set: SpecSet<Text>, rule: Rule) -> Bool {
+pub spec fn obeys(terms: Terms, rule: Rule) -> Bool {
   match rule {
-    :requires(option, any_of) => not set.has(option) or any other in any_of { set.has(other) }
-    :excludes(first, second) => not set.has(first) or not set.has(second)
+    :requires(option, any_of) => not terms.has(option) or any other in any_of { terms.has(other) }
+    :excludes(first, second) => not terms.has(first) or not terms.has(second)
   }
 }
 
-// The set is workable, and the leader likes no other workable set better: if one has an option that
-// this lacks, it lacks an earlier one that this has.
-pub spec fn is_best(set: SpecSet<Text>, table: Table, parties: [Party], prefers: [Text]) -> Bool {
-  is_workable(set, table, parties) and every other: SpecSet<Text> {
-    every option: Text {
-      if is_workable(other, table, parties) and other.has(option) and not set.has(option) {
-        any earlier: Text {
-          set.has(earlier)
-            and not other.has(earlier)
-            and comes_before(table.choices, prefers, earlier, option)
-        }
+// The terms are workable, and the leader likes no other workable terms better: wherever those do
+// better, they do worse on something earlier.
+pub spec fn is_best(terms: Terms, table: Table, parties: [Party], leader: Party) -> Bool {
+  is_workable(terms, table, parties) and every other: Terms {
+    if is_workable(other, table, parties) { is_no_worse(terms, other, table, leader) }
+  }
+}
+
+pub spec fn is_no_worse(terms: Terms, other: Terms, table: Table, leader: Party) -> Bool {
+  every subject: Subject {
+    if does_better(other, terms, subject, table, leader) {
+      any earlier: Subject {
+        does_better(terms, other, earlier, table, leader)
+          and comes_before(table.choices, leader.prefers, earlier, subject)
       }
     }
   }
 }
 
+// `a` has the option and `b` lacks it, or `a` has the value that ranks higher.
+pub spec fn does_better(a: Terms, b: Terms, subject: Subject, table: Table, leader: Party) -> Bool {
+  match subject {
+    :option(option) => a.has(option) and not b.has(option)
+    :setting(setting) => table.settings.has(setting)
+      and is_nearer(a.value(setting), b.value(setting), target_of(table, leader, setting))
+  }
+}
+
 pub spec fn can_agree(table: Table, parties: [Party]) -> Bool {
-  any set: SpecSet<Text> { is_workable(set, table, parties) }
+  any terms: Terms { is_workable(terms, table, parties) }
 }
 
 pub spec fn is_true_clash(clash: Clash, table: Table, parties: [Party]) -> Bool {
   (every cause in clash.causes { is_fact(cause, table, parties) })
-    and are_just_enough(clash.causes, table, [])
+    and are_just_enough(clash.causes, table, :anything)
 }
 
 pub spec fn is_true_reason(
   reason: Reason,
   option: Text,
-  agreed: SpecSet<Text>,
+  agreed: Terms,
   table: Table,
   parties: [Party],
   prefers: [Text],
@@ -78,17 +103,27 @@ pub spec fn is_true_reason(
     :unknown => not table.declares(option)
     :unsupported(names) => names.size > 0 and are_lacking(parties, option, names)
     :outranked(by) => agreed.has(by)
-      and comes_before(table.choices, prefers, by, option)
+      and comes_before(table.choices, prefers, :option(by), :option(option))
       and are_rivals(table, by, option)
-    :ruled_out(clash) => are_just_enough(clash.causes, table, [option])
+    :ruled_out(clash) => are_just_enough(clash.causes, table, :option(option))
       and every cause in clash.causes {
-        if cause is :picked(pick) {
-          agreed.has(pick) and comes_before(table.choices, prefers, pick, option)
-        } else {
-          is_fact(cause, table, parties)
-        }
+        is_fact(cause, table, parties)
+          or was_settled(cause, :option(option), agreed, table, prefers)
       }
   }
+}
+
+// The cause is a part of the agreement, and had its turn before the subject.
+pub spec fn was_settled(
+  cause: Cause,
+  subject: Subject,
+  agreed: Terms,
+  table: Table,
+  prefers: [Text],
+) -> Bool {
+  cause is :picked(pick)
+    and agreed.has(pick)
+    and comes_before(table.choices, prefers, :option(pick), subject)
 }
 
 // They belong to a choice that takes only one option.
@@ -98,17 +133,24 @@ pub spec fn are_rivals(table: Table, a: Text, b: Text) -> Bool {
   }
 }
 
-// No set that has the wanted options honors all of the causes, but if any one cause is spared, some
-// such set honors the rest.
-pub spec fn are_just_enough(causes: [Cause], table: Table, wanted: [Text]) -> Bool {
-  not can_honor(causes, table, wanted, spared: none)
-    and every at in 0..causes.size { can_honor(causes, table, wanted, spared: at) }
+// No terms that grant the wish honor all of the causes, but if any one cause is spared, some such
+// terms honor the rest.
+pub spec fn are_just_enough(causes: [Cause], table: Table, wish: Wish) -> Bool {
+  not can_honor(causes, table, wish, spared: none)
+    and every at in 0..causes.size { can_honor(causes, table, wish, spared: at) }
 }
 
-pub spec fn can_honor(causes: [Cause], table: Table, wanted: [Text], spared: Int?) -> Bool {
-  any set: SpecSet<Text> {
-    (every option in wanted { set.has(option) })
-      and every at, cause in causes { spared == at or honors(set, cause, table) }
+pub spec fn can_honor(causes: [Cause], table: Table, wish: Wish, spared: Int?) -> Bool {
+  any terms: Terms {
+    grants(terms, wish)
+      and every at, cause in causes { spared == at or honors(terms, cause, table) }
+  }
+}
+
+pub spec fn grants(terms: Terms, wish: Wish) -> Bool {
+  match wish {
+    :anything => true
+    :option(option) => terms.has(option)
   }
 }
 
@@ -129,18 +171,18 @@ pub spec fn is_fact(cause: Cause, table: Table, parties: [Party]) -> Bool {
   }
 }
 
-// The set does what this one cause asks of it.
-pub spec fn honors(set: SpecSet<Text>, cause: Cause, table: Table) -> Bool {
+// The terms do what this one cause asks of them.
+pub spec fn honors(terms: Terms, cause: Cause, table: Table) -> Bool {
   match cause {
-    :unsupported(option, _) | :unknown(option) => not set.has(option)
+    :unsupported(option, _) | :unknown(option) => not terms.has(option)
     :needs_one(name) => every choice in table.choices {
-      choice.name != name or count_from(set, choice) >= 1
+      choice.name != name or count_from(terms, choice) >= 1
     }
     :only_one(name) => every choice in table.choices {
-      choice.name != name or count_from(set, choice) <= 1
+      choice.name != name or count_from(terms, choice) <= 1
     }
-    :rule(rule) => obeys(set, rule)
-    :insisted(option, _) | :picked(option) => set.has(option)
+    :rule(rule) => obeys(terms, rule)
+    :insisted(option, _) | :picked(option) => terms.has(option)
   }
 }
 
@@ -183,6 +225,10 @@ pub spec fn are_insisting(parties: [Party], option: Str, names: [Text]) -> Bool 
 pub spec fn accepted(table: Table, party: Party, setting: Text) -> Range {
   default = default_of(table, setting)
   party.ranges.get(setting) else Range { lowest: default, highest: default }
+}
+
+pub spec fn target_of(table: Table, leader: Party, setting: Text) -> Int {
+  leader.targets.get(setting) else default_of(table, setting)
 }
 
 pub spec fn default_of(table: Table, setting: Text) -> Int {
@@ -239,12 +285,21 @@ pub spec fn distance(a: Int, b: Int) -> Int {
   if a < b { b - a } else { a - b }
 }
 
-// Option `a` gets its turn before `b`, under a leader with these preferences.
-pub spec fn comes_before(choices: [Choice], prefers: [Text], a: Text, b: Text) -> Bool {
+// `a` gets its turn before `b`, under a leader with these preferences.
+pub spec fn comes_before(choices: [Choice], prefers: [Text], a: Subject, b: Subject) -> Bool {
   any at, choice in choices {
-    choice.options.has(b)
-      and (ranks_higher(choice, prefers, a, b)
-        or any earlier in 0..at { choices[earlier].options.has(a) })
+    settles(choice, b)
+      and ((a is :option(first)
+          and b is :option(second)
+          and ranks_higher(choice, prefers, first, second))
+        or any earlier in 0..at { settles(choices[earlier], a) })
+  }
+}
+
+pub spec fn settles(choice: Choice, subject: Subject) -> Bool {
+  match subject {
+    :option(option) => choice.options.has(option)
+    :setting(setting) => choice.name == setting and choice.numbers is not none
   }
 }
 

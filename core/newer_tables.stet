@@ -3,7 +3,9 @@
 
 part proofs/newer_tables
 
-import ./meaning { comes_before, is_best, is_workable, obeys }
+import ./meaning {
+  Subject, Terms, comes_before, does_better, is_best, is_no_worse, is_workable, obeys, settles,
+}
 import ./parties { Party }
 import ./tables { Choice, Rule, Table }
 
@@ -18,7 +20,7 @@ pub fn only_adds_extensions(older: Table, newer: Table, parties: [Party]) -> Boo
 }
 
 // A rule makes an agreed option require an added one, and offers no agreed option in its place.
-pub spec fn needs_an_extension(agreed: SpecSet<Text>, older: Table, newer: Table) -> Bool {
+pub spec fn needs_an_extension(agreed: Terms, older: Table, newer: Table) -> Bool {
   any rule in newer.rules {
     rule is :requires(option, any_of)
       and agreed.has(option)

@@ -1,5 +1,6 @@
 // What a negotiation ends in, and the words for it.
 
+import ./meaning { Terms }
 import ./tables { Rule }
 
 pub type Outcome = agreed(Agreement) | clash(Clash)
@@ -30,13 +31,16 @@ internal fn Agreement.new(
 
 pub fn Agreement.has(self, option: Str) -> Bool { @choice_of.has(option) }
 
-// The options that it holds, for claims to compare with other sets.
-pub spec fn Agreement.option_set(self) -> SpecSet<Text> {
+// What it says, for claims to compare with other terms.
+pub spec fn Agreement.terms(self) -> Terms {
   opaque
 
   claim every option: Text { result.has(option) == @has(option) }
 
-  SpecSet.of(@choice_of.entry_list().map(entry => entry.key))
+  Terms {
+    options: SpecSet.of(@choice_of.entry_list().map(entry => entry.key)),
+    values: SpecMap<Text, Int>(),
+  }
 }
 
 // Every option that the agreement holds, in the order that they were settled.

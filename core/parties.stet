@@ -122,7 +122,12 @@ pub spec fn Scale.is_true_of(self, setting: Text, table: Table, parties: [Party]
 pub spec fn Tally.is_ranked_by(self, table: Table, prefers: [Text]) -> Bool {
   every later in 0..@ranked.size {
     every earlier in 0..later {
-      comes_before(table.choices, prefers, @ranked[earlier].option, @ranked[later].option)
+      comes_before(
+        table.choices,
+        prefers,
+        :option(@ranked[earlier].option),
+        :option(@ranked[later].option),
+      )
     }
   }
 }

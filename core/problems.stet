@@ -6,9 +6,9 @@ import ./constraints {
   Constraint, at_most_one, is_in, is_out, meets, meets_all, meets_those, not_all,
 }
 import ./meaning {
-  accounts_for, answers_each_choice, are_just_enough, are_rivals, can_agree, can_honor,
-  comes_before, count_from, honors, is_best, is_fact, is_true_clash, is_true_reason, is_workable,
-  obeys,
+  Terms, Wish, accounts_for, answers_each_choice, are_just_enough, are_rivals, can_agree, can_honor,
+  comes_before, count_from, grants, honors, is_best, is_fact, is_true_clash, is_true_reason,
+  is_workable, obeys,
 }
 import ./minimal
 import ./outcomes { Agreement, Cause, Clash, Outcome, Reason }
@@ -35,7 +35,7 @@ fn decide(table: Table, tally: Tally) -> Outcome {
   claim if result is :agreed(agreement) { answers_each_choice(agreement, table) }
   claim every parties: List<Party> {
     if tally.is_true_of(table, parties) and result is :agreed(agreement) {
-      is_workable(agreement.option_set(), table, parties)
+      is_workable(agreement.terms(), table, parties)
     }
   }
 
@@ -45,9 +45,9 @@ fn decide(table: Table, tally: Tally) -> Outcome {
     }
   }
 
-  claim if result is :agreed(agreement) { is_best_for(agreement.option_set(), table, tally) }
+  claim if result is :agreed(agreement) { is_best_for(agreement.terms(), table, tally) }
   claim if result is :agreed(agreement) {
-    are_explained(agreement.left_out, agreement.option_set(), table, tally)
+    are_explained(agreement.left_out, agreement.terms(), table, tally)
   }
 
   if tally.unknown is some(unknown) {
@@ -60,12 +60,18 @@ fn decide(table: Table, tally: Tally) -> Outcome {
   match solve(problem.options.size, problem.constraints) {
     :found(search) => {
       agreement = problem.agreement(table, tally, search)
-      proof solutions_are_workable(problem, table, tally, agreement.option_set(), search.options())
-      proof best_ranks_are_best(problem, table, tally, agreement.option_set(), search.options())
+      proof solutions_are_workable(problem, table, tally, agreement.terms(), search.options())
+      proof best_ranks_are_best(problem, table, tally, agreement.terms(), search.options())
       :agreed(agreement)
     }
-    :impossible(blamed) =>
-      :clash(problem.clash(Blame { constraints: blamed, picks: [] }, [], proof_only(table)))
+    :impossible(blamed) => :clash(
+      problem.clash(
+        Blame { constraints: blamed, picks: [] },
+        [],
+        proof_only(Wish.anything),
+        proof_only(table),
+      )
+    )
   }
 }
 
@@ -138,9 +144,11 @@ fn Problem.needs_one(self, choice: Choice) -> Constraint {
   proved require every option in choice.options { @options.has(option) }
   claim never panics
   claim result.is_within(@options.size)
-  claim every set: SpecSet<Text> {
+  claim every terms: Terms {
     every ranks: SpecSet<Int> {
-      if correspond(@options, set, ranks) { meets(ranks, result) == (count_from(set, choice) >= 1) }
+      if correspond(@options, terms, ranks) {
+        meets(ranks, result) == (count_from(terms, choice) >= 1)
+      }
     }
   }
 
@@ -151,9 +159,11 @@ fn Problem.only_one(self, choice: Choice) -> Constraint {
   proved require every option in choice.options { @options.has(option) }
   claim never panics
   claim result.is_within(@options.size)
-  claim every set: SpecSet<Text> {
+  claim every terms: Terms {
     every ranks: SpecSet<Int> {
-      if correspond(@options, set, ranks) { meets(ranks, result) == (count_from(set, choice) <= 1) }
+      if correspond(@options, terms, ranks) {
+        meets(ranks, result) == (count_from(terms, choice) <= 1)
+      }
     }
   }
 
@@ -167,9 +177,9 @@ fn Problem.must_obey(self, rule: Rule) -> Constraint {
 
   claim never panics
   claim result.is_within(@options.size)
-  claim every set: SpecSet<Text> {
+  claim every terms: Terms {
     every ranks: SpecSet<Int> {
-      if correspond(@options, set, ranks) { meets(ranks, result) == obeys(set, rule) }
+      if correspond(@options, terms, ranks) { meets(ranks, result) == obeys(terms, rule) }
     }
   }
 
@@ -213,9 +223,9 @@ fn Problem.ranks_in_order(self, choice: Choice) -> List<Size> {
 fn Problem.agreement(self, table: Table, tally: Tally, search: Search) -> Agreement {
   proved require @stands_for(table, tally) and search.has_solved(@options.size, @constraints)
   claim never panics
-  claim accounts_for(result, table) and correspond(@options, result.option_set(), search.options())
+  claim accounts_for(result, table) and correspond(@options, result.terms(), search.options())
   claim answers_each_choice(result, table)
-  claim are_explained(result.left_out, result.option_set(), table, tally)
+  claim are_explained(result.left_out, result.terms(), table, tally)
 
   spec agreed = names_of(@options, search.options())
   var choice_of = Map<Text, Text>(), left_out = Map<Text, Reason>()
@@ -253,7 +263,7 @@ fn Problem.agreement(self, table: Table, tally: Tally, search: Search) -> Agreem
   }
 
   agreement = Agreement(choice_of, left_out)
-  prove every option: Text { agreement.option_set().has(option) == agreed.has(option) }
+  prove every option: Text { agreement.terms().has(option) == agreed.has(option) }
   agreement
 }
 
@@ -286,18 +296,27 @@ fn Problem.reason(
   lacking = tally.ranked[rank].lacking
   if not lacking.is_empty() { return :unsupported(lacking) }
   if winner is some(by) { return :outranked(by) }
-  :ruled_out(@clash(search.why_not(rank), [rank], table))
+  :ruled_out(
+    @clash(search.why_not(rank), [rank], proof_only(Wish.option(@options.key_at(rank))), table)
+  )
 }
 
 // Words what's to blame, less whatever the clash would stand without. `wanted` has the option that
 // the clash keeps out, if it's about one.
-fn Problem.clash(self, blame: Blame, wanted: [Size], table: ProofOnly<Table>) -> Clash {
+fn Problem.clash(
+  self,
+  blame: Blame,
+  wanted: [Size],
+  wish: ProofOnly<Wish>,
+  table: ProofOnly<Table>,
+) -> Clash {
   proved require @is_faithful(table) and @rules_out(blame, wanted)
   proved require every pick in blame.picks { pick < @options.size }
   proved require every rank in wanted { rank < @options.size }
+  proved require express_wish(wanted.map(must_have), wish, @options)
   claim never panics
   claim every cause in result.causes { @is_cause_in(cause, blame) }
-  claim are_just_enough(result.causes, table, wanted.map(rank => name_of(@options, rank)))
+  claim are_just_enough(result.causes, table, wish)
 
   causes = blame.constraints.map(at => @causes[at])
     + blame.picks.map(rank => Cause.picked(@options.key_at(rank)))
@@ -306,15 +325,7 @@ fn Problem.clash(self, blame: Blame, wanted: [Size], table: ProofOnly<Table>) ->
 
   kept = minimal.needed(constraints, fixed)
   clash = Clash { causes: kept.map(at => causes[at]) }
-  proof needed_causes_are_just_enough(
-    @options,
-    table,
-    constraints,
-    fixed,
-    kept,
-    clash.causes,
-    wanted.map(rank => name_of(@options, rank)),
-  )
+  proof needed_causes_are_just_enough(@options, table, constraints, fixed, kept, clash.causes, wish)
   clash
 }
 

@@ -17,12 +17,24 @@ spec fn Problem.is_cause_in(self, cause: Cause, blame: Blame) -> Bool {
   }
 }
 
+spec fn express_wish(constraints: [Constraint], wish: Wish, options: Set<Text>) -> Bool {
+  every terms: Terms {
+    every ranks: SpecSet<Int> {
+      if correspond(options, terms, ranks) { meets_all(ranks, constraints) == grants(terms, wish) }
+    }
+  }
+}
+
 proof fn unknown_is_a_clash(causes: [Cause], table: Table, unknown: Unknown) {
   require causes.size == 2, causes[0] == :unknown(unknown.option)
   require causes[1] == :insisted(unknown.option, unknown.insisting)
-  claim are_just_enough(causes, table, [])
+  claim are_just_enough(causes, table, :anything)
 
-  prove honors(SpecSet<Text>().with_key(unknown.option), causes[1], table)
+  prove honors(
+    Terms { options: SpecSet<Text>().with_key(unknown.option), values: SpecMap<Text, Int>() },
+    causes[1],
+    table,
+  )
 }
 
 proof fn needed_causes_are_just_enough(
@@ -32,51 +44,45 @@ proof fn needed_causes_are_just_enough(
   fixed: [Constraint],
   kept: [Size],
   causes: [Cause],
-  wanted: [Text],
+  wish: Wish,
 ) {
-  require causes.size == kept.size, fixed.size == wanted.size
+  require causes.size == kept.size
   require every place, at in kept {
     at < blamed.size and expresses(blamed[at], causes[place], options, table)
   }
 
-  require every place, option in wanted { expresses(fixed[place], :picked(option), options, table) }
+  require express_wish(fixed, wish, options)
   require kept.strictly_sorted((a, b) => a < b)
   require every ranks: SpecSet<Int> {
     not (meets_those(ranks, blamed, kept) and meets_all(ranks, fixed))
   }
 
   require every spared in kept { minimal.are_met_without(blamed, fixed, kept, spared) }
-  claim are_just_enough(causes, table, wanted)
+  claim are_just_enough(causes, table, wish)
 
-  prove every set: SpecSet<Text> {
-    not (wanted.all(option => set.has(option)) and causes.all(cause => honors(set, cause, table)))
+  prove every terms: Terms {
+    not (grants(terms, wish) and causes.all(cause => honors(terms, cause, table)))
   } by {
-    ranks = ranks_of(options, set)
+    ranks = ranks_of(options, terms)
 
     prove meets_those(ranks, blamed, kept) and meets_all(ranks, fixed)
   }
 
-  prove every spared in 0..causes.size { can_honor(causes, table, wanted, spared) } by {
+  prove every spared in 0..causes.size { can_honor(causes, table, wish, spared) } by {
     prove every ranks: SpecSet<Int> {
       not (meets_all(ranks, fixed)
         and every at in kept { at == kept[spared] or meets(ranks, blamed[at]) })
     } by {
-      set = names_of(options, ranks)
+      terms = names_of(options, ranks)
       prove every place, cause in causes {
-        place == spared or (meets(ranks, blamed[kept[place]]) and honors(set, cause, table))
+        place == spared or (meets(ranks, blamed[kept[place]]) and honors(terms, cause, table))
       }
     }
   }
 }
 
 // The reason is true for any lists that this could be the tally of.
-spec fn explains(
-  reason: Reason,
-  option: Text,
-  agreed: SpecSet<Text>,
-  table: Table,
-  tally: Tally,
-) -> Bool {
+spec fn explains(reason: Reason, option: Text, agreed: Terms, table: Table, tally: Tally) -> Bool {
   every parties: List<Party> {
     every prefers: List<Text> {
       if tally.is_true_of(table, parties) and tally.is_ranked_by(table, prefers) {
@@ -88,7 +94,7 @@ spec fn explains(
 
 spec fn are_explained(
   left_out: Map<Text, Reason>,
-  agreed: SpecSet<Text>,
+  agreed: Terms,
   table: Table,
   tally: Tally,
 ) -> Bool {
@@ -99,7 +105,7 @@ spec fn are_explained(
 spec fn are_sorted_into(
   choice_of: Map<Text, Text>,
   left_out: Map<Text, Reason>,
-  agreed: SpecSet<Text>,
+  agreed: Terms,
 ) -> Bool {
   every option: Text {
     if agreed.has(option) { not left_out.has(option) } else { not choice_of.has(option) }

@@ -1,4 +1,4 @@
-// Why there's only one best set, and when a newer table keeps it.
+// Why there's only one best agreement, and when a newer table keeps it.
 
 part of newer_tables
 
@@ -6,63 +6,65 @@ pub proof fn best_stays(
   older: Table,
   newer: Table,
   parties: [Party],
-  prefers: [Text],
-  was: SpecSet<Text>,
-  now: SpecSet<Text>,
+  leader: Party,
+  was: Terms,
+  now: Terms,
 ) {
   require only_adds_extensions(older, newer, parties)
-  require is_best(was, older, parties, prefers), is_best(now, newer, parties, prefers)
+  require is_best(was, older, parties, leader), is_best(now, newer, parties, leader)
   claim (every option: Text { was.has(option) == now.has(option) })
     == not needs_an_extension(was, older, newer)
 
-  same_workable_sets(older, newer, parties)
+  same_workable_terms(older, newer, parties)
   if not needs_an_extension(was, older, newer) {
-    prove every a: Text {
-      every b: Text {
-        if comes_before(older.choices, prefers, a, b) { comes_before(newer.choices, prefers, a, b) }
+    prove every a: Subject {
+      every b: Subject {
+        if comes_before(older.choices, leader.prefers, a, b) {
+          comes_before(newer.choices, leader.prefers, a, b)
+        }
       }
     } by {
-      same_order(older, newer, prefers, a, b)
+      same_order(older, newer, leader.prefers, a, b)
     }
 
     prove every option: Text { was.has(option) == now.has(option) } by {
-      no_ties(was, now, newer, prefers, option)
+      no_ties(was, now, newer, leader, :option(option))
     }
   }
 }
 
-pub proof fn same_workable_sets(older: Table, newer: Table, parties: [Party]) {
+pub proof fn same_workable_terms(older: Table, newer: Table, parties: [Party]) {
   require only_adds_extensions(older, newer, parties)
-  claim every set: SpecSet<Text> {
-    is_workable(set, newer, parties)
-      == (is_workable(set, older, parties) and not needs_an_extension(set, older, newer))
+  claim every terms: Terms {
+    is_workable(terms, newer, parties)
+      == (is_workable(terms, older, parties) and not needs_an_extension(terms, older, newer))
   } by {
     prove every option: Text {
       if older.declares(option) { newer.declares(option) }
     }
 
-    same_obedience(older, newer, set)
+    same_obedience(older, newer, terms)
   }
 }
 
-proof fn same_obedience(older: Table, newer: Table, set: SpecSet<Text>) {
+proof fn same_obedience(older: Table, newer: Table, terms: Terms) {
   require keeps_rules(older, newer),
     every option: Text {
-      if set.has(option) { older.declares(option) }
+      if terms.has(option) { older.declares(option) }
     }
 
-  claim (every rule in newer.rules { obeys(set, rule) })
-    == ((every rule in older.rules { obeys(set, rule) })
-      and not needs_an_extension(set, older, newer))
+  claim (every rule in newer.rules { obeys(terms, rule) })
+    == ((every rule in older.rules { obeys(terms, rule) })
+      and not needs_an_extension(terms, older, newer))
 
   prove every was in older.rules {
     every now in newer.rules {
-      if is_same_rule(older, was, now) { obeys(set, was) == obeys(set, now) }
+      if is_same_rule(older, was, now) { obeys(terms, was) == obeys(terms, now) }
     }
   }
 }
 
-proof fn same_order(older: Table, newer: Table, prefers: [Text], a: Text, b: Text) {
+proof fn same_order(older: Table, newer: Table, prefers: [Text], a: Subject, b: Subject) {
   require keeps_choices(older, newer), comes_before(older.choices, prefers, a, b)
   claim comes_before(newer.choices, prefers, a, b)
 
@@ -73,7 +75,9 @@ proof fn same_order(older: Table, newer: Table, prefers: [Text], a: Text, b: Tex
   b_now =
     newer.choices.find_where(now => is_same_choice(older, older.choices[b_was], now)) else never
   if a_was == b_was {
-    filter_keeps_order(older, newer.choices[b_now].options, a, b)
+    if a is :option(first) and b is :option(second) {
+      filter_keeps_order(older, newer.choices[b_now].options, first, second)
+    }
   } else {
     choices_stay_in_order(older.choices, newer.choices, a_was, b_was, a_now, b_now)
   }
@@ -101,50 +105,40 @@ proof fn filter_keeps_order(table: Table, options: [Text], a: Text, b: Text) {
   if options.size > 0 { filter_keeps_order(table, options[..options.size - 1], a, b) }
 }
 
-spec fn is_no_worse(
-  set: SpecSet<Text>,
-  other: SpecSet<Text>,
-  table: Table,
-  prefers: [Text],
-) -> Bool {
-  every option: Text {
-    if other.has(option) and not set.has(option) {
-      any earlier: Text {
-        set.has(earlier)
-          and not other.has(earlier)
-          and comes_before(table.choices, prefers, earlier, option)
-      }
-    }
-  }
-}
-
-// If each of two sets is no worse than the other, they can't differ on any option, since they would
-// also have to differ on an earlier one.
-proof fn no_ties(a: SpecSet<Text>, b: SpecSet<Text>, table: Table, prefers: [Text], option: Text) {
-  require is_no_worse(a, b, table, prefers), is_no_worse(b, a, table, prefers)
+// If each of two terms is no worse than the other, they can't differ on anything, since they would
+// also have to differ on something earlier.
+proof fn no_ties(a: Terms, b: Terms, table: Table, leader: Party, subject: Subject) {
+  require is_no_worse(a, b, table, leader), is_no_worse(b, a, table, leader)
   decreases (
-    choice_number(table, option),
-    place_in(prefers, option),
-    place_in_choice(table, option),
+    choice_number(table, subject),
+    place_in(leader.prefers, subject),
+    place_in_choice(table, subject),
   )
-  claim a.has(option) == b.has(option)
+  claim are_level(a, b, subject, table, leader)
 
-  prove every earlier: Text {
-    if comes_before(table.choices, prefers, earlier, option) { a.has(earlier) == b.has(earlier) }
+  prove every earlier: Subject {
+    if comes_before(table.choices, leader.prefers, earlier, subject) {
+      are_level(a, b, earlier, table, leader)
+    }
   } by {
-    no_ties(a, b, table, prefers, earlier)
+    no_ties(a, b, table, leader, earlier)
   }
 }
 
-spec fn choice_number(table: Table, option: Text) -> Int {
-  table.choices.find_where(choice => choice.options.has(option)) else table.choices.size
+spec fn are_level(a: Terms, b: Terms, subject: Subject, table: Table, leader: Party) -> Bool {
+  not does_better(a, b, subject, table, leader) and not does_better(b, a, subject, table, leader)
 }
 
-spec fn place_in(options: [Text], option: Text) -> Int {
+spec fn choice_number(table: Table, subject: Subject) -> Int {
+  table.choices.find_where(choice => settles(choice, subject)) else table.choices.size
+}
+
+spec fn place_in(options: [Text], subject: Subject) -> Int {
+  :option(option) = subject else return 0
   options.find_where(each => each == option) else options.size
 }
 
-spec fn place_in_choice(table: Table, option: Text) -> Int {
-  choice = table.choices.get(choice_number(table, option)) else return 0
-  place_in(choice.options, option)
+spec fn place_in_choice(table: Table, subject: Subject) -> Int {
+  choice = table.choices.get(choice_number(table, subject)) else return 0
+  place_in(choice.options, subject)
 }

@@ -80,7 +80,7 @@ spec fn is_ranking(options: [Text], choices: [Choice], prefers: [Text]) -> Bool 
     and (every option: Text { options.has(option) == is_listed(choices, option) })
     and every later in 0..options.size {
       every earlier in 0..later {
-        comes_before(choices, prefers, options[earlier], options[later])
+        comes_before(choices, prefers, :option(options[earlier]), :option(options[later]))
       }
     }
 }

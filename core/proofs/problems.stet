@@ -8,8 +8,8 @@ spec fn numbers(options: Set<Text>, tally: Tally) -> Bool {
 }
 
 // The two sets have the same options, one by name and one by rank.
-spec fn correspond(options: Set<Text>, set: SpecSet<Text>, ranks: SpecSet<Int>) -> Bool {
-  every rank in 0..options.size { ranks.has(rank) == set.has(options.key_at(rank)) }
+spec fn correspond(options: Set<Text>, terms: Terms, ranks: SpecSet<Int>) -> Bool {
+  every rank in 0..options.size { ranks.has(rank) == terms.has(options.key_at(rank)) }
 }
 
 spec fn name_of(options: Set<Text>, rank: Int) -> Text {
@@ -18,7 +18,7 @@ spec fn name_of(options: Set<Text>, rank: Int) -> Text {
   options.items()[rank].key
 }
 
-spec fn names_of(options: Set<Text>, ranks: SpecSet<Int>) -> SpecSet<Text> {
+spec fn names_of(options: Set<Text>, ranks: SpecSet<Int>) -> Terms {
   opaque
 
   claim correspond(options, result, ranks)
@@ -26,22 +26,25 @@ spec fn names_of(options: Set<Text>, ranks: SpecSet<Int>) -> SpecSet<Text> {
     if result.has(option) { options.has(option) }
   }
 
-  SpecSet.of(options.items().map(entry => entry.key))
+  names = SpecSet.of(options.items().map(entry => entry.key))
     .filter(option => options.position(option) is some(rank) and ranks.has(rank))
+  Terms { options: names, values: SpecMap<Text, Int>() }
 }
 
-spec fn ranks_of(options: Set<Text>, set: SpecSet<Text>) -> SpecSet<Int> {
+spec fn ranks_of(options: Set<Text>, terms: Terms) -> SpecSet<Int> {
   opaque
 
-  claim correspond(options, set, result)
+  claim correspond(options, terms, result)
 
-  SpecSet.of(range_list(0, options.size).filter(rank => set.has(name_of(options, rank))))
+  SpecSet.of(range_list(0, options.size).filter(rank => terms.has(name_of(options, rank))))
 }
 
 spec fn expresses(constraint: Constraint, cause: Cause, options: Set<Text>, table: Table) -> Bool {
-  constraint.is_within(options.size) and every set: SpecSet<Text> {
+  constraint.is_within(options.size) and every terms: Terms {
     every ranks: SpecSet<Int> {
-      if correspond(options, set, ranks) { meets(ranks, constraint) == honors(set, cause, table) }
+      if correspond(options, terms, ranks) {
+        meets(ranks, constraint) == honors(terms, cause, table)
+      }
     }
   }
 }
@@ -103,9 +106,9 @@ spec fn is_limit_of(cause: Cause, choice: Choice) -> Bool {
     or (choice.kind is not :any_number and cause == :only_one(choice.name))
 }
 
-proof fn workable_honors_facts(set: SpecSet<Text>, cause: Cause, table: Table, parties: [Party]) {
-  require is_workable(set, table, parties), is_fact(cause, table, parties)
-  claim honors(set, cause, table)
+proof fn workable_honors_facts(terms: Terms, cause: Cause, table: Table, parties: [Party]) {
+  require is_workable(terms, table, parties), is_fact(cause, table, parties)
+  claim honors(terms, cause, table)
 }
 
 proof fn honoring_all_is_workable(
@@ -113,18 +116,18 @@ proof fn honoring_all_is_workable(
   table: Table,
   tally: Tally,
   parties: [Party],
-  set: SpecSet<Text>,
+  terms: Terms,
 ) {
   require problem.stands_for(table, tally), tally.is_true_of(table, parties), tally.unknown is none
   require every option: Text {
-    if set.has(option) { table.declares(option) }
+    if terms.has(option) { table.declares(option) }
   }
 
-  require every cause in problem.causes { honors(set, cause, table) }
-  claim is_workable(set, table, parties)
+  require every cause in problem.causes { honors(terms, cause, table) }
+  claim is_workable(terms, table, parties)
 
   prove every each in tally.ranked {
-    if set.has(each.option) { each.lacking.is_empty() } else { each.insisting.is_empty() }
+    if terms.has(each.option) { each.lacking.is_empty() } else { each.insisting.is_empty() }
   }
 }
 
@@ -133,37 +136,37 @@ proof fn solutions_are_workable(
   problem: Problem,
   table: Table,
   tally: Tally,
-  set: SpecSet<Text>,
+  terms: Terms,
   ranks: SpecSet<Int>,
 ) {
   require problem.stands_for(table, tally),
     tally.unknown is none,
-    correspond(problem.options, set, ranks)
+    correspond(problem.options, terms, ranks)
   require every option: Text {
-    if set.has(option) { table.declares(option) }
+    if terms.has(option) { table.declares(option) }
   }
 
   claim every parties: List<Party> {
     if tally.is_true_of(table, parties) {
-      is_workable(set, table, parties) == meets_all(ranks, problem.constraints)
+      is_workable(terms, table, parties) == meets_all(ranks, problem.constraints)
     }
   } by {
-    if is_workable(set, table, parties) {
-      prove every cause in problem.causes { honors(set, cause, table) } by {
-        workable_honors_facts(set, cause, table, parties)
+    if is_workable(terms, table, parties) {
+      prove every cause in problem.causes { honors(terms, cause, table) } by {
+        workable_honors_facts(terms, cause, table, parties)
       }
     } else {
-      honoring_all_is_workable(problem, table, tally, parties, set)
+      honoring_all_is_workable(problem, table, tally, parties, terms)
     }
   }
 }
 
 // It's the best for any lists that this could be the tally of.
-spec fn is_best_for(set: SpecSet<Text>, table: Table, tally: Tally) -> Bool {
+spec fn is_best_for(terms: Terms, table: Table, tally: Tally) -> Bool {
   every parties: List<Party> {
-    every prefers: List<Text> {
-      if tally.is_true_of(table, parties) and tally.is_ranked_by(table, prefers) {
-        is_best(set, table, parties, prefers)
+    every leader: Party {
+      if tally.is_true_of(table, parties) and tally.is_ranked_by(table, leader.prefers) {
+        is_best(terms, table, parties, leader)
       }
     }
   }
@@ -173,14 +176,14 @@ proof fn best_ranks_are_best(
   problem: Problem,
   table: Table,
   tally: Tally,
-  set: SpecSet<Text>,
+  terms: Terms,
   ranks: SpecSet<Int>,
 ) {
   require problem.stands_for(table, tally),
     tally.unknown is none,
-    correspond(problem.options, set, ranks)
+    correspond(problem.options, terms, ranks)
   require every option: Text {
-    if set.has(option) { table.declares(option) }
+    if terms.has(option) { table.declares(option) }
   }
 
   require meets_all(ranks, problem.constraints)
@@ -189,20 +192,20 @@ proof fn best_ranks_are_best(
   }
 
   claim every parties: List<Party> {
-    every prefers: List<Text> {
-      if tally.is_true_of(table, parties) and tally.is_ranked_by(table, prefers) {
-        is_best(set, table, parties, prefers)
+    every leader: Party {
+      if tally.is_true_of(table, parties) and tally.is_ranked_by(table, leader.prefers) {
+        is_best(terms, table, parties, leader)
       }
     }
   } by {
-    solutions_are_workable(problem, table, tally, set, ranks)
-    prove every other: SpecSet<Text> {
+    solutions_are_workable(problem, table, tally, terms, ranks)
+    prove every other: Terms {
       every option: Text {
-        if is_workable(other, table, parties) and other.has(option) and not set.has(option) {
+        if is_workable(other, table, parties) and other.has(option) and not terms.has(option) {
           any earlier: Text {
-            set.has(earlier)
+            terms.has(earlier)
               and not other.has(earlier)
-              and comes_before(table.choices, prefers, earlier, option)
+              and comes_before(table.choices, leader.prefers, :option(earlier), :option(option))
           }
         }
       }
