@@ -6,6 +6,8 @@ pub data Literal { option: Size, is_in: Bool }
 pub fn is_in(option: Size) -> Literal { Literal { option, is_in: true } }
 pub fn is_out(option: Size) -> Literal { Literal { option, is_in: false } }
 
+pub fn Literal.opposite(self) -> Literal { Literal { option: @option, is_in: not @is_in } }
+
 // Its position in a list that has two places for each option.
 pub fn Literal.slot(self) -> Size { 2 * @option + Int(@is_in) }
 
