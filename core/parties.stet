@@ -2,11 +2,12 @@
 
 part proofs/parties
 
-import ./comparisons { Range }
+import ./comparisons { Comparison, Range, above, are_enough_for, are_steps, below, steps }
 import ./meaning {
-  are_insisting, are_lacking, comes_before, is_lower_bound, is_preferred, is_upper_bound,
-  ranks_higher,
+  are_insisting, are_lacking, comes_before, is_lower_bound, is_nearer, is_preferred, is_upper_bound,
+  ranks_higher, target_of,
 }
+import ./questions { Question }
 import ./tables { Choice, Numbers, Table, is_listed }
 
 // Any of the lists may have names that the table doesn't declare. Those are ignored, unless the
@@ -73,8 +74,9 @@ PartyError is Shown {
   }
 }
 
-// Who doesn't support an option, and who insists on it. The names are sorted.
-pub data Standing { option: Text, lacking: List<Text>, insisting: List<Text> }
+// Who doesn't support an option, and who insists on it. The names are sorted. A comparison has
+// neither.
+pub data Standing { question: Question, lacking: List<Text>, insisting: List<Text> }
 
 // An option that the table doesn't declare, and who insists on it.
 pub data Unknown { option: Text, insisting: List<Text> }
@@ -82,28 +84,68 @@ pub data Unknown { option: Text, insisting: List<Text> }
 // The tightest bound that any party has on one end of a setting, and who has it, sorted by name.
 pub data Bound { number: Int, parties: List<Text> }
 
-// What the leader wants of a setting, and what all the parties accept.
-pub data Scale { target: Int, lower: Bound, upper: Bound }
+// What the leader wants of a setting, and what all the parties accept. The steps are the
+// comparisons that decide its value.
+pub data Scale { target: Int, lower: Bound, upper: Bound, steps: List<Comparison> }
 
 // All that matters about the parties' lists. It keeps no trace of the order that they arrived in,
 // or of unknown options that nobody insists on, so nothing that's computed from it can either.
 pub data Tally {
-  ranked: List<Standing>,    // The declared options, in the order that they're settled.
+  ranked: List<Standing>,    // The options and steps, in the order that they're settled.
   scales: Map<Text, Scale>,  // One for each of the table's settings.
   unknown: Unknown?,         // The first by name of the undeclared options that someone insists on.
 }
 
-// It ranks each of the table's options once, and no others.
+// It ranks each of the table's options and each setting's steps once, and nothing else.
 pub spec fn Tally.covers(self, table: Table) -> Bool {
-  @ranked.all_distinct(standing => standing.option) and every option: Text {
-    table.declares(option) == any standing in @ranked { standing.option == option }
+  @ranked.all_distinct(standing => standing.question)
+    and (every option: Text { table.declares(option) == @asks(:option(option)) })
+    and (every step: Comparison { is_step_in(@scales, step) == @asks(:comparison(step)) })
+    and are_scales_of(@scales, table)
+    and every later in 0..@ranked.size {
+      every earlier in 0..later {
+        are_steps_in_order(@scales, @ranked[earlier].question, @ranked[later].question)
+      }
+    }
+}
+
+pub spec fn Tally.asks(self, question: Question) -> Bool {
+  any standing in @ranked { standing.question == question }
+}
+
+pub spec fn is_step_in(scales: Map<Text, Scale>, step: Comparison) -> Bool {
+  scales.get(step.setting) is some(scale) and scale.steps.has(step)
+}
+
+// If they're steps of one setting, the first is further from its target.
+pub spec fn are_steps_in_order(scales: Map<Text, Scale>, a: Question, b: Question) -> Bool {
+  if a is :comparison(first) and b is :comparison(second) and first.setting == second.setting {
+    scales.get(first.setting) is some(scale)
+      and is_nearer(second.number, first.number, scale.target)
   }
+}
+
+pub spec fn are_scales_of(scales: Map<Text, Scale>, table: Table) -> Bool {
+  (every setting: Text { scales.has(setting) == table.settings.has(setting) })
+    and every setting, scale in scales { scale.has_steps_for(setting, table) }
+}
+
+// The steps tell whether the setting keeps to the parties' bounds and to the table.
+pub spec fn Scale.has_steps_for(self, setting: Text, table: Table) -> Bool {
+  are_steps(@steps, setting, @target)
+    and are_enough_for(@steps, below(setting, @lower.number))
+    and are_enough_for(@steps, above(setting, @upper.number))
+    and table.settings.get(setting) is some(numbers)
+    and are_enough_for(@steps, below(setting, numbers.lowest))
+    and are_enough_for(@steps, above(setting, numbers.highest))
 }
 
 pub spec fn Tally.is_true_of(self, table: Table, parties: [Party]) -> Bool {
   (every standing in @ranked {
-    are_lacking(parties, standing.option, standing.lacking)
-      and are_insisting(parties, standing.option, standing.insisting)
+    if standing.question is :option(option) {
+      are_lacking(parties, option, standing.lacking)
+        and are_insisting(parties, option, standing.insisting)
+    }
   })
     and (every setting, scale in @scales { scale.is_true_of(setting, table, parties) })
     and if @unknown is some(unknown) {
@@ -119,23 +161,29 @@ pub spec fn Scale.is_true_of(self, setting: Text, table: Table, parties: [Party]
     and is_upper_bound(table, parties, setting, @upper.number, @upper.parties)
 }
 
-pub spec fn Tally.is_ranked_by(self, table: Table, prefers: [Text]) -> Bool {
-  every later in 0..@ranked.size {
-    every earlier in 0..later {
-      comes_before(
-        table.choices,
-        prefers,
-        :option(@ranked[earlier].option),
-        :option(@ranked[later].option),
-      )
+pub spec fn Tally.is_ranked_by(self, table: Table, leader: Party) -> Bool {
+  (every setting, scale in @scales { scale.target == target_of(table, leader, setting) })
+    and every later in 0..@ranked.size {
+      every earlier in 0..later {
+        are_in_turn(
+          table.choices,
+          leader.prefers,
+          @ranked[earlier].question,
+          @ranked[later].question,
+        )
+      }
     }
-  }
+}
+
+pub spec fn are_in_turn(choices: [Choice], prefers: [Text], a: Question, b: Question) -> Bool {
+  (a is :comparison(_) and a.subject() == b.subject())
+    or comes_before(choices, prefers, a.subject(), b.subject())
 }
 
 pub fn tally(table: Table, parties: [Party], leader: Str) -> Tally fails PartyError {
   claim if succeeds { result.covers(table) and result.is_true_of(table, parties) }
   claim every party in parties {
-    if succeeds and party.name == leader { result.is_ranked_by(table, party.prefers) }
+    if succeeds and party.name == leader { result.is_ranked_by(table, party) }
   }
 
   tally_in_order(table, by_name(parties), leader)
@@ -159,9 +207,7 @@ fn by_name(parties: [Party]) -> List<Party> fails PartyError {
 fn tally_in_order(table: Table, parties: [Party], leader: Str) -> Tally fails PartyError {
   claim if succeeds { result.covers(table) and result.is_true_of(table, parties) }
   claim if succeeds {
-    any party in parties {
-      party.name == leader and result.is_ranked_by(table, party.prefers)
-    }
+    any party in parties { party.name == leader and result.is_ranked_by(table, party) }
   }
 
   leading = parties.first_where(party => party.name == leader) else fail :unknown_leader(leader)
@@ -176,19 +222,24 @@ fn tally_in_order(table: Table, parties: [Party], leader: Str) -> Tally fails Pa
     filter_keeps_preference(table, leading.prefers, a, b)
   }
 
+  scales = scales_of(table, parties, leading)
   Tally {
-    ranked: ranking(table, prefers).map(option => standing(parties, option)),
-    scales: scales(table, parties, leading),
+    ranked: ranking(table, prefers, scales).map(question => standing(parties, question)),
+    scales,
     unknown: first_unknown(table, parties)
       .map(option => Unknown { option, insisting: insisting(parties, option) }),
   }
 }
 
-// Lists the options a choice at a time. Within a choice, those that the leader prefers come first,
-// and the rest follow in the table's order.
-fn ranking(table: Table, prefers: [Text]) -> List<Text> {
-  claim every option in result { table.declares(option) }
-  claim is_ranking(result, table.choices, prefers)
+// Lists the questions a choice at a time. Within a choice, the options that the leader prefers come
+// first, and the rest follow in the table's order. A setting has its steps in their place.
+fn ranking(table: Table, prefers: [Text], scales: Map<Text, Scale>) -> List<Question> {
+  proved require are_scales_of(scales, table)
+  claim every question in result {
+    if question is :option(option) { table.declares(option) }
+  }
+
+  claim is_ranking(result, table.choices, prefers, scales)
 
   preferred = Set.of(prefers)
   prove every a: Text {
@@ -203,22 +254,28 @@ fn ranking(table: Table, prefers: [Text]) -> List<Text> {
     }
   }
 
-  var ranked = List<Text>()
+  var ranked = List<Question>()
   for at, choice in table.choices {
-    // The earlier choices' options are all there, once each and in their turn.
-    invariant is_ranking(ranked, table.choices[..at], prefers)
+    // The earlier choices' questions are all there, once each and in their turn.
+    invariant is_ranking(ranked, table.choices[..at], prefers, scales)
 
-    options = choice.options.sorted_by(option => preferred.position(option) else preferred.size)
+    questions = if scales.get(choice.name) is some(scale) {
+      scale.steps.map(step => Question.comparison(step))
+    } else {
+      options = choice.options.sorted_by(option => preferred.position(option) else preferred.size)
+      options.map(option => Question.option(option))
+    }
 
-    proof one_more_choice(table, prefers, at, ranked, options)
-    ranked.append(options)
+    proof one_more_choice(table, prefers, scales, at, ranked, questions)
+    ranked.append(questions)
   }
 
   ranked
 }
 
-fn standing(parties: [Party], option: Str) -> Standing {
-  Standing { option, lacking: lacking(parties, option), insisting: insisting(parties, option) }
+fn standing(parties: [Party], question: Question) -> Standing {
+  :option(option) = question else return Standing { question, lacking: [], insisting: [] }
+  Standing { question, lacking: lacking(parties, option), insisting: insisting(parties, option) }
 }
 
 fn lacking(parties: [Party], option: Str) -> List<Text> {
@@ -235,13 +292,17 @@ fn insisting(parties: [Party], option: Str) -> List<Text> {
   parties.filter_map(party => if party.insists.has(option) { party.name } else { none })
 }
 
-fn scales(table: Table, parties: [Party], leader: Party) -> Map<Text, Scale> {
-  require not parties.is_empty()
+fn scales_of(table: Table, parties: [Party], leader: Party) -> Map<Text, Scale> {
+  proved require not parties.is_empty()
+  claim are_scales_of(result, table)
+  claim every setting, scale in result {
+    scale.is_true_of(setting, table, parties) and scale.target == target_of(table, leader, setting)
+  }
 
   names = parties.map(party => party.name)
   Map.of_pairs(table.settings.map((setting, numbers) => {
     target = leader.targets.get(setting) else numbers.default
-    (copy setting, Scale(target, names, ranges(parties, setting, numbers)))
+    (copy setting, Scale(setting, numbers, target, names, ranges(parties, setting, numbers)))
   }))
 }
 
@@ -252,12 +313,18 @@ fn ranges(parties: [Party], setting: Str, numbers: Numbers) -> List<Range> {
 }
 
 // Each of the parties has the range in the same position as its name.
-fn Scale.new(target: Int, names: [Text], ranges: [Range]) -> Scale {
+fn Scale.new(setting: Str, numbers: Numbers, target: Int, names: [Text], ranges: [Range]) -> Scale {
   lows = ranges.map(range => range.lowest)
   highs = ranges.map(range => range.highest)
-  lower = lows.max() else panic("the leader is a party")
-  upper = highs.min() else panic("the leader is a party")
-  Scale { target, lower: Bound(lower, names, lows), upper: Bound(upper, names, highs) }
+  lower = Bound(lows.max() else panic("the leader is a party"), names, lows)
+  upper = Bound(highs.min() else panic("the leader is a party"), names, highs)
+  limits = [
+    below(setting, lower.number),
+    above(setting, upper.number),
+    below(setting, numbers.lowest),
+    above(setting, numbers.highest),
+  ]
+  Scale { target, lower, upper, steps: steps(limits, target) }
 }
 
 fn Bound.new(number: Int, names: [Text], ends: [Int]) -> Bound {

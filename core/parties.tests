@@ -9,7 +9,9 @@ fn sample_table() -> Table {
 
 fn ranked_by(prefers: [Text]) -> List<Text> {
   parties = [Party("ann", [], prefers: ["v2", "ping"]), Party("bo", [], prefers: prefers)]
-  tally(sample_table(), parties, "bo").ranked.map(standing => standing.option)
+  tally(sample_table(), parties, "bo").ranked.filter_map(standing => {
+    if standing.question is :option(option) { option } else { none }
+  })
 }
 
 test "the leader's preferences order the options within each choice, and not the choices" {
@@ -29,7 +31,7 @@ test "the tally names who lacks each option and who insists on it, in order of n
   ]
   found = tally(sample_table(), parties, "bo")
   expect found.ranked[0]
-    == Standing { option: "v3", lacking: ["ann", "cy"], insisting: ["bo", "cy"] }
+    == Standing { question: :option("v3"), lacking: ["ann", "cy"], insisting: ["bo", "cy"] }
   expect found.unknown is none
 }
 
@@ -76,4 +78,20 @@ test "a second range or target replaces the first" {
   first = Party("ann", []).with_range("frame", 1, 2).with_target("frame", 1)
   scale = frame_scale([first.with_range("frame", 3, 4).with_target("frame", 5)])
   expect (scale.lower.number, scale.upper.number, scale.target) == (3, 4, 5)
+}
+
+test "a setting's steps are ranked in its turn" {
+  table = Table([
+    Choice.exactly_one("version", ["v1"]),
+    Choice.setting("frame", 1, 100, default: 10),
+    Choice.any_number("extensions", ["frame"]),
+  ])
+  found = tally(table, [Party("ann", []).with_range("frame", 1, 50)], "ann")
+  expect found.ranked.map(standing => standing.question) == [
+    :option("v1"),
+    :comparison(below("frame", 101)),
+    :comparison(below("frame", 51)),
+    :comparison(above("frame", 0)),
+    :option("frame"),
+  ]
 }

@@ -6,18 +6,20 @@ import ./constraints {
   Constraint, at_most_one, is_in, is_out, meets, meets_all, meets_those, not_all,
 }
 import ./meaning {
-  Terms, Wish, accounts_for, answers_each_choice, are_just_enough, are_rivals, can_agree, can_honor,
-  comes_before, count_from, grants, honors, is_best, is_fact, is_true_clash, is_true_reason,
-  is_workable, obeys,
+  Subject, Terms, Wish, accounts_for, answers_each_choice, are_just_enough, are_rivals, can_agree,
+  can_honor, comes_before, count_from, grants, honors, is_best, is_fact, is_no_worse, is_true_clash,
+  is_true_reason, is_workable, obeys,
 }
 import ./minimal
 import ./outcomes { Agreement, Cause, Clash, Outcome, Reason }
 import ./parties as lists { Party, PartyError, Standing, Tally, Unknown }
+import ./questions { Question, correspond, question_at, ranks_of }
 import ./search { Blame, Search, is_as_good, solve }
 import ./tables { Choice, Rule, Table, is_listed }
 
 type Problem {
-  options: Set<Text>,  // An option's position is its rank, which is its number in the search.
+  // A question's position is its rank, which is its number in the search.
+  questions: Set<Question>,
   constraints: List<Constraint> = [],
   causes: List<Cause> = [],  // What each constraint stands for.
 }
@@ -57,7 +59,7 @@ fn decide(table: Table, tally: Tally) -> Outcome {
   }
 
   problem = Problem(table, tally)
-  match solve(problem.options.size, problem.constraints) {
+  match solve(problem.questions.size, problem.constraints) {
     :found(search) => {
       agreement = problem.agreement(table, tally, search)
       proof solutions_are_workable(problem, table, tally, agreement.terms(), search.options())
@@ -81,15 +83,16 @@ fn Problem.new(table: Table, tally: Tally) -> Problem {
   claim never panics
   claim result.stands_for(table, tally)
 
-  var problem = Problem { options: Set.of(tally.ranked.map(standing => standing.option)) }
-  prove numbers(problem.options, tally)
-  prove every option: Text { problem.options.has(option) == table.declares(option) }
+  var problem = Problem { questions: Set.of(tally.ranked.map(standing => standing.question)) }
+  prove numbers(problem.questions, tally)
+  prove every option: Text { problem.has(option) == table.declares(option) }
   for rank, standing in tally.ranked {
     invariant problem.is_faithful(table) and are_all_from(problem.causes, table, tally)
     invariant has_unsupported(problem.causes, tally.ranked[..rank])
 
     if standing.lacking.is_empty() { continue }
-    problem.add(:unsupported(standing.option, standing.lacking), must_lack(rank))
+    :option(option) = standing.question else continue
+    problem.add(:unsupported(option, standing.lacking), must_lack(rank))
   }
 
   for at, choice in table.choices {
@@ -116,7 +119,8 @@ fn Problem.new(table: Table, tally: Tally) -> Problem {
     invariant has_insisted(problem.causes, tally.ranked[..rank])
 
     if standing.insisting.is_empty() { continue }
-    problem.add(:insisted(standing.option, standing.insisting), must_have(rank))
+    :option(option) = standing.question else continue
+    problem.add(:insisted(option, standing.insisting), must_have(rank))
   }
 
   problem
@@ -129,7 +133,7 @@ fn Problem.add(edit self, take cause: Cause, take constraint: Constraint) {
 
 fn Problem.add_choice(edit self, choice: Choice, table: ProofOnly<Table>) {
   proved require @is_faithful(table) and table.choices.has(choice)
-  proved require every option in choice.options { @options.has(option) }
+  proved require every option in choice.options { @has(option) }
   claim never panics
   claim @is_faithful(table)
   claim every cause: Cause {
@@ -141,12 +145,12 @@ fn Problem.add_choice(edit self, choice: Choice, table: ProofOnly<Table>) {
 }
 
 fn Problem.needs_one(self, choice: Choice) -> Constraint {
-  proved require every option in choice.options { @options.has(option) }
+  proved require every option in choice.options { @has(option) }
   claim never panics
-  claim result.is_within(@options.size)
+  claim result.is_within(@questions.size)
   claim every terms: Terms {
     every ranks: SpecSet<Int> {
-      if correspond(@options, terms, ranks) {
+      if correspond(@questions, terms, ranks) {
         meets(ranks, result) == (count_from(terms, choice) >= 1)
       }
     }
@@ -156,12 +160,12 @@ fn Problem.needs_one(self, choice: Choice) -> Constraint {
 }
 
 fn Problem.only_one(self, choice: Choice) -> Constraint {
-  proved require every option in choice.options { @options.has(option) }
+  proved require every option in choice.options { @has(option) }
   claim never panics
-  claim result.is_within(@options.size)
+  claim result.is_within(@questions.size)
   claim every terms: Terms {
     every ranks: SpecSet<Int> {
-      if correspond(@options, terms, ranks) {
+      if correspond(@questions, terms, ranks) {
         meets(ranks, result) == (count_from(terms, choice) <= 1)
       }
     }
@@ -172,14 +176,14 @@ fn Problem.only_one(self, choice: Choice) -> Constraint {
 
 fn Problem.must_obey(self, rule: Rule) -> Constraint {
   proved require every option: Text {
-    if rule.names(option) { @options.has(option) }
+    if rule.names(option) { @has(option) }
   }
 
   claim never panics
-  claim result.is_within(@options.size)
+  claim result.is_within(@questions.size)
   claim every terms: Terms {
     every ranks: SpecSet<Int> {
-      if correspond(@options, terms, ranks) { meets(ranks, result) == obeys(terms, rule) }
+      if correspond(@questions, terms, ranks) { meets(ranks, result) == obeys(terms, rule) }
     }
   }
 
@@ -192,13 +196,14 @@ fn Problem.must_obey(self, rule: Rule) -> Constraint {
 }
 
 fn Problem.rank(self, option: Str) -> Size {
-  @options.position(option) else panic("the tally ranks every option that the table declares")
+  @questions.position(:option(option))
+    else panic("the tally ranks every option that the table declares")
 }
 
 fn Problem.ranks(self, options: [Text]) -> List<Size> {
   claim result.size == options.size
   claim every at, rank in result {
-    rank < @options.size and @options.key_at(rank) == options[at]
+    rank < @questions.size and @questions.key_at(rank) == :option(options[at])
   }
 
   options.map(option => @rank(option))
@@ -206,28 +211,30 @@ fn Problem.ranks(self, options: [Text]) -> List<Size> {
 
 fn Problem.ranks_in_order(self, choice: Choice) -> List<Size> {
   proved require choice.options.all_distinct(option => option)
-  proved require every option in choice.options { @options.has(option) }
+  proved require every option in choice.options { @has(option) }
   claim never panics
   claim result.strictly_sorted((a, b) => a < b)
   claim every rank in result {
-    rank < @options.size and choice.options.has(@options.key_at(rank))
+    rank < @questions.size
+      and @questions.key_at(rank) is :option(option)
+      and choice.options.has(option)
   }
 
   claim every option in choice.options {
-    any rank in result { @options.key_at(rank) == option }
+    any rank in result { @questions.key_at(rank) == :option(option) }
   }
 
   @ranks(choice.options).sorted()
 }
 
 fn Problem.agreement(self, table: Table, tally: Tally, search: Search) -> Agreement {
-  proved require @stands_for(table, tally) and search.has_solved(@options.size, @constraints)
+  proved require @stands_for(table, tally) and search.has_solved(@questions.size, @constraints)
   claim never panics
-  claim accounts_for(result, table) and correspond(@options, result.terms(), search.options())
+  claim accounts_for(result, table) and correspond(@questions, result.terms(), search.options())
   claim answers_each_choice(result, table)
   claim are_explained(result.left_out, result.terms(), table, tally)
 
-  spec agreed = names_of(@options, search.options())
+  spec agreed = terms_of(@questions, search.options())
   var choice_of = Map<Text, Text>(), left_out = Map<Text, Reason>()
   for at, choice in table.choices {
     invariant names_their_choices(choice_of, table)
@@ -252,12 +259,14 @@ fn Problem.agreement(self, table: Table, tally: Tally, search: Search) -> Agreem
         choice.kind is not :any_number and agreed.has(by) and @is_among(by, ranks[..place])
       }
 
-      option = tally.ranked[rank].option
+      :option(option) =
+        @questions.key_at(rank) else panic("a choice's ranks are those of its options")
       if search.has(rank) {
         choice_of[option] = choice.name
         if choice.kind is not :any_number { winner = option }
       } else {
-        left_out[option] = @reason(rank, winner, tally, search, proof_only(table))
+        left_out[option] =
+          @reason(rank, proof_only(option), winner, tally, search, proof_only(table))
       }
     }
   }
@@ -271,34 +280,27 @@ fn Problem.agreement(self, table: Table, tally: Tally, search: Search) -> Agreem
 fn Problem.reason(
   self,
   rank: Size,
+  option: ProofOnly<Text>,
   winner: Text?,
   tally: Tally,
   search: Search,
   table: ProofOnly<Table>,
 ) -> Reason {
-  proved require @stands_for(table, tally) and search.has_solved(@options.size, @constraints)
-  proved require search.leaves_out(rank)
+  proved require @stands_for(table, tally) and search.has_solved(@questions.size, @constraints)
+  proved require search.leaves_out(rank) and question_at(@questions, rank) == :option(option)
   proved require if winner is some(by) {
-    are_rivals(table, by, name_of(@options, rank)) and any earlier in 0..rank {
-      search.options().has(earlier) and name_of(@options, earlier) == by
+    are_rivals(table, by, option) and any earlier in 0..rank {
+      search.options().has(earlier) and question_at(@questions, earlier) == :option(by)
     }
   }
 
   claim never panics
-  claim explains(
-    result,
-    name_of(@options, rank),
-    names_of(@options, search.options()),
-    table,
-    tally,
-  )
+  claim explains(result, option, terms_of(@questions, search.options()), table, tally)
 
   lacking = tally.ranked[rank].lacking
   if not lacking.is_empty() { return :unsupported(lacking) }
   if winner is some(by) { return :outranked(by) }
-  :ruled_out(
-    @clash(search.why_not(rank), [rank], proof_only(Wish.option(@options.key_at(rank))), table)
-  )
+  :ruled_out(@clash(search.why_not(rank), [rank], proof_only(Wish.option(option)), table))
 }
 
 // Words what's to blame, less whatever the clash would stand without. `wanted` has the option that
@@ -311,22 +313,28 @@ fn Problem.clash(
   table: ProofOnly<Table>,
 ) -> Clash {
   proved require @is_faithful(table) and @rules_out(blame, wanted)
-  proved require every pick in blame.picks { pick < @options.size }
-  proved require every rank in wanted { rank < @options.size }
-  proved require express_wish(wanted.map(must_have), wish, @options)
+  proved require every pick in blame.picks { pick < @questions.size }
+  proved require every rank in wanted { rank < @questions.size }
+  proved require express_wish(wanted.map(must_have), wish, @questions)
   claim never panics
   claim every cause in result.causes { @is_cause_in(cause, blame) }
   claim are_just_enough(result.causes, table, wish)
 
-  causes = blame.constraints.map(at => @causes[at])
-    + blame.picks.map(rank => Cause.picked(@options.key_at(rank)))
+  causes = blame.constraints.map(at => @causes[at]) + blame.picks.map(rank => @cause_of(rank))
   constraints = blame.constraints.map(at => @constraints[at]) + blame.picks.map(must_have)
   fixed = wanted.map(must_have)
 
   kept = minimal.needed(constraints, fixed)
   clash = Clash { causes: kept.map(at => causes[at]) }
-  proof needed_causes_are_just_enough(@options, table, constraints, fixed, kept, clash.causes, wish)
+  proof needed_causes_are_just_enough(
+    @questions, table, constraints, fixed, kept, clash.causes, wish,
+  )
   clash
+}
+
+fn Problem.cause_of(self, pick: Size) -> Cause {
+  :option(option) = @questions.key_at(pick) else panic("no constraint has a step yet")
+  :picked(option)
 }
 
 fn must_have(rank: Size) -> Constraint {

@@ -12,15 +12,16 @@ spec fn Problem.rules_out(self, blame: Blame, wanted: [Size]) -> Bool {
 }
 
 spec fn Problem.is_cause_in(self, cause: Cause, blame: Blame) -> Bool {
-  @causes.has(cause) or any pick in blame.picks {
-    pick < @options.size and cause == :picked(name_of(@options, pick))
-  }
+  @causes.has(cause)
+    or any pick in blame.picks { pick < @questions.size and cause == @cause_of(pick) }
 }
 
-spec fn express_wish(constraints: [Constraint], wish: Wish, options: Set<Text>) -> Bool {
+spec fn express_wish(constraints: [Constraint], wish: Wish, questions: Set<Question>) -> Bool {
   every terms: Terms {
     every ranks: SpecSet<Int> {
-      if correspond(options, terms, ranks) { meets_all(ranks, constraints) == grants(terms, wish) }
+      if correspond(questions, terms, ranks) {
+        meets_all(ranks, constraints) == grants(terms, wish)
+      }
     }
   }
 }
@@ -38,7 +39,7 @@ proof fn unknown_is_a_clash(causes: [Cause], table: Table, unknown: Unknown) {
 }
 
 proof fn needed_causes_are_just_enough(
-  options: Set<Text>,
+  questions: Set<Question>,
   table: Table,
   blamed: [Constraint],
   fixed: [Constraint],
@@ -48,10 +49,10 @@ proof fn needed_causes_are_just_enough(
 ) {
   require causes.size == kept.size
   require every place, at in kept {
-    at < blamed.size and expresses(blamed[at], causes[place], options, table)
+    at < blamed.size and expresses(blamed[at], causes[place], questions, table)
   }
 
-  require express_wish(fixed, wish, options)
+  require express_wish(fixed, wish, questions)
   require kept.strictly_sorted((a, b) => a < b)
   require every ranks: SpecSet<Int> {
     not (meets_those(ranks, blamed, kept) and meets_all(ranks, fixed))
@@ -63,7 +64,7 @@ proof fn needed_causes_are_just_enough(
   prove every terms: Terms {
     not (grants(terms, wish) and causes.all(cause => honors(terms, cause, table)))
   } by {
-    ranks = ranks_of(options, terms)
+    ranks = ranks_of(questions, terms)
 
     prove meets_those(ranks, blamed, kept) and meets_all(ranks, fixed)
   }
@@ -73,7 +74,7 @@ proof fn needed_causes_are_just_enough(
       not (meets_all(ranks, fixed)
         and every at in kept { at == kept[spared] or meets(ranks, blamed[at]) })
     } by {
-      terms = names_of(options, ranks)
+      terms = terms_of(questions, ranks)
       prove every place, cause in causes {
         place == spared or (meets(ranks, blamed[kept[place]]) and honors(terms, cause, table))
       }
@@ -84,9 +85,9 @@ proof fn needed_causes_are_just_enough(
 // The reason is true for any lists that this could be the tally of.
 spec fn explains(reason: Reason, option: Text, agreed: Terms, table: Table, tally: Tally) -> Bool {
   every parties: List<Party> {
-    every prefers: List<Text> {
-      if tally.is_true_of(table, parties) and tally.is_ranked_by(table, prefers) {
-        is_true_reason(reason, option, agreed, table, parties, prefers)
+    every leader: Party {
+      if tally.is_true_of(table, parties) and tally.is_ranked_by(table, leader) {
+        is_true_reason(reason, option, agreed, table, parties, leader.prefers)
       }
     }
   }
@@ -119,5 +120,7 @@ spec fn names_their_choices(choice_of: Map<Text, Text>, table: Table) -> Bool {
 }
 
 spec fn Problem.is_among(self, option: Text, ranks: [Size]) -> Bool {
-  any rank in ranks { rank < @options.size and name_of(@options, rank) == option }
+  any rank in ranks {
+    rank < @questions.size and question_at(@questions, rank) == :option(option)
+  }
 }

@@ -75,26 +75,43 @@ proof fn same_names(table: Table, a: [Party], b: [Party], option: Text) {
   if a.size > 0 { same_names(table, a[..a.size - 1], b[..b.size - 1], option) }
 }
 
-spec fn is_ranking(options: [Text], choices: [Choice], prefers: [Text]) -> Bool {
-  options.all_distinct(option => option)
-    and (every option: Text { options.has(option) == is_listed(choices, option) })
-    and every later in 0..options.size {
+spec fn is_ranking(
+  questions: [Question],
+  choices: [Choice],
+  prefers: [Text],
+  scales: Map<Text, Scale>,
+) -> Bool {
+  questions.all_distinct(question => question)
+    and (every question: Question {
+      questions.has(question) == any choice in choices { is_asked_for(question, choice, scales) }
+    })
+    and every later in 0..questions.size {
       every earlier in 0..later {
-        comes_before(choices, prefers, :option(options[earlier]), :option(options[later]))
+        are_in_turn(choices, prefers, questions[earlier], questions[later])
+          and are_steps_in_order(scales, questions[earlier], questions[later])
       }
     }
 }
 
-proof fn one_more_choice(table: Table, prefers: [Text], at: Size, ranked: [Text], options: [Text]) {
-  require at < table.choices.size, is_ranking(ranked, table.choices[..at], prefers)
-  require is_permutation(options, table.choices[at].options)
-  require every later in 0..options.size {
-    every earlier in 0..later {
-      ranks_higher(table.choices[at], prefers, options[earlier], options[later])
-    }
+spec fn is_asked_for(question: Question, choice: Choice, scales: Map<Text, Scale>) -> Bool {
+  match question {
+    :option(option) => choice.options.has(option)
+    :comparison(step) => choice.name == step.setting and is_step_in(scales, step)
   }
+}
 
-  claim is_ranking(ranked + options, table.choices[..at + 1], prefers)
+proof fn one_more_choice(
+  table: Table,
+  prefers: [Text],
+  scales: Map<Text, Scale>,
+  at: Size,
+  ranked: [Question],
+  questions: [Question],
+) {
+  require at < table.choices.size, are_scales_of(scales, table)
+  require is_ranking(ranked, table.choices[..at], prefers, scales)
+  require is_ranking(questions, [table.choices[at]], prefers, scales)
+  claim is_ranking(ranked + questions, table.choices[..at + 1], prefers, scales)
 }
 
 proof fn filter_keeps_preference(table: Table, prefers: [Text], a: Text, b: Text) {

@@ -2,47 +2,34 @@
 
 part of problems
 
-spec fn numbers(options: Set<Text>, tally: Tally) -> Bool {
-  options.size == tally.ranked.size
-    and every rank, standing in tally.ranked { options.key_at(rank) == standing.option }
+spec fn numbers(questions: Set<Question>, tally: Tally) -> Bool {
+  questions.size == tally.ranked.size
+    and every rank, standing in tally.ranked { questions.key_at(rank) == standing.question }
 }
 
-// The two sets have the same options, one by name and one by rank.
-spec fn correspond(options: Set<Text>, terms: Terms, ranks: SpecSet<Int>) -> Bool {
-  every rank in 0..options.size { ranks.has(rank) == terms.has(options.key_at(rank)) }
-}
+spec fn Problem.has(self, option: Text) -> Bool { @questions.has(:option(option)) }
 
-spec fn name_of(options: Set<Text>, rank: Int) -> Text {
-  require 0 <= rank < options.size
-
-  options.items()[rank].key
-}
-
-spec fn names_of(options: Set<Text>, ranks: SpecSet<Int>) -> Terms {
+spec fn terms_of(questions: Set<Question>, ranks: SpecSet<Int>) -> Terms {
   opaque
 
-  claim correspond(options, result, ranks)
-  claim every option: Text {
-    if result.has(option) { options.has(option) }
+  options =
+    questions.items().filter_map(entry => if entry.key is :option(option) { option } else { none })
+  Terms {
+    options: SpecSet.of(options)
+      .filter(option => questions.position(:option(option)) is some(rank) and ranks.has(rank)),
+    values: SpecMap<Text, Int>(),
   }
-
-  names = SpecSet.of(options.items().map(entry => entry.key))
-    .filter(option => options.position(option) is some(rank) and ranks.has(rank))
-  Terms { options: names, values: SpecMap<Text, Int>() }
 }
 
-spec fn ranks_of(options: Set<Text>, terms: Terms) -> SpecSet<Int> {
-  opaque
-
-  claim correspond(options, terms, result)
-
-  SpecSet.of(range_list(0, options.size).filter(rank => terms.has(name_of(options, rank))))
-}
-
-spec fn expresses(constraint: Constraint, cause: Cause, options: Set<Text>, table: Table) -> Bool {
-  constraint.is_within(options.size) and every terms: Terms {
+spec fn expresses(
+  constraint: Constraint,
+  cause: Cause,
+  questions: Set<Question>,
+  table: Table,
+) -> Bool {
+  constraint.is_within(questions.size) and every terms: Terms {
     every ranks: SpecSet<Int> {
-      if correspond(options, terms, ranks) {
+      if correspond(questions, terms, ranks) {
         meets(ranks, constraint) == honors(terms, cause, table)
       }
     }
@@ -51,15 +38,16 @@ spec fn expresses(constraint: Constraint, cause: Cause, options: Set<Text>, tabl
 
 // Each constraint says just what its cause does.
 spec fn Problem.is_faithful(self, table: Table) -> Bool {
-  @causes.size == @constraints.size
-    and every at, constraint in @constraints { expresses(constraint, @causes[at], @options, table) }
+  @causes.size == @constraints.size and every at, constraint in @constraints {
+    expresses(constraint, @causes[at], @questions, table)
+  }
 }
 
 // It has all that the table and the tally ask for, and nothing else.
 spec fn Problem.stands_for(self, table: Table, tally: Tally) -> Bool {
   tally.covers(table)
-    and numbers(@options, tally)
-    and (every option: Text { @options.has(option) == table.declares(option) })
+    and numbers(@questions, tally)
+    and (every option: Text { @has(option) == table.declares(option) })
     and @is_faithful(table)
     and are_all_from(@causes, table, tally)
     and has_unsupported(@causes, tally.ranked)
@@ -80,13 +68,17 @@ spec fn is_from(cause: Cause, table: Table, tally: Tally) -> Bool {
 
 spec fn has_unsupported(causes: [Cause], standings: [Standing]) -> Bool {
   every each in standings {
-    each.lacking.is_empty() or causes.has(:unsupported(each.option, each.lacking))
+    if each.question is :option(option) {
+      each.lacking.is_empty() or causes.has(:unsupported(option, each.lacking))
+    }
   }
 }
 
 spec fn has_insisted(causes: [Cause], standings: [Standing]) -> Bool {
   every each in standings {
-    each.insisting.is_empty() or causes.has(:insisted(each.option, each.insisting))
+    if each.question is :option(option) {
+      each.insisting.is_empty() or causes.has(:insisted(option, each.insisting))
+    }
   }
 }
 
@@ -127,7 +119,9 @@ proof fn honoring_all_is_workable(
   claim is_workable(terms, table, parties)
 
   prove every each in tally.ranked {
-    if terms.has(each.option) { each.lacking.is_empty() } else { each.insisting.is_empty() }
+    if each.question is :option(option) {
+      if terms.has(option) { each.lacking.is_empty() } else { each.insisting.is_empty() }
+    }
   }
 }
 
@@ -141,7 +135,7 @@ proof fn solutions_are_workable(
 ) {
   require problem.stands_for(table, tally),
     tally.unknown is none,
-    correspond(problem.options, terms, ranks)
+    correspond(problem.questions, terms, ranks)
   require every option: Text {
     if terms.has(option) { table.declares(option) }
   }
@@ -165,7 +159,7 @@ proof fn solutions_are_workable(
 spec fn is_best_for(terms: Terms, table: Table, tally: Tally) -> Bool {
   every parties: List<Party> {
     every leader: Party {
-      if tally.is_true_of(table, parties) and tally.is_ranked_by(table, leader.prefers) {
+      if tally.is_true_of(table, parties) and tally.is_ranked_by(table, leader) {
         is_best(terms, table, parties, leader)
       }
     }
@@ -181,19 +175,19 @@ proof fn best_ranks_are_best(
 ) {
   require problem.stands_for(table, tally),
     tally.unknown is none,
-    correspond(problem.options, terms, ranks)
+    correspond(problem.questions, terms, ranks)
   require every option: Text {
     if terms.has(option) { table.declares(option) }
   }
 
   require meets_all(ranks, problem.constraints)
   require every other: SpecSet<Int> {
-    if meets_all(other, problem.constraints) { is_as_good(ranks, other, problem.options.size) }
+    if meets_all(other, problem.constraints) { is_as_good(ranks, other, problem.questions.size) }
   }
 
   claim every parties: List<Party> {
     every leader: Party {
-      if tally.is_true_of(table, parties) and tally.is_ranked_by(table, leader.prefers) {
+      if tally.is_true_of(table, parties) and tally.is_ranked_by(table, leader) {
         is_best(terms, table, parties, leader)
       }
     }
@@ -210,10 +204,10 @@ proof fn best_ranks_are_best(
         }
       }
     } by {
-      other_ranks = ranks_of(problem.options, other)
+      other_ranks = ranks_of(problem.questions, other)
       solutions_are_workable(problem, table, tally, other, other_ranks)
-      prove is_as_good(ranks, other_ranks, problem.options.size)
-      if problem.options.position(option) is some(rank) {
+      prove is_as_good(ranks, other_ranks, problem.questions.size)
+      if problem.questions.position(:option(option)) is some(rank) {
         prove other_ranks.has(rank) and not ranks.has(rank)
       }
     }
