@@ -6,7 +6,8 @@ pub module
 import ./core/checks
 import ./core/comparisons
 import ./core/meaning {
-  accounts_for, answers_each_choice, can_agree, is_best, is_true_clash, is_true_reason,
+  accounts_for, answers_each_choice, answers_each_setting, can_agree, is_best, is_true_clash,
+  is_true_reason,
 }
 import ./core/outcomes
 import ./core/parties as lists
@@ -34,7 +35,8 @@ pub type Cause = outcomes.Cause
 
 // Settles the table's choices in the order that they're declared, under the preferences of the
 // party named `leader`. An option is passed over only if no agreement could hold it along with
-// those that were picked before it. The parties may be in any order.
+// all that was settled before it, and a setting gets the value nearest the leader's target that one
+// could. The parties may be in any order.
 pub fn settle(table: Table, parties: [Party], leader: Str) -> Outcome fails PartyError {
   claim never panics
   claim terminates
@@ -51,9 +53,24 @@ pub fn settle(table: Table, parties: [Party], leader: Str) -> Outcome fails Part
     }
   }
 
+  // Nobody is given a value that they don't accept, and one who gave no range gets the default.
+  claim if succeeds and result is :agreed(agreement) {
+    every party in parties {
+      every choice in table.choices {
+        if choice.numbers is some(numbers) {
+          agreement.value(choice.name) is some(value) and match party.ranges.get(choice.name) {
+            some(range) => range.lowest <= value <= range.highest
+            none => value == numbers.default
+          }
+        }
+      }
+    }
+  }
+
   claim if succeeds and result is :agreed(agreement) { follows(agreement, table) }
   claim if succeeds and result is :agreed(agreement) { accounts_for(agreement, table) }
   claim if succeeds and result is :agreed(agreement) { answers_each_choice(agreement, table) }
+  claim if succeeds and result is :agreed(agreement) { answers_each_setting(agreement, table) }
 
   // There's an agreement whenever one is possible, and it's the leader's best.
   claim if succeeds { (result is :agreed(_)) == can_agree(table, parties) }
@@ -85,7 +102,8 @@ pub fn settle(table: Table, parties: [Party], leader: Str) -> Outcome fails Part
   outcome
 }
 
-// The agreement has as many options of each choice as it should, and breaks no rule.
+// The agreement has as many options of each choice as it should, keeps each setting within the
+// table's range, and breaks no rule.
 pub spec fn follows(agreement: Agreement, table: Table) -> Bool {
   (every choice in table.choices {
     match choice.kind {
@@ -94,6 +112,11 @@ pub spec fn follows(agreement: Agreement, table: Table) -> Bool {
       :any_number => true
     }
   })
+    and (every choice in table.choices {
+      if choice.numbers is some(numbers) {
+        agreement.value(choice.name) is some(value) and numbers.lowest <= value <= numbers.highest
+      }
+    })
     and every rule in table.rules {
       match rule {
         :requires(option, any_of) => if agreement.has(option) {

@@ -1,14 +1,18 @@
 // The last check on an agreement. It reads the table and the parties' own lists, and shares nothing
 // with the tally or the search. It's proved never to fail, since settle never panics.
 
-import ./meaning { is_workable }
+import ./meaning { answers_each_setting, is_workable }
 import ./outcomes { Agreement }
 import ./parties { Party }
-import ./tables { Choice, Rule, Table }
+import ./tables { Choice, Numbers, Rule, Table }
 
 pub fn is_acceptable(agreement: Agreement, table: Table, parties: [Party]) -> Bool {
   claim never panics
-  claim result == is_workable(agreement.terms(), table, parties)
+  claim if result { is_workable(agreement.terms(), table, parties) }
+  claim if answers_each_setting(agreement, table)
+      and is_workable(agreement.terms(), table, parties) {
+    result
+  }
 
   options = agreement.options()
   options.all(option => table.declares(option))
@@ -18,6 +22,16 @@ pub fn is_acceptable(agreement: Agreement, table: Table, parties: [Party]) -> Bo
     })
     and table.choices.all(choice => fits(agreement, choice))
     and table.rules.all(rule => obeys(agreement, rule))
+    and table.settings.all((setting, numbers) => {
+      agreement.value(setting) is some(value)
+        and numbers.lowest <= value <= numbers.highest
+        and parties.all(party => takes(party, setting, numbers, value))
+    })
+}
+
+fn takes(party: Party, setting: Str, numbers: Numbers, value: Int) -> Bool {
+  range = party.ranges.get(setting) else return value == numbers.default
+  range.lowest <= value <= range.highest
 }
 
 fn fits(agreement: Agreement, choice: Choice) -> Bool {

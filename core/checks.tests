@@ -1,3 +1,5 @@
+import ./outcomes { Settled }
+
 fn accepts(options: [Text]) -> Bool {
   table = Table(
     [
@@ -23,4 +25,23 @@ test accepts {
   ["v2", "zstd", "gzip", "ping"] => false
   ["v1", "zstd", "ping"]         => false
   ["v1", "push", "ping"]         => false
+}
+
+fn accepts_value(value: Int?, party: Party) -> Bool {
+  table = Table([Choice.setting("frame", 1, 100, default: 10)])
+  var settings = Map<Text, Settled>()
+  if value is some(number) {
+    settings["frame"] = Settled { value: number, options_before: 0 }
+  }
+
+  is_acceptable(Agreement(Map(), Map(), settings), table, [party])
+}
+
+test "a value has to be there, and in the table's range and each party's" {
+  value = each(0, 1, 4, 5, 9, 10, 11, 20, 21, 100, 101)
+  old_party = Party("ann", [])
+  expect accepts_value(value, old_party) == (value == 10)
+  expect accepts_value(value, old_party.with_range("frame", 5, 20)) == (5 <= value <= 20)
+  expect accepts_value(value, old_party.with_range("frame", -5, 500)) == (1 <= value <= 100)
+  expect not accepts_value(none, old_party)
 }

@@ -18,15 +18,24 @@ pub type Subject = option(Text) | setting(Text)
 // What a clash keeps out. If it isn't a reason, that's any agreement at all.
 pub type Wish = anything | option(Text)
 
-// The terms could serve as an agreement. Every party supports all their options, they have all that
-// any party insists on, and they keep to the table.
+// The terms could serve as an agreement. Every party supports all their options and accepts all
+// their values, they have all that any party insists on, and they keep to the table.
 pub spec fn is_workable(terms: Terms, table: Table, parties: [Party]) -> Bool {
   (every option: Text {
     if terms.has(option) { table.declares(option) }
   })
     and (every party in parties { suits(terms, party) })
     and (every choice in table.choices { fits(terms, choice) })
-    and every rule in table.rules { obeys(terms, rule) }
+    and (every rule in table.rules { obeys(terms, rule) })
+    and every setting, numbers in table.settings {
+      numbers.lowest <= terms.value(setting) <= numbers.highest
+        and every party in parties { accepts(table, party, setting, terms.value(setting)) }
+    }
+}
+
+pub spec fn accepts(table: Table, party: Party, setting: Text, value: Int) -> Bool {
+  range = accepted(table, party, setting)
+  range.lowest <= value <= range.highest
 }
 
 pub spec fn suits(terms: Terms, party: Party) -> Bool {
@@ -165,6 +174,12 @@ pub spec fn is_fact(cause: Cause, table: Table, parties: [Party]) -> Bool {
     :only_one(name) => any choice in table.choices {
       choice.name == name and choice.kind is not :any_number
     }
+    :accepts_at_least(setting, number, names) =>
+      table.settings.has(setting) and is_lower_bound(table, parties, setting, number, names)
+    :accepts_at_most(setting, number, names) =>
+      table.settings.has(setting) and is_upper_bound(table, parties, setting, number, names)
+    :lowest(setting, number) => table.settings.get(setting)?.lowest == number
+    :highest(setting, number) => table.settings.get(setting)?.highest == number
     :rule(rule) => table.rules.has(rule)
     :insisted(option, names) => names.size > 0 and are_insisting(parties, option, names)
     :picked(_) => false
@@ -181,6 +196,10 @@ pub spec fn honors(terms: Terms, cause: Cause, table: Table) -> Bool {
     :only_one(name) => every choice in table.choices {
       choice.name != name or count_from(terms, choice) <= 1
     }
+    :accepts_at_least(setting, number, _) | :lowest(setting, number) =>
+      terms.value(setting) >= number
+    :accepts_at_most(setting, number, _) | :highest(setting, number) =>
+      terms.value(setting) <= number
     :rule(rule) => obeys(terms, rule)
     :insisted(option, _) | :picked(option) => terms.has(option)
   }
@@ -191,6 +210,13 @@ pub spec fn honors(terms: Terms, cause: Cause, table: Table) -> Bool {
 pub spec fn accounts_for(agreement: Agreement, table: Table) -> Bool {
   every option: Text {
     Int(agreement.has(option)) + Int(agreement.left_out.has(option)) == Int(table.declares(option))
+  }
+}
+
+// Each of the table's settings has a value, and no other name does.
+pub spec fn answers_each_setting(agreement: Agreement, table: Table) -> Bool {
+  every setting: Text {
+    (agreement.value(setting) is not none) == table.settings.has(setting)
   }
 }
 

@@ -18,29 +18,47 @@ pub type Agreement {
   internal choice_of: Map<Text, Text>,  // For each option that it holds, the name of its choice.
   // Each of the table's other options, in the order that they were settled.
   pub readonly left_out: Map<Text, Reason>,
+  internal settings: Map<Text, Settled>,  // In the order that they were settled.
 }
+
+// A setting's value, and how many options were agreed before its turn.
+pub data Settled { value: Int, options_before: Size }
 
 Agreement is Equal
 
 internal fn Agreement.new(
   take choice_of: Map<Text, Text>,
   take left_out: Map<Text, Reason>,
+  take settings: Map<Text, Settled> = Map(),
 ) -> Agreement {
-  Agreement { choice_of, left_out }
+  Agreement { choice_of, left_out, settings }
 }
 
 pub fn Agreement.has(self, option: Str) -> Bool { @choice_of.has(option) }
+
+// The value that a setting was settled at, or none if the table doesn't declare it.
+pub fn Agreement.value(self, setting: Str) -> Int? { @settings.get(setting)?.value }
 
 // What it says, for claims to compare with other terms.
 pub spec fn Agreement.terms(self) -> Terms {
   opaque
 
   claim every option: Text { result.has(option) == @has(option) }
+  claim every setting: Text { result.value(setting) == (@value(setting) else 0) }
 
   Terms {
     options: SpecSet.of(@choice_of.entry_list().map(entry => entry.key)),
-    values: SpecMap<Text, Int>(),
+    values: values_of(@settings.entry_list()),
   }
+}
+
+spec fn values_of(entries: [MapEntry<Text, Settled>]) -> SpecMap<Text, Int> {
+  claim every setting: Text {
+    result.get(setting) == entries.last_where(entry => entry.key == setting)?.value.value
+  }
+
+  last = entries.last() else return SpecMap<Text, Int>()
+  values_of(entries[..entries.size - 1]).with_entry(last.key, last.value.value)
 }
 
 // Every option that the agreement holds, in the order that they were settled.
@@ -79,7 +97,16 @@ pub fn Agreement.why_not(self, option: Str) -> Reason? {
 
 Agreement is Shown {
   fn text(self) -> Text {
-    if @choice_of.is_empty() { "nothing" } else { @options().join(", ") }
+    options = @options()
+    var parts = List<Text>(), shown: Size = 0
+    for setting, settled in @settings {
+      parts.extend(options[shown..settled.options_before])
+      parts.push("{setting} {settled.value}")
+      shown = settled.options_before
+    }
+
+    parts.extend(options[shown..])
+    if parts.is_empty() { "nothing" } else { parts.join(", ") }
   }
 }
 
@@ -105,17 +132,27 @@ Reason is Shown {
 
 // One fact that has a part in a clash. Only a Reason's clash has a `picked`, which is an option of
 // the agreement that was settled before the one that's left out. The parties are sorted by name.
+// `accepts_at_least` and `accepts_at_most` have the tightest bound of any party, and all who have
+// it. `lowest` and `highest` are the table's.
 pub type Cause =
   | unsupported(option: Text, parties: List<Text>)
   | unknown(option: Text)
+  | accepts_at_least(setting: Text, number: Int, parties: List<Text>)
+  | accepts_at_most(setting: Text, number: Int, parties: List<Text>)
   | needs_one(choice: Text)
   | only_one(choice: Text)
+  | lowest(setting: Text, number: Int)
+  | highest(setting: Text, number: Int)
   | rule(Rule)
   | insisted(option: Text, parties: List<Text>)
   | picked(option: Text)
 
 pub spec fn Cause.blames(self, party: Str) -> Bool {
-  self is :unsupported(_, parties) | :insisted(_, parties) and parties.has(party)
+  self is :unsupported(_, parties)
+      | :insisted(_, parties)
+      | :accepts_at_least(_, _, parties)
+      | :accepts_at_most(_, _, parties)
+    and parties.has(party)
 }
 
 Cause is Shown {
@@ -124,14 +161,22 @@ Cause is Shown {
       :unsupported(option, [party]) => "{party} doesn't support {option}"
       :unsupported(option, parties) => "{parties.join(" and ")} don't support {option}"
       :unknown(option) => "{option} isn't in the table"
+      :accepts_at_least(setting, number, parties) => "{accept(parties)} {setting} at least {number}"
+      :accepts_at_most(setting, number, parties) => "{accept(parties)} {setting} at most {number}"
       :needs_one(choice) => "{choice} needs an option"
       :only_one(choice) => "{choice} takes only one option"
+      :lowest(setting, number) => "the table allows {setting} at least {number}"
+      :highest(setting, number) => "the table allows {setting} at most {number}"
       :rule(rule) => "{rule}"
       :insisted(option, [party]) => "{party} insists on {option}"
       :insisted(option, parties) => "{parties.join(" and ")} insist on {option}"
       :picked(option) => "{option} was picked first"
     }
   }
+}
+
+fn accept(parties: [Text]) -> Text {
+  if parties is [party] { "{party} accepts" } else { "{parties.join(" and ")} accept" }
 }
 
 // Causes that no agreement could meet together. None of them could be dropped and leave a clash,
@@ -150,7 +195,11 @@ pub fn Clash.parties(self) -> List<Text> {
       names.has(name) == any done in @causes[..at] { done.blames(name) }
     }
 
-    if cause is :unsupported(_, parties) | :insisted(_, parties) { names.extend(parties) }
+    match cause {
+      :unsupported(_, parties) | :insisted(_, parties) => names.extend(parties)
+      :accepts_at_least(_, _, parties) | :accepts_at_most(_, _, parties) => names.extend(parties)
+      else => {}
+    }
   }
 
   names.keys().sorted()

@@ -2,26 +2,30 @@
 
 part proofs/explanations, proofs/problems
 
+import ./comparisons { Comparison, above, below }
 import ./constraints {
-  Constraint, at_most_one, is_in, is_out, meets, meets_all, meets_those, not_all,
+  Constraint, Literal, at_most_one, is_in, is_out, meets, meets_all, meets_those, not_all,
 }
 import ./meaning {
-  Subject, Terms, Wish, accounts_for, answers_each_choice, are_just_enough, are_rivals, can_agree,
-  can_honor, comes_before, count_from, grants, honors, is_best, is_fact, is_no_worse, is_true_clash,
-  is_true_reason, is_workable, obeys,
+  Subject, Terms, Wish, accounts_for, answers_each_choice, answers_each_setting, does_better,
+  is_nearer, are_just_enough, are_rivals, can_agree, can_honor, comes_before, count_from, grants,
+  honors, is_best, is_fact, is_no_worse, is_true_clash, is_true_reason, is_workable, obeys,
 }
 import ./minimal
-import ./outcomes { Agreement, Cause, Clash, Outcome, Reason }
-import ./parties as lists { Party, PartyError, Standing, Tally, Unknown }
-import ./questions { Question, correspond, question_at, ranks_of }
+import ./outcomes { Agreement, Cause, Clash, Outcome, Reason, Settled }
+import ./parties as lists { Party, PartyError, Scale, Standing, Tally, Unknown }
+import ./questions {
+  Question, correspond, correspond_on, is_truism, orderings, options_of, question_at, ranks_of,
+  says_yes,
+}
 import ./search { Blame, Search, is_as_good, solve }
-import ./tables { Choice, Rule, Table, is_listed }
+import ./tables { Choice, Numbers, Rule, Table, is_listed }
 
 type Problem {
   // A question's position is its rank, which is its number in the search.
   questions: Set<Question>,
   constraints: List<Constraint> = [],
-  causes: List<Cause> = [],  // What each constraint stands for.
+  causes: List<Cause> = [],  // What each constraint stands for, but for the orderings at the end.
 }
 
 // No `pub` function in this package has a `proved require`, since every program that imports the
@@ -35,6 +39,7 @@ fn decide(table: Table, tally: Tally) -> Outcome {
   claim never panics
   claim if result is :agreed(agreement) { accounts_for(agreement, table) }
   claim if result is :agreed(agreement) { answers_each_choice(agreement, table) }
+  claim if result is :agreed(agreement) { answers_each_setting(agreement, table) }
   claim every parties: List<Party> {
     if tally.is_true_of(table, parties) and result is :agreed(agreement) {
       is_workable(agreement.terms(), table, parties)
@@ -61,7 +66,8 @@ fn decide(table: Table, tally: Tally) -> Outcome {
   problem = Problem(table, tally)
   match solve(problem.questions.size, problem.constraints) {
     :found(search) => {
-      agreement = problem.agreement(table, tally, search)
+      values = problem.values(tally, search, proof_only(table))
+      agreement = problem.agreement(table, tally, search, values)
       proof solutions_are_workable(problem, table, tally, agreement.terms(), search.options())
       proof best_ranks_are_best(problem, table, tally, agreement.terms(), search.options())
       :agreed(agreement)
@@ -81,13 +87,13 @@ fn decide(table: Table, tally: Tally) -> Outcome {
 fn Problem.new(table: Table, tally: Tally) -> Problem {
   proved require tally.covers(table)
   claim never panics
-  claim result.stands_for(table, tally)
+  claim result.stands_for(table, tally) and result.asks_only(tally)
 
   var problem = Problem { questions: Set.of(tally.ranked.map(standing => standing.question)) }
   prove numbers(problem.questions, tally)
-  prove every option: Text { problem.has(option) == table.declares(option) }
+  prove every question: Question { problem.questions.has(question) == tally.asks(question) }
   for rank, standing in tally.ranked {
-    invariant problem.is_faithful(table) and are_all_from(problem.causes, table, tally)
+    invariant problem.is_true_so_far(table, tally)
     invariant has_unsupported(problem.causes, tally.ranked[..rank])
 
     if standing.lacking.is_empty() { continue }
@@ -95,17 +101,25 @@ fn Problem.new(table: Table, tally: Tally) -> Problem {
     problem.add(:unsupported(option, standing.lacking), must_lack(rank))
   }
 
-  for at, choice in table.choices {
-    invariant problem.is_faithful(table) and are_all_from(problem.causes, table, tally)
+  for setting, scale in tally.scales {
+    invariant problem.is_true_so_far(table, tally)
     invariant has_unsupported(problem.causes, tally.ranked)
+    invariant every done, each in tally.scales {
+      _rest.has(done) or has_bounds(problem.causes, done, each)
+    }
+
+    problem.add_bounds(setting, scale, proof_only(table))
+  }
+
+  for at, choice in table.choices {
+    invariant problem.is_true_so_far(table, tally) and has_offers(problem.causes, tally)
     invariant has_limits(problem.causes, table.choices[..at])
 
     problem.add_choice(choice, proof_only(table))
   }
 
   for at, rule in table.rules {
-    invariant problem.is_faithful(table) and are_all_from(problem.causes, table, tally)
-    invariant has_unsupported(problem.causes, tally.ranked)
+    invariant problem.is_true_so_far(table, tally) and has_offers(problem.causes, tally)
     invariant has_limits(problem.causes, table.choices)
       and has_rules(problem.causes, table.rules[..at])
 
@@ -113,8 +127,7 @@ fn Problem.new(table: Table, tally: Tally) -> Problem {
   }
 
   for rank, standing in tally.ranked {
-    invariant problem.is_faithful(table) and are_all_from(problem.causes, table, tally)
-    invariant has_unsupported(problem.causes, tally.ranked)
+    invariant problem.is_true_so_far(table, tally) and has_offers(problem.causes, tally)
     invariant has_limits(problem.causes, table.choices) and has_rules(problem.causes, table.rules)
     invariant has_insisted(problem.causes, tally.ranked[..rank])
 
@@ -123,6 +136,8 @@ fn Problem.new(table: Table, tally: Tally) -> Problem {
     problem.add(:insisted(option, standing.insisting), must_have(rank))
   }
 
+  every_rank = List.filled_by(problem.questions.size, rank => Size(rank))
+  problem.constraints.append(orderings(problem.questions, every_rank))
   problem
 }
 
@@ -131,17 +146,73 @@ fn Problem.add(edit self, take cause: Cause, take constraint: Constraint) {
   @constraints.push(constraint)
 }
 
-fn Problem.add_choice(edit self, choice: Choice, table: ProofOnly<Table>) {
-  proved require @is_faithful(table) and table.choices.has(choice)
-  proved require every option in choice.options { @has(option) }
+fn Problem.add_bounds(edit self, setting: Str, scale: Scale, table: ProofOnly<Table>) {
+  proved require @is_paired(table)
+  proved require @can_tell(below(setting, scale.lower.number))
+    and @can_tell(above(setting, scale.upper.number))
   claim never panics
-  claim @is_faithful(table)
+  claim @is_paired(table)
+  claim every cause: Cause {
+    @causes.has(cause) == ((old @causes).has(cause) or is_bound_of(cause, setting, scale))
+  }
+
+  lower = scale.lower
+  upper = scale.upper
+  @add(
+    :accepts_at_least(setting, lower.number, lower.parties),
+    @forbid(below(setting, lower.number)),
+  )
+  @add(
+    :accepts_at_most(setting, upper.number, upper.parties),
+    @forbid(above(setting, upper.number)),
+  )
+}
+
+fn Problem.add_choice(edit self, choice: Choice, table: ProofOnly<Table>) {
+  proved require @is_paired(table) and table.choices.has(choice)
+  proved require every option in choice.options { @has(option) }
+  proved require if choice.numbers is some(numbers) {
+    @can_tell(below(choice.name, numbers.lowest)) and @can_tell(above(choice.name, numbers.highest))
+  }
+
+  claim never panics
+  claim @is_paired(table)
   claim every cause: Cause {
     @causes.has(cause) == ((old @causes).has(cause) or is_limit_of(cause, choice))
   }
 
-  if choice.kind is :exactly_one { @add(:needs_one(choice.name), @needs_one(choice)) }
-  if choice.kind is not :any_number { @add(:only_one(choice.name), @only_one(choice)) }
+  if choice.numbers is some(numbers) {
+    @add(:lowest(choice.name, numbers.lowest), @forbid(below(choice.name, numbers.lowest)))
+    @add(:highest(choice.name, numbers.highest), @forbid(above(choice.name, numbers.highest)))
+  } else {
+    if choice.kind is :exactly_one { @add(:needs_one(choice.name), @needs_one(choice)) }
+    if choice.kind is not :any_number { @add(:only_one(choice.name), @only_one(choice)) }
+  }
+}
+
+// The comparison may not hold along with all of the other literals.
+fn Problem.forbid(self, comparison: Comparison, along_with: [Literal] = []) -> Constraint {
+  proved require @can_tell(comparison)
+  proved require every literal in along_with { literal.option < @questions.size }
+  claim never panics
+  claim result.is_within(@questions.size)
+  claim every terms: Terms {
+    every ranks: SpecSet<Int> {
+      if correspond(@questions, terms, ranks) {
+        meets(ranks, result)
+          == (not says_yes(terms, :comparison(comparison))
+            or any literal in along_with { ranks.has(literal.option) != literal.is_in })
+      }
+    }
+  }
+
+  if @questions.position(:comparison(comparison)) is some(rank) {
+    return not_all([is_in(rank)] + along_with)
+  }
+
+  // Without an opposite, it holds for no number, so there's nothing to forbid.
+  opposite = comparison.opposite() else return at_most_one([])
+  not_all([is_out(@rank_of(opposite))] + along_with)
 }
 
 fn Problem.needs_one(self, choice: Choice) -> Constraint {
@@ -200,6 +271,10 @@ fn Problem.rank(self, option: Str) -> Size {
     else panic("the tally ranks every option that the table declares")
 }
 
+fn Problem.rank_of(self, comparison: Comparison) -> Size {
+  @questions.position(:comparison(comparison)) else panic("the comparison is one that it asks")
+}
+
 fn Problem.ranks(self, options: [Text]) -> List<Size> {
   claim result.size == options.size
   claim every at, rank in result {
@@ -227,21 +302,54 @@ fn Problem.ranks_in_order(self, choice: Choice) -> List<Size> {
   @ranks(choice.options).sorted()
 }
 
-fn Problem.agreement(self, table: Table, tally: Tally, search: Search) -> Agreement {
-  proved require @stands_for(table, tally) and search.has_solved(@questions.size, @constraints)
+// Each setting's value is the number of the first step that it missed, or else its target.
+fn Problem.values(self, tally: Tally, search: Search, table: ProofOnly<Table>) -> Map<Text, Int> {
+  proved require @stands_for(table, tally) and @asks_only(tally)
+  proved require search.has_solved(tally.ranked.size, @constraints)
+  proved require meets_all(search.options(), @constraints)
   claim never panics
-  claim accounts_for(result, table) and correspond(@questions, result.terms(), search.options())
-  claim answers_each_choice(result, table)
+  claim are_read_from(result, tally, search.options())
+
+  var values = Map.of_pairs(tally.scales.map((setting, scale) => (copy setting, scale.target)))
+  for rank, standing in reverse tally.ranked {
+    if standing.question is :comparison(step) and not search.has(rank) {
+      values[step.setting] = step.number
+    }
+  }
+
+  values
+}
+
+fn Problem.agreement(
+  self,
+  table: Table,
+  tally: Tally,
+  search: Search,
+  values: Map<Text, Int>,
+) -> Agreement {
+  proved require @stands_for(table, tally) and search.has_solved(tally.ranked.size, @constraints)
+  proved require are_read_from(values, tally, search.options())
+  claim never panics
+  claim accounts_for(result, table) and answers(result.terms(), tally, search.options())
+  claim answers_each_choice(result, table) and answers_each_setting(result, table)
   claim are_explained(result.left_out, result.terms(), table, tally)
 
-  spec agreed = terms_of(@questions, search.options())
-  var choice_of = Map<Text, Text>(), left_out = Map<Text, Reason>()
+  spec agreed = Terms {
+    options: options_of(@questions, search.options()),
+    values: SpecMap.of(values),
+  }
+
+  var choice_of = Map<Text, Text>(), left_out = Map<Text, Reason>(), settings = Map<Text, Settled>()
   for at, choice in table.choices {
     invariant names_their_choices(choice_of, table)
     invariant are_sorted_into(choice_of, left_out, agreed)
       and are_explained(left_out, agreed, table, tally)
     invariant every option: Text {
       (choice_of.has(option) or left_out.has(option)) == is_listed(table.choices[..at], option)
+    }
+
+    if values.get(choice.name) is some(value) {
+      settings[choice.name] = Settled { value, options_before: choice_of.size }
     }
 
     var winner: Text? = none  // The option that has taken this choice's only place.
@@ -271,7 +379,7 @@ fn Problem.agreement(self, table: Table, tally: Tally, search: Search) -> Agreem
     }
   }
 
-  agreement = Agreement(choice_of, left_out)
+  agreement = Agreement(choice_of, left_out, settings)
   prove every option: Text { agreement.terms().has(option) == agreed.has(option) }
   agreement
 }
@@ -295,7 +403,13 @@ fn Problem.reason(
   }
 
   claim never panics
-  claim explains(result, option, terms_of(@questions, search.options()), table, tally)
+  claim explains(
+    result,
+    option,
+    Terms { options: options_of(@questions, search.options()), values: SpecMap<Text, Int>() },
+    table,
+    tally,
+  )
 
   lacking = tally.ranked[rank].lacking
   if not lacking.is_empty() { return :unsupported(lacking) }
@@ -320,9 +434,13 @@ fn Problem.clash(
   claim every cause in result.causes { @is_cause_in(cause, blame) }
   claim are_just_enough(result.causes, table, wish)
 
-  causes = blame.constraints.map(at => @causes[at]) + blame.picks.map(rank => @cause_of(rank))
-  constraints = blame.constraints.map(at => @constraints[at]) + blame.picks.map(must_have)
-  fixed = wanted.map(must_have)
+  given = blame.constraints.filter(at => at < @causes.size)
+  causes = given.map(at => @causes[at]) + blame.picks.map(rank => @cause_of(rank))
+  constraints = given.map(at => @constraints[at]) + blame.picks.map(must_have)
+
+  // These orderings take the place of the search's own, which are no one's fault.
+  var fixed = wanted.map(must_have)
+  fixed.append(orderings(@questions, @compared_in(constraints) + @compared_in(fixed)))
 
   kept = minimal.needed(constraints, fixed)
   clash = Clash { causes: kept.map(at => causes[at]) }
@@ -330,6 +448,23 @@ fn Problem.clash(
     @questions, table, constraints, fixed, kept, clash.causes, wish,
   )
   clash
+}
+
+// The ranks of the comparisons that the constraints name.
+fn Problem.compared_in(self, constraints: [Constraint]) -> List<Size> {
+  proved require every constraint in constraints { constraint.is_within(@questions.size) }
+  claim never panics
+  claim every rank in result { rank < @questions.size }
+  claim every constraint in constraints { @compares_only(constraint.literals, result) }
+
+  var ranks = Set<Size>()
+  for constraint in constraints {
+    for literal in constraint.literals {
+      if @questions.key_at(literal.option) is :comparison(_) { ranks.add(literal.option) }
+    }
+  }
+
+  ranks.keys()
 }
 
 fn Problem.cause_of(self, pick: Size) -> Cause {

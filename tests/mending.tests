@@ -21,6 +21,7 @@ fn mends(world: World, cause: Cause) -> List<Text> {
     :needs_one(name) => world.choice(name).options
     :rule(:requires(_, any_of)) => any_of
     :insisted(option, _) | :picked(option) => [option]
+    else => panic("no world has a setting yet")
   }
 }
 

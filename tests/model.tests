@@ -79,6 +79,7 @@ pub fn is_true(world: World, cause: Cause, picked: [Text]) -> Bool {
     :rule(rule) => world.rules.has(rule)
     :insisted(option, parties) => parties.size > 0 and parties == insisting(world, option)
     :picked(option) => picked.has(option)
+    else => panic("no world has a setting yet")
   }
 }
 
@@ -102,5 +103,6 @@ pub fn meets(world: World, set: [Text], cause: Cause) -> Bool {
     :only_one(name) => world.choice(name).options.count(option => set.has(option)) <= 1
     :rule(rule) => obeys(set, rule)
     :insisted(option, _) | :picked(option) => set.has(option)
+    else => panic("no world has a setting yet")
   }
 }

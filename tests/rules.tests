@@ -95,10 +95,11 @@ fn check_clash(
 fn group_of(cause: Cause) -> Int {
   match cause {
     :unsupported(_, _) | :unknown(_) => 0
-    :needs_one(_) | :only_one(_) => 1
-    :rule(_) => 2
-    :insisted(_, _) => 3
-    :picked(_) => 4
+    :accepts_at_least(_, _, _) | :accepts_at_most(_, _, _) => 1
+    :needs_one(_) | :only_one(_) | :lowest(_, _) | :highest(_, _) => 2
+    :rule(_) => 3
+    :insisted(_, _) => 4
+    :picked(_) => 5
   }
 }
 

@@ -74,7 +74,7 @@ proof fn needed_causes_are_just_enough(
       not (meets_all(ranks, fixed)
         and every at in kept { at == kept[spared] or meets(ranks, blamed[at]) })
     } by {
-      terms = terms_of(questions, ranks)
+      terms = Terms { options: options_of(questions, ranks), values: SpecMap<Text, Int>() }
       prove every place, cause in causes {
         place == spared or (meets(ranks, blamed[kept[place]]) and honors(terms, cause, table))
       }

@@ -2,23 +2,52 @@
 
 part of problems
 
+// The questions start with the tally's.
 spec fn numbers(questions: Set<Question>, tally: Tally) -> Bool {
-  questions.size == tally.ranked.size
+  questions.size >= tally.ranked.size
     and every rank, standing in tally.ranked { questions.key_at(rank) == standing.question }
+}
+
+// It asks nothing else, and whatever meets its constraints answers them as some terms would.
+spec fn Problem.asks_only(self, tally: Tally) -> Bool {
+  @questions.size == tally.ranked.size and every ranks: SpecSet<Int> {
+    if meets_all(ranks, @constraints) {
+      any terms: Terms { correspond(@questions, terms, ranks) }
+    }
+  }
+}
+
+// The terms answer the tally's questions as the ranks do.
+spec fn answers(terms: Terms, tally: Tally, ranks: SpecSet<Int>) -> Bool {
+  every rank, standing in tally.ranked { ranks.has(rank) == says_yes(terms, standing.question) }
 }
 
 spec fn Problem.has(self, option: Text) -> Bool { @questions.has(:option(option)) }
 
-spec fn terms_of(questions: Set<Question>, ranks: SpecSet<Int>) -> Terms {
-  opaque
+spec fn Problem.can_tell(self, comparison: Comparison) -> Bool {
+  @questions.has(:comparison(comparison))
+    or if comparison.opposite() is some(opposite) { @questions.has(:comparison(opposite)) }
+}
 
-  options =
-    questions.items().filter_map(entry => if entry.key is :option(option) { option } else { none })
-  Terms {
-    options: SpecSet.of(options)
-      .filter(option => questions.position(:option(option)) is some(rank) and ranks.has(rank)),
-    values: SpecMap<Text, Int>(),
+spec fn Problem.compares_only(self, literals: [Literal], compared: [Size]) -> Bool {
+  every literal in literals {
+    literal.option < @questions.size
+      and (question_at(@questions, literal.option) is :option(_) or compared.has(literal.option))
   }
+}
+
+// Each value answers its setting's steps as the ranks do, and is the target or a step's number.
+spec fn are_read_from(values: Map<Text, Int>, tally: Tally, ranks: SpecSet<Int>) -> Bool {
+  (every setting: Text { values.has(setting) == tally.scales.has(setting) })
+    and (every rank, standing in tally.ranked {
+      if standing.question is :comparison(step) {
+        values.get(step.setting) is some(value) and step.holds_for(value) == ranks.has(rank)
+      }
+    })
+    and every setting, scale in tally.scales {
+      values.get(setting) is some(value)
+        and (value == scale.target or any step in scale.steps { step.number == value })
+    }
 }
 
 spec fn expresses(
@@ -36,11 +65,26 @@ spec fn expresses(
   }
 }
 
-// Each constraint says just what its cause does.
+// Each constraint says just what its cause does, or has no cause and is true anyway.
 spec fn Problem.is_faithful(self, table: Table) -> Bool {
+  @causes.size <= @constraints.size and every at, constraint in @constraints {
+    if at < @causes.size {
+      expresses(constraint, @causes[at], @questions, table)
+    } else {
+      is_truism(constraint, @questions)
+    }
+  }
+}
+
+// It has no orderings yet.
+spec fn Problem.is_paired(self, table: Table) -> Bool {
   @causes.size == @constraints.size and every at, constraint in @constraints {
     expresses(constraint, @causes[at], @questions, table)
   }
+}
+
+spec fn Problem.is_true_so_far(self, table: Table, tally: Tally) -> Bool {
+  @is_paired(table) and are_all_from(@causes, table, tally)
 }
 
 // It has all that the table and the tally ask for, and nothing else.
@@ -50,7 +94,7 @@ spec fn Problem.stands_for(self, table: Table, tally: Tally) -> Bool {
     and (every option: Text { @has(option) == table.declares(option) })
     and @is_faithful(table)
     and are_all_from(@causes, table, tally)
-    and has_unsupported(@causes, tally.ranked)
+    and has_offers(@causes, tally)
     and has_limits(@causes, table.choices)
     and has_rules(@causes, table.rules)
     and has_insisted(@causes, tally.ranked)
@@ -64,6 +108,22 @@ spec fn is_from(cause: Cause, table: Table, tally: Tally) -> Bool {
   every parties: List<Party> {
     if tally.is_true_of(table, parties) { is_fact(cause, table, parties) }
   }
+}
+
+// The causes say what the parties lack, and what they accept.
+spec fn has_offers(causes: [Cause], tally: Tally) -> Bool {
+  has_unsupported(causes, tally.ranked)
+    and every setting, scale in tally.scales { has_bounds(causes, setting, scale) }
+}
+
+spec fn has_bounds(causes: [Cause], setting: Text, scale: Scale) -> Bool {
+  causes.has(:accepts_at_least(setting, scale.lower.number, scale.lower.parties))
+    and causes.has(:accepts_at_most(setting, scale.upper.number, scale.upper.parties))
+}
+
+spec fn is_bound_of(cause: Cause, setting: Text, scale: Scale) -> Bool {
+  cause == :accepts_at_least(setting, scale.lower.number, scale.lower.parties)
+    or cause == :accepts_at_most(setting, scale.upper.number, scale.upper.parties)
 }
 
 spec fn has_unsupported(causes: [Cause], standings: [Standing]) -> Bool {
@@ -90,12 +150,19 @@ spec fn has_limits(causes: [Cause], choices: [Choice]) -> Bool {
   every choice in choices {
     (choice.kind is not :exactly_one or causes.has(:needs_one(choice.name)))
       and (choice.kind is :any_number or causes.has(:only_one(choice.name)))
+      and if choice.numbers is some(numbers) {
+        causes.has(:lowest(choice.name, numbers.lowest))
+          and causes.has(:highest(choice.name, numbers.highest))
+      }
   }
 }
 
 spec fn is_limit_of(cause: Cause, choice: Choice) -> Bool {
   (choice.kind is :exactly_one and cause == :needs_one(choice.name))
     or (choice.kind is not :any_number and cause == :only_one(choice.name))
+    or (choice.numbers is some(numbers)
+      and (cause == :lowest(choice.name, numbers.lowest)
+        or cause == :highest(choice.name, numbers.highest)))
 }
 
 proof fn workable_honors_facts(terms: Terms, cause: Cause, table: Table, parties: [Party]) {
