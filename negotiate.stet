@@ -7,7 +7,7 @@ import ./core/checks
 import ./core/comparisons
 import ./core/meaning {
   accounts_for, answers_each_choice, answers_each_setting, can_agree, is_best, is_true_clash,
-  is_true_reason,
+  is_true_reason, is_true_value_reason,
 }
 import ./core/outcomes
 import ./core/parties as lists
@@ -87,6 +87,20 @@ pub fn settle(table: Table, parties: [Party], leader: Str) -> Outcome fails Part
         agreement.has(option)
           or (agreement.why_not(option) is some(reason)
             and is_true_reason(reason, option, agreement.terms(), table, parties, party.prefers))
+      }
+    }
+  }
+
+  // So does any value that isn't its target, and no other name has one.
+  claim every party in parties {
+    if succeeds and party.name == leader and result is :agreed(agreement) {
+      every setting: Text {
+        reason = agreement.why_not_target(setting)
+        if table.settings.has(setting) {
+          is_true_value_reason(reason, setting, agreement.terms(), table, parties, party)
+        } else {
+          reason is none
+        }
       }
     }
   }

@@ -50,6 +50,15 @@ pub fn not_all(take literals: List<Literal>) -> Constraint {
   Constraint { literals, limit }
 }
 
+pub fn none_of(take literals: List<Literal>) -> Constraint {
+  claim result.literals == literals
+  claim every set: SpecSet<Int> {
+    meets(set, result) == every literal in literals { set.has(literal.option) != literal.is_in }
+  }
+
+  Constraint { literals, limit: 0 }
+}
+
 pub fn at_most_one(options: [Size]) -> Constraint {
   Constraint { literals: options.map(is_in), limit: 1 }
 }

@@ -15,8 +15,9 @@ pub spec fn Terms.value(self, setting: Text) -> Int { @values.get(setting) else 
 // Something that gets a turn. A setting may have the same name as an option.
 pub type Subject = option(Text) | setting(Text)
 
-// What a clash keeps out. If it isn't a reason, that's any agreement at all.
-pub type Wish = anything | option(Text)
+// What a clash keeps out. If it isn't a reason, that's any agreement at all. `nearer` is for
+// a value that ranks higher than the one that was settled.
+pub type Wish = anything | option(Text) | nearer(setting: Text, than: Int, target: Int)
 
 // The terms could serve as an agreement. Every party supports all their options and accepts all
 // their values, they have all that any party insists on, and they keep to the table.
@@ -115,10 +116,37 @@ pub spec fn is_true_reason(
       and comes_before(table.choices, prefers, :option(by), :option(option))
       and are_rivals(table, by, option)
     :ruled_out(clash) => are_just_enough(clash.causes, table, :option(option))
-      and every cause in clash.causes {
-        is_fact(cause, table, parties)
-          or was_settled(cause, :option(option), agreed, table, prefers)
-      }
+      and are_true_by_then(clash.causes, :option(option), agreed, table, parties, prefers)
+  }
+}
+
+// A value has a reason just when it isn't the target, and that rules out all that rank higher.
+pub spec fn is_true_value_reason(
+  reason: Clash?,
+  setting: Text,
+  agreed: Terms,
+  table: Table,
+  parties: [Party],
+  leader: Party,
+) -> Bool {
+  value = agreed.value(setting)
+  target = target_of(table, leader, setting)
+  clash = reason else return value == target
+  value != target
+    and are_just_enough(clash.causes, table, :nearer(setting, value, target))
+    and are_true_by_then(clash.causes, :setting(setting), agreed, table, parties, leader.prefers)
+}
+
+pub spec fn are_true_by_then(
+  causes: [Cause],
+  subject: Subject,
+  agreed: Terms,
+  table: Table,
+  parties: [Party],
+  prefers: [Text],
+) -> Bool {
+  every cause in causes {
+    is_fact(cause, table, parties) or was_settled(cause, subject, agreed, table, prefers)
   }
 }
 
@@ -160,6 +188,7 @@ pub spec fn grants(terms: Terms, wish: Wish) -> Bool {
   match wish {
     :anything => true
     :option(option) => terms.has(option)
+    :nearer(setting, than, target) => is_nearer(terms.value(setting), than, target)
   }
 }
 

@@ -21,8 +21,8 @@ pub type Agreement {
   internal settings: Map<Text, Settled>,  // In the order that they were settled.
 }
 
-// A setting's value, and how many options were agreed before its turn.
-pub data Settled { value: Int, options_before: Size }
+// A setting's value, why it isn't the target, and how many options were agreed before its turn.
+pub data Settled { value: Int, reason: Clash? = none, options_before: Size }
 
 Agreement is Equal
 
@@ -38,6 +38,13 @@ pub fn Agreement.has(self, option: Str) -> Bool { @choice_of.has(option) }
 
 // The value that a setting was settled at, or none if the table doesn't declare it.
 pub fn Agreement.value(self, setting: Str) -> Int? { @settings.get(setting)?.value }
+
+// Why a setting's value isn't the leader's target. The causes together rule out every number that
+// ranks higher. There's none if the value is the target, or the table doesn't declare the setting.
+pub fn Agreement.why_not_target(self, setting: Str) -> Clash? {
+  settled = try @settings.get(setting)
+  settled.reason
+}
 
 // What it says, for claims to compare with other terms.
 pub spec fn Agreement.terms(self) -> Terms {

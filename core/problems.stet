@@ -2,14 +2,15 @@
 
 part proofs/explanations, proofs/problems
 
-import ./comparisons { Comparison, above, below }
+import ./comparisons { Comparison, Range, above, below, nearer_than }
 import ./constraints {
-  Constraint, Literal, at_most_one, is_in, is_out, meets, meets_all, meets_those, not_all,
+  Constraint, Literal, at_most_one, is_in, is_out, meets, meets_all, meets_those, none_of, not_all,
 }
 import ./meaning {
   Subject, Terms, Wish, accounts_for, answers_each_choice, answers_each_setting, does_better,
   is_nearer, are_just_enough, are_rivals, can_agree, can_honor, comes_before, count_from, grants,
-  honors, is_best, is_fact, is_no_worse, is_true_clash, is_true_reason, is_workable, obeys,
+  honors, is_best, is_fact, is_no_worse, is_true_clash, is_true_reason, is_true_value_reason,
+  are_true_by_then, is_workable, obeys,
 }
 import ./minimal
 import ./outcomes { Agreement, Cause, Clash, Outcome, Reason, Settled }
@@ -55,6 +56,7 @@ fn decide(table: Table, tally: Tally) -> Outcome {
   claim if result is :agreed(agreement) { is_best_for(agreement.terms(), table, tally) }
   claim if result is :agreed(agreement) {
     are_explained(agreement.left_out, agreement.terms(), table, tally)
+      and are_values_explained(agreement.settings, agreement.terms(), table, tally)
   }
 
   if tally.unknown is some(unknown) {
@@ -63,10 +65,11 @@ fn decide(table: Table, tally: Tally) -> Outcome {
     return :clash(Clash { causes })
   }
 
-  problem = Problem(table, tally)
+  var problem = Problem(table, tally)
   match solve(problem.questions.size, problem.constraints) {
     :found(search) => {
       values = problem.values(tally, search, proof_only(table))
+      problem.ask_about(values, tally, proof_only(table))
       agreement = problem.agreement(table, tally, search, values)
       proof solutions_are_workable(problem, table, tally, agreement.terms(), search.options())
       proof best_ranks_are_best(problem, table, tally, agreement.terms(), search.options())
@@ -320,6 +323,42 @@ fn Problem.values(self, tally: Tally, search: Search, table: ProofOnly<Table>) -
   values
 }
 
+// Adds the comparisons that it takes to explain these values. The search has no part in them.
+fn Problem.ask_about(edit self, values: Map<Text, Int>, tally: Tally, table: ProofOnly<Table>) {
+  proved require @stands_for(table, tally)
+  proved require every setting, _ in tally.scales { values.has(setting) }
+  claim never panics
+  claim @stands_for(table, tally) and @can_explain(values, tally)
+  claim @constraints == old @constraints
+
+  for setting, scale in tally.scales {
+    value = values[setting]
+    if value != scale.target { @ask_about_range(setting, nearer_than(value, scale.target)) }
+  }
+}
+
+fn Problem.ask_about_range(edit self, setting: Str, range: Range) {
+  @questions.add(:comparison(below(setting, range.lowest)))
+  @questions.add(:comparison(above(setting, range.highest)))
+}
+
+fn Problem.must_be_in(self, setting: Str, range: Range) -> Constraint {
+  proved require @can_place(setting, range)
+  claim never panics
+  claim result.is_within(@questions.size)
+  claim every terms: Terms {
+    every ranks: SpecSet<Int> {
+      if correspond(@questions, terms, ranks) {
+        meets(ranks, result) == (range.lowest <= terms.value(setting) <= range.highest)
+      }
+    }
+  }
+
+  too_low = @rank_of(below(setting, range.lowest))
+  too_high = @rank_of(above(setting, range.highest))
+  none_of([is_in(too_low), is_in(too_high)])
+}
+
 fn Problem.agreement(
   self,
   table: Table,
@@ -328,11 +367,12 @@ fn Problem.agreement(
   values: Map<Text, Int>,
 ) -> Agreement {
   proved require @stands_for(table, tally) and search.has_solved(tally.ranked.size, @constraints)
-  proved require are_read_from(values, tally, search.options())
+  proved require are_read_from(values, tally, search.options()) and @can_explain(values, tally)
   claim never panics
   claim accounts_for(result, table) and answers(result.terms(), tally, search.options())
   claim answers_each_choice(result, table) and answers_each_setting(result, table)
   claim are_explained(result.left_out, result.terms(), table, tally)
+  claim are_values_explained(result.settings, result.terms(), table, tally)
 
   spec agreed = Terms {
     options: options_of(@questions, search.options()),
@@ -349,7 +389,8 @@ fn Problem.agreement(
     }
 
     if values.get(choice.name) is some(value) {
-      settings[choice.name] = Settled { value, options_before: choice_of.size }
+      reason = @value_reason(choice.name, values, tally, search, proof_only(table))
+      settings[choice.name] = Settled { value, reason, options_before: choice_of.size }
     }
 
     var winner: Text? = none  // The option that has taken this choice's only place.
@@ -414,22 +455,46 @@ fn Problem.reason(
   lacking = tally.ranked[rank].lacking
   if not lacking.is_empty() { return :unsupported(lacking) }
   if winner is some(by) { return :outranked(by) }
-  :ruled_out(@clash(search.why_not(rank), [rank], proof_only(Wish.option(option)), table))
+  spec wish = Wish.option(option)
+  :ruled_out(@clash(search.why_not(rank), [must_have(rank)], proof_only(wish), table))
 }
 
-// Words what's to blame, less whatever the clash would stand without. `wanted` has the option that
-// the clash keeps out, if it's about one.
+// Why a setting's value isn't its target, if it isn't.
+fn Problem.value_reason(
+  self,
+  setting: Str,
+  values: Map<Text, Int>,
+  tally: Tally,
+  search: Search,
+  table: ProofOnly<Table>,
+) -> Clash? {
+  value = values[setting]
+  target = tally.scales[setting].target
+  if value == target { return none }
+
+  missed = if value > target { below(setting, value) } else { above(setting, value) }
+  var blame = search.why_not(@rank_of(missed))
+
+  // Every number that ranks higher meets the setting's earlier steps, so those aren't causes.
+  blame.picks.retain(
+    pick => not (@questions.key_at(pick) is :comparison(step) and step.setting == setting)
+  )
+
+  wanted = @must_be_in(setting, nearer_than(value, target))
+  @clash(blame, [wanted], proof_only(Wish.nearer(setting, value, target)), table)
+}
+
+// Words what's to blame, less whatever the clash would stand without. `wanted` is what the clash
+// keeps out, if it's a reason.
 fn Problem.clash(
   self,
   blame: Blame,
-  wanted: [Size],
+  wanted: [Constraint],
   wish: ProofOnly<Wish>,
   table: ProofOnly<Table>,
 ) -> Clash {
-  proved require @is_faithful(table) and @rules_out(blame, wanted)
-  proved require every pick in blame.picks { pick < @questions.size }
-  proved require every rank in wanted { rank < @questions.size }
-  proved require express_wish(wanted.map(must_have), wish, @questions)
+  proved require @is_faithful(table) and @rules_out(blame, wish, table)
+  proved require express_wish(wanted, wish, @questions)
   claim never panics
   claim every cause in result.causes { @is_cause_in(cause, blame) }
   claim are_just_enough(result.causes, table, wish)
@@ -439,8 +504,7 @@ fn Problem.clash(
   constraints = given.map(at => @constraints[at]) + blame.picks.map(must_have)
 
   // These orderings take the place of the search's own, which are no one's fault.
-  var fixed = wanted.map(must_have)
-  fixed.append(orderings(@questions, @compared_in(constraints) + @compared_in(fixed)))
+  fixed = wanted + orderings(@questions, @compared_in(constraints) + @compared_in(wanted))
 
   kept = minimal.needed(constraints, fixed)
   clash = Clash { causes: kept.map(at => causes[at]) }

@@ -80,3 +80,20 @@ test "values are shown in their turn, and kept apart from options" {
   expect agreement.value(each("window", "version", "v2")) is none
   expect agreement.chosen("next") is none and agreement.why_not("next") == Reason.unknown
 }
+
+fn reason_for(setting: Str, agreement: Agreement) -> Clash {
+  agreement.why_not_target(setting) else panic("{setting} should have a reason")
+}
+
+test "a value that isn't the target has a reason, and nothing else does" {
+  ann = taking("ann", least, most)
+  capped = agreement_of(heartbeat(), [ann, taking("cy", 1, 20), taking("bo", 5, 20)])
+  expect "{reason_for("beat", capped)}" == "bo and cy accept beat at most 20"
+  expect capped.why_not_target("window") is none
+
+  expect reason_for("beat", agreement_of(heartbeat(), [ann.with_target("beat", most)])).causes
+    == [:highest("beat", 60)]
+  expect reason_for("beat", agreement_of(heartbeat(), [ann.with_target("beat", least)])).causes
+    == [:lowest("beat", 1)]
+  expect agreement_of(heartbeat(), [ann]).why_not_target("beat") is none
+}

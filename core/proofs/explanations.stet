@@ -2,12 +2,29 @@
 
 part of problems
 
-// No set meets the blamed constraints, and has both the blamed picks and the wanted options.
-spec fn Problem.rules_out(self, blame: Blame, wanted: [Size]) -> Bool {
-  (every at in blame.constraints { at < @constraints.size }) and every set: SpecSet<Int> {
-    not (meets_those(set, @constraints, blame.constraints)
-      and blame.picks.all(pick => set.has(pick))
-      and wanted.all(rank => set.has(rank)))
+// No terms that grant the wish meet the blamed constraints, and honor the blamed picks.
+spec fn Problem.rules_out(self, blame: Blame, wish: Wish, table: Table) -> Bool {
+  (every at in blame.constraints { at < @constraints.size })
+    and (every pick in blame.picks { pick < @questions.size })
+    and every terms: Terms {
+      every ranks: SpecSet<Int> {
+        not (correspond(@questions, terms, ranks)
+          and grants(terms, wish)
+          and meets_those(ranks, @constraints, blame.constraints)
+          and blame.picks.all(pick => honors(terms, @cause_of(pick), table)))
+      }
+    }
+}
+
+spec fn Problem.can_place(self, setting: Text, range: Range) -> Bool {
+  @questions.has(:comparison(below(setting, range.lowest)))
+    and @questions.has(:comparison(above(setting, range.highest)))
+}
+
+spec fn Problem.can_explain(self, values: Map<Text, Int>, tally: Tally) -> Bool {
+  every setting, scale in tally.scales {
+    values.get(setting) is some(value)
+      and (value == scale.target or @can_place(setting, nearer_than(value, scale.target)))
   }
 }
 
@@ -100,6 +117,33 @@ spec fn are_explained(
   tally: Tally,
 ) -> Bool {
   every option, reason in left_out { explains(reason, option, agreed, table, tally) }
+}
+
+spec fn explains_value(
+  reason: Clash?,
+  setting: Text,
+  agreed: Terms,
+  table: Table,
+  tally: Tally,
+) -> Bool {
+  every parties: List<Party> {
+    every leader: Party {
+      if tally.is_true_of(table, parties) and tally.is_ranked_by(table, leader) {
+        is_true_value_reason(reason, setting, agreed, table, parties, leader)
+      }
+    }
+  }
+}
+
+spec fn are_values_explained(
+  settings: Map<Text, Settled>,
+  agreed: Terms,
+  table: Table,
+  tally: Tally,
+) -> Bool {
+  every setting, settled in settings {
+    explains_value(settled.reason, setting, agreed, table, tally)
+  }
 }
 
 // Neither map has an option that belongs in the other.
