@@ -137,6 +137,16 @@ pub spec fn follows(agreement: Agreement, table: Table) -> Bool {
           any other in any_of { agreement.has(other) }
         }
         :excludes(first, second) => not agreement.has(first) or not agreement.has(second)
+        :requires_at_least(option, setting, number) => if agreement.has(option) {
+          agreement.value(setting) is some(value) and value >= number
+        }
+        :requires_at_most(option, setting, number) => if agreement.has(option) {
+          agreement.value(setting) is some(value) and value <= number
+        }
+        :above_requires(setting, number, any_of) => agreement.value(setting) is some(value)
+          and (value <= number or any other in any_of { agreement.has(other) })
+        :below_requires(setting, number, any_of) => agreement.value(setting) is some(value)
+          and (value >= number or any other in any_of { agreement.has(other) })
       }
     }
 }

@@ -48,5 +48,13 @@ fn obeys(agreement: Agreement, rule: Rule) -> Bool {
     :requires(option, any_of) =>
       not agreement.has(option) or any_of.any(each => agreement.has(each))
     :excludes(first, second) => not (agreement.has(first) and agreement.has(second))
+    :requires_at_least(option, setting, number) =>
+      agreement.value(setting) is some(value) and (value >= number or not agreement.has(option))
+    :requires_at_most(option, setting, number) =>
+      agreement.value(setting) is some(value) and (value <= number or not agreement.has(option))
+    :above_requires(setting, number, any_of) => agreement.value(setting) is some(value)
+      and (value <= number or any_of.any(each => agreement.has(each)))
+    :below_requires(setting, number, any_of) => agreement.value(setting) is some(value)
+      and (value >= number or any_of.any(each => agreement.has(each)))
   }
 }

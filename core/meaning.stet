@@ -61,6 +61,14 @@ pub spec fn obeys(terms: Terms, rule: Rule) -> Bool {
   match rule {
     :requires(option, any_of) => not terms.has(option) or any other in any_of { terms.has(other) }
     :excludes(first, second) => not terms.has(first) or not terms.has(second)
+    :requires_at_least(option, setting, number) =>
+      not terms.has(option) or terms.value(setting) >= number
+    :requires_at_most(option, setting, number) =>
+      not terms.has(option) or terms.value(setting) <= number
+    :above_requires(setting, number, any_of) => terms.value(setting) <= number
+      or any other in any_of { terms.has(other) }
+    :below_requires(setting, number, any_of) => terms.value(setting) >= number
+      or any other in any_of { terms.has(other) }
   }
 }
 
@@ -158,9 +166,13 @@ pub spec fn was_settled(
   table: Table,
   prefers: [Text],
 ) -> Bool {
-  cause is :picked(pick)
-    and agreed.has(pick)
-    and comes_before(table.choices, prefers, :option(pick), subject)
+  match cause {
+    :picked(pick) =>
+      agreed.has(pick) and comes_before(table.choices, prefers, :option(pick), subject)
+    :settled(setting, value) => agreed.value(setting) == value
+      and comes_before(table.choices, prefers, :setting(setting), subject)
+    else => false
+  }
 }
 
 // They belong to a choice that takes only one option.
@@ -192,7 +204,8 @@ pub spec fn grants(terms: Terms, wish: Wish) -> Bool {
   }
 }
 
-// The cause is true of the table and the lists. A pick never is, since it's about an agreement.
+// The cause is true of the table and the lists. A pick or a settled value never is, since it's
+// about an agreement.
 pub spec fn is_fact(cause: Cause, table: Table, parties: [Party]) -> Bool {
   match cause {
     :unsupported(option, names) => names.size > 0 and are_lacking(parties, option, names)
@@ -211,7 +224,7 @@ pub spec fn is_fact(cause: Cause, table: Table, parties: [Party]) -> Bool {
     :highest(setting, number) => table.settings.get(setting)?.highest == number
     :rule(rule) => table.rules.has(rule)
     :insisted(option, names) => names.size > 0 and are_insisting(parties, option, names)
-    :picked(_) => false
+    :picked(_) | :settled(_, _) => false
   }
 }
 
@@ -231,6 +244,7 @@ pub spec fn honors(terms: Terms, cause: Cause, table: Table) -> Bool {
       terms.value(setting) <= number
     :rule(rule) => obeys(terms, rule)
     :insisted(option, _) | :picked(option) => terms.has(option)
+    :settled(setting, value) => terms.value(setting) == value
   }
 }
 

@@ -72,6 +72,10 @@ fn is_same_rule(older: Table, was: Rule, now: Rule) -> Bool {
   match now {
     :requires(option, any_of) =>
       was == :requires(option, any_of.filter(other => older.declares(other)))
-    :excludes(_, _) => was == now
+    :above_requires(setting, number, any_of) =>
+      was == :above_requires(setting, number, any_of.filter(other => older.declares(other)))
+    :below_requires(setting, number, any_of) =>
+      was == :below_requires(setting, number, any_of.filter(other => older.declares(other)))
+    :excludes(_, _) | :requires_at_least(_, _, _) | :requires_at_most(_, _, _) => was == now
   }
 }

@@ -137,10 +137,10 @@ Reason is Shown {
   }
 }
 
-// One fact that has a part in a clash. Only a Reason's clash has a `picked`, which is an option of
-// the agreement that was settled before the one that's left out. The parties are sorted by name.
-// `accepts_at_least` and `accepts_at_most` have the tightest bound of any party, and all who have
-// it. `lowest` and `highest` are the table's.
+// One fact that has a part in a clash. Only a reason has a `picked` or a `settled`, which is an
+// option or a value of the agreement that had an earlier turn. `accepts_at_least` and
+// `accepts_at_most` have the tightest bound of any party, and all who have it. `lowest` and
+// `highest` are the table's. The parties are sorted by name.
 pub type Cause =
   | unsupported(option: Text, parties: List<Text>)
   | unknown(option: Text)
@@ -153,6 +153,7 @@ pub type Cause =
   | rule(Rule)
   | insisted(option: Text, parties: List<Text>)
   | picked(option: Text)
+  | settled(setting: Text, value: Int)
 
 pub spec fn Cause.blames(self, party: Str) -> Bool {
   self is :unsupported(_, parties)
@@ -178,6 +179,7 @@ Cause is Shown {
       :insisted(option, [party]) => "{party} insists on {option}"
       :insisted(option, parties) => "{parties.join(" and ")} insist on {option}"
       :picked(option) => "{option} was picked first"
+      :settled(setting, value) => "{setting} was settled at {value} first"
     }
   }
 }

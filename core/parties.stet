@@ -138,6 +138,11 @@ pub spec fn Scale.has_steps_for(self, setting: Text, table: Table) -> Bool {
     and table.settings.get(setting) is some(numbers)
     and are_enough_for(@steps, below(setting, numbers.lowest))
     and are_enough_for(@steps, above(setting, numbers.highest))
+    and every rule in table.rules {
+      if rule.comparison() is some(comparison) and comparison.setting == setting {
+        are_enough_for(@steps, comparison)
+      }
+    }
 }
 
 pub spec fn Tally.is_true_of(self, table: Table, parties: [Party]) -> Bool {
@@ -300,9 +305,12 @@ fn scales_of(table: Table, parties: [Party], leader: Party) -> Map<Text, Scale> 
   }
 
   names = parties.map(party => party.name)
+  ruled = table.rules.filter_map(rule => rule.comparison()).group_by(each => copy each.setting)
   Map.of_pairs(table.settings.map((setting, numbers) => {
     target = leader.targets.get(setting) else numbers.default
-    (copy setting, Scale(setting, numbers, target, names, ranges(parties, setting, numbers)))
+    limits = [below(setting, numbers.lowest), above(setting, numbers.highest)]
+      + (ruled.get(setting) else [])
+    (copy setting, Scale(setting, target, limits, names, ranges(parties, setting, numbers)))
   }))
 }
 
@@ -312,19 +320,21 @@ fn ranges(parties: [Party], setting: Str, numbers: Numbers) -> List<Range> {
   parties.map(party => party.ranges.get(setting) else only_default)
 }
 
-// Each of the parties has the range in the same position as its name.
-fn Scale.new(setting: Str, numbers: Numbers, target: Int, names: [Text], ranges: [Range]) -> Scale {
+// `limits` has the comparisons that the table makes. Each of the parties has the range in the same
+// position as its name.
+fn Scale.new(
+  setting: Str,
+  target: Int,
+  limits: [Comparison],
+  names: [Text],
+  ranges: [Range],
+) -> Scale {
   lows = ranges.map(range => range.lowest)
   highs = ranges.map(range => range.highest)
   lower = Bound(lows.max() else panic("the leader is a party"), names, lows)
   upper = Bound(highs.min() else panic("the leader is a party"), names, highs)
-  limits = [
-    below(setting, lower.number),
-    above(setting, upper.number),
-    below(setting, numbers.lowest),
-    above(setting, numbers.highest),
-  ]
-  Scale { target, lower, upper, steps: steps(limits, target) }
+  bounds = [below(setting, lower.number), above(setting, upper.number)]
+  Scale { target, lower, upper, steps: steps(limits + bounds, target) }
 }
 
 fn Bound.new(number: Int, names: [Text], ends: [Int]) -> Bound {

@@ -79,6 +79,7 @@ fn decide(table: Table, tally: Tally) -> Outcome {
       problem.clash(
         Blame { constraints: blamed, picks: [] },
         [],
+        Map(),
         proof_only(Wish.anything),
         proof_only(table),
       )
@@ -253,6 +254,7 @@ fn Problem.must_obey(self, rule: Rule) -> Constraint {
     if rule.names(option) { @has(option) }
   }
 
+  proved require if rule.comparison() is some(comparison) { @can_tell(comparison) }
   claim never panics
   claim result.is_within(@questions.size)
   claim every terms: Terms {
@@ -264,9 +266,11 @@ fn Problem.must_obey(self, rule: Rule) -> Constraint {
   breach = match rule {
     :requires(option, any_of) => [is_in(@rank(option))] + @ranks(any_of).map(is_out)
     :excludes(first, second) => [is_in(@rank(first)), is_in(@rank(second))]
+    :requires_at_least(option, _, _) | :requires_at_most(option, _, _) => [is_in(@rank(option))]
+    :above_requires(_, _, any_of) | :below_requires(_, _, any_of) => @ranks(any_of).map(is_out)
   }
 
-  not_all(breach)
+  if rule.comparison() is some(comparison) { @forbid(comparison, breach) } else { not_all(breach) }
 }
 
 fn Problem.rank(self, option: Str) -> Size {
@@ -333,6 +337,7 @@ fn Problem.ask_about(edit self, values: Map<Text, Int>, tally: Tally, table: Pro
 
   for setting, scale in tally.scales {
     value = values[setting]
+    @ask_about_range(setting, Range { lowest: value, highest: value })
     if value != scale.target { @ask_about_range(setting, nearer_than(value, scale.target)) }
   }
 }
@@ -415,7 +420,7 @@ fn Problem.agreement(
         if choice.kind is not :any_number { winner = option }
       } else {
         left_out[option] =
-          @reason(rank, proof_only(option), winner, tally, search, proof_only(table))
+          @reason(rank, proof_only(option), winner, values, tally, search, proof_only(table))
       }
     }
   }
@@ -431,6 +436,7 @@ fn Problem.reason(
   rank: Size,
   option: ProofOnly<Text>,
   winner: Text?,
+  values: Map<Text, Int>,
   tally: Tally,
   search: Search,
   table: ProofOnly<Table>,
@@ -456,7 +462,7 @@ fn Problem.reason(
   if not lacking.is_empty() { return :unsupported(lacking) }
   if winner is some(by) { return :outranked(by) }
   spec wish = Wish.option(option)
-  :ruled_out(@clash(search.why_not(rank), [must_have(rank)], proof_only(wish), table))
+  :ruled_out(@clash(search.why_not(rank), [must_have(rank)], values, proof_only(wish), table))
 }
 
 // Why a setting's value isn't its target, if it isn't.
@@ -481,7 +487,7 @@ fn Problem.value_reason(
   )
 
   wanted = @must_be_in(setting, nearer_than(value, target))
-  @clash(blame, [wanted], proof_only(Wish.nearer(setting, value, target)), table)
+  @clash(blame, [wanted], values, proof_only(Wish.nearer(setting, value, target)), table)
 }
 
 // Words what's to blame, less whatever the clash would stand without. `wanted` is what the clash
@@ -490,18 +496,20 @@ fn Problem.clash(
   self,
   blame: Blame,
   wanted: [Constraint],
+  values: Map<Text, Int>,
   wish: ProofOnly<Wish>,
   table: ProofOnly<Table>,
 ) -> Clash {
-  proved require @is_faithful(table) and @rules_out(blame, wish, table)
+  proved require @is_faithful(table) and @rules_out(blame, values, wish, table)
   proved require express_wish(wanted, wish, @questions)
   claim never panics
-  claim every cause in result.causes { @is_cause_in(cause, blame) }
+  claim every cause in result.causes { @is_cause_in(cause, blame, values) }
   claim are_just_enough(result.causes, table, wish)
 
   given = blame.constraints.filter(at => at < @causes.size)
-  causes = given.map(at => @causes[at]) + blame.picks.map(rank => @cause_of(rank))
-  constraints = given.map(at => @constraints[at]) + blame.picks.map(must_have)
+  causes = given.map(at => @causes[at]) + blame.picks.map(rank => @cause_of(rank, values))
+  constraints =
+    given.map(at => @constraints[at]) + blame.picks.map(rank => @must_keep(rank, values))
 
   // These orderings take the place of the search's own, which are no one's fault.
   fixed = wanted + orderings(@questions, @compared_in(constraints) + @compared_in(wanted))
@@ -531,9 +539,20 @@ fn Problem.compared_in(self, constraints: [Constraint]) -> List<Size> {
   ranks.keys()
 }
 
-fn Problem.cause_of(self, pick: Size) -> Cause {
-  :option(option) = @questions.key_at(pick) else panic("no constraint has a step yet")
-  :picked(option)
+// The search picks a setting's steps one at a time, but to a reader it was the value that was
+// settled.
+fn Problem.cause_of(self, pick: Size, values: Map<Text, Int>) -> Cause {
+  match @questions.key_at(pick) {
+    :option(option) => :picked(option)
+    :comparison(step) => :settled(step.setting, values[step.setting])
+  }
+}
+
+// The constraint for that cause.
+fn Problem.must_keep(self, pick: Size, values: Map<Text, Int>) -> Constraint {
+  :comparison(step) = @questions.key_at(pick) else return must_have(pick)
+  value = values[step.setting]
+  @must_be_in(step.setting, Range { lowest: value, highest: value })
 }
 
 fn must_have(rank: Size) -> Constraint {

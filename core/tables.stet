@@ -1,5 +1,7 @@
 // The table that all the parties share: the choices and settings, and the rules between them.
 
+import ./comparisons { Comparison, above, below }
+
 // How many of a choice's options an agreement holds.
 pub type Kind = exactly_one | at_most_one | any_number
 
@@ -32,8 +34,16 @@ pub fn Choice.setting(take name: Text, lowest: Int, highest: Int, default: Int) 
 
 // `requires` lets an agreement hold the option only along with at least one of `any_of`. To require
 // several options together, write a rule for each. `excludes` keeps two options apart, and works in
-// both directions.
-pub type Rule = requires(option: Text, any_of: List<Text>) | excludes(Text, Text)
+// both directions. The next two let an agreement hold the option only if the setting's value is at
+// least the number, or at most. The last two let the value be above the number, or below it, only
+// along with at least one of `any_of`.
+pub type Rule =
+  | requires(option: Text, any_of: List<Text>)
+  | excludes(Text, Text)
+  | requires_at_least(option: Text, setting: Text, number: Int)
+  | requires_at_most(option: Text, setting: Text, number: Int)
+  | above_requires(setting: Text, number: Int, any_of: List<Text>)
+  | below_requires(setting: Text, number: Int, any_of: List<Text>)
 
 Rule is Shown {
   fn text(self) -> Text {
@@ -41,6 +51,14 @@ Rule is Shown {
       :requires(option, []) => "{option} can't be used"
       :requires(option, any_of) => "{option} requires {any_of.join(" or ")}"
       :excludes(first, second) => "{first} excludes {second}"
+      :requires_at_least(option, setting, number) => "{option} requires {setting} at least {number}"
+      :requires_at_most(option, setting, number) => "{option} requires {setting} at most {number}"
+      :above_requires(setting, number, []) => "{setting} can't be above {number}"
+      :below_requires(setting, number, []) => "{setting} can't be below {number}"
+      :above_requires(setting, number, any_of) =>
+        "{setting} above {number} requires {any_of.join(" or ")}"
+      :below_requires(setting, number, any_of) =>
+        "{setting} below {number} requires {any_of.join(" or ")}"
     }
   }
 }
@@ -49,6 +67,16 @@ pub spec fn Rule.names(self, name: Str) -> Bool {
   match self {
     :requires(option, any_of) => name == option or any_of.has(name)
     :excludes(first, second) => name == first or name == second
+    :requires_at_least(option, _, _) | :requires_at_most(option, _, _) => name == option
+    :above_requires(_, _, any_of) | :below_requires(_, _, any_of) => any_of.has(name)
+  }
+}
+
+pub spec fn Rule.setting(self) -> Text? {
+  match self {
+    :requires(_, _) | :excludes(_, _) => none
+    :requires_at_least(_, setting, _) | :requires_at_most(_, setting, _) => setting
+    :above_requires(setting, _, _) | :below_requires(setting, _, _) => setting
   }
 }
 
@@ -58,6 +86,19 @@ internal fn Rule.options(self) -> List<Text> {
   match self {
     :requires(option, any_of) => [option] + any_of
     :excludes(first, second) => [first, second]
+    :requires_at_least(option, _, _) | :requires_at_most(option, _, _) => [option]
+    :above_requires(_, _, any_of) | :below_requires(_, _, any_of) => any_of
+  }
+}
+
+// What has to be true of a setting for the rule to be broken, if it's about one.
+internal fn Rule.comparison(self) -> Comparison? {
+  match self {
+    :requires(_, _) | :excludes(_, _) => none
+    :requires_at_least(_, setting, number) | :below_requires(setting, number, _) =>
+      below(setting, number)
+    :requires_at_most(_, setting, number) | :above_requires(setting, number, _) =>
+      above(setting, number)
   }
 }
 
@@ -67,6 +108,7 @@ pub type TableError =
   | undeclared_option(Text)
   | duplicate_setting(Text)
   | default_out_of_range(Text)
+  | undeclared_setting(Text)
 
 TableError is Shown {
   fn text(self) -> Text {
@@ -76,6 +118,7 @@ TableError is Shown {
       :undeclared_option(name) => "a rule names {name}, which no choice declares"
       :duplicate_setting(name) => "the setting {name} shares its name with a setting or a choice"
       :default_out_of_range(name) => "the default of {name} is outside its range"
+      :undeclared_setting(name) => "a rule names the setting {name}, which isn't declared"
     }
   }
 }
@@ -112,9 +155,12 @@ spec fn is_sound(choice: Choice) -> Bool {
 
 spec fn name_only_listed(rules: [Rule], choices: [Choice]) -> Bool {
   every rule in rules {
-    every option: Text {
+    (every option: Text {
       if rule.names(option) { is_listed(choices, option) }
-    }
+    })
+      and if rule.setting() is some(setting) {
+        any choice in choices { choice.name == setting and choice.numbers is not none }
+      }
   }
 }
 
@@ -178,6 +224,10 @@ pub fn Table.new(take choices: List<Choice>, take rules: List<Rule> = []) -> Tab
   for rule in rules {
     for option in rule.options() {
       if not declared.has(option) { fail TableError.undeclared_option(option) }
+    }
+
+    if rule.comparison() is some(comparison) and not settings.has(comparison.setting) {
+      fail TableError.undeclared_setting(comparison.setting)
     }
   }
 

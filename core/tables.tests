@@ -41,14 +41,38 @@ test "a rule can name only declared options" {
     Rule.requires("v1", ["v2", "v9"]),
     Rule.excludes("v9", "v1"),
     Rule.excludes("v1", "v9"),
+    Rule.requires_at_least("v9", "frame", 1),
+    Rule.requires_at_most("v9", "frame", 1),
+    Rule.above_requires("frame", 1, ["v1", "v9"]),
+    Rule.below_requires("frame", 1, ["v9"]),
   )
-  expect Table([version()], [rule]) fails :undeclared_option("v9")
+  expect Table([version(), frame()], [rule]) fails :undeclared_option("v9")
+  expect Table([version(), frame()], [:requires("v1", ["frame"])]) fails :undeclared_option("frame")
+}
+
+test "a rule can name only declared settings" {
+  name = each("window", "version", "v1")
+  rule = each(
+    Rule.requires_at_least("v2", name, 1),
+    Rule.requires_at_most("v2", name, 1),
+    Rule.above_requires(name, 1, ["v2"]),
+    Rule.below_requires(name, 1, []),
+  )
+  expect Table([version(), frame()], [rule]) fails TableError.undeclared_setting(name)
 }
 
 test "rules and errors read as sentences" {
   expect "{Rule.requires("push", ["v2", "v3"])}" == "push requires v2 or v3"
   expect "{Rule.requires("push", [])}" == "push can't be used"
   expect "{Rule.excludes("push", "v1")}" == "push excludes v1"
+  expect "{Rule.requires_at_least("v2", "n", 5)}" == "v2 requires n at least 5"
+  expect "{Rule.requires_at_most("v2", "n", -5)}" == "v2 requires n at most -5"
+  expect "{Rule.above_requires("n", 5, ["v2", "v3"])}" == "n above 5 requires v2 or v3"
+  expect "{Rule.below_requires("n", 5, ["v2"])}" == "n below 5 requires v2"
+  expect "{Rule.above_requires("n", 5, [])}" == "n can't be above 5"
+  expect "{Rule.below_requires("n", 5, [])}" == "n can't be below 5"
+  expect "{TableError.undeclared_setting("n")}"
+    == "a rule names the setting n, which isn't declared"
   expect "{TableError.duplicate_choice("version")}" == "the choice version is declared twice"
   expect "{TableError.duplicate_option("v1")}" == "the option v1 is declared twice"
   expect "{TableError.undeclared_option("v9")}" == "a rule names v9, which no choice declares"

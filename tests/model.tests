@@ -14,6 +14,7 @@ pub fn obeys(set: [Text], rule: Rule) -> Bool {
   match rule {
     :requires(option, any_of) => not set.has(option) or any_of.any(other => set.has(other))
     :excludes(first, second) => not (set.has(first) and set.has(second))
+    else => panic("no world has a setting yet")
   }
 }
 

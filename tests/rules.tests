@@ -99,7 +99,7 @@ fn group_of(cause: Cause) -> Int {
     :needs_one(_) | :only_one(_) | :lowest(_, _) | :highest(_, _) => 2
     :rule(_) => 3
     :insisted(_, _) => 4
-    :picked(_) => 5
+    :picked(_) | :settled(_, _) => 5
   }
 }
 

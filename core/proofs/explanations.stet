@@ -3,7 +3,13 @@
 part of problems
 
 // No terms that grant the wish meet the blamed constraints, and honor the blamed picks.
-spec fn Problem.rules_out(self, blame: Blame, wish: Wish, table: Table) -> Bool {
+spec fn Problem.rules_out(
+  self,
+  blame: Blame,
+  values: Map<Text, Int>,
+  wish: Wish,
+  table: Table,
+) -> Bool {
   (every at in blame.constraints { at < @constraints.size })
     and (every pick in blame.picks { pick < @questions.size })
     and every terms: Terms {
@@ -11,7 +17,7 @@ spec fn Problem.rules_out(self, blame: Blame, wish: Wish, table: Table) -> Bool 
         not (correspond(@questions, terms, ranks)
           and grants(terms, wish)
           and meets_those(ranks, @constraints, blame.constraints)
-          and blame.picks.all(pick => honors(terms, @cause_of(pick), table)))
+          and blame.picks.all(pick => honors(terms, @cause_of(pick, values), table)))
       }
     }
 }
@@ -24,13 +30,14 @@ spec fn Problem.can_place(self, setting: Text, range: Range) -> Bool {
 spec fn Problem.can_explain(self, values: Map<Text, Int>, tally: Tally) -> Bool {
   every setting, scale in tally.scales {
     values.get(setting) is some(value)
+      and @can_place(setting, Range { lowest: value, highest: value })
       and (value == scale.target or @can_place(setting, nearer_than(value, scale.target)))
   }
 }
 
-spec fn Problem.is_cause_in(self, cause: Cause, blame: Blame) -> Bool {
+spec fn Problem.is_cause_in(self, cause: Cause, blame: Blame, values: Map<Text, Int>) -> Bool {
   @causes.has(cause)
-    or any pick in blame.picks { pick < @questions.size and cause == @cause_of(pick) }
+    or any pick in blame.picks { pick < @questions.size and cause == @cause_of(pick, values) }
 }
 
 spec fn express_wish(constraints: [Constraint], wish: Wish, questions: Set<Question>) -> Bool {
