@@ -1,7 +1,7 @@
-// A slow model, written from the spec's words. It tries every set of options, and calls none of the
-// package's code.
+// A slow model, written from the spec's words. It tries every set of options with every value of
+// each setting, and calls none of the package's code.
 
-import negotiate { Cause, Rule }
+import negotiate { Cause, Party, Range, Rule }
 import ./worlds { World }
 
 pub fn every_set(options: [Text]) -> List<List<Text>> {
@@ -10,32 +10,81 @@ pub fn every_set(options: [Text]) -> List<List<Text>> {
   sets
 }
 
-pub fn obeys(set: [Text], rule: Rule) -> Bool {
+pub type Values = Map<Text, Int>
+
+// What's agreed, with the options in the order that they were taken.
+pub data Terms { options: List<Text>, values: Values }
+
+pub fn every_valuation(world: World) -> List<Values> {
+  var all: List<Values> = [Map()]
+  for setting in world.settings() {
+    all = all.flat_map(values => world.values.map(value => {
+      var more = values
+      more[setting] = value
+      more
+    }))
+  }
+
+  all
+}
+
+pub fn obeys(set: [Text], values: Values, rule: Rule) -> Bool {
   match rule {
     :requires(option, any_of) => not set.has(option) or any_of.any(other => set.has(other))
     :excludes(first, second) => not (set.has(first) and set.has(second))
-    else => panic("no world has a setting yet")
+    :requires_at_least(option, setting, n) => not (set.has(option) and values[setting] < n)
+    :requires_at_most(option, setting, n) => not (set.has(option) and values[setting] > n)
+    :above_requires(setting, n, any_of) =>
+      values[setting] <= n or any_of.any(other => set.has(other))
+    :below_requires(setting, n, any_of) =>
+      values[setting] >= n or any_of.any(other => set.has(other))
   }
 }
 
-fn is_workable(world: World, set: [Text]) -> Bool {
+fn default_of(world: World, setting: Str) -> Int {
+  world.choice(setting).numbers?.default else panic("{setting} isn't a setting")
+}
+
+fn range_of(world: World, party: Party, setting: Str) -> Range {
+  default = default_of(world, setting)
+  party.ranges.get(setting) else Range { lowest: default, highest: default }
+}
+
+fn leader_of(world: World) -> Party {
+  world.parties.first_where(party => party.name == world.leader) else panic("no leader")
+}
+
+// The setting's values, with the one that ranks highest first.
+pub fn ranked_values(world: World, setting: Str) -> List<Int> {
+  target = leader_of(world).targets.get(setting) else default_of(world, setting)
+  world.values.sorted_by(value => (i128(max(value, target)) - i128(min(value, target)), value))
+}
+
+fn is_workable(world: World, set: [Text], values: Values) -> Bool {
   for choice in world.choices {
     count = choice.options.count(option => set.has(option))
     if choice.kind == :exactly_one and count != 1 { return false }
     if choice.kind == :at_most_one and count > 1 { return false }
+    if choice.numbers is some(numbers) {
+      if not (numbers.lowest <= values[choice.name] <= numbers.highest) { return false }
+    }
   }
 
   for party in world.parties {
     if not set.all(option => party.supports.has(option)) { return false }
     if not party.insists.all(option => set.has(option)) { return false }
+    for setting, value in values {
+      range = range_of(world, party, setting)
+      if not (range.lowest <= value <= range.highest) { return false }
+    }
   }
 
-  world.rules.all(rule => obeys(set, rule))
+  world.rules.all(rule => obeys(set, values, rule))
 }
 
 // The options in the order that they get their turn.
 pub fn turns(world: World) -> List<Text> {
-  leader = world.parties.first_where(party => party.name == world.leader) else panic("no leader")
+  leader = leader_of(world)
   var order = List<Text>()
   for choice in world.choices {
     for option in leader.prefers + choice.options {
@@ -46,17 +95,33 @@ pub fn turns(world: World) -> List<Text> {
   order
 }
 
-// Takes each option in its turn, if some workable set has it along with those already taken.
-pub fn best_agreement(world: World) -> List<Text>? {
-  var candidates = every_set(world.options()).filter(set => is_workable(world, set))
+// Takes each option in its turn, if some workable terms have it along with all that was taken
+// before. A setting takes the first of its values that some do.
+pub fn best_agreement(world: World) -> Terms? {
+  var candidates = List<Terms>()
+  for set in every_set(world.options()) {
+    for values in every_valuation(world) {
+      if is_workable(world, set, values) { candidates.push(Terms { options: set, values }) }
+    }
+  }
+
   if candidates.is_empty() { return none }
 
-  var taken = List<Text>()
-  for option in turns(world) {
-    if candidates.any(set => set.has(option)) {
-      candidates.retain(set => set.has(option))
-      taken.push(option)
+  var taken = Terms { options: [], values: Map() }
+  for choice in world.choices {
+    for option in turns(world).filter(each => choice.options.has(each)) {
+      if candidates.any(terms => terms.options.has(option)) {
+        candidates.retain(terms => terms.options.has(option))
+        taken.options.push(option)
+      }
     }
+
+    if choice.numbers is none { continue }
+    ranked = ranked_values(world, choice.name)
+    best = ranked.first_where(value => candidates.any(terms => terms.values[choice.name] == value))
+      else panic("each candidate has a value")
+    candidates.retain(terms => terms.values[choice.name] == best)
+    taken.values[choice.name] = best
   }
 
   taken
@@ -70,40 +135,60 @@ pub fn insisting(world: World, option: Str) -> List<Text> {
   world.parties.filter(party => party.insists.has(option)).map(party => party.name).sorted()
 }
 
-// Whether a cause is a fact of this world, given the options that have been picked so far.
-pub fn is_true(world: World, cause: Cause, picked: [Text]) -> Bool {
+// The parties' tightest lower and upper bounds on a setting, and the table's.
+pub fn bounds(world: World, setting: Str) -> List<Cause> {
+  numbers = world.choice(setting).numbers else panic("{setting} isn't a setting")
+  parties = world.parties.sorted_by(party => party.name[..])
+  low = parties.map(party => range_of(world, party, setting).lowest).max() else panic("no party")
+  high = parties.map(party => range_of(world, party, setting).highest).min() else panic("no party")
+  at_low = parties.filter(party => range_of(world, party, setting).lowest == low)
+  at_high = parties.filter(party => range_of(world, party, setting).highest == high)
+  [
+    :accepts_at_least(setting, low, at_low.map(party => party.name)),
+    :accepts_at_most(setting, high, at_high.map(party => party.name)),
+    :lowest(setting, numbers.lowest),
+    :highest(setting, numbers.highest),
+  ]
+}
+
+// Whether a cause is a fact of this world, given the picks and values that were settled earlier.
+pub fn is_true(world: World, cause: Cause, earlier: [Cause]) -> Bool {
   match cause {
     :unsupported(option, parties) => parties.size > 0 and parties == lacking(world, option)
     :unknown(option) => not world.options().has(option)
+    :accepts_at_least(setting, _, _) | :accepts_at_most(setting, _, _) =>
+      bounds(world, setting).has(cause)
     :needs_one(name) => world.choice(name).kind == :exactly_one
     :only_one(name) => world.choice(name).kind != :any_number
+    :lowest(setting, _) | :highest(setting, _) => bounds(world, setting).has(cause)
     :rule(rule) => world.rules.has(rule)
     :insisted(option, parties) => parties.size > 0 and parties == insisting(world, option)
-    :picked(option) => picked.has(option)
-    else => panic("no world has a setting yet")
+    :picked(_) | :settled(_, _) => earlier.has(cause)
   }
 }
 
-// Whether some set has the wanted options, and meets these causes. The world's other facts don't
-// count.
-pub fn can_meet(world: World, causes: [Cause], wanted: [Text]) -> Bool {
+// Whether some terms meet these causes. The world's other facts don't count.
+pub fn can_meet(world: World, causes: [Cause]) -> Bool {
   var names = world.options()
   for cause in causes {
     if cause is :insisted(option, _) { names.push_unique(option) }
   }
 
-  every_set(names).any(set => {
-    wanted.all(option => set.has(option)) and causes.all(cause => meets(world, set, cause))
+  sets = every_set(names)
+  every_valuation(world).any(values => {
+    sets.any(set => causes.all(cause => meets(world, set, values, cause)))
   })
 }
 
-pub fn meets(world: World, set: [Text], cause: Cause) -> Bool {
+pub fn meets(world: World, set: [Text], values: Values, cause: Cause) -> Bool {
   match cause {
     :unsupported(option, _) | :unknown(option) => not set.has(option)
+    :accepts_at_least(setting, n, _) | :lowest(setting, n) => values[setting] >= n
+    :accepts_at_most(setting, n, _) | :highest(setting, n) => values[setting] <= n
     :needs_one(name) => world.choice(name).options.any(option => set.has(option))
     :only_one(name) => world.choice(name).options.count(option => set.has(option)) <= 1
-    :rule(rule) => obeys(set, rule)
+    :rule(rule) => obeys(set, values, rule)
     :insisted(option, _) | :picked(option) => set.has(option)
-    else => panic("no world has a setting yet")
+    :settled(setting, value) => values[setting] == value
   }
 }

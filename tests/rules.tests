@@ -4,38 +4,52 @@ import negotiate { Agreement, Cause, Choice, Clash, Outcome, PartyError, Rule }
 import random
 import /core/newer_tables { only_adds_extensions }
 import ./mending
-import ./model
+import ./model { Terms }
 import ./worlds {
   World, batch_size, extensions, one_of, random_world, some_of, tangled_world, with_extensions,
+  with_settings,
 }
 
-fn options_of(outcome: Outcome) -> List<Text>? {
-  if outcome is :agreed(agreement) { agreement.options() } else { none }
+fn terms_of(world: World) -> Terms? {
+  :agreed(agreement) = world.outcome() else return none
+  values = Map.of(
+    world.settings(),
+    name => (copy name, agreement.value(name) else panic("{name} has no value")),
+  )
+  Terms { options: agreement.options(), values }
 }
 
 test "there's an agreement whenever one is possible, and it's the leader's best" (seed: u64) {
   var rng = random.new(seed)
-  for _ in 0..batch_size {
-    world = random_world(edit rng)
-    expect options_of(world.outcome()) == model.best_agreement(world)
+  for has_settings in [false, true] {
+    for _ in 0..batch_size {
+      world = random_world(edit rng, has_settings)
+      expect terms_of(world) == model.best_agreement(world)
+    }
   }
 }
 
 test "every clash and reason is true, is enough, and blames nothing needlessly" (seed: u64) {
   var rng = random.new(seed)
-  for _ in 0..batch_size { check_explanations(random_world(edit rng), model.can_meet) }
+  for has_settings in [false, true] {
+    for _ in 0..batch_size {
+      check_explanations(random_world(edit rng, has_settings), model.can_meet)
+    }
+  }
 }
 
 test "the two models find the same agreements" (seed: u64) {
   var rng = random.new(seed)
-  world = random_world(edit rng)
-  expect mending.best_agreement(world) == model.best_agreement(world)
+  for has_settings in [false, true] {
+    world = random_world(edit rng, has_settings)
+    expect mending.best_agreement(world) == model.best_agreement(world)
+  }
 }
 
 test "a tangled table gets the leader's best agreement, if it has any" (seed: u64) {
   var rng = random.new(seed)
   world = tangled_world(edit rng)
-  expect options_of(world.outcome()) == mending.best_agreement(world)
+  expect terms_of(world) == mending.best_agreement(world)
 }
 
 test "a tangled table's clashes and reasons are true, enough and needed" (seed: u64) {
@@ -43,52 +57,74 @@ test "a tangled table's clashes and reasons are true, enough and needed" (seed: 
   check_explanations(tangled_world(edit rng), mending.can_meet)
 }
 
-fn check_explanations(world: World, can_meet: fn(World, [Cause], [Text]) -> Bool) {
+test "a tangled table with settings gets the best agreement, and true explanations" (seed: u64) {
+  var rng = random.new(seed)
+  world = with_settings(edit rng, tangled_world(edit rng))
+  expect terms_of(world) == mending.best_agreement(world)
+  check_explanations(world, mending.can_meet)
+}
+
+fn check_explanations(world: World, can_meet: fn(World, [Cause]) -> Bool) {
   match world.outcome() {
-    :clash(clash) => check_clash(world, clash, [], [], can_meet)
+    :clash(clash) => check_clash(world, clash, [], causes => can_meet(world, causes))
     :agreed(agreement) => check_reasons(world, agreement, can_meet)
   }
 }
 
-fn check_reasons(world: World, agreement: Agreement, can_meet: fn(World, [Cause], [Text]) -> Bool) {
+fn check_reasons(world: World, agreement: Agreement, can_meet: fn(World, [Cause]) -> Bool) {
   turns = model.turns(world)
   expect agreement.left_out.keys() == turns.filter(option => not agreement.has(option))
+
+  var earlier = List<Cause>(), words = List<Text>()
   for choice in world.choices {
-    first = turns.first_where(option => choice.options.has(option) and agreement.has(option))
+    var first: Text? = none
+    for option in turns.filter(each => choice.options.has(each)) {
+      reason = agreement.why_not(option) else {
+        first = first else option
+        earlier.push(:picked(option))
+        words.push(option)
+        continue
+      }
+
+      lacking = model.lacking(world, option)
+      if lacking.size > 0 {
+        expect reason == :unsupported(lacking)
+      } else if choice.kind != :any_number and first is some(winner) {
+        expect reason == :outranked(winner)
+      } else {
+        :ruled_out(clash) = reason else panic("{option} was left out because {reason}")
+        check_clash(world, clash, earlier, causes => can_meet(world, causes + [:picked(option)]))
+      }
+    }
+
     expect agreement.chosen(choice.name) == first
+    expect (agreement.value(choice.name) is none) == (choice.numbers is none)
+    value = agreement.value(choice.name) else continue
+    ranked = model.ranked_values(world, choice.name)
+    higher =
+      ranked[..ranked.find(value) else panic("{value} isn't near any of the world's numbers")]
+    expect (agreement.why_not_target(choice.name) is none) == higher.is_empty()
+    if agreement.why_not_target(choice.name) is some(clash) {
+      check_clash(world, clash, earlier, causes => {
+        higher.any(other => can_meet(world, causes + [:settled(choice.name, other)]))
+      })
+    }
+
+    earlier.push(:settled(choice.name, value))
+    words.push("{choice.name} {value}")
   }
 
-  for at, option in turns {
-    reason = agreement.why_not(option) else continue
-    picked = turns[..at].filter(earlier => agreement.has(earlier))
-    lacking = model.lacking(world, option)
-    choice = world.choices.first_where(each => each.options.has(option)) else panic("no choice")
-    rival = picked.first_where(earlier => choice.options.has(earlier))
-    if lacking.size > 0 {
-      expect reason == :unsupported(lacking)
-    } else if choice.kind != :any_number and rival is some(winner) {
-      expect reason == :outranked(winner)
-    } else {
-      :ruled_out(clash) = reason else panic("{option} was left out because {reason}")
-      check_clash(world, clash, picked, [option], can_meet)
-    }
-  }
+  expect "{agreement}" == if words.is_empty() { "nothing" } else { words.join(", ") }
 }
 
-fn check_clash(
-  world: World,
-  clash: Clash,
-  picked: [Text],
-  wanted: [Text],
-  can_meet: fn(World, [Cause], [Text]) -> Bool,
-) {
-  expect clash.causes.all(cause => model.is_true(world, cause, picked))
-  expect not can_meet(world, clash.causes, wanted)
+// `allows` says whether some causes leave room for what the clash keeps out.
+fn check_clash(world: World, clash: Clash, earlier: [Cause], allows: fn([Cause]) -> Bool) {
+  expect clash.causes.all(cause => model.is_true(world, cause, earlier))
+  expect not allows(clash.causes)
   expect clash.causes.map(group_of).is_sorted() and clash.parties().is_sorted()
   expect are_in_order(clash.rules(), world.rules)
-  for spared in clash.causes {
-    expect can_meet(world, clash.causes.filter(cause => cause != spared), wanted)
-  }
+  for spared in clash.causes { expect allows(clash.causes.filter(cause => cause != spared)) }
+  expect Set.of(clash.causes).size == clash.causes.size
 }
 
 // A clash lists its causes in the order of these groups.
@@ -111,13 +147,19 @@ fn are_in_order(rules: [Rule], all: [Rule]) -> Bool {
 
 test "the order that the lists arrived in changes nothing" (seed: u64) {
   var rng = random.new(seed)
-  for _ in 0..batch_size {
-    var world = random_world(edit rng)
+  for at in 0..2 * batch_size {
+    var world = random_world(edit rng, has_settings: at >= batch_size)
     before = world.outcome()
     rng.shuffle(edit world.parties)
     for edit party in world.parties {
       party.supports = Set.of(some_of(edit rng, party.supports.keys(), 1.0))
       party.insists = Set.of(some_of(edit rng, party.insists.keys(), 1.0))
+      party.ranges =
+        Map.of(some_of(edit rng, party.ranges.keys(), 1.0), name => (copy name, party.ranges[name]))
+      party.targets = Map.of(
+        some_of(edit rng, party.targets.keys(), 1.0),
+        name => (copy name, party.targets[name]),
+      )
     }
 
     expect world.outcome() == before
@@ -137,13 +179,14 @@ test "the order that the lists arrived in doesn't change an error either" (seed:
 
 test "optional names that the table doesn't declare change nothing" (seed: u64) {
   var rng = random.new(seed)
-  for _ in 0..batch_size {
-    var world = random_world(edit rng)
+  for at in 0..2 * batch_size {
+    var world = random_world(edit rng, has_settings: at >= batch_size)
     before = world.outcome()
     for edit party in world.parties {
       for name in some_of(edit rng, ["warp", "", "c0", "O1"], 0.7) {
         party.supports.add(name)
         party.prefers.insert(rng.below(party.prefers.size + 1), name)
+        party = party.with_range(name, 5, 4).with_target(name, 3)
       }
     }
 
@@ -155,7 +198,7 @@ test "a new extension that one party lacks, and nothing requires, changes no opt
   var rng = random.new(seed)
   for _ in 0..batch_size {
     var world = random_world(edit rng)
-    before = options_of(world.outcome())
+    before = terms_of(world)
     older = world.options()
     world.choices.insert(rng.below(world.choices.size + 1), Choice.any_number("newer", ["extra"]))
     world.rules.push(:requires("extra", [one_of(edit rng, older)]))
@@ -165,7 +208,7 @@ test "a new extension that one party lacks, and nothing requires, changes no opt
       party.prefers.insert(0, "extra")
     }
 
-    expect options_of(world.outcome()) == before
+    expect terms_of(world) == before
   }
 }
 
@@ -185,9 +228,9 @@ test "new extensions that a party lacks matter just when an agreed option needs 
   for _ in 0..batch_size {
     older = if rng.chance(0.8) { random_world(edit rng) } else { tangled_world(edit rng) }
     newer = with_extensions(edit rng, older)
-    before = options_of(older.outcome())
-    after = options_of(newer.outcome())
-    if before is some(agreed) and depends_on_added(agreed, extensions, newer.rules) {
+    before = terms_of(older)
+    after = terms_of(newer)
+    if before is some(agreed) and depends_on_added(agreed.options, extensions, newer.rules) {
       expect after != before
       expect after == mending.best_agreement(newer)
     } else {
@@ -207,8 +250,8 @@ test "the new extensions often change an agreement, and often don't" {
   var rng = random.new(1), changed = 0, kept = 0
   for _ in 0..200 {
     older = random_world(edit rng)
-    before = options_of(older.outcome()) else continue
-    after = options_of(with_extensions(edit rng, older).outcome())
+    before = terms_of(older) else continue
+    after = terms_of(with_extensions(edit rng, older))
     if after == before { kept += 1 } else { changed += 1 }
   }
 
@@ -222,6 +265,24 @@ test "the random worlds have plenty of both outcomes" {
   }
 
   expect 60 <= agreed <= 140
+}
+
+test "the worlds with settings have plenty of clashes, missed targets and values as causes" {
+  var rng = random.new(1), clashes = 0, missed = 0, settled = 0
+  for _ in 0..500 {
+    world = random_world(edit rng, has_settings: true)
+    :agreed(agreement) = world.outcome() else {
+      clashes += 1
+      continue
+    }
+
+    missed += world.settings().count(name => agreement.why_not_target(name) is not none)
+    settled += agreement.left_out.count((_, reason) => {
+      reason is :ruled_out(clash) and clash.causes.any(cause => cause is :settled(_, _))
+    })
+  }
+
+  expect 100 <= clashes <= 350 and missed >= 100 and settled >= 20
 }
 
 // It can only be found by trying the options of three choices or more.

@@ -3,9 +3,19 @@
 import negotiate { Choice, Kind, Outcome, Party, Rule, Table, settle }
 import random { Rng }
 
-pub data World { choices: List<Choice>, rules: List<Rule>, parties: List<Party>, leader: Text }
+pub data World {
+  choices: List<Choice>,
+  rules: List<Rule>,
+  parties: List<Party>,
+  leader: Text,
+  values: List<Int> = [],  // Every number that it names, and those on either side.
+}
 
 pub fn World.options(self) -> List<Text> { @choices.flat_map(choice => choice.options) }
+
+pub fn World.settings(self) -> List<Text> {
+  @choices.filter(choice => choice.numbers is not none).map(choice => choice.name)
+}
 
 pub fn World.choice(self, name: Str) -> Choice {
   @choices.first_where(choice => choice.name == name) else panic("no choice is named {name}")
@@ -18,10 +28,18 @@ pub fn World.outcome(self) -> Outcome { settle(@table(), @parties, @leader) }
 // Each run of a test tries this many worlds.
 pub const batch_size = 10
 
-// It has at most nine options, so that the model can try every set of them.
-pub fn random_world(edit rng: Rng) -> World {
+// It has at most nine options, or five and some settings, so that the model can try everything.
+pub fn random_world(edit rng: Rng, has_settings: Bool = false) -> World {
+  if has_settings {
+    with_settings(edit rng, small_world(edit rng, 5))
+  } else {
+    small_world(edit rng, 9)
+  }
+}
+
+fn small_world(edit rng: Rng, most_options: Size) -> World {
   var choices = List<Choice>(), options = List<Text>()
-  while choices.size < 5 and options.size <= 6 {
+  while choices.size < 5 and options.size <= most_options - 3 {
     size = if rng.chance(0.02) { 0 } else { rng.between(1, 3) }
     names = List.filled_by(size, at => "o{options.size + at}")
     choices.push(Choice {
@@ -76,6 +94,71 @@ fn random_parties(edit rng: Rng, options: [Text], supporting: F64, insisting: F6
   }
 
   parties
+}
+
+const least = Int.min_value()
+const most = Int.max_value()
+
+// The same world with one or two settings, anywhere among its choices, and some rules about them.
+// The numbers are either close together, so that ties are common, or as far apart as they can be.
+pub fn with_settings(edit rng: Rng, take world: World) -> World {
+  numbers = if rng.chance(0.7) {
+    [0, 1, 2, 3, 4, 5, 6]
+  } else {
+    [least, least + 1, -1, 0, 1, most - 1, most]
+  }
+
+  world.values = Set.of(
+    numbers.flat_map(number => [-1, 0, 1].filter_map(step => number.checked_add(step)))
+  ).keys()
+
+  // The second has an option's name.
+  for setting in ["n0", "o0"][..rng.between(1, 2)] {
+    (lowest, highest) = wide_range(edit rng, numbers)
+    default = one_of(edit rng, numbers.filter(number => lowest <= number <= highest))
+    world.choices.insert(
+      rng.below(world.choices.size + 1),
+      Choice.setting(setting, lowest, highest, default),
+    )
+
+    for edit party in world.parties {
+      if rng.chance(0.8) {
+        party = party.with_target(setting, one_of(edit rng, numbers))
+      }
+
+      if rng.chance(0.05) { continue }
+      (low, high) = wide_range(edit rng, numbers)
+      party = if rng.chance(0.02) {
+        party.with_range(setting, high, low)
+      } else {
+        party.with_range(setting, low, high)
+      }
+    }
+
+    for _ in 0..rng.below(6) {
+      rule = number_rule(edit rng, setting, one_of(edit rng, numbers), world.options())
+      world.rules.insert(rng.below(world.rules.size + 1), rule)
+    }
+  }
+
+  world
+}
+
+// It spans eight draws, since narrow ranges would nearly always clash.
+fn wide_range(edit rng: Rng, numbers: [Int]) -> (Int, Int) {
+  drawn = List.filled_by(8, _ => one_of(edit rng, numbers)).sorted()
+  (drawn[0], drawn[7])
+}
+
+fn number_rule(edit rng: Rng, setting: Text, number: Int, options: [Text]) -> Rule {
+  any_of =
+    List.filled_by(one_of(edit rng, [0, 1, 1, 1, 1, 2, 2, 2]), _ => one_of(edit rng, options))
+  match rng.below(4) {
+    0 => :requires_at_least(one_of(edit rng, options), setting, number)
+    1 => :requires_at_most(one_of(edit rng, options), setting, number)
+    2 => :above_requires(setting, number, any_of)
+    else => :below_requires(setting, number, any_of)
+  }
 }
 
 pub const extensions: List<Text> = ["x0", "x1", "x2"]
