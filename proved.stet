@@ -23,7 +23,7 @@ pub proof fn any_order_is_the_same_parties(table: Table, a: [Party], b: [Party])
 }
 
 // If a newer table only adds extensions that some party lacks, a clash stays a clash. An agreement
-// keeps the same options exactly when none of them now needs one of those extensions.
+// keeps the same options and values exactly when none of them now needs one of those extensions.
 pub proof fn same_options_under_newer_table(
   older: Table,
   newer: Table,
@@ -36,7 +36,8 @@ pub proof fn same_options_under_newer_table(
     match before {
       :clash(_) => after is :clash(_)
       :agreed(was) => (after is :agreed(now)
-          and every option: Text { now.has(option) == was.has(option) })
+          and (every option: Text { now.has(option) == was.has(option) })
+          and every setting: Text { now.value(setting) == was.value(setting) })
         == not needs_an_extension(was.terms(), older, newer)
     }
   }

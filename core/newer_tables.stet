@@ -11,6 +11,7 @@ import ./tables { Choice, Rule, Table }
 
 // The newer table only adds options that some party lacks, optional choices to hold them, and rules
 // that name them. It may also add them to the older choices, and to the older rules' alternatives.
+// It has the same settings.
 pub fn only_adds_extensions(older: Table, newer: Table, parties: [Party]) -> Bool {
   keeps_choices(older, newer) and keeps_rules(older, newer) and newer.choices.all(choice => {
     choice.options.all(
@@ -19,14 +20,24 @@ pub fn only_adds_extensions(older: Table, newer: Table, parties: [Party]) -> Boo
   })
 }
 
-// A rule makes an agreed option require an added one, and offers no agreed option in its place.
+// A rule makes an agreed option or value require an added option, and offers no agreed option in
+// its place.
 pub spec fn needs_an_extension(agreed: Terms, older: Table, newer: Table) -> Bool {
   any rule in newer.rules {
-    rule is :requires(option, any_of)
-      and agreed.has(option)
-      and (any other in any_of { not older.declares(other) })
-      and every other in any_of { not agreed.has(other) }
+    match rule {
+      :requires(option, any_of) => agreed.has(option) and only_added_would_do(any_of, agreed, older)
+      :above_requires(setting, number, any_of) =>
+        agreed.value(setting) > number and only_added_would_do(any_of, agreed, older)
+      :below_requires(setting, number, any_of) =>
+        agreed.value(setting) < number and only_added_would_do(any_of, agreed, older)
+      :excludes(_, _) | :requires_at_least(_, _, _) | :requires_at_most(_, _, _) => false
+    }
   }
+}
+
+pub spec fn only_added_would_do(any_of: [Text], agreed: Terms, older: Table) -> Bool {
+  (any other in any_of { not older.declares(other) })
+    and every other in any_of { not agreed.has(other) }
 }
 
 fn keeps_choices(older: Table, newer: Table) -> Bool {
@@ -41,11 +52,14 @@ fn keeps_choices(older: Table, newer: Table) -> Bool {
 fn is_same_choice(older: Table, was: Choice, now: Choice) -> Bool {
   now.name == was.name
     and now.kind == was.kind
+    and now.numbers == was.numbers
     and now.options.filter(option => older.declares(option)) == was.options
 }
 
 fn is_added_choice(older: Table, choice: Choice) -> Bool {
-  choice.kind is not :exactly_one and choice.options.all(option => not older.declares(option))
+  choice.kind is not :exactly_one
+    and choice.numbers is none
+    and choice.options.all(option => not older.declares(option))
 }
 
 // Any two choices that are in both lists are in the same order in each.

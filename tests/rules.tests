@@ -212,25 +212,35 @@ test "a new extension that one party lacks, and nothing requires, changes no opt
   }
 }
 
-// Whether a rule makes one of the agreed options require one of the added ones, and gives it no
-// agreed option as an alternative.
-fn depends_on_added(agreed: [Text], added: [Text], rules: [Rule]) -> Bool {
+// Whether a rule makes one of the agreed options or values require one of the added options, and
+// gives it no agreed option as an alternative.
+fn depends_on_added(agreed: Terms, added: [Text], rules: [Rule]) -> Bool {
   rules.any(rule => {
-    rule is :requires(option, any_of)
-      and agreed.has(option)
-      and any_of.any(other => added.has(other))
-      and not any_of.any(other => agreed.has(other))
+    required: List<Text> = match rule {
+      :requires(option, any_of) if agreed.options.has(option) => any_of
+      :above_requires(setting, number, any_of) if agreed.values[setting] > number => any_of
+      :below_requires(setting, number, any_of) if agreed.values[setting] < number => any_of
+      else => []
+    }
+
+    required.any(other => added.has(other)) and not required.any(other => agreed.options.has(other))
   })
 }
 
-test "new extensions that a party lacks matter just when an agreed option needs one" (seed: u64) {
+test "new extensions that a party lacks matter just when what's agreed needs one" (seed: u64) {
   var rng = random.new(seed)
-  for _ in 0..batch_size {
-    older = if rng.chance(0.8) { random_world(edit rng) } else { tangled_world(edit rng) }
+  for at in 0..2 * batch_size {
+    has_settings = at >= batch_size
+    older = if has_settings or rng.chance(0.8) {
+      random_world(edit rng, has_settings)
+    } else {
+      tangled_world(edit rng)
+    }
+
     newer = with_extensions(edit rng, older)
     before = terms_of(older)
     after = terms_of(newer)
-    if before is some(agreed) and depends_on_added(agreed.options, extensions, newer.rules) {
+    if before is some(agreed) and depends_on_added(agreed, extensions, newer.rules) {
       expect after != before
       expect after == mending.best_agreement(newer)
     } else {
@@ -241,9 +251,11 @@ test "new extensions that a party lacks matter just when an agreed option needs 
 
 test "the law about newer tables covers all of those" (seed: u64) {
   var rng = random.new(seed)
-  older = random_world(edit rng)
-  newer = with_extensions(edit rng, older)
-  expect only_adds_extensions(older.table(), newer.table(), newer.parties)
+  for has_settings in [false, true] {
+    older = random_world(edit rng, has_settings)
+    newer = with_extensions(edit rng, older)
+    expect only_adds_extensions(older.table(), newer.table(), newer.parties)
+  }
 }
 
 test "the new extensions often change an agreement, and often don't" {

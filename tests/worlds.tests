@@ -175,7 +175,8 @@ pub fn with_extensions(edit rng: Rng, older: World) -> World {
   })
 
   for extension in extensions {
-    edit choice = world.choices[rng.below(world.choices.size)]
+    name = one_of(edit rng, world.choices.filter(choice => choice.numbers is none)).name
+    edit choice = world.choices.first_where(each => each.name == name) else panic("it's there")
     choice.options.insert(rng.below(choice.options.size + 1), extension)
 
     unaware = rng.below(world.parties.size)
@@ -187,16 +188,35 @@ pub fn with_extensions(edit rng: Rng, older: World) -> World {
 
     // An older rule may gain it as one more alternative.
     for edit rule in world.rules {
-      if edit rule is :requires(_, any_of) and rng.chance(0.2) { any_of.push(extension) }
+      if edit rule is :requires(_, any_of)
+            | :above_requires(_, _, any_of)
+            | :below_requires(_, _, any_of)
+          and rng.chance(0.2) {
+        any_of.push(extension)
+      }
     }
 
     for _ in 0..rng.below(3) {
       rule = rule_about(edit rng, extension, world.options())
       world.rules.insert(rng.below(world.rules.size + 1), rule)
     }
+
+    for setting in world.settings() {
+      number = world.choice(setting).numbers?.default else panic("it's a setting")
+      rule = number_rule(edit rng, setting, number, [extension, one_of(edit rng, world.options())])
+      if rng.chance(0.5) and names(rule, extension) { world.rules.push(rule) }
+    }
   }
 
   world
+}
+
+fn names(rule: Rule, option: Text) -> Bool {
+  match rule {
+    :requires_at_least(named, _, _) | :requires_at_most(named, _, _) => named == option
+    :above_requires(_, _, any_of) | :below_requires(_, _, any_of) => any_of.has(option)
+    else => panic("the rule is about a setting")
+  }
 }
 
 // The extension may be in any of a rule's places.

@@ -12,7 +12,8 @@ pub proof fn best_stays(
 ) {
   require only_adds_extensions(older, newer, parties)
   require is_best(was, older, parties, leader), is_best(now, newer, parties, leader)
-  claim (every option: Text { was.has(option) == now.has(option) })
+  claim ((every option: Text { was.has(option) == now.has(option) })
+      and every setting, _ in older.settings { was.value(setting) == now.value(setting) })
     == not needs_an_extension(was, older, newer)
 
   same_workable_terms(older, newer, parties)
@@ -29,6 +30,10 @@ pub proof fn best_stays(
 
     prove every option: Text { was.has(option) == now.has(option) } by {
       no_ties(was, now, newer, leader, :option(option))
+    }
+
+    prove every setting, _ in older.settings { was.value(setting) == now.value(setting) } by {
+      no_ties(was, now, newer, leader, :setting(setting))
     }
   }
 }
