@@ -264,11 +264,12 @@ fn ranking(table: Table, prefers: [Text], scales: Map<Text, Scale>) -> List<Ques
     // The earlier choices' questions are all there, once each and in their turn.
     invariant is_ranking(ranked, table.choices[..at], prefers, scales)
 
-    questions = if scales.get(choice.name) is some(scale) {
-      scale.steps.map(step => Question.comparison(step))
+    var questions = List<Question>()
+    if scales.get(choice.name) is some(scale) {
+      questions = scale.steps.map(step => Question.comparison(step))
     } else {
       options = choice.options.sorted_by(option => preferred.position(option) else preferred.size)
-      options.map(option => Question.option(option))
+      for option in take options { questions.push(:option(option)) }
     }
 
     proof one_more_choice(table, prefers, scales, at, ranked, questions)

@@ -188,9 +188,13 @@ fn Problem.add_choice(edit self, choice: Choice, table: ProofOnly<Table>) {
   if choice.numbers is some(numbers) {
     @add(:lowest(choice.name, numbers.lowest), @forbid(below(choice.name, numbers.lowest)))
     @add(:highest(choice.name, numbers.highest), @forbid(above(choice.name, numbers.highest)))
-  } else {
-    if choice.kind is :exactly_one { @add(:needs_one(choice.name), @needs_one(choice)) }
-    if choice.kind is not :any_number { @add(:only_one(choice.name), @only_one(choice)) }
+  } else if choice.kind is not :any_number {
+    ranks = @ranks(choice.options)
+    if choice.kind is :exactly_one {
+      @add(:needs_one(choice.name), @needs_one(ranks, proof_only(choice)))
+    }
+
+    @add(:only_one(choice.name), @only_one(ranks, proof_only(choice)))
   }
 }
 
@@ -219,8 +223,8 @@ fn Problem.forbid(self, comparison: Comparison, along_with: [Literal] = []) -> C
   not_all([is_out(@rank_of(opposite))] + along_with)
 }
 
-fn Problem.needs_one(self, choice: Choice) -> Constraint {
-  proved require every option in choice.options { @has(option) }
+fn Problem.needs_one(self, options: [Size], choice: ProofOnly<Choice>) -> Constraint {
+  proved require @are_ranks_of(options, choice.options)
   claim never panics
   claim result.is_within(@questions.size)
   claim every terms: Terms {
@@ -231,11 +235,11 @@ fn Problem.needs_one(self, choice: Choice) -> Constraint {
     }
   }
 
-  not_all(@ranks(choice.options).map(is_out))
+  not_all(options.map(is_out))
 }
 
-fn Problem.only_one(self, choice: Choice) -> Constraint {
-  proved require every option in choice.options { @has(option) }
+fn Problem.only_one(self, options: [Size], choice: ProofOnly<Choice>) -> Constraint {
+  proved require @are_ranks_of(options, choice.options)
   claim never panics
   claim result.is_within(@questions.size)
   claim every terms: Terms {
@@ -246,7 +250,7 @@ fn Problem.only_one(self, choice: Choice) -> Constraint {
     }
   }
 
-  at_most_one(@ranks(choice.options))
+  at_most_one(options)
 }
 
 fn Problem.must_obey(self, rule: Rule) -> Constraint {
@@ -283,10 +287,7 @@ fn Problem.rank_of(self, comparison: Comparison) -> Size {
 }
 
 fn Problem.ranks(self, options: [Text]) -> List<Size> {
-  claim result.size == options.size
-  claim every at, rank in result {
-    rank < @questions.size and @questions.key_at(rank) == :option(options[at])
-  }
+  claim @are_ranks_of(result, options)
 
   options.map(option => @rank(option))
 }
@@ -507,15 +508,24 @@ fn Problem.clash(
   claim are_just_enough(result.causes, table, wish)
 
   given = blame.constraints.filter(at => at < @causes.size)
-  causes = given.map(at => @causes[at]) + blame.picks.map(rank => @cause_of(rank, values))
-  constraints =
-    given.map(at => @constraints[at]) + blame.picks.map(rank => @must_keep(rank, values))
+  var constraints = given.map(at => @constraints[at])
+  for pick in blame.picks { constraints.push(@must_keep(pick, values)) }
 
   // These orderings take the place of the search's own, which are no one's fault.
-  fixed = wanted + orderings(@questions, @compared_in(constraints) + @compared_in(wanted))
+  var fixed = orderings(@questions, @compared_in(constraints) + @compared_in(wanted))
+  fixed.extend(wanted)
 
   kept = minimal.needed(constraints, fixed)
-  clash = Clash { causes: kept.map(at => causes[at]) }
+  clash = Clash {
+    causes: kept.map(at => {
+      if at < given.size {
+        @causes[given[at]]
+      } else {
+        @cause_of(blame.picks[at - given.size], values)
+      }
+    }),
+  }
+
   proof needed_causes_are_just_enough(
     @questions, table, constraints, fixed, kept, clash.causes, wish,
   )

@@ -24,6 +24,12 @@ spec fn answers(terms: Terms, tally: Tally, ranks: SpecSet<Int>) -> Bool {
 
 spec fn Problem.has(self, option: Text) -> Bool { @questions.has(:option(option)) }
 
+spec fn Problem.are_ranks_of(self, ranks: [Size], options: [Text]) -> Bool {
+  ranks.size == options.size and every at, rank in ranks {
+    rank < @questions.size and @questions.key_at(rank) == :option(options[at])
+  }
+}
+
 spec fn Problem.can_tell(self, comparison: Comparison) -> Bool {
   @questions.has(:comparison(comparison))
     or if comparison.opposite() is some(opposite) { @questions.has(:comparison(opposite)) }
