@@ -16,6 +16,10 @@ fn main() {
   chain_of_alternatives(600)
   late_dead_end(1_000)
   too_few_channels(7)
+  many_settings(10_000)
+  many_thresholds(2_000)
+  many_gaps(300)
+  linked_settings(1_000)
   random_tables("30 components with version ranges", 200, components)
   random_tables("600 layers of requirements", 8, broken_layers)
 }
@@ -117,6 +121,78 @@ fn too_few_channels(radios: Size) {
   table = Table(choices, rules)
   outcome = timed("{radios} radios on {channels} channels", table, [party(table)])
   check(clashed(outcome).rules() == rules)
+}
+
+const least = Int.min_value()
+const most = Int.max_value()
+
+fn wide_setting(name: Text) -> Choice { Choice.setting(name, least, most, default: 0) }
+
+// A party that supports the whole table, accepts any value, and has one target for all settings.
+fn open_party(table: Table, target: Int) -> Party {
+  var open = party(table)
+  for setting, _ in table.settings {
+    open = open.with_range(setting, least, most).with_target(setting, target)
+  }
+
+  open
+}
+
+fn many_settings(count: Size) {
+  table = Table(names("n", count).map(wide_setting))
+  parties = [open_party(table, most), Party("p1", [])]
+  agreement = agreed(timed("{count} settings that miss their targets", table, parties))
+  check(
+    table.settings.all(
+      (name, _) => agreement.value(name) == 0 and agreement.why_not_target(name) is not none
+    )
+  )
+}
+
+// Each extension needs a larger frame than the last, and one party's bound stops half of them.
+fn many_thresholds(count: Size) {
+  rules = List.filled_by(count, at => Rule.requires_at_least("x{at}", "frame", at << 40))
+  table = Table([wide_setting("frame"), Choice.any_number("extensions", names("x", count))], rules)
+  bound = ((count / 2) << 40) - 1
+  capped = Party("p1", names("x", count)).with_range("frame", 0, bound)
+  agreement =
+    agreed(timed("{count} thresholds on one setting", table, [open_party(table, most), capped]))
+  check(agreement.value("frame") == bound and agreement.options() == names("x", count / 2))
+}
+
+// Each mode fits one narrow band, and all but the furthest from the target need what's lacking.
+fn many_gaps(count: Size) {
+  var rules = List<Rule>()
+  for at, mode in names("m", count) {
+    center = if at % 2 == 0 { at << 40 } else { -(at << 40) }
+    rules.extend([
+      :requires_at_least(mode, "n", center - 1),
+      :requires_at_most(mode, "n", center + 1),
+    ])
+    if at < count - 1 { rules.push(:requires(mode, [])) }
+  }
+
+  table = Table([wide_setting("n"), Choice.exactly_one("mode", names("m", count))], rules)
+  agreement = agreed(timed("a value behind {count} gaps", table, [open_party(table, 0)]))
+  check(agreement.value("n") == 1 - ((count - 1) << 40))
+  check(agreement.why_not_target("n") is some(clash) and clash.causes.size == count + 1)
+}
+
+// A positive value needs an option, which needs the next setting to be positive. The last can't be.
+fn linked_settings(count: Size) {
+  var choices = names("n", count).map(wide_setting), rules = List<Rule>()
+  choices.push(Choice.any_number("links", names("x", count - 1)))
+  for at in 0..count - 1 {
+    rules.extend([
+      :above_requires("n{at}", 0, ["x{at}"]),
+      :requires_at_least("x{at}", "n{at + 1}", 1),
+    ])
+  }
+
+  rules.push(:above_requires("n{count - 1}", 0, []))
+  table = Table(choices, rules)
+  agreement = agreed(timed("a broken chain of {count} settings", table, [open_party(table, most)]))
+  check(agreement.why_not_target("n0") is some(clash) and clash.rules() == rules)
 }
 
 // None of these tables is a puzzle, and all their options are optional.
