@@ -14,8 +14,6 @@ import ./core/parties as lists
 import ./core/problems
 import ./core/tables
 
-pub type Terms = meaning.Terms
-
 pub type Table = tables.Table
 pub type Choice = tables.Choice
 pub type Kind = tables.Kind
@@ -32,6 +30,8 @@ pub type Agreement = outcomes.Agreement
 pub type Reason = outcomes.Reason
 pub type Clash = outcomes.Clash
 pub type Cause = outcomes.Cause
+
+pub type Terms = meaning.Terms  // Only claims use this.
 
 // Settles the table's choices in the order that they're declared, under the preferences of the
 // party named `leader`. An option is passed over only if no agreement could hold it along with

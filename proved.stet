@@ -1,7 +1,7 @@
 // Laws that compare two calls of settle. This file is only here for its proofs.
 
 import ./core/newer_tables {
-  best_stays, needs_an_extension, only_adds_extensions, same_workable_terms,
+  best_stays, needs_an_extension, only_adds_extensions, same_settings, same_workable_terms,
 }
 import ./core/parties { are_same_parties, same_tally }
 import ./negotiate { Party, Table, settle }
@@ -47,5 +47,11 @@ pub proof fn same_options_under_newer_table(
       and settle(newer, parties, leader) returns :agreed(now)
       and parties.first_where(party => party.name == leader) is some(leading) {
     best_stays(older, newer, parties, leading, was.terms(), now.terms())
+    same_settings(older, newer)
+    prove every setting: Text {
+      if was.terms().value(setting) == now.terms().value(setting) {
+        was.value(setting) == now.value(setting)
+      }
+    }
   }
 }

@@ -4,7 +4,8 @@
 part proofs/newer_tables
 
 import ./meaning {
-  Subject, Terms, comes_before, does_better, is_best, is_no_worse, is_workable, obeys, settles,
+  Subject, Terms, accepts, comes_before, does_better, is_best, is_no_worse, is_workable, obeys,
+  settles,
 }
 import ./parties { Party }
 import ./tables { Choice, Rule, Table }

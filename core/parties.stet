@@ -4,8 +4,8 @@ part proofs/parties
 
 import ./comparisons { Comparison, Range, above, are_enough_for, are_steps, below, steps }
 import ./meaning {
-  are_insisting, are_lacking, comes_before, is_lower_bound, is_nearer, is_preferred, is_upper_bound,
-  ranks_higher, target_of,
+  accepted, are_insisting, are_lacking, comes_before, is_lower_bound, is_nearer, is_preferred,
+  is_upper_bound, ranks_higher, target_of,
 }
 import ./questions { Question }
 import ./tables { Choice, Numbers, Table, is_listed }
@@ -305,14 +305,42 @@ fn scales_of(table: Table, parties: [Party], leader: Party) -> Map<Text, Scale> 
     scale.is_true_of(setting, table, parties) and scale.target == target_of(table, leader, setting)
   }
 
-  names = parties.map(party => party.name)
   ruled = table.rules.filter_map(rule => rule.comparison()).group_by(each => copy each.setting)
+  prove are_grouped(ruled, table)
+  prove every setting, numbers in table.settings {
+    if scale_of(setting, numbers, ruled, parties, leader) returns scale {
+      scale.has_steps_for(setting, table) and scale.is_true_of(setting, table, parties)
+    }
+  } by {
+    scale_is_right(table, setting, numbers, ruled, parties, leader)
+  }
+
   Map.of_pairs(table.settings.map((setting, numbers) => {
-    target = leader.targets.get(setting) else numbers.default
-    limits = [below(setting, numbers.lowest), above(setting, numbers.highest)]
-      + (ruled.get(setting) else [])
-    (copy setting, Scale(setting, target, limits, names, ranges(parties, setting, numbers)))
+    (copy setting, scale_of(setting, numbers, ruled, parties, leader))
   }))
+}
+
+// `ruled` has the comparisons that the rules make, for each setting that they name.
+fn scale_of(
+  setting: Str,
+  numbers: Numbers,
+  ruled: Map<Text, List<Comparison>>,
+  parties: [Party],
+  leader: Party,
+) -> Scale {
+  require not parties.is_empty()
+  claim never panics
+
+  target = leader.targets.get(setting) else numbers.default
+  limits =
+    [below(setting, numbers.lowest), above(setting, numbers.highest)] + (ruled.get(setting) else [])
+  Scale(
+    setting,
+    target,
+    limits,
+    parties.map(party => party.name),
+    ranges(parties, setting, numbers),
+  )
 }
 
 // What each party accepts.
@@ -330,6 +358,17 @@ fn Scale.new(
   names: [Text],
   ranges: [Range],
 ) -> Scale {
+  require names.size == ranges.size and ranges.size > 0
+  claim never panics
+  claim result.target == target and result.is_tightest(names, ranges)
+  claim if limits.all(limit => limit.setting == setting) {
+    are_steps(result.steps, setting, target)
+  }
+
+  claim every limit in limits { are_enough_for(result.steps, limit) }
+  claim are_enough_for(result.steps, below(setting, result.lower.number))
+  claim are_enough_for(result.steps, above(setting, result.upper.number))
+
   lows = ranges.map(range => range.lowest)
   highs = ranges.map(range => range.highest)
   lower = Bound(lows.max() else panic("the leader is a party"), names, lows)
@@ -339,9 +378,23 @@ fn Scale.new(
 }
 
 fn Bound.new(number: Int, names: [Text], ends: [Int]) -> Bound {
+  require names.size == ends.size
+  claim result.number == number and if ends.has(number) { result.parties.size > 0 }
+  claim every name: Text {
+    result.parties.has(name) == any at, end in ends { end == number and names[at] == name }
+  }
+
   var parties = List<Text>()
   for at, end in ends {
+    invariant every name: Text {
+      parties.has(name) == any done in 0..at { ends[done] == number and names[done] == name }
+    }
+
     if end == number { parties.push(names[at]) }
+  }
+
+  prove every at, end in ends {
+    if end == number { parties.has(names[at]) }
   }
 
   Bound { number, parties }

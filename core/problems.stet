@@ -7,14 +7,16 @@ import ./constraints {
   Constraint, Literal, at_most_one, is_in, is_out, meets, meets_all, meets_those, none_of, not_all,
 }
 import ./meaning {
-  Subject, Terms, Wish, accounts_for, answers_each_choice, answers_each_setting, does_better,
-  is_nearer, are_just_enough, are_rivals, can_agree, can_honor, comes_before, count_from, grants,
-  honors, is_best, is_fact, is_no_worse, is_true_clash, is_true_reason, is_true_value_reason,
-  are_true_by_then, is_workable, obeys,
+  Subject, Terms, Wish, accepts, accounts_for, answers_each_choice, answers_each_setting,
+  does_better, is_nearer, are_just_enough, are_rivals, can_agree, can_honor, comes_before,
+  count_from, grants, honors, is_best, is_fact, is_no_worse, is_true_clash, is_true_reason,
+  was_settled, target_of, is_true_value_reason, are_true_by_then, is_workable, obeys,
 }
 import ./minimal
 import ./outcomes { Agreement, Cause, Clash, Outcome, Reason, Settled }
-import ./parties as lists { Party, PartyError, Scale, Standing, Tally, Unknown }
+import ./parties as lists {
+  Party, PartyError, Scale, Standing, Tally, Unknown, are_in_turn, are_steps_in_order,
+}
 import ./questions {
   Question, correspond, correspond_on, is_truism, orderings, options_of, question_at, ranks_of,
   says_yes,
@@ -69,10 +71,11 @@ fn decide(table: Table, tally: Tally) -> Outcome {
   match solve(problem.questions.size, problem.constraints) {
     :found(search) => {
       values = problem.values(tally, search, proof_only(table))
+      spec searched = problem
       problem.ask_about(values, tally, proof_only(table))
       agreement = problem.agreement(table, tally, search, values)
-      proof solutions_are_workable(problem, table, tally, agreement.terms(), search.options())
-      proof best_ranks_are_best(problem, table, tally, agreement.terms(), search.options())
+      proof solutions_are_workable(searched, table, tally, agreement.terms(), search.options())
+      proof best_ranks_are_best(searched, table, tally, agreement.terms(), search.options())
       :agreed(agreement)
     }
     :impossible(blamed) => :clash(
@@ -320,9 +323,20 @@ fn Problem.values(self, tally: Tally, search: Search, table: ProofOnly<Table>) -
 
   var values = Map.of_pairs(tally.scales.map((setting, scale) => (copy setting, scale.target)))
   for rank, standing in reverse tally.ranked {
+    invariant every setting: Text { values.has(setting) == tally.scales.has(setting) }
+    invariant are_first_missed(values, tally, search.options(), rank)
+
     if standing.question is :comparison(step) and not search.has(rank) {
       values[step.setting] = step.number
     }
+  }
+
+  prove every terms: Terms {
+    if correspond(@questions, terms, search.options()) {
+      are_read_from(values, tally, search.options())
+    }
+  } by {
+    first_missed_will_do(values, table, tally, terms, search.options())
   }
 
   values
@@ -337,13 +351,23 @@ fn Problem.ask_about(edit self, values: Map<Text, Int>, tally: Tally, table: Pro
   claim @constraints == old @constraints
 
   for setting, scale in tally.scales {
+    invariant extends(old @questions, @questions)
+    invariant every done, each in tally.scales {
+      _rest.has(done) or @can_explain_value(done, values[done], each.target)
+    }
+
     value = values[setting]
     @ask_about_range(setting, Range { lowest: value, highest: value })
     if value != scale.target { @ask_about_range(setting, nearer_than(value, scale.target)) }
   }
+
+  proof more_questions_change_nothing(old self, self, table, tally)
 }
 
 fn Problem.ask_about_range(edit self, setting: Str, range: Range) {
+  claim never panics
+  claim extends(old @questions, @questions) and @can_place(setting, range)
+
   @questions.add(:comparison(below(setting, range.lowest)))
   @questions.add(:comparison(above(setting, range.highest)))
 }
@@ -379,12 +403,14 @@ fn Problem.agreement(
   claim answers_each_choice(result, table) and answers_each_setting(result, table)
   claim are_explained(result.left_out, result.terms(), table, tally)
   claim are_values_explained(result.settings, result.terms(), table, tally)
+  claim are_at_steps(result.terms(), tally)
 
   spec agreed = Terms {
     options: options_of(@questions, search.options()),
     values: SpecMap.of(values),
   }
 
+  prove @is_read_as(agreed, values, table, tally, search)
   var choice_of = Map<Text, Text>(), left_out = Map<Text, Reason>(), settings = Map<Text, Settled>()
   for at, choice in table.choices {
     invariant names_their_choices(choice_of, table)
@@ -394,8 +420,15 @@ fn Problem.agreement(
       (choice_of.has(option) or left_out.has(option)) == is_listed(table.choices[..at], option)
     }
 
+    invariant are_values_explained(settings, agreed, table, tally)
+    invariant every setting, settled in settings { values.get(setting) == settled.value }
+    invariant every done in table.choices[..at] {
+      if values.has(done.name) { settings.has(done.name) }
+    }
+
     if values.get(choice.name) is some(value) {
-      reason = @value_reason(choice.name, values, tally, search, proof_only(table))
+      reason =
+        @value_reason(choice.name, values, tally, search, proof_only(agreed), proof_only(table))
       settings[choice.name] = Settled { value, reason, options_before: choice_of.size }
     }
 
@@ -420,14 +453,31 @@ fn Problem.agreement(
         choice_of[option] = choice.name
         if choice.kind is not :any_number { winner = option }
       } else {
-        left_out[option] =
-          @reason(rank, proof_only(option), winner, values, tally, search, proof_only(table))
+        left_out[option] = @reason(
+          rank,
+          proof_only(option),
+          winner,
+          values,
+          tally,
+          search,
+          proof_only(agreed),
+          proof_only(table),
+        )
       }
     }
   }
 
   agreement = Agreement(choice_of, left_out, settings)
   prove every option: Text { agreement.terms().has(option) == agreed.has(option) }
+  prove every setting: Text { agreement.terms().value(setting) == agreed.value(setting) }
+  proof same_terms_explain(
+    agreed,
+    agreement.terms(),
+    agreement.left_out,
+    agreement.settings,
+    table,
+    tally,
+  )
   agreement
 }
 
@@ -440,9 +490,10 @@ fn Problem.reason(
   values: Map<Text, Int>,
   tally: Tally,
   search: Search,
+  agreed: ProofOnly<Terms>,
   table: ProofOnly<Table>,
 ) -> Reason {
-  proved require @stands_for(table, tally) and search.has_solved(@questions.size, @constraints)
+  proved require @is_read_as(agreed, values, table, tally, search)
   proved require search.leaves_out(rank) and question_at(@questions, rank) == :option(option)
   proved require if winner is some(by) {
     are_rivals(table, by, option) and any earlier in 0..rank {
@@ -451,19 +502,18 @@ fn Problem.reason(
   }
 
   claim never panics
-  claim explains(
-    result,
-    option,
-    Terms { options: options_of(@questions, search.options()), values: SpecMap<Text, Int>() },
-    table,
-    tally,
-  )
+  claim explains(result, option, agreed, table, tally)
 
   lacking = tally.ranked[rank].lacking
   if not lacking.is_empty() { return :unsupported(lacking) }
   if winner is some(by) { return :outranked(by) }
+
   spec wish = Wish.option(option)
-  :ruled_out(@clash(search.why_not(rank), [must_have(rank)], values, proof_only(wish), table))
+  blame = search.why_not(rank)
+  proof picks_stand_for_themselves(self, blame.picks, agreed, values, table, tally, search)
+  clash = @clash(blame, [must_have(rank)], values, proof_only(wish), table)
+  proof blamed_are_true(self, clash.causes, blame, rank, agreed, values, table, tally, search)
+  :ruled_out(clash)
 }
 
 // Why a setting's value isn't its target, if it isn't.
@@ -473,22 +523,39 @@ fn Problem.value_reason(
   values: Map<Text, Int>,
   tally: Tally,
   search: Search,
+  agreed: ProofOnly<Terms>,
   table: ProofOnly<Table>,
 ) -> Clash? {
+  proved require @is_read_as(agreed, values, table, tally, search) and values.has(setting)
+  claim never panics
+  claim explains_value(result, setting, agreed, table, tally)
+
   value = values[setting]
   target = tally.scales[setting].target
   if value == target { return none }
 
   missed = if value > target { below(setting, value) } else { above(setting, value) }
-  var blame = search.why_not(@rank_of(missed))
+  prove tally.asks(:comparison(missed))
+  rank = @rank_of(missed)
+  prove rank < tally.ranked.size and search.leaves_out(rank)
+  var blame = search.why_not(rank)
+  spec all_picks = blame.picks
 
   // Every number that ranks higher meets the setting's earlier steps, so those aren't causes.
-  blame.picks.retain(
-    pick => not (@questions.key_at(pick) is :comparison(step) and step.setting == setting)
-  )
+  blame.picks.retain(pick => not @is_about(pick, setting))
 
+  spec wish = Wish.nearer(setting, value, target)
+  proof picks_stand_for_themselves(self, blame.picks, agreed, values, table, tally, search)
+  proof nearer_meets_earlier_steps(self, missed, rank, target, table, tally)
+  prove every pick in all_picks { blame.picks.has(pick) or @is_about(pick, setting) }
   wanted = @must_be_in(setting, nearer_than(value, target))
-  @clash(blame, [wanted], values, proof_only(Wish.nearer(setting, value, target)), table)
+  clash = @clash(blame, [wanted], values, proof_only(wish), table)
+  proof blamed_are_true(self, clash.causes, blame, rank, agreed, values, table, tally, search)
+  clash
+}
+
+fn Problem.is_about(self, rank: Size, setting: Str) -> Bool {
+  @questions.key_at(rank) is :comparison(step) and step.setting == setting
 }
 
 // Words what's to blame, less whatever the clash would stand without. `wanted` is what the clash
@@ -501,7 +568,8 @@ fn Problem.clash(
   wish: ProofOnly<Wish>,
   table: ProofOnly<Table>,
 ) -> Clash {
-  proved require @is_faithful(table) and @rules_out(blame, values, wish, table)
+  proved require @is_faithful(table) and every pick in blame.picks { @can_keep(pick, values) }
+  proved require @rules_out(blame, values, wish, table)
   proved require express_wish(wanted, wish, @questions)
   claim never panics
   claim every cause in result.causes { @is_cause_in(cause, blame, values) }
@@ -509,11 +577,43 @@ fn Problem.clash(
 
   given = blame.constraints.filter(at => at < @causes.size)
   var constraints = given.map(at => @constraints[at])
-  for pick in blame.picks { constraints.push(@must_keep(pick, values)) }
+  spec causes = given.map(at => @causes[at])
+    + blame.picks.map(pick => cause_for(question_at(@questions, pick), values))
+  for done, pick in blame.picks {
+    invariant constraints.size == given.size + done
+    invariant every at, constraint in constraints {
+      expresses(constraint, causes[at], @questions, table)
+    }
+
+    constraints.push(@must_keep(pick, values, table))
+  }
+
+  prove every terms: Terms {
+    not (grants(terms, wish) and causes.all(cause => honors(terms, cause, table)))
+  } by {
+    ranks = ranks_of(@questions, terms)
+    prove every place, at in given {
+      honors(terms, causes[place], table) and meets(ranks, @constraints[at])
+    }
+
+    prove every place, pick in blame.picks { honors(terms, causes[given.size + place], table) }
+    prove meets_those(ranks, @constraints, blame.constraints)
+    prove blame.picks.all(
+      pick => honors(terms, cause_for(question_at(@questions, pick), values), table)
+    )
+  }
 
   // These orderings take the place of the search's own, which are no one's fault.
-  var fixed = orderings(@questions, @compared_in(constraints) + @compared_in(wanted))
+  compared = @compared_in(constraints) + @compared_in(wanted)
+  var fixed = orderings(@questions, compared)
+  spec ordered = fixed
   fixed.extend(wanted)
+  proof ranks_are_as_good_as_terms(
+    self, constraints, causes, ordered, wanted, compared, wish, table,
+  )
+  prove every ranks: SpecSet<Int> {
+    not (meets_all(ranks, constraints) and meets_all(ranks, fixed))
+  }
 
   kept = minimal.needed(constraints, fixed)
   clash = Clash {
@@ -526,9 +626,7 @@ fn Problem.clash(
     }),
   }
 
-  proof needed_causes_are_just_enough(
-    @questions, table, constraints, fixed, kept, clash.causes, wish,
-  )
+  proof needed_causes_are_just_enough(constraints, fixed, causes, kept, clash.causes, wish, table)
   clash
 }
 
@@ -552,6 +650,10 @@ fn Problem.compared_in(self, constraints: [Constraint]) -> List<Size> {
 // The search picks a setting's steps one at a time, but to a reader it was the value that was
 // settled.
 fn Problem.cause_of(self, pick: Size, values: Map<Text, Int>) -> Cause {
+  proved require @can_keep(pick, values)
+  claim never panics
+  claim result == cause_for(question_at(@questions, pick), values)
+
   match @questions.key_at(pick) {
     :option(option) => :picked(option)
     :comparison(step) => :settled(step.setting, values[step.setting])
@@ -559,7 +661,16 @@ fn Problem.cause_of(self, pick: Size, values: Map<Text, Int>) -> Cause {
 }
 
 // The constraint for that cause.
-fn Problem.must_keep(self, pick: Size, values: Map<Text, Int>) -> Constraint {
+fn Problem.must_keep(
+  self,
+  pick: Size,
+  values: Map<Text, Int>,
+  table: ProofOnly<Table>,
+) -> Constraint {
+  proved require @can_keep(pick, values)
+  claim never panics
+  claim expresses(result, @cause_of(pick, values), @questions, table)
+
   :comparison(step) = @questions.key_at(pick) else return must_have(pick)
   value = values[step.setting]
   @must_be_in(step.setting, Range { lowest: value, highest: value })

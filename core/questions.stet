@@ -79,8 +79,22 @@ internal fn orderings(questions: Set<Question>, compared: [Size]) -> List<Constr
     .filter_map(rank => mark_of(questions.key_at(rank), rank))
     .sorted_by(mark => (mark.setting[..], mark.edge))
 
+  prove every mark in marks { mark.is_from(questions) }
+  prove every rank in compared {
+    questions.key_at(rank) is :option(_) or any mark in marks { mark.reached.option == rank }
+  }
+
+  prove are_sorted(marks)
+
   var constraints = List<Constraint>()
   for at, mark in marks {
+    invariant every constraint in constraints { is_truism(constraint, questions) }
+    invariant every ranks: SpecSet<Int> {
+      if meets_all(ranks, constraints) {
+        every done in 0..at { is_in_line(marks, done, ranks) }
+      }
+    }
+
     if mark.edge <= Int.min_value() { constraints.push(not_all([mark.reached.opposite()])) }
     if mark.edge > Int.max_value() { constraints.push(not_all([mark.reached])) }
     if at == 0 or marks[at - 1].setting != mark.setting { continue }
@@ -90,6 +104,14 @@ internal fn orderings(questions: Set<Question>, compared: [Size]) -> List<Constr
     if lower.edge == mark.edge {
       constraints.push(not_all([lower.reached, mark.reached.opposite()]))
     }
+  }
+
+  prove every ranks: SpecSet<Int> {
+    if meets_all(ranks, constraints) {
+      any terms: Terms { correspond_on(questions, compared, terms, ranks) }
+    }
+  } by {
+    some_terms_fit(questions, compared, marks, ranks)
   }
 
   constraints

@@ -17,7 +17,9 @@ spec fn Problem.rules_out(
         not (correspond(@questions, terms, ranks)
           and grants(terms, wish)
           and meets_those(ranks, @constraints, blame.constraints)
-          and blame.picks.all(pick => honors(terms, @cause_of(pick, values), table)))
+          and blame.picks.all(
+            pick => honors(terms, cause_for(question_at(@questions, pick), values), table)
+          ))
       }
     }
 }
@@ -27,27 +29,192 @@ spec fn Problem.can_place(self, setting: Text, range: Range) -> Bool {
     and @questions.has(:comparison(above(setting, range.highest)))
 }
 
+spec fn Problem.can_explain_value(self, setting: Text, value: Int, target: Int) -> Bool {
+  require Int.min_value() <= value <= Int.max_value(), Int.min_value() <= target <= Int.max_value()
+
+  @can_place(setting, Range { lowest: value, highest: value })
+    and (value == target or @can_place(setting, nearer_than(value, target)))
+}
+
 spec fn Problem.can_explain(self, values: Map<Text, Int>, tally: Tally) -> Bool {
   every setting, scale in tally.scales {
-    values.get(setting) is some(value)
-      and @can_place(setting, Range { lowest: value, highest: value })
-      and (value == scale.target or @can_place(setting, nearer_than(value, scale.target)))
+    values.get(setting) is some(value) and @can_explain_value(setting, value, scale.target)
+  }
+}
+
+spec fn Problem.can_keep(self, pick: Size, values: Map<Text, Int>) -> Bool {
+  pick < @questions.size
+    and if question_at(@questions, pick) is :comparison(step) {
+      values.get(step.setting) is some(value)
+        and @can_place(step.setting, Range { lowest: value, highest: value })
+    }
+}
+
+spec fn cause_for(question: Question, values: Map<Text, Int>) -> Cause {
+  match question {
+    :option(option) => :picked(option)
+    :comparison(step) => :settled(step.setting, values.get(step.setting) else 0)
   }
 }
 
 spec fn Problem.is_cause_in(self, cause: Cause, blame: Blame, values: Map<Text, Int>) -> Bool {
-  @causes.has(cause)
-    or any pick in blame.picks { pick < @questions.size and cause == @cause_of(pick, values) }
+  @causes.has(cause) or any pick in blame.picks {
+    pick < @questions.size and cause == cause_for(question_at(@questions, pick), values)
+  }
+}
+
+// The search has solved the problem, and these are the terms and values that it stands for.
+spec fn Problem.is_read_as(
+  self,
+  agreed: Terms,
+  values: Map<Text, Int>,
+  table: Table,
+  tally: Tally,
+  search: Search,
+) -> Bool {
+  @stands_for(table, tally)
+    and search.has_solved(tally.ranked.size, @constraints)
+    and (every setting: Text { values.has(setting) == tally.scales.has(setting) })
+    and (every setting, value in values { agreed.value(setting) == value })
+    and answers(agreed, tally, search.options())
+    and are_at_steps(agreed, tally)
+    and @can_explain(values, tally)
+}
+
+// The second has the first's questions, with their ranks, and may have more comparisons.
+spec fn extends(before: Set<Question>, after: Set<Question>) -> Bool {
+  before.size <= after.size
+    and (every rank in 0..before.size { after.key_at(rank) == before.key_at(rank) })
+    and (every question: Question {
+      if before.has(question) { after.has(question) }
+    })
+    and every option: Text { after.has(:option(option)) == before.has(:option(option)) }
+}
+
+proof fn more_questions_change_nothing(
+  before: Problem,
+  after: Problem,
+  table: Table,
+  tally: Tally,
+) {
+  require before.stands_for(table, tally), extends(before.questions, after.questions)
+  require after.causes == before.causes, after.constraints == before.constraints
+  claim after.stands_for(table, tally)
+
+  prove every terms: Terms {
+    every ranks: SpecSet<Int> {
+      if correspond(after.questions, terms, ranks) { correspond(before.questions, terms, ranks) }
+    }
+  }
+}
+
+// Terms that honor a pick's cause say yes to the pick.
+proof fn picks_stand_for_themselves(
+  problem: Problem,
+  picks: [Size],
+  agreed: Terms,
+  values: Map<Text, Int>,
+  table: Table,
+  tally: Tally,
+  search: Search,
+) {
+  require problem.is_read_as(agreed, values, table, tally, search)
+  require every pick in picks { pick < tally.ranked.size and search.options().has(pick) }
+  claim every pick in picks { problem.can_keep(pick, values) }
+  claim every terms: Terms {
+    every pick in picks {
+      question = question_at(problem.questions, pick)
+      if honors(terms, cause_for(question, values), table) { says_yes(terms, question) }
+    }
+  }
+
+  prove every pick in picks {
+    tally.asks(tally.ranked[pick].question)
+      and if tally.ranked[pick].question is :comparison(step) { tally.scales.has(step.setting) }
+  }
+}
+
+proof fn nearer_meets_earlier_steps(
+  problem: Problem,
+  missed: Comparison,
+  rank: Size,
+  target: Int,
+  table: Table,
+  tally: Tally,
+) {
+  require tally.covers(table), numbers(problem.questions, tally), rank < tally.ranked.size
+  require tally.ranked[rank].question == :comparison(missed)
+  require tally.scales.get(missed.setting) is some(scale) and scale.target == target
+  claim every terms: Terms {
+    every earlier in 0..=rank {
+      if is_nearer(terms.value(missed.setting), missed.number, target)
+          and question_at(problem.questions, earlier) is :comparison(step)
+          and step.setting == missed.setting {
+        step.holds_for(terms.value(missed.setting))
+      }
+    }
+  } by {
+    steps_face_targets(table, tally)
+  }
+}
+
+// What's blamed for the question with this rank is a fact, or was settled in an earlier turn.
+proof fn blamed_are_true(
+  problem: Problem,
+  causes: [Cause],
+  blame: Blame,
+  rank: Size,
+  agreed: Terms,
+  values: Map<Text, Int>,
+  table: Table,
+  tally: Tally,
+  search: Search,
+) {
+  require problem.is_read_as(agreed, values, table, tally, search), rank < tally.ranked.size
+  require every cause in causes { problem.is_cause_in(cause, blame, values) }
+  require every pick in blame.picks {
+    pick < rank
+      and search.options().has(pick)
+      and (tally.ranked[pick].question is :option(_)
+        or tally.ranked[pick].question.subject() != tally.ranked[rank].question.subject())
+  }
+
+  claim every parties: List<Party> {
+    every leader: Party {
+      if tally.is_true_of(table, parties) and tally.is_ranked_by(table, leader) {
+        are_true_by_then(
+          causes,
+          tally.ranked[rank].question.subject(),
+          agreed,
+          table,
+          parties,
+          leader.prefers,
+        )
+      }
+    }
+  } by {
+    steps_face_targets(table, tally)
+    prove every pick in blame.picks {
+      was_settled(
+        cause_for(question_at(problem.questions, pick), values),
+        tally.ranked[rank].question.subject(),
+        agreed,
+        table,
+        leader.prefers,
+      )
+    }
+  }
 }
 
 spec fn express_wish(constraints: [Constraint], wish: Wish, questions: Set<Question>) -> Bool {
-  every terms: Terms {
-    every ranks: SpecSet<Int> {
-      if correspond(questions, terms, ranks) {
-        meets_all(ranks, constraints) == grants(terms, wish)
+  (every constraint in constraints { constraint.is_within(questions.size) })
+    and every terms: Terms {
+      every ranks: SpecSet<Int> {
+        if correspond(questions, terms, ranks) {
+          meets_all(ranks, constraints) == grants(terms, wish)
+        }
       }
     }
-  }
 }
 
 proof fn unknown_is_a_clash(causes: [Cause], table: Table, unknown: Unknown) {
@@ -55,28 +222,138 @@ proof fn unknown_is_a_clash(causes: [Cause], table: Table, unknown: Unknown) {
   require causes[1] == :insisted(unknown.option, unknown.insisting)
   claim are_just_enough(causes, table, :anything)
 
-  prove honors(
-    Terms { options: SpecSet<Text>().with_key(unknown.option), values: SpecMap<Text, Int>() },
-    causes[1],
-    table,
-  )
+  without = Terms { options: SpecSet<Text>(), values: SpecMap<Text, Int>() }
+  along_with = Terms { ..without, options: without.options.with_key(unknown.option) }
+  prove grants(without, :anything) and honors(without, causes[0], table)
+  prove grants(along_with, :anything) and honors(along_with, causes[1], table)
+}
+
+// The ranks meet just those constraints whose causes the terms honor.
+spec fn go_alike(
+  ranks: SpecSet<Int>,
+  constraints: [Constraint],
+  terms: Terms,
+  causes: [Cause],
+  table: Table,
+) -> Bool {
+  constraints.size == causes.size and every at, constraint in constraints {
+    meets(ranks, constraint) == honors(terms, causes[at], table)
+  }
+}
+
+// Terms that grant the wish go alike with some ranks that meet the fixed constraints, and such
+// ranks go alike with some such terms.
+spec fn mirror(
+  constraints: [Constraint],
+  fixed: [Constraint],
+  causes: [Cause],
+  wish: Wish,
+  table: Table,
+) -> Bool {
+  (every terms: Terms {
+    if grants(terms, wish) {
+      any ranks: SpecSet<Int> {
+        meets_all(ranks, fixed) and go_alike(ranks, constraints, terms, causes, table)
+      }
+    }
+  })
+    and every ranks: SpecSet<Int> {
+      if meets_all(ranks, fixed) {
+        any terms: Terms {
+          grants(terms, wish) and go_alike(ranks, constraints, terms, causes, table)
+        }
+      }
+    }
+}
+
+proof fn same_on_compared(
+  problem: Problem,
+  constraint: Constraint,
+  compared: [Size],
+  terms: Terms,
+  ranks: SpecSet<Int>,
+) {
+  require problem.compares_only(constraint.literals, compared)
+  require correspond_on(problem.questions, compared, terms, ranks)
+  claim meets(ranks, constraint) == meets(ranks_of(problem.questions, terms), constraint)
+
+  prove every literal in constraint.literals {
+    ranks.has(literal.option) == ranks_of(problem.questions, terms).has(literal.option)
+  }
+}
+
+proof fn ranks_are_as_good_as_terms(
+  problem: Problem,
+  constraints: [Constraint],
+  causes: [Cause],
+  ordered: [Constraint],
+  wanted: [Constraint],
+  compared: [Size],
+  wish: Wish,
+  table: Table,
+) {
+  require constraints.size == causes.size, express_wish(wanted, wish, problem.questions)
+  require every at, constraint in constraints {
+    expresses(constraint, causes[at], problem.questions, table)
+  }
+
+  require every constraint in constraints { problem.compares_only(constraint.literals, compared) }
+  require every constraint in wanted { problem.compares_only(constraint.literals, compared) }
+  require every constraint in ordered { is_truism(constraint, problem.questions) }
+  require every ranks: SpecSet<Int> {
+    if meets_all(ranks, ordered) {
+      any terms: Terms { correspond_on(problem.questions, compared, terms, ranks) }
+    }
+  }
+
+  claim mirror(constraints, ordered + wanted, causes, wish, table)
+
+  prove every terms: Terms {
+    if grants(terms, wish) {
+      any ranks: SpecSet<Int> {
+        meets_all(ranks, ordered + wanted) and go_alike(ranks, constraints, terms, causes, table)
+      }
+    }
+  } by {
+    own = ranks_of(problem.questions, terms)
+    prove meets_all(own, ordered + wanted) and go_alike(own, constraints, terms, causes, table)
+  }
+
+  prove every ranks: SpecSet<Int> {
+    every terms: Terms {
+      if meets_all(ranks, wanted) and correspond_on(problem.questions, compared, terms, ranks) {
+        grants(terms, wish) and go_alike(ranks, constraints, terms, causes, table)
+      }
+    }
+  } by {
+    own = ranks_of(problem.questions, terms)
+    prove every constraint in wanted { meets(own, constraint) } by {
+      same_on_compared(problem, constraint, compared, terms, ranks)
+    }
+
+    prove every constraint in constraints {
+      meets(ranks, constraint) == meets(own, constraint)
+    } by {
+      same_on_compared(problem, constraint, compared, terms, ranks)
+    }
+  }
+
+  prove every ranks: SpecSet<Int> {
+    if meets_all(ranks, ordered + wanted) { meets_all(ranks, ordered) and meets_all(ranks, wanted) }
+  }
 }
 
 proof fn needed_causes_are_just_enough(
-  questions: Set<Question>,
-  table: Table,
   blamed: [Constraint],
   fixed: [Constraint],
+  all: [Cause],
   kept: [Size],
   causes: [Cause],
   wish: Wish,
+  table: Table,
 ) {
-  require causes.size == kept.size
-  require every place, at in kept {
-    at < blamed.size and expresses(blamed[at], causes[place], questions, table)
-  }
-
-  require express_wish(fixed, wish, questions)
+  require mirror(blamed, fixed, all, wish, table), causes.size == kept.size, all.size == blamed.size
+  require every place, at in kept { at < blamed.size and causes[place] == all[at] }
   require kept.strictly_sorted((a, b) => a < b)
   require every ranks: SpecSet<Int> {
     not (meets_those(ranks, blamed, kept) and meets_all(ranks, fixed))
@@ -88,9 +365,9 @@ proof fn needed_causes_are_just_enough(
   prove every terms: Terms {
     not (grants(terms, wish) and causes.all(cause => honors(terms, cause, table)))
   } by {
-    ranks = ranks_of(questions, terms)
-
-    prove meets_those(ranks, blamed, kept) and meets_all(ranks, fixed)
+    prove every ranks: SpecSet<Int> {
+      if go_alike(ranks, blamed, terms, all, table) { meets_those(ranks, blamed, kept) }
+    }
   }
 
   prove every spared in 0..causes.size { can_honor(causes, table, wish, spared) } by {
@@ -98,9 +375,12 @@ proof fn needed_causes_are_just_enough(
       not (meets_all(ranks, fixed)
         and every at in kept { at == kept[spared] or meets(ranks, blamed[at]) })
     } by {
-      terms = Terms { options: options_of(questions, ranks), values: SpecMap<Text, Int>() }
-      prove every place, cause in causes {
-        place == spared or (meets(ranks, blamed[kept[place]]) and honors(terms, cause, table))
+      prove every terms: Terms {
+        not (grants(terms, wish) and go_alike(ranks, blamed, terms, all, table))
+      } by {
+        prove every place, cause in causes {
+          place == spared or (meets(ranks, blamed[kept[place]]) and honors(terms, cause, table))
+        }
       }
     }
   }
@@ -151,6 +431,20 @@ spec fn are_values_explained(
   every setting, settled in settings {
     explains_value(settled.reason, setting, agreed, table, tally)
   }
+}
+
+proof fn same_terms_explain(
+  a: Terms,
+  b: Terms,
+  left_out: Map<Text, Reason>,
+  settings: Map<Text, Settled>,
+  table: Table,
+  tally: Tally,
+) {
+  require every option: Text { a.has(option) == b.has(option) }
+  require every setting: Text { a.value(setting) == b.value(setting) }
+  require are_explained(left_out, a, table, tally), are_values_explained(settings, a, table, tally)
+  claim are_explained(left_out, b, table, tally) and are_values_explained(settings, b, table, tally)
 }
 
 // Neither map has an option that belongs in the other.

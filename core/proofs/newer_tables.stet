@@ -28,6 +28,15 @@ pub proof fn best_stays(
       same_order(older, newer, leader.prefers, a, b)
     }
 
+    same_settings(older, newer)
+    prove every subject: Subject {
+      does_better(was, now, subject, older, leader) == does_better(was, now, subject, newer, leader)
+        and does_better(now, was, subject, older, leader)
+          == does_better(now, was, subject, newer, leader)
+    }
+
+    prove is_no_worse(was, now, older, leader) and is_no_worse(now, was, newer, leader)
+    prove is_no_worse(was, now, newer, leader)
     prove every option: Text { was.has(option) == now.has(option) } by {
       no_ties(was, now, newer, leader, :option(option))
     }
@@ -48,8 +57,20 @@ pub proof fn same_workable_terms(older: Table, newer: Table, parties: [Party]) {
       if older.declares(option) { newer.declares(option) }
     }
 
+    same_settings(older, newer)
     same_obedience(older, newer, terms)
+    prove every party in parties {
+      every setting: Text {
+        accepts(older, party, setting, terms.value(setting))
+          == accepts(newer, party, setting, terms.value(setting))
+      }
+    }
   }
+}
+
+pub proof fn same_settings(older: Table, newer: Table) {
+  require keeps_choices(older, newer)
+  claim every setting: Text { older.settings.get(setting) == newer.settings.get(setting) }
 }
 
 proof fn same_obedience(older: Table, newer: Table, terms: Terms) {

@@ -33,7 +33,13 @@ proof fn same_tally_in_order(table: Table, a: [Party], b: [Party], leader: Str) 
     identical(first, second)
   }
 
+  maps_go_by_entries()
   same_first_unknown(table, a, b)
+  if a.find_where(party => party.name == leader) is some(at) {
+    prove b.find_where(party => party.name == leader) == at
+    same_scales(table, a, b, a[at], b[at])
+  }
+
   prove every option: Text { names_insisting(a, option) == names_insisting(b, option) } by {
     same_names(table, a, b, option)
   }
@@ -43,6 +49,24 @@ proof fn same_tally_in_order(table: Table, a: [Party], b: [Party], leader: Str) 
     if table.declares(option) { names_lacking(a, option) == names_lacking(b, option) }
   } by {
     same_names(table, a, b, option)
+  }
+}
+
+proof fn same_scales(table: Table, a: [Party], b: [Party], a_leader: Party, b_leader: Party) {
+  require line_up(table, a, b), a.size > 0, are_alike(table, a_leader, b_leader)
+  claim identical(scales_of(table, a, a_leader), scales_of(table, b, b_leader))
+
+  maps_go_by_entries()
+  prove every setting, numbers in table.settings {
+    every ruled: Map<Text, List<Comparison>> {
+      identical(
+        scale_of(setting, numbers, ruled, a, a_leader),
+        scale_of(setting, numbers, ruled, b, b_leader),
+      )
+    }
+  } by {
+    prove a.map(party => party.name) == b.map(party => party.name)
+    prove ranges(a, setting, numbers) == ranges(b, setting, numbers)
   }
 }
 
@@ -73,6 +97,65 @@ proof fn same_names(table: Table, a: [Party], b: [Party], option: Text) {
   claim if table.declares(option) { names_lacking(a, option) == names_lacking(b, option) }
 
   if a.size > 0 { same_names(table, a[..a.size - 1], b[..b.size - 1], option) }
+}
+
+// Each group has comparisons of its own setting, including all that the rules make.
+spec fn are_grouped(ruled: Map<Text, List<Comparison>>, table: Table) -> Bool {
+  (every setting, group in ruled {
+    every each in group { each.setting == setting }
+  })
+    and every rule in table.rules {
+      if rule.comparison() is some(each) {
+        ruled.get(each.setting) is some(group) and group.has(each)
+      }
+    }
+}
+
+spec fn Scale.is_tightest(self, names: [Text], ranges: [Range]) -> Bool {
+  names.size == ranges.size
+    and @lower.parties.size > 0
+    and @upper.parties.size > 0
+    and (every range in ranges {
+      range.lowest <= @lower.number and range.highest >= @upper.number
+    })
+    and (every name: Text {
+      @lower.parties.has(name)
+        == any at, range in ranges { range.lowest == @lower.number and names[at] == name }
+    })
+    and every name: Text {
+      @upper.parties.has(name)
+        == any at, range in ranges { range.highest == @upper.number and names[at] == name }
+    }
+}
+
+proof fn scale_is_right(
+  table: Table,
+  setting: Text,
+  numbers: Numbers,
+  ruled: Map<Text, List<Comparison>>,
+  parties: [Party],
+  leader: Party,
+) {
+  require not parties.is_empty(), table.settings.get(setting) == numbers, are_grouped(ruled, table)
+  claim scale_of(setting, numbers, ruled, parties, leader).has_steps_for(setting, table)
+  claim scale_of(setting, numbers, ruled, parties, leader).is_true_of(setting, table, parties)
+
+  scale = scale_of(setting, numbers, ruled, parties, leader)
+  names = parties.map(party => party.name)
+  all = ranges(parties, setting, numbers)
+  prove scale.is_tightest(names, all)
+  prove every at, party in parties {
+    names[at] == party.name and all[at] == accepted(table, party, setting)
+  }
+
+  prove is_lower_bound(table, parties, setting, scale.lower.number, scale.lower.parties)
+  prove is_upper_bound(table, parties, setting, scale.upper.number, scale.upper.parties)
+  prove are_steps(scale.steps, setting, scale.target)
+  prove are_enough_for(scale.steps, below(setting, numbers.lowest))
+  prove are_enough_for(scale.steps, above(setting, numbers.highest))
+  prove if ruled.get(setting) is some(group) {
+    every each in group { are_enough_for(scale.steps, each) }
+  }
 }
 
 spec fn is_ranking(
