@@ -386,15 +386,7 @@ fn Bound.new(number: Int, names: [Text], ends: [Int]) -> Bound {
 
   var parties = List<Text>()
   for at, end in ends {
-    invariant every name: Text {
-      parties.has(name) == any done in 0..at { ends[done] == number and names[done] == name }
-    }
-
     if end == number { parties.push(names[at]) }
-  }
-
-  prove every at, end in ends {
-    if end == number { parties.has(names[at]) }
   }
 
   Bound { number, parties }

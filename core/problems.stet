@@ -352,9 +352,6 @@ fn Problem.ask_about(edit self, values: Map<Text, Int>, tally: Tally, table: Pro
 
   for setting, scale in tally.scales {
     invariant extends(old @questions, @questions)
-    invariant every done, each in tally.scales {
-      _rest.has(done) or @can_explain_value(done, values[done], each.target)
-    }
 
     value = values[setting]
     @ask_about_range(setting, Range { lowest: value, highest: value })

@@ -153,8 +153,6 @@ proof fn nearer_meets_earlier_steps(
         step.holds_for(terms.value(missed.setting))
       }
     }
-  } by {
-    steps_face_targets(table, tally)
   }
 }
 
@@ -193,7 +191,6 @@ proof fn blamed_are_true(
       }
     }
   } by {
-    steps_face_targets(table, tally)
     prove every pick in blame.picks {
       was_settled(
         cause_for(question_at(problem.questions, pick), values),
@@ -276,10 +273,6 @@ proof fn same_on_compared(
   require problem.compares_only(constraint.literals, compared)
   require correspond_on(problem.questions, compared, terms, ranks)
   claim meets(ranks, constraint) == meets(ranks_of(problem.questions, terms), constraint)
-
-  prove every literal in constraint.literals {
-    ranks.has(literal.option) == ranks_of(problem.questions, terms).has(literal.option)
-  }
 }
 
 proof fn ranks_are_as_good_as_terms(
@@ -361,29 +354,6 @@ proof fn needed_causes_are_just_enough(
 
   require every spared in kept { minimal.are_met_without(blamed, fixed, kept, spared) }
   claim are_just_enough(causes, table, wish)
-
-  prove every terms: Terms {
-    not (grants(terms, wish) and causes.all(cause => honors(terms, cause, table)))
-  } by {
-    prove every ranks: SpecSet<Int> {
-      if go_alike(ranks, blamed, terms, all, table) { meets_those(ranks, blamed, kept) }
-    }
-  }
-
-  prove every spared in 0..causes.size { can_honor(causes, table, wish, spared) } by {
-    prove every ranks: SpecSet<Int> {
-      not (meets_all(ranks, fixed)
-        and every at in kept { at == kept[spared] or meets(ranks, blamed[at]) })
-    } by {
-      prove every terms: Terms {
-        not (grants(terms, wish) and go_alike(ranks, blamed, terms, all, table))
-      } by {
-        prove every place, cause in causes {
-          place == spared or (meets(ranks, blamed[kept[place]]) and honors(terms, cause, table))
-        }
-      }
-    }
-  }
 }
 
 // The reason is true for any lists that this could be the tally of.

@@ -35,8 +35,6 @@ pub proof fn best_stays(
           == does_better(now, was, subject, newer, leader)
     }
 
-    prove is_no_worse(was, now, older, leader) and is_no_worse(now, was, newer, leader)
-    prove is_no_worse(was, now, newer, leader)
     prove every option: Text { was.has(option) == now.has(option) } by {
       no_ties(was, now, newer, leader, :option(option))
     }

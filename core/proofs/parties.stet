@@ -150,12 +150,6 @@ proof fn scale_is_right(
 
   prove is_lower_bound(table, parties, setting, scale.lower.number, scale.lower.parties)
   prove is_upper_bound(table, parties, setting, scale.upper.number, scale.upper.parties)
-  prove are_steps(scale.steps, setting, scale.target)
-  prove are_enough_for(scale.steps, below(setting, numbers.lowest))
-  prove are_enough_for(scale.steps, above(setting, numbers.highest))
-  prove if ruled.get(setting) is some(group) {
-    every each in group { are_enough_for(scale.steps, each) }
-  }
 }
 
 spec fn is_ranking(

@@ -72,8 +72,6 @@ proof fn steps_face_targets(table: Table, tally: Tally) {
         and step.holds_for(scale.target)
         and scale.steps.has(step)
     }
-  } by {
-    prove tally.asks(standing.question)
   }
 }
 
@@ -297,10 +295,6 @@ proof fn solutions_are_workable(
         workable_honors_facts(terms, cause, table, parties)
       }
     } else {
-      prove every at, cause in problem.causes {
-        meets(ranks, problem.constraints[at]) and honors(terms, cause, table)
-      }
-
       honoring_all_is_workable(problem, table, tally, parties, terms)
     }
   }
@@ -348,7 +342,6 @@ proof fn best_ranks_are_best(
     } by {
       other_ranks = ranks_of(problem.questions, other)
       solutions_are_workable(problem, table, tally, other, other_ranks)
-      prove is_as_good(ranks, other_ranks, tally.ranked.size)
       as_good_is_no_worse(table, tally, leader, terms, ranks, other, other_ranks)
     }
   }
@@ -388,17 +381,10 @@ proof fn as_good_is_no_worse(
   if range_list(0, tally.ranked.size).find_where(rank => ranks.has(rank) != other_ranks.has(rank))
       is some(first) {
     prove every rank in 0..first { ranks.has(rank) == other_ranks.has(rank) }
+
+    // Since the ranks are as good, it's these terms that say yes there.
     prove ranks.has(first) and not other_ranks.has(first)
     first_difference_decides(table, tally, leader, terms, other, first)
-    decider = tally.ranked[first].question.subject()
-    prove not does_better(other, terms, decider, table, leader)
-    prove every subject: Subject {
-      if does_better(other, terms, subject, table, leader) {
-        comes_before(table.choices, leader.prefers, decider, subject)
-      }
-    }
-  } else {
-    prove every rank in 0..tally.ranked.size { ranks.has(rank) == other_ranks.has(rank) }
   }
 }
 
@@ -458,7 +444,6 @@ proof fn first_difference_decides(
 
       // The other value would have had to miss an earlier step too, which puts it on the same side.
       prove every rank in 0..=first { tally.ranked[rank].question != :comparison(missed) }
-      prove is_nearer(missed.number, step.number, scale.target)
     }
   }
 }

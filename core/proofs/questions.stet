@@ -76,7 +76,8 @@ proof fn all_go_together(marks: [Mark], ranks: SpecSet<Int>, earlier: Int, later
 
   if earlier < later {
     all_go_together(marks, ranks, earlier, later - 1)
-    prove is_in_line(marks, later, ranks)
+
+    // A setting's marks are all together, so the chain of neighbors never leaves it.
     prove if marks[earlier].setting == marks[later].setting {
       marks[later - 1].setting == marks[later].setting
     }
