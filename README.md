@@ -1,5 +1,5 @@
 # negotiate
-A Stet package that picks one set of versions and features that several parties all support, under rules about what requires or excludes what. It explains every option that's left out, and if no agreement is possible, it names the parties and rules that clash.
+A Stet package that picks one set of versions, features and numbers that several parties all accept, under rules about what requires or excludes what. It explains every option that's left out and every number that misses its target, and if no agreement is possible, it names the parties and rules that clash.
 
 It sends nothing. The parties exchange their lists however they like, and then each one calls `settle` with the same table and the same leader, and gets the same outcome.
 
@@ -51,45 +51,99 @@ demo/main.stet has three parties, and a clash.
 
 `Table` fails if a name is declared twice, or a rule names an option that isn't declared. `settle` fails if two parties have the same name, or the leader isn't one of them.
 
+## Settings
+A setting is a number to agree on, such as a frame size. Declare it anywhere among the choices, with its lowest value, its highest and its default. Numbers are `Int`s, and ranges include their ends.
+
+```stet
+import local/negotiate { Choice, Party, Table, settle }
+
+fn main() {
+  table = Table(
+    [
+      Choice.exactly_one("version", ["v3", "v2"]),
+      Choice.setting("frame", 512, 16_777_215, default: 16_384),
+      Choice.any_number("extensions", ["scaling"]),
+    ],
+    [:requires_at_least("v3", "frame", 4_096), :above_requires("frame", 65_535, ["scaling"])],
+  )
+
+  client = Party("client", supports: ["v3", "v2", "scaling"]).with_range("frame", 512, 1_400)
+  server = Party("server", supports: ["v3", "v2", "scaling"])
+    .with_range("frame", 512, 1_000_000)
+    .with_target("frame", 1_000_000)
+
+  match settle(table, [client, server], leader: "server") {
+    :agreed(agreement) => {
+      Console.print("using {agreement}")
+      if agreement.value("frame") is some(size) { Console.print("frames of {size} bytes") }
+      if agreement.why_not_target("frame") is some(reason) { Console.print("no larger: {reason}") }
+      for option, reason in agreement.left_out { Console.print("no {option}: {reason}") }
+    }
+    :clash(clash) => Console.print("no agreement: {clash}")
+  }
+}
+```
+```text
+using v2, frame 1400, scaling
+frames of 1400 bytes
+no larger: client accepts frame at most 1400
+no v3: client accepts frame at most 1400; v3 requires frame at least 4096
+```
+
+| To | Write |
+|-|-|
+| Accept a range | `party.with_range("frame", 512, 1_400)`. **A party that gives none accepts only the default.** Only the overlap with the table's range counts, and a range whose lowest is above its highest is a clash. |
+| Aim for a value | `party.with_target("frame", 9_000)`. Only the leader's counts, and it doesn't widen a range. Without one, the target is the default. |
+| Make an option need a value | `:requires_at_least("v3", "frame", 4_096)` or `:requires_at_most("v1", "frame", 1_500)` |
+| Make a value need one of several options | `:above_requires("frame", 65_535, ["scaling"])` or `:below_requires("frame", 1_024, ["v1", "tiny"])` |
+| Read a value | `value(setting)`, which is none for an undeclared one. Settings aren't in `options()` or `left_out`. |
+| Ask why a value isn't the target | `why_not_target(setting)`, which is none if it is. Its `causes` together rule out every number that ranks higher. |
+
+The causes about settings are `:accepts_at_least` and `:accepts_at_most` for the parties' tightest bounds, `:lowest` and `:highest` for the table's, `:rule`, and in a reason, `:settled` for a value that had an earlier turn.
+
+`Table` fails if a setting has the name of another setting or a choice, if its default is outside its range, or if a rule names an undeclared setting. A setting may have an option's name.
+
 ## How it chooses
-Choices are settled in the order that they're declared. Within one, the options that the leader prefers come first, and the rest follow in the table's order. Each option is taken in its turn, unless no agreement could hold it along with those already taken. So an earlier choice always counts for more than a later one, and what any party insists on counts for more than any preference.
+Choices are settled in the order that they're declared. Within one, the options that the leader prefers come first, and the rest follow in the table's order. Each option is taken in its turn, unless no agreement could hold it along with those already taken. A setting gets the value nearest the leader's target that some agreement could hold along with all that was settled before, and the lower of two that are equally near. So an earlier choice or setting always counts for more than a later one, and what any party insists on counts for more than any preference.
 
 A name that the table doesn't declare is ignored, unless a party insists on it, which is a clash. A clash is cut down until every cause in it is needed.
 
-Say that a newer table only adds extensions that some party lacks, and rules that name them. They may join an older choice or a new optional one, and may be added to an older rule's alternatives. For the same parties, a clash then stays a clash. An agreement keeps exactly the same options, unless a rule now makes one of them require a new extension, with no agreed option as an alternative. In that case it always changes, or becomes a clash: if tls13 now requires ech, which one party lacks, they fall back to tls12.
+Say that a newer table only adds extensions that some party lacks, and rules that name them. They may join an older choice or a new optional one, and may be added to an older rule's alternatives. For the same parties, a clash then stays a clash. An agreement keeps exactly the same options and values, unless a rule now makes one of them require a new extension, with no agreed option as an alternative. In that case it always changes, or becomes a clash: if tls13 now requires ech, which one party lacks, they fall back to tls12.
 
 ## What's proved and tested
 The claims are on `settle` in negotiate.stet, and core/meaning.stet defines their words. Those that compare two calls are in proved.stet.
 
 **Proved,** for every table and every group of parties:
-- `settle` always ends, and never panics. It fails exactly when two parties have the same name or the leader isn't one of them. `Table` fails exactly when a choice or an option is declared twice, or a rule names an undeclared option.
-- An agreement holds only options that every party supports, holds everything that any party insists on, has the right number of options from each choice, and breaks no rule. `settle` still checks this before it returns, and that check is proved never to fail.
+- `settle` always ends, and never panics. It fails exactly when two parties have the same name or the leader isn't one of them. `Table` fails exactly when a choice, a setting or an option is declared twice, a setting is also a choice, a default is outside its range, or a rule names an undeclared option or setting.
+- An agreement holds only options that every party supports, holds everything that any party insists on, has the right number of options from each choice, and breaks no rule. Each setting has a value that's in the table's range and that every party accepts, and no other name has one. `settle` still checks this before it returns, and that check is proved never to fail.
 - There's an agreement whenever one is possible, and it's the leader's best, in the order given under "How it chooses".
 - Each of the table's options is either in the agreement or in `left_out`, and never in both. No other name is in either.
 - `chosen` gives an agreed option of the choice that it's asked about, and gives none only if that choice has none.
 - `why_not` gives a true reason for every name that isn't in the agreement.
-- Every cause of a clash is true, and names exactly the parties that lack its option or insist on it. No set of options could meet all the causes, and if any one were dropped, some set could. The same goes for a `:ruled_out` reason, among the sets that have its option. `parties()` and `rules()` give just those that the causes name.
-- The outcome, with its explanations, is the same in whatever order the parties are given, and in whatever order each lists what it supports and insists on.
-- Supporting or preferring a name that the table doesn't declare never changes the outcome.
-- A newer table's extensions change the agreed options exactly when "How it chooses" says that they do.
+- `why_not_target` gives a reason exactly when a setting's value isn't its target.
+- Every cause of a clash is true, and names exactly the parties that lack its option, insist on it, or have its bound, which is the tightest. No options and values could meet all the causes, and if any one were dropped, some could. The same goes for a `:ruled_out` reason, among those that have its option, and for a value's reason, among those with a value that ranks higher. A pick or a value in a reason is the agreement's, and had an earlier turn. `parties()` and `rules()` give just those that the causes name.
+- The outcome, with its explanations, is the same in whatever order the parties are given, and in whatever order each lists what it supports, insists on, accepts and targets.
+- Supporting or preferring a name that the table doesn't declare, or giving it a range or a target, never changes the outcome.
+- A newer table's extensions change the agreed options and values exactly when "How it chooses" says that they do.
 
-**Where the proofs stop.** They set no limit on time or memory. They take it that every party has the same table, lists and leader. They don't say which of several true clashes or reasons is given, so that may differ between versions of this package. Under a newer table only the agreed options are compared, so the explanations may differ, and nothing is promised if that table also reorders, removes or changes anything.
+**Where the proofs stop.** They set no limit on time or memory. They take it that every party has the same table, lists and leader. They don't say which of several true clashes or reasons is given, so that may differ between versions of this package. Under a newer table only the agreed options and values are compared, so the explanations may differ, and nothing is promised if that table also adds a setting, or reorders, removes or changes anything.
 
 **Only tested:**
 - The order of `options()`, of `left_out`, and of a clash's causes, parties and rules.
 - Which option `chosen` gives for a choice that took several.
 - That `:unsupported` is the reason if it applies, and otherwise `:outranked` if that does.
-- The wording of outcomes and errors.
+- The wording of outcomes and errors, and where an agreement's text shows each value.
+- That the time doesn't grow with a range's width.
 - Which error is reported, and that it's the same in whatever order the parties are given.
 
-The tests also try the proved rules, in case a claim says the wrong thing. Random tables of up to 9 options are compared with a model that tries every set. Tangled ones of 21 to 40 options, where a bad pick may only show several choices later, are compared with a plain backtracking model.
+The tests also try the proved rules, in case a claim says the wrong thing. Random tables of up to 9 options, or 5 and two settings, are compared with a model that tries every set, with every value at or beside a number that's named. Tangled ones of 21 to 40 options, with and without settings, where a bad pick may only show several choices later, are compared with a plain backtracking model.
 
 ## Speed
-A table of 140 options and 150 rules settles in about 0.1 ms. 10,000 extensions take about 10 ms, and 1,000 parties with 1,000 options each take about 0.2 s. test/large.stet times large and awkward tables.
+A table of 140 options and 150 rules settles in about 0.1 ms. 10,000 extensions take about 10 ms, and 1,000 parties with 1,000 options each take about 0.2 s. 10,000 settings that each cover every 64-bit number take about 50 ms, since the search only looks at the numbers that rules and bounds name. test/large.stet times large and awkward tables.
 
 `settle` has no limit on time or memory, and three things can make it costly:
 - **Puzzles take exponential time.** Showing that 9 choices can't each have a different one of 8 values takes 0.1 s, 11 take 4 s, and 12 take over 20 s. A party can bring that about: 12 choices with 12 values settle in under 1 ms, until one party leaves out a value.
-- **Every reason is worked out in full,** whether or not it's read. A broken chain of 2,000 requirements takes 1 s and 500 MB. Random tables of components that need ranges of each other's versions usually take milliseconds, but the worst of 200 with 30 components took 2 s, and with 120 components, 8 of 60 took over 3 s.
+- **Every reason is worked out in full,** whether or not it's read. A broken chain of 2,000 requirements takes 1 s and 500 MB, and 8,000 options that each need a different value of one setting can take 2 s. Random tables of components that need ranges of each other's versions usually take milliseconds, but the worst of 200 with 30 components took 2 s, and with 120 components, 8 of 60 took over 3 s.
 - **Each cause has its own copy of the parties' names.** If 100 extensions each require one of 100 options, a party that lacks those and has a name of 100 KB costs 2 GB.
 
 So if the lists or the table come from someone you don't trust, call `settle` inside `tasks.isolated`, with limits on both `cpu` and `memory`. One party may then be stopped while another gets an outcome.

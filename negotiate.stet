@@ -1,5 +1,6 @@
-// Picks one set of versions and features that several parties all support, under rules about what
-// requires or excludes what, and explains every option that's left out.
+// Picks one set of versions, features and numbers that several parties all accept, under rules
+// about what requires or excludes what. It explains every option that's left out, and every number
+// that misses its target.
 
 pub module
 

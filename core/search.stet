@@ -1,6 +1,8 @@
 // Finds the best set of options that meets some constraints. Options are numbered by rank, and of
 // two sets, the better is the one that has the first option on which they differ.
 //
+// A setting's steps count as options here (see comparisons.stet).
+//
 // The search picks the first option that's still open, and works out what that forces. At a dead
 // end it learns a constraint against the nearest causes, and backs up. Those causes may have been
 // forced, so the one constraint closes the dead end to all the picks that lead to it. An option is
