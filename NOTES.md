@@ -1,7 +1,7 @@
 # Notes
 
 ## Open questions about the spec
-- **Is an extension still optional when a setting's value requires it?** Taken as no, just as when an agreed option requires it. If a newer table says that frame above 65,535 requires scaling, which one party lacks, the frame drops to 65,535, since keeping it would break rule 2. Rule 5 used to speak only of options, and now says this too.
+- **Should the first copy count when a later one asks for something else?** Taken as no. The ticket on repeated messages compares only names and supported options. But if client accepts frames up to 1,400 in one entry and 9,000 in another, keeping the first gives each party an outcome that depends on which reached it first, against rule 4, and may give client a value that it refused, against rule 1. So entries are still refused if they differ in what they insist on (even an undeclared name) or accept, or in the leader's ranking or targets. That goes by the two entries, even where the other parties' lists would make the difference harmless, since to be sure of that would take a negotiation for each combination of entries. The alternatives are to hold a party to all of its entries, or to number the messages so that everyone keeps the same one.
 
 ## Rules that must always hold
 1. I'm never given an option that I don't support or a value that I don't accept, and never denied an option that I insist on.
@@ -10,6 +10,7 @@
 4. We all compute the same outcome from the same lists, in whatever order they arrived.
 5. An optional extension that's unknown never changes the agreement. It's optional if nobody insists on it, and no rule makes an agreed option or value require it without an agreed option as an alternative. So if a newer table only adds extensions that some party lacks, and rules that name them, the agreed options and values change exactly when it adds such a rule, and a clash stays a clash.
 6. Every option that's left out, and every value that isn't its target, has a true reason. No reason or clash has a cause to spare.
+7. If my message arrives several times, we get just the outcome, with its reasons, that we'd get had it arrived once. No error names me for that.
 
 ## Other rules
 - Insisting on an option doesn't imply supporting it, so a party that does only the first clashes with itself.
@@ -17,7 +18,7 @@
 - An extension is unknown if the table doesn't declare it, or some party has never heard of it. Insisting on either kind is a clash.
 - Names are compared byte for byte, so `V1` and `v1` are different options.
 - If the leader lists an option twice among its preferences, the first place counts. Preferring an option that the leader doesn't support has no effect.
-- A second party with the same name is refused even if its lists are the same, so a caller has to drop repeated messages.
+- If there are several errors, entries of one name that support different options are reported first, then a missing leader, and then entries that differ in another way. Of several such names, it's the first in sorted order.
 - If there are several clashes, one is reported, and it needn't be the shortest. Insisting on an undeclared option is reported before any other, and of several such options, the first by name.
 - `==` on agreements ignores the order that their options were settled in, so under different leaders two can be equal and still differ in `options()` and `chosen`.
 - A cause names every party that lacks its option, or every party that insists on it.
