@@ -37,7 +37,7 @@ pub type Terms = meaning.Terms  // Only claims use this.
 // Settles the table's choices in the order that they're declared, under the preferences of the
 // party named `leader`. An option is passed over only if no agreement could hold it along with
 // all that was settled before it, and a setting gets the value nearest the leader's target that one
-// could. The parties may be in any order.
+// could. The parties may be in any order, and copies of one party's message count once.
 pub fn settle(table: Table, parties: [Party], leader: Str) -> Outcome fails PartyError {
   claim never panics
   claim terminates

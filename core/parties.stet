@@ -3,6 +3,7 @@
 part proofs/parties
 
 import ./comparisons { Comparison, Range, above, are_enough_for, are_steps, below, steps }
+import ./copies { first_copies }
 import ./meaning {
   accepted, are_insisting, are_lacking, comes_before, is_lower_bound, is_nearer, is_preferred,
   is_upper_bound, ranks_higher, target_of,
@@ -191,31 +192,14 @@ pub fn tally(table: Table, parties: [Party], leader: Str) -> Tally fails PartyEr
     if succeeds and party.name == leader { result.is_ranked_by(table, party) }
   }
 
-  tally_in_order(table, by_name(parties), leader)
+  tally_in_order(table, first_copies(table, parties, leader), leader)
 }
 
-fn by_name(parties: [Party]) -> List<Party> fails PartyError {
-  claim succeeds == parties.all_distinct(party => party.name)
-  claim if succeeds { is_permutation(result, parties) }
-  claim if succeeds { result.strictly_sorted((a, b) => a.name < b.name) }
+fn tally_in_order(table: Table, parties: [Party], leader: Str) -> Tally {
+  claim result.covers(table) and result.is_true_of(table, parties)
+  claim any party in parties { party.name == leader and result.is_ranked_by(table, party) }
 
-  sorted = parties.sorted_by(party => party.name[..])
-
-  // With two of a name, which one leads or is blamed would depend on which arrived first.
-  for at in 1..sorted.size {
-    if sorted[at - 1].name == sorted[at].name { fail :duplicate_party(sorted[at].name) }
-  }
-
-  sorted
-}
-
-fn tally_in_order(table: Table, parties: [Party], leader: Str) -> Tally fails PartyError {
-  claim if succeeds { result.covers(table) and result.is_true_of(table, parties) }
-  claim if succeeds {
-    any party in parties { party.name == leader and result.is_ranked_by(table, party) }
-  }
-
-  leading = parties.first_where(party => party.name == leader) else fail :unknown_leader(leader)
+  leading = parties.first_where(party => party.name == leader) else panic("the leader is a party")
   prefers = leading.prefers.filter(option => table.declares(option))
   prove every a: Text {
     every b: Text {
@@ -268,7 +252,7 @@ fn ranking(table: Table, prefers: [Text], scales: Map<Text, Scale>) -> List<Ques
     if scales.get(choice.name) is some(scale) {
       questions = scale.steps.map(step => Question.comparison(step))
     } else {
-      options = choice.options.sorted_by(option => preferred.position(option) else preferred.size)
+      options = in_turn(choice, preferred)
       for option in take options { questions.push(:option(option)) }
     }
 
@@ -277,6 +261,11 @@ fn ranking(table: Table, prefers: [Text], scales: Map<Text, Scale>) -> List<Ques
   }
 
   ranked
+}
+
+// A choice's options, in the order that they're settled.
+pub fn in_turn(choice: Choice, preferred: Set<Text>) -> List<Text> {
+  choice.options.sorted_by(option => preferred.position(option) else preferred.size)
 }
 
 fn standing(parties: [Party], question: Question) -> Standing {
@@ -331,7 +320,7 @@ fn scale_of(
   require not parties.is_empty()
   claim never panics
 
-  target = leader.targets.get(setting) else numbers.default
+  target = target_for(leader, setting, numbers)
   limits =
     [below(setting, numbers.lowest), above(setting, numbers.highest)] + (ruled.get(setting) else [])
   Scale(
@@ -345,8 +334,15 @@ fn scale_of(
 
 // What each party accepts.
 fn ranges(parties: [Party], setting: Str, numbers: Numbers) -> List<Range> {
-  only_default = Range { lowest: numbers.default, highest: numbers.default }
-  parties.map(party => party.ranges.get(setting) else only_default)
+  parties.map(party => range_for(party, setting, numbers))
+}
+
+pub fn range_for(party: Party, setting: Str, numbers: Numbers) -> Range {
+  party.ranges.get(setting) else Range { lowest: numbers.default, highest: numbers.default }
+}
+
+pub fn target_for(leader: Party, setting: Str, numbers: Numbers) -> Int {
+  leader.targets.get(setting) else numbers.default
 }
 
 // `limits` has the comparisons that the table makes. Each of the parties has the range in the same

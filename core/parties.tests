@@ -40,10 +40,12 @@ test "the tally notes the first unknown option that anyone insists on" {
   expect tally(sample_table(), parties, "ann").unknown == Unknown { option: "y", insisting: ["bo"] }
 }
 
-test "the parties need different names, and one of them has to lead" {
+test "different parties need different names, and one of them has to lead" {
   ann = Party("ann", ["v1"])
   bo = Party("bo", ["v1"])
-  expect tally(sample_table(), [bo, ann, bo, ann], "ann") fails :duplicate_party("ann")
+  namesakes = [bo, ann, Party("bo", ["v2"]), Party("ann", ["v2"])]
+  expect tally(sample_table(), [bo, ann, bo, ann], "ann") == tally(sample_table(), [bo, ann], "ann")
+  expect tally(sample_table(), namesakes, "ann") fails :duplicate_party("ann")
   expect tally(sample_table(), [ann], "bo") fails :unknown_leader("bo")
   expect tally(sample_table(), [], "bo") fails :unknown_leader("bo")
   expect "{PartyError.duplicate_party("ann")}" == "two parties are named ann"

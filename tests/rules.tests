@@ -170,7 +170,10 @@ test "the order that the lists arrived in changes nothing" (seed: u64) {
 test "the order that the lists arrived in doesn't change an error either" (seed: u64) {
   var rng = random.new(seed)
   var world = random_world(edit rng)
-  repeated = copy world.parties[rng.below(world.parties.size)..]
+  var repeated = copy world.parties[rng.below(world.parties.size)..]
+  world.choices.push(Choice.any_number("newer", ["extra"]))
+  for edit party in repeated { party.supports.add("extra") }
+
   first = repeated.map(party => party.name).min() else panic("some party is repeated")
   world.parties.append(repeated)
   rng.shuffle(edit world.parties)

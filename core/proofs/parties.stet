@@ -8,7 +8,7 @@ pub proof fn same_tally(table: Table, a: [Party], b: [Party], leader: Str) {
     identical(first, second)
   }
 
-  if by_name(a) returns x and by_name(b) returns y {
+  if first_copies(table, a, leader) returns x and first_copies(table, b, leader) returns y {
     sorting_lines_up(table, x, y)
     same_tally_in_order(table, x, y, leader)
   }
