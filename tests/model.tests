@@ -1,7 +1,7 @@
 // A slow model, written from the spec's words. It tries every set of options with every value of
 // each setting, and calls none of the package's code.
 
-import negotiate { Cause, Party, Range, Rule }
+import negotiate { Cause, Party, PartyError, Range, Rule }
 import ./worlds { World }
 
 pub fn every_set(options: [Text]) -> List<List<Text>> {
@@ -54,9 +54,55 @@ fn leader_of(world: World) -> Party {
   world.parties.first_where(party => party.name == world.leader) else panic("no leader")
 }
 
+// The same world with only the first entry of each name.
+pub fn without_repeats(world: World) -> World {
+  var firsts = List<Party>()
+  for entry in world.parties {
+    if not firsts.any(first => first.name == entry.name) { firsts.push(entry) }
+  }
+
+  World { ..world, parties: firsts }
+}
+
+pub fn refusal(world: World) -> PartyError? {
+  by_support =
+    first_differing(world, entry => world.options().map(each => entry.supports.has(each)))
+  if by_support is some(name) { return :duplicate_party(name) }
+  if not world.parties.any(entry => entry.name == world.leader) {
+    return :unknown_leader(world.leader)
+  }
+
+  :duplicate_party(try first_differing(world, entry => request_of(world, entry)))
+}
+
+// The first name, in sorted order, whose entries don't all have the same key.
+fn first_differing<K: Equal>(world: World, key: fn(Party) -> K) -> Text? {
+  differing =
+    world.parties.filter(a => world.parties.any(b => a.name == b.name and key(a) != key(b)))
+  differing.map(entry => entry.name).min()
+}
+
+// All that counts of an entry, besides what it supports.
+data Request { insists: Set<Text>, ranges: List<Range>, turns: List<Text>, targets: List<Int> }
+
+fn request_of(world: World, entry: Party) -> Request {
+  ranges = world.settings().map(setting => range_of(world, entry, setting))
+  var request = Request { insists: entry.insists, ranges, turns: [], targets: [] }
+  if entry.name == world.leader {
+    request.turns = turns(World { ..world, parties: [entry] })
+    request.targets = world.settings().map(setting => target_of(world, entry, setting))
+  }
+
+  request
+}
+
+fn target_of(world: World, leader: Party, setting: Str) -> Int {
+  leader.targets.get(setting) else default_of(world, setting)
+}
+
 // The setting's values, with the one that ranks highest first.
 pub fn ranked_values(world: World, setting: Str) -> List<Int> {
-  target = leader_of(world).targets.get(setting) else default_of(world, setting)
+  target = target_of(world, leader_of(world), setting)
   world.values.sorted_by(value => (i128(max(value, target)) - i128(min(value, target)), value))
 }
 

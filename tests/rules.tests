@@ -1,13 +1,13 @@
 // The rules in NOTES.md, tried on random negotiations.
 
-import negotiate { Agreement, Cause, Choice, Clash, Outcome, PartyError, Rule }
+import negotiate { Agreement, Cause, Choice, Clash, Outcome, PartyError, Rule, settle }
 import random
 import /core/newer_tables { only_adds_extensions }
 import ./mending
 import ./model { Terms }
 import ./worlds {
   World, batch_size, extensions, one_of, random_world, some_of, tangled_world, with_extensions,
-  with_settings,
+  with_repeats, with_settings,
 }
 
 fn terms_of(world: World) -> Terms? {
@@ -178,6 +178,64 @@ test "the order that the lists arrived in doesn't change an error either" (seed:
   world.parties.append(repeated)
   rng.shuffle(edit world.parties)
   expect world.outcome() fails PartyError.duplicate_party(first)
+}
+
+test "messages that arrive several times give the outcome of arriving once" (seed: u64) {
+  var rng = random.new(seed)
+  for at in 0..2 * batch_size {
+    once = random_world(edit rng, has_settings: at >= batch_size)
+    outcome = with_repeats(edit rng, once, changing: 0.0).outcome()
+    expect outcome == once.outcome()
+    expect "{outcome}" == "{once.outcome()}"
+  }
+}
+
+test "the first entry of each name counts, unless the model refuses them" (seed: u64) {
+  var rng = random.new(seed)
+  for at in 0..2 * batch_size {
+    once = random_world(edit rng, has_settings: at >= batch_size)
+    world = with_repeats(edit rng, once, changing: 0.5)
+    if model.refusal(world) is some(error) {
+      expect ending_of(world) == :refused(error)
+    } else {
+      expect world.outcome() == model.without_repeats(world).outcome()
+    }
+
+    leaderless = World { ..world, leader: "nobody" }
+    expect ending_of(leaderless) == :refused(try model.refusal(leaderless))
+  }
+}
+
+test "however a party's entries differ, the order that they arrived in changes nothing" (
+  seed: u64,
+) {
+  var rng = random.new(seed)
+  for at in 0..2 * batch_size {
+    once = random_world(edit rng, has_settings: at >= batch_size)
+    var world = with_repeats(edit rng, once, changing: 0.5)
+    before = ending_of(world)
+    world.parties.reverse()
+    expect ending_of(world) == before
+    rng.shuffle(edit world.parties)
+    expect ending_of(world) == before
+  }
+}
+
+type Ending = settled(Outcome) | refused(PartyError)
+
+fn ending_of(world: World) -> Ending {
+  table = world.table()
+  :settled(settle(table, world.parties, world.leader) catch e { return :refused(e) })
+}
+
+test "changed entries are often refused, and often aren't" {
+  var rng = random.new(1), refused = 0
+  for _ in 0..200 {
+    once = random_world(edit rng, has_settings: true)
+    refused += Int(ending_of(with_repeats(edit rng, once, changing: 0.5)) is :refused(_))
+  }
+
+  expect 50 <= refused <= 150
 }
 
 test "optional names that the table doesn't declare change nothing" (seed: u64) {

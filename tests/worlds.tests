@@ -96,6 +96,40 @@ fn random_parties(edit rng: Rng, options: [Text], supporting: F64, insisting: F6
   parties
 }
 
+// The same world after some messages are sent again, with the entries in any order. Each entry that
+// is added has the given chance of one change, which may or may not leave it a copy.
+pub fn with_repeats(edit rng: Rng, take world: World, changing: F64) -> World {
+  for at in 0..rng.between(1, 5) {
+    var entry = one_of(edit rng, world.parties)
+    made_up = "x-{at}"
+    entry.supports = Set.of(some_of(edit rng, entry.supports.keys() + [made_up], 1.0))
+    entry.insists = Set.of(some_of(edit rng, entry.insists.keys(), 1.0))
+    entry.prefers.insert(rng.below(entry.prefers.size + 1), made_up)
+    if rng.chance(changing) { change(edit rng, edit entry, world) }
+    world.parties.push(entry.with_range(made_up, 5, 4).with_target(made_up, 3))
+  }
+
+  rng.shuffle(edit world.parties)
+  world
+}
+
+fn change(edit rng: Rng, edit entry: Party, world: World) {
+  option = one_of(edit rng, world.options() + ["warp"])
+  match rng.below(if world.settings().is_empty() { 3 } else { 5 }) {
+    0 => if not entry.supports.add(option) { entry.supports.retain(each => each != option) }
+    1 => _ = entry.insists.add(option)
+    2 => entry.prefers.insert(rng.below(entry.prefers.size + 1), option)
+    3 => {
+      (low, high) = wide_range(edit rng, world.values)
+      entry = entry.with_range(one_of(edit rng, world.settings()), low, high)
+    }
+    else => {
+      target = one_of(edit rng, world.values)
+      entry = entry.with_target(one_of(edit rng, world.settings()), target)
+    }
+  }
+}
+
 const least = Int.min_value()
 const most = Int.max_value()
 
