@@ -6,13 +6,18 @@ import ./tables { Table }
 // The first entry of each party, sorted by name.
 pub fn first_copies(table: Table, parties: [Party], leader: Str) -> List<Party> fails PartyError {
   var sorted = parties.sorted_by(party => party.name[..])
+  has_repeats = any at in 1..sorted.size { sorted[at - 1].name == sorted[at].name }
+  if not has_repeats { return sorted }
+
   check_repeats(sorted, (a, b) => support_the_same(table, a, b))
-  if not sorted.any(party => party.name == leader) { fail :unknown_leader(leader) }
 
   // If copies could ask for different things, the outcome would depend on which arrived first.
-  check_repeats(sorted, (a, b) => {
-    demand_the_same(table, a, b) and (a.name != leader or lead_the_same(table, a, b))
-  })
+  // Without a leader there's no outcome, and the tally reports that instead.
+  if sorted.any(party => party.name == leader) {
+    check_repeats(sorted, (a, b) => {
+      demand_the_same(table, a, b) and (a.name != leader or lead_the_same(table, a, b))
+    })
+  }
 
   sorted.dedup_by(party => party.name[..])
   sorted

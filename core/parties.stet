@@ -195,11 +195,13 @@ pub fn tally(table: Table, parties: [Party], leader: Str) -> Tally fails PartyEr
   tally_in_order(table, first_copies(table, parties, leader), leader)
 }
 
-fn tally_in_order(table: Table, parties: [Party], leader: Str) -> Tally {
-  claim result.covers(table) and result.is_true_of(table, parties)
-  claim any party in parties { party.name == leader and result.is_ranked_by(table, party) }
+fn tally_in_order(table: Table, parties: [Party], leader: Str) -> Tally fails PartyError {
+  claim if succeeds { result.covers(table) and result.is_true_of(table, parties) }
+  claim if succeeds {
+    any party in parties { party.name == leader and result.is_ranked_by(table, party) }
+  }
 
-  leading = parties.first_where(party => party.name == leader) else panic("the leader is a party")
+  leading = parties.first_where(party => party.name == leader) else fail :unknown_leader(leader)
   prefers = leading.prefers.filter(option => table.declares(option))
   prove every a: Text {
     every b: Text {

@@ -9,6 +9,8 @@ const cpu_limit = 20s
 
 fn main() {
   many_parties(1_000, 1_000)
+  many_copies(1_000, times: 20)
+  many_copies(2, times: 10_000)
   many_extensions(10_000)
   wide_choice(2_000)
   wide_requirement(500)
@@ -33,6 +35,18 @@ fn many_parties(party_count: Size, option_count: Size) {
   table = Table([Choice.any_number("extensions", options)])
   outcome = timed("{party_count} parties with {option_count} options", table, parties)
   check(agreed(outcome).options().size == option_count / 2)
+}
+
+// Each party lacks the last option, and adds a made-up one to each message.
+fn many_copies(party_count: Size, times: Size) {
+  entries = List.filled_by(party_count * times, at => {
+    Party("p{at % party_count}", names("x", 99) + ["made-up{at}"])
+  })
+
+  table = Table([Choice.any_number("extensions", names("x", 100))])
+  outcome = timed("{party_count} parties with 100 options, {times} times over", table, entries)
+  check(agreed(outcome).options() == names("x", 99))
+  check(agreed(outcome).why_not("x99") == :unsupported(names("p", party_count).sorted()))
 }
 
 fn many_extensions(count: Size) {
