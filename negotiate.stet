@@ -7,8 +7,8 @@ pub module
 import ./core/checks
 import ./core/comparisons
 import ./core/meaning {
-  accounts_for, answers_each_choice, answers_each_setting, can_agree, is_best, is_true_clash,
-  is_true_reason, is_true_value_reason,
+  accounts_for, answers_each_choice, answers_each_setting, can_agree, is_best, is_one_message,
+  is_true_clash, is_true_reason, is_true_value_reason,
 }
 import ./core/outcomes
 import ./core/parties as lists
@@ -42,7 +42,11 @@ pub fn settle(table: Table, parties: [Party], leader: Str) -> Outcome fails Part
   claim never panics
   claim terminates
   claim succeeds
-    == (parties.all_distinct(party => party.name) and parties.any(party => party.name == leader))
+    == (parties.all(party => is_one_message(table, parties, party.name, leader))
+      and parties.any(party => party.name == leader))
+
+  // The error never names a party that was only repeated.
+  claim if fails :duplicate_party(name) { not is_one_message(table, parties, name, leader) }
 
   // Nobody is given what they don't support, or denied what they insist on.
   claim if succeeds and result is :agreed(agreement) {

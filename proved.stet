@@ -1,9 +1,10 @@
 // Laws that compare two calls of settle. This file is only here for its proofs.
 
+import ./core/meaning { are_same_messages }
 import ./core/newer_tables {
   best_stays, needs_an_extension, only_adds_extensions, same_settings, same_workable_terms,
 }
-import ./core/parties { are_same_parties, same_tally }
+import ./core/parties { alike_are_copies, are_same_parties, same_tally, still_one_message }
 import ./negotiate { Party, Table, settle }
 
 // Neither the order that the lists arrived in nor an unknown optional name changes the outcome.
@@ -13,6 +14,7 @@ pub proof fn same_outcome(table: Table, a: [Party], b: [Party], leader: Str) {
     identical(first, second)
   }
 
+  alike_are_copies(table, a, b, leader)
   same_tally(table, a, b, leader)
 }
 
@@ -20,6 +22,23 @@ pub proof fn same_outcome(table: Table, a: [Party], b: [Party], leader: Str) {
 pub proof fn any_order_is_the_same_parties(table: Table, a: [Party], b: [Party]) {
   require is_permutation(a, b)
   claim are_same_parties(table, a, b)
+}
+
+// Adding or dropping copies of a message changes neither the outcome nor whether there is one.
+pub proof fn copies_change_nothing(table: Table, a: [Party], b: [Party], leader: Str) {
+  require are_same_messages(table, a, b, leader)
+  claim if settle(table, a, leader) returns first {
+    settle(table, b, leader) returns second and identical(first, second)
+  }
+
+  still_one_message(table, a, b, leader)
+  same_tally(table, a, b, leader)
+}
+
+// Shows that the law above covers any entries that are sent again, however often and in any order.
+pub proof fn repeats_are_the_same_messages(table: Table, a: [Party], b: [Party], leader: Str) {
+  require every party in a { b.has(party) }, every party in b { a.has(party) }
+  claim are_same_messages(table, a, b, leader)
 }
 
 // If a newer table only adds extensions that some party lacks, a clash stays a clash. An agreement

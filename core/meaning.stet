@@ -290,6 +290,62 @@ pub spec fn are_insisting(parties: [Party], option: Str, names: [Text]) -> Bool 
     }
 }
 
+// Two entries are copies of one message, which differ only in what never counts.
+pub spec fn are_copies(table: Table, a: Party, b: Party, leader: Str) -> Bool {
+  a.name == b.name
+    and have_same_support(table, a, b)
+    and have_same_demands(table, a, b)
+    and if a.name == leader { have_same_wishes(table, a, b) }
+}
+
+pub spec fn have_same_support(table: Table, a: Party, b: Party) -> Bool {
+  every option: Text {
+    if table.declares(option) { a.supports.has(option) == b.supports.has(option) }
+  }
+}
+
+pub spec fn have_same_demands(table: Table, a: Party, b: Party) -> Bool {
+  (every option: Text { a.insists.has(option) == b.insists.has(option) })
+    and every setting, _ in table.settings {
+      accepted(table, a, setting) == accepted(table, b, setting)
+    }
+}
+
+pub spec fn have_same_wishes(table: Table, a: Party, b: Party) -> Bool {
+  (every choice in table.choices { rank_alike(choice, a.prefers, b.prefers) })
+    and every setting, _ in table.settings {
+      target_of(table, a, setting) == target_of(table, b, setting)
+    }
+}
+
+// Both lists of preferences put the choice's options in the same order.
+pub spec fn rank_alike(choice: Choice, a: [Text], b: [Text]) -> Bool {
+  every first in choice.options {
+    every second in choice.options {
+      ranks_higher(choice, a, first, second) == ranks_higher(choice, b, first, second)
+    }
+  }
+}
+
+// All the entries that have this name are copies of one message.
+pub spec fn is_one_message(table: Table, parties: [Party], name: Text, leader: Str) -> Bool {
+  every a in parties {
+    every b in parties {
+      if a.name == name and b.name == name { are_copies(table, a, b, leader) }
+    }
+  }
+}
+
+// Each entry of either list has a copy in the other.
+pub spec fn are_same_messages(table: Table, a: [Party], b: [Party], leader: Str) -> Bool {
+  (every p in a {
+    any q in b { are_copies(table, p, q, leader) }
+  })
+    and every q in b {
+      any p in a { are_copies(table, p, q, leader) }
+    }
+}
+
 // The values of a setting that a party accepts.
 pub spec fn accepted(table: Table, party: Party, setting: Text) -> Range {
   default = default_of(table, setting)

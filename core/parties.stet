@@ -5,8 +5,9 @@ part proofs/parties
 import ./comparisons { Comparison, Range, above, are_enough_for, are_steps, below, steps }
 import ./copies { first_copies }
 import ./meaning {
-  accepted, are_insisting, are_lacking, comes_before, is_lower_bound, is_nearer, is_preferred,
-  is_upper_bound, ranks_higher, target_of,
+  Subject, are_copies, are_same_messages, is_one_message, have_same_wishes, rank_alike, accepted,
+  are_insisting, are_lacking, comes_before, is_lower_bound, is_nearer, is_preferred, is_upper_bound,
+  ranks_higher, target_of,
 }
 import ./questions { Question }
 import ./tables { Choice, Numbers, Table, is_listed }
@@ -187,12 +188,30 @@ pub spec fn are_in_turn(choices: [Choice], prefers: [Text], a: Question, b: Ques
 }
 
 pub fn tally(table: Table, parties: [Party], leader: Str) -> Tally fails PartyError {
+  claim if succeeds {
+    parties.all(party => is_one_message(table, parties, party.name, leader))
+  }
+
   claim if succeeds { result.covers(table) and result.is_true_of(table, parties) }
   claim every party in parties {
     if succeeds and party.name == leader { result.is_ranked_by(table, party) }
   }
 
-  tally_in_order(table, first_copies(table, parties, leader), leader)
+  firsts = first_copies(table, parties, leader)
+  found = tally_in_order(table, firsts, leader)
+  proof one_message_each(table, firsts, parties, leader)
+  proof true_of_copies(table, firsts, parties, leader, found)
+  prove every first in firsts {
+    every party in parties {
+      if have_same_wishes(table, first, party) and found.is_ranked_by(table, first) {
+        found.is_ranked_by(table, party)
+      }
+    }
+  } by {
+    ranked_by_copies(table, first, party, found)
+  }
+
+  found
 }
 
 fn tally_in_order(table: Table, parties: [Party], leader: Str) -> Tally fails PartyError {
@@ -203,15 +222,7 @@ fn tally_in_order(table: Table, parties: [Party], leader: Str) -> Tally fails Pa
 
   leading = parties.first_where(party => party.name == leader) else fail :unknown_leader(leader)
   prefers = leading.prefers.filter(option => table.declares(option))
-  prove every a: Text {
-    every b: Text {
-      if table.declares(a) and table.declares(b) {
-        is_preferred(prefers, a, b) == is_preferred(leading.prefers, a, b)
-      }
-    }
-  } by {
-    filter_keeps_preference(table, leading.prefers, a, b)
-  }
+  proof filter_keeps_ranks(table, leading.prefers)
 
   scales = scales_of(table, parties, leading)
   Tally {
@@ -233,18 +244,6 @@ fn ranking(table: Table, prefers: [Text], scales: Map<Text, Scale>) -> List<Ques
   claim is_ranking(result, table.choices, prefers, scales)
 
   preferred = Set.of(prefers)
-  prove every a: Text {
-    every b: Text {
-      if (preferred.position(a) else preferred.size) < (preferred.position(b) else preferred.size) {
-        is_preferred(prefers, a, b)
-      }
-    }
-  } by {
-    if prefers.find_where(option => option == a) is some(first) {
-      prove every earlier in 0..=first { prefers[earlier] != b }
-    }
-  }
-
   var ranked = List<Question>()
   for at, choice in table.choices {
     // The earlier choices' questions are all there, once each and in their turn.
@@ -255,6 +254,7 @@ fn ranking(table: Table, prefers: [Text], scales: Map<Text, Scale>) -> List<Ques
       questions = scale.steps.map(step => Question.comparison(step))
     } else {
       options = in_turn(choice, preferred)
+      proof turns_are_ranked(choice, prefers)
       for option in take options { questions.push(:option(option)) }
     }
 
