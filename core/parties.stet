@@ -5,9 +5,9 @@ part proofs/parties
 import ./comparisons { Comparison, Range, above, are_enough_for, are_steps, below, steps }
 import ./copies { first_copies }
 import ./meaning {
-  Subject, are_copies, are_same_messages, is_one_message, have_same_wishes, rank_alike, accepted,
-  are_insisting, are_lacking, comes_before, is_lower_bound, is_nearer, is_preferred, is_upper_bound,
-  ranks_higher, target_of,
+  accepted, are_copies, are_insisting, are_lacking, are_same_messages, comes_before,
+  have_same_wishes, is_lower_bound, is_nearer, is_one_message, is_preferred, is_upper_bound,
+  rank_alike, ranks_higher, target_of,
 }
 import ./questions { Question }
 import ./tables { Choice, Numbers, Table, is_listed }
@@ -222,7 +222,15 @@ fn tally_in_order(table: Table, parties: [Party], leader: Str) -> Tally fails Pa
 
   leading = parties.first_where(party => party.name == leader) else fail :unknown_leader(leader)
   prefers = leading.prefers.filter(option => table.declares(option))
-  proof filter_keeps_ranks(table, leading.prefers)
+  prove every a: Text {
+    every b: Text {
+      if table.declares(a) and table.declares(b) {
+        is_preferred(prefers, a, b) == is_preferred(leading.prefers, a, b)
+      }
+    }
+  } by {
+    filter_keeps_preference(table, leading.prefers, a, b)
+  }
 
   scales = scales_of(table, parties, leading)
   Tally {

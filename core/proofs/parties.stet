@@ -13,7 +13,6 @@ pub proof fn same_tally(table: Table, a: [Party], b: [Party], leader: Str) {
       and first_copies(table, b, leader) returns y {
     prove are_same_messages(table, x, a, leader) and are_same_messages(table, b, y, leader)
     copies_of_copies(table, x, a, b, leader)
-    copies_of_copies(table, x, b, y, leader)
     sorting_lines_up(table, x, y, leader)
     same_tally_in_order(table, x, y, leader)
   }
@@ -54,7 +53,6 @@ proof fn true_of_copies(
   claim found.is_true_of(table, parties)
 
   prove every setting, scale in found.scales { scale.is_true_of(setting, table, parties) } by {
-    prove table.settings.has(setting)
     prove every a in firsts {
       every b in parties {
         if are_copies(table, a, b, leader) {
@@ -70,11 +68,6 @@ proof fn ranked_by_copies(table: Table, first: Party, other: Party, found: Tally
   claim if have_same_wishes(table, first, other) and found.is_ranked_by(table, first) {
     found.is_ranked_by(table, other)
   } by {
-    prove every setting, _ in found.scales {
-      table.settings.has(setting)
-        and target_of(table, first, setting) == target_of(table, other, setting)
-    }
-
     same_order(table, first.prefers, other.prefers)
   }
 }
@@ -227,7 +220,6 @@ proof fn scale_is_right(
   scale = scale_of(setting, numbers, ruled, parties, leader)
   names = parties.map(party => party.name)
   all = ranges(parties, setting, numbers)
-  prove scale.is_tightest(names, all)
   prove every at, party in parties {
     names[at] == party.name and all[at] == accepted(table, party, setting)
   }
@@ -356,13 +348,6 @@ proof fn ranking_is_sorted(
 ) {
   require is_ranking(ranked, table.choices, prefers, scales)
   claim ranked.strictly_sorted((a, b) => is_asked_before(table, prefers, scales, a, b))
-
-  prove every a: Subject {
-    every b: Subject {
-      not (comes_before(table.choices, prefers, a, b)
-        and comes_before(table.choices, prefers, b, a))
-    }
-  }
 }
 
 pub proof fn alike_are_copies(table: Table, a: [Party], b: [Party], leader: Str) {
