@@ -18,6 +18,7 @@
 - An extension is unknown if the table doesn't declare it, or some party has never heard of it. Insisting on either kind is a clash.
 - Names are compared byte for byte, so `V1` and `v1` are different options.
 - If the leader lists an option twice among its preferences, the first place counts. Preferring an option that the leader doesn't support has no effect.
+- Copies are judged by the table in use, so two entries that differ in an undeclared name may be refused under a newer table that declares it.
 - If there are several errors, entries of one name that support different options are reported first, then a missing leader, and then entries that differ in another way. Of several such names, it's the first in sorted order.
 - If there are several clashes, one is reported, and it needn't be the shortest. Insisting on an undeclared option is reported before any other, and of several such options, the first by name.
 - `==` on agreements ignores the order that their options were settled in, so under different leaders two can be equal and still differ in `options()` and `chosen`.

@@ -49,7 +49,18 @@ demo/main.stet has three parties, and a clash.
 | Ask why an option is missing | `why_not(option)`, or `left_out` for all of the table's. A reason is `:unknown`, `:unsupported(parties)`, `:outranked(by)` or `:ruled_out(clash)`. |
 | Read a clash | `parties()`, `rules()`, or `causes` for each fact in it |
 
-`Table` fails if a name is declared twice, or a rule names an option that isn't declared. `settle` fails if two parties have the same name, or the leader isn't one of them.
+`Table` fails if a name is declared twice, or a rule names an option that isn't declared. `settle` fails if two entries have the same name and aren't copies, or the leader isn't one of the parties.
+
+## Repeated messages
+Give `settle` the messages just as they came in. The first copy of each counts, and the later ones are dropped, however many there are, wherever they are, and even if they're the leader's. You get the outcome that you'd get had each arrived once, so a reason or a clash names a party once.
+
+Entries are copies when they have the same name and:
+- support the same options of the table. Their order doesn't matter, nor does listing one twice, and names that the table doesn't declare aren't compared.
+- insist on the same names. Undeclared ones do count here, since insisting on one is a clash.
+- have the same range for each of the table's settings. Giving none is the same as giving just the default.
+- if they're the leader's, put each choice's options in the same order, and have the same target for each of the table's settings. Other parties' preferences and targets aren't compared.
+
+Other entries of one name are refused, with "two parties are named client", since the outcome could depend on which arrived first. That goes by the entries themselves, even where the other parties' lists would make the difference harmless.
 
 ## Settings
 A setting is a number to agree on, such as a frame size. Declare it anywhere among the choices, with its lowest value, its highest and its default. Numbers are `Int`s, and ranges include their ends.
@@ -114,7 +125,7 @@ Say that a newer table only adds extensions that some party lacks, and rules tha
 The claims are on `settle` in negotiate.stet, and core/meaning.stet defines their words. Those that compare two calls are in proved.stet.
 
 **Proved,** for every table and every group of parties:
-- `settle` always ends, and never panics. It fails exactly when two parties have the same name or the leader isn't one of them. `Table` fails exactly when a choice, a setting or an option is declared twice, a setting is also a choice, a default is outside its range, or a rule names an undeclared option or setting.
+- `settle` always ends, and never panics. It fails exactly when two entries have the same name and aren't copies, or the leader isn't one of the parties. "Two parties are named" never names one whose entries are all copies. `Table` fails exactly when a choice, a setting or an option is declared twice, a setting is also a choice, a default is outside its range, or a rule names an undeclared option or setting.
 - An agreement holds only options that every party supports, holds everything that any party insists on, has the right number of options from each choice, and breaks no rule. Each setting has a value that's in the table's range and that every party accepts, and no other name has one. `settle` still checks this before it returns, and that check is proved never to fail.
 - There's an agreement whenever one is possible, and it's the leader's best, in the order given under "How it chooses".
 - Each of the table's options is either in the agreement or in `left_out`, and never in both. No other name is in either.
@@ -123,10 +134,11 @@ The claims are on `settle` in negotiate.stet, and core/meaning.stet defines thei
 - `why_not_target` gives a reason exactly when a setting's value isn't its target.
 - Every cause of a clash is true, and names exactly the parties that lack its option, insist on it, or have its bound, which is the tightest. No options and values could meet all the causes, and if any one were dropped, some could. The same goes for a `:ruled_out` reason, among those that have its option, and for a value's reason, among those with a value that ranks higher. A pick or a value in a reason is the agreement's, and had an earlier turn. `parties()` and `rules()` give just those that the causes name.
 - The outcome, with its explanations, is the same in whatever order the parties are given, and in whatever order each lists what it supports, insists on, accepts and targets.
+- Adding or dropping copies of a message changes neither the outcome, with its explanations, nor whether `settle` fails. The promises above hold for every entry, including those that are dropped.
 - Supporting or preferring a name that the table doesn't declare, or giving it a range or a target, never changes the outcome.
 - A newer table's extensions change the agreed options and values exactly when "How it chooses" says that they do.
 
-**Where the proofs stop.** They set no limit on time or memory. They take it that every party has the same table, lists and leader. They don't say which of several true clashes or reasons is given, so that may differ between versions of this package. Under a newer table only the agreed options and values are compared, so the explanations may differ, and nothing is promised if that table also adds a setting, or reorders, removes or changes anything.
+**Where the proofs stop.** They set no limit on time or memory. They take it that every party has the same table, lists and leader. They don't say which of several true clashes or reasons is given, so that may differ between versions of this package. Under a newer table only the agreed options and values are compared, so the explanations may differ, and nothing is promised if that table also adds a setting, or reorders, removes or changes anything, or if it declares a name that makes two entries stop being copies.
 
 **Only tested:**
 - The order of `options()`, of `left_out`, and of a clash's causes, parties and rules.
@@ -134,12 +146,13 @@ The claims are on `settle` in negotiate.stet, and core/meaning.stet defines thei
 - That `:unsupported` is the reason if it applies, and otherwise `:outranked` if that does.
 - The wording of outcomes and errors, and where an agreement's text shows each value.
 - That the time doesn't grow with a range's width.
+- That no cause lists a party twice.
 - Which error is reported, and that it's the same in whatever order the parties are given.
 
-The tests also try the proved rules, in case a claim says the wrong thing. Random tables of up to 9 options, or 5 and two settings, are compared with a model that tries every set, with every value at or beside a number that's named. Tangled ones of 21 to 40 options, with and without settings, where a bad pick may only show several choices later, are compared with a plain backtracking model.
+The tests also try the proved rules, in case a claim says the wrong thing. Random tables of up to 9 options, or 5 and two settings, are compared with a model that tries every set, with every value at or beside a number that's named. Tangled ones of 21 to 40 options, with and without settings, where a bad pick may only show several choices later, are compared with a plain backtracking model. Repeated messages, some of them changed on the way, are shuffled, and compared with a model that looks at every pair.
 
 ## Speed
-A table of 140 options and 150 rules settles in about 0.1 ms. 10,000 extensions take about 10 ms, and 1,000 parties with 1,000 options each take about 0.2 s. 10,000 settings that each cover every 64-bit number take about 50 ms, since the search only looks at the numbers that rules and bounds name. test/large.stet times large and awkward tables.
+A table of 140 options and 150 rules settles in about 0.1 ms. 10,000 extensions take about 10 ms, and 1,000 parties with 1,000 options each take about 0.2 s, as do 20 copies each of 1,000 messages with 100 options. 10,000 settings that each cover every 64-bit number take about 50 ms, since the search only looks at the numbers that rules and bounds name. test/large.stet times large and awkward tables.
 
 `settle` has no limit on time or memory, and three things can make it costly:
 - **Puzzles take exponential time.** Showing that 9 choices can't each have a different one of 8 values takes 0.1 s, 11 take 4 s, and 12 take over 20 s. A party can bring that about: 12 choices with 12 values settle in under 1 ms, until one party leaves out a value.
