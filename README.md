@@ -125,20 +125,38 @@ Say that a newer table only adds extensions that some party lacks, and rules tha
 The claims are on `settle` in negotiate.stet, and core/meaning.stet defines their words. Those that compare two calls are in proved.stet.
 
 **Proved,** for every table and every group of parties:
-- `settle` always ends, and never panics. It fails exactly when two entries have the same name and aren't copies, or the leader isn't one of the parties. "Two parties are named" never names one whose entries are all copies. `Table` fails exactly when a choice, a setting or an option is declared twice, a setting is also a choice, a default is outside its range, or a rule names an undeclared option or setting.
-- An agreement holds only options that every party supports, holds everything that any party insists on, has the right number of options from each choice, and breaks no rule. Each setting has a value that's in the table's range and that every party accepts, and no other name has one. `settle` still checks this before it returns, and that check is proved never to fail.
+
+*Errors*
+- `settle` always ends, and never panics. It fails exactly when two entries have the same name and aren't copies, or the leader isn't one of the parties.
+- "Two parties are named" never names a party whose entries are all copies.
+- `Table` fails exactly when a choice, a setting or an option is declared twice, a setting is also a choice, a default is outside its range, or a rule names an undeclared option or setting.
+
+*Agreements*
+- An agreement holds only options that every party supports, holds everything that any party insists on, has the right number of options from each choice, and breaks no rule.
+- Each setting has a value that's in the table's range and that every party accepts. No other name has a value.
 - There's an agreement whenever one is possible, and it's the leader's best, in the order given under "How it chooses".
 - Each of the table's options is either in the agreement or in `left_out`, and never in both. No other name is in either.
 - `chosen` gives an agreed option of the choice that it's asked about, and gives none only if that choice has none.
-- `why_not` gives a true reason for every name that isn't in the agreement.
-- `why_not_target` gives a reason exactly when a setting's value isn't its target.
-- Every cause of a clash is true, and names exactly the parties that lack its option, insist on it, or have its bound, which is the tightest. No options and values could meet all the causes, and if any one were dropped, some could. The same goes for a `:ruled_out` reason, among those that have its option, and for a value's reason, among those with a value that ranks higher. A pick or a value in a reason is the agreement's, and had an earlier turn. `parties()` and `rules()` give just those that the causes name.
-- The outcome, with its explanations, is the same in whatever order the parties are given, and in whatever order each lists what it supports, insists on, accepts and targets.
-- Adding or dropping copies of a message changes neither the outcome, with its explanations, nor whether `settle` fails. The promises above hold for every entry, including those that are dropped.
-- Supporting or preferring a name that the table doesn't declare, or giving it a range or a target, never changes the outcome.
-- A newer table's extensions change the agreed options and values exactly when "How it chooses" says that they do.
 
-**Where the proofs stop.** They set no limit on time or memory. They take it that every party has the same table, lists and leader. They don't say which of several true clashes or reasons is given, so that may differ between versions of this package. Under a newer table only the agreed options and values are compared, so the explanations may differ, and nothing is promised if that table also adds a setting, or reorders, removes or changes anything, or if it declares a name that makes two entries stop being copies.
+*Explanations*
+- `why_not` gives a true reason for every name that isn't in the agreement. `why_not_target` gives a true reason exactly when a setting's value isn't its target.
+- Every cause is true. If it says that something was picked or settled first, that's in the agreement, and had an earlier turn.
+- A cause about parties names exactly those that lack its option, that insist on it, or that have the tightest bound.
+- A clash's causes together rule out any agreement. A `:ruled_out` reason's causes rule out its option, and those from `why_not_target` rule out every value that ranks higher. Each cause is needed: the others alone wouldn't be enough.
+- `parties()` and `rules()` give just those that the causes name.
+
+*What makes no difference*
+- The outcome, with its explanations, is the same in whatever order the parties are given, and in whatever order each lists what it supports, insists on, accepts and targets.
+- Extra copies of a message change neither the outcome, with its explanations, nor whether `settle` fails. The promises above hold for every entry, including those that are dropped.
+- Supporting or preferring a name that the table doesn't declare, or giving it a range or a target, never changes the outcome.
+- If a newer table only adds extensions that some party lacks, and rules that name them, a clash stays a clash. The agreed options and values change exactly when one of them now requires a new extension, with no agreed option as an alternative.
+
+**Where the proofs stop:**
+- They set no limit on time or memory. See "Speed".
+- Parties are only sure to get the same outcome if they pass the same table, lists and leader. `settle` can't check that they did.
+- A clash or a reason is one obstacle, and there may be others, so mending one of its causes may not be enough. For example, a party with a looser bound isn't named, even if that bound is in the way too.
+- They don't say which of several true clashes or reasons is given, so that may differ between versions of this package.
+- Under a newer table, the explanations may differ. Nothing is promised if that table also adds a setting, or reorders, removes or changes anything, or declares a name that makes two entries stop being copies.
 
 **Only tested:**
 - The order of `options()`, of `left_out`, and of a clash's causes, parties and rules.
