@@ -44,3 +44,58 @@ README.md or NOTES.md names each of these gaps, and each could hurt a user. The 
    - README.md's puzzle of 12 choices took 49 s when a party left out one value.
    - Insisting on the last option of an `exactly_one` choice, with no rules, took 4 s for 20,000 options. For 100,000, it was stopped at 15 s.
    - With 100 extensions that each require one of 100 options, 1,000 parties that lack those and have names of 36 bytes cost 750 MB.
+
+## 2027-01-08, second review, at ce9eeb9
+Two more bugs were found, both about speed. No wrong outcome or panic was found. The code hasn't changed, so the bug and the six gaps above still stand.
+
+### What was tried
+All through callers that aren't committed, which took the package by `stet add`.
+- Tables in which many choices depend on one that's declared last, modes that each fit a range of several settings, settings tied together by tiers, and chains of minimum versions, changing the order of the choices to compare times.
+- 5,000 random negotiations of up to 237 options, with names that are empty, look alike, or hold a newline or NUL. Each had the same outcome and reasons as at c34f627, before the ticket, in about the same total time. So did each with its messages repeated up to 30 times, shuffled, and given made-up names. The order of `left_out` and of an agreement's text, and which kind of reason is given, were as README.md says.
+- A million made-up names in one message, 200,000 parties, and one rule 100,000 times, each under 1 s. 10,000 copies of the leader's message took 5 s with 10,000 options. A rule that lists one alternative 100,000 times was stopped at 60 s, but no real table would have one.
+- README.md's two examples, 200 tasks that share a table, and the tests under `--js` and `--wasm`. All were right. Changing a checked table, forging an agreement and dropping the result of `with_range` don't compile.
+
+### Bug 1: a table of 160 options and 120 rules has no outcome after 14 minutes
+**Input,** with `names` as in test/large.stet. Each option works with about half of the versions, and there are no other rules.
+```stet
+var rng = random.new(6)
+versions = names("v", 40)
+choices = names("c", 40).map(name => Choice.exactly_one(name, names("{name}o", 3)))
+options = choices.flat_map(choice => choice.options)
+rules = options.map(option => Rule.requires(option, versions.filter(_ => rng.chance(0.5))))
+table = Table(choices + [Choice.exactly_one("version", versions)], rules)
+outcome = settle(table, [Party("p", options + versions)], "p")
+```
+**Right answer:** a clash, in a few seconds at most, since each version leaves some choice with no option. This isn't one of README.md's puzzles: the choices don't compete, so it's enough to try each version in turn. Calling `settle` 40 times, with p supporting one version each time, gave 40 clashes in 10 ms altogether. Nor is it the size of the explanation, as such clashes have about 50 causes. README.md gives 0.1 ms for a table of about this size.
+
+**What it did:** it was still running when it was stopped at 890 s. Of the seeds 0 to 19, four took over 25 s, and six more over 8 s. It happens where there's an agreement too:
+
+| In place of both 40s | Seed | Outcome | Time |
+|-|-|-|-|
+| 30 | 5 | A clash of 45 causes | 41 s |
+| 40 | 5 | A clash of 53 causes | 128 s |
+| 45 | 54 | An agreement on v20, with 1,198 causes in all | 154 s |
+
+Declaring the version first changes what counts for most, and isn't a sure way out: seed 7 then takes 33 s. This isn't the first review's bug, since a scratch copy that didn't look for causes to spare still took 39 s and 114 s on the first two rows.
+
+### Bug 2: settings that are tied together by tiers take 100 s to explain
+**Input.** Each setting has to be at most the next, and the party caps the last.
+```stet
+var choices = names("s", 20).map(name => Choice.setting(name, 0, 100, default: 0))
+var rules = List<Rule>()
+for at in 0..19 {
+  tiers = names("t{at}_", 100)
+  choices.push(Choice.exactly_one("t{at}", tiers))
+  for k, tier in tiers {
+    rules.push(:requires_at_most(tier, "s{at}", k + 1))
+    rules.push(:requires_at_least(tier, "s{at + 1}", k + 1))
+  }
+}
+
+var p = Party("p", choices.flat_map(choice => choice.options))
+for name in names("s", 20) { p = p.with_range(name, 0, 100).with_target(name, 100) }
+outcome = settle(Table(choices, rules), [p.with_range("s19", 0, 10)], "p")
+```
+**Right answer:** an agreement with every setting at 10, and its reasons, in a few seconds. Their size doesn't account for the time: they have 174,991 causes, and the scratch copy gave 333,103 in 0.15 s.
+
+**What it did:** it gave that agreement after 103 s and 130 s in two runs. It needs a large table, and may share a cause with the first review's bug.
