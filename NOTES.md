@@ -1,7 +1,7 @@
 # Notes
 
 ## Open questions about the spec
-- **Should the first copy count when a later one asks for something else?** Taken as no. The ticket on repeated messages compares only names and supported options. But if client accepts frames up to 1,400 in one entry and 9,000 in another, keeping the first gives each party an outcome that depends on which reached it first, against rule 4, and may give client a value that it refused, against rule 1. So entries are still refused if they differ in what they insist on (even an undeclared name) or accept, or in the leader's ranking or targets. That goes by the two entries, even where the other parties' lists would make the difference harmless, since to be sure of that would take a negotiation for each combination of entries. The alternatives are to hold a party to all of its entries, or to number the messages so that everyone keeps the same one.
+None.
 
 ## Rules that must always hold
 1. I'm never given an option that I don't support or a value that I don't accept, and never denied an option that I insist on.
