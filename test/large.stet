@@ -1,11 +1,8 @@
 // Settles large and awkward tables, checks the outcomes, and prints how long each one took.
 
-import negotiate { Agreement, Choice, Clash, Kind, Outcome, Party, Rule, Table, TableError, settle }
+import negotiate { Choice, Kind, Party, Rule, Table, TableError }
 import random { Rng }
-import tasks
-
-// The slowest of these tables takes under 2 s.
-const cpu_limit = 20s
+import ./support/timing { agreed, check, clashed, names, party, reorder, settle_in_time, timed }
 
 fn main() {
   many_parties(1_000, 1_000)
@@ -259,48 +256,4 @@ fn broken_layers(edit rng: Rng) -> Table {
   reorder(edit rng, edit layers)
   reorder(edit rng, edit rules)
   Table(layers, rules)
-}
-
-fn reorder<T>(edit rng: Rng, edit items: [T]) {
-  match rng.below(3) {
-    0 => items.reverse()
-    1 => rng.shuffle(edit items)
-    else => {}
-  }
-}
-
-fn names(prefix: Str, count: Size) -> List<Text> { List.filled_by(count, at => "{prefix}{at}") }
-
-// A party that supports the whole table.
-fn party(table: Table, insists: [Text] = []) -> Party {
-  Party("p0", table.choices.flat_map(choice => choice.options), insists: insists)
-}
-
-fn timed(title: Str, table: Table, parties: [Party]) -> Outcome {
-  start = Clock.monotonic()
-  outcome = settle_in_time(table, parties)
-  Console.print("{title}: {(Clock.monotonic() - start).ms()} ms")
-  outcome
-}
-
-// Fails if settle uses up the limit.
-fn settle_in_time(table: Table, parties: [Party]) -> Outcome {
-  tasks.isolated(
-    limits: tasks.Limits { cpu: :total(cpu_limit) },
-    () => settle(table, parties, "p0"),
-  )
-}
-
-fn agreed(outcome: Outcome) -> Agreement {
-  :agreed(agreement) = outcome else panic("they should agree")
-  agreement
-}
-
-fn clashed(outcome: Outcome) -> Clash {
-  :clash(clash) = outcome else panic("they should clash")
-  clash
-}
-
-fn check(is_right: Bool) {
-  if not is_right { panic("the last outcome is wrong") }
 }
