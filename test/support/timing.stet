@@ -5,7 +5,7 @@ import random { Rng }
 import tasks
 
 // The slowest of the scripts' tables takes a few seconds.
-const cpu_limit = 20s
+const cpu_limit = 10s
 
 pub fn reorder<T>(edit rng: Rng, edit items: [T]) {
   match rng.below(3) {

@@ -1,0 +1,47 @@
+// Times tables in which many choices depend on one version, and on nothing else. They aren't
+// puzzles, since it's enough to try each version in turn.
+
+import negotiate { Choice, Outcome, Rule, Table }
+import ./support/timing { agreed, check, clashed, names, party, timed }
+
+fn main() {
+  for place in [40, 0, 20] {
+    for seed in 1..=19 { _ = clashed(settle_versions(seed, place)) }
+    check(agreed(settle_versions(20, place)).chosen("version") == "v3")
+
+    agreement = agreed(settle_versions(61, place))
+    check(agreement.chosen("version") == "v29")
+    options = agreement.options().filter(option => option != "v29")
+    check(options.first_items(4) == ["o2", "o5", "o7", "o10"])
+    check(options.last_items(3) == ["o111", "o114", "o117"])
+  }
+
+  works_with = [0, 1, 3, 7, 8, 11, 14, 18, 19, 24, 31, 32, 33, 35, 38].map(at => "v{at}")
+  check(version_table(61, 40).rules[0] == :requires("o0", works_with))
+}
+
+fn settle_versions(seed: Int, place: Size) -> Outcome {
+  table = version_table(seed, place)
+  timed("version table {seed}, with the version in place {place}", table, [party(table)])
+}
+
+// Each option of 40 choices works with about half of 40 versions.
+fn version_table(seed: Int, place: Size) -> Table {
+  options = names("o", 120)
+  versions = names("v", 40)
+  var choices = List.filled_by(40, at => Choice.exactly_one("c{at}", options[3 * at..3 * at + 3]))
+  choices.insert(place, Choice.exactly_one("version", versions))
+
+  var rules = List<Rule>(), x = seed
+  for option in options {
+    var works_with = List<Text>()
+    for version in versions {
+      x = 48_271 * x % 2_147_483_647
+      if x % 2 == 1 { works_with.push(version) }
+    }
+
+    rules.push(:requires(option, works_with))
+  }
+
+  Table(choices, rules)
+}
