@@ -2,9 +2,16 @@
 // puzzles, since it's enough to try each version in turn.
 
 import negotiate { Choice, Outcome, Rule, Table }
+import random { Rng }
 import ./support/timing { agreed, check, clashed, names, party, timed }
 
 fn main() {
+  known_tables()
+  var rng = random.new(1)
+  for _ in 0..40 { random_table(edit rng) }
+}
+
+fn known_tables() {
   for place in [40, 0, 20] {
     for seed in 1..=19 { _ = clashed(settle_versions(seed, place)) }
     check(agreed(settle_versions(20, place)).chosen("version") == "v3")
@@ -44,4 +51,41 @@ fn version_table(seed: Int, place: Size) -> Table {
   }
 
   Table(choices, rules)
+}
+
+// Whatever the sizes and the version's place, the outcome is that of trying each version in turn.
+fn random_table(edit rng: Rng) {
+  versions = names("v", rng.between(20, 60))
+  width = rng.between(2, 4)
+  var choices =
+    names("c", rng.between(30, 50)).map(name => Choice.exactly_one(name, names("{name}o", width)))
+
+  // A version leaves a choice no option about one time in ten, so few versions are workable.
+  chance = 1.0 - (0.05 + 0.1 * rng.float()).pow(1.0 / F64(width))
+  var works_with = Map<Text, List<Text>>()
+  for option in choices.flat_map(choice => choice.options) {
+    works_with[option] = versions.filter(_ => rng.chance(chance))
+  }
+
+  choices.insert(rng.below(choices.size + 1), Choice.exactly_one("version", versions))
+  table = Table(choices, works_with.map((option, any_of) => Rule.requires(option, any_of)))
+  outcome = timed("{choices.size - 1} choices on {versions.size} versions", table, [party(table)])
+  match versions.filter_map(version => first_places(choices, works_with, version)).min() {
+    some(best) => check(
+      agreed(outcome).options() == List.filled_by(best.size, at => choices[at].options[best[at]])
+    )
+    none => _ = clashed(outcome)
+  }
+}
+
+// The place of each choice's first option that goes with the version, if they all have one.
+fn first_places(choices: [Choice], works_with: Map<Text, List<Text>>, version: Text) -> List<Int>? {
+  var places = List<Int>()
+  for choice in choices {
+    places.push(try choice.options.find_where(option => {
+      option == version or works_with.get(option)?.has(version) == true
+    }))
+  }
+
+  places
 }
