@@ -7,6 +7,11 @@
 // end it learns a constraint against the nearest causes, and backs up. Those causes may have been
 // forced, so the one constraint closes the dead end to all the picks that lead to it. An option is
 // only ever ruled out by picks that rank above it, so the first set found is the best.
+//
+// Picking in turn can meet one obstacle in countless forms, as when many choices depend on a
+// version whose turn comes later. So when a pick has taken many dead ends to undo, the search
+// guesses at the options that those keep naming, one at a time. A guess is only there to be learned
+// from, and is undone whether or not it leads to a dead end.
 
 part proofs/blame, proofs/dead_ends, proofs/progress, proofs/search
 
@@ -24,7 +29,11 @@ pub data Blame { constraints: List<Size>, picks: List<Size> }
 // in ascending order.
 type DeadEnd { entries: List<Size>, times: List<Size> }
 
-type State = open | picked | forced(is_in: Bool, by: Size)
+// How many dead ends a pick may cost before the search turns to guesses, and how many of those in a
+// row may lead nowhere. Guessing sooner slows down true puzzles, and later, tables that aren't.
+const patience = 16
+
+type State = open | picked | guessed(is_in: Bool) | forced(is_in: Bool, by: Size)
 
 type Entry {
   constraint: Constraint,
@@ -37,7 +46,7 @@ pub type Search {
   entries_with: List<List<Size>>,  // For each literal's slot, the entries that have it.
   states: List<State>,
   trail: List<Size>,     // The options that aren't open, in the order that they were settled.
-  picks: List<Size>,     // Those of them that were picked, which are in ascending order.
+  picks: List<Size>,     // Those of them that were picked, and then any that was guessed.
   times: List<Size>,     // Where each option is in the trail, unless it's open.
   pending: Deque<Size>,  // The entries that have reached their limit, and not been acted on.
 
@@ -82,11 +91,15 @@ internal fn solve(option_count: Size, constraints: [Constraint]) -> Answer {
     search.add(Entry { constraint })
   }
 
-  var next: Size = 0  // No option before this one is open.
+  var next: Size = 0                                  // No option before this one is open.
+  var picked_at = List.filled(option_count, Size(0))  // How many entries there were at each pick.
+  var suspects = List<Literal>()
   var conflict = search.propagate()
   loop {
     invariant search.is_valid() and search.states.size == option_count
-    invariant if conflict is some(at) { search.is_broken(at) } else { search.is_unbroken() }
+    invariant if conflict is some(at) { search.is_broken(at) } else { search.is_at_rest() }
+    invariant picked_at.size == option_count
+      and every each in suspects { each.option < option_count }
     invariant search.starts_with(constraints) and search.given == constraints
     invariant search.is_settled_below(next)
     decreases search.distance(option_count)
@@ -95,7 +108,15 @@ internal fn solve(option_count: Size, constraints: [Constraint]) -> Answer {
     if conflict is some(broken) {
       dead_end = search.dead_end(broken)
       if dead_end.times.is_empty() { return :impossible(search.given_only(dead_end.entries)) }
-      next = search.back_up(dead_end)
+      undone = search.back_up(dead_end)
+      next = undone else 0
+      if undone is some(pick) and search.entries.size - picked_at[pick] >= patience {
+        suspects = suspects_in(search.entries.last_items(patience))
+      }
+    } else if search.probe(edit suspects) is some(broken) {
+      conflict = broken
+      proof gets_closer(before, search, before.trail.size)
+      continue
     } else {
       while next < option_count and search.states[next] is not :open { next += 1 }
 
@@ -105,7 +126,8 @@ internal fn solve(option_count: Size, constraints: [Constraint]) -> Answer {
         return :found(search)
       }
 
-      search.pick(next)
+      picked_at[next] = search.entries.size
+      search.pick(next, :picked)
     }
 
     spec time = min(search.trail.size, before.trail.size)
@@ -127,7 +149,7 @@ pub spec fn is_as_good(set: SpecSet<Int>, other: SpecSet<Int>, option_count: Siz
 pub spec fn Search.is_finished(self) -> Bool {
   @is_valid()
     and @starts_with(@given)
-    and @is_unbroken()
+    and @is_at_rest()
     and every state in @states { state is not :open }
 }
 
@@ -180,7 +202,7 @@ fn State.is_in(self) -> Bool? {
   match self {
     :open => none
     :picked => true
-    :forced(value, _) => value
+    :guessed(value) | :forced(value, _) => value
   }
 }
 
@@ -189,7 +211,7 @@ fn Search.holds(self, literal: Literal) -> Bool { @states[literal.option].is_in(
 fn Search.add(edit self, take entry: Entry) {
   proved require @is_valid() and @is_watchful() and entry.constraint.is_within(@states.size)
   proved require every option, state in @states {
-    if state is :picked {
+    if state.is_chosen() {
       @holding_before(entry.constraint, @times[option]) <= entry.constraint.limit
     }
   }
@@ -223,14 +245,64 @@ fn Search.add(edit self, take entry: Entry) {
   @entries.push(entry)
 }
 
-fn Search.pick(edit self, option: Size) {
-  proved require @is_valid() and @can_set(option, :picked)
+// The literals that would get past these entries, with those that they name most often last.
+fn suspects_in(entries: [Entry]) -> List<Literal> {
+  claim never panics
+  claim every suspect in result {
+    any entry in entries { entry.constraint.literals.has(suspect.opposite()) }
+  }
+
+  var counts = Map<Literal, Int>()
+  for entry in entries {
+    for literal in entry.constraint.literals { counts.increment(literal.opposite()) }
+  }
+
+  counts.entry_list().sorted_by(count => count.value).map(count => count.key)
+}
+
+// Guesses at the suspects, from the last, until one breaks an entry. Returns that entry, with the
+// guess still in place. Otherwise the options are as they were, and the other suspects are let go.
+fn Search.probe(edit self, edit suspects: List<Literal>) -> Size? {
+  proved require @is_valid() and @is_at_rest()
+  proved require every suspect in suspects { suspect.option < @states.size }
+  claim never panics
+  claim @is_valid() and keeps(old @entries, @entries) and settles_more(old @states, @states)
+  claim @entries.size == old @entries.size
+  claim every suspect in suspects { suspect.option < @states.size }
+  claim @agrees_until(old self, old @trail.size)
+  claim if result is some(at) {
+    @is_broken(at) and @digit(old @trail.size) == 1
+  } else {
+    @is_at_rest() and @trail.size == old @trail.size
+  }
+
+  var harmless = 0
+  while harmless < patience and suspects.pop() is some(suspect) {
+    invariant @is_valid() and @is_at_rest() and keeps(old @entries, @entries)
+    invariant @entries.size == old @entries.size and @states == old @states
+    invariant @trail.size == old @trail.size and @agrees_until(old self, @trail.size)
+    invariant every each in suspects { each.option < @states.size }
+    decreases suspects.size
+
+    if @states[suspect.option] is not :open { continue }
+    @pick(suspect.option, :guessed(suspect.is_in))
+    if @propagate() is some(broken) { return broken }
+    @keep_picks(@picks.size - 1)
+    harmless += 1
+  }
+
+  suspects.clear()
+  none
+}
+
+fn Search.pick(edit self, option: Size, state: State) {
+  proved require @is_valid() and @is_at_rest() and state.is_chosen() and @can_set(option, state)
   claim never panics
   claim @is_valid() and @is_watchful() and keeps(old @entries, @entries)
-  claim @states == (old @states).with_item_at(option, :picked) and @trail == old @trail + [option]
+  claim @states == (old @states).with_item_at(option, state) and @trail == old @trail + [option]
 
   @picks.push(option)
-  @set(option, :picked)
+  @set(option, state)
 }
 
 fn Search.set(edit self, option: Size, state: State) {
@@ -303,7 +375,7 @@ fn Search.propagate(edit self) -> Size? {
 // anything settles all its other options at once, so the literals that hold now are those that
 // brought it to its limit.
 fn Search.trace_back(self, start: Size) -> Blame {
-  proved require @is_valid() and start < @entries.size
+  proved require @is_valid() and @has_no_guess() and start < @entries.size
   claim never panics
   claim result.constraints.has(start) and @is_complete(result) and @are_picked(result.picks)
   claim every time: Size {
@@ -471,20 +543,22 @@ fn Search.way_out(self, times: [Size]) -> Size? {
 }
 
 // Undoes the dead end's latest cause, and learns a constraint that then forces that option the
-// other way. Returns the first option that's open again.
-fn Search.back_up(edit self, take dead_end: DeadEnd) -> Size {
+// other way. Returns the first pick that it undid, unless it only undid a guess.
+fn Search.back_up(edit self, take dead_end: DeadEnd) -> Size? {
   proved require @is_valid() and @starts_with(@given)
   proved require @is_dead_end(dead_end) and @way_out(dead_end.times) is not none
   claim never panics
   claim @is_valid() and @is_watchful() and keeps(old @entries, @entries)
   claim @states.size == old @states.size and @starts_with(@given)
-  claim @is_settled_below(result)
+  claim @has_no_guess()
+  claim if result is some(pick) { pick < @states.size and @is_settled_below(pick) }
   claim @is_about_to_force() and @agrees_until(old self, @trail.size)
   claim (old self).digit(@trail.size) == 1
 
   learned = not_all(dead_end.times.map(time => @literal_at(time)))
   kept_count = @way_out(dead_end.times) else panic("a dead end with a cause has a way out")
   first_undone = @picks[kept_count]
+  was_picked = @states[first_undone] is :picked
   @keep_picks(kept_count)
 
   // The new constraint rules out no set that the dead end's entries allow.
@@ -496,7 +570,7 @@ fn Search.back_up(edit self, take dead_end: DeadEnd) -> Size {
   prove every literal in learned.literals[..learned.limit] { holds(@states, literal) }
   prove forces(@states, learned)
   @add(Entry { constraint: learned, learned_from: dead_end.entries })
-  first_undone
+  if was_picked { first_undone } else { none }
 }
 
 fn Search.literal_at(self, time: Size) -> Literal {
@@ -508,7 +582,7 @@ fn Search.keep_picks(edit self, count: Size) {
   proved require @is_valid() and count < @picks.size
   claim never panics
   claim @is_valid()
-    and @is_unbroken()
+    and @is_at_rest()
     and keeps(old @entries, @entries)
     and @entries.size == old @entries.size
   claim @is_rewound(old self) and @trail.size == @times[(old @picks)[count]]

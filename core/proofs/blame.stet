@@ -18,7 +18,7 @@ spec fn Search.is_complete(self, blame: Blame) -> Bool {
 
 spec fn Search.is_explained(self, option: Size, blame: Blame) -> Bool {
   option < @states.size and match @states[option] {
-    :open => false
+    :open | :guessed(_) => false
     :picked => blame.picks.has(option)
     :forced(_, by) => blame.constraints.has(by)
   }
@@ -126,7 +126,8 @@ proof fn learning_loses_nothing(search: Search, set: SpecSet<Int>, end: Int) {
 // A set that meets every entry, and has the picks made up to some option's time, agrees on that
 // one.
 proof fn picks_decide(search: Search, set: SpecSet<Int>, option: Size) {
-  require search.is_valid(), option < search.states.size, search.states[option] is not :open
+  require search.is_valid(), search.has_no_guess()
+  require option < search.states.size, search.states[option] is not :open
   require every entry in search.entries { meets(set, entry.constraint) }
   require every pick, state in search.states {
     if state is :picked and search.times[pick] <= search.times[option] { set.has(pick) }

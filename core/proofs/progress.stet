@@ -1,12 +1,12 @@
-// Why the search ends. Read the trail as a number in base 3, with a digit for each time. A pick
-// lowers the digit just past the trail. Backing up leads to a forced option where a pick was, which
-// lowers that digit, whatever becomes of those after it.
+// Why the search ends. Read the trail as a number in base 3, with a digit for each time. A pick,
+// or a guess that stays, lowers the digit just past the trail. Backing up leads to a forced option
+// where one of those was, which lowers that digit, whatever becomes of those after it.
 
 part of search
 
 spec fn Search.digit(self, time: Int) -> Int {
   option = @trail.get(time) else return 2
-  if @states.get(option) is some(:picked) { 1 } else { 0 }
+  if @states.get(option) is some(:picked | :guessed(_)) { 1 } else { 0 }
 }
 
 spec fn Search.distance(self, digit_count: Int) -> Int {

@@ -3,10 +3,23 @@
 part of search
 
 spec fn Search.is_valid(self) -> Bool {
-  @is_consistent() and @are_picked(@picks) and every option, state in @states {
-    if state is :picked { @picks.has(option) }
-  }
+  @is_consistent()
+    and (every pick in @picks { pick < @states.size and @states[pick].is_chosen() })
+    and @picks.strictly_sorted((a, b) => @times[a] < @times[b])
+    and (every option, state in @states {
+      if state.is_chosen() { @picks.has(option) }
+    })
+    and every place in 0..@picks.size - 1 { @states[@picks[place]] is :picked }
 }
+
+spec fn State.is_chosen(self) -> Bool { self is :picked | :guessed(_) }
+
+spec fn Search.has_no_guess(self) -> Bool {
+  every state in @states { state is not :guessed(_) }
+}
+
+// It's ready for a pick or a guess.
+spec fn Search.is_at_rest(self) -> Bool { @is_unbroken() and @has_no_guess() }
 
 // All of that but the list of picks, which is changed in a step of its own.
 spec fn Search.is_consistent(self) -> Bool {
@@ -53,21 +66,25 @@ spec fn Search.is_timed(self) -> Bool {
     }
 }
 
-// A pick was the first open option, at a time when no entry was broken. A forced option would have
-// broken its entry if it had gone the other way.
+// A pick was the first open option. No entry was broken at the time of a pick or a guess. A forced
+// option would have broken its entry if it had gone the other way.
 spec fn Search.is_justified(self) -> Bool {
   require @times.size == @states.size
 
   (every option, state in @states {
     if state is :picked {
-      (every earlier in 0..option {
+      every earlier in 0..option {
         @states[earlier] is not :open and @times[earlier] < @times[option]
-      })
-        and every entry in @entries {
-          @holding_before(entry.constraint, @times[option]) <= entry.constraint.limit
-        }
+      }
     }
   })
+    and (every option, state in @states {
+      if state.is_chosen() {
+        every entry in @entries {
+          @holding_before(entry.constraint, @times[option]) <= entry.constraint.limit
+        }
+      }
+    })
     and every option, state in @states {
       if state is :forced(value, by) {
         by < @entries.size
@@ -99,6 +116,7 @@ spec fn Search.can_set(self, option: Size, state: State) -> Bool {
   option < @states.size and @states[option] is :open and match state {
     :open => false
     :picked => @is_unbroken() and @is_settled_below(option)
+    :guessed(_) => @is_unbroken()
     :forced(value, by) => by < @entries.size
       and @entries[by].holding >= @entries[by].constraint.limit
       and @entries[by].constraint.literals.has(Literal { option, is_in: not value })
