@@ -1,0 +1,57 @@
+// Times tables that are easy to settle, but have many reasons or long ones. Cutting those down
+// should cost about as much as writing them out.
+
+import negotiate { Agreement, Choice, Party, Rule, Table }
+import ./support/timing { agreed, check, names, party, timed }
+
+fn main() { capped_tiers() }
+
+// Each setting is held to at most the next, and the party caps the last.
+fn capped_tiers() {
+  table = Table(tier_choices(20, 100), tier_rules(20, 100))
+  parties = [aiming_party(table, 100).with_range("s19", 0, 10)]
+  agreement = agreed(timed("20 settings tied by 100 tiers", table, parties))
+  check(are_all_at(agreement, table, 10))
+  check(agreement.why_not_target("s19") is some(clash) and "{clash}" == "p accepts s19 at most 10")
+}
+
+fn tier_choices(setting_count: Size, tier_count: Size) -> List<Choice> {
+  names("s", setting_count).map(name => Choice.setting(name, 0, tier_count, default: 0))
+    + names("t", setting_count - 1).map(name => {
+      Choice.exactly_one(name, List.filled_by(tier_count, at => "{name}_{at + 1}"))
+    })
+}
+
+fn tier_rules(setting_count: Size, tier_count: Size) -> List<Rule> {
+  var rules = List<Rule>()
+  for at in 0..setting_count - 1 {
+    for tier in 1..=tier_count {
+      rules.push(:requires_at_most("t{at}_{tier}", "s{at}", tier))
+      rules.push(:requires_at_least("t{at}_{tier}", "s{at + 1}", tier))
+    }
+  }
+
+  rules
+}
+
+// A party that supports the whole table, accepts what it allows, and has one target for everything.
+fn aiming_party(table: Table, target: Int) -> Party {
+  var aiming = party(table)
+  for setting, numbers in table.settings {
+    aiming =
+      aiming.with_range(setting, numbers.lowest, numbers.highest).with_target(setting, target)
+  }
+
+  aiming
+}
+
+// Every setting has this value and a reason for it, and every choice has this tier.
+fn are_all_at(agreement: Agreement, table: Table, tier: Int) -> Bool {
+  table.choices.all(choice => {
+    if choice.numbers is none {
+      agreement.chosen(choice.name) == "{choice.name}_{tier}"
+    } else {
+      agreement.value(choice.name) == tier and agreement.why_not_target(choice.name) is not none
+    }
+  })
+}
