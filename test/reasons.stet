@@ -2,9 +2,15 @@
 // should cost about as much as writing them out.
 
 import negotiate { Agreement, Choice, Party, Rule, Table }
-import ./support/timing { agreed, check, names, party, timed }
+import random { Rng }
+import ./support/timing { agreed, check, names, party, reorder, timed }
 
-fn main() { capped_tiers() }
+fn main() {
+  capped_tiers()
+
+  var rng = random.new(1)
+  for _ in 0..8 { random_tiers(edit rng) }
+}
 
 // Each setting is held to at most the next, and the party caps the last.
 fn capped_tiers() {
@@ -13,6 +19,28 @@ fn capped_tiers() {
   agreement = agreed(timed("20 settings tied by 100 tiers", table, parties))
   check(are_all_at(agreement, table, 10))
   check(agreement.why_not_target("s19") is some(clash) and "{clash}" == "p accepts s19 at most 10")
+}
+
+// The bound may be at either end of the chain, and the settings, the tiers' choices and the rules
+// may each be listed in any order.
+fn random_tiers(edit rng: Rng) {
+  count = rng.between(10, 25)
+  tier_count = rng.between(50, 100)
+  var choices = tier_choices(count, tier_count), rules = tier_rules(count, tier_count)
+  reorder(edit rng, edit choices[..count])
+  reorder(edit rng, edit choices[count..])
+  reorder(edit rng, edit rules)
+  table = Table(choices, rules)
+
+  bound = rng.between(5, 15)
+  bounded = if rng.chance(0.5) {
+    aiming_party(table, tier_count).with_range("s{count - 1}", 0, bound)
+  } else {
+    aiming_party(table, 0).with_range("s0", bound, tier_count)
+  }
+
+  outcome = timed("{count} settings tied by {tier_count} tiers, in some order", table, [bounded])
+  check(are_all_at(agreed(outcome), table, bound))
 }
 
 fn tier_choices(setting_count: Size, tier_count: Size) -> List<Choice> {
