@@ -39,6 +39,11 @@ pub spec fn uses_of(literals: [Literal], slot: Int) -> Int {
 
 pub spec fn slot_of(option: Int, is_in: Bool) -> Int { 2 * option + Int(is_in) }
 
+// Every set meets this.
+pub fn empty() -> Constraint { Constraint { literals: [], limit: 0 } }
+
+pub fn Constraint.is_empty(self) -> Bool { @literals.is_empty() and @limit >= 0 }
+
 // With no literals, this can never be met.
 pub fn not_all(take literals: List<Literal>) -> Constraint {
   claim result.literals == literals and result.limit == literals.size - 1

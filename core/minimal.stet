@@ -3,12 +3,12 @@
 part proofs/minimal
 
 import ./constraints {
-  Constraint, Literal, at_most_one, meets, meets_all, meets_those, renumbered, slot_of, uses_of,
+  Constraint, Literal, empty, meets, meets_all, meets_those, renumbered, slot_of, uses_of,
 }
 import ./search { size_is_bounded, solve }
 
 // Takes constraints that can't be met along with the `fixed` ones. Returns the positions of some
-// that still can't, but could if any one of them were dropped. Later ones are dropped first.
+// that still can't, but could if any one of them were dropped. It tries dropping later ones first.
 internal fn needed(blamed: [Constraint], fixed: [Constraint]) -> List<Size> {
   proved require every set: SpecSet<Int> { not (meets_all(set, blamed) and meets_all(set, fixed)) }
   claim never panics
@@ -31,26 +31,29 @@ internal fn needed(blamed: [Constraint], fixed: [Constraint]) -> List<Size> {
     invariant constraints.size == compacted.size and are_needed(constraints, is_needed)
     invariant every set: SpecSet<Int> { not meets_all(set, constraints) }
     invariant every other, constraint in constraints {
-      if at <= other < blamed.size and not is_needed[other] {
-        is_always_met(constraint)
-      } else {
+      if other >= blamed.size or is_needed[other] {
         constraint == compacted[other]
+      } else {
+        constraint.is_empty() or (other < at and constraint == compacted[other])
       }
     }
 
-    if is_needed[at] { continue }
+    if is_needed[at] or constraints[at].is_empty() { continue }
 
-    // Its place is kept by one that's always met, so that the positions stay the same.
-    dropped = replace(edit constraints[at], at_most_one([]))
-    if solve(option_count, constraints) is :found(search) {
-      constraints[at] = dropped
-      var trial = Trial(constraints, List.filled_by(option_count, option => search.has(option)))
-      prove every constraint in constraints {
-        meets(set_of(trial.is_in), constraint) == meets(search.options(), constraint)
+    // Its place is kept by an empty one, so that the positions stay the same.
+    dropped = replace(edit constraints[at], empty())
+    match solve(option_count, constraints) {
+      :impossible(enough) => drop_others(edit constraints, Set.of(enough), before: at)
+      :found(search) => {
+        constraints[at] = dropped
+        var trial = Trial(constraints, List.filled_by(option_count, option => search.has(option)))
+        prove every constraint in constraints {
+          meets(set_of(trial.is_in), constraint) == meets(search.options(), constraint)
+        }
+
+        prove breaks_only(set_of(trial.is_in), constraints, at)
+        trial.mark_needed(constraints, edit is_needed)
       }
-
-      prove breaks_only(set_of(trial.is_in), constraints, at)
-      trial.mark_needed(constraints, edit is_needed)
     }
   }
 
@@ -66,6 +69,23 @@ internal fn needed(blamed: [Constraint], fixed: [Constraint]) -> List<Size> {
   }
 
   kept
+}
+
+// A search that fails says which constraints it took, which saves a search for each of the others.
+fn drop_others(edit constraints: [Constraint], enough: Set<Size>, before: Size) {
+  proved require before <= constraints.size
+  claim never panics
+  claim every at, constraint in constraints {
+    if at < before and not enough.has(at) {
+      constraint.is_empty()
+    } else {
+      constraint == (old constraints)[at]
+    }
+  }
+
+  for at in 0..before {
+    if not enough.has(at) { constraints[at] = empty() }
+  }
 }
 
 // Some set meets the fixed constraints, and all the kept ones but this.

@@ -4,7 +4,8 @@ part proofs/explanations, proofs/problems
 
 import ./comparisons { Comparison, Range, above, below, nearer_than }
 import ./constraints {
-  Constraint, Literal, at_most_one, is_in, is_out, meets, meets_all, meets_those, none_of, not_all,
+  Constraint, Literal, at_most_one, empty, is_in, is_out, meets, meets_all, meets_those, none_of,
+  not_all,
 }
 import ./meaning {
   Subject, Terms, Wish, accepts, accounts_for, answers_each_choice, answers_each_setting,
@@ -222,7 +223,7 @@ fn Problem.forbid(self, comparison: Comparison, along_with: [Literal] = []) -> C
   }
 
   // Without an opposite, it holds for no number, so there's nothing to forbid.
-  opposite = comparison.opposite() else return at_most_one([])
+  opposite = comparison.opposite() else return empty()
   not_all([is_out(@rank_of(opposite))] + along_with)
 }
 

@@ -15,10 +15,6 @@ spec fn breaks_only(set: SpecSet<Int>, constraints: [Constraint], broken: Int) -
   every at, constraint in constraints { meets(set, constraint) == (at != broken) }
 }
 
-spec fn is_always_met(constraint: Constraint) -> Bool {
-  every set: SpecSet<Int> { meets(set, constraint) }
-}
-
 // Whichever constraints of one list a set meets, some set meets those of the other list.
 spec fn are_equivalent(a: [Constraint], b: [Constraint]) -> Bool {
   is_no_harder(a, b) and is_no_harder(b, a)
