@@ -6,10 +6,35 @@ import random { Rng }
 import ./support/timing { agreed, check, names, party, reorder, timed }
 
 fn main() {
+  lacking_layer(3, 400)
+  lacking_layer(10, 100)
   capped_tiers()
 
   var rng = random.new(1)
   for _ in 0..8 { random_tiers(edit rng) }
+}
+
+// Each option requires any one of the next choice's, and the party lacks the last choice.
+fn lacking_layer(depth: Size, width: Size) {
+  layers = names("c", depth).map(name => Choice.at_most_one(name, names("{name}_", width)))
+  var rules = List<Rule>(), supports = List<Text>()
+  for at in 1..depth {
+    rules.append(layers[at - 1].options.map(option => Rule.requires(option, layers[at].options)))
+    supports.extend(layers[at - 1].options)
+  }
+
+  title = "{depth} layers of {width} options"
+  agreement = agreed(timed(title, Table(layers, rules), [Party("p", supports)]))
+  check(agreement.options().is_empty())
+  for at, layer in layers[..depth - 1] {
+    for option in layer.options {
+      check(cause_count(agreement, option) == 1 + (depth - 1 - at) * width)
+    }
+  }
+}
+
+fn cause_count(agreement: Agreement, option: Str) -> Size? {
+  if agreement.left_out.get(option) is some(:ruled_out(clash)) { clash.causes.size } else { none }
 }
 
 // Each setting is held to at most the next, and the party caps the last.
