@@ -1,7 +1,7 @@
 // Times tables that are easy to settle, but have many reasons or long ones. Cutting those down
 // should cost about as much as writing them out.
 
-import negotiate { Agreement, Choice, Party, Rule, Table }
+import negotiate { Agreement, Choice, Kind, Party, Rule, Table }
 import random { Rng }
 import ./support/timing { agreed, check, names, party, reorder, timed }
 
@@ -12,6 +12,7 @@ fn main() {
 
   var rng = random.new(1)
   for _ in 0..8 { random_tiers(edit rng) }
+  for _ in 0..8 { random_layers(edit rng) }
 }
 
 // Each option requires any one of the next choice's, and the party lacks the last choice.
@@ -31,6 +32,43 @@ fn lacking_layer(depth: Size, width: Size) {
       check(cause_count(agreement, option) == 1 + (depth - 1 - at) * width)
     }
   }
+}
+
+// The layers differ in width and kind, and anything may be listed in any order. The last layer is
+// either lacked, or excluded by an extension that the party insists on.
+fn random_layers(edit rng: Rng) {
+  depth = rng.between(3, 5)
+  var layers = List<Choice>(), rules = List<Rule>()
+  for name in names("c", depth) {
+    kind = if rng.chance(0.5) { Kind.at_most_one } else { :any_number }
+    layers.push(Choice { name, kind, options: names("{name}_", rng.between(600, 800) / depth) })
+  }
+
+  for at in 1..depth {
+    for option in layers[at - 1].options {
+      var any_of = copy layers[at].options
+      reorder(edit rng, edit any_of)
+      rules.push(:requires(option, any_of))
+    }
+  }
+
+  var supports = layers[..depth - 1].flat_map(layer => layer.options) + ["x"]
+  is_excluded = rng.chance(0.5)
+  if is_excluded {
+    supports.extend(layers[depth - 1].options)
+    rules.append(layers[depth - 1].options.map(option => Rule.excludes("x", option)))
+  }
+
+  var choices = layers + [Choice.any_number("extensions", ["x"])]
+  reorder(edit rng, edit choices)
+  reorder(edit rng, edit rules)
+  parties = [Party("p", supports, insists: ["x"])]
+  agreement = agreed(timed("{depth} layers, in some order", Table(choices, rules), parties))
+  check(agreement.options() == ["x"])
+
+  // A reason has the option's rule, a cause for each later option, and maybe the party's demand.
+  later_count = layers[1..].sum(layer => layer.options.size)
+  check(cause_count(agreement, "c0_0") == 1 + later_count + Int(is_excluded))
 }
 
 fn cause_count(agreement: Agreement, option: Str) -> Size? {
