@@ -237,6 +237,18 @@ fn Trial.mark_needed(edit self, constraints: [Constraint], edit is_needed: [Bool
       for literal in constraints[at].literals { flips.extend([literal.option, literal.option]) }
     }
 
-    @flip(flips.pop() else return, proof_only(constraints))
+    option = flips.pop() else return
+    if flips.last() == option and @leads_back(option, visited) {
+      _ = flips.pop()
+    } else {
+      @flip(option, proof_only(constraints))
+    }
   }
+}
+
+// Whether flipping the option would break a constraint that's been visited. That's far cheaper to
+// tell than to try, for an option that many constraints name as an alternative.
+fn Trial.leads_back(self, option: Size, visited: Set<Size>) -> Bool {
+  gained = Literal { option, is_in: not @is_in[option] }.slot()
+  @constraints_with[gained].any(at => @room[at] <= 0 and visited.has(at))
 }
