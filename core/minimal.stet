@@ -2,6 +2,7 @@
 
 part proofs/minimal
 
+import ./chains { is_chain }
 import ./constraints {
   Constraint, Literal, empty, meets, meets_all, meets_those, renumbered, slot_of, uses_of,
 }
@@ -20,6 +21,9 @@ internal fn needed(blamed: [Constraint], fixed: [Constraint]) -> List<Size> {
   claim every spared in result { are_met_without(blamed, fixed, result, spared) }
 
   var constraints = blamed + fixed
+  positions = List.filled_by(blamed.size, at => Size(at))
+  if is_chain(constraints) { return positions }
+
   spec original = constraints
   option_count = compact(edit constraints)
   spec compacted = constraints
@@ -57,7 +61,7 @@ internal fn needed(blamed: [Constraint], fixed: [Constraint]) -> List<Size> {
     }
   }
 
-  kept = List.filled_by(blamed.size, at => Size(at)).filter(at => is_needed[at])
+  kept = positions.filter(at => is_needed[at])
   prove every at in 0..blamed.size { kept.has(at) == is_needed[at] }
   prove every spared in kept { are_met_without(blamed, fixed, kept, spared) } by {
     prove every small: SpecSet<Int> { not breaks_only(small, constraints, spared) } by {
