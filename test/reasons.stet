@@ -9,6 +9,7 @@ fn main() {
   lacking_layer(3, 400)
   lacking_layer(10, 100)
   capped_tiers()
+  insisting_on_the_last()
 
   var rng = random.new(1)
   for _ in 0..8 { random_tiers(edit rng) }
@@ -145,4 +146,15 @@ fn are_all_at(agreement: Agreement, table: Table, tier: Int) -> Bool {
       agreement.value(choice.name) == tier and agreement.why_not_target(choice.name) is not none
     }
   })
+}
+
+fn insisting_on_the_last() {
+  table = Table([Choice.exactly_one("suite", names("s", 100_000))])
+  agreement =
+    agreed(timed("insisting on the last of 100000", table, [party(table, insists: ["s99999"])]))
+  check(agreement.options() == ["s99999"])
+  check(
+    agreement.why_not("s0") is some(reason)
+      and "{reason}" == "suite takes only one option; p insists on s99999"
+  )
 }
