@@ -5,6 +5,9 @@ import negotiate { Agreement, Choice, Kind, Party, Rule, Table }
 import random { Rng }
 import ./support/timing { agreed, check, names, party, reorder, timed }
 
+// How one option of a choice comes to keep out the rest.
+type Route = insisted | required_by_a_demand | required_by_a_pick | required_by_a_value | picked
+
 fn main() {
   lacking_layer(3, 400)
   lacking_layer(10, 100)
@@ -14,6 +17,7 @@ fn main() {
   var rng = random.new(1)
   for _ in 0..8 { random_tiers(edit rng) }
   for _ in 0..8 { random_layers(edit rng) }
+  for route in Route.all { wide_choice(edit rng, route) }
 }
 
 // Each option requires any one of the next choice's, and the party lacks the last choice.
@@ -157,4 +161,44 @@ fn insisting_on_the_last() {
     agreement.why_not("s0") is some(reason)
       and "{reason}" == "suite takes only one option; p insists on s99999"
   )
+}
+
+// However a wide choice is decided, a reason that names it is short, and so should be quick. That
+// goes for its other options, and for the extensions that each require one of them.
+fn wide_choice(edit rng: Rng, route: Route) {
+  suites = names("s", rng.between(60_000, 100_000))
+  winner = if route is :picked {
+    suites[0]
+  } else {
+    suites[rng.between(suites.size / 2, suites.size - 1)]
+  }
+
+  var rules = suites.map(suite => Rule.requires("with_{suite}", [suite])), insists = List<Text>()
+  match route {
+    :insisted => insists.push(winner)
+    :required_by_a_demand => {
+      rules.push(:requires("v1", [winner]))
+      insists.push("v1")
+    }
+    :required_by_a_pick => rules.push(:requires("v0", [winner]))
+    :required_by_a_value => rules.push(:above_requires("frame", 0, [winner]))
+    :picked => {}
+  }
+
+  kind = if rng.chance(0.5) { Kind.exactly_one } else { :at_most_one }
+  table = Table(
+    [
+      Choice.exactly_one("version", ["v0", "v1"]),
+      Choice.setting("frame", 0, 1, default: 1),
+      Choice { name: "suite", kind, options: suites },
+      Choice.any_number("extensions", suites.map(suite => "with_{suite}")),
+    ],
+    rules,
+  )
+
+  var lone = party(table, insists).with_range("frame", 0, 1)
+  lone.prefers = [suites[0], suites[suites.size / 4]]
+  agreement = agreed(timed("one of {suites.size}, {route}", table, [lone]))
+  check(agreement.options()[1..] == [winner, "with_{winner}"])
+  check(agreement.left_out.all((option, _) => (cause_count(agreement, option) else 0) <= 4))
 }
