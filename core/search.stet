@@ -50,6 +50,9 @@ pub type Search {
   times: List<Size>,     // Where each option is in the trail, unless it's open.
   pending: Deque<Size>,  // The entries that have reached their limit, and not been acted on.
 
+  // Once it's finished, for each entry in which just one literal holds, that literal's place.
+  lone_places: List<Size?> = [],
+
   // The constraints that it was asked to meet, which are those of its first entries.
   pub readonly given: ProofOnly<List<Constraint>>,
 }
@@ -121,6 +124,7 @@ internal fn solve(option_count: Size, constraints: [Constraint]) -> Answer {
       while next < option_count and search.states[next] is not :open { next += 1 }
 
       if next == option_count {
+        search.lone_places = search.entries.map(entry => search.lone_place(entry))
         proof all_are_met(search)
         proof is_the_best(search)
         return :found(search)
@@ -150,6 +154,7 @@ pub spec fn Search.is_finished(self) -> Bool {
   @is_valid()
     and @starts_with(@given)
     and @is_at_rest()
+    and @knows_lone_places()
     and every state in @states { state is not :open }
 }
 
@@ -371,11 +376,30 @@ fn Search.propagate(edit self) -> Size? {
   none
 }
 
+fn Search.lone_place(self, entry: Entry) -> Size? {
+  if entry.holding != 1 { return none }
+  entry.constraint.literals.find_where(literal => @holds(literal))
+}
+
+// Some of an entry's literals, which include all that hold. One option can keep out any number of
+// rivals, so each of their reasons has to find it without a look at the others.
+fn Search.likely_causes(self, at: Size) -> [Literal] {
+  proved require @is_indexed() and @is_counted() and @knows_lone_places() and at < @entries.size
+  claim never panics
+  claim every literal in result { @entries[at].constraint.literals.has(literal) }
+  claim every literal in @entries[at].constraint.literals {
+    if holds(@states, literal) { result.has(literal) }
+  }
+
+  literals = @entries[at].constraint.literals[..]
+  if @lone_places[at] is some(place) { literals[place..place + 1] } else { literals }
+}
+
 // Returns an entry, with the entries and picks that made its literals hold. An entry that forces
 // anything settles all its other options at once, so the literals that hold now are those that
 // brought it to its limit.
 fn Search.trace_back(self, start: Size) -> Blame {
-  proved require @is_valid() and @has_no_guess() and start < @entries.size
+  proved require @is_finished() and start < @entries.size
   claim never panics
   claim result.constraints.has(start) and @is_complete(result) and @are_picked(result.picks)
   claim every time: Size {
@@ -396,7 +420,8 @@ fn Search.trace_back(self, start: Size) -> Blame {
     spec visited_count = reached.size - to_visit.size
     proof size_is_bounded(reached, @entries.size)
     proof nothing_since_full(self, at)
-    for place, literal in @entries[at].constraint.literals {
+    literals = @likely_causes(at)
+    for place, literal in literals {
       invariant @lead_to(start, reached, picks) and every each in to_visit { reached.has(each) }
       invariant every each in reached {
         each == at
@@ -404,7 +429,7 @@ fn Search.trace_back(self, start: Size) -> Blame {
           or @are_traced(@entries[each].constraint.literals, reached, picks)
       }
 
-      invariant @are_traced(@entries[at].constraint.literals[..place], reached, picks)
+      invariant @are_traced(literals[..place], reached, picks)
       invariant reached.size - to_visit.size == visited_count
 
       if not @holds(literal) { continue }

@@ -52,6 +52,16 @@ spec fn Search.lead_to(self, start: Size, reached: Set<Size>, picks: Set<Size>) 
     }
 }
 
+spec fn Search.knows_lone_places(self) -> Bool {
+  @lone_places.size == @entries.size and every at, entry in @entries {
+    if @lone_places[at] is some(place) {
+      entry.holding == 1
+        and entry.constraint.literals.get(place) is some(literal)
+        and holds(@states, literal)
+    }
+  }
+}
+
 spec fn Search.was_full(self, at: Size, time: Size) -> Bool {
   at < @entries.size
     and @holding_before(@entries[at].constraint, time) >= @entries[at].constraint.limit
