@@ -12,8 +12,21 @@ pub fn Literal.opposite(self) -> Literal { Literal { option: @option, is_in: not
 pub fn Literal.slot(self) -> Size { 2 * @option + Int(@is_in) }
 
 // At most `limit` of the literals may hold. One that's listed twice counts twice.
-pub type Constraint { pub readonly literals: List<Literal>, pub readonly limit: Int }
+pub type Constraint {
+  pub readonly literals: Frozen<List<Literal>>,  // They're shared with each reason that has them.
+  pub readonly limit: Int,
+
+  // Each literal is a different option's being in, in ascending order. There may be very many, of
+  // which a reason is about a few, so it looks those up and doesn't read the rest.
+  pub readonly are_rivals: Bool = false,
+}
   claim -1 <= @limit <= 1 << 56
+  claim if @are_rivals { are_ascending(@literals) }
+
+pub spec fn are_ascending(literals: [Literal]) -> Bool {
+  (every literal in literals { literal.is_in })
+    and literals.strictly_sorted((a, b) => a.option < b.option)
+}
 
 // What a constraint means.
 pub spec fn meets(set: SpecSet<Int>, constraint: Constraint) -> Bool {
@@ -40,45 +53,119 @@ pub spec fn uses_of(literals: [Literal], slot: Int) -> Int {
 pub spec fn slot_of(option: Int, is_in: Bool) -> Int { 2 * option + Int(is_in) }
 
 // Every set meets this.
-pub fn empty() -> Constraint { Constraint { literals: [], limit: 0 } }
+pub fn empty() -> Constraint { none_of([]) }
 
 pub fn Constraint.is_empty(self) -> Bool { @literals.is_empty() and @limit >= 0 }
 
 // With no literals, this can never be met.
 pub fn not_all(take literals: List<Literal>) -> Constraint {
-  claim result.literals == literals and result.limit == literals.size - 1
+  claim result.literals == literals and result.limit == literals.size - 1 and not result.are_rivals
   claim every set: SpecSet<Int> {
     meets(set, result) == any literal in literals { set.has(literal.option) != literal.is_in }
   }
 
   limit = literals.size - 1
-  Constraint { literals, limit }
+  Constraint { literals: Frozen.of(literals), limit }
 }
 
 pub fn none_of(take literals: List<Literal>) -> Constraint {
-  claim result.literals == literals
+  claim result.literals == literals and not result.are_rivals
   claim every set: SpecSet<Int> {
     meets(set, result) == every literal in literals { set.has(literal.option) != literal.is_in }
   }
 
-  Constraint { literals, limit: 0 }
+  Constraint { literals: Frozen.of(literals), limit: 0 }
 }
 
 pub fn at_most_one(options: [Size]) -> Constraint {
-  Constraint { literals: options.map(is_in), limit: 1 }
+  claim result.limit == 1 and every literal in result.literals { options.has(literal.option) }
+  claim every set: SpecSet<Int> {
+    meets(set, result) == (options.count(option => set.has(option)) <= 1)
+  }
+
+  sorted = options.sorted()
+  var are_rivals = true
+  for at in 1..sorted.size {
+    if sorted[at - 1] == sorted[at] { are_rivals = false }
+  }
+
+  Constraint { literals: Frozen.of(sorted.map(is_in)), limit: 1, are_rivals }
 }
 
 // Lets each position in the set stand for its option's absence, and drops the literals of the other
 // options.
 pub fn Constraint.over_absences(self, options: Set<Size>) -> Constraint {
   claim result.is_within(options.size)
-  claim result.literals == renumbered(@literals, options) and result.limit == @limit
+  claim result.limit == @limit
+  claim every set: SpecSet<Int> {
+    matches(set, result.literals) == matches(set, renumbered(@literals, options))
+  }
+
+  if @are_rivals and options.size < @literals.size {
+    var literals = List<Literal>()
+    for at in 0..options.size {
+      invariant every literal in literals { literal.option < at }
+      invariant every set: SpecSet<Int> {
+        matches(set, literals) == absent_count(set, @literals, options, at)
+      }
+
+      if @has_rival(options.key_at(at)) { literals.push(is_out(at)) }
+    }
+
+    prove every set: SpecSet<Int> {
+      matches(set, literals) == matches(set, renumbered(@literals, options))
+    } by {
+      either_side_finds_them(set, @literals, options)
+    }
+
+    return Constraint { literals: Frozen.of(literals), limit: @limit }
+  }
 
   literals = @literals.filter_map(literal => {
     Literal { option: try options.position(literal.option), is_in: not literal.is_in }
   })
 
-  Constraint { literals, limit: @limit }
+  prove literals == renumbered(@literals, options)
+  Constraint { literals: Frozen.of(literals), limit: @limit }
+}
+
+fn Constraint.has_rival(self, option: Size) -> Bool {
+  proved require @are_rivals
+  claim result == @literals.has(is_in(option))
+
+  @literals.get(@literals.partition_point(literal => literal.option < option)) == is_in(option)
+}
+
+// How many of the literals hold in the set.
+pub spec fn matches(set: SpecSet<Int>, literals: [Literal]) -> Int {
+  literals.count(literal => set.has(literal.option) == literal.is_in)
+}
+
+// How many of the positions before `end` aren't in the set, and stand for one of the literals.
+spec fn absent_count(set: SpecSet<Int>, literals: [Literal], options: Set<Size>, end: Int) -> Int {
+  require end <= options.size
+
+  range_list(0, end).count(at => literals.has(is_in(options.items()[at].key)) and not set.has(at))
+}
+
+// Looking up each option among the literals finds the same as looking up each literal's option.
+proof fn either_side_finds_them(set: SpecSet<Int>, literals: [Literal], options: Set<Size>) {
+  require are_ascending(literals)
+  claim matches(set, renumbered(literals, options))
+    == absent_count(set, literals, options, options.size)
+
+  if literals.last() is some(last) {
+    before = literals[..literals.size - 1]
+    either_side_finds_them(set, before, options)
+    if options.position(last.option) is some(place) {
+      count_differs_at(
+        range_list(0, options.size),
+        place,
+        at => literals.has(is_in(options.items()[at].key)) and not set.has(at),
+        at => before.has(is_in(options.items()[at].key)) and not set.has(at),
+      )
+    }
+  }
 }
 
 pub spec fn renumbered(literals: [Literal], options: Set<Size>) -> [Literal] {

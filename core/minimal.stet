@@ -4,7 +4,7 @@ part proofs/minimal
 
 import ./chains { is_chain }
 import ./constraints {
-  Constraint, Literal, empty, meets, meets_all, meets_those, renumbered, slot_of, uses_of,
+  Constraint, Literal, empty, matches, meets, meets_all, meets_those, renumbered, slot_of, uses_of,
 }
 import ./search { size_is_bounded, solve }
 
@@ -118,6 +118,7 @@ fn compact(edit constraints: [Constraint]) -> Size {
 
   var wanted = Set<Size>()
   for constraint in constraints {
+    if constraint.are_rivals { continue }
     for literal in constraint.literals {
       if not literal.is_in { wanted.add(literal.option) }
     }

@@ -20,3 +20,14 @@ test "of two that would each do, the earlier is kept" {
   blamed = [not_all([is_out(70)]), at_most_one([5, 70, 900]), not_all([is_in(70), is_in(900)])]
   expect needed(blamed, [not_all([is_out(900)])]) == [0, 1]
 }
+
+test "a wide choice is needed for just the rivals that the others ask for" {
+  suite = at_most_one(List.filled_by(100, at => Size(2 * at)).reversed())
+  (first, second) = each((0, 198), (40, 42))
+  demands = [not_all([is_out(first)]), not_all([is_out(second)])]
+  expect needed([suite] + demands, []) == [0, 1, 2]
+
+  // 41 is between two of the rivals, and isn't one itself.
+  either = not_all([is_out(second), is_out(41)])
+  expect needed([suite, not_all([is_in(41)]), either], demands[..1]) == [0, 1, 2]
+}

@@ -207,7 +207,7 @@ fn Problem.forbid(self, comparison: Comparison, along_with: [Literal] = []) -> C
   proved require @can_tell(comparison)
   proved require every literal in along_with { literal.option < @questions.size }
   claim never panics
-  claim result.is_within(@questions.size)
+  claim is_well_formed(result, @questions)
   claim every terms: Terms {
     every ranks: SpecSet<Int> {
       if correspond(@questions, terms, ranks) {
@@ -230,7 +230,7 @@ fn Problem.forbid(self, comparison: Comparison, along_with: [Literal] = []) -> C
 fn Problem.needs_one(self, options: [Size], choice: ProofOnly<Choice>) -> Constraint {
   proved require @are_ranks_of(options, choice.options)
   claim never panics
-  claim result.is_within(@questions.size)
+  claim is_well_formed(result, @questions)
   claim every terms: Terms {
     every ranks: SpecSet<Int> {
       if correspond(@questions, terms, ranks) {
@@ -245,7 +245,7 @@ fn Problem.needs_one(self, options: [Size], choice: ProofOnly<Choice>) -> Constr
 fn Problem.only_one(self, options: [Size], choice: ProofOnly<Choice>) -> Constraint {
   proved require @are_ranks_of(options, choice.options)
   claim never panics
-  claim result.is_within(@questions.size)
+  claim is_well_formed(result, @questions)
   claim every terms: Terms {
     every ranks: SpecSet<Int> {
       if correspond(@questions, terms, ranks) {
@@ -264,7 +264,7 @@ fn Problem.must_obey(self, rule: Rule) -> Constraint {
 
   proved require if rule.comparison() is some(comparison) { @can_tell(comparison) }
   claim never panics
-  claim result.is_within(@questions.size)
+  claim is_well_formed(result, @questions)
   claim every terms: Terms {
     every ranks: SpecSet<Int> {
       if correspond(@questions, terms, ranks) { meets(ranks, result) == obeys(terms, rule) }
@@ -373,7 +373,7 @@ fn Problem.ask_about_range(edit self, setting: Str, range: Range) {
 fn Problem.must_be_in(self, setting: Str, range: Range) -> Constraint {
   proved require @can_place(setting, range)
   claim never panics
-  claim result.is_within(@questions.size)
+  claim is_well_formed(result, @questions)
   claim every terms: Terms {
     every ranks: SpecSet<Int> {
       if correspond(@questions, terms, ranks) {
@@ -630,13 +630,14 @@ fn Problem.clash(
 
 // The ranks of the comparisons that the constraints name.
 fn Problem.compared_in(self, constraints: [Constraint]) -> List<Size> {
-  proved require every constraint in constraints { constraint.is_within(@questions.size) }
+  proved require every constraint in constraints { is_well_formed(constraint, @questions) }
   claim never panics
   claim every rank in result { rank < @questions.size }
   claim every constraint in constraints { @compares_only(constraint.literals, result) }
 
   var ranks = Set<Size>()
   for constraint in constraints {
+    if constraint.are_rivals { continue }
     for literal in constraint.literals {
       if @questions.key_at(literal.option) is :comparison(_) { ranks.add(literal.option) }
     }

@@ -204,7 +204,7 @@ proof fn blamed_are_true(
 }
 
 spec fn express_wish(constraints: [Constraint], wish: Wish, questions: Set<Question>) -> Bool {
-  (every constraint in constraints { constraint.is_within(questions.size) })
+  (every constraint in constraints { is_well_formed(constraint, questions) })
     and every terms: Terms {
       every ranks: SpecSet<Int> {
         if correspond(questions, terms, ranks) {

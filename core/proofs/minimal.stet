@@ -41,16 +41,14 @@ spec fn has_wanted(wanted: Set<Size>, literals: [Literal]) -> Bool {
   every literal in literals { literal.is_in or wanted.has(literal.option) }
 }
 
-spec fn matches(set: SpecSet<Int>, literals: [Literal]) -> Int {
-  literals.count(literal => set.has(literal.option) == literal.is_in)
-}
-
 proof fn renumbering_is_equivalent(before: [Constraint], after: [Constraint], wanted: Set<Size>) {
   require before.size == after.size
   require every at, constraint in before {
     has_wanted(wanted, constraint.literals)
-      and after[at].literals == renumbered(constraint.literals, wanted)
       and after[at].limit == constraint.limit
+      and every set: SpecSet<Int> {
+        matches(set, after[at].literals) == matches(set, renumbered(constraint.literals, wanted))
+      }
   }
 
   claim are_equivalent(before, after)

@@ -120,13 +120,21 @@ proof fn first_missed_will_do(
   steps_face_targets(table, tally)
 }
 
+// It only names questions that are asked, and only options can be rivals.
+spec fn is_well_formed(constraint: Constraint, questions: Set<Question>) -> Bool {
+  constraint.is_within(questions.size)
+    and if constraint.are_rivals {
+      every literal in constraint.literals { question_at(questions, literal.option) is :option(_) }
+    }
+}
+
 spec fn expresses(
   constraint: Constraint,
   cause: Cause,
   questions: Set<Question>,
   table: Table,
 ) -> Bool {
-  constraint.is_within(questions.size) and every terms: Terms {
+  is_well_formed(constraint, questions) and every terms: Terms {
     every ranks: SpecSet<Int> {
       if correspond(questions, terms, ranks) {
         meets(ranks, constraint) == honors(terms, cause, table)
