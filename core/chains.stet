@@ -16,10 +16,10 @@ pub fn is_chain(constraints: [Constraint]) -> Bool {
   for at, constraint in constraints {
     invariant are_laid_out(constraints[..at], against, demand)
 
-    if constraint.limit != constraint.literals.size - 1 { return false }
-    if constraint.literals.first_where(literal => literal.is_in) is some(first) {
+    if constraint.limit != constraint.literals().size - 1 { return false }
+    if constraint.literals().first_where(literal => literal.is_in) is some(first) {
       if against.has(first.option) { return false }
-      if constraint.literals.any(each => each.is_in and each != first) { return false }
+      if constraint.literals().any(each => each.is_in and each != first) { return false }
       against[first.option] = at
     } else {
       if demand is not none { return false }
@@ -38,7 +38,7 @@ pub fn is_chain(constraints: [Constraint]) -> Bool {
     decreases against.size + to_visit.size
 
     spec left_count = against.size + to_visit.size
-    for literal in constraints[at].literals {
+    for literal in constraints[at].literals() {
       invariant every each in to_visit { can_spare(constraints, each) }
       invariant are_ticked_off(constraints, all_against, against)
       invariant against.size + to_visit.size == left_count
@@ -68,9 +68,9 @@ spec fn are_laid_out(constraints: [Constraint], against: Map<Size, Size>, demand
   (every _, at in against { at < constraints.size })
     and (if demand is some(at) { at < constraints.size })
     and every at, constraint in constraints {
-      constraint.limit == constraint.literals.size - 1
-        and (demand == at or any literal in constraint.literals { literal.is_in })
-        and every literal in constraint.literals {
+      constraint.limit == constraint.literals().size - 1
+        and (demand == at or any literal in constraint.literals() { literal.is_in })
+        and every literal in constraint.literals() {
           if literal.is_in { against.get(literal.option) == at }
         }
     }
@@ -108,7 +108,7 @@ proof fn one_more_option(
   option: Size,
 ) {
   require are_laid_out(constraints, against, demand), can_spare(constraints, spared)
-  require constraints[spared].literals.has(is_out(option)), against.has(option)
+  require constraints[spared].literals().has(is_out(option)), against.has(option)
   claim can_spare(constraints, against[option])
 
   prove every set: SpecSet<Int> {

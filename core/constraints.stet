@@ -12,16 +12,23 @@ pub fn Literal.opposite(self) -> Literal { Literal { option: @option, is_in: not
 pub fn Literal.slot(self) -> Size { 2 * @option + Int(@is_in) }
 
 // At most `limit` of the literals may hold. One that's listed twice counts twice.
-pub type Constraint {
-  pub readonly literals: Frozen<List<Literal>>,  // They're shared with each reason that has them.
-  pub readonly limit: Int,
-
-  // Each literal is a different option's being in, in ascending order. There may be very many, of
-  // which a reason is about a few, so it looks those up and doesn't read the rest.
-  pub readonly are_rivals: Bool = false,
-}
+pub type Constraint { listed: Literals, pub readonly limit: Int }
   claim -1 <= @limit <= 1 << 56
-  claim if @are_rivals { are_ascending(@literals) }
+  claim if @listed is :rivals(rivals) { are_ascending(rivals) }
+
+// Rivals are different options' being in, in ascending order. There may be very many, of which a
+// reason is about a few, so it shares them and looks those up. Sharing any others would cost more
+// than it saves.
+type Literals = plain(List<Literal>) | rivals(Frozen<List<Literal>>)
+
+pub fn Constraint.literals(self) -> [Literal] {
+  match @listed {
+    :plain(literals) => literals
+    :rivals(literals) => literals
+  }
+}
+
+pub fn Constraint.are_rivals(self) -> Bool { @listed is :rivals(_) }
 
 pub spec fn are_ascending(literals: [Literal]) -> Bool {
   (every literal in literals { literal.is_in })
@@ -30,7 +37,8 @@ pub spec fn are_ascending(literals: [Literal]) -> Bool {
 
 // What a constraint means.
 pub spec fn meets(set: SpecSet<Int>, constraint: Constraint) -> Bool {
-  constraint.literals.count(literal => set.has(literal.option) == literal.is_in) <= constraint.limit
+  constraint.literals().count(literal => set.has(literal.option) == literal.is_in)
+    <= constraint.limit
 }
 
 pub spec fn meets_all(set: SpecSet<Int>, constraints: [Constraint]) -> Bool {
@@ -42,7 +50,7 @@ pub spec fn meets_those(set: SpecSet<Int>, constraints: [Constraint], positions:
 }
 
 pub spec fn Constraint.is_within(self, option_count: Int) -> Bool {
-  every literal in @literals { literal.option < option_count }
+  every literal in @literals() { literal.option < option_count }
 }
 
 // How many of the literals have this slot.
@@ -55,41 +63,43 @@ pub spec fn slot_of(option: Int, is_in: Bool) -> Int { 2 * option + Int(is_in) }
 // Every set meets this.
 pub fn empty() -> Constraint { none_of([]) }
 
-pub fn Constraint.is_empty(self) -> Bool { @literals.is_empty() and @limit >= 0 }
+pub fn Constraint.is_empty(self) -> Bool { @literals().is_empty() and @limit >= 0 }
 
 // With no literals, this can never be met.
 pub fn not_all(take literals: List<Literal>) -> Constraint {
-  claim result.literals == literals and result.limit == literals.size - 1 and not result.are_rivals
+  claim result.literals() == literals
+    and result.limit == literals.size - 1
+    and not result.are_rivals()
   claim every set: SpecSet<Int> {
     meets(set, result) == any literal in literals { set.has(literal.option) != literal.is_in }
   }
 
   limit = literals.size - 1
-  Constraint { literals: Frozen.of(literals), limit }
+  Constraint { listed: :plain(literals), limit }
 }
 
 pub fn none_of(take literals: List<Literal>) -> Constraint {
-  claim result.literals == literals and not result.are_rivals
+  claim result.literals() == literals and not result.are_rivals()
   claim every set: SpecSet<Int> {
     meets(set, result) == every literal in literals { set.has(literal.option) != literal.is_in }
   }
 
-  Constraint { literals: Frozen.of(literals), limit: 0 }
+  Constraint { listed: :plain(literals), limit: 0 }
 }
 
 pub fn at_most_one(options: [Size]) -> Constraint {
-  claim result.limit == 1 and every literal in result.literals { options.has(literal.option) }
+  claim result.limit == 1 and every literal in result.literals() { options.has(literal.option) }
   claim every set: SpecSet<Int> {
     meets(set, result) == (options.count(option => set.has(option)) <= 1)
   }
 
   sorted = options.sorted()
-  var are_rivals = true
+  literals = sorted.map(is_in)
   for at in 1..sorted.size {
-    if sorted[at - 1] == sorted[at] { are_rivals = false }
+    if sorted[at - 1] == sorted[at] { return Constraint { listed: :plain(literals), limit: 1 } }
   }
 
-  Constraint { literals: Frozen.of(sorted.map(is_in)), limit: 1, are_rivals }
+  Constraint { listed: :rivals(Frozen.of(literals)), limit: 1 }
 }
 
 // Lets each position in the set stand for its option's absence, and drops the literals of the other
@@ -98,42 +108,42 @@ pub fn Constraint.over_absences(self, options: Set<Size>) -> Constraint {
   claim result.is_within(options.size)
   claim result.limit == @limit
   claim every set: SpecSet<Int> {
-    matches(set, result.literals) == matches(set, renumbered(@literals, options))
+    matches(set, result.literals()) == matches(set, renumbered(@literals(), options))
   }
 
-  if @are_rivals and options.size < @literals.size {
+  if @are_rivals() and options.size < @literals().size {
     var literals = List<Literal>()
     for at in 0..options.size {
       invariant every literal in literals { literal.option < at }
       invariant every set: SpecSet<Int> {
-        matches(set, literals) == absent_count(set, @literals, options, at)
+        matches(set, literals) == absent_count(set, @literals(), options, at)
       }
 
       if @has_rival(options.key_at(at)) { literals.push(is_out(at)) }
     }
 
     prove every set: SpecSet<Int> {
-      matches(set, literals) == matches(set, renumbered(@literals, options))
+      matches(set, literals) == matches(set, renumbered(@literals(), options))
     } by {
-      either_side_finds_them(set, @literals, options)
+      either_side_finds_them(set, @literals(), options)
     }
 
-    return Constraint { literals: Frozen.of(literals), limit: @limit }
+    return Constraint { listed: :plain(literals), limit: @limit }
   }
 
-  literals = @literals.filter_map(literal => {
+  literals = @literals().filter_map(literal => {
     Literal { option: try options.position(literal.option), is_in: not literal.is_in }
   })
 
-  prove literals == renumbered(@literals, options)
-  Constraint { literals: Frozen.of(literals), limit: @limit }
+  prove literals == renumbered(@literals(), options)
+  Constraint { listed: :plain(literals), limit: @limit }
 }
 
 fn Constraint.has_rival(self, option: Size) -> Bool {
-  proved require @are_rivals
-  claim result == @literals.has(is_in(option))
+  proved require @are_rivals()
+  claim result == @literals().has(is_in(option))
 
-  @literals.get(@literals.partition_point(literal => literal.option < option)) == is_in(option)
+  @literals().get(@literals().partition_point(literal => literal.option < option)) == is_in(option)
 }
 
 // How many of the literals hold in the set.

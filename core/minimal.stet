@@ -118,13 +118,13 @@ fn compact(edit constraints: [Constraint]) -> Size {
 
   var wanted = Set<Size>()
   for constraint in constraints {
-    if constraint.are_rivals { continue }
-    for literal in constraint.literals {
+    if constraint.are_rivals() { continue }
+    for literal in constraint.literals() {
       if not literal.is_in { wanted.add(literal.option) }
     }
   }
 
-  prove every constraint in constraints { has_wanted(wanted, constraint.literals) }
+  prove every constraint in constraints { has_wanted(wanted, constraint.literals()) }
   for edit constraint in constraints { constraint = constraint.over_absences(wanted) }
   proof renumbering_is_equivalent(old constraints, constraints, wanted)
   wanted.size
@@ -150,12 +150,12 @@ fn Trial.new(constraints: [Constraint], take is_in: List<Bool>) -> Trial {
       and indexes(constraints_with, constraints[..at])
 
     spec before = constraints_with
-    for place, literal in constraint.literals {
+    for place, literal in constraint.literals() {
       invariant every slot, listed in constraints_with {
         every other: Size {
           listed.count_of(other)
             == before[slot].count_of(other)
-              + if other == at { uses_of(constraint.literals[..place], slot) } else { 0 }
+              + if other == at { uses_of(constraint.literals()[..place], slot) } else { 0 }
         }
       }
 
@@ -163,7 +163,7 @@ fn Trial.new(constraints: [Constraint], take is_in: List<Bool>) -> Trial {
     }
 
     room.push(
-      constraint.limit - constraint.literals.count(each => is_in[each.option] == each.is_in)
+      constraint.limit - constraint.literals().count(each => is_in[each.option] == each.is_in)
     )
     if room[at] < 0 { broken.add(at) }
   }
@@ -239,7 +239,7 @@ fn Trial.mark_needed(edit self, constraints: [Constraint], edit is_needed: [Bool
       is_needed[at] = true
 
       // Each option is listed twice, to be flipped back once all that it leads to has been tried.
-      for literal in constraints[at].literals { flips.extend([literal.option, literal.option]) }
+      for literal in constraints[at].literals() { flips.extend([literal.option, literal.option]) }
     }
 
     option = flips.pop() else return

@@ -633,12 +633,12 @@ fn Problem.compared_in(self, constraints: [Constraint]) -> List<Size> {
   proved require every constraint in constraints { is_well_formed(constraint, @questions) }
   claim never panics
   claim every rank in result { rank < @questions.size }
-  claim every constraint in constraints { @compares_only(constraint.literals, result) }
+  claim every constraint in constraints { @compares_only(constraint.literals(), result) }
 
   var ranks = Set<Size>()
   for constraint in constraints {
-    if constraint.are_rivals { continue }
-    for literal in constraint.literals {
+    if constraint.are_rivals() { continue }
+    for literal in constraint.literals() {
       if @questions.key_at(literal.option) is :comparison(_) { ranks.add(literal.option) }
     }
   }

@@ -35,7 +35,7 @@ test "answers meet the orderings just when some values would give them" (seed: u
   for bits in 0..1 << questions.size {
     answers = List.filled_by(questions.size, rank => (bits >> rank) & 1 == 1)
     expect possible.has(answers) == constraints.all(constraint => {
-      constraint.literals.count(each => answers[each.option] == each.is_in) <= constraint.limit
+      constraint.literals().count(each => answers[each.option] == each.is_in) <= constraint.limit
     })
   }
 }

@@ -26,7 +26,7 @@ pub fn random_constraints(edit rng: random.Rng) -> List<Constraint> {
 pub fn best_set(constraints: [Constraint]) -> List<Bool>? {
   for bits in reverse 0..1 << option_count {
     is_met = constraints.all(constraint => {
-      constraint.literals.count(each => has(bits, each.option) == each.is_in) <= constraint.limit
+      constraint.literals().count(each => has(bits, each.option) == each.is_in) <= constraint.limit
     })
 
     if is_met {

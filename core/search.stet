@@ -233,19 +233,19 @@ fn Search.add(edit self, take entry: Entry) {
   claim if old @pending.is_empty() and forces(@states, entry.constraint) { @is_about_to_force() }
 
   at = @entries.size
-  for place, literal in entry.constraint.literals {
+  for place, literal in entry.constraint.literals() {
     invariant every slot, listed in @entries_with {
       every other: Size {
         listed.count_of(other)
           == (old @entries_with)[slot].count_of(other)
-            + if other == at { uses_of(entry.constraint.literals[..place], slot) } else { 0 }
+            + if other == at { uses_of(entry.constraint.literals()[..place], slot) } else { 0 }
       }
     }
 
     @entries_with[literal.slot()].push(at)
   }
 
-  entry.holding = entry.constraint.literals.count(literal => @holds(literal))
+  entry.holding = entry.constraint.literals().count(literal => @holds(literal))
   if entry.holding >= entry.constraint.limit { @pending.push_back(at) }
   @entries.push(entry)
 }
@@ -254,12 +254,12 @@ fn Search.add(edit self, take entry: Entry) {
 fn suspects_in(entries: [Entry]) -> List<Literal> {
   claim never panics
   claim every suspect in result {
-    any entry in entries { entry.constraint.literals.has(suspect.opposite()) }
+    any entry in entries { entry.constraint.literals().has(suspect.opposite()) }
   }
 
   var counts = Map<Literal, Int>()
   for entry in entries {
-    for literal in entry.constraint.literals { counts.increment(literal.opposite()) }
+    for literal in entry.constraint.literals() { counts.increment(literal.opposite()) }
   }
 
   counts.entry_list().sorted_by(count => count.value).map(count => count.key)
@@ -359,16 +359,16 @@ fn Search.propagate(edit self) -> Size? {
     if @entries[at].holding > @entries[at].constraint.limit { return at }
     spec constraint = @entries[at].constraint
     spec before = self
-    for place in 0..@entries[at].constraint.literals.size {
+    for place in 0..@entries[at].constraint.literals().size {
       invariant at < @entries.size
         and @entries[at].constraint == constraint
         and @entries[at].holding >= constraint.limit
       invariant (@trail.size > before.trail.size
           and open_count(@states) < open_count(before.states))
         or (identical(self, before)
-          and every done in constraint.literals[..place] { @states[done.option] is not :open })
+          and every done in constraint.literals()[..place] { @states[done.option] is not :open })
 
-      literal = @entries[at].constraint.literals[place]
+      literal = @entries[at].constraint.literals()[place]
       if @states[literal.option] is :open { @set(literal.option, :forced(not literal.is_in, at)) }
     }
   }
@@ -378,7 +378,7 @@ fn Search.propagate(edit self) -> Size? {
 
 fn Search.lone_place(self, entry: Entry) -> Size? {
   if entry.holding != 1 { return none }
-  entry.constraint.literals.find_where(literal => @holds(literal))
+  entry.constraint.literals().find_where(literal => @holds(literal))
 }
 
 // Some of an entry's literals, which include all that hold. One option can keep out any number of
@@ -386,12 +386,12 @@ fn Search.lone_place(self, entry: Entry) -> Size? {
 fn Search.likely_causes(self, at: Size) -> [Literal] {
   proved require @is_indexed() and @is_counted() and @knows_lone_places() and at < @entries.size
   claim never panics
-  claim every literal in result { @entries[at].constraint.literals.has(literal) }
-  claim every literal in @entries[at].constraint.literals {
+  claim every literal in result { @entries[at].constraint.literals().has(literal) }
+  claim every literal in @entries[at].constraint.literals() {
     if holds(@states, literal) { result.has(literal) }
   }
 
-  literals = @entries[at].constraint.literals[..]
+  literals = @entries[at].constraint.literals()[..]
   if @lone_places[at] is some(place) { literals[place..place + 1] } else { literals }
 }
 
@@ -412,7 +412,7 @@ fn Search.trace_back(self, start: Size) -> Blame {
   while to_visit.pop() is some(at) {
     invariant @lead_to(start, reached, picks) and every each in to_visit { reached.has(each) }
     invariant every each in reached {
-      to_visit.has(each) or @are_traced(@entries[each].constraint.literals, reached, picks)
+      to_visit.has(each) or @are_traced(@entries[each].constraint.literals(), reached, picks)
     }
 
     decreases @entries.size - reached.size + to_visit.size
@@ -426,7 +426,7 @@ fn Search.trace_back(self, start: Size) -> Blame {
       invariant every each in reached {
         each == at
           or to_visit.has(each)
-          or @are_traced(@entries[each].constraint.literals, reached, picks)
+          or @are_traced(@entries[each].constraint.literals(), reached, picks)
       }
 
       invariant @are_traced(literals[..place], reached, picks)
@@ -532,10 +532,10 @@ fn Search.add_causes(self, edit dead_end: DeadEnd, at: Size, before: Size) {
   claim dead_end.entries == old dead_end.entries + [at]
   claim are_ascending_below(dead_end.times, before)
   claim every time in old dead_end.times { dead_end.times.has(time) }
-  claim @has_causes(dead_end.times, @entries[at].constraint.literals, before)
+  claim @has_causes(dead_end.times, @entries[at].constraint.literals(), before)
 
   dead_end.entries.push(at)
-  for literal in @entries[at].constraint.literals {
+  for literal in @entries[at].constraint.literals() {
     time = @times[literal.option]
     if @holds(literal) and time < before { add_in_order(edit dead_end.times, time) }
   }
@@ -592,7 +592,7 @@ fn Search.back_up(edit self, take dead_end: DeadEnd) -> Size? {
   }
 
   // All of its literals but the last still hold, so it forces that one not to.
-  prove every literal in learned.literals[..learned.limit] { holds(@states, literal) }
+  prove every literal in learned.literals()[..learned.limit] { holds(@states, literal) }
   prove forces(@states, learned)
   @add(Entry { constraint: learned, learned_from: dead_end.entries })
   if was_picked { first_undone } else { none }

@@ -10,7 +10,7 @@ spec fn Search.is_blamed(self, set: SpecSet<Int>, blame: Blame) -> Bool {
 // The blame has whatever made a literal hold, for each of its entries.
 spec fn Search.is_complete(self, blame: Blame) -> Bool {
   every at in blame.constraints {
-    at < @entries.size and every literal in @entries[at].constraint.literals {
+    at < @entries.size and every literal in @entries[at].constraint.literals() {
       if holds(@states, literal) { @is_explained(literal.option, blame) }
     }
   }
@@ -56,7 +56,7 @@ spec fn Search.knows_lone_places(self) -> Bool {
   @lone_places.size == @entries.size and every at, entry in @entries {
     if @lone_places[at] is some(place) {
       entry.holding == 1
-        and entry.constraint.literals.get(place) is some(literal)
+        and entry.constraint.literals().get(place) is some(literal)
         and holds(@states, literal)
     }
   }
@@ -78,7 +78,7 @@ proof fn nothing_since_full(search: Search, at: Size) {
   require search.is_valid(), at < search.entries.size
   claim every time: Size {
     if search.is_unbroken() and search.was_full(at, time) {
-      every literal in search.entries[at].constraint.literals {
+      every literal in search.entries[at].constraint.literals() {
         if holds(search.states, literal) {
           search.times[literal.option] < time
             and if search.states[literal.option] is :forced(_, by) { search.was_full(by, time) }
@@ -96,7 +96,7 @@ proof fn blamed_agree(search: Search, blame: Blame, set: SpecSet<Int>, option: S
   claim search.states[option].is_in() == set.has(option)
 
   if search.states[option] is :forced(value, by) {
-    prove every literal in search.entries[by].constraint.literals {
+    prove every literal in search.entries[by].constraint.literals() {
       if held_before(search.states, search.times, literal, search.times[option]) {
         set.has(literal.option) == literal.is_in
       }
@@ -147,7 +147,7 @@ proof fn picks_decide(search: Search, set: SpecSet<Int>, option: Size) {
   claim search.states[option].is_in() == set.has(option)
 
   if search.states[option] is :forced(value, by) {
-    prove every literal in search.entries[by].constraint.literals {
+    prove every literal in search.entries[by].constraint.literals() {
       if held_before(search.states, search.times, literal, search.times[option]) {
         set.has(literal.option) == literal.is_in
       }

@@ -35,7 +35,7 @@ proof fn broken_is_a_dead_end(search: Search, dead_end: DeadEnd, broken: Size) {
   require search.is_valid(), search.is_broken(broken), dead_end.entries.has(broken)
   require search.has_causes(
     dead_end.times,
-    search.entries[broken].constraint.literals,
+    search.entries[broken].constraint.literals(),
     search.trail.size,
   )
   claim every set: SpecSet<Int> { not search.is_inside(set, dead_end) }
@@ -47,9 +47,9 @@ proof fn still_a_dead_end(search: Search, before: DeadEnd, after: DeadEnd, time:
   require search.states[search.trail[time]] is :forced(_, forcing) and forcing == by
   require after.entries == before.entries + [by]
   require every each in before.times { each == time or after.times.has(each) }
-  require search.has_causes(after.times, search.entries[by].constraint.literals, time)
+  require search.has_causes(after.times, search.entries[by].constraint.literals(), time)
   claim every set: SpecSet<Int> { not search.is_inside(set, after) } by {
-    prove every literal in search.entries[by].constraint.literals {
+    prove every literal in search.entries[by].constraint.literals() {
       if held_before(search.states, search.times, literal, time) {
         set.has(literal.option) == literal.is_in
       }

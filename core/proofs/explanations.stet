@@ -270,7 +270,7 @@ proof fn same_on_compared(
   terms: Terms,
   ranks: SpecSet<Int>,
 ) {
-  require problem.compares_only(constraint.literals, compared)
+  require problem.compares_only(constraint.literals(), compared)
   require correspond_on(problem.questions, compared, terms, ranks)
   claim meets(ranks, constraint) == meets(ranks_of(problem.questions, terms), constraint)
 }
@@ -290,8 +290,8 @@ proof fn ranks_are_as_good_as_terms(
     expresses(constraint, causes[at], problem.questions, table)
   }
 
-  require every constraint in constraints { problem.compares_only(constraint.literals, compared) }
-  require every constraint in wanted { problem.compares_only(constraint.literals, compared) }
+  require every constraint in constraints { problem.compares_only(constraint.literals(), compared) }
+  require every constraint in wanted { problem.compares_only(constraint.literals(), compared) }
   require every constraint in ordered { is_truism(constraint, problem.questions) }
   require every ranks: SpecSet<Int> {
     if meets_all(ranks, ordered) {

@@ -44,10 +44,11 @@ spec fn has_wanted(wanted: Set<Size>, literals: [Literal]) -> Bool {
 proof fn renumbering_is_equivalent(before: [Constraint], after: [Constraint], wanted: Set<Size>) {
   require before.size == after.size
   require every at, constraint in before {
-    has_wanted(wanted, constraint.literals)
+    has_wanted(wanted, constraint.literals())
       and after[at].limit == constraint.limit
       and every set: SpecSet<Int> {
-        matches(set, after[at].literals) == matches(set, renumbered(constraint.literals, wanted))
+        matches(set, after[at].literals())
+          == matches(set, renumbered(constraint.literals(), wanted))
       }
   }
 
@@ -61,7 +62,7 @@ proof fn renumbering_is_equivalent(before: [Constraint], after: [Constraint], wa
     prove every at in 0..before.size {
       if meets(set, before[at]) { meets(small, after[at]) }
     } by {
-      renumbering_keeps_matches(before[at].literals, wanted, set, small)
+      renumbering_keeps_matches(before[at].literals(), wanted, set, small)
     }
   }
 
@@ -74,7 +75,7 @@ proof fn renumbering_is_equivalent(before: [Constraint], after: [Constraint], wa
     prove every at in 0..before.size {
       if meets(small, after[at]) { meets(set, before[at]) }
     } by {
-      renumbering_keeps_matches(before[at].literals, wanted, set, small)
+      renumbering_keeps_matches(before[at].literals(), wanted, set, small)
     }
   }
 }
@@ -110,7 +111,7 @@ spec fn indexes(constraints_with: [List<Size>], constraints: [Constraint]) -> Bo
   every slot, listed in constraints_with {
     every at: Size {
       listed.count_of(at)
-        == if at < constraints.size { uses_of(constraints[at].literals, slot) } else { 0 }
+        == if at < constraints.size { uses_of(constraints[at].literals(), slot) } else { 0 }
     }
   }
 }
@@ -121,7 +122,7 @@ spec fn is_room_in(room: [Int], constraints: [Constraint], is_in: [Bool]) -> Boo
 }
 
 spec fn room_in(constraint: Constraint, is_in: [Bool]) -> Int {
-  constraint.limit - matches(set_of(is_in), constraint.literals)
+  constraint.limit - matches(set_of(is_in), constraint.literals())
 }
 
 spec fn are_negative(broken: Set<Size>, room: [Int]) -> Bool {
@@ -142,8 +143,8 @@ proof fn room_after_flip(constraint: Constraint, is_in: [Bool], option: Size) {
   require option < is_in.size
   claim room_in(constraint, is_in.with_item_at(option, not is_in[option]))
     == room_in(constraint, is_in)
-      + uses_of(constraint.literals, slot_of(option, is_in[option]))
-      - uses_of(constraint.literals, slot_of(option, not is_in[option]))
+      + uses_of(constraint.literals(), slot_of(option, is_in[option]))
+      - uses_of(constraint.literals(), slot_of(option, not is_in[option]))
 }
 
 proof fn one_is_broken(trial: Trial, constraints: [Constraint]) {

@@ -123,8 +123,10 @@ proof fn first_missed_will_do(
 // It only names questions that are asked, and only options can be rivals.
 spec fn is_well_formed(constraint: Constraint, questions: Set<Question>) -> Bool {
   constraint.is_within(questions.size)
-    and if constraint.are_rivals {
-      every literal in constraint.literals { question_at(questions, literal.option) is :option(_) }
+    and if constraint.are_rivals() {
+      every literal in constraint.literals() {
+        question_at(questions, literal.option) is :option(_)
+      }
     }
 }
 

@@ -28,7 +28,7 @@ spec fn Search.only_forces_after(self, before: Search) -> Bool {
 // The constraint is just at its limit, and has an option that's still open.
 spec fn forces(states: [State], constraint: Constraint) -> Bool {
   holding(states, constraint) == constraint.limit
-    and any literal in constraint.literals { states.get(literal.option) is some(:open) }
+    and any literal in constraint.literals() { states.get(literal.option) is some(:open) }
 }
 
 spec fn Search.is_about_to_force(self) -> Bool {

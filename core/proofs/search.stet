@@ -38,7 +38,7 @@ spec fn Search.is_indexed(self) -> Bool {
     and every slot, listed in @entries_with {
       every at: Size {
         listed.count_of(at)
-          == if at < @entries.size { uses_of(@entries[at].constraint.literals, slot) } else { 0 }
+          == if at < @entries.size { uses_of(@entries[at].constraint.literals(), slot) } else { 0 }
       }
     }
 }
@@ -88,7 +88,7 @@ spec fn Search.is_justified(self) -> Bool {
     and every option, state in @states {
       if state is :forced(value, by) {
         by < @entries.size
-          and @entries[by].constraint.literals.has(Literal { option, is_in: not value })
+          and @entries[by].constraint.literals().has(Literal { option, is_in: not value })
           and @holding_before(@entries[by].constraint, @times[option])
             >= @entries[by].constraint.limit
       }
@@ -119,7 +119,7 @@ spec fn Search.can_set(self, option: Size, state: State) -> Bool {
     :guessed(_) => @is_unbroken()
     :forced(value, by) => by < @entries.size
       and @entries[by].holding >= @entries[by].constraint.limit
-      and @entries[by].constraint.literals.has(Literal { option, is_in: not value })
+      and @entries[by].constraint.literals().has(Literal { option, is_in: not value })
   }
 }
 
@@ -186,7 +186,7 @@ spec fn held_before(states: [State], times: [Size], literal: Literal, time: Int)
 }
 
 spec fn holding(states: [State], constraint: Constraint) -> Int {
-  constraint.literals.count(literal => holds(states, literal))
+  constraint.literals().count(literal => holds(states, literal))
 }
 
 spec fn Search.holding_before(self, constraint: Constraint, time: Int) -> Int {
@@ -194,7 +194,7 @@ spec fn Search.holding_before(self, constraint: Constraint, time: Int) -> Int {
 }
 
 spec fn count_before(states: [State], times: [Size], constraint: Constraint, time: Int) -> Int {
-  constraint.literals.count(literal => held_before(states, times, literal, time))
+  constraint.literals().count(literal => held_before(states, times, literal, time))
 }
 
 // How the counts change when one more option is settled.
@@ -210,7 +210,7 @@ proof fn one_step_apart(before: Search, after: Search, option: Size) {
   claim every constraint: Constraint {
     holding(after.states, constraint)
       == holding(before.states, constraint)
-        + uses_of(constraint.literals, slot_of(option, after.states[option].is_in() == true))
+        + uses_of(constraint.literals(), slot_of(option, after.states[option].is_in() == true))
   }
 
   claim every constraint: Constraint {
