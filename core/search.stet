@@ -96,7 +96,7 @@ internal fn solve(option_count: Size, constraints: [Constraint]) -> Answer {
 
   var next: Size = 0                                  // No option before this one is open.
   var picked_at = List.filled(option_count, Size(0))  // How many entries there were at each pick.
-  var suspects = List<Literal>()
+  var suspects = List<Literal>(), guess_after = patience
   var conflict = search.propagate()
   loop {
     invariant search.is_valid() and search.states.size == option_count
@@ -113,11 +113,13 @@ internal fn solve(option_count: Size, constraints: [Constraint]) -> Answer {
       if dead_end.times.is_empty() { return :impossible(search.given_only(dead_end.entries)) }
       undone = search.back_up(dead_end)
       next = undone else 0
-      if undone is some(pick) and search.entries.size - picked_at[pick] >= patience {
+      if undone is some(pick) and search.entries.size - picked_at[pick] >= guess_after {
+        guess_after += patience  // In a true puzzle, guesses don't help, so they grow rarer.
         suspects = suspects_in(search.entries.last_items(patience))
       }
     } else if search.probe(edit suspects) is some(broken) {
       conflict = broken
+      guess_after = patience
       proof gets_closer(before, search, before.trail.size)
       continue
     } else {
