@@ -6,7 +6,7 @@ import ./chains { is_chain }
 import ./constraints {
   Constraint, Literal, empty, matches, meets, meets_all, meets_those, renumbered, slot_of, uses_of,
 }
-import ./search { size_is_bounded, solve }
+import ./search { short_patience, size_is_bounded, solve }
 
 // Takes constraints that can't be met along with the `fixed` ones. Returns the positions of some
 // that still can't, but could if any one of them were dropped. It tries dropping later ones first.
@@ -46,7 +46,7 @@ internal fn needed(blamed: [Constraint], fixed: [Constraint]) -> List<Size> {
 
     // Its place is kept by an empty one, so that the positions stay the same.
     dropped = replace(edit constraints[at], empty())
-    match solve(option_count, constraints) {
+    match solve(option_count, constraints, short_patience) {
       :impossible(enough) => drop_others(edit constraints, Set.of(enough), before: at)
       :found(search) => {
         constraints[at] = dropped

@@ -9,7 +9,7 @@
 // only ever ruled out by picks that rank above it, so the first set found is the best.
 //
 // Picking in turn can meet one obstacle in countless forms, as when many choices depend on a
-// version whose turn comes later. So when a pick has taken many dead ends to undo, the search
+// version whose turn comes later. So when it has met many dead ends under one pick, the search
 // guesses at the options that those keep naming, one at a time. A guess is only there to be learned
 // from, and is undone whether or not it leads to a dead end.
 
@@ -29,9 +29,19 @@ pub data Blame { constraints: List<Size>, picks: List<Size> }
 // in ascending order.
 type DeadEnd { entries: List<Size>, times: List<Size> }
 
-// How many dead ends a pick may cost before the search turns to guesses, and how many of those in a
-// row may lead nowhere. Guessing sooner slows down true puzzles, and later, tables that aren't.
-const patience = 16
+// How many dead ends the search meets under one pick before it turns to guesses. What it learns
+// from those tends to make reasons longer, so a search that has to give reasons waits longer at
+// first.
+internal const short_patience = 16
+const long_patience = 256
+
+// A round of guesses is drawn from this many dead ends, and ends when this many in a row are
+// harmless.
+const recent_count = 32
+const harmless_limit = 16
+
+// Tells when it's time for guesses. Its clock is the number of entries, as each dead end adds one.
+type Timer { picked_at: List<Size>, guessed_at: Size, patience: Size }
 
 type State = open | picked | guessed(is_in: Bool) | forced(is_in: Bool, by: Size)
 
@@ -57,7 +67,11 @@ pub type Search {
   pub readonly given: ProofOnly<List<Constraint>>,
 }
 
-internal fn solve(option_count: Size, constraints: [Constraint]) -> Answer {
+internal fn solve(
+  option_count: Size,
+  constraints: [Constraint],
+  patience: Size = long_patience,
+) -> Answer {
   proved require option_count <= 1 << 48
   proved require every constraint in constraints { constraint.is_within(option_count) }
   claim never panics
@@ -94,14 +108,19 @@ internal fn solve(option_count: Size, constraints: [Constraint]) -> Answer {
     search.add(Entry { constraint })
   }
 
-  var next: Size = 0                                  // No option before this one is open.
-  var picked_at = List.filled(option_count, Size(0))  // How many entries there were at each pick.
-  var suspects = List<Literal>(), guess_after = patience
+  var next: Size = 0  // No option before this one is open.
+  var timer = Timer {
+    picked_at: List.filled(option_count, Size(0)),
+    guessed_at: constraints.size,
+    patience,
+  }
+
+  var suspects = List<Literal>()
   var conflict = search.propagate()
   loop {
     invariant search.is_valid() and search.states.size == option_count
     invariant if conflict is some(at) { search.is_broken(at) } else { search.is_at_rest() }
-    invariant picked_at.size == option_count
+    invariant timer.picked_at.size == option_count
       and every each in suspects { each.option < option_count }
     invariant search.starts_with(constraints) and search.given == constraints
     invariant search.is_settled_below(next)
@@ -111,15 +130,13 @@ internal fn solve(option_count: Size, constraints: [Constraint]) -> Answer {
     if conflict is some(broken) {
       dead_end = search.dead_end(broken)
       if dead_end.times.is_empty() { return :impossible(search.given_only(dead_end.entries)) }
-      undone = search.back_up(dead_end)
-      next = undone else 0
-      if undone is some(pick) and search.entries.size - picked_at[pick] >= guess_after {
-        guess_after += patience  // In a true puzzle, guesses don't help, so they grow rarer.
-        suspects = suspects_in(search.entries.last_items(patience))
+      next = search.back_up(dead_end)
+      if timer.goes_off(search) {
+        suspects = suspects_in(search.entries[constraints.size..].last_items(recent_count))
       }
     } else if search.probe(edit suspects) is some(broken) {
       conflict = broken
-      guess_after = patience
+      timer.patience = short_patience
       proof gets_closer(before, search, before.trail.size)
       continue
     } else {
@@ -132,7 +149,7 @@ internal fn solve(option_count: Size, constraints: [Constraint]) -> Answer {
         return :found(search)
       }
 
-      picked_at[next] = search.entries.size
+      timer.picked_at[next] = search.entries.size
       search.pick(next, :picked)
     }
 
@@ -252,6 +269,18 @@ fn Search.add(edit self, take entry: Entry) {
   @entries.push(entry)
 }
 
+// Whether the search has run out of patience under its last pick. If so, the next time takes
+// longer, since in a true puzzle guesses only add to the work.
+fn Timer.goes_off(edit self, search: Search) -> Bool {
+  now = search.entries.size
+  picked_at = if search.picks.last() is some(pick) { @picked_at[pick] } else { 0 }
+  if now - max(picked_at, @guessed_at) < @patience { return false }
+
+  @guessed_at = now
+  @patience += short_patience
+  true
+}
+
 // The literals that would get past these entries, with those that they name most often last.
 fn suspects_in(entries: [Entry]) -> List<Literal> {
   claim never panics
@@ -284,7 +313,7 @@ fn Search.probe(edit self, edit suspects: List<Literal>) -> Size? {
   }
 
   var harmless = 0
-  while harmless < patience and suspects.pop() is some(suspect) {
+  while harmless < harmless_limit and suspects.pop() is some(suspect) {
     invariant @is_valid() and @is_at_rest() and keeps(old @entries, @entries)
     invariant @entries.size == old @entries.size and @states == old @states
     invariant @trail.size == old @trail.size and @agrees_until(old self, @trail.size)
@@ -570,15 +599,14 @@ fn Search.way_out(self, times: [Size]) -> Size? {
 }
 
 // Undoes the dead end's latest cause, and learns a constraint that then forces that option the
-// other way. Returns the first pick that it undid, unless it only undid a guess.
-fn Search.back_up(edit self, take dead_end: DeadEnd) -> Size? {
+// other way. Returns an option that no open one comes before.
+fn Search.back_up(edit self, take dead_end: DeadEnd) -> Size {
   proved require @is_valid() and @starts_with(@given)
   proved require @is_dead_end(dead_end) and @way_out(dead_end.times) is not none
   claim never panics
   claim @is_valid() and @is_watchful() and keeps(old @entries, @entries)
   claim @states.size == old @states.size and @starts_with(@given)
-  claim @has_no_guess()
-  claim if result is some(pick) { pick < @states.size and @is_settled_below(pick) }
+  claim @has_no_guess() and @is_settled_below(result)
   claim @is_about_to_force() and @agrees_until(old self, @trail.size)
   claim (old self).digit(@trail.size) == 1
 
@@ -597,7 +625,7 @@ fn Search.back_up(edit self, take dead_end: DeadEnd) -> Size? {
   prove every literal in learned.literals()[..learned.limit] { holds(@states, literal) }
   prove forces(@states, learned)
   @add(Entry { constraint: learned, learned_from: dead_end.entries })
-  if was_picked { first_undone } else { none }
+  if was_picked { first_undone } else { 0 }
 }
 
 fn Search.literal_at(self, time: Size) -> Literal {

@@ -4,9 +4,11 @@ import ./samples { best_set, option_count, random_constraints }
 
 test "the search agrees with trying every set, and what it blames is enough" (seed: u64) {
   var rng = random.new(seed)
-  for _ in 0..10 {
+
+  // These are too small to use up its patience, so it's also run with none, to make it guess.
+  for patience in List.filled(10, Size(long_patience)) + List.filled(10, Size(0)) {
     constraints = random_constraints(edit rng)
-    match solve(option_count, constraints) {
+    match solve(option_count, constraints, patience) {
       :impossible(blamed) => expect best_set(blamed.map(at => constraints[at])) is none
       :found(search) => {
         expect best_set(constraints) == List.filled_by(option_count, option => search.has(option))
