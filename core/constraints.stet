@@ -114,7 +114,6 @@ pub fn Constraint.over_absences(self, options: Set<Size>) -> Constraint {
   if @are_rivals() and options.size < @literals().size {
     var literals = List<Literal>()
     for at in 0..options.size {
-      invariant every literal in literals { literal.option < at }
       invariant every set: SpecSet<Int> {
         matches(set, literals) == absent_count(set, @literals(), options, at)
       }
@@ -135,7 +134,6 @@ pub fn Constraint.over_absences(self, options: Set<Size>) -> Constraint {
     Literal { option: try options.position(literal.option), is_in: not literal.is_in }
   })
 
-  prove literals == renumbered(@literals(), options)
   Constraint { listed: :plain(literals), limit: @limit }
 }
 

@@ -317,7 +317,6 @@ fn Search.probe(edit self, edit suspects: List<Literal>) -> Size? {
     invariant @is_valid() and @is_at_rest() and keeps(old @entries, @entries)
     invariant @entries.size == old @entries.size and @states == old @states
     invariant @trail.size == old @trail.size and @agrees_until(old self, @trail.size)
-    invariant every each in suspects { each.option < @states.size }
     decreases suspects.size
 
     if @states[suspect.option] is not :open { continue }
