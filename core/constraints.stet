@@ -1,5 +1,7 @@
 // The form in which the search sees every rule and demand. Options are numbers here.
 
+part proofs/constraints
+
 // Says that an option is in the agreement, or that it's out.
 pub data Literal { option: Size, is_in: Bool }
 
@@ -16,9 +18,8 @@ pub type Constraint { listed: Literals, pub readonly limit: Int }
   claim -1 <= @limit <= 1 << 56
   claim if @listed is :rivals(rivals) { are_ascending(rivals) }
 
-// Rivals are different options' being in, in ascending order. There may be very many, of which a
-// reason is about a few, so it shares them and looks those up. Sharing any others would cost more
-// than it saves.
+// `rivals` each say that a different option is in, in ascending order. A reason may be about just a
+// few of very many, so it shares the list and looks those up. Other lists are quicker to copy.
 type Literals = plain(List<Literal>) | rivals(Frozen<List<Literal>>)
 
 pub fn Constraint.literals(self) -> [Literal] {
@@ -147,33 +148,6 @@ fn Constraint.has_rival(self, option: Size) -> Bool {
 // How many of the literals hold in the set.
 pub spec fn matches(set: SpecSet<Int>, literals: [Literal]) -> Int {
   literals.count(literal => set.has(literal.option) == literal.is_in)
-}
-
-// How many of the positions before `end` aren't in the set, and stand for one of the literals.
-spec fn absent_count(set: SpecSet<Int>, literals: [Literal], options: Set<Size>, end: Int) -> Int {
-  require end <= options.size
-
-  range_list(0, end).count(at => literals.has(is_in(options.items()[at].key)) and not set.has(at))
-}
-
-// Looking up each option among the literals finds the same as looking up each literal's option.
-proof fn either_side_finds_them(set: SpecSet<Int>, literals: [Literal], options: Set<Size>) {
-  require are_ascending(literals)
-  claim matches(set, renumbered(literals, options))
-    == absent_count(set, literals, options, options.size)
-
-  if literals.last() is some(last) {
-    before = literals[..literals.size - 1]
-    either_side_finds_them(set, before, options)
-    if options.position(last.option) is some(place) {
-      count_differs_at(
-        range_list(0, options.size),
-        place,
-        at => literals.has(is_in(options.items()[at].key)) and not set.has(at),
-        at => before.has(is_in(options.items()[at].key)) and not set.has(at),
-      )
-    }
-  }
 }
 
 pub spec fn renumbered(literals: [Literal], options: Set<Size>) -> [Literal] {

@@ -118,7 +118,7 @@ fn compact(edit constraints: [Constraint]) -> Size {
 
   var wanted = Set<Size>()
   for constraint in constraints {
-    if constraint.are_rivals() { continue }
+    if constraint.are_rivals() { continue }  // It only keeps options out.
     for literal in constraint.literals() {
       if not literal.is_in { wanted.add(literal.option) }
     }
@@ -242,6 +242,7 @@ fn Trial.mark_needed(edit self, constraints: [Constraint], edit is_needed: [Bool
       for literal in constraints[at].literals() { flips.extend([literal.option, literal.option]) }
     }
 
+    // If both of an option's flips are still to come, they can be skipped together.
     option = flips.pop() else return
     if flips.last() == option and @leads_back(option, visited) {
       _ = flips.pop()

@@ -637,7 +637,7 @@ fn Problem.compared_in(self, constraints: [Constraint]) -> List<Size> {
 
   var ranks = Set<Size>()
   for constraint in constraints {
-    if constraint.are_rivals() { continue }
+    if constraint.are_rivals() { continue }  // Rivals are all options.
     for literal in constraint.literals() {
       if @questions.key_at(literal.option) is :comparison(_) { ranks.add(literal.option) }
     }
