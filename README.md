@@ -164,17 +164,34 @@ The claims are on `settle` in negotiate.stet, and core/meaning.stet defines thei
 - That `:unsupported` is the reason if it applies, and otherwise `:outranked` if that does.
 - The wording of outcomes and errors, and where an agreement's text shows each value.
 - That the time doesn't grow with a range's width.
+- The time taken when many choices depend on one version, a party lacks a layer of requirements, tiers tie settings together, or one option keeps out 100,000. Random tables of each kind have to settle in under 10 s. "Speed" says which tables are still slow.
 - That no cause lists a party twice.
 - Which error is reported, and that it's the same in whatever order the parties are given.
 
 The tests also try the proved rules, in case a claim says the wrong thing. Random tables of up to 9 options, or 5 and two settings, are compared with a model that tries every set, with every value at or beside a number that's named. Tangled ones of 21 to 40 options, with and without settings, where a bad pick may only show several choices later, are compared with a plain backtracking model. Repeated messages, some of them changed on the way, are shuffled, and compared with a model that looks at every pair.
 
 ## Speed
-A table of 140 options and 150 rules settles in about 0.1 ms. 10,000 extensions take about 10 ms, and 1,000 parties with 1,000 options each take about 0.2 s, as do 20 copies each of 1,000 messages with 100 options. 10,000 settings that each cover every 64-bit number take about 50 ms, since the search only looks at the numbers that rules and bounds name. test/large.stet times large and awkward tables.
+These times were all measured on one machine, and another may take half or twice as long. The scripts in test/ time large and awkward tables.
 
-`settle` has no limit on time or memory, and three things can make it costly:
-- **Puzzles take exponential time.** Showing that 9 choices can't each have a different one of 8 values takes 0.1 s, 11 take 4 s, and 12 take over 20 s. A party can bring that about: 12 choices with 12 values settle in under 1 ms, until one party leaves out a value.
-- **Every reason is worked out in full,** whether or not it's read. A broken chain of 2,000 requirements takes 1 s and 500 MB, and 8,000 options that each need a different value of one setting can take 2 s. Random tables of components that need ranges of each other's versions usually take milliseconds, but the worst of 200 with 30 components took 2 s, and with 120 components, 8 of 60 took over 3 s.
-- **Each cause has its own copy of the parties' names.** If 100 extensions each require one of 100 options, a party that lacks those and has a name of 100 KB costs 2 GB.
+| Table | Time |
+|-|-|
+| 140 options and 150 rules | 0.1 ms |
+| 10,000 extensions | 20 ms |
+| 10,000 settings that each cover every 64-bit number | 70 ms |
+| 1,000 parties with 1,000 options each, or 20 copies each of 1,000 messages with 100 options | 0.2 s |
+| Insisting on the last of 100,000 options | 0.3 s |
+| 40 choices of 3 options that each work with about half of 40 versions, wherever the version is declared | 60 ms on average, and 0.9 s for the worst of 4,800 |
+
+`settle` has no limit on time or memory. These kinds of table can be costly, and the figures are the worst that were measured, not bounds.
+
+**The search can be slow.**
+- **Puzzles take exponential time.** Showing that 9 choices can't each have a different one of 8 values takes 0.1 s, 11 take 5 s, and 12 take 53 s. A party can bring that about: 12 choices with 12 values settle in under 1 ms, until one party leaves out a value.
+- **Components that need ranges of each other's versions can amount to a puzzle.** Of 200 random tables with 120 components, half took under 20 ms, but eight took over 10 s, and the worst 31 s. With 30 components, the worst of 2,000 took 0.4 s.
+- **Each dead end in a wide choice costs time for all of its options.** Insisting on an extension that requires either of the last two options takes 1.6 s if the choice has 10,000, and 3 minutes if it has 100,000.
+
+**Every reason is worked out in full,** whether or not it's read.
+- **Each cause has its own copy of its rule.** Take three choices of 400 options, where each option requires any one of the next choice's. A party that lacks the last costs 2 to 4 s and 2.6 GB, and with 500 options, 7 s and 5 GB. A broken chain of 2,000 requirements takes 0.6 s and 250 MB.
+- **Each cause has its own copy of the parties' names.** If 100 extensions each require one of 100 options, 1,000 parties that lack those and have ordinary names of 36 bytes cost 730 MB. One party with a name of 100 KB costs 1 GB.
+- **Cutting down a long reason can take many searches.** With 20 settings that are each held to at most the next by 100 tiers, capping the last at 10 takes 0.6 s. A cap of 50 leaves more tiers to explain, and takes 3 s. The worst was 22 s, for a cap of 90 with the rules listed in reverse. 8,000 options that each need a different value of one setting can take 2.5 s.
 
 So if the lists or the table come from someone you don't trust, call `settle` inside `tasks.isolated`, with limits on both `cpu` and `memory`. One party may then be stopped while another gets an outcome.

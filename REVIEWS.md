@@ -1,4 +1,5 @@
 # Reviews
+The three bugs below have since been mended, as has the wide choice in gap 6. README.md's "Speed" has today's times.
 
 ## 2027-01-08, at 9781124
 One bug was found, which is about speed on a large table. No wrong outcome or panic was found.
