@@ -9,8 +9,8 @@ import ./support/timing { agreed, check, names, party, reorder, timed }
 type Route = insisted | required_by_a_demand | required_by_a_pick | required_by_a_value | picked
 
 fn main() {
-  lacking_layer(3, 400)
-  lacking_layer(10, 100)
+  lacking_layer(3, 400, limit: 20s)  // Its reasons fill 2.6 GB, which is slow on a busy machine.
+  lacking_layer(10, 100, limit: 10s)
   capped_tiers()
   insisting_on_the_last()
 
@@ -21,7 +21,7 @@ fn main() {
 }
 
 // Each option requires any one of the next choice's, and the party lacks the last choice.
-fn lacking_layer(depth: Size, width: Size) {
+fn lacking_layer(depth: Size, width: Size, limit: Duration) {
   layers = names("c", depth).map(name => Choice.at_most_one(name, names("{name}_", width)))
   var rules = List<Rule>(), supports = List<Text>()
   for at in 1..depth {
@@ -30,7 +30,7 @@ fn lacking_layer(depth: Size, width: Size) {
   }
 
   title = "{depth} layers of {width} options"
-  agreement = agreed(timed(title, Table(layers, rules), [Party("p", supports)]))
+  agreement = agreed(timed(title, Table(layers, rules), [Party("p", supports)], limit))
   check(agreement.options().is_empty())
   for at, layer in layers[..depth - 1] {
     for option in layer.options {

@@ -4,7 +4,7 @@ import negotiate { Agreement, Clash, Outcome, Party, Table, settle }
 import random { Rng }
 import tasks
 
-// The slowest of the scripts' tables takes a few seconds.
+// Tables that use this limit take two seconds or so at most.
 const cpu_limit = 10s
 
 pub fn reorder<T>(edit rng: Rng, edit items: [T]) {
@@ -22,17 +22,17 @@ pub fn party(table: Table, insists: [Text] = []) -> Party {
   Party("p", table.choices.flat_map(choice => choice.options), insists: insists)
 }
 
-pub fn timed(title: Str, table: Table, parties: [Party]) -> Outcome {
+pub fn timed(title: Str, table: Table, parties: [Party], limit: Duration = cpu_limit) -> Outcome {
   start = Clock.monotonic()
-  outcome = settle_in_time(table, parties)
+  outcome = settle_in_time(table, parties, limit)
   Console.print("{title}: {(Clock.monotonic() - start).ms()} ms")
   outcome
 }
 
 // The first party leads. Fails if settle uses up the limit.
-pub fn settle_in_time(table: Table, parties: [Party]) -> Outcome {
+pub fn settle_in_time(table: Table, parties: [Party], limit: Duration = cpu_limit) -> Outcome {
   tasks.isolated(
-    limits: tasks.Limits { cpu: :total(cpu_limit) },
+    limits: tasks.Limits { cpu: :total(limit) },
     () => settle(table, parties, parties[0].name),
   )
 }
