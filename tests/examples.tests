@@ -1,6 +1,7 @@
 // Worked examples, written as a user of the package would.
 
-import negotiate { Agreement, Choice, Clash, Party, Reason, Rule, Table, settle }
+import negotiate { Choice, Party, Reason, Rule, Table, settle }
+import ./expected { agreement_of, clash_of }
 
 fn protocol() -> Table {
   Table(
@@ -25,18 +26,8 @@ const everything: List<Text> = [
 
 fn all_but(missing: [Text]) -> List<Text> { everything.filter(option => not missing.has(option)) }
 
-fn agreement_of(parties: [Party], leader: Str = "ann") -> Agreement {
-  :agreed(agreement) = settle(protocol(), parties, leader) else panic("they should agree")
-  agreement
-}
-
-fn clash_of(parties: [Party]) -> Clash {
-  :clash(clash) = settle(protocol(), parties, "ann") else panic("they should clash")
-  clash
-}
-
 test "with no preferences, the table's order decides" {
-  agreement = agreement_of([Party("ann", everything), Party("bo", everything)])
+  agreement = agreement_of(protocol(), [Party("ann", everything), Party("bo", everything)])
   expect agreement.options() == ["v3", "cbor", "zstd", "push", "resume"]
   expect agreement.has("push") and not agreement.has("batch")
   expect agreement.chosen("version") == "v3" and agreement.chosen("extensions") == "push"
@@ -47,23 +38,25 @@ test "only the leader's preferences count" {
     Party("ann", everything, prefers: ["v2", "json", "batch"]),
     Party("bo", everything, prefers: ["v1"]),
   ]
-  expect agreement_of(parties, "ann").options() == ["v2", "json", "zstd", "batch", "resume"]
-  expect agreement_of(parties, "bo").options() == ["v1", "cbor", "gzip", "push", "resume"]
+  expect agreement_of(protocol(), parties, leader: "ann").options()
+    == ["v2", "json", "zstd", "batch", "resume"]
+  expect agreement_of(protocol(), parties, leader: "bo").options()
+    == ["v1", "cbor", "gzip", "push", "resume"]
 }
 
 test "an earlier choice wins over a preference in a later one" {
-  agreement = agreement_of([Party("ann", everything, prefers: ["json", "v3"])])
+  agreement = agreement_of(protocol(), [Party("ann", everything, prefers: ["json", "v3"])])
   expect agreement.chosen("version") == "v3" and agreement.chosen("encoding") == "cbor"
 }
 
 test "a version is given up when a later choice can't be made with it" {
-  agreement = agreement_of([Party("ann", everything), Party("bo", all_but(["cbor"]))])
+  agreement = agreement_of(protocol(), [Party("ann", everything), Party("bo", all_but(["cbor"]))])
   expect agreement.chosen("version") == "v2" and agreement.chosen("encoding") == "json"
 }
 
 test "what anyone insists on wins over what the leader prefers" {
   parties = [Party("ann", everything, prefers: ["v1"]), Party("bo", everything, insists: ["zstd"])]
-  expect agreement_of(parties).options() == ["v3", "cbor", "zstd", "push", "resume"]
+  expect agreement_of(protocol(), parties).options() == ["v3", "cbor", "zstd", "push", "resume"]
 }
 
 test "a party can insist on any one of several, through an extension that everyone supports" {
@@ -82,13 +75,14 @@ test "a party can insist on any one of several, through an extension that everyo
 }
 
 test "an optional choice may be left empty" {
-  agreement = agreement_of([Party("ann", all_but(["zstd"])), Party("bo", all_but(["gzip"]))])
+  agreement =
+    agreement_of(protocol(), [Party("ann", all_but(["zstd"])), Party("bo", all_but(["gzip"]))])
   expect agreement.chosen("compression") is none
   expect "{settle(Table([]), [Party("ann", [])], "ann")}" == "agreed on nothing"
 }
 
 test "every option that's left out has a reason" {
-  agreement = agreement_of([Party("ann", everything), Party("bo", all_but(["cbor"]))])
+  agreement = agreement_of(protocol(), [Party("ann", everything), Party("bo", all_but(["cbor"]))])
   expect agreement.left_out.map((option, reason) => "{option}: {reason}") == [
     "v3: bo doesn't support cbor; v3 requires cbor",
     "v1: v2 ranks higher",
@@ -99,7 +93,7 @@ test "every option that's left out has a reason" {
 }
 
 test "a party can ask about anything that it offered" {
-  agreement = agreement_of([Party("ann", everything + ["warp"])])
+  agreement = agreement_of(protocol(), [Party("ann", everything + ["warp"])])
   expect agreement.why_not("v3") is none
   expect agreement.why_not("v2") == Reason.outranked("v3")
   expect agreement.why_not("warp") == Reason.unknown
@@ -125,7 +119,7 @@ test "a reason covers a dead end that only showed after backing up" {
     ],
   )
   ann = Party("ann", table.choices.flat_map(choice => choice.options))
-  :agreed(agreement) = settle(table, [ann], "ann") else panic("they should agree")
+  agreement = agreement_of(table, [ann])
   expect agreement.options() == ["v1", "aes", "sha3"]
   expect agreement.why_not("v2") is some(:ruled_out(clash)) and clash.rules() == table.rules
 }
@@ -148,7 +142,7 @@ test "a dead end that every combination of picks leads to is only explored once"
 }
 
 test "a clash names the parties and rules that have a part in it, and no others" {
-  clash = clash_of([
+  clash = clash_of(protocol(), [
     Party("ann", everything, insists: ["push", "v2"]),
     Party("bo", all_but(["gzip"])),
     Party("cy", all_but(["resume"])),
@@ -166,7 +160,7 @@ test "parties with no version in common clash" {
 }
 
 test "parties that insist on different versions clash" {
-  clash = clash_of([
+  clash = clash_of(protocol(), [
     Party("ann", everything, insists: ["v1"]),
     Party("bo", everything, insists: ["v2"]),
     Party("cy", everything, insists: ["v2"]),
@@ -175,12 +169,12 @@ test "parties that insist on different versions clash" {
 }
 
 test "a party that insists on what it doesn't support clashes with itself" {
-  clash = clash_of([Party("ann", all_but(["batch"]), insists: ["batch"])])
+  clash = clash_of(protocol(), [Party("ann", all_but(["batch"]), insists: ["batch"])])
   expect "{clash}" == "ann doesn't support batch; ann insists on batch"
 }
 
 test "insisting on an unknown option is a clash, even if everyone supports it" {
-  clash = clash_of([Party("ann", everything + ["warp"], insists: ["warp"])])
+  clash = clash_of(protocol(), [Party("ann", everything + ["warp"], insists: ["warp"])])
   expect "{clash}" == "warp isn't in the table; ann insists on warp"
 }
 

@@ -1,20 +1,10 @@
 // Worked examples of settings, written as a user of the package would.
 
-import negotiate { Agreement, Choice, Clash, Party, Reason, Rule, Table, settle }
+import negotiate { Agreement, Choice, Clash, Party, Reason, Rule, Table }
+import ./expected { agreement_of, clash_of }
 
 const least = Int.min_value()
 const most = Int.max_value()
-
-// The first party leads.
-fn agreement_of(table: Table, parties: [Party]) -> Agreement {
-  :agreed(agreement) = settle(table, parties, parties[0].name) else panic("they should agree")
-  agreement
-}
-
-fn clash_of(table: Table, parties: [Party]) -> Clash {
-  :clash(clash) = settle(table, parties, parties[0].name) else panic("they should clash")
-  clash
-}
 
 fn heartbeat() -> Table { Table([Choice.setting("beat", 1, 60, default: 30)]) }
 
