@@ -17,6 +17,7 @@ import ./constraints {
 // `impossible` has the positions of constraints that can't be met together, in ascending order.
 pub type Answer = found(Search) | impossible(List<Size>)
 
+// Picks and guesses are both called decisions, since nothing forced them.
 type State = open | picked | guessed(is_in: Bool) | forced(is_in: Bool, by: Size)
 
 type Entry {
@@ -29,10 +30,10 @@ pub type Search {
   entries: List<Entry>,
   entries_with: List<List<Size>>,  // For each literal's slot, the entries that have it.
   states: List<State>,
-  trail: List<Size>,     // The options that aren't open, in the order that they were settled.
-  picks: List<Size>,     // Those of them that were picked, and then any that was guessed.
-  times: List<Size>,     // Where each option is in the trail, unless it's open.
-  pending: Deque<Size>,  // The entries that have reached their limit, and not been acted on.
+  trail: List<Size>,      // The options that aren't open, in the order that they were settled.
+  decisions: List<Size>,  // Those of them that were picked, and then any that was guessed.
+  times: List<Size>,      // Where each option is in the trail, unless it's open.
+  pending: Deque<Size>,   // The entries that have reached their limit, and not been acted on.
 
   // Once it's finished, for each entry in which just one literal holds, that literal's place.
   lone_places: List<Size?> = [],
@@ -70,7 +71,7 @@ internal fn solve(
     entries_with: List.filled(2 * option_count, List<Size>()),
     states: List.filled(option_count, State.open),
     trail: [],
-    picks: [],
+    decisions: [],
     pending: Deque(),
     times: List.filled(option_count, Size(0)),
     given: proof_only(constraints),
@@ -124,7 +125,7 @@ internal fn solve(
       }
 
       timer.picked_at[next] = search.entries.size
-      search.pick(next, :picked)
+      search.decide(next, :picked)
     }
 
     spec time = min(search.trail.size, before.trail.size)

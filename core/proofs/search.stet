@@ -4,24 +4,24 @@ part of search
 
 spec fn Search.is_valid(self) -> Bool {
   @is_consistent()
-    and (every pick in @picks { pick < @states.size and @states[pick].is_chosen() })
-    and @picks.strictly_sorted((a, b) => @times[a] < @times[b])
+    and (every option in @decisions { option < @states.size and @states[option].is_decision() })
+    and @decisions.strictly_sorted((a, b) => @times[a] < @times[b])
     and (every option, state in @states {
-      if state.is_chosen() { @picks.has(option) }
+      if state.is_decision() { @decisions.has(option) }
     })
-    and every place in 0..@picks.size - 1 { @states[@picks[place]] is :picked }
+    and every place in 0..@decisions.size - 1 { @states[@decisions[place]] is :picked }
 }
 
-spec fn State.is_chosen(self) -> Bool { self is :picked | :guessed(_) }
+spec fn State.is_decision(self) -> Bool { self is :picked | :guessed(_) }
 
 spec fn Search.has_no_guess(self) -> Bool {
   every state in @states { state is not :guessed(_) }
 }
 
-// It's ready for a pick or a guess.
+// It's ready for a decision.
 spec fn Search.is_at_rest(self) -> Bool { @is_unbroken() and @has_no_guess() }
 
-// All of that but the list of picks, which is changed in a step of its own.
+// All of that but the list of decisions, which is changed in a step of its own.
 spec fn Search.is_consistent(self) -> Bool {
   @is_indexed()
     and @is_counted()
@@ -66,8 +66,8 @@ spec fn Search.is_timed(self) -> Bool {
     }
 }
 
-// A pick was the first open option. No entry was broken at the time of a pick or a guess. A forced
-// option would have broken its entry if it had gone the other way.
+// A pick was the first open option. No entry was broken at the time of a decision. A forced option
+// would have broken its entry if it had gone the other way.
 spec fn Search.is_justified(self) -> Bool {
   require @times.size == @states.size
 
@@ -79,7 +79,7 @@ spec fn Search.is_justified(self) -> Bool {
     }
   })
     and (every option, state in @states {
-      if state.is_chosen() {
+      if state.is_decision() {
         every entry in @entries {
           @holding_before(entry.constraint, @times[option]) <= entry.constraint.limit
         }

@@ -15,7 +15,7 @@ fn Search.holds(self, literal: Literal) -> Bool { @states[literal.option].is_in(
 fn Search.add(edit self, take entry: Entry) {
   proved require @is_valid() and @is_watchful() and entry.constraint.is_within(@states.size)
   proved require every option, state in @states {
-    if state.is_chosen() {
+    if state.is_decision() {
       @holding_before(entry.constraint, @times[option]) <= entry.constraint.limit
     }
   }
@@ -49,13 +49,13 @@ fn Search.add(edit self, take entry: Entry) {
   @entries.push(entry)
 }
 
-fn Search.pick(edit self, option: Size, state: State) {
-  proved require @is_valid() and @is_at_rest() and state.is_chosen() and @can_set(option, state)
+fn Search.decide(edit self, option: Size, state: State) {
+  proved require @is_valid() and @is_at_rest() and state.is_decision() and @can_set(option, state)
   claim never panics
   claim @is_valid() and @is_watchful() and keeps(old @entries, @entries)
   claim @states == (old @states).with_item_at(option, state) and @trail == old @trail + [option]
 
-  @picks.push(option)
+  @decisions.push(option)
   @set(option, state)
 }
 
@@ -125,18 +125,18 @@ fn Search.propagate(edit self) -> Size? {
   none
 }
 
-// Undoes the other picks, and all that was settled after the first of them.
-fn Search.keep_picks(edit self, count: Size) {
-  proved require @is_valid() and count < @picks.size
+// Undoes the other decisions, and all that was settled after the first of them.
+fn Search.keep_decisions(edit self, count: Size) {
+  proved require @is_valid() and count < @decisions.size
   claim never panics
   claim @is_valid()
     and @is_at_rest()
     and keeps(old @entries, @entries)
     and @entries.size == old @entries.size
-  claim @is_rewound(old self) and @trail.size == @times[(old @picks)[count]]
+  claim @is_rewound(old self) and @trail.size == @times[(old @decisions)[count]]
 
-  first_undone = @picks[count]
-  @picks.truncate(count)
+  first_undone = @decisions[count]
+  @decisions.truncate(count)
   @pending.clear()
   while @states[first_undone] is not :open {
     invariant @is_consistent()

@@ -23,7 +23,7 @@ type Timer { picked_at: List<Size>, guessed_at: Size, patience: Size }
 // longer, since in a true puzzle guesses only add to the work.
 fn Timer.goes_off(edit self, search: Search) -> Bool {
   now = search.entries.size
-  picked_at = if search.picks.last() is some(pick) { @picked_at[pick] } else { 0 }
+  picked_at = if search.decisions.last() is some(pick) { @picked_at[pick] } else { 0 }
   if now - max(picked_at, @guessed_at) < @patience { return false }
 
   @guessed_at = now
@@ -70,9 +70,9 @@ fn Search.probe(edit self, edit suspects: List<Literal>) -> Size? {
     decreases suspects.size
 
     if @states[suspect.option] is not :open { continue }
-    @pick(suspect.option, :guessed(suspect.is_in))
+    @decide(suspect.option, :guessed(suspect.is_in))
     if @propagate() is some(broken) { return broken }
-    @keep_picks(@picks.size - 1)
+    @keep_decisions(@decisions.size - 1)
     harmless += 1
   }
 

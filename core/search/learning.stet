@@ -10,7 +10,7 @@ type DeadEnd { entries: List<Size>, times: List<Size> }
 
 // Starts from what broke an entry, and replaces the latest cause with what forced it, until backing
 // up could undo that cause alone. This is known as the first unique implication point. If no cause
-// is left, no pick had a part in it.
+// is left, no decision had a part in it.
 fn Search.dead_end(self, broken: Size) -> DeadEnd {
   proved require @is_valid() and @is_broken(broken)
   claim never panics
@@ -26,7 +26,7 @@ fn Search.dead_end(self, broken: Size) -> DeadEnd {
 
     spec before = dead_end
     latest = dead_end.times.pop() else panic("it has a cause")
-    :forced(_, by) = @states[@trail[latest]] else panic("a pick can be undone alone")
+    :forced(_, by) = @states[@trail[latest]] else panic("a decision can be undone alone")
     @add_causes(edit dead_end, by, before: latest)
     proof still_a_dead_end(self, before, dead_end, latest, by)
   }
@@ -62,17 +62,17 @@ fn add_in_order(edit numbers: List<Size>, number: Size) {
   if numbers.get(place) != number { numbers.insert(place, number) }
 }
 
-// The fewest picks to keep, so as to undo the last of these times and none of the others.
+// The fewest decisions to keep, so as to undo the last of these times and none of the others.
 fn Search.way_out(self, times: [Size]) -> Size? {
-  proved require every pick in @picks { pick < @times.size }
+  proved require every option in @decisions { option < @times.size }
   claim never panics
 
   kept_count = match times {
-    [.., last_kept, _] => @picks.partition_point(pick => @times[pick] <= last_kept)
+    [.., last_kept, _] => @decisions.partition_point(option => @times[option] <= last_kept)
     else => 0
   }
 
-  first_undone = try @picks.get(kept_count)
+  first_undone = try @decisions.get(kept_count)
   if @times[first_undone] <= try times.last() { kept_count } else { none }
 }
 
@@ -90,9 +90,9 @@ fn Search.back_up(edit self, take dead_end: DeadEnd) -> Size {
 
   learned = not_all(dead_end.times.map(time => @literal_at(time)))
   kept_count = @way_out(dead_end.times) else panic("a dead end with a cause has a way out")
-  first_undone = @picks[kept_count]
+  first_undone = @decisions[kept_count]
   was_picked = @states[first_undone] is :picked
-  @keep_picks(kept_count)
+  @keep_decisions(kept_count)
 
   // The new constraint rules out no set that the dead end's entries allow.
   prove every set: SpecSet<Int> {
@@ -103,6 +103,9 @@ fn Search.back_up(edit self, take dead_end: DeadEnd) -> Size {
   prove every literal in learned.literals()[..learned.limit] { holds(@states, literal) }
   prove forces(@states, learned)
   @add(Entry { constraint: learned, learned_from: dead_end.entries })
+
+  // A pick was the first open option, so all before it stay settled. A guess may be at any option,
+  // and so says nothing about those before it.
   if was_picked { first_undone } else { 0 }
 }
 
