@@ -66,37 +66,14 @@ internal fn solve(
       and every set: SpecSet<Int> { not meets_those(set, constraints, blamed) }
   }
 
-  var search = Search {
-    entries: [],
-    entries_with: List.filled(2 * option_count, List<Size>()),
-    states: List.filled(option_count, State.open),
-    trail: [],
-    decisions: [],
-    pending: Deque(),
-    times: List.filled(option_count, Size(0)),
-    given: proof_only(constraints),
-  }
-
-  for at, constraint in constraints {
-    invariant search.entries.size == at and search.starts_with(constraints[..at])
-
-    search.add(Entry { constraint })
-  }
-
+  var search = Search(option_count, constraints)
+  var guesser = Guesser(search, patience)
   var next: Size = 0  // No option before this one is open.
-  var timer = Timer {
-    picked_at: List.filled(option_count, Size(0)),
-    guessed_at: constraints.size,
-    patience,
-  }
-
-  var suspects = List<Literal>()
   var conflict = search.propagate()
   loop {
     invariant search.is_valid() and search.states.size == option_count
     invariant if conflict is some(at) { search.is_broken(at) } else { search.is_at_rest() }
-    invariant timer.picked_at.size == option_count
-      and every each in suspects { each.option < option_count }
+    invariant guesser.is_for(search)
     invariant search.starts_with(constraints) and search.given == constraints
     invariant search.is_settled_below(next)
     decreases search.distance(option_count)
@@ -106,12 +83,9 @@ internal fn solve(
       dead_end = search.dead_end(broken)
       if dead_end.times.is_empty() { return :impossible(search.given_only(dead_end.entries)) }
       next = search.back_up(dead_end)
-      if timer.goes_off(search) {
-        suspects = suspects_in(search.entries[constraints.size..].last_items(recent_count))
-      }
-    } else if search.probe(edit suspects) is some(broken) {
+      guesser.note_dead_end(search)
+    } else if guesser.guess(edit search) is some(broken) {
       conflict = broken
-      timer.patience = short_patience
       proof gets_closer(before, search, before.trail.size)
       continue
     } else {
@@ -124,7 +98,7 @@ internal fn solve(
         return :found(search)
       }
 
-      timer.picked_at[next] = search.entries.size
+      guesser.note_pick(search, next)
       search.decide(next, :picked)
     }
 

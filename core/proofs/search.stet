@@ -164,6 +164,13 @@ spec fn Search.is_rewound(self, later: Search) -> Bool {
     }
 }
 
+// The guesser only names options and entries that the search has.
+spec fn Guesser.is_for(self, search: Search) -> Bool {
+  @started_at <= search.entries.size
+    and @picked_at.size == search.states.size
+    and every suspect in @suspects { suspect.option < search.states.size }
+}
+
 // Every entry is still there, and only its count may have changed.
 spec fn keeps(before: [Entry], after: [Entry]) -> Bool {
   before.size <= after.size and every at in 0..before.size {

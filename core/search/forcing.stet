@@ -2,6 +2,35 @@
 
 part of search
 
+// All of its options are open.
+fn Search.new(option_count: Size, constraints: [Constraint]) -> Search {
+  proved require option_count <= 1 << 48
+  proved require every constraint in constraints { constraint.is_within(option_count) }
+  claim never panics
+  claim result.is_valid() and result.is_watchful() and result.has_no_guess()
+  claim result.states.size == option_count
+  claim result.starts_with(constraints) and result.given == constraints
+
+  var search = Search {
+    entries: [],
+    entries_with: List.filled(2 * option_count, List<Size>()),
+    states: List.filled(option_count, State.open),
+    trail: [],
+    decisions: [],
+    pending: Deque(),
+    times: List.filled(option_count, Size(0)),
+    given: proof_only(constraints),
+  }
+
+  for at, constraint in constraints {
+    invariant search.entries.size == at and search.starts_with(constraints[..at])
+
+    search.add(Entry { constraint })
+  }
+
+  search
+}
+
 fn State.is_in(self) -> Bool? {
   match self {
     :open => none

@@ -16,19 +16,42 @@ const long_patience = 256
 const recent_count = 32
 const harmless_limit = 16
 
-// Tells when it's time for guesses. Its clock is the number of entries, as each dead end adds one.
-type Timer { picked_at: List<Size>, guessed_at: Size, patience: Size }
+// Tells when it's time for guesses, and makes them. Its clock is the search's number of entries, as
+// each dead end adds one.
+type Guesser {
+  started_at: Size,
+  picked_at: List<Size>,  // When each option was last picked.
+  guessed_at: Size,       // When the last round of guesses began.
+  patience: Size,
+  suspects: List<Literal> = [],  // What's left to guess in this round, with the likeliest last.
+}
 
-// Whether the search has run out of patience under its last pick. If so, the next time takes
-// longer, since in a true puzzle guesses only add to the work.
-fn Timer.goes_off(edit self, search: Search) -> Bool {
+fn Guesser.new(search: Search, patience: Size) -> Guesser {
+  claim result.is_for(search)
+
+  now = search.entries.size
+  picked_at = List.filled(search.states.size, Size(0))
+  Guesser { started_at: now, picked_at, guessed_at: now, patience }
+}
+
+fn Guesser.note_pick(edit self, search: Search, option: Size) {
+  @picked_at[option] = search.entries.size
+}
+
+// Begins a round of guesses, if its patience has run out under the search's last pick. The next
+// round then has to wait longer, since in a true puzzle guesses only add to the work.
+fn Guesser.note_dead_end(edit self, search: Search) {
+  proved require search.is_valid() and @is_for(search)
+  claim never panics
+  claim @is_for(search)
+
   now = search.entries.size
   picked_at = if search.decisions.last() is some(pick) { @picked_at[pick] } else { 0 }
-  if now - max(picked_at, @guessed_at) < @patience { return false }
+  if now - max(picked_at, @guessed_at) < @patience { return }
 
   @guessed_at = now
   @patience += short_patience
-  true
+  @suspects = suspects_in(search.entries[@started_at..].last_items(recent_count))
 }
 
 // The literals that would get past these entries, with those that they name most often last.
@@ -46,36 +69,40 @@ fn suspects_in(entries: [Entry]) -> List<Literal> {
   counts.entry_list().sorted_by(count => count.value).map(count => count.key)
 }
 
-// Guesses at the suspects, from the last, until one breaks an entry. Returns that entry, with the
-// guess still in place. Otherwise the options are as they were, and the other suspects are let go.
-fn Search.probe(edit self, edit suspects: List<Literal>) -> Size? {
-  proved require @is_valid() and @is_at_rest()
-  proved require every suspect in suspects { suspect.option < @states.size }
+// Guesses at the suspects until one breaks an entry, and returns that entry, with the guess still
+// in place. Otherwise the search's options are as they were, and the round is over.
+fn Guesser.guess(edit self, edit search: Search) -> Size? {
+  proved require search.is_valid() and search.is_at_rest() and @is_for(search)
   claim never panics
-  claim @is_valid() and keeps(old @entries, @entries) and settles_more(old @states, @states)
-  claim @entries.size == old @entries.size
-  claim every suspect in suspects { suspect.option < @states.size }
-  claim @agrees_until(old self, old @trail.size)
+  claim search.is_valid() and @is_for(search) and settles_more(old search.states, search.states)
+  claim keeps(old search.entries, search.entries) and search.entries.size == old search.entries.size
+  claim search.agrees_until(old search, old search.trail.size)
   claim if result is some(at) {
-    @is_broken(at) and @digit(old @trail.size) == 1
+    search.is_broken(at) and search.digit(old search.trail.size) == 1
   } else {
-    @is_at_rest() and @trail.size == old @trail.size
+    search.is_at_rest() and search.trail.size == old search.trail.size
   }
 
   var harmless = 0
-  while harmless < harmless_limit and suspects.pop() is some(suspect) {
-    invariant @is_valid() and @is_at_rest() and keeps(old @entries, @entries)
-    invariant @entries.size == old @entries.size and @states == old @states
-    invariant @trail.size == old @trail.size and @agrees_until(old self, @trail.size)
-    decreases suspects.size
+  while harmless < harmless_limit and @suspects.pop() is some(suspect) {
+    invariant search.is_valid() and search.is_at_rest() and @is_for(search)
+    invariant keeps(old search.entries, search.entries)
+    invariant search.entries.size == old search.entries.size and search.states == old search.states
+    invariant search.trail.size == old search.trail.size
+    invariant search.agrees_until(old search, search.trail.size)
+    decreases @suspects.size
 
-    if @states[suspect.option] is not :open { continue }
-    @decide(suspect.option, :guessed(suspect.is_in))
-    if @propagate() is some(broken) { return broken }
-    @keep_decisions(@decisions.size - 1)
+    if search.states[suspect.option] is not :open { continue }
+    search.decide(suspect.option, :guessed(suspect.is_in))
+    if search.propagate() is some(broken) {
+      @patience = short_patience  // Guessing has paid off, so the next round needn't wait long.
+      return broken
+    }
+
+    search.keep_decisions(search.decisions.size - 1)
     harmless += 1
   }
 
-  suspects.clear()
+  @suspects.clear()
   none
 }
