@@ -48,11 +48,11 @@ internal fn needed(blamed: [Constraint], fixed: [Constraint]) -> List<Size> {
     dropped = replace(edit constraints[at], empty())
     match solve(option_count, constraints, short_patience) {
       :impossible(enough) => drop_others(edit constraints, Set.of(enough), before: at)
-      :found(search) => {
+      :found(solution) => {
         constraints[at] = dropped
-        var trial = Trial(constraints, List.filled_by(option_count, option => search.has(option)))
+        var trial = Trial(constraints, List.filled_by(option_count, option => solution.has(option)))
         prove every constraint in constraints {
-          meets(set_of(trial.is_in), constraint) == meets(search.options(), constraint)
+          meets(set_of(trial.is_in), constraint) == meets(solution.options(), constraint)
         }
 
         prove breaks_only(set_of(trial.is_in), constraints, at)

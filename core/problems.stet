@@ -22,7 +22,7 @@ import ./questions {
   Question, correspond, correspond_on, is_truism, orderings, options_of, question_at, ranks_of,
   says_yes,
 }
-import ./search { Blame, Search, is_as_good, solve }
+import ./search { Blame, Solution, is_as_good, solve }
 import ./tables { Choice, Numbers, Rule, Table, is_listed }
 
 type Problem {
@@ -70,13 +70,13 @@ fn decide(table: Table, tally: Tally) -> Outcome {
 
   var problem = Problem(table, tally)
   match solve(problem.questions.size, problem.constraints) {
-    :found(search) => {
-      values = problem.values(tally, search, proof_only(table))
+    :found(solution) => {
+      values = problem.values(tally, solution, proof_only(table))
       spec searched = problem
       problem.ask_about(values, tally, proof_only(table))
-      agreement = problem.agreement(table, tally, search, values)
-      proof solutions_are_workable(searched, table, tally, agreement.terms(), search.options())
-      proof best_ranks_are_best(searched, table, tally, agreement.terms(), search.options())
+      agreement = problem.agreement(table, tally, solution, values)
+      proof solutions_are_workable(searched, table, tally, agreement.terms(), solution.options())
+      proof best_ranks_are_best(searched, table, tally, agreement.terms(), solution.options())
       :agreed(agreement)
     }
     :impossible(blamed) => :clash(
@@ -315,29 +315,34 @@ fn Problem.ranks_in_order(self, choice: Choice) -> List<Size> {
 }
 
 // Each setting's value is the number of the first step that it missed, or else its target.
-fn Problem.values(self, tally: Tally, search: Search, table: ProofOnly<Table>) -> Map<Text, Int> {
+fn Problem.values(
+  self,
+  tally: Tally,
+  solution: Solution,
+  table: ProofOnly<Table>,
+) -> Map<Text, Int> {
   proved require @stands_for(table, tally) and @asks_only(tally)
-  proved require search.has_solved(tally.ranked.size, @constraints)
-  proved require meets_all(search.options(), @constraints)
+  proved require solution.solves(tally.ranked.size, @constraints)
+  proved require meets_all(solution.options(), @constraints)
   claim never panics
-  claim are_read_from(result, tally, search.options())
+  claim are_read_from(result, tally, solution.options())
 
   var values = Map.of_pairs(tally.scales.map((setting, scale) => (copy setting, scale.target)))
   for rank, standing in reverse tally.ranked {
     invariant every setting: Text { values.has(setting) == tally.scales.has(setting) }
-    invariant are_first_missed(values, tally, search.options(), rank)
+    invariant are_first_missed(values, tally, solution.options(), rank)
 
-    if standing.question is :comparison(step) and not search.has(rank) {
+    if standing.question is :comparison(step) and not solution.has(rank) {
       values[step.setting] = step.number
     }
   }
 
   prove every terms: Terms {
-    if correspond(@questions, terms, search.options()) {
-      are_read_from(values, tally, search.options())
+    if correspond(@questions, terms, solution.options()) {
+      are_read_from(values, tally, solution.options())
     }
   } by {
-    first_missed_will_do(values, table, tally, terms, search.options())
+    first_missed_will_do(values, table, tally, terms, solution.options())
   }
 
   values
@@ -391,24 +396,24 @@ fn Problem.agreement(
   self,
   table: Table,
   tally: Tally,
-  search: Search,
+  solution: Solution,
   values: Map<Text, Int>,
 ) -> Agreement {
-  proved require @stands_for(table, tally) and search.has_solved(tally.ranked.size, @constraints)
-  proved require are_read_from(values, tally, search.options()) and @can_explain(values, tally)
+  proved require @stands_for(table, tally) and solution.solves(tally.ranked.size, @constraints)
+  proved require are_read_from(values, tally, solution.options()) and @can_explain(values, tally)
   claim never panics
-  claim accounts_for(result, table) and answers(result.terms(), tally, search.options())
+  claim accounts_for(result, table) and answers(result.terms(), tally, solution.options())
   claim answers_each_choice(result, table) and answers_each_setting(result, table)
   claim are_explained(result.left_out, result.terms(), table, tally)
   claim are_values_explained(result.settings, result.terms(), table, tally)
   claim are_at_steps(result.terms(), tally)
 
   spec agreed = Terms {
-    options: options_of(@questions, search.options()),
+    options: options_of(@questions, solution.options()),
     values: SpecMap.of(values),
   }
 
-  prove @is_read_as(agreed, values, table, tally, search)
+  prove @is_read_as(agreed, values, table, tally, solution)
   var choice_of = Map<Text, Text>(), left_out = Map<Text, Reason>(), settings = Map<Text, Settled>()
   for at, choice in table.choices {
     invariant names_their_choices(choice_of, table)
@@ -426,7 +431,7 @@ fn Problem.agreement(
 
     if values.get(choice.name) is some(value) {
       reason =
-        @value_reason(choice.name, values, tally, search, proof_only(agreed), proof_only(table))
+        @value_reason(choice.name, values, tally, solution, proof_only(agreed), proof_only(table))
       settings[choice.name] = Settled { value, reason, options_before: choice_of.size }
     }
 
@@ -447,7 +452,7 @@ fn Problem.agreement(
 
       :option(option) =
         @questions.key_at(rank) else panic("a choice's ranks are those of its options")
-      if search.has(rank) {
+      if solution.has(rank) {
         choice_of[option] = choice.name
         if choice.kind is not :any_number { winner = option }
       } else {
@@ -457,7 +462,7 @@ fn Problem.agreement(
           winner,
           values,
           tally,
-          search,
+          solution,
           proof_only(agreed),
           proof_only(table),
         )
@@ -487,15 +492,15 @@ fn Problem.reason(
   winner: Text?,
   values: Map<Text, Int>,
   tally: Tally,
-  search: Search,
+  solution: Solution,
   agreed: ProofOnly<Terms>,
   table: ProofOnly<Table>,
 ) -> Reason {
-  proved require @is_read_as(agreed, values, table, tally, search)
-  proved require search.leaves_out(rank) and question_at(@questions, rank) == :option(option)
+  proved require @is_read_as(agreed, values, table, tally, solution)
+  proved require solution.leaves_out(rank) and question_at(@questions, rank) == :option(option)
   proved require if winner is some(by) {
     are_rivals(table, by, option) and any earlier in 0..rank {
-      search.options().has(earlier) and question_at(@questions, earlier) == :option(by)
+      solution.options().has(earlier) and question_at(@questions, earlier) == :option(by)
     }
   }
 
@@ -507,10 +512,10 @@ fn Problem.reason(
   if winner is some(by) { return :outranked(by) }
 
   spec wish = Wish.option(option)
-  blame = search.why_not(rank)
-  proof picks_stand_for_themselves(self, blame.picks, agreed, values, table, tally, search)
+  blame = solution.why_not(rank)
+  proof picks_stand_for_themselves(self, blame.picks, agreed, values, table, tally, solution)
   clash = @clash(blame, [must_have(rank)], values, proof_only(wish), table)
-  proof blamed_are_true(self, clash.causes, blame, rank, agreed, values, table, tally, search)
+  proof blamed_are_true(self, clash.causes, blame, rank, agreed, values, table, tally, solution)
   :ruled_out(clash)
 }
 
@@ -520,11 +525,11 @@ fn Problem.value_reason(
   setting: Str,
   values: Map<Text, Int>,
   tally: Tally,
-  search: Search,
+  solution: Solution,
   agreed: ProofOnly<Terms>,
   table: ProofOnly<Table>,
 ) -> Clash? {
-  proved require @is_read_as(agreed, values, table, tally, search) and values.has(setting)
+  proved require @is_read_as(agreed, values, table, tally, solution) and values.has(setting)
   claim never panics
   claim explains_value(result, setting, agreed, table, tally)
 
@@ -535,20 +540,20 @@ fn Problem.value_reason(
   missed = if value > target { below(setting, value) } else { above(setting, value) }
   prove tally.asks(:comparison(missed))
   rank = @rank_of(missed)
-  prove rank < tally.ranked.size and search.leaves_out(rank)
-  var blame = search.why_not(rank)
+  prove rank < tally.ranked.size and solution.leaves_out(rank)
+  var blame = solution.why_not(rank)
   spec all_picks = blame.picks
 
   // Every number that ranks higher meets the setting's earlier steps, so those aren't causes.
   blame.picks.retain(pick => not @is_about(pick, setting))
 
   spec wish = Wish.nearer(setting, value, target)
-  proof picks_stand_for_themselves(self, blame.picks, agreed, values, table, tally, search)
+  proof picks_stand_for_themselves(self, blame.picks, agreed, values, table, tally, solution)
   proof nearer_meets_earlier_steps(self, missed, rank, target, table, tally)
   prove every pick in all_picks { blame.picks.has(pick) or @is_about(pick, setting) }
   wanted = @must_be_in(setting, nearer_than(value, target))
   clash = @clash(blame, [wanted], values, proof_only(wish), table)
-  proof blamed_are_true(self, clash.causes, blame, rank, agreed, values, table, tally, search)
+  proof blamed_are_true(self, clash.causes, blame, rank, agreed, values, table, tally, solution)
   clash
 }
 

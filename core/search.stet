@@ -15,7 +15,7 @@ import ./constraints {
 }
 
 // `impossible` has the positions of constraints that can't be met together, in ascending order.
-pub type Answer = found(Search) | impossible(List<Size>)
+pub type Answer = found(Solution) | impossible(List<Size>)
 
 // Picks and guesses are both called decisions, since nothing forced them.
 type State = open | picked | guessed(is_in: Bool) | forced(is_in: Bool, by: Size)
@@ -26,7 +26,7 @@ type Entry {
   learned_from: List<Size>? = none,  // The entries that it follows from, unless it was given.
 }
 
-pub type Search {
+type Search {
   entries: List<Entry>,
   entries_with: List<List<Size>>,  // For each literal's slot, the entries that have it.
   states: List<State>,
@@ -35,11 +35,8 @@ pub type Search {
   times: List<Size>,      // Where each option is in the trail, unless it's open.
   pending: Deque<Size>,   // The entries that have reached their limit, and not been acted on.
 
-  // Once it's finished, for each entry in which just one literal holds, that literal's place.
-  lone_places: List<Size?> = [],
-
   // The constraints that it was asked to meet, which are those of its first entries.
-  pub readonly given: ProofOnly<List<Constraint>>,
+  given: ProofOnly<List<Constraint>>,
 }
 
 internal fn solve(
@@ -51,13 +48,13 @@ internal fn solve(
   proved require every constraint in constraints { constraint.is_within(option_count) }
   claim never panics
   claim terminates
-  claim if result is :found(search) {
-    search.has_solved(option_count, constraints) and meets_all(search.options(), constraints)
+  claim if result is :found(solution) {
+    solution.solves(option_count, constraints) and meets_all(solution.options(), constraints)
   }
 
-  claim if result is :found(search) {
+  claim if result is :found(solution) {
     every other: SpecSet<Int> {
-      if meets_all(other, constraints) { is_as_good(search.options(), other, option_count) }
+      if meets_all(other, constraints) { is_as_good(solution.options(), other, option_count) }
     }
   }
 
@@ -92,10 +89,9 @@ internal fn solve(
       while next < option_count and search.states[next] is not :open { next += 1 }
 
       if next == option_count {
-        search.lone_places = search.entries.map(entry => search.lone_place(entry))
         proof all_are_met(search)
         proof is_the_best(search)
-        return :found(search)
+        return :found(Solution(search))
       }
 
       guesser.note_pick(search, next)
@@ -116,33 +112,3 @@ pub spec fn is_as_good(set: SpecSet<Int>, other: SpecSet<Int>, option_count: Siz
     }
   }
 }
-
-// It has settled every option, and broken no entry.
-pub spec fn Search.is_finished(self) -> Bool {
-  @is_valid()
-    and @starts_with(@given)
-    and @is_at_rest()
-    and @knows_lone_places()
-    and every state in @states { state is not :open }
-}
-
-pub spec fn Search.has_solved(self, option_count: Size, constraints: [Constraint]) -> Bool {
-  @is_finished() and @states.size == option_count and @given == constraints
-}
-
-pub spec fn Search.leaves_out(self, option: Size) -> Bool {
-  option < @states.size and not @options().has(option)
-}
-
-// The options that are in.
-pub spec fn Search.options(self) -> SpecSet<Int> {
-  opaque
-
-  claim every option: Int {
-    result.has(option) == (0 <= option < @states.size and @states[option].is_in() == true)
-  }
-
-  SpecSet.of(range_list(0, @states.size).filter(option => @states[option].is_in() == true))
-}
-
-pub fn Search.has(self, option: Size) -> Bool { @holds(is_in(option)) }

@@ -10,12 +10,12 @@ test "the search agrees with trying every set, and what it blames is enough" (se
     constraints = random_constraints(edit rng)
     match solve(option_count, constraints, patience) {
       :impossible(blamed) => expect best_set(blamed.map(at => constraints[at])) is none
-      :found(search) => {
-        expect best_set(constraints) == List.filled_by(option_count, option => search.has(option))
+      :found(solution) => {
+        expect best_set(constraints) == List.filled_by(option_count, option => solution.has(option))
         for option in 0..option_count {
-          if search.has(option) { continue }
-          blame = search.why_not(option)
-          expect blame.picks.all(pick => pick < option and search.has(pick))
+          if solution.has(option) { continue }
+          blame = solution.why_not(option)
+          expect blame.picks.all(pick => pick < option and solution.has(pick))
           wanted = (blame.picks + [option]).map(pick => not_all([is_out(pick)]))
           expect best_set(blame.constraints.map(at => constraints[at]) + wanted) is none
         }
@@ -46,6 +46,6 @@ test "backing up doesn't retry the picks in between, or forget other dead ends" 
     constraints.append(trap(option, 298 - 2 * option, 299 - 2 * option))
   }
 
-  :found(search) = solve(300, constraints) else panic("the traps can be left out")
-  for option in 0..300 { expect search.has(option) == (option >= 100) }
+  :found(solution) = solve(300, constraints) else panic("the traps can be left out")
+  for option in 0..300 { expect solution.has(option) == (option >= 100) }
 }

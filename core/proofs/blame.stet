@@ -52,9 +52,9 @@ spec fn Search.lead_to(self, start: Size, reached: Set<Size>, picks: Set<Size>) 
     }
 }
 
-spec fn Search.knows_lone_places(self) -> Bool {
-  @lone_places.size == @entries.size and every at, entry in @entries {
-    if @lone_places[at] is some(place) {
+spec fn Search.are_lone_places(self, places: [Size?]) -> Bool {
+  places.size == @entries.size and every at, entry in @entries {
+    if places[at] is some(place) {
       entry.holding == 1
         and entry.constraint.literals().get(place) is some(literal)
         and holds(@states, literal)

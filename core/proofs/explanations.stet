@@ -70,13 +70,13 @@ spec fn Problem.is_read_as(
   values: Map<Text, Int>,
   table: Table,
   tally: Tally,
-  search: Search,
+  solution: Solution,
 ) -> Bool {
   @stands_for(table, tally)
-    and search.has_solved(tally.ranked.size, @constraints)
+    and solution.solves(tally.ranked.size, @constraints)
     and (every setting: Text { values.has(setting) == tally.scales.has(setting) })
     and (every setting, value in values { agreed.value(setting) == value })
-    and answers(agreed, tally, search.options())
+    and answers(agreed, tally, solution.options())
     and are_at_steps(agreed, tally)
     and @can_explain(values, tally)
 }
@@ -116,10 +116,10 @@ proof fn picks_stand_for_themselves(
   values: Map<Text, Int>,
   table: Table,
   tally: Tally,
-  search: Search,
+  solution: Solution,
 ) {
-  require problem.is_read_as(agreed, values, table, tally, search)
-  require every pick in picks { pick < tally.ranked.size and search.options().has(pick) }
+  require problem.is_read_as(agreed, values, table, tally, solution)
+  require every pick in picks { pick < tally.ranked.size and solution.options().has(pick) }
   claim every pick in picks { problem.can_keep(pick, values) }
   claim every terms: Terms {
     every pick in picks {
@@ -166,13 +166,13 @@ proof fn blamed_are_true(
   values: Map<Text, Int>,
   table: Table,
   tally: Tally,
-  search: Search,
+  solution: Solution,
 ) {
-  require problem.is_read_as(agreed, values, table, tally, search), rank < tally.ranked.size
+  require problem.is_read_as(agreed, values, table, tally, solution), rank < tally.ranked.size
   require every cause in causes { problem.is_cause_in(cause, blame, values) }
   require every pick in blame.picks {
     pick < rank
-      and search.options().has(pick)
+      and solution.options().has(pick)
       and (tally.ranked[pick].question is :option(_)
         or tally.ranked[pick].question.subject() != tally.ranked[rank].question.subject())
   }

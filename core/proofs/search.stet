@@ -21,6 +21,25 @@ spec fn Search.has_no_guess(self) -> Bool {
 // It's ready for a decision.
 spec fn Search.is_at_rest(self) -> Bool { @is_unbroken() and @has_no_guess() }
 
+// It has settled every option, and broken no entry.
+spec fn Search.is_finished(self) -> Bool {
+  @is_valid()
+    and @starts_with(@given)
+    and @is_at_rest()
+    and every state in @states { state is not :open }
+}
+
+// The options that are in.
+spec fn Search.options(self) -> SpecSet<Int> {
+  opaque
+
+  claim every option: Int {
+    result.has(option) == (0 <= option < @states.size and @states[option].is_in() == true)
+  }
+
+  SpecSet.of(range_list(0, @states.size).filter(option => @states[option].is_in() == true))
+}
+
 // All of that but the list of decisions, which is changed in a step of its own.
 spec fn Search.is_consistent(self) -> Bool {
   @is_indexed()

@@ -41,6 +41,8 @@ fn State.is_in(self) -> Bool? {
 
 fn Search.holds(self, literal: Literal) -> Bool { @states[literal.option].is_in() == literal.is_in }
 
+fn Search.has(self, option: Size) -> Bool { @holds(is_in(option)) }
+
 fn Search.add(edit self, take entry: Entry) {
   proved require @is_valid() and @is_watchful() and entry.constraint.is_within(@states.size)
   proved require every option, state in @states {
