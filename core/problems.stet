@@ -29,8 +29,12 @@ type Problem {
   // A question's position is its rank, which is its number in the search.
   questions: Set<Question>,
   constraints: List<Constraint> = [],
-  causes: List<Cause> = [],  // What each constraint stands for, but for the orderings at the end.
+
+  // What each constraint stands for. An ordering has none, since it's true of any values. They're
+  // kept apart because the search takes just the constraints.
+  causes: List<Cause?> = [],
 }
+  claim @causes.size == @constraints.size
 
 // No `pub` function in this package has a `proved require`, since every program that imports the
 // package would have to prove it again.
@@ -144,8 +148,7 @@ fn Problem.new(table: Table, tally: Tally) -> Problem {
     problem.add(:insisted(option, standing.insisting), must_have(rank))
   }
 
-  every_rank = List.filled_by(problem.questions.size, rank => Size(rank))
-  problem.constraints.append(orderings(problem.questions, every_rank))
+  problem.add_orderings()
   problem
 }
 
@@ -154,12 +157,18 @@ fn Problem.add(edit self, take cause: Cause, take constraint: Constraint) {
   @constraints.push(constraint)
 }
 
+fn Problem.add_orderings(edit self) {
+  every_rank = List.filled_by(@questions.size, rank => Size(rank))
+  @constraints.append(orderings(@questions, every_rank))
+  @causes.grow_to(@constraints.size, none)
+}
+
 fn Problem.add_bounds(edit self, setting: Str, scale: Scale, table: ProofOnly<Table>) {
-  proved require @is_paired(table)
+  proved require @is_faithful(table)
   proved require @can_tell(below(setting, scale.lower.number))
     and @can_tell(above(setting, scale.upper.number))
   claim never panics
-  claim @is_paired(table)
+  claim @is_faithful(table)
   claim every cause: Cause {
     @causes.has(cause) == ((old @causes).has(cause) or is_bound_of(cause, setting, scale))
   }
@@ -177,14 +186,14 @@ fn Problem.add_bounds(edit self, setting: Str, scale: Scale, table: ProofOnly<Ta
 }
 
 fn Problem.add_choice(edit self, choice: Choice, table: ProofOnly<Table>) {
-  proved require @is_paired(table) and table.choices.has(choice)
+  proved require @is_faithful(table) and table.choices.has(choice)
   proved require every option in choice.options { @has(option) }
   proved require if choice.numbers is some(numbers) {
     @can_tell(below(choice.name, numbers.lowest)) and @can_tell(above(choice.name, numbers.highest))
   }
 
   claim never panics
-  claim @is_paired(table)
+  claim @is_faithful(table)
   claim every cause: Cause {
     @causes.has(cause) == ((old @causes).has(cause) or is_limit_of(cause, choice))
   }
@@ -193,7 +202,7 @@ fn Problem.add_choice(edit self, choice: Choice, table: ProofOnly<Table>) {
     @add(:lowest(choice.name, numbers.lowest), @forbid(below(choice.name, numbers.lowest)))
     @add(:highest(choice.name, numbers.highest), @forbid(above(choice.name, numbers.highest)))
   } else if choice.kind is not :any_number {
-    ranks = @ranks(choice.options)
+    ranks = @option_ranks(choice.options)
     if choice.kind is :exactly_one {
       @add(:needs_one(choice.name), @needs_one(ranks, proof_only(choice)))
     }
@@ -224,7 +233,7 @@ fn Problem.forbid(self, comparison: Comparison, along_with: [Literal] = []) -> C
 
   // Without an opposite, it holds for no number, so there's nothing to forbid.
   opposite = comparison.opposite() else return empty()
-  not_all([is_out(@rank_of(opposite))] + along_with)
+  not_all([is_out(@comparison_rank(opposite))] + along_with)
 }
 
 fn Problem.needs_one(self, options: [Size], choice: ProofOnly<Choice>) -> Constraint {
@@ -272,28 +281,31 @@ fn Problem.must_obey(self, rule: Rule) -> Constraint {
   }
 
   breach = match rule {
-    :requires(option, any_of) => [is_in(@rank(option))] + @ranks(any_of).map(is_out)
-    :excludes(first, second) => [is_in(@rank(first)), is_in(@rank(second))]
-    :requires_at_least(option, _, _) | :requires_at_most(option, _, _) => [is_in(@rank(option))]
-    :above_requires(_, _, any_of) | :below_requires(_, _, any_of) => @ranks(any_of).map(is_out)
+    :requires(option, any_of) => [is_in(@option_rank(option))] + @option_ranks(any_of).map(is_out)
+    :excludes(first, second) => [is_in(@option_rank(first)), is_in(@option_rank(second))]
+    :requires_at_least(option, _, _) | :requires_at_most(option, _, _) => [
+      is_in(@option_rank(option)),
+    ]
+    :above_requires(_, _, any_of) | :below_requires(_, _, any_of) =>
+      @option_ranks(any_of).map(is_out)
   }
 
   if rule.comparison() is some(comparison) { @forbid(comparison, breach) } else { not_all(breach) }
 }
 
-fn Problem.rank(self, option: Str) -> Size {
+fn Problem.option_rank(self, option: Str) -> Size {
   @questions.position(:option(option))
     else panic("the tally ranks every option that the table declares")
 }
 
-fn Problem.rank_of(self, comparison: Comparison) -> Size {
+fn Problem.comparison_rank(self, comparison: Comparison) -> Size {
   @questions.position(:comparison(comparison)) else panic("the comparison is one that it asks")
 }
 
-fn Problem.ranks(self, options: [Text]) -> List<Size> {
+fn Problem.option_ranks(self, options: [Text]) -> List<Size> {
   claim @are_ranks_of(result, options)
 
-  options.map(option => @rank(option))
+  options.map(option => @option_rank(option))
 }
 
 fn Problem.ranks_in_order(self, choice: Choice) -> List<Size> {
@@ -311,7 +323,11 @@ fn Problem.ranks_in_order(self, choice: Choice) -> List<Size> {
     any rank in result { @questions.key_at(rank) == :option(option) }
   }
 
-  @ranks(choice.options).sorted()
+  @option_ranks(choice.options).sorted()
+}
+
+fn Problem.cause_at(self, at: Size) -> Cause {
+  @causes[at] else panic("an ordering is never blamed")
 }
 
 // Each setting's value is the number of the first step that it missed, or else its target.
@@ -387,8 +403,8 @@ fn Problem.must_be_in(self, setting: Str, range: Range) -> Constraint {
     }
   }
 
-  too_low = @rank_of(below(setting, range.lowest))
-  too_high = @rank_of(above(setting, range.highest))
+  too_low = @comparison_rank(below(setting, range.lowest))
+  too_high = @comparison_rank(above(setting, range.highest))
   none_of([is_in(too_low), is_in(too_high)])
 }
 
@@ -539,7 +555,7 @@ fn Problem.value_reason(
 
   missed = if value > target { below(setting, value) } else { above(setting, value) }
   prove tally.asks(:comparison(missed))
-  rank = @rank_of(missed)
+  rank = @comparison_rank(missed)
   prove rank < tally.ranked.size and solution.leaves_out(rank)
   var blame = solution.why_not(rank)
   spec all_picks = blame.picks
@@ -578,9 +594,9 @@ fn Problem.clash(
   claim every cause in result.causes { @is_cause_in(cause, blame, values) }
   claim are_just_enough(result.causes, table, wish)
 
-  given = blame.constraints.filter(at => at < @causes.size)
+  given = blame.constraints.filter(at => @causes[at] is not none)
   var constraints = given.map(at => @constraints[at])
-  spec causes = given.map(at => @causes[at])
+  spec causes = given.map(at => @cause_at(at))
     + blame.picks.map(pick => cause_for(question_at(@questions, pick), values))
   for done, pick in blame.picks {
     invariant constraints.size == given.size + done
@@ -622,7 +638,7 @@ fn Problem.clash(
   clash = Clash {
     causes: kept.map(at => {
       if at < given.size {
-        @causes[given[at]]
+        @cause_at(given[at])
       } else {
         @cause_of(blame.picks[at - given.size], values)
       }

@@ -147,24 +147,17 @@ spec fn expresses(
 
 // Each constraint says just what its cause does, or has no cause and is true anyway.
 spec fn Problem.is_faithful(self, table: Table) -> Bool {
-  @causes.size <= @constraints.size and every at, constraint in @constraints {
-    if at < @causes.size {
-      expresses(constraint, @causes[at], @questions, table)
+  every at, constraint in @constraints {
+    if @causes[at] is some(cause) {
+      expresses(constraint, cause, @questions, table)
     } else {
       is_truism(constraint, @questions)
     }
   }
 }
 
-// It has no orderings yet.
-spec fn Problem.is_paired(self, table: Table) -> Bool {
-  @causes.size == @constraints.size and every at, constraint in @constraints {
-    expresses(constraint, @causes[at], @questions, table)
-  }
-}
-
 spec fn Problem.is_true_so_far(self, table: Table, tally: Tally) -> Bool {
-  @is_paired(table) and are_all_from(@causes, table, tally)
+  @is_faithful(table) and are_all_from(@causes, table, tally)
 }
 
 // It has all that the table and the tally ask for, and nothing else.
@@ -180,8 +173,10 @@ spec fn Problem.stands_for(self, table: Table, tally: Tally) -> Bool {
     and has_insisted(@causes, tally.ranked)
 }
 
-spec fn are_all_from(causes: [Cause], table: Table, tally: Tally) -> Bool {
-  every cause in causes { is_from(cause, table, tally) }
+spec fn are_all_from(causes: [Cause?], table: Table, tally: Tally) -> Bool {
+  every cause: Cause {
+    if causes.has(cause) { is_from(cause, table, tally) }
+  }
 }
 
 spec fn is_from(cause: Cause, table: Table, tally: Tally) -> Bool {
@@ -191,12 +186,12 @@ spec fn is_from(cause: Cause, table: Table, tally: Tally) -> Bool {
 }
 
 // The causes say what the parties lack, and what they accept.
-spec fn has_offers(causes: [Cause], tally: Tally) -> Bool {
+spec fn has_offers(causes: [Cause?], tally: Tally) -> Bool {
   has_unsupported(causes, tally.ranked)
     and every setting, scale in tally.scales { has_bounds(causes, setting, scale) }
 }
 
-spec fn has_bounds(causes: [Cause], setting: Text, scale: Scale) -> Bool {
+spec fn has_bounds(causes: [Cause?], setting: Text, scale: Scale) -> Bool {
   causes.has(:accepts_at_least(setting, scale.lower.number, scale.lower.parties))
     and causes.has(:accepts_at_most(setting, scale.upper.number, scale.upper.parties))
 }
@@ -206,7 +201,7 @@ spec fn is_bound_of(cause: Cause, setting: Text, scale: Scale) -> Bool {
     or cause == :accepts_at_most(setting, scale.upper.number, scale.upper.parties)
 }
 
-spec fn has_unsupported(causes: [Cause], standings: [Standing]) -> Bool {
+spec fn has_unsupported(causes: [Cause?], standings: [Standing]) -> Bool {
   every each in standings {
     if each.question is :option(option) {
       each.lacking.is_empty() or causes.has(:unsupported(option, each.lacking))
@@ -214,7 +209,7 @@ spec fn has_unsupported(causes: [Cause], standings: [Standing]) -> Bool {
   }
 }
 
-spec fn has_insisted(causes: [Cause], standings: [Standing]) -> Bool {
+spec fn has_insisted(causes: [Cause?], standings: [Standing]) -> Bool {
   every each in standings {
     if each.question is :option(option) {
       each.insisting.is_empty() or causes.has(:insisted(option, each.insisting))
@@ -222,11 +217,11 @@ spec fn has_insisted(causes: [Cause], standings: [Standing]) -> Bool {
   }
 }
 
-spec fn has_rules(causes: [Cause], rules: [Rule]) -> Bool {
+spec fn has_rules(causes: [Cause?], rules: [Rule]) -> Bool {
   every rule in rules { causes.has(:rule(rule)) }
 }
 
-spec fn has_limits(causes: [Cause], choices: [Choice]) -> Bool {
+spec fn has_limits(causes: [Cause?], choices: [Choice]) -> Bool {
   every choice in choices {
     (choice.kind is not :exactly_one or causes.has(:needs_one(choice.name)))
       and (choice.kind is :any_number or causes.has(:only_one(choice.name)))
@@ -262,14 +257,26 @@ proof fn honoring_all_is_workable(
     if terms.has(option) { table.declares(option) }
   }
 
-  require every cause in problem.causes { honors(terms, cause, table) }
+  require every cause: Cause {
+    if problem.causes.has(cause) { honors(terms, cause, table) }
+  }
+
   claim is_workable(terms, table, parties)
+
+  prove every setting, numbers in table.settings {
+    numbers.lowest <= terms.value(setting) <= numbers.highest
+  } by {
+    prove problem.causes.has(:lowest(setting, numbers.lowest))
+    prove problem.causes.has(:highest(setting, numbers.highest))
+  }
 
   prove every setting, _ in table.settings {
     every party in parties { accepts(table, party, setting, terms.value(setting)) }
   } by {
     scale = tally.scales.get(setting) else never
     prove has_bounds(problem.causes, setting, scale) and scale.is_true_of(setting, table, parties)
+    prove honors(terms, :accepts_at_least(setting, scale.lower.number, scale.lower.parties), table)
+    prove honors(terms, :accepts_at_most(setting, scale.upper.number, scale.upper.parties), table)
     prove scale.lower.number <= terms.value(setting) <= scale.upper.number
   }
 
@@ -301,7 +308,9 @@ proof fn solutions_are_workable(
     }
   } by {
     if is_workable(terms, table, parties) {
-      prove every cause in problem.causes { honors(terms, cause, table) } by {
+      prove every cause: Cause {
+        if problem.causes.has(cause) { honors(terms, cause, table) }
+      } by {
         workable_honors_facts(terms, cause, table, parties)
       }
     } else {
