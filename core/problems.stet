@@ -83,15 +83,7 @@ fn decide(table: Table, tally: Tally) -> Outcome {
       proof best_ranks_are_best(searched, table, tally, agreement.terms(), solution.options())
       :agreed(agreement)
     }
-    :impossible(blamed) => :clash(
-      problem.clash(
-        Blame { constraints: blamed, picks: [] },
-        [],
-        Map(),
-        proof_only(Wish.anything),
-        proof_only(table),
-      )
-    )
+    :impossible(blamed) => :clash(clash_among(problem, blamed, proof_only(table)))
   }
 }
 
@@ -326,6 +318,21 @@ fn Problem.ranks_in_order(self, choice: Choice) -> List<Size> {
   @option_ranks(choice.options).sorted()
 }
 
+// Leaves out the orderings among these positions.
+fn Problem.with_causes(self, positions: [Size], table: ProofOnly<Table>) -> List<Size> {
+  proved require @is_faithful(table) and every at in positions { at < @constraints.size }
+  claim never panics
+  claim every at in result { at < @causes.size and @causes[at] is not none }
+  claim every terms: Terms {
+    ranks = ranks_of(@questions, terms)
+    if meets_all(ranks, result.map(at => @constraints[at])) {
+      meets_those(ranks, @constraints, positions)
+    }
+  }
+
+  positions.filter(at => @causes[at] is not none)
+}
+
 fn Problem.cause_at(self, at: Size) -> Cause {
   @causes[at] else panic("an ordering is never blamed")
 }
@@ -530,7 +537,7 @@ fn Problem.reason(
   spec wish = Wish.option(option)
   blame = solution.why_not(rank)
   proof picks_stand_for_themselves(self, blame.picks, agreed, values, table, tally, solution)
-  clash = @clash(blame, [must_have(rank)], values, proof_only(wish), table)
+  clash = @obstacle(blame, must_have(rank), values, proof_only(wish), table)
   proof blamed_are_true(self, clash.causes, blame, rank, agreed, values, table, tally, solution)
   :ruled_out(clash)
 }
@@ -568,7 +575,7 @@ fn Problem.value_reason(
   proof nearer_meets_earlier_steps(self, missed, rank, target, table, tally)
   prove every pick in all_picks { blame.picks.has(pick) or @is_about(pick, setting) }
   wanted = @must_be_in(setting, nearer_than(value, target))
-  clash = @clash(blame, [wanted], values, proof_only(wish), table)
+  clash = @obstacle(blame, wanted, values, proof_only(wish), table)
   proof blamed_are_true(self, clash.causes, blame, rank, agreed, values, table, tally, solution)
   clash
 }
@@ -577,29 +584,55 @@ fn Problem.is_about(self, rank: Size, setting: Str) -> Bool {
   @questions.key_at(rank) is :comparison(step) and step.setting == setting
 }
 
-// Words what's to blame, less whatever the clash would stand without. `wanted` is what the clash
-// keeps out, if it's a reason.
-fn Problem.clash(
+// Words why there's no agreement, less whatever the clash would stand without.
+fn clash_among(problem: Problem, blamed: [Size], table: ProofOnly<Table>) -> Clash {
+  proved require problem.is_faithful(table) and every at in blamed { at < problem.constraints.size }
+  proved require every ranks: SpecSet<Int> { not meets_those(ranks, problem.constraints, blamed) }
+  claim never panics
+  claim every cause in result.causes { problem.causes.has(cause) }
+  claim are_just_enough(result.causes, table, :anything)
+
+  facts = problem.with_causes(blamed, table)
+  constraints = facts.map(at => problem.constraints[at])
+  spec causes = facts.map(at => problem.cause_at(at))
+  prove express(constraints, causes, problem.questions, table)
+  kept = cut_down(problem.questions, constraints)
+  clash = Clash { causes: kept.map(at => problem.cause_at(facts[at])) }
+  proof kept_causes_are_just_enough(
+    problem.questions,
+    constraints,
+    [],
+    causes,
+    kept,
+    clash.causes,
+    :anything,
+    table,
+  )
+  clash
+}
+
+// Words what keeps the wanted constraint from being met, less whatever that would stand without.
+fn Problem.obstacle(
   self,
   blame: Blame,
-  wanted: [Constraint],
+  wanted: Constraint,
   values: Map<Text, Int>,
   wish: ProofOnly<Wish>,
   table: ProofOnly<Table>,
 ) -> Clash {
   proved require @is_faithful(table) and every pick in blame.picks { @can_keep(pick, values) }
   proved require @rules_out(blame, values, wish, table)
-  proved require express_wish(wanted, wish, @questions)
+  proved require express_wish([wanted], wish, @questions)
   claim never panics
   claim every cause in result.causes { @is_cause_in(cause, blame, values) }
   claim are_just_enough(result.causes, table, wish)
 
-  given = blame.constraints.filter(at => @causes[at] is not none)
-  var constraints = given.map(at => @constraints[at])
-  spec causes = given.map(at => @cause_at(at))
+  facts = @with_causes(blame.constraints, table)
+  var constraints = facts.map(at => @constraints[at])
+  spec causes = facts.map(at => @cause_at(at))
     + blame.picks.map(pick => cause_for(question_at(@questions, pick), values))
   for done, pick in blame.picks {
-    invariant constraints.size == given.size + done
+    invariant constraints.size == facts.size + done
     invariant every at, constraint in constraints {
       expresses(constraint, causes[at], @questions, table)
     }
@@ -607,60 +640,77 @@ fn Problem.clash(
     constraints.push(@must_keep(pick, values, table))
   }
 
-  prove every terms: Terms {
-    not (grants(terms, wish) and causes.all(cause => honors(terms, cause, table)))
-  } by {
+  prove every terms: Terms { not meet_both(@questions, terms, constraints, [wanted]) } by {
     ranks = ranks_of(@questions, terms)
-    prove every place, at in given {
-      honors(terms, causes[place], table) and meets(ranks, @constraints[at])
+    prove every place, at in facts {
+      meets(ranks, constraints[place]) and meets(ranks, @constraints[at])
     }
 
-    prove every place, pick in blame.picks { honors(terms, causes[given.size + place], table) }
+    prove every place, pick in blame.picks { honors(terms, causes[facts.size + place], table) }
     prove meets_those(ranks, @constraints, blame.constraints)
     prove blame.picks.all(
       pick => honors(terms, cause_for(question_at(@questions, pick), values), table)
     )
   }
 
-  // These orderings take the place of the search's own, which are no one's fault.
-  compared = @compared_in(constraints) + @compared_in(wanted)
-  var fixed = orderings(@questions, compared)
-  spec ordered = fixed
-  fixed.extend(wanted)
-  proof ranks_are_as_good_as_terms(
-    self, constraints, causes, ordered, wanted, compared, wish, table,
-  )
-  prove every ranks: SpecSet<Int> {
-    not (meets_all(ranks, constraints) and meets_all(ranks, fixed))
-  }
-
-  kept = minimal.needed(constraints, fixed)
+  kept = cut_down(@questions, constraints, [wanted])
   clash = Clash {
     causes: kept.map(at => {
-      if at < given.size {
-        @cause_at(given[at])
+      if at < facts.size {
+        @cause_at(facts[at])
       } else {
-        @cause_of(blame.picks[at - given.size], values)
+        @cause_of(blame.picks[at - facts.size], values)
       }
     }),
   }
 
-  proof needed_causes_are_just_enough(constraints, fixed, causes, kept, clash.causes, wish, table)
+  proof kept_causes_are_just_enough(
+    @questions,
+    constraints,
+    [wanted],
+    causes,
+    kept,
+    clash.causes,
+    wish,
+    table,
+  )
   clash
 }
 
-// The ranks of the comparisons that the constraints name.
-fn Problem.compared_in(self, constraints: [Constraint]) -> List<Size> {
-  proved require every constraint in constraints { is_well_formed(constraint, @questions) }
+// Takes constraints that no terms meet, along with any that are wanted. Returns the positions of
+// just enough of them to keep that so.
+fn cut_down(
+  questions: Set<Question>,
+  blamed: [Constraint],
+  wanted: [Constraint] = [],
+) -> List<Size> {
+  proved require are_well_formed(blamed, questions) and are_well_formed(wanted, questions)
+  proved require every terms: Terms { not meet_both(questions, terms, blamed, wanted) }
   claim never panics
-  claim every rank in result { rank < @questions.size }
-  claim every constraint in constraints { @compares_only(constraint.literals(), result) }
+  claim is_cut_down(result, questions, blamed, wanted)
+
+  // These orderings take the place of the search's own, which are no one's fault.
+  compared = compared_in(questions, blamed) + compared_in(questions, wanted)
+  var fixed = orderings(questions, compared)
+  spec ordered = fixed
+  fixed.extend(wanted)
+  proof ranks_are_as_good_as_terms(questions, blamed, ordered, wanted, compared)
+  prove every ranks: SpecSet<Int> { not (meets_all(ranks, blamed) and meets_all(ranks, fixed)) }
+  minimal.needed(blamed, fixed)
+}
+
+// The ranks of the comparisons that the constraints name.
+fn compared_in(questions: Set<Question>, constraints: [Constraint]) -> List<Size> {
+  proved require are_well_formed(constraints, questions)
+  claim never panics
+  claim every rank in result { rank < questions.size }
+  claim every constraint in constraints { compares_only(questions, constraint.literals(), result) }
 
   var ranks = Set<Size>()
   for constraint in constraints {
     if constraint.are_rivals() { continue }  // Rivals are all options.
     for literal in constraint.literals() {
-      if @questions.key_at(literal.option) is :comparison(_) { ranks.add(literal.option) }
+      if questions.key_at(literal.option) is :comparison(_) { ranks.add(literal.option) }
     }
   }
 

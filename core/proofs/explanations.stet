@@ -204,14 +204,13 @@ proof fn blamed_are_true(
 }
 
 spec fn express_wish(constraints: [Constraint], wish: Wish, questions: Set<Question>) -> Bool {
-  (every constraint in constraints { is_well_formed(constraint, questions) })
-    and every terms: Terms {
-      every ranks: SpecSet<Int> {
-        if correspond(questions, terms, ranks) {
-          meets_all(ranks, constraints) == grants(terms, wish)
-        }
+  are_well_formed(constraints, questions) and every terms: Terms {
+    every ranks: SpecSet<Int> {
+      if correspond(questions, terms, ranks) {
+        meets_all(ranks, constraints) == grants(terms, wish)
       }
     }
+  }
 }
 
 proof fn unknown_is_a_clash(causes: [Cause], table: Table, unknown: Unknown) {
@@ -225,110 +224,105 @@ proof fn unknown_is_a_clash(causes: [Cause], table: Table, unknown: Unknown) {
   prove grants(along_with, :anything) and honors(along_with, causes[1], table)
 }
 
-// The ranks meet just those constraints whose causes the terms honor.
-spec fn go_alike(
-  ranks: SpecSet<Int>,
-  constraints: [Constraint],
-  terms: Terms,
-  causes: [Cause],
-  table: Table,
-) -> Bool {
-  constraints.size == causes.size and every at, constraint in constraints {
-    meets(ranks, constraint) == honors(terms, causes[at], table)
+spec fn compares_only(questions: Set<Question>, literals: [Literal], compared: [Size]) -> Bool {
+  every literal in literals {
+    literal.option < questions.size
+      and (question_at(questions, literal.option) is :option(_) or compared.has(literal.option))
   }
 }
 
-// Terms that grant the wish go alike with some ranks that meet the fixed constraints, and such
-// ranks go alike with some such terms.
-spec fn mirror(
-  constraints: [Constraint],
-  fixed: [Constraint],
-  causes: [Cause],
-  wish: Wish,
-  table: Table,
+// The terms' answers meet both lists of constraints.
+spec fn meet_both(
+  questions: Set<Question>,
+  terms: Terms,
+  a: [Constraint],
+  b: [Constraint],
 ) -> Bool {
-  (every terms: Terms {
-    if grants(terms, wish) {
-      any ranks: SpecSet<Int> {
-        meets_all(ranks, fixed) and go_alike(ranks, constraints, terms, causes, table)
+  meets_all(ranks_of(questions, terms), a) and meets_all(ranks_of(questions, terms), b)
+}
+
+// No terms meet the wanted constraints and the kept ones, but some do if any kept one is spared.
+spec fn is_cut_down(
+  kept: [Size],
+  questions: Set<Question>,
+  blamed: [Constraint],
+  wanted: [Constraint],
+) -> Bool {
+  kept.strictly_sorted((a, b) => a < b)
+    and (every at in kept { at < blamed.size })
+    and (every terms: Terms {
+      ranks = ranks_of(questions, terms)
+      not (meets_all(ranks, wanted) and meets_those(ranks, blamed, kept))
+    })
+    and every spared in kept {
+      any terms: Terms {
+        ranks = ranks_of(questions, terms)
+        meets_all(ranks, wanted) and every at in kept { at == spared or meets(ranks, blamed[at]) }
       }
     }
-  })
-    and every ranks: SpecSet<Int> {
-      if meets_all(ranks, fixed) {
-        any terms: Terms {
-          grants(terms, wish) and go_alike(ranks, constraints, terms, causes, table)
-        }
-      }
-    }
+}
+
+// The two sets meet the same ones of the constraints.
+spec fn go_alike(a: SpecSet<Int>, b: SpecSet<Int>, constraints: [Constraint]) -> Bool {
+  every constraint in constraints { meets(a, constraint) == meets(b, constraint) }
 }
 
 proof fn same_on_compared(
-  problem: Problem,
-  constraint: Constraint,
+  questions: Set<Question>,
+  constraints: [Constraint],
   compared: [Size],
   terms: Terms,
   ranks: SpecSet<Int>,
 ) {
-  require problem.compares_only(constraint.literals(), compared)
-  require correspond_on(problem.questions, compared, terms, ranks)
-  claim meets(ranks, constraint) == meets(ranks_of(problem.questions, terms), constraint)
+  require every constraint in constraints {
+    compares_only(questions, constraint.literals(), compared)
+  }
+
+  require correspond_on(questions, compared, terms, ranks)
+  claim go_alike(ranks, ranks_of(questions, terms), constraints)
 }
 
+// Along with the orderings, ranks can meet just the constraints that some terms' answers can.
 proof fn ranks_are_as_good_as_terms(
-  problem: Problem,
-  constraints: [Constraint],
-  causes: [Cause],
+  questions: Set<Question>,
+  blamed: [Constraint],
   ordered: [Constraint],
   wanted: [Constraint],
   compared: [Size],
-  wish: Wish,
-  table: Table,
 ) {
-  require constraints.size == causes.size, express_wish(wanted, wish, problem.questions)
-  require every at, constraint in constraints {
-    expresses(constraint, causes[at], problem.questions, table)
-  }
-
-  require every constraint in constraints { problem.compares_only(constraint.literals(), compared) }
-  require every constraint in wanted { problem.compares_only(constraint.literals(), compared) }
-  require every constraint in ordered { is_truism(constraint, problem.questions) }
+  require every constraint in blamed { compares_only(questions, constraint.literals(), compared) }
+  require every constraint in wanted { compares_only(questions, constraint.literals(), compared) }
+  require every constraint in ordered { is_truism(constraint, questions) }
   require every ranks: SpecSet<Int> {
     if meets_all(ranks, ordered) {
-      any terms: Terms { correspond_on(problem.questions, compared, terms, ranks) }
+      any terms: Terms { correspond_on(questions, compared, terms, ranks) }
     }
   }
 
-  claim mirror(constraints, ordered + wanted, causes, wish, table)
+  claim every terms: Terms {
+    ranks = ranks_of(questions, terms)
+    if meets_all(ranks, wanted) { meets_all(ranks, ordered + wanted) }
+  }
 
-  prove every terms: Terms {
-    if grants(terms, wish) {
-      any ranks: SpecSet<Int> {
-        meets_all(ranks, ordered + wanted) and go_alike(ranks, constraints, terms, causes, table)
+  claim every ranks: SpecSet<Int> {
+    if meets_all(ranks, ordered + wanted) {
+      any terms: Terms {
+        own = ranks_of(questions, terms)
+        meets_all(own, wanted) and go_alike(ranks, own, blamed)
       }
     }
-  } by {
-    own = ranks_of(problem.questions, terms)
-    prove meets_all(own, ordered + wanted) and go_alike(own, constraints, terms, causes, table)
   }
 
   prove every ranks: SpecSet<Int> {
     every terms: Terms {
-      if meets_all(ranks, wanted) and correspond_on(problem.questions, compared, terms, ranks) {
-        grants(terms, wish) and go_alike(ranks, constraints, terms, causes, table)
+      if meets_all(ranks, wanted) and correspond_on(questions, compared, terms, ranks) {
+        own = ranks_of(questions, terms)
+        meets_all(own, wanted) and go_alike(ranks, own, blamed)
       }
     }
   } by {
-    own = ranks_of(problem.questions, terms)
-    prove every constraint in wanted { meets(own, constraint) } by {
-      same_on_compared(problem, constraint, compared, terms, ranks)
-    }
-
-    prove every constraint in constraints {
-      meets(ranks, constraint) == meets(own, constraint)
-    } by {
-      same_on_compared(problem, constraint, compared, terms, ranks)
-    }
+    same_on_compared(questions, wanted, compared, terms, ranks)
+    same_on_compared(questions, blamed, compared, terms, ranks)
   }
 
   prove every ranks: SpecSet<Int> {
@@ -336,24 +330,38 @@ proof fn ranks_are_as_good_as_terms(
   }
 }
 
-proof fn needed_causes_are_just_enough(
+// Each constraint says just what the cause in its position does.
+spec fn express(
+  constraints: [Constraint],
+  causes: [Cause],
+  questions: Set<Question>,
+  table: Table,
+) -> Bool {
+  constraints.size == causes.size
+    and every at, constraint in constraints { expresses(constraint, causes[at], questions, table) }
+}
+
+proof fn kept_causes_are_just_enough(
+  questions: Set<Question>,
   blamed: [Constraint],
-  fixed: [Constraint],
+  wanted: [Constraint],
   all: [Cause],
   kept: [Size],
   causes: [Cause],
   wish: Wish,
   table: Table,
 ) {
-  require mirror(blamed, fixed, all, wish, table), causes.size == kept.size, all.size == blamed.size
-  require every place, at in kept { at < blamed.size and causes[place] == all[at] }
-  require kept.strictly_sorted((a, b) => a < b)
-  require every ranks: SpecSet<Int> {
-    not (meets_those(ranks, blamed, kept) and meets_all(ranks, fixed))
-  }
-
-  require every spared in kept { minimal.are_met_without(blamed, fixed, kept, spared) }
+  require express(blamed, all, questions, table), express_wish(wanted, wish, questions)
+  require is_cut_down(kept, questions, blamed, wanted), causes.size == kept.size
+  require every place, at in kept { causes[place] == all[at] }
   claim are_just_enough(causes, table, wish)
+
+  prove every terms: Terms {
+    ranks = ranks_of(questions, terms)
+    meets_all(ranks, wanted) == grants(terms, wish) and every place, at in kept {
+      meets(ranks, blamed[at]) == honors(terms, causes[place], table)
+    }
+  }
 }
 
 // The reason is true for any lists that this could be the tally of.

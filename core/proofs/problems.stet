@@ -35,13 +35,6 @@ spec fn Problem.can_tell(self, comparison: Comparison) -> Bool {
     or if comparison.opposite() is some(opposite) { @questions.has(:comparison(opposite)) }
 }
 
-spec fn Problem.compares_only(self, literals: [Literal], compared: [Size]) -> Bool {
-  every literal in literals {
-    literal.option < @questions.size
-      and (question_at(@questions, literal.option) is :option(_) or compared.has(literal.option))
-  }
-}
-
 // Each value answers its setting's steps as the ranks do, and is the target or a step's number.
 spec fn are_read_from(values: Map<Text, Int>, tally: Tally, ranks: SpecSet<Int>) -> Bool {
   (every setting: Text { values.has(setting) == tally.scales.has(setting) })
@@ -128,6 +121,10 @@ spec fn is_well_formed(constraint: Constraint, questions: Set<Question>) -> Bool
         question_at(questions, literal.option) is :option(_)
       }
     }
+}
+
+spec fn are_well_formed(constraints: [Constraint], questions: Set<Question>) -> Bool {
+  every constraint in constraints { is_well_formed(constraint, questions) }
 }
 
 spec fn expresses(
