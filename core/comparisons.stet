@@ -12,10 +12,16 @@ pub type Side = below | above
 pub data Comparison { setting: Text, side: Side, number: Int }
 
 pub fn below(setting: Str, number: Int) -> Comparison {
+  claim never panics
+  claim terminates
+
   Comparison { setting, side: :below, number }
 }
 
 pub fn above(setting: Str, number: Int) -> Comparison {
+  claim never panics
+  claim terminates
+
   Comparison { setting, side: :above, number }
 }
 

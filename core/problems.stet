@@ -72,15 +72,14 @@ fn decide(table: Table, tally: Tally) -> Outcome {
     return :clash(Clash { causes })
   }
 
-  var problem = Problem(table, tally)
-  match solve(problem.questions.size, problem.constraints) {
+  problem = Problem(table, tally)
+  match take solve(problem.questions.size, problem.constraints) {
     :found(solution) => {
-      values = problem.values(tally, solution, proof_only(table))
       spec searched = problem
-      problem.ask_about(values, tally, proof_only(table))
-      agreement = problem.agreement(table, tally, solution, values)
-      proof solutions_are_workable(searched, table, tally, agreement.terms(), solution.options())
-      proof best_ranks_are_best(searched, table, tally, agreement.terms(), solution.options())
+      spec ranks = solution.options()
+      agreement = Solved(table, tally, problem, solution).agreement()
+      proof solutions_are_workable(searched, table, tally, agreement.terms(), ranks)
+      proof best_ranks_are_best(searched, table, tally, agreement.terms(), ranks)
       :agreed(agreement)
     }
     :impossible(blamed) => :clash(clash_among(problem, blamed, proof_only(table)))
@@ -145,6 +144,10 @@ fn Problem.new(table: Table, tally: Tally) -> Problem {
 }
 
 fn Problem.add(edit self, take cause: Cause, take constraint: Constraint) {
+  claim every each: Cause {
+    @causes.has(each) == ((old @causes).has(each) or each == old cause)
+  }
+
   @causes.push(cause)
   @constraints.push(constraint)
 }
@@ -415,173 +418,253 @@ fn Problem.must_be_in(self, setting: Str, range: Range) -> Constraint {
   none_of([is_in(too_low), is_in(too_high)])
 }
 
-fn Problem.agreement(
-  self,
-  table: Table,
-  tally: Tally,
+// A problem that the search has solved, with all that it takes to word the agreement.
+type Solved {
+  table: read Table,
+  tally: read Tally,
+  problem: Problem,
   solution: Solution,
   values: Map<Text, Int>,
-) -> Agreement {
-  proved require @stands_for(table, tally) and solution.solves(tally.ranked.size, @constraints)
-  proved require are_read_from(values, tally, solution.options()) and @can_explain(values, tally)
+}
+  claim @is_sound()
+
+// An agreement that's being written out, a choice at a time.
+type Draft {
+  choice_of: Map<Text, Text> = Map(),
+  left_out: Map<Text, Reason> = Map(),
+  settings: Map<Text, Settled> = Map(),
+}
+
+fn Solved.new(
+  table: Table,
+  tally: Tally,
+  take problem: Problem,
+  take solution: Solution,
+) -> Solved {
+  proved require problem.stands_for(table, tally) and problem.asks_only(tally)
+  proved require solution.solves(tally.ranked.size, problem.constraints)
+  proved require meets_all(solution.options(), problem.constraints)
   claim never panics
-  claim accounts_for(result, table) and answers(result.terms(), tally, solution.options())
-  claim answers_each_choice(result, table) and answers_each_setting(result, table)
-  claim are_explained(result.left_out, result.terms(), table, tally)
-  claim are_values_explained(result.settings, result.terms(), table, tally)
-  claim are_at_steps(result.terms(), tally)
+  claim identical(result.table, table) and identical(result.tally, tally)
+  claim identical(result.solution, old solution)
 
-  spec agreed = Terms {
-    options: options_of(@questions, solution.options()),
-    values: SpecMap.of(values),
-  }
+  values = problem.values(tally, solution, proof_only(table))
+  problem.ask_about(values, tally, proof_only(table))
+  Solved { table, tally, problem, solution, values }
+}
 
-  prove @is_read_as(agreed, values, table, tally, solution)
-  var choice_of = Map<Text, Text>(), left_out = Map<Text, Reason>(), settings = Map<Text, Settled>()
-  for at, choice in table.choices {
-    invariant names_their_choices(choice_of, table)
-    invariant are_sorted_into(choice_of, left_out, agreed)
-      and are_explained(left_out, agreed, table, tally)
+fn Solved.agreement(self) -> Agreement {
+  claim never panics
+  claim accounts_for(result, @table) and answers(result.terms(), @tally, @solution.options())
+  claim answers_each_choice(result, @table) and answers_each_setting(result, @table)
+  claim are_explained(result.left_out, result.terms(), @table, @tally)
+  claim are_values_explained(result.settings, result.terms(), @table, @tally)
+  claim are_at_steps(result.terms(), @tally)
+
+  var draft = Draft {}
+  for at, choice in @table.choices {
+    invariant @has_true_options(draft) and @has_true_settings(draft)
     invariant every option: Text {
-      (choice_of.has(option) or left_out.has(option)) == is_listed(table.choices[..at], option)
+      draft.lists(option) == is_listed(@table.choices[..at], option)
     }
 
-    invariant are_values_explained(settings, agreed, table, tally)
-    invariant every setting, settled in settings { values.get(setting) == settled.value }
-    invariant every done in table.choices[..at] {
-      if values.has(done.name) { settings.has(done.name) }
+    invariant every done in @table.choices[..at] {
+      if @values.has(done.name) { draft.settings.has(done.name) }
     }
 
-    if values.get(choice.name) is some(value) {
-      reason =
-        @value_reason(choice.name, values, tally, solution, proof_only(agreed), proof_only(table))
-      settings[choice.name] = Settled { value, reason, options_before: choice_of.size }
+    if @values.get(choice.name) is some(value) {
+      reason = @value_reason(choice.name)
+      draft.settings[choice.name] = Settled { value, reason, options_before: draft.choice_of.size }
     }
 
-    var winner: Text? = none  // The option that has taken this choice's only place.
-    ranks = @ranks_in_order(choice)
-    for place, rank in ranks {
-      invariant names_their_choices(choice_of, table)
-      invariant are_sorted_into(choice_of, left_out, agreed)
-        and are_explained(left_out, agreed, table, tally)
-      invariant every option: Text {
-        (choice_of.has(option) or left_out.has(option))
-          == (is_listed(table.choices[..at], option) or @is_among(option, ranks[..place]))
-      }
-
-      invariant if winner is some(by) {
-        choice.kind is not :any_number and agreed.has(by) and @is_among(by, ranks[..place])
-      }
-
-      :option(option) =
-        @questions.key_at(rank) else panic("a choice's ranks are those of its options")
-      if solution.has(rank) {
-        choice_of[option] = choice.name
-        if choice.kind is not :any_number { winner = option }
-      } else {
-        left_out[option] = @reason(
-          rank,
-          proof_only(option),
-          winner,
-          values,
-          tally,
-          solution,
-          proof_only(agreed),
-          proof_only(table),
-        )
-      }
-    }
+    @add_options(edit draft, choice)
   }
 
-  agreement = Agreement(choice_of, left_out, settings)
-  prove every option: Text { agreement.terms().has(option) == agreed.has(option) }
-  prove every setting: Text { agreement.terms().value(setting) == agreed.value(setting) }
+  agreement = Agreement(take draft.choice_of, take draft.left_out, take draft.settings)
+  prove every option: Text { agreement.terms().has(option) == @terms().has(option) }
+  prove every setting: Text { agreement.terms().value(setting) == @terms().value(setting) }
   proof same_terms_explain(
-    agreed,
+    @terms(),
     agreement.terms(),
     agreement.left_out,
     agreement.settings,
-    table,
-    tally,
+    @table,
+    @tally,
   )
   agreement
 }
 
+// Adds each of the choice's options in its turn, as agreed or with the reason that it isn't.
+fn Solved.add_options(self, edit draft: Draft, choice: Choice) {
+  proved require @table.choices.has(choice) and @has_true_options(draft)
+  claim never panics
+  claim @has_true_options(draft) and identical(draft.settings, old draft.settings)
+  claim every option: Text {
+    draft.lists(option) == ((old draft).lists(option) or choice.options.has(option))
+  }
+
+  var winner: Text? = none  // The option that has taken this choice's only place.
+  ranks = @problem.ranks_in_order(choice)
+  for place, rank in ranks {
+    invariant @has_true_options(draft)
+    invariant every option: Text {
+      draft.lists(option)
+        == ((old draft).lists(option) or @problem.is_among(option, ranks[..place]))
+    }
+
+    invariant if winner is some(by) {
+      choice.kind is not :any_number and @terms().has(by) and @problem.is_among(by, ranks[..place])
+    }
+
+    :option(option) = @question(rank) else panic("a choice's ranks are those of its options")
+    proof options_were_searched(self, rank)
+    if @solution.has(rank) {
+      draft.choice_of[option] = choice.name
+      if choice.kind is not :any_number { winner = option }
+    } else {
+      draft.left_out[option] = @reason(rank, proof_only(option), winner)
+    }
+  }
+}
+
+fn Solved.question(self, rank: Size) -> read Question { @problem.questions.key_at(rank) }
+
 // Why an option was left out. `winner` is the rival that has already taken its place, if any.
-fn Problem.reason(
-  self,
-  rank: Size,
-  option: ProofOnly<Text>,
-  winner: Text?,
-  values: Map<Text, Int>,
-  tally: Tally,
-  solution: Solution,
-  agreed: ProofOnly<Terms>,
-  table: ProofOnly<Table>,
-) -> Reason {
-  proved require @is_read_as(agreed, values, table, tally, solution)
-  proved require solution.leaves_out(rank) and question_at(@questions, rank) == :option(option)
+fn Solved.reason(self, rank: Size, option: ProofOnly<Text>, winner: Text?) -> Reason {
+  proved require @solution.leaves_out(rank)
+  proved require question_at(@problem.questions, rank) == :option(option)
   proved require if winner is some(by) {
-    are_rivals(table, by, option) and any earlier in 0..rank {
-      solution.options().has(earlier) and question_at(@questions, earlier) == :option(by)
+    are_rivals(@table, by, option) and any earlier in 0..rank {
+      @solution.options().has(earlier) and question_at(@problem.questions, earlier) == :option(by)
     }
   }
 
   claim never panics
-  claim explains(result, option, agreed, table, tally)
+  claim explains(result, option, @terms(), @table, @tally)
 
-  lacking = tally.ranked[rank].lacking
+  lacking = @tally.ranked[rank].lacking
   if not lacking.is_empty() { return :unsupported(lacking) }
   if winner is some(by) { return :outranked(by) }
 
-  spec wish = Wish.option(option)
-  blame = solution.why_not(rank)
-  proof picks_stand_for_themselves(self, blame.picks, agreed, values, table, tally, solution)
-  clash = @obstacle(blame, must_have(rank), values, proof_only(wish), table)
-  proof blamed_are_true(self, clash.causes, blame, rank, agreed, values, table, tally, solution)
+  blame = @solution.why_not(rank)
+  proof picks_stand_for_themselves(self, blame.picks)
+  clash = @obstacle(blame, must_have(rank), proof_only(Wish.option(option)))
+  proof blamed_are_true(self, clash.causes, blame, rank)
   :ruled_out(clash)
 }
 
 // Why a setting's value isn't its target, if it isn't.
-fn Problem.value_reason(
-  self,
-  setting: Str,
-  values: Map<Text, Int>,
-  tally: Tally,
-  solution: Solution,
-  agreed: ProofOnly<Terms>,
-  table: ProofOnly<Table>,
-) -> Clash? {
-  proved require @is_read_as(agreed, values, table, tally, solution) and values.has(setting)
+fn Solved.value_reason(self, setting: Str) -> Clash? {
+  proved require @values.has(setting)
   claim never panics
-  claim explains_value(result, setting, agreed, table, tally)
+  claim explains_value(result, setting, @terms(), @table, @tally)
 
-  value = values[setting]
-  target = tally.scales[setting].target
+  value = @values[setting]
+  target = @tally.scales[setting].target
   if value == target { return none }
 
   missed = if value > target { below(setting, value) } else { above(setting, value) }
-  prove tally.asks(:comparison(missed))
-  rank = @comparison_rank(missed)
-  prove rank < tally.ranked.size and solution.leaves_out(rank)
-  var blame = solution.why_not(rank)
+  prove @tally.asks(:comparison(missed))
+  rank = @problem.comparison_rank(missed)
+  prove rank < @tally.ranked.size and @solution.leaves_out(rank)
+  var blame = @solution.why_not(rank)
   spec all_picks = blame.picks
 
   // Every number that ranks higher meets the setting's earlier steps, so those aren't causes.
   blame.picks.retain(pick => not @is_about(pick, setting))
 
-  spec wish = Wish.nearer(setting, value, target)
-  proof picks_stand_for_themselves(self, blame.picks, agreed, values, table, tally, solution)
-  proof nearer_meets_earlier_steps(self, missed, rank, target, table, tally)
+  proof picks_stand_for_themselves(self, blame.picks)
+  proof nearer_meets_earlier_steps(@problem, missed, rank, target, @table, @tally)
   prove every pick in all_picks { blame.picks.has(pick) or @is_about(pick, setting) }
-  wanted = @must_be_in(setting, nearer_than(value, target))
-  clash = @obstacle(blame, wanted, values, proof_only(wish), table)
-  proof blamed_are_true(self, clash.causes, blame, rank, agreed, values, table, tally, solution)
+  wanted = @problem.must_be_in(setting, nearer_than(value, target))
+  clash = @obstacle(blame, wanted, proof_only(Wish.nearer(setting, value, target)))
+  proof blamed_are_true(self, clash.causes, blame, rank)
   clash
 }
 
-fn Problem.is_about(self, rank: Size, setting: Str) -> Bool {
-  @questions.key_at(rank) is :comparison(step) and step.setting == setting
+fn Solved.is_about(self, rank: Size, setting: Str) -> Bool {
+  @question(rank) is :comparison(step) and step.setting == setting
+}
+
+// Words what keeps the wanted constraint from being met, less whatever that would stand without.
+fn Solved.obstacle(self, blame: Blame, wanted: Constraint, wish: ProofOnly<Wish>) -> Clash {
+  proved require every pick in blame.picks { @can_keep(pick) }
+  proved require @rules_out(blame, wish) and express_wish([wanted], wish, @problem.questions)
+  claim never panics
+  claim every cause in result.causes { @is_cause_in(cause, blame) }
+  claim are_just_enough(result.causes, @table, wish)
+
+  facts = @problem.with_causes(blame.constraints, proof_only(@table))
+  var constraints = facts.map(at => @problem.constraints[at])
+  spec causes = facts.map(at => @problem.cause_at(at)) + blame.picks.map(pick => @cause_for(pick))
+  for done, pick in blame.picks {
+    invariant constraints.size == facts.size + done
+    invariant every at, constraint in constraints {
+      expresses(constraint, causes[at], @problem.questions, @table)
+    }
+
+    constraints.push(@must_keep(pick))
+  }
+
+  prove every terms: Terms {
+    not meet_both(@problem.questions, terms, constraints, [wanted])
+  } by {
+    ranks = ranks_of(@problem.questions, terms)
+    prove every place, at in facts {
+      meets(ranks, constraints[place]) and meets(ranks, @problem.constraints[at])
+    }
+
+    prove every place, pick in blame.picks { honors(terms, causes[facts.size + place], @table) }
+    prove meets_those(ranks, @problem.constraints, blame.constraints)
+    prove every pick in blame.picks { honors(terms, @cause_for(pick), @table) }
+  }
+
+  kept = cut_down(@problem.questions, constraints, [wanted])
+  clash = Clash {
+    causes: kept.map(at => {
+      if at < facts.size {
+        @problem.cause_at(facts[at])
+      } else {
+        @cause_of(blame.picks[at - facts.size])
+      }
+    }),
+  }
+
+  proof kept_causes_are_just_enough(
+    @problem.questions,
+    constraints,
+    [wanted],
+    causes,
+    kept,
+    clash.causes,
+    wish,
+    @table,
+  )
+  clash
+}
+
+// The search picks a setting's steps one at a time, but to a reader it was the value that was
+// settled.
+fn Solved.cause_of(self, pick: Size) -> Cause {
+  proved require @can_keep(pick)
+  claim never panics
+  claim result == @cause_for(pick)
+
+  match @question(pick) {
+    :option(option) => :picked(option)
+    :comparison(step) => :settled(step.setting, @values[step.setting])
+  }
+}
+
+// The constraint for that cause.
+fn Solved.must_keep(self, pick: Size) -> Constraint {
+  proved require @can_keep(pick)
+  claim never panics
+  claim expresses(result, @cause_for(pick), @problem.questions, @table)
+
+  :comparison(step) = @question(pick) else return must_have(pick)
+  value = @values[step.setting]
+  @problem.must_be_in(step.setting, Range { lowest: value, highest: value })
 }
 
 // Words why there's no agreement, less whatever the clash would stand without.
@@ -606,72 +689,6 @@ fn clash_among(problem: Problem, blamed: [Size], table: ProofOnly<Table>) -> Cla
     kept,
     clash.causes,
     :anything,
-    table,
-  )
-  clash
-}
-
-// Words what keeps the wanted constraint from being met, less whatever that would stand without.
-fn Problem.obstacle(
-  self,
-  blame: Blame,
-  wanted: Constraint,
-  values: Map<Text, Int>,
-  wish: ProofOnly<Wish>,
-  table: ProofOnly<Table>,
-) -> Clash {
-  proved require @is_faithful(table) and every pick in blame.picks { @can_keep(pick, values) }
-  proved require @rules_out(blame, values, wish, table)
-  proved require express_wish([wanted], wish, @questions)
-  claim never panics
-  claim every cause in result.causes { @is_cause_in(cause, blame, values) }
-  claim are_just_enough(result.causes, table, wish)
-
-  facts = @with_causes(blame.constraints, table)
-  var constraints = facts.map(at => @constraints[at])
-  spec causes = facts.map(at => @cause_at(at))
-    + blame.picks.map(pick => cause_for(question_at(@questions, pick), values))
-  for done, pick in blame.picks {
-    invariant constraints.size == facts.size + done
-    invariant every at, constraint in constraints {
-      expresses(constraint, causes[at], @questions, table)
-    }
-
-    constraints.push(@must_keep(pick, values, table))
-  }
-
-  prove every terms: Terms { not meet_both(@questions, terms, constraints, [wanted]) } by {
-    ranks = ranks_of(@questions, terms)
-    prove every place, at in facts {
-      meets(ranks, constraints[place]) and meets(ranks, @constraints[at])
-    }
-
-    prove every place, pick in blame.picks { honors(terms, causes[facts.size + place], table) }
-    prove meets_those(ranks, @constraints, blame.constraints)
-    prove blame.picks.all(
-      pick => honors(terms, cause_for(question_at(@questions, pick), values), table)
-    )
-  }
-
-  kept = cut_down(@questions, constraints, [wanted])
-  clash = Clash {
-    causes: kept.map(at => {
-      if at < facts.size {
-        @cause_at(facts[at])
-      } else {
-        @cause_of(blame.picks[at - facts.size], values)
-      }
-    }),
-  }
-
-  proof kept_causes_are_just_enough(
-    @questions,
-    constraints,
-    [wanted],
-    causes,
-    kept,
-    clash.causes,
-    wish,
     table,
   )
   clash
@@ -715,35 +732,6 @@ fn compared_in(questions: Set<Question>, constraints: [Constraint]) -> List<Size
   }
 
   ranks.keys()
-}
-
-// The search picks a setting's steps one at a time, but to a reader it was the value that was
-// settled.
-fn Problem.cause_of(self, pick: Size, values: Map<Text, Int>) -> Cause {
-  proved require @can_keep(pick, values)
-  claim never panics
-  claim result == cause_for(question_at(@questions, pick), values)
-
-  match @questions.key_at(pick) {
-    :option(option) => :picked(option)
-    :comparison(step) => :settled(step.setting, values[step.setting])
-  }
-}
-
-// The constraint for that cause.
-fn Problem.must_keep(
-  self,
-  pick: Size,
-  values: Map<Text, Int>,
-  table: ProofOnly<Table>,
-) -> Constraint {
-  proved require @can_keep(pick, values)
-  claim never panics
-  claim expresses(result, @cause_of(pick, values), @questions, table)
-
-  :comparison(step) = @questions.key_at(pick) else return must_have(pick)
-  value = values[step.setting]
-  @must_be_in(step.setting, Range { lowest: value, highest: value })
 }
 
 fn must_have(rank: Size) -> Constraint {

@@ -33,7 +33,9 @@ pub spec fn question_at(questions: Set<Question>, rank: Int) -> Question {
 
 // The ranks are those of the questions that the terms say yes to.
 pub spec fn correspond(questions: Set<Question>, terms: Terms, ranks: SpecSet<Int>) -> Bool {
-  every rank in 0..questions.size { ranks.has(rank) == says_yes(terms, questions.key_at(rank)) }
+  every rank in 0..questions.size {
+    ranks.has(rank) == says_yes(terms, question_at(questions, rank))
+  }
 }
 
 // The same, but of the comparisons only those in `compared` count.

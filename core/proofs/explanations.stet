@@ -2,24 +2,56 @@
 
 part of problems
 
+// What the solution and the values say.
+spec fn Solved.terms(self) -> Terms {
+  Terms {
+    options: options_of(@problem.questions, @solution.options()),
+    values: SpecMap.of(@values),
+  }
+}
+
+// The solution is the problem's, and the terms and values are those that it stands for.
+spec fn Solved.is_sound(self) -> Bool {
+  @problem.stands_for(@table, @tally)
+    and @solution.solves(@tally.ranked.size, @problem.constraints)
+    and (every setting: Text { @values.has(setting) == @tally.scales.has(setting) })
+    and answers(@terms(), @tally, @solution.options())
+    and are_at_steps(@terms(), @tally)
+    and @problem.can_explain(@values, @tally)
+}
+
+// Each option that the draft lists is in the right map, with its choice or a true reason.
+spec fn Solved.has_true_options(self, draft: Draft) -> Bool {
+  (every option: Text {
+    if @terms().has(option) {
+      not draft.left_out.has(option)
+    } else {
+      not draft.choice_of.has(option)
+    }
+  })
+    and (every option, name in draft.choice_of {
+      any choice in @table.choices { choice.name == name and choice.options.has(option) }
+    })
+    and are_explained(draft.left_out, @terms(), @table, @tally)
+}
+
+spec fn Solved.has_true_settings(self, draft: Draft) -> Bool {
+  (every setting, settled in draft.settings { @values.get(setting) == settled.value })
+    and are_values_explained(draft.settings, @terms(), @table, @tally)
+}
+
+spec fn Draft.lists(self, option: Text) -> Bool { @choice_of.has(option) or @left_out.has(option) }
+
 // No terms that grant the wish meet the blamed constraints, and honor the blamed picks.
-spec fn Problem.rules_out(
-  self,
-  blame: Blame,
-  values: Map<Text, Int>,
-  wish: Wish,
-  table: Table,
-) -> Bool {
-  (every at in blame.constraints { at < @constraints.size })
-    and (every pick in blame.picks { pick < @questions.size })
+spec fn Solved.rules_out(self, blame: Blame, wish: Wish) -> Bool {
+  (every at in blame.constraints { at < @problem.constraints.size })
+    and (every pick in blame.picks { pick < @problem.questions.size })
     and every terms: Terms {
       every ranks: SpecSet<Int> {
-        not (correspond(@questions, terms, ranks)
+        not (correspond(@problem.questions, terms, ranks)
           and grants(terms, wish)
-          and meets_those(ranks, @constraints, blame.constraints)
-          and blame.picks.all(
-            pick => honors(terms, cause_for(question_at(@questions, pick), values), table)
-          ))
+          and meets_those(ranks, @problem.constraints, blame.constraints)
+          and every pick in blame.picks { honors(terms, @cause_for(pick), @table) })
       }
     }
 }
@@ -42,43 +74,26 @@ spec fn Problem.can_explain(self, values: Map<Text, Int>, tally: Tally) -> Bool 
   }
 }
 
-spec fn Problem.can_keep(self, pick: Size, values: Map<Text, Int>) -> Bool {
-  pick < @questions.size
-    and if question_at(@questions, pick) is :comparison(step) {
-      values.get(step.setting) is some(value)
-        and @can_place(step.setting, Range { lowest: value, highest: value })
+spec fn Solved.can_keep(self, pick: Size) -> Bool {
+  pick < @problem.questions.size
+    and if question_at(@problem.questions, pick) is :comparison(step) {
+      @values.get(step.setting) is some(value)
+        and @problem.can_place(step.setting, Range { lowest: value, highest: value })
     }
 }
 
-spec fn cause_for(question: Question, values: Map<Text, Int>) -> Cause {
-  match question {
+spec fn Solved.cause_for(self, pick: Size) -> Cause {
+  require pick < @problem.questions.size
+
+  match question_at(@problem.questions, pick) {
     :option(option) => :picked(option)
-    :comparison(step) => :settled(step.setting, values.get(step.setting) else 0)
+    :comparison(step) => :settled(step.setting, @values.get(step.setting) else 0)
   }
 }
 
-spec fn Problem.is_cause_in(self, cause: Cause, blame: Blame, values: Map<Text, Int>) -> Bool {
-  @causes.has(cause) or any pick in blame.picks {
-    pick < @questions.size and cause == cause_for(question_at(@questions, pick), values)
-  }
-}
-
-// The search has solved the problem, and these are the terms and values that it stands for.
-spec fn Problem.is_read_as(
-  self,
-  agreed: Terms,
-  values: Map<Text, Int>,
-  table: Table,
-  tally: Tally,
-  solution: Solution,
-) -> Bool {
-  @stands_for(table, tally)
-    and solution.solves(tally.ranked.size, @constraints)
-    and (every setting: Text { values.has(setting) == tally.scales.has(setting) })
-    and (every setting, value in values { agreed.value(setting) == value })
-    and answers(agreed, tally, solution.options())
-    and are_at_steps(agreed, tally)
-    and @can_explain(values, tally)
+spec fn Solved.is_cause_in(self, cause: Cause, blame: Blame) -> Bool {
+  @problem.causes.has(cause)
+    or any pick in blame.picks { pick < @problem.questions.size and cause == @cause_for(pick) }
 }
 
 // The second has the first's questions, with their ranks, and may have more comparisons.
@@ -108,29 +123,35 @@ proof fn more_questions_change_nothing(
   }
 }
 
+// The questions that were added after the search are all comparisons.
+proof fn options_were_searched(solved: Solved, rank: Size) {
+  require rank < solved.problem.questions.size
+  require question_at(solved.problem.questions, rank) is :option(_)
+  claim rank < solved.tally.ranked.size
+
+  question = question_at(solved.problem.questions, rank)
+  prove solved.problem.questions.has(question)
+  prove solved.tally.asks(question)
+}
+
 // Terms that honor a pick's cause say yes to the pick.
-proof fn picks_stand_for_themselves(
-  problem: Problem,
-  picks: [Size],
-  agreed: Terms,
-  values: Map<Text, Int>,
-  table: Table,
-  tally: Tally,
-  solution: Solution,
-) {
-  require problem.is_read_as(agreed, values, table, tally, solution)
-  require every pick in picks { pick < tally.ranked.size and solution.options().has(pick) }
-  claim every pick in picks { problem.can_keep(pick, values) }
+proof fn picks_stand_for_themselves(solved: Solved, picks: [Size]) {
+  spec ranked = solved.tally.ranked
+
+  require every pick in picks { pick < ranked.size and solved.solution.options().has(pick) }
+
+  claim every pick in picks { solved.can_keep(pick) }
   claim every terms: Terms {
     every pick in picks {
-      question = question_at(problem.questions, pick)
-      if honors(terms, cause_for(question, values), table) { says_yes(terms, question) }
+      if honors(terms, solved.cause_for(pick), solved.table) {
+        says_yes(terms, question_at(solved.problem.questions, pick))
+      }
     }
   }
 
   prove every pick in picks {
-    tally.asks(tally.ranked[pick].question)
-      and if tally.ranked[pick].question is :comparison(step) { tally.scales.has(step.setting) }
+    solved.tally.asks(ranked[pick].question)
+      and if ranked[pick].question is :comparison(step) { solved.tally.scales.has(step.setting) }
   }
 }
 
@@ -157,48 +178,31 @@ proof fn nearer_meets_earlier_steps(
 }
 
 // What's blamed for the question with this rank is a fact, or was settled in an earlier turn.
-proof fn blamed_are_true(
-  problem: Problem,
-  causes: [Cause],
-  blame: Blame,
-  rank: Size,
-  agreed: Terms,
-  values: Map<Text, Int>,
-  table: Table,
-  tally: Tally,
-  solution: Solution,
-) {
-  require problem.is_read_as(agreed, values, table, tally, solution), rank < tally.ranked.size
-  require every cause in causes { problem.is_cause_in(cause, blame, values) }
+proof fn blamed_are_true(solved: Solved, causes: [Cause], blame: Blame, rank: Size) {
+  spec table = solved.table
+  spec tally = solved.tally
+
+  require rank < tally.ranked.size
+  require every cause in causes { solved.is_cause_in(cause, blame) }
+
+  spec subject = tally.ranked[rank].question.subject()
+
   require every pick in blame.picks {
     pick < rank
-      and solution.options().has(pick)
+      and solved.solution.options().has(pick)
       and (tally.ranked[pick].question is :option(_)
-        or tally.ranked[pick].question.subject() != tally.ranked[rank].question.subject())
+        or tally.ranked[pick].question.subject() != subject)
   }
 
   claim every parties: List<Party> {
     every leader: Party {
       if tally.is_true_of(table, parties) and tally.is_ranked_by(table, leader) {
-        are_true_by_then(
-          causes,
-          tally.ranked[rank].question.subject(),
-          agreed,
-          table,
-          parties,
-          leader.prefers,
-        )
+        are_true_by_then(causes, subject, solved.terms(), table, parties, leader.prefers)
       }
     }
   } by {
     prove every pick in blame.picks {
-      was_settled(
-        cause_for(question_at(problem.questions, pick), values),
-        tally.ranked[rank].question.subject(),
-        agreed,
-        table,
-        leader.prefers,
-      )
+      was_settled(solved.cause_for(pick), subject, solved.terms(), table, leader.prefers)
     }
   }
 }
@@ -423,23 +427,6 @@ proof fn same_terms_explain(
   require every setting: Text { a.value(setting) == b.value(setting) }
   require are_explained(left_out, a, table, tally), are_values_explained(settings, a, table, tally)
   claim are_explained(left_out, b, table, tally) and are_values_explained(settings, b, table, tally)
-}
-
-// Neither map has an option that belongs in the other.
-spec fn are_sorted_into(
-  choice_of: Map<Text, Text>,
-  left_out: Map<Text, Reason>,
-  agreed: Terms,
-) -> Bool {
-  every option: Text {
-    if agreed.has(option) { not left_out.has(option) } else { not choice_of.has(option) }
-  }
-}
-
-spec fn names_their_choices(choice_of: Map<Text, Text>, table: Table) -> Bool {
-  every option, name in choice_of {
-    any choice in table.choices { choice.name == name and choice.options.has(option) }
-  }
 }
 
 spec fn Problem.is_among(self, option: Text, ranks: [Size]) -> Bool {

@@ -5,7 +5,7 @@ part of problems
 // The questions start with the tally's.
 spec fn numbers(questions: Set<Question>, tally: Tally) -> Bool {
   questions.size >= tally.ranked.size
-    and every rank, standing in tally.ranked { questions.key_at(rank) == standing.question }
+    and every rank, standing in tally.ranked { question_at(questions, rank) == standing.question }
 }
 
 // It asks nothing else, and whatever meets its constraints answers them as some terms would.
