@@ -4,6 +4,7 @@
 
 pub module
 
+import ./core/answers
 import ./core/checks
 import ./core/comparisons
 import ./core/meaning {
@@ -12,7 +13,6 @@ import ./core/meaning {
 }
 import ./core/outcomes
 import ./core/parties as lists
-import ./core/problems
 import ./core/tables
 
 pub type Table = tables.Table
@@ -113,7 +113,7 @@ pub fn settle(table: Table, parties: [Party], leader: Str) -> Outcome fails Part
   // A clash's causes are all true, and none of them could be spared.
   claim if succeeds and result is :clash(clash) { is_true_clash(clash, table, parties) }
 
-  outcome = problems.outcome(table, parties, leader)
+  outcome = answers.outcome(table, parties, leader)
   if outcome is :agreed(found) and not checks.is_acceptable(found, table, parties) {
     panic("the search returned an agreement that isn't acceptable")
   }

@@ -1,6 +1,6 @@
 // Why what's true of the blamed constraints is true of the causes that they stand for.
 
-part of problems
+part of answers
 
 // What the solution and the values say.
 spec fn Solved.terms(self) -> Terms {
@@ -56,24 +56,6 @@ spec fn Solved.rules_out(self, blame: Blame, wish: Wish) -> Bool {
     }
 }
 
-spec fn Problem.can_place(self, setting: Text, range: Range) -> Bool {
-  @questions.has(:comparison(below(setting, range.lowest)))
-    and @questions.has(:comparison(above(setting, range.highest)))
-}
-
-spec fn Problem.can_explain_value(self, setting: Text, value: Int, target: Int) -> Bool {
-  require Int.min_value() <= value <= Int.max_value(), Int.min_value() <= target <= Int.max_value()
-
-  @can_place(setting, Range { lowest: value, highest: value })
-    and (value == target or @can_place(setting, nearer_than(value, target)))
-}
-
-spec fn Problem.can_explain(self, values: Map<Text, Int>, tally: Tally) -> Bool {
-  every setting, scale in tally.scales {
-    values.get(setting) is some(value) and @can_explain_value(setting, value, scale.target)
-  }
-}
-
 spec fn Solved.can_keep(self, pick: Size) -> Bool {
   pick < @problem.questions.size
     and if question_at(@problem.questions, pick) is :comparison(step) {
@@ -94,33 +76,6 @@ spec fn Solved.cause_for(self, pick: Size) -> Cause {
 spec fn Solved.is_cause_in(self, cause: Cause, blame: Blame) -> Bool {
   @problem.causes.has(cause)
     or any pick in blame.picks { pick < @problem.questions.size and cause == @cause_for(pick) }
-}
-
-// The second has the first's questions, with their ranks, and may have more comparisons.
-spec fn extends(before: Set<Question>, after: Set<Question>) -> Bool {
-  before.size <= after.size
-    and (every rank in 0..before.size { after.key_at(rank) == before.key_at(rank) })
-    and (every question: Question {
-      if before.has(question) { after.has(question) }
-    })
-    and every option: Text { after.has(:option(option)) == before.has(:option(option)) }
-}
-
-proof fn more_questions_change_nothing(
-  before: Problem,
-  after: Problem,
-  table: Table,
-  tally: Tally,
-) {
-  require before.stands_for(table, tally), extends(before.questions, after.questions)
-  require after.causes == before.causes, after.constraints == before.constraints
-  claim after.stands_for(table, tally)
-
-  prove every terms: Terms {
-    every ranks: SpecSet<Int> {
-      if correspond(after.questions, terms, ranks) { correspond(before.questions, terms, ranks) }
-    }
-  }
 }
 
 // The questions that were added after the search are all comparisons.
@@ -427,10 +382,4 @@ proof fn same_terms_explain(
   require every setting: Text { a.value(setting) == b.value(setting) }
   require are_explained(left_out, a, table, tally), are_values_explained(settings, a, table, tally)
   claim are_explained(left_out, b, table, tally) and are_values_explained(settings, b, table, tally)
-}
-
-spec fn Problem.is_among(self, option: Text, ranks: [Size]) -> Bool {
-  any rank in ranks {
-    rank < @questions.size and question_at(@questions, rank) == :option(option)
-  }
 }

@@ -3,23 +3,18 @@
 part of problems
 
 // The questions start with the tally's.
-spec fn numbers(questions: Set<Question>, tally: Tally) -> Bool {
+internal spec fn numbers(questions: Set<Question>, tally: Tally) -> Bool {
   questions.size >= tally.ranked.size
     and every rank, standing in tally.ranked { question_at(questions, rank) == standing.question }
 }
 
 // It asks nothing else, and whatever meets its constraints answers them as some terms would.
-spec fn Problem.asks_only(self, tally: Tally) -> Bool {
+internal spec fn Problem.asks_only(self, tally: Tally) -> Bool {
   @questions.size == tally.ranked.size and every ranks: SpecSet<Int> {
     if meets_all(ranks, @constraints) {
       any terms: Terms { correspond(@questions, terms, ranks) }
     }
   }
-}
-
-// The terms answer the tally's questions as the ranks do.
-spec fn answers(terms: Terms, tally: Tally, ranks: SpecSet<Int>) -> Bool {
-  every rank, standing in tally.ranked { ranks.has(rank) == says_yes(terms, standing.question) }
 }
 
 spec fn Problem.has(self, option: Text) -> Bool { @questions.has(:option(option)) }
@@ -35,82 +30,38 @@ spec fn Problem.can_tell(self, comparison: Comparison) -> Bool {
     or if comparison.opposite() is some(opposite) { @questions.has(:comparison(opposite)) }
 }
 
-// Each value answers its setting's steps as the ranks do, and is the target or a step's number.
-spec fn are_read_from(values: Map<Text, Int>, tally: Tally, ranks: SpecSet<Int>) -> Bool {
-  (every setting: Text { values.has(setting) == tally.scales.has(setting) })
-    and (every rank, standing in tally.ranked {
-      if standing.question is :comparison(step) {
-        values.get(step.setting) is some(value) and step.holds_for(value) == ranks.has(rank)
-      }
-    })
-    and every setting, scale in tally.scales {
-      values.get(setting) is some(value)
-        and (value == scale.target or any step in scale.steps { step.number == value })
-    }
+internal spec fn Problem.is_among(self, option: Text, ranks: [Size]) -> Bool {
+  any rank in ranks {
+    rank < @questions.size and question_at(@questions, rank) == :option(option)
+  }
 }
 
-// Each value is its target, or the number of one of its steps.
-spec fn are_at_steps(terms: Terms, tally: Tally) -> Bool {
+internal spec fn Problem.can_place(self, setting: Text, range: Range) -> Bool {
+  @questions.has(:comparison(below(setting, range.lowest)))
+    and @questions.has(:comparison(above(setting, range.highest)))
+}
+
+spec fn Problem.can_explain_value(self, setting: Text, value: Int, target: Int) -> Bool {
+  require Int.min_value() <= value <= Int.max_value(), Int.min_value() <= target <= Int.max_value()
+
+  @can_place(setting, Range { lowest: value, highest: value })
+    and (value == target or @can_place(setting, nearer_than(value, target)))
+}
+
+internal spec fn Problem.can_explain(self, values: Map<Text, Int>, tally: Tally) -> Bool {
   every setting, scale in tally.scales {
-    terms.value(setting) == scale.target
-      or any step in scale.steps { step.number == terms.value(setting) }
+    values.get(setting) is some(value) and @can_explain_value(setting, value, scale.target)
   }
 }
 
-proof fn steps_face_targets(table: Table, tally: Tally) {
-  require tally.covers(table)
-  claim every standing in tally.ranked {
-    if standing.question is :comparison(step) {
-      tally.scales.get(step.setting) is some(scale)
-        and step.holds_for(scale.target)
-        and scale.steps.has(step)
-    }
-  }
-}
-
-// Of the steps from `start` on, each value is the number of one that was missed, and no further one
-// was. If none was, it's the target.
-spec fn are_first_missed(
-  values: Map<Text, Int>,
-  tally: Tally,
-  ranks: SpecSet<Int>,
-  start: Int,
-) -> Bool {
-  require start >= 0
-
-  (every setting, scale in tally.scales {
-    values.get(setting) is some(value)
-      and (value == scale.target or any rank in start..tally.ranked.size {
-        tally.ranked[rank].question is :comparison(step)
-          and step.setting == setting
-          and step.number == value
-          and not ranks.has(rank)
-      })
-  })
-    and every rank in start..tally.ranked.size {
-      if tally.ranked[rank].question is :comparison(step) and not ranks.has(rank) {
-        values.get(step.setting) is some(value)
-          and tally.scales.get(step.setting) is some(scale)
-          and not is_nearer(value, step.number, scale.target)
-      }
-    }
-}
-
-// If any value gives the steps these answers, the number of the first that was missed does.
-proof fn first_missed_will_do(
-  values: Map<Text, Int>,
-  table: Table,
-  tally: Tally,
-  terms: Terms,
-  ranks: SpecSet<Int>,
-) {
-  require tally.covers(table),
-    answers(terms, tally, ranks),
-    are_first_missed(values, tally, ranks, 0)
-  require every setting: Text { values.has(setting) == tally.scales.has(setting) }
-  claim are_read_from(values, tally, ranks)
-
-  steps_face_targets(table, tally)
+// The second has the first's questions, with their ranks, and may have more comparisons.
+spec fn extends(before: Set<Question>, after: Set<Question>) -> Bool {
+  before.size <= after.size
+    and (every rank in 0..before.size { after.key_at(rank) == before.key_at(rank) })
+    and (every question: Question {
+      if before.has(question) { after.has(question) }
+    })
+    and every option: Text { after.has(:option(option)) == before.has(:option(option)) }
 }
 
 // It only names questions that are asked, and only options can be rivals.
@@ -123,11 +74,11 @@ spec fn is_well_formed(constraint: Constraint, questions: Set<Question>) -> Bool
     }
 }
 
-spec fn are_well_formed(constraints: [Constraint], questions: Set<Question>) -> Bool {
+internal spec fn are_well_formed(constraints: [Constraint], questions: Set<Question>) -> Bool {
   every constraint in constraints { is_well_formed(constraint, questions) }
 }
 
-spec fn expresses(
+internal spec fn expresses(
   constraint: Constraint,
   cause: Cause,
   questions: Set<Question>,
@@ -143,7 +94,7 @@ spec fn expresses(
 }
 
 // Each constraint says just what its cause does, or has no cause and is true anyway.
-spec fn Problem.is_faithful(self, table: Table) -> Bool {
+internal spec fn Problem.is_faithful(self, table: Table) -> Bool {
   every at, constraint in @constraints {
     if @causes[at] is some(cause) {
       expresses(constraint, cause, @questions, table)
@@ -158,7 +109,7 @@ spec fn Problem.is_true_so_far(self, table: Table, tally: Tally) -> Bool {
 }
 
 // It has all that the table and the tally ask for, and nothing else.
-spec fn Problem.stands_for(self, table: Table, tally: Tally) -> Bool {
+internal spec fn Problem.stands_for(self, table: Table, tally: Tally) -> Bool {
   tally.covers(table)
     and numbers(@questions, tally)
     and (every option: Text { @has(option) == table.declares(option) })
@@ -237,6 +188,23 @@ spec fn is_limit_of(cause: Cause, choice: Choice) -> Bool {
         or cause == :highest(choice.name, numbers.highest)))
 }
 
+proof fn more_questions_change_nothing(
+  before: Problem,
+  after: Problem,
+  table: Table,
+  tally: Tally,
+) {
+  require before.stands_for(table, tally), extends(before.questions, after.questions)
+  require after.causes == before.causes, after.constraints == before.constraints
+  claim after.stands_for(table, tally)
+
+  prove every terms: Terms {
+    every ranks: SpecSet<Int> {
+      if correspond(after.questions, terms, ranks) { correspond(before.questions, terms, ranks) }
+    }
+  }
+}
+
 proof fn workable_honors_facts(terms: Terms, cause: Cause, table: Table, parties: [Party]) {
   require is_workable(terms, table, parties), is_fact(cause, table, parties)
   claim honors(terms, cause, table)
@@ -285,7 +253,7 @@ proof fn honoring_all_is_workable(
 }
 
 // Terms with the table's options are workable just when their ranks meet the constraints.
-proof fn solutions_are_workable(
+internal proof fn solutions_are_workable(
   problem: Problem,
   table: Table,
   tally: Tally,
@@ -312,154 +280,6 @@ proof fn solutions_are_workable(
       }
     } else {
       honoring_all_is_workable(problem, table, tally, parties, terms)
-    }
-  }
-}
-
-// They're the best for any lists that this could be the tally of.
-spec fn is_best_for(terms: Terms, table: Table, tally: Tally) -> Bool {
-  every parties: List<Party> {
-    every leader: Party {
-      if tally.is_true_of(table, parties) and tally.is_ranked_by(table, leader) {
-        is_best(terms, table, parties, leader)
-      }
-    }
-  }
-}
-
-proof fn best_ranks_are_best(
-  problem: Problem,
-  table: Table,
-  tally: Tally,
-  terms: Terms,
-  ranks: SpecSet<Int>,
-) {
-  require problem.stands_for(table, tally), problem.questions.size == tally.ranked.size
-  require tally.unknown is none, answers(terms, tally, ranks), are_at_steps(terms, tally)
-  require every option: Text {
-    if terms.has(option) { table.declares(option) }
-  }
-
-  require meets_all(ranks, problem.constraints)
-  require every other: SpecSet<Int> {
-    if meets_all(other, problem.constraints) { is_as_good(ranks, other, problem.questions.size) }
-  }
-
-  claim every parties: List<Party> {
-    every leader: Party {
-      if tally.is_true_of(table, parties) and tally.is_ranked_by(table, leader) {
-        is_best(terms, table, parties, leader)
-      }
-    }
-  } by {
-    solutions_are_workable(problem, table, tally, terms, ranks)
-    prove every other: Terms {
-      if is_workable(other, table, parties) { is_no_worse(terms, other, table, leader) }
-    } by {
-      other_ranks = ranks_of(problem.questions, other)
-      solutions_are_workable(problem, table, tally, other, other_ranks)
-      as_good_is_no_worse(table, tally, leader, terms, ranks, other, other_ranks)
-    }
-  }
-}
-
-// The first question that they answer differently decides, and no earlier subject favors the other.
-proof fn as_good_is_no_worse(
-  table: Table,
-  tally: Tally,
-  leader: Party,
-  terms: Terms,
-  ranks: SpecSet<Int>,
-  other: Terms,
-  other_ranks: SpecSet<Int>,
-) {
-  require tally.covers(table), tally.is_ranked_by(table, leader), are_at_steps(terms, tally)
-  require answers(terms, tally, ranks), answers(other, tally, other_ranks)
-  require is_as_good(ranks, other_ranks, tally.ranked.size)
-  require every option: Text {
-    if other.has(option) { table.declares(option) }
-  }
-
-  claim is_no_worse(terms, other, table, leader)
-
-  prove every subject: Subject {
-    if does_better(other, terms, subject, table, leader) {
-      any rank in 0..tally.ranked.size {
-        tally.ranked[rank].question.subject() == subject
-          and other_ranks.has(rank)
-          and not ranks.has(rank)
-      }
-    }
-  } by {
-    doing_better_shows(table, tally, leader, terms, other, subject)
-  }
-
-  if range_list(0, tally.ranked.size).find_where(rank => ranks.has(rank) != other_ranks.has(rank))
-      is some(first) {
-    prove every rank in 0..first { ranks.has(rank) == other_ranks.has(rank) }
-
-    // Since the ranks are as good, it's these terms that say yes there.
-    prove ranks.has(first) and not other_ranks.has(first)
-    first_difference_decides(table, tally, leader, terms, other, first)
-  }
-}
-
-// Where the other terms do better, they say yes to a question that these say no to.
-proof fn doing_better_shows(
-  table: Table,
-  tally: Tally,
-  leader: Party,
-  terms: Terms,
-  other: Terms,
-  subject: Subject,
-) {
-  require tally.covers(table), tally.is_ranked_by(table, leader), are_at_steps(terms, tally)
-  require does_better(other, terms, subject, table, leader)
-  require every option: Text {
-    if other.has(option) { table.declares(option) }
-  }
-
-  claim any standing in tally.ranked {
-    standing.question.subject() == subject
-      and says_yes(other, standing.question)
-      and not says_yes(terms, standing.question)
-  }
-
-  if subject is :setting(setting) and tally.scales.get(setting) is some(scale) {
-    if scale.steps.first_where(step => step.number == terms.value(setting)) is some(missed) {
-      prove tally.asks(:comparison(missed))
-      prove missed.setting == setting and missed.holds_for(other.value(setting))
-    }
-  }
-}
-
-proof fn first_difference_decides(
-  table: Table,
-  tally: Tally,
-  leader: Party,
-  terms: Terms,
-  other: Terms,
-  first: Int,
-) {
-  require tally.covers(table), tally.is_ranked_by(table, leader), are_at_steps(terms, tally)
-  require 0 <= first < tally.ranked.size
-  require says_yes(terms, tally.ranked[first].question),
-    not says_yes(other, tally.ranked[first].question)
-  require every rank in 0..first {
-    says_yes(terms, tally.ranked[rank].question) == says_yes(other, tally.ranked[rank].question)
-  }
-
-  claim does_better(terms, other, tally.ranked[first].question.subject(), table, leader)
-
-  steps_face_targets(table, tally)
-  if tally.ranked[first].question is :comparison(step)
-      and tally.scales.get(step.setting) is some(scale) {
-    if scale.steps.first_where(each => each.number == terms.value(step.setting)) is some(missed) {
-      prove tally.asks(:comparison(missed))
-      prove missed.setting == step.setting and missed.holds_for(scale.target)
-
-      // The other value would have had to miss an earlier step too, which puts it on the same side.
-      prove every rank in 0..=first { tally.ranked[rank].question != :comparison(missed) }
     }
   }
 }
