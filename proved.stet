@@ -4,7 +4,7 @@ import ./core/meaning { are_same_messages }
 import ./core/newer_tables {
   best_stays, needs_an_extension, only_adds_extensions, same_settings, same_workable_terms,
 }
-import ./core/parties { alike_are_copies, are_same_parties, same_tally, still_one_message }
+import ./core/tallies { alike_are_copies, are_same_parties, same_tally, still_one_message }
 import ./negotiate { Party, Table, settle }
 
 // Neither the order that the lists arrived in nor an unknown optional name changes the outcome.

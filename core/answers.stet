@@ -11,7 +11,7 @@ import ./meaning {
 }
 import ./minimal
 import ./outcomes { Agreement, Cause, Clash, Outcome, Reason, Settled }
-import ./parties as lists { Party, PartyError, Tally, Unknown }
+import ./parties { Party, PartyError }
 import ./problems {
   Problem, are_well_formed, expresses, must_have, numbers, solutions_are_workable,
 }
@@ -21,11 +21,12 @@ import ./questions {
 }
 import ./search { Blame, Solution, is_as_good, solve }
 import ./tables { Choice, Table, is_listed }
+import ./tallies { Tally, Unknown }
 
 // No `pub` function in this package has a `proved require`, since every program that imports the
 // package would have to prove it again.
 pub fn outcome(table: Table, parties: [Party], leader: Str) -> Outcome fails PartyError {
-  decide(table, lists.tally(table, parties, leader))
+  decide(table, tallies.tally(table, parties, leader))
 }
 
 fn decide(table: Table, tally: Tally) -> Outcome {

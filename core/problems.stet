@@ -9,9 +9,10 @@ import ./constraints {
 }
 import ./meaning { Terms, accepts, count_from, honors, is_fact, is_workable, obeys }
 import ./outcomes { Cause }
-import ./parties { Party, Scale, Standing, Tally }
+import ./parties { Party }
 import ./questions { Question, correspond, is_truism, orderings, question_at, ranks_of, says_yes }
 import ./tables { Choice, Rule, Table }
+import ./tallies { Scale, Standing, Tally }
 
 internal type Problem {
   // A question's position is its rank, which is its number in the search.
