@@ -46,7 +46,7 @@ pub fn tally(table: Table, parties: [Party], leader: Str) -> Tally fails PartyEr
   }
 
   firsts = first_copies(table, parties, leader)
-  found = tally_in_order(table, firsts, leader)
+  found = tally_in_name_order(table, firsts, leader)
   proof one_message_each(table, firsts, parties, leader)
   proof true_of_copies(table, firsts, parties, leader, found)
   prove every first in firsts {
@@ -62,13 +62,17 @@ pub fn tally(table: Table, parties: [Party], leader: Str) -> Tally fails PartyEr
   found
 }
 
-fn tally_in_order(table: Table, parties: [Party], leader: Str) -> Tally fails PartyError {
+// Takes one entry for each party, sorted by name. The tally lists names in the order given.
+fn tally_in_name_order(table: Table, parties: [Party], leader: Str) -> Tally fails PartyError {
   claim if succeeds { result.covers(table) and result.is_true_of(table, parties) }
   claim if succeeds {
     any party in parties { party.name == leader and result.is_ranked_by(table, party) }
   }
 
   leading = parties.first_where(party => party.name == leader) else fail :unknown_leader(leader)
+
+  // This only saves time, since it's cheaper to skip a made-up name than to give it a place. The
+  // options have the same turns either way, which is why lead_the_same can do without it.
   prefers = leading.prefers.filter(option => table.declares(option))
   prove every a: Text {
     every b: Text {

@@ -14,7 +14,7 @@ pub proof fn same_tally(table: Table, a: [Party], b: [Party], leader: Str) {
     prove are_same_messages(table, x, a, leader) and are_same_messages(table, b, y, leader)
     copies_of_copies(table, x, a, b, leader)
     sorting_lines_up(table, x, y, leader)
-    same_tally_in_order(table, x, y, leader)
+    same_tally_in_name_order(table, x, y, leader)
   }
 }
 
@@ -42,10 +42,10 @@ proof fn sorting_lines_up(table: Table, a: [Party], b: [Party], leader: Str) {
   same_members_sorted(a.map(party => party.name), b.map(party => party.name), (x, y) => x < y)
 }
 
-proof fn same_tally_in_order(table: Table, a: [Party], b: [Party], leader: Str) {
+proof fn same_tally_in_name_order(table: Table, a: [Party], b: [Party], leader: Str) {
   require line_up(table, a, b, leader)
-  claim if tally_in_order(table, a, leader) returns first
-      and tally_in_order(table, b, leader) returns second {
+  claim if tally_in_name_order(table, a, leader) returns first
+      and tally_in_name_order(table, b, leader) returns second {
     identical(first, second)
   }
 
