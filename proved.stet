@@ -1,31 +1,14 @@
 // Laws that compare two calls of settle. This file is only here for its proofs.
 
-import ./core/meaning { are_same_messages }
+import ./core/meaning { are_copies, are_same_messages }
 import ./core/newer_tables {
   best_stays, needs_an_extension, only_adds_extensions, same_settings, same_workable_terms,
 }
-import ./core/tallies { alike_are_copies, are_same_parties, same_tally, still_one_message }
+import ./core/tallies { filter_keeps_ranks, same_tally, still_one_message }
 import ./negotiate { Party, Table, settle }
 
-// Neither the order that the lists arrived in nor an unknown optional name changes the outcome.
+// The same messages have the same outcome, or else none. The next three show what that covers.
 pub proof fn same_outcome(table: Table, a: [Party], b: [Party], leader: Str) {
-  require are_same_parties(table, a, b)
-  claim if settle(table, a, leader) returns first and settle(table, b, leader) returns second {
-    identical(first, second)
-  }
-
-  alike_are_copies(table, a, b, leader)
-  same_tally(table, a, b, leader)
-}
-
-// Shows that the law above covers every reordering of the parties.
-pub proof fn any_order_is_the_same_parties(table: Table, a: [Party], b: [Party]) {
-  require is_permutation(a, b)
-  claim are_same_parties(table, a, b)
-}
-
-// Adding or dropping copies of a message changes neither the outcome nor whether there is one.
-pub proof fn copies_change_nothing(table: Table, a: [Party], b: [Party], leader: Str) {
   require are_same_messages(table, a, b, leader)
   claim if settle(table, a, leader) returns first {
     settle(table, b, leader) returns second and identical(first, second)
@@ -35,10 +18,42 @@ pub proof fn copies_change_nothing(table: Table, a: [Party], b: [Party], leader:
   same_tally(table, a, b, leader)
 }
 
-// Shows that the law above covers any entries that are sent again, however often and in any order.
+// The entries may be in any order.
+pub proof fn any_order_is_the_same_messages(table: Table, a: [Party], b: [Party], leader: Str) {
+  require is_permutation(a, b)
+  claim are_same_messages(table, a, b, leader)
+}
+
+// Any of them may be sent again, however often.
 pub proof fn repeats_are_the_same_messages(table: Table, a: [Party], b: [Party], leader: Str) {
   require every party in a { b.has(party) }, every party in b { a.has(party) }
   claim are_same_messages(table, a, b, leader)
+}
+
+// Any of them may list what it supports, insists on, accepts and targets in another order, and gain
+// or lose optional names that the table doesn't declare. It's then still a copy of what it was.
+pub proof fn order_and_undeclared_names_leave_a_copy(
+  table: Table,
+  a: Party,
+  b: Party,
+  leader: Str,
+) {
+  require a.name == b.name, every option: Text { a.insists.has(option) == b.insists.has(option) }
+  require every option: Text {
+    if table.declares(option) { a.supports.has(option) == b.supports.has(option) }
+  }
+
+  require every setting, _ in table.settings {
+    a.ranges.get(setting) == b.ranges.get(setting)
+      and a.targets.get(setting) == b.targets.get(setting)
+  }
+
+  require a.prefers.filter(option => table.declares(option))
+    == b.prefers.filter(option => table.declares(option))
+  claim are_copies(table, a, b, leader)
+
+  filter_keeps_ranks(table, a.prefers)
+  filter_keeps_ranks(table, b.prefers)
 }
 
 // If a newer table only adds extensions that some party lacks, a clash stays a clash. An agreement

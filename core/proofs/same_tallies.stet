@@ -148,21 +148,7 @@ proof fn ranking_is_sorted(
   claim ranked.strictly_sorted((a, b) => is_asked_before(table, prefers, scales, a, b))
 }
 
-pub proof fn alike_are_copies(table: Table, a: [Party], b: [Party], leader: Str) {
-  require are_same_parties(table, a, b)
-  claim are_same_messages(table, a, b, leader)
-
-  prove every p in a {
-    every q in b {
-      if are_alike(table, p, q) { are_copies(table, p, q, leader) }
-    }
-  } by {
-    filter_keeps_ranks(table, p.prefers)
-    filter_keeps_ranks(table, q.prefers)
-  }
-}
-
-proof fn filter_keeps_ranks(table: Table, prefers: [Text]) {
+pub proof fn filter_keeps_ranks(table: Table, prefers: [Text]) {
   spec declared = prefers.filter(option => table.declares(option))
   claim every choice in table.choices { rank_alike(choice, declared, prefers) }
 
@@ -175,30 +161,4 @@ proof fn filter_keeps_ranks(table: Table, prefers: [Text]) {
   } by {
     filter_keeps_preference(table, prefers, a, b)
   }
-}
-
-// Two versions of one party's lists, which differ at most in the order of what it supports, insists
-// on, accepts and targets, and in optional names that the table doesn't declare.
-pub spec fn are_alike(table: Table, a: Party, b: Party) -> Bool {
-  a.name == b.name
-    and (every option: Text { a.insists.has(option) == b.insists.has(option) })
-    and (every option: Text {
-      if table.declares(option) { a.supports.has(option) == b.supports.has(option) }
-    })
-    and (every setting, _ in table.settings {
-      a.ranges.get(setting) == b.ranges.get(setting)
-        and a.targets.get(setting) == b.targets.get(setting)
-    })
-    and a.prefers.filter(option => table.declares(option))
-      == b.prefers.filter(option => table.declares(option))
-}
-
-// Each party of one group is in the other too, in any position, with lists that are alike.
-pub spec fn are_same_parties(table: Table, a: [Party], b: [Party]) -> Bool {
-  (every p in a {
-    any q in b { are_alike(table, p, q) }
-  })
-    and every q in b {
-      any p in a { are_alike(table, p, q) }
-    }
 }
