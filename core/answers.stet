@@ -3,7 +3,7 @@
 part proofs/answers, proofs/explanations
 
 import ./comparisons { Comparison, Range, above, below, nearer_than }
-import ./constraints { Constraint, Literal, meets, meets_all, meets_those }
+import ./constraints { Constraint, Literal, meets, meets_all, meets_those, options_outside_choices }
 import ./meaning {
   Subject, Terms, Wish, accounts_for, answers_each_choice, answers_each_setting, are_just_enough,
   are_rivals, are_true_by_then, can_agree, does_better, grants, honors, is_best, is_nearer,
@@ -412,13 +412,9 @@ fn compared_in(questions: Set<Question>, constraints: [Constraint]) -> List<Size
   claim every rank in result { rank < questions.size }
   claim every constraint in constraints { compares_only(questions, constraint.literals(), result) }
 
-  var ranks = Set<Size>()
-  for constraint in constraints {
-    if constraint.are_rivals() { continue }  // Rivals are all options.
-    for literal in constraint.literals() {
-      if questions.key_at(literal.option) is :comparison(_) { ranks.add(literal.option) }
-    }
-  }
-
+  ranks = options_outside_choices(
+    constraints,
+    literal => questions.key_at(literal.option) is :comparison(_),
+  )
   ranks.keys()
 }

@@ -16,20 +16,21 @@ pub fn Literal.slot(self) -> Size { 2 * @option + Int(@is_in) }
 // At most `limit` of the literals may hold. One that's listed twice counts twice.
 pub type Constraint { listed: Literals, pub readonly limit: Int }
   claim -1 <= @limit <= 1 << 56
-  claim if @listed is :rivals(rivals) { are_ascending(rivals) }
+  claim if @listed is :choice(literals) { are_ascending(literals) }
 
-// `rivals` each say that a different option is in, in ascending order. A reason may be about just a
-// few of very many, so it shares the list and looks those up. Other lists are quicker to copy.
-type Literals = plain(List<Literal>) | rivals(Frozen<List<Literal>>)
+// A `choice` says of each of its options, once and in ascending order, that it's in. It may be very
+// wide, and be part of a reason for each option, so the reasons share it and avoid reading it all.
+// Other lists are quicker to copy.
+type Literals = plain(List<Literal>) | choice(Frozen<List<Literal>>)
 
 pub fn Constraint.literals(self) -> [Literal] {
   match @listed {
     :plain(literals) => literals
-    :rivals(literals) => literals
+    :choice(literals) => literals
   }
 }
 
-pub fn Constraint.are_rivals(self) -> Bool { @listed is :rivals(_) }
+pub spec fn Constraint.is_choice(self) -> Bool { @listed is :choice(_) }
 
 pub spec fn are_ascending(literals: [Literal]) -> Bool {
   (every literal in literals { literal.is_in })
@@ -70,7 +71,7 @@ pub fn Constraint.is_empty(self) -> Bool { @literals().is_empty() and @limit >= 
 pub fn not_all(take literals: List<Literal>) -> Constraint {
   claim result.literals() == literals
     and result.limit == literals.size - 1
-    and not result.are_rivals()
+    and not result.is_choice()
   claim every set: SpecSet<Int> {
     meets(set, result) == any literal in literals { set.has(literal.option) != literal.is_in }
   }
@@ -80,7 +81,7 @@ pub fn not_all(take literals: List<Literal>) -> Constraint {
 }
 
 pub fn none_of(take literals: List<Literal>) -> Constraint {
-  claim result.literals() == literals and not result.are_rivals()
+  claim result.literals() == literals and not result.is_choice()
   claim every set: SpecSet<Int> {
     meets(set, result) == every literal in literals { set.has(literal.option) != literal.is_in }
   }
@@ -96,11 +97,42 @@ pub fn at_most_one(options: [Size]) -> Constraint {
 
   sorted = options.sorted()
   literals = sorted.map(is_in)
+
+  // An option that's listed twice counts twice, and looking it up in a `choice` would find it once.
   for at in 1..sorted.size {
     if sorted[at - 1] == sorted[at] { return Constraint { listed: :plain(literals), limit: 1 } }
   }
 
-  Constraint { listed: :rivals(Frozen.of(literals)), limit: 1 }
+  Constraint { listed: :choice(Frozen.of(literals)), limit: 1 }
+}
+
+// The options of the literals that pass a test, in the order that they're first found. It's for a
+// test that no literal of a `choice` passes, so it skips those, which may be very wide.
+pub fn options_outside_choices(
+  constraints: [Constraint],
+  passes: pure fn(Literal) -> Bool,
+) -> Set<Size> {
+  claim every constraint in constraints {
+    constraint.is_choice() or every literal in constraint.literals() {
+      if passes(literal) returns true { result.has(literal.option) }
+    }
+  }
+
+  claim every option in result {
+    any constraint in constraints {
+      constraint.literals().any(literal => literal.option == option)
+    }
+  }
+
+  var options = Set<Size>()
+  for constraint in constraints {
+    :plain(literals) = constraint.listed else continue
+    for literal in literals {
+      if passes(literal) { options.add(literal.option) }
+    }
+  }
+
+  options
 }
 
 // Lets each position in the set stand for its option's absence, and drops the literals of the other
@@ -112,37 +144,47 @@ pub fn Constraint.over_absences(self, options: Set<Size>) -> Constraint {
     matches(set, result.literals()) == matches(set, renumbered(@literals(), options))
   }
 
-  if @are_rivals() and options.size < @literals().size {
-    var literals = List<Literal>()
-    for at in 0..options.size {
-      invariant every set: SpecSet<Int> {
-        matches(set, literals) == absent_count(set, @literals(), options, at)
-      }
-
-      if @has_rival(options.key_at(at)) { literals.push(is_out(at)) }
-    }
-
-    prove every set: SpecSet<Int> {
-      matches(set, literals) == matches(set, renumbered(@literals(), options))
-    } by {
-      either_side_finds_them(set, @literals(), options)
-    }
-
-    return Constraint { listed: :plain(literals), limit: @limit }
+  literals = match @listed {
+    :choice(wide) if options.size < wide.size => look_up_absences(wide, options)
+    else => @literals().filter_map(literal => {
+      Literal { option: try options.position(literal.option), is_in: not literal.is_in }
+    })
   }
-
-  literals = @literals().filter_map(literal => {
-    Literal { option: try options.position(literal.option), is_in: not literal.is_in }
-  })
 
   Constraint { listed: :plain(literals), limit: @limit }
 }
 
-fn Constraint.has_rival(self, option: Size) -> Bool {
-  proved require @are_rivals()
-  claim result == @literals().has(is_in(option))
+// Does that for a choice by looking up the few options in it, and not by reading it all.
+fn look_up_absences(choice: [Literal], options: Set<Size>) -> List<Literal> {
+  proved require are_ascending(choice)
+  claim every literal in result { literal.option < options.size }
+  claim every set: SpecSet<Int> {
+    matches(set, result) == matches(set, renumbered(choice, options))
+  }
 
-  @literals().get(@literals().partition_point(literal => literal.option < option)) == is_in(option)
+  var literals = List<Literal>()
+  for at in 0..options.size {
+    invariant every set: SpecSet<Int> {
+      matches(set, literals) == absent_count(set, choice, options, at)
+    }
+
+    if has_option(choice, options.key_at(at)) { literals.push(is_out(at)) }
+  }
+
+  prove every set: SpecSet<Int> {
+    matches(set, literals) == matches(set, renumbered(choice, options))
+  } by {
+    either_side_finds_them(set, choice, options)
+  }
+
+  literals
+}
+
+fn has_option(choice: [Literal], option: Size) -> Bool {
+  proved require are_ascending(choice)
+  claim result == choice.has(is_in(option))
+
+  choice.get(choice.partition_point(literal => literal.option < option)) == is_in(option)
 }
 
 // How many of the literals hold in the set.

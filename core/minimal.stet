@@ -4,7 +4,8 @@ part proofs/minimal
 
 import ./chains { is_chain }
 import ./constraints {
-  Constraint, Literal, empty, matches, meets, meets_all, meets_those, renumbered, slot_of, uses_of,
+  Constraint, Literal, empty, matches, meets, meets_all, meets_those, options_outside_choices,
+  renumbered, slot_of, uses_of,
 }
 import ./search { short_patience, size_is_bounded, solve }
 
@@ -116,14 +117,7 @@ fn compact(edit constraints: [Constraint]) -> Size {
   claim are_equivalent(old constraints, constraints)
   claim result <= 1 << 48 and every constraint in constraints { constraint.is_within(result) }
 
-  var wanted = Set<Size>()
-  for constraint in constraints {
-    if constraint.are_rivals() { continue }  // It only keeps options out.
-    for literal in constraint.literals() {
-      if not literal.is_in { wanted.add(literal.option) }
-    }
-  }
-
+  wanted = options_outside_choices(constraints, literal => not literal.is_in)
   prove every constraint in constraints { has_wanted(wanted, constraint.literals()) }
   for edit constraint in constraints { constraint = constraint.over_absences(wanted) }
   proof renumbering_is_equivalent(old constraints, constraints, wanted)

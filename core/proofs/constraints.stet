@@ -1,4 +1,4 @@
-// Why looking up a few rivals is as good as reading them all.
+// Why looking up a few options in a choice is as good as reading them all.
 
 part of constraints
 

@@ -64,10 +64,10 @@ spec fn extends(before: Set<Question>, after: Set<Question>) -> Bool {
     and every option: Text { after.has(:option(option)) == before.has(:option(option)) }
 }
 
-// It only names questions that are asked, and only options can be rivals.
+// It only names questions that are asked, and a choice only names options.
 spec fn is_well_formed(constraint: Constraint, questions: Set<Question>) -> Bool {
   constraint.is_within(questions.size)
-    and if constraint.are_rivals() {
+    and if constraint.is_choice() {
       every literal in constraint.literals() {
         question_at(questions, literal.option) is :option(_)
       }
