@@ -7,6 +7,7 @@ import ./constraints {
   Constraint, Literal, empty, matches, meets, meets_all, meets_those, options_outside_choices,
   renumbered, slot_of, uses_of,
 }
+import ./indexes { Index }
 import ./search { short_patience, size_is_bounded, solve }
 
 // Takes constraints that can't be met along with the `fixed` ones. Returns the positions of some
@@ -127,8 +128,8 @@ fn compact(edit constraints: [Constraint]) -> Size {
 // A set of options, and which constraints it breaks.
 type Trial {
   is_in: List<Bool>,
-  constraints_with: List<List<Size>>,  // For each literal's slot, the constraints that have it.
-  room: List<Int>,                     // How many more of each constraint's literals could hold.
+  index: Index,
+  room: List<Int>,  // How many more of each constraint's literals could hold.
   broken: Set<Size>,
 }
 
@@ -137,32 +138,18 @@ fn Trial.new(constraints: [Constraint], take is_in: List<Bool>) -> Trial {
   claim never panics
   claim result.tracks(constraints) and result.is_in == is_in
 
-  var constraints_with = List.filled(2 * is_in.size, List<Size>())
-  var room = List<Int>(), broken = Set<Size>()
+  var index = Index(is_in.size), room = List<Int>(), broken = Set<Size>()
   for at, constraint in constraints {
-    invariant constraints_with.size == 2 * is_in.size
-      and indexes(constraints_with, constraints[..at])
+    invariant index.is_for(is_in.size) and index.constraints == constraints[..at]
 
-    spec before = constraints_with
-    for place, literal in constraint.literals() {
-      invariant every slot, listed in constraints_with {
-        every other: Size {
-          listed.count_of(other)
-            == before[slot].count_of(other)
-              + if other == at { uses_of(constraint.literals()[..place], slot) } else { 0 }
-        }
-      }
-
-      constraints_with[literal.slot()].push(at)
-    }
-
+    index.add(at, constraint)
     room.push(
       constraint.limit - constraint.literals().count(each => is_in[each.option] == each.is_in)
     )
     if room[at] < 0 { broken.add(at) }
   }
 
-  Trial { is_in, constraints_with, room, broken }
+  Trial { is_in, index, room, broken }
 }
 
 fn Trial.flip(edit self, option: Size, constraints: ProofOnly<List<Constraint>>) {
@@ -170,24 +157,24 @@ fn Trial.flip(edit self, option: Size, constraints: ProofOnly<List<Constraint>>)
   claim never panics
   claim @tracks(constraints) and @is_in.size == old @is_in.size
 
-  lost = Literal { option, is_in: @is_in[option] }.slot()
-  for place, at in @constraints_with[lost] {
+  losing = @index.having(Literal { option, is_in: @is_in[option] })
+  for place, at in losing {
     invariant @room.size == constraints.size and are_negative(@broken, @room)
     invariant every other, room in @room {
-      room == (old @room)[other] + @constraints_with[lost][..place].count_of(other)
+      room == (old @room)[other] + losing[..place].count_of(other)
     }
 
-    prove @constraints_with[lost].count_of(at) > 0
+    prove losing.count_of(at) > 0
     @room[at] += 1
     if @room[at] == 0 { @broken.swap_remove(at) }
   }
 
   @is_in[option] = not @is_in[option]
-  gained = Literal { option, is_in: @is_in[option] }.slot()
+  gaining = @index.having(Literal { option, is_in: @is_in[option] })
   spec midway = @room
-  for place, at in @constraints_with[gained] {
+  for place, at in gaining {
     invariant every other, room in @room {
-      room == midway[other] - @constraints_with[gained][..place].count_of(other)
+      room == midway[other] - gaining[..place].count_of(other)
     }
 
     @room[at] -= 1
@@ -249,6 +236,6 @@ fn Trial.mark_needed(edit self, constraints: [Constraint], edit is_needed: [Bool
 // Whether flipping the option would break a constraint that's been visited. That's far cheaper to
 // tell than to try, for an option that many constraints name as an alternative.
 fn Trial.leads_back(self, option: Size, visited: Set<Size>) -> Bool {
-  gained = Literal { option, is_in: not @is_in[option] }.slot()
-  @constraints_with[gained].any(at => @room[at] <= 0 and visited.has(at))
+  gaining = @index.having(Literal { option, is_in: not @is_in[option] })
+  gaining.any(at => @room[at] <= 0 and visited.has(at))
 }

@@ -13,6 +13,7 @@ part proofs/blame, proofs/dead_ends, proofs/progress, proofs/search
 import ./constraints {
   Constraint, Literal, is_in, meets, meets_all, meets_those, not_all, slot_of, uses_of,
 }
+import ./indexes { Index }
 
 // `impossible` has the positions of constraints that can't be met together, in ascending order.
 pub type Answer = found(Solution) | impossible(List<Size>)
@@ -28,7 +29,7 @@ type Entry {
 
 type Search {
   entries: List<Entry>,
-  entries_with: List<List<Size>>,  // For each literal's slot, the entries that have it.
+  index: Index,  // Of the entries' constraints.
   states: List<State>,
   trail: List<Size>,      // The options that aren't open, in the order that they were settled.
   decisions: List<Size>,  // Those of them that were picked, and then any that was guessed.

@@ -101,19 +101,10 @@ proof fn renumbering_keeps_matches(
 // Its index, its counts and its set of broken constraints are all up to date.
 spec fn Trial.tracks(self, constraints: [Constraint]) -> Bool {
   (every constraint in constraints { constraint.is_within(@is_in.size) })
-    and @constraints_with.size == 2 * @is_in.size
-    and indexes(@constraints_with, constraints)
+    and @index.is_for(@is_in.size)
+    and @index.constraints == constraints
     and is_room_in(@room, constraints, @is_in)
     and are_negative(@broken, @room)
-}
-
-spec fn indexes(constraints_with: [List<Size>], constraints: [Constraint]) -> Bool {
-  every slot, listed in constraints_with {
-    every at: Size {
-      listed.count_of(at)
-        == if at < constraints.size { uses_of(constraints[at].literals(), slot) } else { 0 }
-    }
-  }
 }
 
 spec fn is_room_in(room: [Int], constraints: [Constraint], is_in: [Bool]) -> Bool {

@@ -50,16 +50,11 @@ spec fn Search.is_consistent(self) -> Bool {
     and are_derived(@entries)
 }
 
-// `entries_with` lists each entry as often as it has the literal.
 spec fn Search.is_indexed(self) -> Bool {
-  @entries_with.size == 2 * @states.size
-    and (every entry in @entries { entry.constraint.is_within(@states.size) })
-    and every slot, listed in @entries_with {
-      every at: Size {
-        listed.count_of(at)
-          == if at < @entries.size { uses_of(@entries[at].constraint.literals(), slot) } else { 0 }
-      }
-    }
+  @index.is_for(@states.size)
+    and @index.constraints.size == @entries.size
+    and (every at, entry in @entries { @index.constraints[at] == entry.constraint })
+    and every entry in @entries { entry.constraint.is_within(@states.size) }
 }
 
 spec fn Search.is_counted(self) -> Bool {

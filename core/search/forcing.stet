@@ -13,7 +13,7 @@ fn Search.new(option_count: Size, constraints: [Constraint]) -> Search {
 
   var search = Search {
     entries: [],
-    entries_with: List.filled(2 * option_count, List<Size>()),
+    index: Index(option_count),
     states: List.filled(option_count, State.open),
     trail: [],
     decisions: [],
@@ -63,18 +63,7 @@ fn Search.add(edit self, take entry: Entry) {
   claim if old @pending.is_empty() and forces(@states, entry.constraint) { @is_about_to_force() }
 
   at = @entries.size
-  for place, literal in entry.constraint.literals() {
-    invariant every slot, listed in @entries_with {
-      every other: Size {
-        listed.count_of(other)
-          == (old @entries_with)[slot].count_of(other)
-            + if other == at { uses_of(entry.constraint.literals()[..place], slot) } else { 0 }
-      }
-    }
-
-    @entries_with[literal.slot()].push(at)
-  }
-
+  @index.add(at, entry.constraint)
   entry.holding = entry.constraint.literals().count(literal => @holds(literal))
   if entry.holding >= entry.constraint.limit { @pending.push_back(at) }
   @entries.push(entry)
@@ -102,10 +91,10 @@ fn Search.set(edit self, option: Size, state: State) {
   @states[option] = state
   @times[option] = @trail.size
   @trail.push(option)
-  slot = Literal { option, is_in: @has(option) }.slot()
-  for place, at in @entries_with[slot] {
+  affected = @index.having(Literal { option, is_in: @has(option) })
+  for place, at in affected {
     invariant every other, each in @entries {
-      each.holding == (old @entries)[other].holding + @entries_with[slot][..place].count_of(other)
+      each.holding == (old @entries)[other].holding + affected[..place].count_of(other)
     }
 
     edit entry = @entries[at]
@@ -194,10 +183,10 @@ fn Search.reopen_last(edit self) {
   claim @trail.size == old @trail.size - 1 and @is_rewound(old self)
 
   option = @trail.pop() else panic("some option is settled")
-  slot = Literal { option, is_in: @has(option) }.slot()
-  for place, at in @entries_with[slot] {
+  affected = @index.having(Literal { option, is_in: @has(option) })
+  for place, at in affected {
     invariant every other, each in @entries {
-      each.holding == (old @entries)[other].holding - @entries_with[slot][..place].count_of(other)
+      each.holding == (old @entries)[other].holding - affected[..place].count_of(other)
     }
 
     @entries[at].holding -= 1
