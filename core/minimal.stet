@@ -186,6 +186,9 @@ fn Trial.flip(edit self, option: Size, constraints: ProofOnly<List<Constraint>>)
   }
 }
 
+// An option that's flipped to see where that leads is flipped back once all of that has been tried.
+type Step = flip(Size) | flip_back(Size)
+
 // A set that breaks only one constraint shows that the clash needs that one. Flipping one of its
 // options often gives a set that breaks only another, which saves a search for that one too. This
 // is known as model rotation.
@@ -198,11 +201,11 @@ fn Trial.mark_needed(edit self, constraints: [Constraint], edit is_needed: [Bool
   }
 
   // It may pass through constraints that were marked before, since they can lead to others.
-  var flips = List<Size>(), visited = Set<Size>()
+  var steps = List<Step>(), visited = Set<Size>()
   loop {
     // The counts stay true, so the trial's set is the evidence for each constraint that's marked.
     invariant @tracks(constraints) and are_needed(constraints, is_needed)
-    invariant every option in flips { option < @is_in.size }
+    invariant every step in steps { step.option() < @is_in.size }
     invariant every at in 0..constraints.size {
       if (old is_needed)[at] { is_needed[at] }
     }
@@ -211,24 +214,23 @@ fn Trial.mark_needed(edit self, constraints: [Constraint], edit is_needed: [Bool
       if breaks_only(set_of(old @is_in), constraints, at) { is_needed[at] }
     }
 
-    decreases (constraints.size - visited.size, flips.size)
+    decreases (constraints.size - visited.size, flips_left(steps))
 
     proof size_is_bounded(visited, constraints.size)
     proof one_is_broken(self, constraints)
     if @broken.size == 1 and visited.add(@broken.key_at(0)) {
       at = @broken.key_at(0)
       is_needed[at] = true
-
-      // Each option is listed twice, to be flipped back once all that it leads to has been tried.
-      for literal in constraints[at].literals() { flips.extend([literal.option, literal.option]) }
+      for literal in constraints[at].literals() { steps.push(:flip(literal.option)) }
     }
 
-    // If both of an option's flips are still to come, they can be skipped together.
-    option = flips.pop() else return
-    if flips.last() == option and @leads_back(option, visited) {
-      _ = flips.pop()
-    } else {
-      @flip(option, proof_only(constraints))
+    step = steps.pop() else return
+    match step {
+      :flip(option) => if not @leads_back(option, visited) {
+        @flip(option, proof_only(constraints))
+        steps.push(:flip_back(option))
+      }
+      :flip_back(option) => @flip(option, proof_only(constraints))
     }
   }
 }

@@ -130,6 +130,14 @@ spec fn set_of(is_in: [Bool]) -> SpecSet<Int> {
   SpecSet.of(range_list(0, min(is_in.size, 1 << 57)).filter(option => is_in[option]))
 }
 
+spec fn Step.option(self) -> Size {
+  match self {
+    :flip(option) | :flip_back(option) => option
+  }
+}
+
+spec fn flips_left(steps: [Step]) -> Int { steps.size + steps.count(step => step is :flip(_)) }
+
 proof fn room_after_flip(constraint: Constraint, is_in: [Bool], option: Size) {
   require option < is_in.size
   claim room_in(constraint, is_in.with_item_at(option, not is_in[option]))
