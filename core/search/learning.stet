@@ -45,8 +45,9 @@ fn Search.add_causes(self, edit dead_end: DeadEnd, at: Size, before: Size) {
 
   dead_end.entries.push(at)
   for literal in @entries[at].constraint.literals() {
+    if not @holds(literal) { continue }
     time = @times[literal.option]
-    if @holds(literal) and time < before { add_in_order(edit dead_end.times, time) }
+    if time < before { add_in_order(edit dead_end.times, time) }
   }
 }
 
