@@ -1,18 +1,17 @@
 // Settles large and awkward tables, checks the outcomes, and prints how long each one took.
 
-import negotiate { Choice, Kind, Party, Rule, Table, TableError }
+import negotiate { Choice, Party, Rule, Table }
 import random { Rng }
-import ./support/timing { agreed, check, clashed, names, party, reorder, settle_in_time, timed }
+import ./support/timing { agreed, aiming_party, check, clashed, names, party, random_tables, timed }
 
 fn main() {
   many_parties(1_000, 1_000)
   many_copies(1_000, times: 20)
   many_copies(2, times: 10_000)
   many_extensions(10_000)
-  wide_choice(2_000)
+  none_in_common(2_000)
   wide_requirement(500)
   long_chain(1_000)
-  chain_of_alternatives(600)
   late_dead_end(1_000)
   too_few_channels(7)
   many_settings(10_000)
@@ -20,7 +19,6 @@ fn main() {
   many_gaps(300)
   linked_settings(1_000)
   random_tables("30 components with version ranges", 200, components)
-  random_tables("600 layers of requirements", 8, broken_layers)
 }
 
 fn many_parties(party_count: Size, option_count: Size) {
@@ -53,14 +51,10 @@ fn many_extensions(count: Size) {
   check(agreed(outcome).options() == List.filled_by(count / 2, at => "x{2 * at}"))
 }
 
-fn wide_choice(count: Size) {
+fn none_in_common(count: Size) {
   table = Table([Choice.exactly_one("suite", names("s", count))])
-  last = "s{count - 1}"
-  outcome = timed("insisting on the last of {count}", table, [party(table, insists: [last])])
-  check(agreed(outcome).options() == [last])
-
-  apart = timed("none of {count} in common", table, [party(table), Party("p1", [])])
-  check(clashed(apart).causes.size == count + 1)
+  outcome = timed("none of {count} in common", table, [party(table), Party("p1", [])])
+  check(clashed(outcome).causes.size == count + 1)
 }
 
 fn wide_requirement(count: Size) {
@@ -80,21 +74,6 @@ fn long_chain(count: Size) {
   table = Table([Choice.any_number("extensions", names("x", count))], rules)
   outcome = timed("a broken chain of {count}", table, [Party("p0", names("x", count - 1))])
   check(agreed(outcome).why_not("x0") is some(:ruled_out(clash)) and clash.rules() == rules)
-}
-
-// Both options of each layer need either one of the next, and the party lacks the last layer.
-fn chain_of_alternatives(count: Size) {
-  layers = List.filled_by(count, at => Choice.at_most_one("c{at}", names("c{at}v", 2)))
-  var rules = List<Rule>(), supports = List<Text>()
-  for at in 1..count {
-    for option in layers[at - 1].options {
-      rules.push(:requires(option, layers[at].options))
-      supports.push(option)
-    }
-  }
-
-  outcome = timed("a broken chain of {count} pairs", Table(layers, rules), [Party("p0", supports)])
-  check(agreed(outcome).why_not("c0v1") is some(:ruled_out(clash)) and clash.rules() == rules[1..])
 }
 
 // Every version but the last needs two things that don't go together, after many free choices.
@@ -139,19 +118,9 @@ const most = Int.max_value()
 
 fn wide_setting(name: Text) -> Choice { Choice.setting(name, least, most, default: 0) }
 
-// A party that supports the whole table, accepts any value, and has one target for all settings.
-fn open_party(table: Table, target: Int) -> Party {
-  var open = party(table)
-  for setting, _ in table.settings {
-    open = open.with_range(setting, least, most).with_target(setting, target)
-  }
-
-  open
-}
-
 fn many_settings(count: Size) {
   table = Table(names("n", count).map(wide_setting))
-  parties = [open_party(table, most), Party("p1", [])]
+  parties = [aiming_party(table, most), Party("p1", [])]
   agreement = agreed(timed("{count} settings that miss their targets", table, parties))
   check(
     table.settings.all(
@@ -167,7 +136,7 @@ fn many_thresholds(count: Size) {
   bound = ((count / 2) << 40) - 1
   capped = Party("p1", names("x", count)).with_range("frame", 0, bound)
   agreement =
-    agreed(timed("{count} thresholds on one setting", table, [open_party(table, most), capped]))
+    agreed(timed("{count} thresholds on one setting", table, [aiming_party(table, most), capped]))
   check(agreement.value("frame") == bound and agreement.options() == names("x", count / 2))
 }
 
@@ -184,7 +153,7 @@ fn many_gaps(count: Size) {
   }
 
   table = Table([wide_setting("n"), Choice.exactly_one("mode", names("m", count))], rules)
-  agreement = agreed(timed("a value behind {count} gaps", table, [open_party(table, 0)]))
+  agreement = agreed(timed("a value behind {count} gaps", table, [aiming_party(table, 0)]))
   check(agreement.value("n") == 1 - ((count - 1) << 40))
   check(agreement.why_not_target("n") is some(clash) and clash.causes.size == count + 1)
 }
@@ -202,21 +171,9 @@ fn linked_settings(count: Size) {
 
   rules.push(:above_requires("n{count - 1}", 0, []))
   table = Table(choices, rules)
-  agreement = agreed(timed("a broken chain of {count} settings", table, [open_party(table, most)]))
+  agreement =
+    agreed(timed("a broken chain of {count} settings", table, [aiming_party(table, most)]))
   check(agreement.why_not_target("n0") is some(clash) and clash.rules() == rules)
-}
-
-// None of these tables is a puzzle, and all their options are optional.
-fn random_tables(title: Str, count: Size, draw: fn(edit Rng) -> Table fails TableError) {
-  var rng = random.new(1), slowest = 0s
-  for _ in 0..count {
-    table = draw(edit rng)
-    start = Clock.monotonic()
-    check(settle_in_time(table, [party(table)]) is :agreed(_))
-    slowest = max(slowest, Clock.monotonic() - start)
-  }
-
-  Console.print("the slowest of {count} tables of {title}: {slowest.ms()} ms")
 }
 
 // Each component depends on two of the next six, and each of its five versions accepts a range of
@@ -236,24 +193,4 @@ fn components(edit rng: Rng) -> Table {
   }
 
   Table(choices, rules)
-}
-
-// Each option needs one from the next layer, and those of the last can't be used. So every option
-// has a long reason. The layers and the rules may each be listed in any order.
-fn broken_layers(edit rng: Rng) -> Table {
-  var layers = List<Choice>(), rules = List<Rule>()
-  for at in 0..600 {
-    kind = if rng.chance(0.5) { Kind.at_most_one } else { :any_number }
-    layers.push(Choice { name: "c{at}", kind, options: names("c{at}v", rng.between(1, 3)) })
-  }
-
-  for at, layer in layers {
-    for option in layer.options {
-      rules.push(:requires(option, layers.get(at + 1)?.options else []))
-    }
-  }
-
-  reorder(edit rng, edit layers)
-  reorder(edit rng, edit rules)
-  Table(layers, rules)
 }

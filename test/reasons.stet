@@ -3,7 +3,7 @@
 
 import negotiate { Agreement, Choice, Kind, Party, Rule, Table }
 import random { Rng }
-import ./support/timing { agreed, check, names, party, reorder, timed }
+import ./support/timing { agreed, aiming_party, check, names, party, random_tables, reorder, timed }
 
 // How one option of a choice comes to keep out the rest.
 type Route = insisted | required_by_a_demand | required_by_a_pick | required_by_a_value | picked
@@ -11,27 +11,51 @@ type Route = insisted | required_by_a_demand | required_by_a_pick | required_by_
 fn main() {
   lacking_layer(3, 400, limit: 20s)  // Its reasons fill 2.6 GB, which is slow on a busy machine.
   lacking_layer(10, 100, limit: 10s)
+  lacking_layer(600, 2, limit: 10s)
   capped_tiers()
-  insisting_on_the_last()
+  insisting_on_the_last(2_000)
+  insisting_on_the_last(100_000)
+  random_tables("600 layers of requirements", 8, unusable_layer)
 
   var rng = random.new(1)
   for _ in 0..8 { random_tiers(edit rng) }
-  for _ in 0..8 { random_layers(edit rng) }
-  for route in Route.all { wide_choice(edit rng, route) }
+  for _ in 0..8 { wide_layers(edit rng) }
+  for route in Route.all { decided_choice(edit rng, route) }
 }
 
-// Each option requires any one of the next choice's, and the party lacks the last choice.
-fn lacking_layer(depth: Size, width: Size, limit: Duration) {
-  layers = names("c", depth).map(name => Choice.at_most_one(name, names("{name}_", width)))
-  var rules = List<Rule>(), supports = List<Text>()
-  for at in 1..depth {
+// Each option requires any one of the next layer's.
+fn layer_rules(layers: [Choice]) -> List<Rule> {
+  var rules = List<Rule>()
+  for at in 1..layers.size {
     rules.append(layers[at - 1].options.map(option => Rule.requires(option, layers[at].options)))
-    supports.extend(layers[at - 1].options)
   }
 
+  rules
+}
+
+// Each layer is an optional choice of either kind, with a width of its own.
+fn random_layers(edit rng: Rng, depth: Size, draw_width: fn(edit Rng) -> Size) -> List<Choice> {
+  var layers = List<Choice>()
+  for name in names("c", depth) {
+    kind = if rng.chance(0.5) { Kind.at_most_one } else { :any_number }
+    layers.push(Choice { name, kind, options: names("{name}_", draw_width(edit rng)) })
+  }
+
+  layers
+}
+
+// The layers are all alike, and the party lacks the last.
+fn lacking_layer(depth: Size, width: Size, limit: Duration) {
+  layers = names("c", depth).map(name => Choice.at_most_one(name, names("{name}_", width)))
+  rules = layer_rules(layers)
+  supports = layers[..depth - 1].flat_map(layer => layer.options)
   title = "{depth} layers of {width} options"
   agreement = agreed(timed(title, Table(layers, rules), [Party("p", supports)], limit))
   check(agreement.options().is_empty())
+  check(
+    agreement.why_not("c0_{width - 1}") is some(:ruled_out(clash))
+      and clash.rules() == rules[width - 1..]
+  )
   for at, layer in layers[..depth - 1] {
     for option in layer.options {
       check(cause_count(agreement, option) == 1 + (depth - 1 - at) * width)
@@ -39,22 +63,24 @@ fn lacking_layer(depth: Size, width: Size, limit: Duration) {
   }
 }
 
-// The layers differ in width and kind, and anything may be listed in any order. The last layer is
-// either lacked, or excluded by an extension that the party insists on.
-fn random_layers(edit rng: Rng) {
-  depth = rng.between(3, 5)
-  var layers = List<Choice>(), rules = List<Rule>()
-  for name in names("c", depth) {
-    kind = if rng.chance(0.5) { Kind.at_most_one } else { :any_number }
-    layers.push(Choice { name, kind, options: names("{name}_", rng.between(600, 800) / depth) })
-  }
+// There are many narrow layers, and the options of the last can't be used. So every option has a
+// long reason. The layers and the rules may each be listed in any order.
+fn unusable_layer(edit rng: Rng) -> Table {
+  var layers = random_layers(edit rng, 600, (edit source) => source.between(1, 3))
+  var rules = layer_rules(layers) + layers[599].options.map(option => Rule.requires(option, []))
+  reorder(edit rng, edit layers)
+  reorder(edit rng, edit rules)
+  Table(layers, rules)
+}
 
-  for at in 1..depth {
-    for option in layers[at - 1].options {
-      var any_of = copy layers[at].options
-      reorder(edit rng, edit any_of)
-      rules.push(:requires(option, any_of))
-    }
+// There are a few wide layers, and anything may be listed in any order. The last layer is either
+// lacked, or excluded by an extension that the party insists on.
+fn wide_layers(edit rng: Rng) {
+  depth = rng.between(3, 5)
+  layers = random_layers(edit rng, depth, (edit source) => source.between(600, 800) / depth)
+  var rules = layer_rules(layers)
+  for edit rule in rules {
+    if edit rule is :requires(_, any_of) { reorder(edit rng, edit any_of) }
   }
 
   var supports = layers[..depth - 1].flat_map(layer => layer.options) + ["x"]
@@ -130,17 +156,6 @@ fn tier_rules(setting_count: Size, tier_count: Size) -> List<Rule> {
   rules
 }
 
-// A party that supports the whole table, accepts what it allows, and has one target for everything.
-fn aiming_party(table: Table, target: Int) -> Party {
-  var aiming = party(table)
-  for setting, numbers in table.settings {
-    aiming =
-      aiming.with_range(setting, numbers.lowest, numbers.highest).with_target(setting, target)
-  }
-
-  aiming
-}
-
 // Every setting has this value and a reason for it, and every choice has this tier.
 fn are_all_at(agreement: Agreement, table: Table, tier: Int) -> Bool {
   table.choices.all(choice => {
@@ -152,20 +167,21 @@ fn are_all_at(agreement: Agreement, table: Table, tier: Int) -> Bool {
   })
 }
 
-fn insisting_on_the_last() {
-  table = Table([Choice.exactly_one("suite", names("s", 100_000))])
-  agreement =
-    agreed(timed("insisting on the last of 100000", table, [party(table, insists: ["s99999"])]))
-  check(agreement.options() == ["s99999"])
+fn insisting_on_the_last(count: Size) {
+  table = Table([Choice.exactly_one("suite", names("s", count))])
+  last = "s{count - 1}"
+  outcome = timed("insisting on the last of {count}", table, [party(table, insists: [last])])
+  agreement = agreed(outcome)
+  check(agreement.options() == [last])
   check(
     agreement.why_not("s0") is some(reason)
-      and "{reason}" == "suite takes only one option; p insists on s99999"
+      and "{reason}" == "suite takes only one option; p insists on {last}"
   )
 }
 
 // However a wide choice is decided, a reason that names it is short, and so should be quick. That
 // goes for its other options, and for the extensions that each require one of them.
-fn wide_choice(edit rng: Rng, route: Route) {
+fn decided_choice(edit rng: Rng, route: Route) {
   suites = names("s", rng.between(60_000, 100_000))
   winner = if route is :picked {
     suites[0]

@@ -1,6 +1,6 @@
 // What the scripts share, to build large tables and settle them against the clock.
 
-import negotiate { Agreement, Clash, Outcome, Party, Table, settle }
+import negotiate { Agreement, Clash, Outcome, Party, Table, TableError, settle }
 import random { Rng }
 import tasks
 
@@ -22,6 +22,17 @@ pub fn party(table: Table, insists: [Text] = []) -> Party {
   Party("p", table.choices.flat_map(choice => choice.options), insists: insists)
 }
 
+// A party that supports the whole table, accepts what it allows, and has one target for everything.
+pub fn aiming_party(table: Table, target: Int) -> Party {
+  var aiming = party(table)
+  for setting, numbers in table.settings {
+    aiming =
+      aiming.with_range(setting, numbers.lowest, numbers.highest).with_target(setting, target)
+  }
+
+  aiming
+}
+
 pub fn timed(title: Str, table: Table, parties: [Party], limit: Duration = cpu_limit) -> Outcome {
   start = Clock.monotonic()
   outcome = settle_in_time(table, parties, limit)
@@ -29,8 +40,22 @@ pub fn timed(title: Str, table: Table, parties: [Party], limit: Duration = cpu_l
   outcome
 }
 
+// Times the slowest of some tables in which all options are optional, so that each has an
+// agreement.
+pub fn random_tables(title: Str, count: Size, draw: fn(edit Rng) -> Table fails TableError) {
+  var rng = random.new(1), slowest = 0s
+  for _ in 0..count {
+    table = draw(edit rng)
+    start = Clock.monotonic()
+    check(settle_in_time(table, [party(table)]) is :agreed(_))
+    slowest = max(slowest, Clock.monotonic() - start)
+  }
+
+  Console.print("the slowest of {count} tables of {title}: {slowest.ms()} ms")
+}
+
 // The first party leads. Fails if settle uses up the limit.
-pub fn settle_in_time(table: Table, parties: [Party], limit: Duration = cpu_limit) -> Outcome {
+fn settle_in_time(table: Table, parties: [Party], limit: Duration = cpu_limit) -> Outcome {
   tasks.isolated(
     limits: tasks.Limits { cpu: :total(limit) },
     () => settle(table, parties, parties[0].name),
