@@ -29,7 +29,7 @@ fn many_parties(party_count: Size, option_count: Size) {
 
   table = Table([Choice.any_number("extensions", options)])
   outcome = timed("{party_count} parties with {option_count} options", table, parties)
-  check(agreed(outcome).options().size == option_count / 2)
+  check(agreed(outcome).options().size == option_count / 2, "half of the options should be agreed")
 }
 
 // Each party lacks the last option, and adds a made-up one to each message.
@@ -40,21 +40,30 @@ fn many_copies(party_count: Size, times: Size) {
 
   table = Table([Choice.any_number("extensions", names("x", 100))])
   outcome = timed("{party_count} parties with 100 options, {times} times over", table, entries)
-  check(agreed(outcome).options() == names("x", 99))
-  check(agreed(outcome).why_not("x99") == :unsupported(names("p", party_count).sorted()))
+  check(agreed(outcome).options() == names("x", 99), "all but x99 should be agreed")
+  check(
+    agreed(outcome).why_not("x99") == :unsupported(names("p", party_count).sorted()),
+    "x99's reason should name each party once",
+  )
 }
 
 fn many_extensions(count: Size) {
   rules = List.filled_by(count - 1, at => Rule.excludes("x{at}", "x{at + 1}"))
   table = Table([Choice.any_number("extensions", names("x", count))], rules)
   outcome = timed("{count} extensions that exclude their neighbors", table, [party(table)])
-  check(agreed(outcome).options() == List.filled_by(count / 2, at => "x{2 * at}"))
+  check(
+    agreed(outcome).options() == List.filled_by(count / 2, at => "x{2 * at}"),
+    "every other extension should be agreed",
+  )
 }
 
 fn none_in_common(count: Size) {
   table = Table([Choice.exactly_one("suite", names("s", count))])
   outcome = timed("none of {count} in common", table, [party(table), Party("p1", [])])
-  check(clashed(outcome).causes.size == count + 1)
+  check(
+    clashed(outcome).causes.size == count + 1,
+    "the clash should name each option, and the choice",
+  )
 }
 
 fn wide_requirement(count: Size) {
@@ -66,14 +75,17 @@ fn wide_requirement(count: Size) {
   )
 
   outcome = timed("{count} that each require one of {count}", table, [Party("p0", extensions)])
-  check(agreed(outcome).left_out.size == 2 * count)
+  check(agreed(outcome).left_out.size == 2 * count, "every option should be left out")
 }
 
 fn long_chain(count: Size) {
   rules = List.filled_by(count - 1, at => Rule.requires("x{at}", ["x{at + 1}"]))
   table = Table([Choice.any_number("extensions", names("x", count))], rules)
   outcome = timed("a broken chain of {count}", table, [Party("p0", names("x", count - 1))])
-  check(agreed(outcome).why_not("x0") is some(:ruled_out(clash)) and clash.rules() == rules)
+  check(
+    agreed(outcome).why_not("x0") is some(:ruled_out(clash)) and clash.rules() == rules,
+    "x0's reason should have every rule",
+  )
 }
 
 // Every version but the last needs two things that don't go together, after many free choices.
@@ -93,7 +105,7 @@ fn late_dead_end(count: Size) {
   rules.extend([:excludes("a", "c"), :excludes("a", "d"), :excludes("b", "c"), :excludes("b", "d")])
   table = Table(choices, rules)
   outcome = timed("99 dead ends behind {count} choices", table, [party(table)])
-  check(agreed(outcome).chosen("version") == "v99")
+  check(agreed(outcome).chosen("version") == "v99", "the version should be v99")
 }
 
 // Each radio needs a channel of its own, and there's one too few. No search of this kind does well
@@ -110,7 +122,7 @@ fn too_few_channels(radios: Size) {
 
   table = Table(choices, rules)
   outcome = timed("{radios} radios on {channels} channels", table, [party(table)])
-  check(clashed(outcome).rules() == rules)
+  check(clashed(outcome).rules() == rules, "the clash should have every rule")
 }
 
 const least = Int.min_value()
@@ -125,7 +137,8 @@ fn many_settings(count: Size) {
   check(
     table.settings.all(
       (name, _) => agreement.value(name) == 0 and agreement.why_not_target(name) is not none
-    )
+    ),
+    "each setting should be 0, and have a reason",
   )
 }
 
@@ -137,7 +150,10 @@ fn many_thresholds(count: Size) {
   capped = Party("p1", names("x", count)).with_range("frame", 0, bound)
   agreement =
     agreed(timed("{count} thresholds on one setting", table, [aiming_party(table, most), capped]))
-  check(agreement.value("frame") == bound and agreement.options() == names("x", count / 2))
+  check(
+    agreement.value("frame") == bound and agreement.options() == names("x", count / 2),
+    "frame should be {bound}, with the extensions that fit",
+  )
 }
 
 // Each mode fits one narrow band, and all but the furthest from the target need what's lacking.
@@ -154,8 +170,11 @@ fn many_gaps(count: Size) {
 
   table = Table([wide_setting("n"), Choice.exactly_one("mode", names("m", count))], rules)
   agreement = agreed(timed("a value behind {count} gaps", table, [aiming_party(table, 0)]))
-  check(agreement.value("n") == 1 - ((count - 1) << 40))
-  check(agreement.why_not_target("n") is some(clash) and clash.causes.size == count + 1)
+  check(agreement.value("n") == 1 - ((count - 1) << 40), "n should be in the last mode's band")
+  check(
+    agreement.why_not_target("n") is some(clash) and clash.causes.size == count + 1,
+    "n's reason should have {count + 1} causes",
+  )
 }
 
 // A positive value needs an option, which needs the next setting to be positive. The last can't be.
@@ -173,7 +192,10 @@ fn linked_settings(count: Size) {
   table = Table(choices, rules)
   agreement =
     agreed(timed("a broken chain of {count} settings", table, [aiming_party(table, most)]))
-  check(agreement.why_not_target("n0") is some(clash) and clash.rules() == rules)
+  check(
+    agreement.why_not_target("n0") is some(clash) and clash.rules() == rules,
+    "n0's reason should have every rule",
+  )
 }
 
 // Each component depends on two of the next six, and each of its five versions accepts a range of

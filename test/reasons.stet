@@ -51,14 +51,18 @@ fn lacking_layer(depth: Size, width: Size, limit: Duration) {
   supports = layers[..depth - 1].flat_map(layer => layer.options)
   title = "{depth} layers of {width} options"
   agreement = agreed(timed(title, Table(layers, rules), [Party("p", supports)], limit))
-  check(agreement.options().is_empty())
+  check(agreement.options().is_empty(), "nothing should be agreed")
   check(
     agreement.why_not("c0_{width - 1}") is some(:ruled_out(clash))
-      and clash.rules() == rules[width - 1..]
+      and clash.rules() == rules[width - 1..],
+    "c0_{width - 1}'s reason should have its own rule, and all the later ones",
   )
   for at, layer in layers[..depth - 1] {
     for option in layer.options {
-      check(cause_count(agreement, option) == 1 + (depth - 1 - at) * width)
+      check(
+        cause_count(agreement, option) == 1 + (depth - 1 - at) * width,
+        "{option}'s reason should have its rule, and a cause for each later option",
+      )
     }
   }
 }
@@ -95,11 +99,14 @@ fn wide_layers(edit rng: Rng) {
   reorder(edit rng, edit rules)
   parties = [Party("p", supports, insists: ["x"])]
   agreement = agreed(timed("{depth} layers, in some order", Table(choices, rules), parties))
-  check(agreement.options() == ["x"])
+  check(agreement.options() == ["x"], "only x should be agreed")
 
   // A reason has the option's rule, a cause for each later option, and maybe the party's demand.
   later_count = layers[1..].sum(layer => layer.options.size)
-  check(cause_count(agreement, "c0_0") == 1 + later_count + Int(is_excluded))
+  check(
+    cause_count(agreement, "c0_0") == 1 + later_count + Int(is_excluded),
+    "c0_0's reason has too many causes or too few",
+  )
 }
 
 fn cause_count(agreement: Agreement, option: Str) -> Size? {
@@ -111,8 +118,11 @@ fn capped_tiers() {
   table = Table(tier_choices(20, 100), tier_rules(20, 100))
   parties = [aiming_party(table, 100).with_range("s19", 0, 10)]
   agreement = agreed(timed("20 settings tied by 100 tiers", table, parties))
-  check(are_all_at(agreement, table, 10))
-  check(agreement.why_not_target("s19") is some(clash) and "{clash}" == "p accepts s19 at most 10")
+  check(are_all_at(agreement, table, 10), "every setting and tier should be at 10")
+  check(
+    agreement.why_not_target("s19") is some(clash) and "{clash}" == "p accepts s19 at most 10",
+    "s19's reason should be just the party's cap",
+  )
 }
 
 // The bound may be at either end of the chain, and the settings, the tiers' choices and the rules
@@ -134,7 +144,7 @@ fn random_tiers(edit rng: Rng) {
   }
 
   outcome = timed("{count} settings tied by {tier_count} tiers, in some order", table, [bounded])
-  check(are_all_at(agreed(outcome), table, bound))
+  check(are_all_at(agreed(outcome), table, bound), "every setting and tier should be at {bound}")
 }
 
 fn tier_choices(setting_count: Size, tier_count: Size) -> List<Choice> {
@@ -172,10 +182,11 @@ fn insisting_on_the_last(count: Size) {
   last = "s{count - 1}"
   outcome = timed("insisting on the last of {count}", table, [party(table, insists: [last])])
   agreement = agreed(outcome)
-  check(agreement.options() == [last])
+  check(agreement.options() == [last], "only {last} should be agreed")
   check(
     agreement.why_not("s0") is some(reason)
-      and "{reason}" == "suite takes only one option; p insists on {last}"
+      and "{reason}" == "suite takes only one option; p insists on {last}",
+    "s0's reason should be just the choice and the demand",
   )
 }
 
@@ -215,6 +226,12 @@ fn decided_choice(edit rng: Rng, route: Route) {
   var lone = party(table, insists).with_range("frame", 0, 1)
   lone.prefers = [suites[0], suites[suites.size / 4]]
   agreement = agreed(timed("one of {suites.size}, {route}", table, [lone]))
-  check(agreement.options()[1..] == [winner, "with_{winner}"])
-  check(agreement.left_out.all((option, _) => (cause_count(agreement, option) else 0) <= 4))
+  check(
+    agreement.options()[1..] == [winner, "with_{winner}"],
+    "{winner} and its extension should be agreed",
+  )
+  check(
+    agreement.left_out.all((option, _) => (cause_count(agreement, option) else 0) <= 4),
+    "no reason should have over 4 causes",
+  )
 }

@@ -14,17 +14,23 @@ fn main() {
 fn known_tables() {
   for place in [40, 0, 20] {
     for seed in 1..=19 { _ = clashed(settle_versions(seed, place)) }
-    check(agreed(settle_versions(20, place)).chosen("version") == "v3")
+    check(
+      agreed(settle_versions(20, place)).chosen("version") == "v3",
+      "table 20 should agree on v3",
+    )
 
     agreement = agreed(settle_versions(61, place))
-    check(agreement.chosen("version") == "v29")
+    check(agreement.chosen("version") == "v29", "table 61 should agree on v29")
     options = agreement.options().filter(option => option != "v29")
-    check(options.first_items(4) == ["o2", "o5", "o7", "o10"])
-    check(options.last_items(3) == ["o111", "o114", "o117"])
+    check(options.first_items(4) == ["o2", "o5", "o7", "o10"], "table 61's first options are wrong")
+    check(options.last_items(3) == ["o111", "o114", "o117"], "table 61's last options are wrong")
   }
 
   works_with = [0, 1, 3, 7, 8, 11, 14, 18, 19, 24, 31, 32, 33, 35, 38].map(at => "v{at}")
-  check(version_table(61, 40).rules[0] == :requires("o0", works_with))
+  check(
+    version_table(61, 40).rules[0] == :requires("o0", works_with),
+    "table 61 was drawn differently",
+  )
 }
 
 fn settle_versions(seed: Int, place: Size) -> Outcome {
@@ -72,7 +78,8 @@ fn random_table(edit rng: Rng) {
   outcome = timed("{choices.size - 1} choices on {versions.size} versions", table, [party(table)])
   match versions.filter_map(version => first_places(choices, works_with, version)).min() {
     some(best) => check(
-      agreed(outcome).options() == List.filled_by(best.size, at => choices[at].options[best[at]])
+      agreed(outcome).options() == List.filled_by(best.size, at => choices[at].options[best[at]]),
+      "the agreement should be the best of each version's best",
     )
     none => _ = clashed(outcome)
   }

@@ -7,6 +7,12 @@ import tasks
 // Tables that use this limit take two seconds or so at most.
 const cpu_limit = 10s
 
+pub type WrongOutcome { complaint: Text }
+
+WrongOutcome is Shown {
+  fn text(self) -> Text { @complaint }
+}
+
 pub fn reorder<T>(edit rng: Rng, edit items: [T]) {
   match rng.below(3) {
     0 => items.reverse()
@@ -47,7 +53,10 @@ pub fn random_tables(title: Str, count: Size, draw: fn(edit Rng) -> Table fails 
   for _ in 0..count {
     table = draw(edit rng)
     start = Clock.monotonic()
-    check(settle_in_time(table, [party(table)]) is :agreed(_))
+    check(
+      settle_in_time(table, [party(table)]) is :agreed(_),
+      "each table of {title} should have an agreement",
+    )
     slowest = max(slowest, Clock.monotonic() - start)
   }
 
@@ -72,6 +81,7 @@ pub fn clashed(outcome: Outcome) -> Clash {
   clash
 }
 
-pub fn check(is_right: Bool) {
-  if not is_right { panic("the last outcome is wrong") }
+// A table's title is printed before its outcome is checked, so the complaint needn't repeat it.
+pub fn check(is_right: Bool, complaint: Str) {
+  if not is_right { fail WrongOutcome { complaint } }
 }
