@@ -6,7 +6,7 @@ import /core/newer_tables { only_adds_extensions }
 import ./mending
 import ./model { Terms }
 import ./worlds {
-  World, batch_size, extensions, one_of, random_world, some_of, tangled_world, with_extensions,
+  World, extensions, random_world, random_worlds, some_of, tangled_world, with_extensions,
   with_repeats, with_settings,
 }
 
@@ -21,27 +21,17 @@ fn terms_of(world: World) -> Terms? {
 
 test "there's an agreement whenever one is possible, and it's the leader's best" (seed: u64) {
   var rng = random.new(seed)
-  for has_settings in [false, true] {
-    for _ in 0..batch_size {
-      world = random_world(edit rng, has_settings)
-      expect terms_of(world) == model.best_agreement(world)
-    }
-  }
+  for world in random_worlds(edit rng) { expect terms_of(world) == model.best_agreement(world) }
 }
 
 test "every clash and reason is true, is enough, and blames nothing needlessly" (seed: u64) {
   var rng = random.new(seed)
-  for has_settings in [false, true] {
-    for _ in 0..batch_size {
-      check_explanations(random_world(edit rng, has_settings), model.can_meet)
-    }
-  }
+  for world in random_worlds(edit rng) { check_explanations(world, model.can_meet) }
 }
 
 test "the two models find the same agreements" (seed: u64) {
   var rng = random.new(seed)
-  for has_settings in [false, true] {
-    world = random_world(edit rng, has_settings)
+  for world in random_worlds(edit rng, count: 1) {
     expect mending.best_agreement(world) == model.best_agreement(world)
   }
 }
@@ -147,8 +137,8 @@ fn are_in_order(rules: [Rule], all: [Rule]) -> Bool {
 
 test "the order that the lists arrived in changes nothing" (seed: u64) {
   var rng = random.new(seed)
-  for at in 0..2 * batch_size {
-    var world = random_world(edit rng, has_settings: at >= batch_size)
+  var worlds = random_worlds(edit rng)
+  for edit world in worlds {
     before = world.outcome()
     rng.shuffle(edit world.parties)
     for edit party in world.parties {
@@ -182,8 +172,7 @@ test "the order that the lists arrived in doesn't change an error either" (seed:
 
 test "messages that arrive several times give the outcome of arriving once" (seed: u64) {
   var rng = random.new(seed)
-  for at in 0..2 * batch_size {
-    once = random_world(edit rng, has_settings: at >= batch_size)
+  for once in random_worlds(edit rng) {
     outcome = with_repeats(edit rng, once, changing: 0.0).outcome()
     expect outcome == once.outcome()
     expect "{outcome}" == "{once.outcome()}"
@@ -192,8 +181,7 @@ test "messages that arrive several times give the outcome of arriving once" (see
 
 test "the first entry of each name counts, unless the model refuses them" (seed: u64) {
   var rng = random.new(seed)
-  for at in 0..2 * batch_size {
-    once = random_world(edit rng, has_settings: at >= batch_size)
+  for once in random_worlds(edit rng) {
     world = with_repeats(edit rng, once, changing: 0.5)
     if model.refusal(world) is some(error) {
       expect ending_of(world) == :refused(error)
@@ -210,8 +198,7 @@ test "however a party's entries differ, the order that they arrived in changes n
   seed: u64,
 ) {
   var rng = random.new(seed)
-  for at in 0..2 * batch_size {
-    once = random_world(edit rng, has_settings: at >= batch_size)
+  for once in random_worlds(edit rng) {
     var world = with_repeats(edit rng, once, changing: 0.5)
     before = ending_of(world)
     world.parties.reverse()
@@ -240,8 +227,8 @@ test "changed entries are often refused, and often aren't" {
 
 test "optional names that the table doesn't declare change nothing" (seed: u64) {
   var rng = random.new(seed)
-  for at in 0..2 * batch_size {
-    var world = random_world(edit rng, has_settings: at >= batch_size)
+  var worlds = random_worlds(edit rng)
+  for edit world in worlds {
     before = world.outcome()
     for edit party in world.parties {
       for name in some_of(edit rng, ["warp", "", "c0", "O1"], 0.7) {
@@ -252,24 +239,6 @@ test "optional names that the table doesn't declare change nothing" (seed: u64) 
     }
 
     expect world.outcome() == before
-  }
-}
-
-test "a new extension that one party lacks, and nothing requires, changes no option" (seed: u64) {
-  var rng = random.new(seed)
-  for _ in 0..batch_size {
-    var world = random_world(edit rng)
-    before = terms_of(world)
-    older = world.options()
-    world.choices.insert(rng.below(world.choices.size + 1), Choice.any_number("newer", ["extra"]))
-    world.rules.push(:requires("extra", [one_of(edit rng, older)]))
-    world.rules.push(:excludes(one_of(edit rng, older), "extra"))
-    for edit party in world.parties[1..] {
-      party.supports.add("extra")
-      party.prefers.insert(0, "extra")
-    }
-
-    expect terms_of(world) == before
   }
 }
 
@@ -290,14 +259,9 @@ fn depends_on_added(agreed: Terms, added: [Text], rules: [Rule]) -> Bool {
 
 test "new extensions that a party lacks matter just when what's agreed needs one" (seed: u64) {
   var rng = random.new(seed)
-  for at in 0..2 * batch_size {
-    has_settings = at >= batch_size
-    older = if has_settings or rng.chance(0.8) {
-      random_world(edit rng, has_settings)
-    } else {
-      tangled_world(edit rng)
-    }
-
+  for small in random_worlds(edit rng) {
+    is_tangled = small.settings().is_empty() and rng.chance(0.2)
+    older = if is_tangled { tangled_world(edit rng) } else { small }
     newer = with_extensions(edit rng, older)
     before = terms_of(older)
     after = terms_of(newer)
@@ -312,8 +276,7 @@ test "new extensions that a party lacks matter just when what's agreed needs one
 
 test "the law about newer tables covers all of those" (seed: u64) {
   var rng = random.new(seed)
-  for has_settings in [false, true] {
-    older = random_world(edit rng, has_settings)
+  for older in random_worlds(edit rng, count: 1) {
     newer = with_extensions(edit rng, older)
     expect only_adds_extensions(older.table(), newer.table(), newer.parties)
   }

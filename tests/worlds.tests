@@ -25,8 +25,15 @@ pub fn World.table(self) -> Table { Table(@choices, @rules) }
 
 pub fn World.outcome(self) -> Outcome { settle(@table(), @parties, @leader) }
 
-// Each run of a test tries this many worlds.
-pub const batch_size = 10
+// This many worlds without settings, and then as many with them.
+pub fn random_worlds(edit rng: Rng, count: Size = 10) -> List<World> {
+  var worlds = List<World>()
+  for has_settings in [false, true] {
+    for _ in 0..count { worlds.push(random_world(edit rng, has_settings)) }
+  }
+
+  worlds
+}
 
 // It has at most nine options, or five and some settings, so that the model can try everything.
 pub fn random_world(edit rng: Rng, has_settings: Bool = false) -> World {
