@@ -3,7 +3,7 @@
 import negotiate { Agreement, Cause, Choice, Clash, Outcome, PartyError, Rule, settle }
 import random
 import /core/newer_tables { only_adds_extensions }
-import ./mending
+import ./backtracking_model
 import ./model { Terms }
 import ./worlds {
   World, extensions, random_world, random_worlds, some_of, tangled_world, with_extensions,
@@ -32,26 +32,26 @@ test "every clash and reason is true, is enough, and blames nothing needlessly" 
 test "the two models find the same agreements" (seed: u64) {
   var rng = random.new(seed)
   for world in random_worlds(edit rng, count: 1) {
-    expect mending.best_agreement(world) == model.best_agreement(world)
+    expect backtracking_model.best_agreement(world) == model.best_agreement(world)
   }
 }
 
 test "a tangled table gets the leader's best agreement, if it has any" (seed: u64) {
   var rng = random.new(seed)
   world = tangled_world(edit rng)
-  expect terms_of(world) == mending.best_agreement(world)
+  expect terms_of(world) == backtracking_model.best_agreement(world)
 }
 
 test "a tangled table's clashes and reasons are true, enough and needed" (seed: u64) {
   var rng = random.new(seed)
-  check_explanations(tangled_world(edit rng), mending.can_meet)
+  check_explanations(tangled_world(edit rng), backtracking_model.can_meet)
 }
 
 test "a tangled table with settings gets the best agreement, and true explanations" (seed: u64) {
   var rng = random.new(seed)
   world = with_settings(edit rng, tangled_world(edit rng))
-  expect terms_of(world) == mending.best_agreement(world)
-  check_explanations(world, mending.can_meet)
+  expect terms_of(world) == backtracking_model.best_agreement(world)
+  check_explanations(world, backtracking_model.can_meet)
 }
 
 fn check_explanations(world: World, can_meet: fn(World, [Cause]) -> Bool) {
@@ -267,7 +267,7 @@ test "new extensions that a party lacks matter just when what's agreed needs one
     after = terms_of(newer)
     if before is some(agreed) and depends_on_added(agreed, extensions, newer.rules) {
       expect after != before
-      expect after == mending.best_agreement(newer)
+      expect after == backtracking_model.best_agreement(newer)
     } else {
       expect after == before
     }
