@@ -1,11 +1,23 @@
 # negotiate
-A Stet package that picks one set of versions, features and numbers that several parties all accept, under rules about what requires or excludes what. It explains every option that's left out and every number that misses its target, and if no agreement is possible, it names the parties and rules that clash.
+negotiate is a Stet package for programs that have to settle on a version, an encoding, extensions or a frame size before they can work together. It picks one set of those that all of the programs accept, and explains everything that it leaves out. If no agreement is possible, it names the programs and rules that clash.
 
-It sends nothing. The parties exchange their lists however they like, and then each one calls `settle` with the same table and the same leader, and gets the same outcome.
+Its main function, `settle`, takes three things:
+- **The table** says what there is to agree on, and all the programs share it. It has *choices*, such as the version, each with its *options*, such as v3 and v2. It also has *rules*, which say that an option requires or excludes others.
+- **The parties** are the programs. Each has a name, and lists the options that it supports, those that it prefers, and those that it insists on.
+- **The leader** is the name of one party. When several agreements are possible, its preferences decide.
 
-## Using it
-Add it with `stet add DIR local/negotiate`, where DIR is this folder.
+The package sends nothing. The parties exchange their lists however they like. Then each one calls `settle` with the same table, lists and leader, and gets the same outcome, which is an *agreement* or a *clash*.
 
+## Running an example
+To see three parties agree and then clash, run `stet run demo/main.stet` in this folder.
+
+To use the package yourself, make a program and add the package to it. In these commands, DIR is the full path of this folder.
+```sh
+stet new hello tool empty
+cd hello
+stet add DIR local/negotiate
+```
+Put this in src/main.stet:
 ```stet
 import local/negotiate { Choice, Party, Table, settle }
 
@@ -31,14 +43,24 @@ fn main() {
   }
 }
 ```
+Then `stet run src/main.stet` prints:
 ```text
 using v2, json, batch
 no v3: client doesn't support cbor; v3 requires cbor
 no cbor: client doesn't support it
 no push: push excludes batch; batch was picked first
 ```
-demo/main.stet has three parties, and a clash.
 
+## How it chooses
+Choices are settled in the order that the table declares them. Within a choice, the options that the leader prefers have their turns first, and the rest follow in the table's order. Each option is taken in its turn, unless no agreement could hold it along with those already taken. So an extension that everyone supports is on if the rules allow it, even if nobody asks for it. An earlier choice always counts for more than a later one, and what any party insists on counts for more than any preference.
+
+In the example, v3 has the first turn, but it needs cbor, which the client lacks, so they use v2. The server leads and prefers batch, so batch is taken before push, and keeps it out.
+
+A name that the table doesn't declare is ignored, unless a party insists on it, which is a clash.
+
+Each option that's left out has a *reason*. A clash is a list of *causes*, such as a rule or an option that some party lacks, and so is the reason for an option that the rules keep out. That list is cut down until every cause in it is needed.
+
+## Writing a table and reading the outcome
 | To | Write |
 |-|-|
 | Declare a choice | `Choice.exactly_one`, `Choice.at_most_one` or `Choice.any_number`. No two options in a table may have the same name. |
@@ -49,21 +71,14 @@ demo/main.stet has three parties, and a clash.
 | Ask why an option is missing | `why_not(option)`, or `left_out` for all of the table's. A reason is `:unknown`, `:unsupported(parties)`, `:outranked(by)` or `:ruled_out(clash)`. |
 | Read a clash | `parties()`, `rules()`, or `causes` for each fact in it |
 
-`Table` fails if a name is declared twice, or a rule names an option that isn't declared. `settle` fails if two entries have the same name and aren't copies, or the leader isn't one of the parties.
-
-## Repeated messages
-Give `settle` the messages just as they came in. The first copy of each counts, and the later ones are dropped, however many there are, wherever they are, and even if they're the leader's. You get the outcome that you'd get had each arrived once, so a reason or a clash names a party once.
-
-Entries are copies when they have the same name and:
-- support the same options of the table. Their order doesn't matter, nor does listing one twice, and names that the table doesn't declare aren't compared.
-- insist on the same names. Undeclared ones do count here, since insisting on one is a clash.
-- have the same range for each of the table's settings. Giving none is the same as giving just the default.
-- if they're the leader's, put each choice's options in the same order, and have the same target for each of the table's settings. Other parties' preferences and targets aren't compared.
-
-Other entries of one name are refused, with "two parties are named client", since the outcome could depend on which arrived first. That goes by the entries themselves, even where the other parties' lists would make the difference harmless.
+`Table` fails if a name is declared twice, or a rule names an option that isn't declared. `settle` fails if the leader isn't one of the parties, or if two parties have the same name and aren't copies of one message (see "Repeated messages").
 
 ## Settings
-A setting is a number to agree on, such as a frame size. Declare it anywhere among the choices, with its lowest value, its highest and its default. Numbers are `Int`s, and ranges include their ends.
+A setting is a number to agree on, such as a frame size. Declare it anywhere among the choices, with its lowest value, its highest and its default. Each party gives the range of values that it accepts, and the leader may give a target, which is the value that it would like. Numbers are `Int`s, and ranges include their ends.
+
+In its turn, a setting gets the value nearest the target that some agreement could hold, along with all that was settled before. Of two that are equally near, it gets the lower. So an earlier choice counts for more than a setting, and a setting for more than a later choice.
+
+This example runs in the same way as the first.
 
 ```stet
 import local/negotiate { Choice, Party, Table, settle }
@@ -94,6 +109,7 @@ fn main() {
   }
 }
 ```
+It prints:
 ```text
 using v2, frame 1400, scaling
 frames of 1400 bytes
@@ -114,14 +130,23 @@ The causes about settings are `:accepts_at_least` and `:accepts_at_most` for the
 
 `Table` fails if a setting has the name of another setting or a choice, if its default is outside its range, or if a rule names an undeclared setting. A setting may have an option's name.
 
-## How it chooses
-Choices are settled in the order that they're declared. Within one, the options that the leader prefers come first, and the rest follow in the table's order. Each option is taken in its turn, unless no agreement could hold it along with those already taken. A setting gets the value nearest the leader's target that some agreement could hold along with all that was settled before, and the lower of two that are equally near. So an earlier choice or setting always counts for more than a later one, and what any party insists on counts for more than any preference.
+## Repeated messages
+Each `Party` that you pass to `settle` is an entry, which stands for one message from that party. A message may arrive more than once, so just pass them all as they came in. The first copy of each counts, and the later ones are dropped, however many there are, wherever they are, and even if they're the leader's. You get the outcome that you'd get had each arrived once, so a reason or a clash names a party once.
 
-A name that the table doesn't declare is ignored, unless a party insists on it, which is a clash. A clash is cut down until every cause in it is needed.
+Entries are copies when they have the same name and:
+- support the same options of the table. Their order doesn't matter, nor does listing one twice, and names that the table doesn't declare aren't compared.
+- insist on the same names. Undeclared ones do count here, since insisting on one is a clash.
+- have the same range for each of the table's settings. Giving none is the same as giving just the default.
+- if they're the leader's, put each choice's options in the same order, and have the same target for each of the table's settings. Other parties' preferences and targets aren't compared.
 
+Other entries of one name are refused, with "two parties are named client", since the outcome could depend on which arrived first. That goes by the entries themselves, even where the other parties' lists would make the difference harmless. It also goes by the table in use, so entries that differ in an undeclared name may be refused under a newer table that declares it.
+
+## Newer tables
 Say that a newer table only adds extensions that some party lacks, and rules that name them. They may join an older choice or a new optional one, and may be added to an older rule's alternatives. For the same parties, a clash then stays a clash. An agreement keeps exactly the same options and values, unless a rule now makes one of them require a new extension, with no agreed option as an alternative. In that case it always changes, or becomes a clash: if tls13 now requires ech, which one party lacks, they fall back to tls12.
 
 ## What's proved and tested
+What's proved holds for every input, and `stet prove` checks it. What's only tested has been tried on some inputs, by `stet test --scripts`.
+
 The claims are on `settle` in negotiate.stet, and core/meaning.stet defines their words. Those that compare two calls are in proved.stet.
 
 **Proved,** for every table and every group of parties:
@@ -134,7 +159,7 @@ The claims are on `settle` in negotiate.stet, and core/meaning.stet defines thei
 *Agreements*
 - An agreement holds only options that every party supports, holds everything that any party insists on, has the right number of options from each choice, and breaks no rule.
 - Each setting has a value that's in the table's range and that every party accepts. No other name has a value.
-- There's an agreement whenever one is possible, and it's the leader's best, in the order given under "How it chooses".
+- There's an agreement whenever one is possible, and it's the leader's best, in the order given under "How it chooses" and "Settings".
 - Each of the table's options is either in the agreement or in `left_out`, and never in both. No other name is in either.
 - `chosen` gives an agreed option of the choice that it's asked about, and gives none only if that choice has none.
 
