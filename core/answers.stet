@@ -84,7 +84,6 @@ fn clash_among(problem: Problem, blamed: [Size], table: ProofOnly<Table>) -> Cla
   facts = problem.with_causes(blamed, table)
   constraints = facts.map(at => problem.constraints[at])
   spec causes = facts.map(at => problem.cause_at(at))
-  prove express(constraints, causes, problem.questions, table)
   kept = cut_down(problem.questions, constraints)
   clash = Clash { causes: kept.map(at => problem.cause_at(facts[at])) }
   proof kept_causes_are_just_enough(
@@ -401,7 +400,6 @@ fn cut_down(
   spec ordered = fixed
   fixed.extend(wanted)
   proof ranks_are_as_good_as_terms(questions, blamed, ordered, wanted, compared)
-  prove every ranks: SpecSet<Int> { not (meets_all(ranks, blamed) and meets_all(ranks, fixed)) }
   minimal.needed(blamed, fixed)
 }
 

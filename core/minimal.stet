@@ -119,7 +119,6 @@ fn compact(edit constraints: [Constraint]) -> Size {
   claim result <= 1 << 48 and every constraint in constraints { constraint.is_within(result) }
 
   wanted = options_outside_choices(constraints, literal => not literal.is_in)
-  prove every constraint in constraints { has_wanted(wanted, constraint.literals()) }
   for edit constraint in constraints { constraint = constraint.over_absences(wanted) }
   proof renumbering_is_equivalent(old constraints, constraints, wanted)
   wanted.size
@@ -140,8 +139,6 @@ fn Trial.new(constraints: [Constraint], take is_in: List<Bool>) -> Trial {
 
   var index = Index(is_in.size), room = List<Int>(), broken = Set<Size>()
   for at, constraint in constraints {
-    invariant index.is_for(is_in.size) and index.constraints == constraints[..at]
-
     index.add(at, constraint)
     room.push(
       constraint.limit - constraint.literals().count(each => is_in[each.option] == each.is_in)

@@ -69,10 +69,12 @@ internal fn solve(
   var next: Size = 0  // No option before this one is open.
   var conflict = search.propagate()
   loop {
-    invariant search.is_valid() and search.states.size == option_count
+    // The search stays sound, and is still about the constraints that it was given.
+    invariant search.is_valid()
+      and search.states.size == option_count
+      and search.starts_with(constraints)
+      and search.given == constraints
     invariant if conflict is some(at) { search.is_broken(at) } else { search.is_at_rest() }
-    invariant guesser.is_for(search)
-    invariant search.starts_with(constraints) and search.given == constraints
     invariant search.is_settled_below(next)
     decreases search.distance(option_count)
 

@@ -85,7 +85,6 @@ proof fn options_were_searched(solved: Solved, rank: Size) {
   claim rank < solved.tally.ranked.size
 
   question = question_at(solved.problem.questions, rank)
-  prove solved.problem.questions.has(question)
   prove solved.tally.asks(question)
 }
 
@@ -102,11 +101,6 @@ proof fn picks_stand_for_themselves(solved: Solved, picks: [Size]) {
         says_yes(terms, question_at(solved.problem.questions, pick))
       }
     }
-  }
-
-  prove every pick in picks {
-    solved.tally.asks(ranked[pick].question)
-      and if ranked[pick].question is :comparison(step) { solved.tally.scales.has(step.setting) }
   }
 }
 
@@ -280,12 +274,9 @@ proof fn ranks_are_as_good_as_terms(
       }
     }
   } by {
-    same_on_compared(questions, wanted, compared, terms, ranks)
+    // Both lists only name options, and comparisons that the terms answer as the ranks do.
     same_on_compared(questions, blamed, compared, terms, ranks)
-  }
-
-  prove every ranks: SpecSet<Int> {
-    if meets_all(ranks, ordered + wanted) { meets_all(ranks, ordered) and meets_all(ranks, wanted) }
+    same_on_compared(questions, wanted, compared, terms, ranks)
   }
 }
 

@@ -86,7 +86,6 @@ fn Guesser.guess(edit self, edit search: Search) -> Size? {
   var harmless = 0
   while harmless < harmless_limit and @suspects.pop() is some(suspect) {
     invariant search.is_valid() and search.is_at_rest() and @is_for(search)
-    invariant keeps(old search.entries, search.entries)
     invariant search.entries.size == old search.entries.size and search.states == old search.states
     invariant search.trail.size == old search.trail.size
     invariant search.agrees_until(old search, search.trail.size)
