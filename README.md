@@ -189,7 +189,7 @@ The claims are on `settle` in negotiate.stet, and core/meaning.stet defines thei
 - That `:unsupported` is the reason if it applies, and otherwise `:outranked` if that does.
 - The wording of outcomes and errors, and where an agreement's text shows each value.
 - That the time doesn't grow with a range's width.
-- The time taken when many choices depend on one version, a party lacks a layer of requirements, tiers tie settings together, or one option keeps out 100,000. Random tables of each kind have to settle in under 10 s. "Speed" says which tables are still slow.
+- The time taken when many choices depend on one version, a party lacks a layer of requirements, tiers tie settings together, or one option keeps out 100,000. Random tables of each kind have to settle in under 10 s of CPU time, not counting the kernel's, and in about 3 GB. "Speed" says which tables are still slow.
 - That no cause lists a party twice.
 - Which error is reported, and that it's the same in whatever order the parties are given.
 
@@ -215,7 +215,7 @@ These times were all measured on one machine, and another may take half or twice
 - **Each dead end in a wide choice costs time for all of its options.** Insisting on an extension that requires either of the last two options takes 1.6 s if the choice has 10,000, and 3 minutes if it has 100,000.
 
 **Every reason is worked out in full,** whether or not it's read.
-- **Each cause has its own copy of its rule.** Take three choices of 400 options, where each option requires any one of the next choice's. A party that lacks the last costs 2 to 4 s and 2.6 GB, and with 500 options, 7 s and 5 GB. A broken chain of 2,000 requirements takes 0.6 s and 250 MB.
+- **Each cause has its own copy of its rule.** Take three choices of 400 options, where each option requires any one of the next choice's. A party that lacks the last costs 2 to 4 s and 2.6 GB, and with 500 options, 7 s and 5 GB. A virtual machine that was slow to supply memory took over 20 s for the 2.6 GB. A broken chain of 2,000 requirements takes 0.6 s and 250 MB.
 - **Each cause has its own copy of the parties' names.** If 100 extensions each require one of 100 options, 1,000 parties that lack those and have ordinary names of 36 bytes cost 730 MB. One party with a name of 100 KB costs 1 GB.
 - **Cutting down a long reason can take many searches.** With 20 settings that are each held to at most the next by 100 tiers, capping the last at 10 takes 0.6 s. A cap of 50 leaves more tiers to explain, and takes 3 s. The worst was 22 s, for a cap of 90 with the rules listed in reverse. 8,000 options that each need a different value of one setting can take 2.5 s.
 

@@ -9,9 +9,9 @@ import ./support/timing { agreed, aiming_party, check, names, party, random_tabl
 type Route = insisted | required_by_a_demand | required_by_a_pick | required_by_a_value | picked
 
 fn main() {
-  lacking_layer(3, 400, limit: 20s)  // Its reasons fill 2.6 GB, which is slow on a busy machine.
-  lacking_layer(10, 100, limit: 10s)
-  lacking_layer(600, 2, limit: 10s)
+  lacking_layer(3, 400)  // Its reasons fill 2.6 GB.
+  lacking_layer(10, 100)
+  lacking_layer(600, 2)
   capped_tiers()
   insisting_on_the_last(2_000)
   insisting_on_the_last(100_000)
@@ -45,12 +45,12 @@ fn random_layers(edit rng: Rng, depth: Size, draw_width: fn(edit Rng) -> Size) -
 }
 
 // The layers are all alike, and the party lacks the last.
-fn lacking_layer(depth: Size, width: Size, limit: Duration) {
+fn lacking_layer(depth: Size, width: Size) {
   layers = names("c", depth).map(name => Choice.at_most_one(name, names("{name}_", width)))
   rules = layer_rules(layers)
   supports = layers[..depth - 1].flat_map(layer => layer.options)
   title = "{depth} layers of {width} options"
-  agreement = agreed(timed(title, Table(layers, rules), [Party("p", supports)], limit))
+  agreement = agreed(timed(title, Table(layers, rules), [Party("p", supports)]))
   check(agreement.options().is_empty(), "nothing should be agreed")
   check(
     agreement.why_not("c0_{width - 1}") is some(:ruled_out(clash))

@@ -3,9 +3,14 @@
 import negotiate { Agreement, Clash, Outcome, Party, Table, TableError, settle }
 import random { Rng }
 import tasks
+import unix { Process }
 
-// Tables that use this limit take two seconds or so at most.
-const cpu_limit = 10s
+// Each table takes two seconds or so at most. This leaves out the kernel's time, which depends on
+// the machine: a virtual one may take 0.1 s or 20 s to supply the same 2.6 GB.
+const user_time_limit = 10s
+
+// These stop a call that runs away. Their `cpu` does count the kernel's time.
+const limits = tasks.Limits { cpu: :total(120s), memory: 3 << 30 }
 
 pub type WrongOutcome { complaint: Text }
 
@@ -39,9 +44,9 @@ pub fn aiming_party(table: Table, target: Int) -> Party {
   aiming
 }
 
-pub fn timed(title: Str, table: Table, parties: [Party], limit: Duration = cpu_limit) -> Outcome {
+pub fn timed(title: Str, table: Table, parties: [Party]) -> Outcome {
   start = Clock.monotonic()
-  outcome = settle_in_time(table, parties, limit)
+  outcome = settle_in_time(table, parties)
   Console.print("{title}: {(Clock.monotonic() - start).ms()} ms")
   outcome
 }
@@ -63,12 +68,19 @@ pub fn random_tables(title: Str, count: Size, draw: fn(edit Rng) -> Table fails 
   Console.print("the slowest of {count} tables of {title}: {slowest.ms()} ms")
 }
 
-// The first party leads. Fails if settle uses up the limit.
-fn settle_in_time(table: Table, parties: [Party], limit: Duration = cpu_limit) -> Outcome {
-  tasks.isolated(
-    limits: tasks.Limits { cpu: :total(limit) },
-    () => settle(table, parties, parties[0].name),
-  )
+// The first party leads. Fails if settle goes over a limit.
+fn settle_in_time(table: Table, parties: [Party]) -> Outcome {
+  start = user_time()
+  outcome = tasks.isolated(limits, () => settle(table, parties, parties[0].name))
+  spent = user_time() - start
+  check(spent <= user_time_limit, "the next table took {spent} of user time")
+  outcome
+}
+
+// The CPU time that this script has spent outside the kernel.
+fn user_time() -> Duration {
+  :ok(micros, _, _) = Process.resource_usage() else panic("the CPU time can't be read")
+  1ms * (micros / 1_000)
 }
 
 pub fn agreed(outcome: Outcome) -> Agreement {
