@@ -2,9 +2,13 @@
 
 import negotiate { Choice, Party, Rule, Table }
 import random { Rng }
-import ./support/timing { agreed, aiming_party, check, clashed, names, party, random_tables, timed }
+import ./support/timing {
+  agreed, aiming_party, check, clashed, names, party, random_tables, timed, within_limits,
+}
 
-fn main() {
+fn main() { within_limits(() => time_tables()) }
+
+fn time_tables() {
   many_parties(1_000, 1_000)
   many_copies(1_000, times: 20)
   many_copies(2, times: 10_000)

@@ -3,12 +3,16 @@
 
 import negotiate { Agreement, Choice, Kind, Party, Rule, Table }
 import random { Rng }
-import ./support/timing { agreed, aiming_party, check, names, party, random_tables, reorder, timed }
+import ./support/timing {
+  agreed, aiming_party, check, names, party, random_tables, reorder, timed, within_limits,
+}
 
 // How one option of a choice comes to keep out the rest.
 type Route = insisted | required_by_a_demand | required_by_a_pick | required_by_a_value | picked
 
-fn main() {
+fn main() { within_limits(() => time_tables()) }
+
+fn time_tables() {
   lacking_layer(3, 400)  // Its reasons fill 2.6 GB.
   lacking_layer(10, 100)
   lacking_layer(600, 2)

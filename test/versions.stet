@@ -3,9 +3,11 @@
 
 import negotiate { Choice, Outcome, Rule, Table }
 import random { Rng }
-import ./support/timing { agreed, check, clashed, names, party, timed }
+import ./support/timing { agreed, check, clashed, names, party, timed, within_limits }
 
-fn main() {
+fn main() { within_limits(() => time_tables()) }
+
+fn time_tables() {
   known_tables()
   var rng = random.new(1)
   for _ in 0..40 { random_table(edit rng) }

@@ -9,13 +9,16 @@ import unix { Process }
 // the machine: a virtual one may take 0.1 s or 20 s to supply the same 2.6 GB.
 const user_time_limit = 10s
 
-// These stop a call that runs away. Their `cpu` does count the kernel's time.
-const limits = tasks.Limits { cpu: :total(120s), memory: 3 << 30 }
-
 pub type WrongOutcome { complaint: Text }
 
 WrongOutcome is Shown {
   fn text(self) -> Text { @complaint }
+}
+
+// Stops a script that runs away. This `cpu` does count the kernel's time. It goes around the whole
+// script, and not each call, since an outcome would be copied on its way out.
+pub fn within_limits<E: Copy>(script: concurrent fn() fails E) {
+  tasks.isolated(tasks.Limits { cpu: :total(120s), memory: 3 << 30 }, () => script())
 }
 
 pub fn reorder<T>(edit rng: Rng, edit items: [T]) {
@@ -68,10 +71,10 @@ pub fn random_tables(title: Str, count: Size, draw: fn(edit Rng) -> Table fails 
   Console.print("the slowest of {count} tables of {title}: {slowest.ms()} ms")
 }
 
-// The first party leads. Fails if settle goes over a limit.
+// The first party leads. Fails if settle goes over its time.
 fn settle_in_time(table: Table, parties: [Party]) -> Outcome {
   start = user_time()
-  outcome = tasks.isolated(limits, () => settle(table, parties, parties[0].name))
+  outcome = settle(table, parties, parties[0].name)
   spent = user_time() - start
   check(spent <= user_time_limit, "the next table took {spent} of user time")
   outcome
@@ -83,8 +86,8 @@ fn user_time() -> Duration {
   1ms * (micros / 1_000)
 }
 
-pub fn agreed(outcome: Outcome) -> Agreement {
-  :agreed(agreement) = outcome else panic("they should agree")
+pub fn agreed(take outcome: Outcome) -> Agreement {
+  :agreed(agreement) = take outcome else panic("they should agree")
   agreement
 }
 
